@@ -1,0 +1,30 @@
+# Notes
+
+## Open questions
+The brief is silent on these. Each says what the app does today.
+- **Who may take someone off a film?** Whoever started it, since people do get replaced. That leaves their work as it was, and the starter can't take the part over. Nothing can stop a starter from inviting a second account of their own, though the history would show its name.
+- **Can a moment before the music starts be a hit?** Only if it's within the tolerance of the first beat. There are no beats before that one.
+- **How are tempos ranked?** By how many of the director's must-hits they catch, then by hits in all, then by the smallest average error among those hits, and then slowest first.
+- **Do half beats count?** No. A composer who wants eighth notes can double the tempo.
+
+## Rules that always hold
+Who may do what:
+- Only the people on a film can see anything in it. That goes for the site's staff too. Someone who is invited sees just its title, the part and who asked them.
+- A film has at most one editor, one director and one composer.
+- Nobody ever has two parts on one film, even by leaving and coming back.
+- Nobody gets onto a film except by starting it or by accepting an invitation to their own address.
+- Only the editor changes the shots, only the director changes the moments, and only the composer changes the music.
+- Nobody's work is deleted with a film while anyone else is still on it.
+- A scene's history is never rewritten.
+
+What's scored:
+- A moment stays on its own frame of its own shot, however that shot or any other is trimmed or moved.
+- A moment whose frame has been trimmed away is flagged, and counts for nothing in any score or ranking. It comes back if its frame does.
+- A shot that has moments in it can be dropped from the cut, but not deleted.
+- A moment is a hit exactly when a beat is within the composer's tolerance of it. A moment right at the tolerance is a hit, and nothing is rounded first.
+- The ranking has every whole-number tempo in the composer's range, once each, best first.
+- A change to the cut loses a hit exactly when that moment was a hit before it and isn't one after.
+
+## Other rules
+- A film's frame rate is fixed when it's started, since all three parts are counted in it.
+- Frames are counted from 0. A moment's frame is counted from the start of its untrimmed shot.
