@@ -1,21 +1,67 @@
 // Starting a film, and finding your own.
 import server/backend { Tx, User }
 import ../share/frames { FrameRate }
+import ../share/parts { Part }
 import ../share/words { Title }
 import ./access
-import ./state { Film, State }
+import ./access { Crew }
+import ./account
+import ./state { Film, Seat, State }
 
-pub data ListedFilm { key id: Text, title: Text, rate: FrameRate }
+pub data Holder { id: Text, name: Text }
+pub data Invited { id: Text, address: Text }
+pub type Filling = held(Holder) | invited(Invited) | open
+pub data CrewPart { part: Part, filling: Filling }
 
-// Gives the newest first.
-export query mine(user: User, db: State) -> List<ListedFilm> {
-  access.films_of(db, user)
-    .reversed()
-    .map(((id, film)) => { ListedFilm { id, title: film.title, rate: film.rate } })
+// A film as one of its crew sees it.
+pub data ShownFilm {
+  key id: Text,
+  title: Title,
+  rate: FrameRate,
+  my_part: Part,
+  crew: List<CrewPart>,
 }
 
-export mutation start(edit db: State, edit tx: Tx, title: Title, rate: FrameRate) -> Text {
+fn shown(db: State, crew: Crew) -> ShownFilm {
+  film = access.film(db, crew)
+  ShownFilm {
+    id: crew.film_id,
+    title: film.title,
+    rate: film.rate,
+    my_part: crew.part,
+    crew: Part.all.map(part => CrewPart { part, filling: filling_of(db, crew, part) }),
+  }
+}
+
+pub fn filling_of(db: State, crew: Crew, part: Part) -> Filling {
+  if db.holder_of(crew.film_id, part) is some(id) {
+    return :held(Holder { id, name: account.name_of(db, id) })
+  }
+
+  for (id, invitation) in access.invitations_from(db, crew) {
+    if invitation.part == part { return :invited(Invited { id, address: invitation.address }) }
+  }
+
+  :open
+}
+
+export query mine(user: User, db: State) -> List<ShownFilm> {
+  access.films_of(db, user).map(crew => shown(db, crew))
+}
+
+export query one(user: User, db: State, film_id: Text) -> ShownFilm {
+  shown(db, access.viewer(db, user, film_id))
+}
+
+export mutation start(
+  edit db: State,
+  edit tx: Tx,
+  title: Title,
+  rate: FrameRate,
+  part: Part,
+) -> Text {
   id = tx.new_id()
   db.films.insert(id, Film { title, rate, starter_id: tx.user_id })
+  db.seats.put((id, tx.user_id), Seat { part })
   id
 }

@@ -1,22 +1,53 @@
-// What the server saves, and the rules that it follows. Rows are held in memory, and each change is
-// synced to a log on disk before the reply is sent.
+// What the server saves, and the rules that every change has to follow. Rows are held in memory,
+// and each change is synced to a log on disk before the reply is sent.
+import unicode
 import server/members
-import server/saved_state
+import server/saved_state { Tx }
 import server/store
 import ../share/frames { FrameRate }
+import ../share/parts { Part }
 import ../share/words { Title }
 import ./roles { Role }
 
-// A form shows the message that follows each `where`.
 pub type UserName = Text
   where not it.is_blank() and it.char_count() <= 100, "Enter a name of up to 100 characters."
 
 pub data Film { title: Title, rate: FrameRate, starter_id: Text }
 
+// The row stays when someone leaves, so that they can't come back in another part.
+pub data Seat { part: Part, has_left: Bool = false }
+
+pub data SeatIndexes { person: store.Index<Text>, part: store.Index<(Text, Text)> }
+
+pub SeatIndexes is store.Indexes<(Text, Text), Seat> {
+  fn add_keys(edit self, key: (Text, Text), seat: Seat) {
+    if seat.has_left { return }
+    @person.add(key.1)
+    @part.add_unique((key.0, seat.part.name))  // So no two people have the same part of a film.
+  }
+}
+
+// `address` is in lower case.
+pub data Invitation { part: Part, address: Text, sender_id: Text }
+
+pub data InvitationIndexes { address: store.Index<Text> }
+
+pub InvitationIndexes is store.Indexes<(Text, Text), Invitation> {
+  fn add_keys(edit self, _key: (Text, Text), invitation: Invitation) {
+    @address.add(invitation.address)
+  }
+}
+
 pub type State {
-  // By user id. Show these to others, and not email addresses.
-  pub names: store.Table<Text, UserName> = store.Table(),
-  pub films: store.Table<Text, Film> = store.Table(),  // by id
+  pub names: store.Table<Text, UserName> = store.Table(),  // by user id
+  pub films: store.Table<Text, Film> = store.Table(),
+
+  // By film and user id.
+  pub seats: store.Table<(Text, Text), Seat, store.InMemory, SeatIndexes> = store.Table(),
+
+  // By film and an id of their own.
+  pub invitations: store.Table<(Text, Text), Invitation, store.InMemory, InvitationIndexes> =
+    store.Table(),
 }
 
 pub State is store.Tables
@@ -28,10 +59,32 @@ pub const store_options: saved_state.Options = saved_state.Options {
   members: members.Options {
     token_transport: :cookie,
     names: :confirmed_emails,
-    // So that an admin who leaves can be removed by another. Any admin can then demote or disable
-    // the rest, so say that in your README.
-    top_role: Role.admin.rank(),
+    top_role: Role.admin.rank(),  // so that an admin who leaves can be removed by another
   },
+}
+
+// Returns the part that someone has on a film today.
+pub fn State.part_of(self, film_id: Str, user_id: Str) -> Part? {
+  // The rules and the code both call this, so only this claim would notice a mistake in it.
+  claim if @seats.row((film_id, user_id)) is some(saved) and not saved.has_left {
+    result == saved.part
+  } else {
+    result is none
+  }
+
+  seat = try @seats.get((film_id, user_id))
+  if seat.has_left { none } else { seat.part }
+}
+
+// Returns the id of whoever has this part of a film.
+pub fn State.holder_of(self, film_id: Str, part: Part) -> Text? {
+  (key, _) = try @seats.find(it => it.part, (film_id, part.name))
+  key.1
+}
+
+// Returns someone's address as an invitation would have it.
+pub fn address_of(everyone: members.Members, user_id: Str) -> Text {
+  unicode.lower(everyone.get(user_id)?.name else "")
 }
 
 pub State is saved_state.Stored {
@@ -41,13 +94,40 @@ pub State is saved_state.Stored {
 
   // This runs after every change, whichever mutation, job or sign-up made it. If a rule is broken,
   // nothing is saved.
-  fn rules(before: State, after: State, edit tx: saved_state.Tx) {
-    State { names, films: _ } = after
+  fn rules(before: State, after: State, edit tx: Tx) {
+    State { names, films: _, seats, invitations } = after
+    user_id = copy tx.user_id
 
-    only_own_name = names.all_changes(before.names, (member_id, _, _) => member_id == tx.user_id)
+    only_own_name = names.all_changes(before.names, (member_id, _, _) => member_id == user_id)
     tx.guard_rule(
       "only staff can set someone else's name",
       only_own_name or tx.role >= Role.staff.rank(),
     )
+
+    keeps_part = seats.all_changes(before.seats, (key, old_seat, new_seat) => {
+      old_seat is none or new_seat?.part == old_seat?.part or not after.films.has(key.0)
+    })
+
+    kept_keeps_part = tx.keeps_rule("nobody ever has two parts on one film", keeps_part)
+    proved require kept_keeps_part
+
+    address = address_of(tx.members, user_id)
+    was_invited = seats.all_changes(before.seats, ((film_id, person_id), _, _) => {
+      part = after.part_of(film_id, person_id) else return true
+      is_invited = before.invitations.all()
+        .under(film_id)
+        .values()
+        .any(invitation => { invitation.part == part and invitation.address == address })
+      person_id == user_id and (is_invited or not before.films.has(film_id))
+    })
+
+    tx.guard_rule("people get onto a film by starting it or by accepting", was_invited)
+
+    crew_invites = invitations.all_changes(before.invitations, (key, _, invitation) => {
+      invitation is none or before.part_of(key.0, user_id) is not none
+    })
+
+    kept_crew_invites = tx.keeps_rule("only a film's crew can invite someone to it", crew_invites)
+    proved require kept_crew_invites
   }
 }

@@ -1,17 +1,48 @@
 // These tests break each rule in `State.rules` on purpose. The mutations never do, so nothing else
 // would notice if a rule were weakened or removed.
 
-// Returns whether the rules let `user_id` make this edit.
-fn is_allowed(user_id: Str, role: Int = 0, make_edit: fn(edit State)) -> Bool {
-  before = State {}
+// Eve started a film and edits it, Dan directs and Cora composes. Lee used to direct.
+fn sample_state() -> State {
+  var sample = State {}
+  sample.films.insert("film", Film { title: "Stair", rate: :fps_24, starter_id: "eve" })
+  sample.seats.insert(("film", "eve"), Seat { part: :editor })
+  sample.seats.insert(("film", "dan"), Seat { part: :director })
+  sample.seats.insert(("film", "cora"), Seat { part: :composer })
+  sample.seats.insert(("film", "lee"), Seat { part: :director, has_left: true })
+  sample
+}
+
+// Returns the name of the rule that stops `user_id` from making this edit, or "" if none does.
+fn refusal(user_id: Str, role: Int = 0, make_edit: fn(edit State)) -> Text {
+  before = sample_state()
   var after = copy before, tx = saved_state.fake_tx(user_id, Moment.epoch(), role)
   make_edit(edit after)
   saved_state.run_rules(before, after, edit tx)
-  tx.broken_rule is none  // It's an Error, whose text() is the rule's message, or else its name.
+  if tx.broken_rule is some(rule) { "{rule.text()}" } else { "" }
 }
 
 test "only staff can set someone else's name" {
-  expect is_allowed("ann", current => current.names.put("ann", "Ann"))
-  expect not is_allowed("bo", current => current.names.put("ann", "Ann"))
-  expect is_allowed("bo", Role.staff.rank(), current => current.names.put("ann", "Ann"))
+  expect refusal("ann", db => db.names.put("ann", "Ann")) == ""
+  expect refusal("bo", db => db.names.put("ann", "Ann")).contains("only staff")
+  expect refusal("bo", Role.staff.rank(), db => db.names.put("ann", "Ann")) == ""
+}
+
+test "nobody ever has two parts on one film" {
+  as_editor = Seat { part: :editor, has_left: true }
+  expect refusal("lee", db => db.seats.put(("film", "lee"), as_editor)).contains("two parts")
+  expect refusal("lee", db => db.seats.remove(("film", "lee"))).contains("two parts")
+}
+
+test "people get onto a film by starting it or by accepting" {
+  expect refusal(each("eve", "mal"), db => {
+    db.seats.put(("film", "cora"), Seat { part: :composer, has_left: true })
+    db.seats.put(("film", "mal"), Seat { part: :composer })
+  }).contains("by accepting")
+}
+
+test "only a film's crew can invite someone to it" {
+  invitation = Invitation { part: :composer, address: "mal@example.com", sender_id: "dan" }
+  expect refusal("dan", db => db.invitations.put(("film", "1"), invitation)) == ""
+  expect refusal(each("lee", "mal"), db => db.invitations.put(("film", "1"), invitation))
+    .contains("crew can invite")
 }

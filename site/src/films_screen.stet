@@ -2,6 +2,7 @@
 import icons { Icon }
 import widgets/dialog
 import ../../share/frames { FrameRate }
+import ../../share/parts { Part }
 import ../../src/films
 import ./layout { Empty, Field, Shell }
 
@@ -42,6 +43,14 @@ view StartFilm(on.close) {
     >
       <h2>"New film"</h2>
       <Field label="Title" name="title" required autofocus autocomplete="off"/>
+      <label>
+        "Your part"
+        <select name="part">
+          for part in Part.all {
+            <option value={part.name}>"{part.title}, in charge of the {part.work}"</option>
+          }
+        </select>
+      </label>
       <label>
         "Frame rate"
         <select name="rate" value="fps_24" aria-label="Frame rate">

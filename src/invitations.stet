@@ -1,0 +1,56 @@
+// Filling a film's parts. An invitation goes to an address, which needn't have an account yet, and
+// nobody is told whether it has.
+import calls
+import email { Email }
+import unicode
+import server/backend { Tx, User }
+import ../share/parts { Part }
+import ./access
+import ./access { Offer }
+import ./films
+import ./state { database, Invitation, Seat, State }
+
+export query mine(user: User) -> List<Offer> {
+  access.offers_to(database.state(), state.address_of(database.members(), user.id))
+}
+
+export mutation send(edit db: State, edit tx: Tx, film_id: Text, part: Part, to: Email) {
+  crew = access.writer(db, tx, film_id)
+  match films.filling_of(db, crew, part) {
+    :held(holder) => fail calls.invalid("{holder.name} is already the {part.name}.")
+    :invited(other) =>
+      fail calls.invalid("{other.address} has already been invited as {part.name}.")
+    :open => {}
+  }
+
+  address = unicode.lower("{to}")
+  if address == state.address_of(tx.members, tx.user_id) {
+    fail calls.invalid("You're the {crew.part.name}, and nobody can have two parts.", field: "to")
+  }
+
+  db.invitations.insert((film_id, tx.new_id()), Invitation { part, address, sender_id: tx.user_id })
+}
+
+export mutation withdraw(edit db: State, edit tx: Tx, film_id: Text, id: Text) {
+  crew = access.writer(db, tx, film_id)
+  if not db.invitations.has((crew.film_id, id)) {
+    fail calls.invalid("That invitation has already been answered or withdrawn.")
+  }
+
+  db.invitations.remove((crew.film_id, id))
+}
+
+export mutation accept(edit db: State, edit tx: Tx, film_id: Text, id: Text) {
+  invitation = access.own_invitation(db, tx, film_id, id)
+  if db.seats.get((film_id, tx.user_id)) is some(seat) and seat.part != invitation.part {
+    fail calls.forbidden("You've been this film's {seat.part.name}, and nobody can have two parts.")
+  }
+
+  db.invitations.remove((film_id, id))
+  db.seats.put((film_id, tx.user_id), Seat { part: invitation.part })
+}
+
+export mutation decline(edit db: State, edit tx: Tx, film_id: Text, id: Text) {
+  _ = access.own_invitation(db, tx, film_id, id)
+  db.invitations.remove((film_id, id))
+}
