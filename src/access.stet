@@ -29,6 +29,10 @@ pub fn film(db: State, crew: Crew) -> Film {
   db.films.get(crew.film_id) else panic("a film's seats are removed with it")
 }
 
+pub fn may_dismiss(db: State, crew: Crew, person_id: Str) -> Bool {
+  film(db, crew).starter_id == crew.user_id and person_id != crew.user_id
+}
+
 // ## Invitations
 
 // The invitations that a film's crew have sent, by id.

@@ -82,6 +82,11 @@ pub fn State.holder_of(self, film_id: Str, part: Part) -> Text? {
   key.1
 }
 
+// Whether nobody else is on the film.
+pub fn State.is_alone(self, film_id: Str, user_id: Str) -> Bool {
+  @seats.all().under(film_id).to_list().all(((key, seat)) => seat.has_left or key.1 == user_id)
+}
+
 // Returns someone's address as an invitation would have it.
 pub fn address_of(everyone: members.Members, user_id: Str) -> Text {
   unicode.lower(everyone.get(user_id)?.name else "")
@@ -95,7 +100,7 @@ pub State is saved_state.Stored {
   // This runs after every change, whichever mutation, job or sign-up made it. If a rule is broken,
   // nothing is saved.
   fn rules(before: State, after: State, edit tx: Tx) {
-    State { names, films: _, seats, invitations } = after
+    State { names, films, seats, invitations } = after
     user_id = copy tx.user_id
 
     only_own_name = names.all_changes(before.names, (member_id, _, _) => member_id == user_id)
@@ -105,11 +110,19 @@ pub State is saved_state.Stored {
     )
 
     keeps_part = seats.all_changes(before.seats, (key, old_seat, new_seat) => {
-      old_seat is none or new_seat?.part == old_seat?.part or not after.films.has(key.0)
+      old_seat is none or new_seat?.part == old_seat?.part or not films.has(key.0)
     })
 
-    kept_keeps_part = tx.keeps_rule("nobody ever has two parts on one film", keeps_part)
-    proved require kept_keeps_part
+    kept_parts = tx.keeps_rule("nobody ever has two parts on one film", keeps_part)
+    proved require kept_parts
+
+    only_last_deletes = films.all_changes(before.films, (film_id, _, film) => {
+      film is not none
+        or (before.part_of(film_id, user_id) is not none and before.is_alone(film_id, user_id))
+    })
+
+    kept_films = tx.keeps_rule("only the last person on a film can delete it", only_last_deletes)
+    proved require kept_films
 
     address = address_of(tx.members, user_id)
     was_invited = seats.all_changes(before.seats, ((film_id, person_id), _, _) => {
@@ -127,7 +140,7 @@ pub State is saved_state.Stored {
       invitation is none or before.part_of(key.0, user_id) is not none
     })
 
-    kept_crew_invites = tx.keeps_rule("only a film's crew can invite someone to it", crew_invites)
-    proved require kept_crew_invites
+    kept_invitations = tx.keeps_rule("only a film's crew can invite someone to it", crew_invites)
+    proved require kept_invitations
   }
 }

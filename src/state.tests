@@ -46,3 +46,7 @@ test "only a film's crew can invite someone to it" {
   expect refusal(each("lee", "mal"), db => db.invitations.put(("film", "1"), invitation))
     .contains("crew can invite")
 }
+
+test "only the last person on a film can delete it" {
+  expect refusal(each("eve", "lee", "mal"), db => db.films.remove("film")).contains("last person")
+}

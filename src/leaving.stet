@@ -1,0 +1,43 @@
+// Coming off a film. Whatever someone has done stays, for the next person to have their part.
+import calls
+import server/backend { Tx }
+import ./access
+import ./state { Seat, State }
+
+export mutation leave(edit db: State, edit tx: Tx, film_id: Text) {
+  crew = access.writer(db, tx, film_id)
+  if db.is_alone(film_id, tx.user_id) {
+    fail calls.invalid("You're the only one left on this film, so delete it instead.")
+  }
+
+  vacate(edit db, crew.film_id, crew.user_id)
+}
+
+export mutation dismiss(edit db: State, edit tx: Tx, film_id: Text, person_id: Text) {
+  crew = access.writer(db, tx, film_id)
+  if not access.may_dismiss(db, crew, person_id) {
+    fail calls.forbidden("Only the person who started the film can take someone else off it.")
+  }
+
+  vacate(edit db, crew.film_id, person_id)
+}
+
+// Their invitations go too, or one to a second address would let them back in.
+fn vacate(edit db: State, film_id: Str, person_id: Str) {
+  part = db.part_of(film_id, person_id) else fail calls.invalid("They've already left.")
+  db.seats.put((film_id, person_id), Seat { part, has_left: true })
+  for key in db.invitations.all().under(film_id).keys() {
+    if db.invitations.get(key)?.sender_id == person_id { db.invitations.remove(key) }
+  }
+}
+
+export mutation delete_film(edit db: State, edit tx: Tx, film_id: Text) {
+  crew = access.writer(db, tx, film_id)
+  if not db.is_alone(film_id, crew.user_id) {
+    fail calls.forbidden("A film can't be deleted while anyone else is on it.")
+  }
+
+  db.films.remove(film_id)
+  _ = db.seats.remove_range(:under(film_id))
+  _ = db.invitations.remove_range(:under(film_id))
+}

@@ -1,0 +1,70 @@
+import server/scenarios { TestClient }
+import ../share/parts { Part }
+import ./account { joined }
+import ./invitations { accept_first, invite, team }
+import ./main { play }
+import ./films
+
+with scenarios
+
+fn holder_id(viewer: TestClient, film_id: Str, part: Part) -> Text {
+  :held(holder) = viewer.send(Server.films.one(film_id)).crew[Int(part)].filling
+    else panic("nobody has that part")
+  holder.id
+}
+
+test "only the starter can take someone off a film, which then shuts them out" {
+  play(() => {
+    crew = team()
+    dismissing =
+      Server.leaving.dismiss(crew.film_id, holder_id(crew.editor, crew.film_id, :composer))
+    expect crew.director.send(dismissing) fails e and e.kind is :forbidden
+    crew.editor.send(dismissing)
+    expect crew.composer.send(Server.films.one(crew.film_id)) fails e and e.kind is :not_found
+    expect crew.composer.send(Server.films.mine()).is_empty()
+    expect crew.editor.send(dismissing) fails e and e.message == "They've already left."
+  })
+}
+
+test "someone who leaves can come back in their own part, and in no other" {
+  play(() => {
+    crew = team()
+    crew.director.send(Server.leaving.leave(crew.film_id))
+    crew.composer.send(Server.leaving.leave(crew.film_id))
+    invite(crew.editor, crew.film_id, :composer, "dan")
+    expect accept_first(crew.director) fails e and e.message.contains("been this film's director")
+
+    offer = copy crew.director.send(Server.invitations.mine())[0]
+    crew.director.send(Server.invitations.decline(offer.film_id, offer.id))
+    invite(crew.editor, crew.film_id, :director, "dan")
+    accept_first(crew.director)
+    expect crew.director.send(Server.films.one(crew.film_id)).my_part == :director
+  })
+}
+
+test "someone's invitations end when they leave" {
+  play(() => {
+    (crew, spare) = (team(), joined("spare"))
+    crew.composer.send(Server.leaving.leave(crew.film_id))
+    invite(crew.director, crew.film_id, :composer, "spare")
+    expect spare.send(Server.invitations.mine()).size == 1
+    crew.director.send(Server.leaving.leave(crew.film_id))
+    expect spare.send(Server.invitations.mine()).is_empty()
+  })
+}
+
+test "only the last person on a film can delete it, and they can't just leave" {
+  play(() => {
+    crew = team()
+    (leaving, deleting) =
+      (Server.leaving.leave(crew.film_id), Server.leaving.delete_film(crew.film_id))
+    expect crew.editor.send(deleting) fails e and e.kind is :forbidden
+    crew.editor.send(leaving)
+    crew.director.send(leaving)
+    expect crew.composer.send(leaving) fails e and e.message.contains("delete it instead")
+    invite(crew.composer, crew.film_id, :editor, "eve")
+    crew.composer.send(deleting)
+    expect crew.composer.send(Server.films.mine()).is_empty()
+    expect crew.editor.send(Server.invitations.mine()).is_empty()
+  })
+}
