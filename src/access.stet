@@ -3,6 +3,7 @@
 import calls
 import server/backend { Tx, User }
 import ../share/parts { Part }
+import ./invitations { Offer }
 import ./state { Film, Invitation, State }
 
 // Someone who is on a film. Only this module can make one, so an export can't skip the check.
@@ -39,9 +40,6 @@ pub fn may_dismiss(db: State, crew: Crew, person_id: Str) -> Bool {
 pub fn invitations_from(db: State, crew: Crew) -> List<(Text, Invitation)> {
   db.invitations.all().under(crew.film_id).map(row => (row.key().1, row.value()))
 }
-
-// All that someone may know of a film before they've accepted.
-pub data Offer { film_id: Text, key id: Text, title: Text, part: Part, sender: Text }
 
 pub fn offers_to(db: State, address: Str) -> List<Offer> {
   db.invitations.all_with_key(it => it.address, address).map(row => {

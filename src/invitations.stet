@@ -6,9 +6,11 @@ import unicode
 import server/backend { Tx, User }
 import ../share/parts { Part }
 import ./access
-import ./access { Offer }
 import ./films
 import ./state { database, Invitation, Seat, State }
+
+// All that someone may know of a film before they've accepted.
+pub data Offer { film_id: Text, key id: Text, title: Text, part: Part, sender: Text }
 
 export query mine(user: User) -> List<Offer> {
   access.offers_to(database.state(), state.address_of(database.members(), user.id))

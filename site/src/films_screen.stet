@@ -1,13 +1,17 @@
-// The first screen, which lists someone's films.
+// The first screen, which lists someone's films and invitations.
 import icons { Icon }
+import router
 import widgets/dialog
 import ../../share/frames { FrameRate }
 import ../../share/parts { Part }
-import ../../src/films
+import ../../src/films { ShownFilm }
+import ../../src/invitations { Offer }
 import ./layout { Empty, Field, Shell }
+import ./part_badge { MyPart }
 
 view FilmsScreen() at "/" in Shell {
   live my_films = await Server.films.mine()
+  live offers = await Server.invitations.mine()
   var is_starting = false
 
   <title>"Your films"</title>
@@ -19,26 +23,61 @@ view FilmsScreen() at "/" in Shell {
         "Start a film"
       </button>
     </header>
-    if @my_films.is_empty() {
+    for offer in @offers { <OfferRow offer={offer}/> }
+    if @my_films.is_empty() and @offers.is_empty() {
       <Empty title="No films yet">
         "Start one and invite the other two, or ask them to invite the address that you signed in with."
       </Empty>
     }
     <ul class="films">
-      for film in @my_films {
-        <li><h2>{film.title}</h2></li>
-      }
+      for film in @my_films { <FilmCard film={film}/> }
     </ul>
     if @is_starting { <StartFilm on.close={@is_starting = false}/> }
   </main>
+}
+
+view OfferRow(offer: Offer) {
+  <div class="offer card row part-{offer.part.name}">
+    <p>"{offer.sender} has asked you to be the {offer.part.name} of " <strong>{offer.title}</strong> "."</p>
+    <button class="ghost end" on.click={await Server.invitations.decline(offer.film_id, offer.id)}>
+      "Decline"
+    </button>
+    <button
+      on.click={
+        await Server.invitations.accept(offer.film_id, offer.id)
+        router.push("/films/{offer.film_id}")
+      }
+    >
+      "Accept"
+    </button>
+  </div>
+}
+
+view FilmCard(film: ShownFilm) {
+  <li>
+    <a class="card" href="/films/{film.id}" aria-label={film.title}>
+      <h2>{film.title}</h2>
+      <dl>
+        for entry in film.crew key entry.part {
+          <dt>{entry.part.title}</dt>
+          match entry.filling {
+            :held(holder) => <dd>{holder.name}</dd>
+            :invited(_) => <dd class="muted">"Invited"</dd>
+            :open => <dd class="muted">"Nobody yet"</dd>
+          }
+        }
+      </dl>
+      <MyPart part={film.my_part}/>
+    </a>
+  </li>
 }
 
 view StartFilm(on.close) {
   <dialog.Dialog aria-label="New film" on.close={on.close()}>
     <form
       on.submit={
-        _ = await Server.films.start(form)
-        on.close()
+        id = await Server.films.start(form)
+        router.push("/films/{id}")
       }
     >
       <h2>"New film"</h2>

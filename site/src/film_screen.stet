@@ -1,0 +1,22 @@
+// One film, with its crew.
+import ../../src/films
+import ./crew { CrewCards }
+import ./layout { Shell }
+import ./part_badge { MyPart }
+
+view FilmScreen(film_id: Text) at "/films/{film_id}" in Shell {
+  live film = await Server.films.one(film_id)
+
+  <title>{@film.title}</title>
+  <main class="flow">
+    <header>
+      <hgroup>
+        <nav class="crumbs" aria-label="Breadcrumbs"><a href="/">"Films"</a></nav>
+        <h1>{@film.title}</h1>
+        <p>"{@film.rate.label} frames a second"</p>
+      </hgroup>
+      <MyPart part={@film.my_part}/>
+    </header>
+    <CrewCards film={@film}/>
+  </main>
+}
