@@ -30,3 +30,4 @@ What's scored:
 - Anyone on a film can invite someone to a part that's open. An invitation isn't mailed. It waits on the invitee's first screen, and ends if its sender leaves.
 - Anyone can leave a film, except the last person on it, who can delete it instead.
 - Frames are counted from 0. A moment's frame is counted from the start of its untrimmed shot.
+- Timecodes are minutes, seconds and frames from the start of the scene, and are never drop-frame.

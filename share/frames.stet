@@ -12,3 +12,19 @@ pub table FrameRate | label: Str | frames: Int | seconds: Int {
   fps_50            | "50"       | 50          | 1
   fps_60            | "60"       | 60          | 1
 }
+
+// The frames in one second of timecode, which is 24 for 23.976.
+pub fn FrameRate.base(self) -> Int { @frames.ceil_div(@seconds) }
+
+// Writes minutes, seconds and frames, with hours if there are any. No frame numbers are dropped.
+pub fn FrameRate.timecode(self, frame: Int) -> Text {
+  (seconds, frames) = (frame.abs() / @base(), frame.abs() % @base())
+  sign = if frame < 0 { "−" } else { "" }
+  hours = if seconds >= 3600 { "{seconds / 3600}:" } else { "" }
+  "{sign}{hours}{(seconds / 60 % 60).zero_pad(2)}:{(seconds % 60).zero_pad(2)}:{frames.zero_pad(2)}"
+}
+
+expect FrameRate.fps_24.timecode(23) == "00:00:23"
+expect FrameRate.fps_23_976.timecode(1465) == "01:01:01"
+expect FrameRate.fps_25.timecode(90_026) == "1:00:01:01"
+expect FrameRate.fps_24.timecode(-30) == "−00:01:06"

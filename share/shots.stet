@@ -1,0 +1,60 @@
+// The editor's shots, and where a frame of one of them falls in the scene.
+import ./words { Title }
+
+pub const max_shots = 300
+pub const max_length = 100_000
+
+pub type Length = Int where 1 <= it <= max_length, "Enter a whole number from 1 to 100,000."
+pub type Frames = Int where 0 <= it <= max_length, "Enter a whole number from 0 to 100,000."
+
+// `head` and `tail` are how many frames are trimmed from each end. Trims are kept apart from the
+// length so that a frame's number never changes, which is what keeps a moment on its picture.
+pub data Footage { name: Title, length: Length, head: Frames = 0, tail: Frames = 0 }
+  where head + tail < length, "Leave at least one frame, or else drop the shot from the cut."
+
+pub data Shot { key id: Text, footage: Footage, is_dropped: Bool = false }
+
+// How many of its frames are in the cut.
+pub fn Shot.kept(self) -> Frames {
+  if @is_dropped { 0 } else { @footage.length - @footage.head - @footage.tail }
+}
+
+pub fn Shot.shows(self, frame: Int) -> Bool {
+  claim result == (0 <= frame - @footage.head < @kept())
+
+  not @is_dropped and @footage.head <= frame < @footage.length - @footage.tail
+}
+
+pub fn total_length(shots: [Shot]) -> Int { shots.sum(shot => Int(shot.kept())) }
+
+pub fn index_of(shots: [Shot], id: Str) -> Size? { shots.find_where(shot => shot.id == id) }
+
+// Returns the frame of the scene that shows this frame of a shot, or none if it has been cut.
+pub fn position(shots: [Shot], shot_id: Str, frame: Int) -> Int? {
+  claim match index_of(shots, shot_id) {
+    some(i) if shots[i].shows(frame) =>
+      result == total_length(shots[..i]) + frame - shots[i].footage.head
+    else => result is none
+  }
+
+  // It never slides into the shot before its own, or the one after.
+  claim if result is some(at) {
+    index_of(shots, shot_id) is some(own)
+      and 0 <= at - total_length(shots[..own]) < shots[own].kept()
+  }
+
+  index = try index_of(shots, shot_id)
+  if not shots[index].shows(frame) { return none }
+  total_length(shots[..index]) + frame - shots[index].footage.head
+}
+
+// The reverse of `position`: which shot is on screen at this frame of the scene, and its frame.
+pub fn picture_at(shots: [Shot], scene_frame: Int) -> (Text, Int)? {
+  var left = scene_frame
+  for shot in shots {
+    if 0 <= left < shot.kept() { return (shot.id, shot.footage.head + left) }
+    left -= shot.kept()
+  }
+
+  none
+}
