@@ -1,0 +1,78 @@
+// A scene's three parts put together, which is where a moment becomes a hit or a miss.
+import ./beats
+import ./beats { Cue, Landing }
+import ./frames { FrameRate }
+import ./shots
+import ./shots { Frames, Shot }
+import ./words { Title }
+
+pub const max_marks = 200
+
+// `frame` counts from the start of the untrimmed shot.
+pub data Spotting { label: Title, shot_id: Text, frame: Frames, is_must_hit: Bool = false }
+
+// One of the director's moments. Moment is already the name of a point in time.
+pub data Mark { key id: Text, spotting: Spotting }
+
+// `cue` is none until the composer has set the music.
+pub data Plan { rate: FrameRate, shots: List<Shot> = [], marks: List<Mark> = [], cue: Cue? = none }
+
+pub fn Plan.length(self) -> Int { shots.total_length(@shots) }
+
+pub fn Plan.shot(self, id: Str) -> Shot? { @shots.first_where(shot => shot.id == id) }
+
+// Returns the moment's frame in the scene, or none if it has been trimmed away.
+pub fn Plan.frame_of(self, mark: Mark) -> Int? {
+  shots.position(@shots, mark.spotting.shot_id, mark.spotting.frame)
+}
+
+pub fn Plan.landing_of(self, mark: Mark) -> Landing? {
+  claim if @cue is some(music) and @frame_of(mark) is some(frame) {
+    result == beats.landing(@rate, music, frame)
+  } else {
+    result is none
+  }
+
+  beats.landing(@rate, try @cue, try @frame_of(mark))
+}
+
+pub fn Plan.is_hit(self, mark: Mark) -> Bool {
+  // A moment that the audience won't see is never a hit.
+  claim if result {
+    @shots.any(shot => shot.id == mark.spotting.shot_id and shot.shows(mark.spotting.frame))
+  }
+
+  @landing_of(mark)?.is_hit else false
+}
+
+// The moments that are hits in `before`, and aren't in `after`. Swap the two for those gained.
+pub fn lost_hits(before: Plan, after: Plan) -> List<Mark> {
+  claim every mark in result {
+    before.marks.has(mark) and before.is_hit(mark) and not after.is_hit(mark)
+  }
+
+  claim every mark in before.marks {
+    if before.is_hit(mark) and not after.is_hit(mark) { result.has(mark) }
+  }
+
+  before.marks.filter(mark => before.is_hit(mark) and not after.is_hit(mark))
+}
+
+// All that scoring needs to know of a moment.
+pub data Target { frame: Int, is_must_hit: Bool }
+
+fn Plan.target(self, mark: Mark) -> Target? {
+  Target { frame: try @frame_of(mark), is_must_hit: mark.spotting.is_must_hit }
+}
+
+// The moments that are scored.
+pub fn Plan.targets(self) -> List<Target> {
+  claim result.size == @marks.count(mark => @frame_of(mark) is not none)
+  claim every target in result {
+    any mark in @marks {
+      @frame_of(mark) == target.frame and mark.spotting.is_must_hit == target.is_must_hit
+    }
+  }
+
+  @marks.filter_map(mark => @target(mark))
+}

@@ -1,0 +1,37 @@
+import ./shots { shot }
+
+pub fn mark(label: Str, shot_id: Str, frame: Int, is_must_hit: Bool = false) -> Mark {
+  Mark { id: label, spotting: Spotting { label, shot_id, frame, is_must_hit } }
+}
+
+// A beat is 12 frames. The moments are at 24, 49, 72 and 90, so all but the last are hits.
+pub fn sample() -> Plan {
+  Plan {
+    rate: :fps_24,
+    shots: [shot("hall", 50), shot("door", 50)],
+    marks: [
+      mark("step", "hall", 24), mark("look", "hall", 49), mark("slam", "door", 22),
+      mark("gasp", "door", 40),
+    ],
+    cue: Cue { tempo: 120, tolerance: 1 },
+  }
+}
+
+fn labels(marks: [Mark]) -> List<Text> { marks.map(it => it.spotting.label) }
+
+test "a trim loses the hit that it cuts out and the one that it shifts, and may gain another" {
+  trimmed = Plan { ..sample(), shots: [shot("hall", 50, tail: 6), shot("door", 50)] }
+  expect labels(lost_hits(sample(), trimmed)) == ["look", "slam"]
+  expect labels(lost_hits(trimmed, sample())) == ["gasp"]
+  expect trimmed.targets().map(it => it.frame) == [24, 66, 84]
+}
+
+test "a trim of one whole beat keeps the hits that follow it" {
+  trimmed = Plan { ..sample(), shots: [shot("hall", 50), shot("door", 50, head: 12)] }
+  expect lost_hits(sample(), trimmed).is_empty()
+}
+
+test "nothing is a hit before there's music" {
+  silent = Plan { ..sample(), cue: none }
+  expect not silent.marks.any(it => silent.is_hit(it))
+}

@@ -1,0 +1,64 @@
+// Scoring a piece of music against the moments, and ranking the tempos by that.
+import ./beats
+import ./beats { Cue, Hundredths, Tempo, WholeTempo }
+import ./frames { FrameRate }
+import ./plan { Target }
+
+// `average_error` is in frames, and is over the hits alone.
+pub data Score { must_hits: Int, hits: Int, average_error: Hundredths }
+
+pub fn score(rate: FrameRate, cue: Cue, targets: [Target]) -> Score {
+  claim result.hits == targets.count(target => beats.landing(rate, cue, target.frame).is_hit)
+  claim result.must_hits
+    == targets.count(target => target.is_must_hit and beats.landing(rate, cue, target.frame).is_hit)
+
+  hits = targets.filter(target => beats.landing(rate, cue, target.frame).is_hit)
+  error = hits.sum(target => beats.landing(rate, cue, target.frame).offset.units.abs())
+  average = if hits.is_empty() { 0 } else { beats.divide_rounding(error, hits.size) }
+  Score {
+    must_hits: hits.count(target => target.is_must_hit),
+    hits: hits.size,
+    average_error: Hundredths.units(average),
+  }
+}
+
+pub fn Score.catches_more_than(self, other: Score) -> Bool {
+  (@must_hits, @hits) > (other.must_hits, other.hits)
+}
+
+pub data Ranked { tempo: WholeTempo, score: Score }
+
+pub fn at_tempo(cue: Cue, tempo: WholeTempo) -> Cue {
+  claim result.tempo.units == tempo * 100 and result == Cue { ..cue, tempo: result.tempo }
+
+  Cue { ..cue, tempo: Hundredths.units(tempo * 100) }
+}
+
+spec fn may_come_before(a: Ranked, b: Ranked) -> Bool {
+  if a.score.must_hits != b.score.must_hits { return a.score.must_hits > b.score.must_hits }
+  if a.score.hits != b.score.hits { return a.score.hits > b.score.hits }
+  if a.score.average_error != b.score.average_error {
+    return a.score.average_error < b.score.average_error
+  }
+
+  a.tempo <= b.tempo
+}
+
+// Tries each whole tempo in the cue's range, with its start and its tolerance, and gives the best
+// first.
+pub fn rank(rate: FrameRate, cue: Cue, targets: [Target]) -> List<Ranked> {
+  claim result.size == cue.fastest - cue.slowest + 1
+  claim every tempo in cue.slowest..=cue.fastest { result.any(row => row.tempo == tempo) }
+  claim every row in result { row.score == score(rate, at_tempo(cue, row.tempo), targets) }
+  claim every i in 1..result.size { may_come_before(result[i - 1], result[i]) }
+
+  var rows = List<Ranked>()
+  for tempo in cue.slowest..=cue.fastest {
+    rows.push(Ranked { tempo, score: score(rate, at_tempo(cue, tempo), targets) })
+  }
+
+  rows.sort_by(
+    row => (-row.score.must_hits, -row.score.hits, row.score.average_error.units, row.tempo)
+  )
+  rows
+}
