@@ -31,3 +31,4 @@ What's scored:
 - Anyone can leave a film, except the last person on it, who can delete it instead.
 - Frames are counted from 0. A moment's frame is counted from the start of its untrimmed shot.
 - Timecodes are minutes, seconds and frames from the start of the scene, and are never drop-frame.
+- Anyone on a film can add a scene, rename it or put it aside. A scene is never deleted by itself, since it holds all three people's work.

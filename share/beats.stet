@@ -1,6 +1,7 @@
 // The composer's music, and how far a frame falls from its beats. A beat seldom lasts a whole
 // number of frames, so this counts in ticks that divide both exactly, and rounds nothing before it
 // decides.
+import json { Json }
 import ./frames { FrameRate }
 
 pub type Hundredths = Decimal(2)
@@ -23,6 +24,9 @@ pub data Cue {
   slowest: WholeTempo = 80,
   fastest: WholeTempo = 140,
 } where slowest <= fastest, "The slowest tempo to rank can't be above the fastest."
+
+// The whole crew may see all of a cue.
+pub Cue is Json
 
 pub fn ticks_per_beat(rate: FrameRate) -> Int { 6000 * rate.frames }
 

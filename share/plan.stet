@@ -1,4 +1,5 @@
 // A scene's three parts put together, which is where a moment becomes a hit or a miss.
+import json { Json }
 import ./beats
 import ./beats { Cue, Landing }
 import ./frames { FrameRate }
@@ -13,6 +14,10 @@ pub data Spotting { label: Title, shot_id: Text, frame: Frames, is_must_hit: Boo
 
 // One of the director's moments. Moment is already the name of a point in time.
 pub data Mark { key id: Text, spotting: Spotting }
+
+// The whole crew may see all of a moment.
+pub Mark is Json
+pub Spotting is Json
 
 // `cue` is none until the composer has set the music.
 pub data Plan { rate: FrameRate, shots: List<Shot> = [], marks: List<Mark> = [], cue: Cue? = none }

@@ -1,4 +1,5 @@
 // The editor's shots, and where a frame of one of them falls in the scene.
+import json { Json }
 import ./words { Title }
 
 pub const max_shots = 300
@@ -13,6 +14,10 @@ pub data Footage { name: Title, length: Length, head: Frames = 0, tail: Frames =
   where head + tail < length, "Leave at least one frame, or else drop the shot from the cut."
 
 pub data Shot { key id: Text, footage: Footage, is_dropped: Bool = false }
+
+// The whole crew may see all of a shot.
+pub Shot is Json
+pub Footage is Json
 
 // How many of its frames are in the cut.
 pub fn Shot.kept(self) -> Frames {

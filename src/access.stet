@@ -2,23 +2,52 @@
 // test the user themselves.
 import calls
 import server/backend { Tx, User }
+import server/private_rows { Private, Reader }
 import ../share/parts { Part }
+import ../share/plan { Plan }
 import ./invitations { Offer }
-import ./state { Film, Invitation, State }
+import ./state { Film, Invitation, Scene, State }
 
 // Someone who is on a film. Only this module can make one, so an export can't skip the check.
-pub check Crew { pub readonly film_id: Text, pub readonly user_id: Text, pub readonly part: Part }
-
-// A stranger is told the same whether or not the film exists.
-fn crew_member(db: State, user_id: Str, film_id: Str) -> Crew {
-  part = db.part_of(film_id, user_id)
-    else fail calls.not_found("You aren't on this film, or it has been deleted.")
-  Crew { film_id, user_id, part }
+pub check Crew {
+  pub readonly film_id: Text,
+  pub readonly user_id: Text,
+  pub readonly part: Part,
+  reader: Reader,
 }
 
-pub fn viewer(db: State, user: User, film_id: Str) -> Crew { crew_member(db, user.id, film_id) }
+// A stranger is told the same whether or not the film exists.
+pub fn viewer(db: State, user: User, film_id: Str) -> Crew {
+  claim succeeds == (db.part_of(film_id, user.id) is not none)
+  claim if succeeds { result.reader.owner == film_id }
 
-pub fn writer(db: State, tx: Tx, film_id: Str) -> Crew { crew_member(db, tx.user_id, film_id) }
+  part = db.part_of(film_id, user.id) else fail not_on_film()
+  Crew { film_id, user_id: user.id, part, reader: private_rows.read_as(film_id) }
+}
+
+// The same inside a change, where the rules go by `tx`.
+pub fn writer(db: State, tx: Tx, film_id: Str) -> Crew {
+  claim succeeds == (db.part_of(film_id, tx.user_id) is not none)
+  claim if succeeds { result.reader.owner == film_id }
+
+  part = db.part_of(film_id, tx.user_id) else fail not_on_film()
+  Crew { film_id, user_id: tx.user_id, part, reader: private_rows.read_as(film_id) }
+}
+
+fn not_on_film() -> calls.CallError {
+  calls.not_found("You aren't on this film, or it has been deleted.")
+}
+
+pub fn writer_of(db: State, tx: Tx, film_id: Str, part: Part) -> Crew {
+  claim succeeds == (db.part_of(film_id, tx.user_id) == part)
+
+  crew = writer(db, tx, film_id)
+  if crew.part != part {
+    fail calls.forbidden("Only the {part.name} can change the {part.work}.")
+  }
+
+  crew
+}
 
 // Gives the newest film first.
 pub fn films_of(db: State, user: User) -> List<Crew> {
@@ -33,6 +62,25 @@ pub fn film(db: State, crew: Crew) -> Film {
 pub fn may_dismiss(db: State, crew: Crew, person_id: Str) -> Bool {
   film(db, crew).starter_id == crew.user_id and person_id != crew.user_id
 }
+
+// ## Scenes
+
+pub fn scene(db: State, crew: Crew, id: Str) -> Scene {
+  crew.open(db.scenes.get((crew.film_id, id))) else fail calls.not_found("There's no such scene.")
+}
+
+pub fn plan(db: State, crew: Crew, scene_id: Str) -> Plan {
+  _ = scene(db, crew, scene_id)
+  key = (crew.film_id, Text(scene_id))
+  Plan {
+    rate: film(db, crew).rate,
+    shots: crew.open(db.cuts.get(key)) else [],
+    marks: crew.open(db.marks.get(key)) else [],
+    cue: crew.open(db.cues.get(key)),
+  }
+}
+
+fn Crew.open<T: Copy + Owned>(self, stored: Private<T>?) -> T? { (try stored).read(@reader) }
 
 // ## Invitations
 

@@ -40,4 +40,8 @@ export mutation delete_film(edit db: State, edit tx: Tx, film_id: Text) {
   db.films.remove(film_id)
   _ = db.seats.remove_range(:under(film_id))
   _ = db.invitations.remove_range(:under(film_id))
+  _ = db.scenes.remove_range(:under(film_id))
+  _ = db.cuts.remove_range(:under(film_id))
+  _ = db.marks.remove_range(:under(film_id))
+  _ = db.cues.remove_range(:under(film_id))
 }

@@ -2,10 +2,14 @@
 // and each change is synced to a log on disk before the reply is sent.
 import unicode
 import server/members
+import server/private_rows { Private }
 import server/saved_state { Tx }
 import server/store
+import ../share/beats { Cue }
 import ../share/frames { FrameRate }
 import ../share/parts { Part }
+import ../share/plan { Mark }
+import ../share/shots { Shot }
 import ../share/words { Title }
 import ./roles { Role }
 
@@ -38,6 +42,8 @@ pub InvitationIndexes is store.Indexes<(Text, Text), Invitation> {
   }
 }
 
+pub data Scene { title: Title, is_aside: Bool = false }
+
 pub type State {
   pub names: store.Table<Text, UserName> = store.Table(),  // by user id
   pub films: store.Table<Text, Film> = store.Table(),
@@ -48,6 +54,13 @@ pub type State {
   // By film and an id of their own.
   pub invitations: store.Table<(Text, Text), Invitation, store.InMemory, InvitationIndexes> =
     store.Table(),
+
+  // These are by film and scene, and each row's owner is its film. Each part has a table of its
+  // own, so that the rules can say who may write to it. A part that's empty has no row.
+  pub scenes: store.Table<(Text, Text), Private<Scene>> = store.Table(),
+  pub cuts: store.Table<(Text, Text), Private<List<Shot>>> = store.Table(),
+  pub marks: store.Table<(Text, Text), Private<List<Mark>>> = store.Table(),
+  pub cues: store.Table<(Text, Text), Private<Cue>> = store.Table(),
 }
 
 pub State is store.Tables
@@ -100,7 +113,7 @@ pub State is saved_state.Stored {
   // This runs after every change, whichever mutation, job or sign-up made it. If a rule is broken,
   // nothing is saved.
   fn rules(before: State, after: State, edit tx: Tx) {
-    State { names, films, seats, invitations } = after
+    State { names, films, seats, invitations, scenes, cuts, marks, cues } = after
     user_id = copy tx.user_id
 
     only_own_name = names.all_changes(before.names, (member_id, _, _) => member_id == user_id)
@@ -142,5 +155,35 @@ pub State is saved_state.Stored {
 
     kept_invitations = tx.keeps_rule("only a film's crew can invite someone to it", crew_invites)
     proved require kept_invitations
+
+    by_crew = scenes.all_changes(before.scenes, (key, _, scene) => {
+      before.part_of(key.0, user_id) is not none and (scene is not none or not films.has(key.0))
+    })
+
+    kept_scenes =
+      tx.keeps_rule("only its crew changes a scene, which lasts as long as its film", by_crew)
+    proved require kept_scenes
+
+    // The one exception to each of these is a row that goes with its film.
+    by_editor = cuts.all_changes(before.cuts, (key, _, cut) => {
+      before.part_of(key.0, user_id) == :editor or (cut is none and not films.has(key.0))
+    })
+
+    kept_cuts = tx.keeps_rule("only the editor changes the shots", by_editor)
+    proved require kept_cuts
+
+    by_director = marks.all_changes(before.marks, (key, _, marked) => {
+      before.part_of(key.0, user_id) == :director or (marked is none and not films.has(key.0))
+    })
+
+    kept_marks = tx.keeps_rule("only the director changes the moments", by_director)
+    proved require kept_marks
+
+    by_composer = cues.all_changes(before.cues, (key, _, cue) => {
+      before.part_of(key.0, user_id) == :composer or (cue is none and not films.has(key.0))
+    })
+
+    kept_cues = tx.keeps_rule("only the composer changes the music", by_composer)
+    proved require kept_cues
   }
 }

@@ -1,6 +1,11 @@
 // These tests break each rule in `State.rules` on purpose. The mutations never do, so nothing else
 // would notice if a rule were weakened or removed.
 
+import ../share/plan { mark }
+import ../share/shots { shot }
+
+const cellar: (Text, Text) = ("film", "cellar")
+
 // Eve started a film and edits it, Dan directs and Cora composes. Lee used to direct.
 fn sample_state() -> State {
   var sample = State {}
@@ -9,6 +14,10 @@ fn sample_state() -> State {
   sample.seats.insert(("film", "dan"), Seat { part: :director })
   sample.seats.insert(("film", "cora"), Seat { part: :composer })
   sample.seats.insert(("film", "lee"), Seat { part: :director, has_left: true })
+  sample.scenes.insert(cellar, Private("film", Scene { title: "Cellar" }))
+  sample.cuts.insert(cellar, Private("film", [shot("door", 50)]))
+  sample.marks.insert(cellar, Private("film", [mark("slam", "door", 20)]))
+  sample.cues.insert(cellar, Private("film", Cue {}))
   sample
 }
 
@@ -49,4 +58,29 @@ test "only a film's crew can invite someone to it" {
 
 test "only the last person on a film can delete it" {
   expect refusal(each("eve", "lee", "mal"), db => db.films.remove("film")).contains("last person")
+}
+
+test "only its crew changes a scene, which lasts as long as its film" {
+  renamed = Private("film", Scene { title: "Attic" })
+  expect refusal(each("eve", "dan", "cora"), db => db.scenes.put(cellar, renamed)) == ""
+  expect refusal(each("lee", "mal"), db => db.scenes.put(cellar, renamed)).contains("its crew")
+  expect refusal("eve", db => db.scenes.remove(cellar)).contains("its crew")
+}
+
+test "only the editor changes the shots" {
+  user = each("eve", "dan", "cora", "lee", "mal")
+  refused = refusal(user, db => db.cuts.put(cellar, Private("film", [shot("door", 40)])))
+  expect if user == "eve" { refused == "" } else { refused.contains("only the editor") }
+}
+
+test "only the director changes the moments" {
+  user = each("eve", "dan", "cora", "lee", "mal")
+  refused = refusal(user, db => db.marks.remove(cellar))
+  expect if user == "dan" { refused == "" } else { refused.contains("only the director") }
+}
+
+test "only the composer changes the music" {
+  user = each("eve", "dan", "cora", "lee", "mal")
+  refused = refusal(user, db => db.cues.put(cellar, Private("film", Cue { tolerance: 9 })))
+  expect if user == "cora" { refused == "" } else { refused.contains("only the composer") }
 }

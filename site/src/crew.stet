@@ -1,5 +1,4 @@
 // Who has each of a film's parts, and the ways to change that.
-import email { Email }
 import router
 import widgets/dialog
 import ../../share/parts { Part }
@@ -16,7 +15,9 @@ pub view CrewCards(film: ShownFilm) {
 
 view CrewCard(film: ShownFilm, entry: CrewPart) {
   <li class="card part-{entry.part.name}">
-    <h3><PartIcon part={entry.part}/>{entry.part.title}<small>"sets the {entry.part.work}"</small></h3>
+    <h3>
+      <PartIcon part={entry.part}/>{entry.part.title}<small>"sets the {entry.part.work}"</small>
+    </h3>
     match entry.filling {
       :held(holder) => <Held film={film} part={entry.part} holder={holder}/>
       :invited(invited) => <Waiting film_id={film.id} invited={invited}/>
@@ -29,7 +30,12 @@ view Held(film: ShownFilm, part: Part, holder: Holder) {
   fn dismiss() {
     (film_id, person_id) = (copy film.id, copy holder.id)
     detail = "They'll no longer see it. Their {part.work} will stay, for the next {part.name}."
-    if await dialog.confirm("Take {holder.name} off the film?", detail, accept: "Take off", is_destructive: true) {
+    if await dialog.confirm(
+      "Take {holder.name} off the film?",
+      detail,
+      accept: "Take off",
+      is_destructive: true,
+    ) {
       await Server.leaving.dismiss(film_id, person_id)
     }
   }
@@ -57,7 +63,12 @@ view LeaveButton(film: ShownFilm) {
 
   fn delete() {
     detail = "Every scene in it will be gone for good."
-    if await dialog.confirm("Delete {film.title}?", detail, accept: "Delete it", is_destructive: true) {
+    if await dialog.confirm(
+      "Delete {film.title}?",
+      detail,
+      accept: "Delete it",
+      is_destructive: true,
+    ) {
       await Server.leaving.delete_film(film.id)
       router.push("/")
     }
@@ -87,7 +98,14 @@ view Waiting(film_id: Str, invited: Invited) {
 view InviteForm(film_id: Str, part: Part) {
   <form class="row" on.submit={await Server.invitations.send(film_id, part, form)}>
     <div>
-      <input name="to" type="email" aria-label="{part.title}'s email" placeholder="Their email" required autocomplete="off"/>
+      <input
+        name="to"
+        type="email"
+        aria-label="{part.title}'s email"
+        placeholder="Their email"
+        required
+        autocomplete="off"
+      />
     </div>
     <button aria-label="Invite the {part.name}">"Invite"</button>
   </form>

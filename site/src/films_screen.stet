@@ -38,7 +38,10 @@ view FilmsScreen() at "/" in Shell {
 
 view OfferRow(offer: Offer) {
   <div class="offer card row part-{offer.part.name}">
-    <p>"{offer.sender} has asked you to be the {offer.part.name} of " <strong>{offer.title}</strong> "."</p>
+    <p>
+      "{offer.sender} has asked you to be the {offer.part.name} of "
+      <strong>{offer.title}</strong> "."
+    </p>
     <button class="ghost end" on.click={await Server.invitations.decline(offer.film_id, offer.id)}>
       "Decline"
     </button>

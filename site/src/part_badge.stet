@@ -11,5 +11,7 @@ pub view PartIcon(part: Part) {
 }
 
 pub view MyPart(part: Part) {
-  <span class="badge part-badge part-{part.name}"><PartIcon part={part}/>"You're the {part.name}"</span>
+  <span class="badge part-badge part-{part.name}">
+    <PartIcon part={part}/>"You're the {part.name}"
+  </span>
 }

@@ -1,0 +1,49 @@
+// A film's scenes. Anyone on the film can add one, rename it or put it aside, since none of that
+// changes anyone's work.
+import calls { Edit }
+import server/backend { Tx, User }
+import server/private_rows { Private }
+import ../share/plan { Plan }
+import ../share/words { Title }
+import ./access
+import ./access { Crew }
+import ./state { Scene, State }
+
+pub data SceneId { film_id: Text, scene_id: Text }
+
+pub fn SceneId.key(self) -> (Text, Text) { (@film_id, @scene_id) }
+
+pub data ShownScene { key id: Text, title: Title, is_aside: Bool, plan: Plan }
+
+fn shown(db: State, crew: Crew, id: Str) -> ShownScene {
+  scene = access.scene(db, crew, id)
+  ShownScene { id, title: scene.title, is_aside: scene.is_aside, plan: access.plan(db, crew, id) }
+}
+
+export query list(user: User, db: State, film_id: Text) -> List<ShownScene> {
+  crew = access.viewer(db, user, film_id)
+  db.scenes.all().under(crew.film_id).keys().map(key => shown(db, crew, key.1))
+}
+
+export query one(user: User, db: State, at: SceneId) -> ShownScene {
+  shown(db, access.viewer(db, user, at.film_id), at.scene_id)
+}
+
+export mutation add(edit db: State, edit tx: Tx, film_id: Text, title: Title) -> Text {
+  crew = access.writer(db, tx, film_id)
+  id = tx.new_id()
+  db.scenes.insert((crew.film_id, id), Private(crew.film_id, Scene { title }))
+  id
+}
+
+export mutation rename(edit db: State, edit tx: Tx, at: SceneId, title: Edit<Title>) -> Title {
+  var scene = access.scene(db, access.writer(db, tx, at.film_id), at.scene_id)
+  scene.title = title.over(scene.title)
+  db.scenes.put(at.key(), Private(at.film_id, scene))
+  scene.title
+}
+
+export mutation set_aside(edit db: State, edit tx: Tx, at: SceneId, is_aside: Bool) {
+  scene = access.scene(db, access.writer(db, tx, at.film_id), at.scene_id)
+  db.scenes.put(at.key(), Private(at.film_id, Scene { ..scene, is_aside }))
+}
