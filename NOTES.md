@@ -32,3 +32,4 @@ What's scored:
 - Frames are counted from 0. A moment's frame is counted from the start of its untrimmed shot.
 - Timecodes are minutes, seconds and frames from the start of the scene, and are never drop-frame.
 - Anyone on a film can add a scene, rename it or put it aside. A scene is never deleted by itself, since it holds all three people's work.
+- A scene has at most 300 shots and 200 moments, and a shot at most 100,000 frames. A trim leaves at least one frame.

@@ -3,6 +3,7 @@ import server/backend
 import server/http
 import ./account
 import ./account_mail
+import ./cut
 import ./films
 import ./invitations
 import ./leaving
@@ -21,6 +22,7 @@ pub fn config() -> http.Config {
 // A file's add_routes serves its queries and mutations.
 pub fn add(edit router: backend.Router) {
   account.add_routes(edit router)
+  cut.add_routes(edit router)
   films.add_routes(edit router)
   invitations.add_routes(edit router)
   leaving.add_routes(edit router)
