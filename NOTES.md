@@ -33,3 +33,5 @@ What's scored:
 - Timecodes are minutes, seconds and frames from the start of the scene, and are never drop-frame.
 - Anyone on a film can add a scene, rename it or put it aside. A scene is never deleted by itself, since it holds all three people's work.
 - A scene has at most 300 shots and 200 moments, and a shot at most 100,000 frames. A trim leaves at least one frame.
+- The director can only put a moment on a frame that's in the cut. They may move one to another shot, which nothing else does.
+- A tempo is from 20 to 300, in hundredths. The tolerance is a whole number of frames, up to 24. The music may start before the scene does.

@@ -12,6 +12,10 @@ pub const max_marks = 200
 // `frame` counts from the start of the untrimmed shot.
 pub data Spotting { label: Title, shot_id: Text, frame: Frames, is_must_hit: Bool = false }
 
+pub fn Spotting.is_same_place(self, other: Spotting) -> Bool {
+  @shot_id == other.shot_id and @frame == other.frame
+}
+
 // One of the director's moments. Moment is already the name of a point in time.
 pub data Mark { key id: Text, spotting: Spotting }
 

@@ -7,6 +7,8 @@ import ./cut
 import ./films
 import ./invitations
 import ./leaving
+import ./moments
+import ./music
 import ./people
 import ./reset
 import ./scenes
@@ -26,6 +28,8 @@ pub fn add(edit router: backend.Router) {
   films.add_routes(edit router)
   invitations.add_routes(edit router)
   leaving.add_routes(edit router)
+  moments.add_routes(edit router)
+  music.add_routes(edit router)
   people.add_routes(edit router)
   reset.add_routes(edit router)
   scenes.add_routes(edit router)

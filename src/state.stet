@@ -186,4 +186,18 @@ pub State is saved_state.Stored {
     kept_cues = tx.keeps_rule("only the composer changes the music", by_composer)
     proved require kept_cues
   }
+
+  fn invariants(before: State, after: State, edit checks: saved_state.Checks) {
+    has_shots = after.cuts.all_changes(before.cuts, (key, _, _) => has_its_shots(after, key))
+      and after.marks.all_changes(before.marks, (key, _, _) => has_its_shots(after, key))
+    checks.guard_rule("a moment's shot is never deleted", has_shots)
+  }
+}
+
+// Whether each of a scene's moments is in one of its shots, even one that has been dropped.
+fn has_its_shots(db: State, key: (Text, Text)) -> Bool {
+  reader = private_rows.read_as(key.0)
+  marks = db.marks.get(key)?.read(reader) else return true
+  shots = db.cuts.get(key)?.read(reader) else []
+  marks.all(mark => shots.any(shot => shot.id == mark.spotting.shot_id))
 }

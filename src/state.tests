@@ -84,3 +84,10 @@ test "only the composer changes the music" {
   refused = refusal(user, db => db.cues.put(cellar, Private("film", Cue { tolerance: 9 })))
   expect if user == "cora" { refused == "" } else { refused.contains("only the composer") }
 }
+
+test "a moment's shot is never deleted" {
+  without_door: Private<List<Shot>> = Private("film", [shot("hall", 50)])
+  expect refusal("eve", db => db.cuts.put(cellar, without_door)).contains("moment's shot")
+  elsewhere: Private<List<Mark>> = Private("film", [mark("slam", "attic", 1)])
+  expect refusal("dan", db => db.marks.put(cellar, elsewhere)).contains("moment's shot")
+}

@@ -1,0 +1,102 @@
+import tasks
+import server/scenarios
+import ./cut { cut_scene, shot_named, trim_shot }
+import ./main { play }
+import ./scenes { Session }
+
+with scenarios
+
+// The moments are at frames 24, 95, 121 and 186.
+pub fn marked_scene() -> Session {
+  session = cut_scene()
+  add_mark(session, "Key turns", "Hall", 24)
+  add_mark(session, "She looks", "Hall", 95)
+  add_mark(session, "Door slams", "Door", 21, is_must_hit: true)
+  add_mark(session, "Bulb bursts", "Stairs", 26)
+  session
+}
+
+pub fn add_mark(session: Session, label: Str, shot: Str, frame: Int, is_must_hit: Bool = false) {
+  spotting = Spotting { label, shot_id: shot_named(session, shot).id, frame, is_must_hit }
+  session.director.send(Server.moments.add(session.at, spotting))
+}
+
+pub fn mark_named(session: Session, label: Str) -> Mark {
+  session.plan().marks.first_where(mark => mark.spotting.label == label)
+    else panic("no such moment")
+}
+
+fn frames(session: Session) -> List<Int> {
+  plan = session.plan()
+  plan.marks.map(mark => plan.frame_of(mark) else -1)
+}
+
+test "moments follow their shots through trims and moves, and come back with their frames" {
+  play(() => {
+    session = marked_scene()
+    marks = copy session.plan().marks
+    expect frames(session) == [24, 95, 121, 186]
+    trim_shot(session, "Hall", head: 4, tail: 5)
+    expect frames(session) == [20, -1, 112, 177]
+    session.editor.send(Server.cut.move(session.at, shot_named(session, "Hall").id, none))
+    expect frames(session) == [160, -1, 21, 86]
+    trim_shot(session, "Hall", head: 4, tail: 4)
+    session.editor.send(Server.cut.set_dropped(session.at, shot_named(session, "Door").id, true))
+    expect frames(session) == [100, 171, -1, 26]
+    expect session.plan().marks == marks
+  })
+}
+
+test "a moment can't be put on a frame that's cut, but one that's there can be renamed" {
+  play(() => {
+    session = marked_scene()
+    trim_shot(session, "Hall", head: 4, tail: 5)
+    for frame in [3, 95, 100] {
+      expect add_mark(session, "Late", "Hall", frame) fails calls.CallError(e)
+        and e.message == "Only frames 4 to 94 of Hall are in the cut."
+    }
+
+    looks = mark_named(session, "She looks")
+    moving = Edit.of(looks.spotting, Spotting { ..looks.spotting, frame: 96 })
+    expect session.director.send(Server.moments.change(session.at, looks.id, moving)) fails _
+    renaming = Edit.of(looks.spotting, Spotting { ..looks.spotting, label: "She stares" })
+    _ = session.director.send(Server.moments.change(session.at, looks.id, renaming))
+    expect mark_named(session, "She stares").spotting.frame == 95
+  })
+}
+
+test "the editor and the composer are refused every change to the moments" {
+  play(() => {
+    session = marked_scene()
+    slam = mark_named(session, "Door slams")
+    moving = Edit.of(slam.spotting, Spotting { ..slam.spotting, frame: 20 })
+    for other in [copy session.editor, copy session.composer] {
+      replies = [
+        other.post_call(Server.moments.add(session.at, slam.spotting)),
+        other.post_call(Server.moments.change(session.at, slam.id, moving)),
+        other.post_call(Server.moments.delete(session.at, Seen.of(slam))),
+      ]
+      expect replies.all(reply => reply.contains("Only the director can change the moments."))
+    }
+  })
+}
+
+test "if a shot is marked and deleted at once, only one of the two happens" {
+  play(() => {
+    session = cut_scene()
+    door = shot_named(session, "Door")
+    spotting = Spotting { label: "Slam", shot_id: door.id, frame: 5 }
+    simulate(only: [], () => {
+      replies = tasks.map_index(2, i => if i == 0 {
+        session.director.post_call(Server.moments.add(session.at, spotting))
+      } else {
+        session.editor.post_call(Server.cut.delete(session.at, Seen.of(door)))
+      })
+
+      expect replies.count(reply => reply.status() == 200) == 1
+      expect replies.any(
+        it => it.contains("has deleted that shot") or it.contains("but not deleted")
+      )
+    })
+  })
+}
