@@ -35,3 +35,4 @@ What's scored:
 - A scene has at most 300 shots and 200 moments, and a shot at most 100,000 frames. A trim leaves at least one frame.
 - The director can only put a moment on a frame that's in the cut. They may move one to another shot, which nothing else does.
 - A tempo is from 20 to 300, in hundredths. The tolerance is a whole number of frames, up to 24. The music may start before the scene does.
+- A hit that a change to the cut has lost stays flagged for everyone until it's a hit again, the director moves or deletes it, or the composer changes the start, the tempo or the tolerance. The history keeps it for good.

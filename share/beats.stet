@@ -28,6 +28,15 @@ pub data Cue {
 // The whole crew may see all of a cue.
 pub Cue is Json
 
+// The settings that decide what's a hit.
+pub fn Cue.timing(self) -> (Int, Tempo, Int) { (@start, @tempo, @tolerance) }
+
+// Writes 96 and 96.5, and not 96.00 and 96.50.
+pub fn tempo_text(tempo: Tempo) -> Text {
+  text = tempo.text()
+  Text(text.strip_suffix(".00") else text.strip_suffix("0") else text)
+}
+
 pub fn ticks_per_beat(rate: FrameRate) -> Int { 6000 * rate.frames }
 
 pub fn ticks_per_frame(rate: FrameRate, cue: Cue) -> Int { cue.tempo.units * rate.seconds }

@@ -43,3 +43,4 @@ test "the offset agrees with counting beats in seconds" (
 
 expect Cue { beats_per_bar: 3 }.bar_and_beat(0) == (1, 1)
 expect Cue { beats_per_bar: 3 }.bar_and_beat(5) == (2, 3)
+expect (tempo_text(120), tempo_text(96.5), tempo_text(96.05)) == ("120", "96.5", "96.05")

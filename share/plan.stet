@@ -30,6 +30,8 @@ pub fn Plan.length(self) -> Int { shots.total_length(@shots) }
 
 pub fn Plan.shot(self, id: Str) -> Shot? { @shots.first_where(shot => shot.id == id) }
 
+pub fn Plan.mark(self, id: Str) -> Mark? { @marks.first_where(mark => mark.id == id) }
+
 // Returns the moment's frame in the scene, or none if it has been trimmed away.
 pub fn Plan.frame_of(self, mark: Mark) -> Int? {
   shots.position(@shots, mark.spotting.shot_id, mark.spotting.frame)

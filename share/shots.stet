@@ -19,9 +19,11 @@ pub data Shot { key id: Text, footage: Footage, is_dropped: Bool = false }
 pub Shot is Json
 pub Footage is Json
 
+pub fn Footage.kept(self) -> Length { @length - @head - @tail }
+
 // How many of its frames are in the cut.
 pub fn Shot.kept(self) -> Frames {
-  if @is_dropped { 0 } else { @footage.length - @footage.head - @footage.tail }
+  if @is_dropped { 0 } else { @footage.kept() }
 }
 
 pub fn Shot.shows(self, frame: Int) -> Bool {

@@ -6,7 +6,7 @@ import server/private_rows { Private, Reader }
 import ../share/parts { Part }
 import ../share/plan { Plan }
 import ./invitations { Offer }
-import ./state { Film, Invitation, Scene, State }
+import ./state { Entry, Film, Invitation, Scene, State }
 
 // Someone who is on a film. Only this module can make one, so an export can't skip the check.
 pub check Crew {
@@ -79,6 +79,8 @@ pub fn plan(db: State, crew: Crew, scene_id: Str) -> Plan {
     cue: crew.open(db.cues.get(key)),
   }
 }
+
+pub fn entry(crew: Crew, stored: Private<Entry>) -> Entry? { stored.read(crew.reader) }
 
 fn Crew.open<T: Copy + Owned>(self, stored: Private<T>?) -> T? { (try stored).read(@reader) }
 

@@ -6,6 +6,7 @@ import ../share/plan { Plan }
 import ../share/shots
 import ../share/shots { Footage, max_shots, Shot }
 import ./access
+import ./history
 import ./scenes { SceneId }
 import ./state { State }
 
@@ -13,8 +14,9 @@ fn open(db: State, tx: Tx, at: SceneId) -> Plan {
   access.plan(db, access.writer_of(db, tx, at.film_id, :editor), at.scene_id)
 }
 
-fn save(edit db: State, at: SceneId, after: Plan) {
-  db.cuts.put(at.key(), Private(at.film_id, after.shots))
+fn save(edit db: State, edit tx: Tx, at: SceneId, plan: Plan, summary: Str) {
+  history.record(edit db, edit tx, at, plan, summary)
+  db.cuts.put(at.key(), Private(at.film_id, plan.shots))
 }
 
 fn find(plan: Plan, id: Str) -> Size {
@@ -30,7 +32,8 @@ export mutation add(edit db: State, edit tx: Tx, at: SceneId, added: List<Footag
   }
 
   for footage in added { plan.shots.push(Shot { id: tx.new_id(), footage }) }
-  save(edit db, at, plan)
+  what = if added is [only] { only.name } else { "{added.size} shots" }
+  save(edit db, edit tx, at, plan, "added {what}")
 }
 
 export mutation trim(
@@ -42,10 +45,19 @@ export mutation trim(
 ) -> Footage {
   var plan = open(db, tx, at)
   index = find(plan, id)
-  footage = change.over(plan.shots[index].footage)
+  was = copy plan.shots[index].footage
+  footage = change.over(was)
   plan.shots[index].footage = footage
-  save(edit db, at, plan)
+  save(edit db, edit tx, at, plan, describe_trim(was, footage))
   footage
+}
+
+fn describe_trim(was: Footage, now: Footage) -> Text {
+  lengths = "from {was.kept()} to {now.kept().with_noun("frame", "frames")}"
+  if now.kept() < was.kept() { return "trimmed {now.name} {lengths}" }
+  if now.kept() > was.kept() { return "lengthened {now.name} {lengths}" }
+  if now.head != was.head { return "slipped {now.name} to begin at its frame {now.head}" }
+  if now.name != was.name { "renamed {was.name} to {now.name}" } else { "changed {now.name}" }
 }
 
 // Puts a shot just before `next_id`, or else last.
@@ -55,7 +67,7 @@ export mutation move(edit db: State, edit tx: Tx, at: SceneId, id: Text, next_id
   shot = plan.shots.remove(find(plan, id))
   index = if next_id is some(next) { find(plan, next) } else { plan.shots.size }
   plan.shots.insert(index, shot)
-  save(edit db, at, plan)
+  save(edit db, edit tx, at, plan, "moved {shot.footage.name}")
 }
 
 // A shot that's dropped keeps its place and its moments, in case it's put back.
@@ -63,7 +75,8 @@ export mutation set_dropped(edit db: State, edit tx: Tx, at: SceneId, id: Text, 
   var plan = open(db, tx, at)
   index = find(plan, id)
   plan.shots[index].is_dropped = is_dropped
-  save(edit db, at, plan)
+  verb = if is_dropped { "dropped" } else { "put back" }
+  save(edit db, edit tx, at, plan, "{verb} {plan.shots[index].footage.name}")
 }
 
 // allow(mass-assignment): the shot that was seen is only compared.
@@ -77,5 +90,5 @@ export mutation delete(edit db: State, edit tx: Tx, at: SceneId, seen: Seen<Shot
     )
   }
 
-  save(edit db, at, plan)
+  save(edit db, edit tx, at, plan, "deleted {shot.footage.name}")
 }

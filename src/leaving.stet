@@ -44,4 +44,5 @@ export mutation delete_film(edit db: State, edit tx: Tx, film_id: Text) {
   _ = db.cuts.remove_range(:under(film_id))
   _ = db.marks.remove_range(:under(film_id))
   _ = db.cues.remove_range(:under(film_id))
+  _ = db.history.remove_range(:under(film_id))
 }

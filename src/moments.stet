@@ -5,6 +5,7 @@ import server/private_rows { Private }
 import ../share/plan { Mark, max_marks, Plan, Spotting }
 import ../share/shots { Footage }
 import ./access
+import ./history
 import ./scenes { SceneId }
 import ./state { State }
 
@@ -12,8 +13,9 @@ fn open(db: State, tx: Tx, at: SceneId) -> Plan {
   access.plan(db, access.writer_of(db, tx, at.film_id, :director), at.scene_id)
 }
 
-fn save(edit db: State, at: SceneId, after: Plan) {
-  db.marks.put(at.key(), Private(at.film_id, after.marks))
+fn save(edit db: State, edit tx: Tx, at: SceneId, plan: Plan, summary: Str) {
+  history.record(edit db, edit tx, at, plan, summary)
+  db.marks.put(at.key(), Private(at.film_id, plan.marks))
 }
 
 fn find(plan: Plan, id: Str) -> Size {
@@ -42,7 +44,7 @@ export mutation add(edit db: State, edit tx: Tx, at: SceneId, spotting: Spotting
   }
 
   plan.marks.push(Mark { id: tx.new_id(), spotting })
-  save(edit db, at, plan)
+  save(edit db, edit tx, at, plan, "marked {spotting.label}")
 }
 
 // A moment that has been trimmed away can still be renamed where it is.
@@ -56,9 +58,11 @@ export mutation change(
   var plan = open(db, tx, at)
   index = find(plan, id)
   spotting = change.over(plan.marks[index].spotting)
-  if not spotting.is_same_place(plan.marks[index].spotting) { check_in_cut(plan, spotting) }
+  is_moved = not spotting.is_same_place(plan.marks[index].spotting)
+  if is_moved { check_in_cut(plan, spotting) }
   plan.marks[index].spotting = spotting
-  save(edit db, at, plan)
+  verb = if is_moved { "moved" } else { "changed" }
+  save(edit db, edit tx, at, plan, "{verb} {spotting.label}")
   spotting
 }
 
@@ -67,5 +71,5 @@ export mutation delete(edit db: State, edit tx: Tx, at: SceneId, seen: Seen<Mark
   var plan = open(db, tx, at)
   mark = plan.marks.remove(find(plan, seen.value.id))
   seen.check_unchanged(mark)
-  save(edit db, at, plan)
+  save(edit db, edit tx, at, plan, "deleted {mark.spotting.label}")
 }

@@ -2,8 +2,10 @@
 import calls { Edit }
 import server/backend { Tx }
 import server/private_rows { Private }
-import ../share/beats { Cue }
+import ../share/beats { Cue, tempo_text }
+import ../share/plan { Plan }
 import ./access
+import ./history
 import ./scenes { SceneId }
 import ./state { State }
 
@@ -12,6 +14,13 @@ import ./state { State }
 export mutation set(edit db: State, edit tx: Tx, at: SceneId, change: Edit<Cue>) -> Cue {
   plan = access.plan(db, access.writer_of(db, tx, at.film_id, :composer), at.scene_id)
   cue = change.over(plan.cue else Cue {})
+  history.record(edit db, edit tx, at, Plan { ..plan, cue }, describe(plan.cue, cue))
   db.cues.put(at.key(), Private(at.film_id, cue))
   cue
+}
+
+fn describe(was: Cue?, now: Cue) -> Text {
+  if was?.timing() == now.timing() { return "changed the meter or the range to rank" }
+  tolerance = now.tolerance.with_noun("frame", "frames")
+  "set the music to {tempo_text(now.tempo)} BPM from frame {now.start}, within {tolerance}"
 }

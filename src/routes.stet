@@ -5,6 +5,7 @@ import ./account
 import ./account_mail
 import ./cut
 import ./films
+import ./history
 import ./invitations
 import ./leaving
 import ./moments
@@ -26,6 +27,7 @@ pub fn add(edit router: backend.Router) {
   account.add_routes(edit router)
   cut.add_routes(edit router)
   films.add_routes(edit router)
+  history.add_routes(edit router)
   invitations.add_routes(edit router)
   leaving.add_routes(edit router)
   moments.add_routes(edit router)

@@ -13,11 +13,25 @@ pub data SceneId { film_id: Text, scene_id: Text }
 
 pub fn SceneId.key(self) -> (Text, Text) { (@film_id, @scene_id) }
 
-pub data ShownScene { key id: Text, title: Title, is_aside: Bool, plan: Plan }
+pub data LostHit { key mark_id: Text, cause: Text }
+
+pub data ShownScene {
+  key id: Text,
+  title: Title,
+  is_aside: Bool,
+  plan: Plan,
+  losses: List<LostHit>,
+}
 
 fn shown(db: State, crew: Crew, id: Str) -> ShownScene {
-  scene = access.scene(db, crew, id)
-  ShownScene { id, title: scene.title, is_aside: scene.is_aside, plan: access.plan(db, crew, id) }
+  Scene { title, is_aside, losses } = access.scene(db, crew, id)
+  ShownScene {
+    id,
+    title,
+    is_aside,
+    plan: access.plan(db, crew, id),
+    losses: losses.map(loss => LostHit { mark_id: loss.mark_id, cause: loss.cause }),
+  }
 }
 
 export query list(user: User, db: State, film_id: Text) -> List<ShownScene> {

@@ -42,7 +42,20 @@ pub InvitationIndexes is store.Indexes<(Text, Text), Invitation> {
   }
 }
 
-pub data Scene { title: Title, is_aside: Bool = false }
+// A hit that a change to the cut has lost, and that nobody has answered yet.
+pub data Loss { mark_id: Text, cause: Text }
+
+pub data Scene { title: Title, is_aside: Bool = false, losses: List<Loss> = [] }
+
+// One change to a scene, with the labels of the hits that it lost and gained.
+pub data Entry {
+  time: Moment,
+  user_id: Text,
+  part: Part,
+  summary: Text,
+  lost: List<Text> = [],
+  gained: List<Text> = [],
+}
 
 pub type State {
   pub names: store.Table<Text, UserName> = store.Table(),  // by user id
@@ -61,6 +74,7 @@ pub type State {
   pub cuts: store.Table<(Text, Text), Private<List<Shot>>> = store.Table(),
   pub marks: store.Table<(Text, Text), Private<List<Mark>>> = store.Table(),
   pub cues: store.Table<(Text, Text), Private<Cue>> = store.Table(),
+  pub history: store.Table<(Text, Text, Text), Private<Entry>> = store.Table(),  // and by id
 }
 
 pub State is store.Tables
@@ -113,7 +127,7 @@ pub State is saved_state.Stored {
   // This runs after every change, whichever mutation, job or sign-up made it. If a rule is broken,
   // nothing is saved.
   fn rules(before: State, after: State, edit tx: Tx) {
-    State { names, films, seats, invitations, scenes, cuts, marks, cues } = after
+    State { names, films, seats, invitations, scenes, cuts, marks, cues, history } = after
     user_id = copy tx.user_id
 
     only_own_name = names.all_changes(before.names, (member_id, _, _) => member_id == user_id)
@@ -185,6 +199,13 @@ pub State is saved_state.Stored {
 
     kept_cues = tx.keeps_rule("only the composer changes the music", by_composer)
     proved require kept_cues
+
+    only_grows = history.all_changes(before.history, (key, old_entry, entry) => {
+      old_entry is none or (entry is none and not films.has(key.0))
+    })
+
+    kept_history = tx.keeps_rule("a scene's history is never rewritten", only_grows)
+    proved require kept_history
   }
 
   fn invariants(before: State, after: State, edit checks: saved_state.Checks) {

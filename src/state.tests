@@ -18,7 +18,12 @@ fn sample_state() -> State {
   sample.cuts.insert(cellar, Private("film", [shot("door", 50)]))
   sample.marks.insert(cellar, Private("film", [mark("slam", "door", 20)]))
   sample.cues.insert(cellar, Private("film", Cue {}))
+  sample.history.insert(("film", "cellar", "1"), entry("dropped Hall"))
   sample
+}
+
+fn entry(summary: Str) -> Private<Entry> {
+  Private("film", Entry { time: Moment.epoch(), user_id: "eve", part: :editor, summary })
 }
 
 // Returns the name of the rule that stops `user_id` from making this edit, or "" if none does.
@@ -90,4 +95,11 @@ test "a moment's shot is never deleted" {
   expect refusal("eve", db => db.cuts.put(cellar, without_door)).contains("moment's shot")
   elsewhere: Private<List<Mark>> = Private("film", [mark("slam", "attic", 1)])
   expect refusal("dan", db => db.marks.put(cellar, elsewhere)).contains("moment's shot")
+}
+
+test "a scene's history is never rewritten" {
+  expect refusal("eve", db => db.history.put(("film", "cellar", "2"), entry("added Hall"))) == ""
+  expect refusal("eve", db => db.history.put(("film", "cellar", "1"), entry("")))
+    .contains("history")
+  expect refusal("eve", db => db.history.remove(("film", "cellar", "1"))).contains("history")
 }

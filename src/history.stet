@@ -1,0 +1,75 @@
+// What each change did to a scene's hits. This is worked out when the change is saved, so it's true
+// of the plan as it was then, whatever the person's screen showed.
+import server/backend { Tx, User }
+import server/private_rows { Private }
+import ../share/parts { Part }
+import ../share/plan { lost_hits, Mark, Plan }
+import ./access
+import ./account
+import ./scenes { SceneId }
+import ./state { Entry, Loss, State }
+
+// Every mutation of a part calls this just before it saves `after`. `summary` follows the person's
+// name, as in "dropped Hall".
+pub fn record(edit db: State, edit tx: Tx, at: SceneId, after: Plan, summary: Str) {
+  crew = access.writer(db, tx, at.film_id)
+  before = access.plan(db, crew, at.scene_id)
+  if before == after { return }
+
+  lost = lost_hits(before, after)
+  entry = Entry {
+    time: tx.now,
+    user_id: crew.user_id,
+    part: crew.part,
+    summary,
+    lost: labels(lost),
+    gained: labels(lost_hits(after, before)),
+  }
+
+  db.history.insert((at.film_id, at.scene_id, tx.new_id()), Private(at.film_id, entry))
+
+  var scene = access.scene(db, crew, at.scene_id)
+  scene.losses.retain(loss => still_stands(loss, before, after))
+  if crew.part == :editor {
+    cause = "{account.name_of(db, crew.user_id)} {summary}"
+    for mark in lost { scene.losses.push(Loss { mark_id: mark.id, cause }) }
+  }
+
+  db.scenes.put(at.key(), Private(at.film_id, scene))
+}
+
+fn labels(marks: [Mark]) -> List<Text> { marks.map(mark => mark.spotting.label) }
+
+// A loss stands until the moment is a hit again, or someone answers it by moving the moment or
+// retiming the music.
+fn still_stands(loss: Loss, before: Plan, after: Plan) -> Bool {
+  (some(was), some(now)) = (before.mark(loss.mark_id), after.mark(loss.mark_id)) else return false
+  is_retimed = before.cue?.timing() != after.cue?.timing()
+  now.spotting.is_same_place(was.spotting) and not is_retimed and not after.is_hit(now)
+}
+
+pub data Change {
+  key id: Text,
+  time: Moment,
+  name: Text,
+  part: Part,
+  summary: Text,
+  lost: List<Text>,
+  gained: List<Text>,
+}
+
+// `older` is the cursor for the next page, if there is one.
+pub data Changes { newest_first: List<Change>, older: Text? }
+
+const page_size = 20
+
+export query page(user: User, db: State, at: SceneId, cursor: Text) -> Changes {
+  crew = access.viewer(db, user, at.film_id)
+  _ = access.scene(db, crew, at.scene_id)
+  found = db.history.all().under(at.key()).reversed().page(cursor, page_size, (key, stored) => {
+    Entry { time, user_id, part, summary, lost, gained } = try access.entry(crew, stored)
+    Change { id: key.2, time, name: account.name_of(db, user_id), part, summary, lost, gained }
+  })
+
+  Changes { newest_first: found.items, older: found.next }
+}
