@@ -1,13 +1,24 @@
+import calls { Edit, Seen }
 import server/access_test { Customer }
-import server/scenarios { anonymous }
+import server/scenarios { TestClient, anonymous }
 import server/two_worlds
+import ../share/beats { Cue }
+import ../share/plan { Spotting }
+import ../share/shots { Footage }
 import ./account { joined, signed_in }
+import ./history
+import ./invitations { accept_first, invite }
+import ./leaving { holder_id }
 import ./main { play }
+import ./music { scored_scene }
 import ./people { invited }
+import ./scenes { SceneId }
+import ./cut
+import ./films
+import ./moments
 
 // This fails if a user can see or change what's another's, or use what's only for staff. It finds
-// each export by itself, so keep it when you replace the example. If the app is meant to share
-// something, list that here.
+// each export by itself.
 test "each route keeps users apart" with scenarios {
   set_time_limit(5m)
   access_test.run(play, set_up_users, [
@@ -16,9 +27,31 @@ test "each route keeps users apart" with scenarios {
   ])
 }
 
-// The test above lets a `:shared` route send anything. This one plays a scene twice, changing only
-// a secret, and fails if any route then sends an outsider something different. Copy it for each
-// thing that your app hides, such as a private title or a bid.
+// These play a scene twice, changing only a secret, and fail if any route then sends an outsider
+// something different.
+test "an invitee, a former director and the site's staff can't tell what's in a scene"
+    with scenarios {
+  set_time_limit(5m)
+  two_worlds.run(play, worlds => {
+    session = scored_scene()
+    (invitee, admin) = (joined("ivy"), signed_in("admin"))
+    session.director.send(Server.leaving.leave(session.at.film_id))
+    invite(session.editor, session.at.film_id, :director, "ivy")
+    _ = worlds.secretly(
+      owner: session.editor,
+      outsiders: [copy invitee, copy session.director, copy admin, anonymous()],
+      () => session.editor.post_call(Server.cut.add(session.at, [
+        Footage { name: "Twist", length: 9 },
+      ])),
+    )
+
+    for outsider in [copy invitee, copy session.director, copy admin] {
+      _ = outsider.post_call(Server.scenes.one(session.at))
+      _ = outsider.post_call(Server.history.page(session.at, ""))
+    }
+  })
+}
+
 test "only staff can tell what a member's email address is" with scenarios {
   set_time_limit(5m)
   two_worlds.run(play, worlds => {
@@ -38,18 +71,65 @@ const only_for_admins = """
   /_calls/people/set_disabled
   """
 
-// This is called for each of two users, on one server. If the test can't make an export work, it
+// This is called for each of two crews, on one server. If the test can't make an export work, it
 // prints a line to add here, and a release waits for that.
 fn set_up_users(name: Str) -> Customer {
-  (user, signed_out, admin) = (joined(name), joined("old-{name}"), signed_in("admin"))
+  (editor, director, composer) = (joined(name), joined("dir-{name}"), joined("com-{name}"))
+  (signed_out, admin, (clerk, _)) =
+    (joined("old-{name}"), signed_in("admin"), invited("clerk-{name}", :staff))
   expect signed_out.post("/_calls/sign_out", "").status() == 204
-  ((clerk, _), (leaver, leaver_id)) =
-    (invited("clerk-{name}", :staff), invited("left-{name}", :staff))
+
+  // One film has a composer to dismiss. Its starter isn't among `people`, whose sessions may not
+  // outlast the test's own calls.
+  (lead, leaver) = (joined("lead-{name}"), joined("left-{name}"))
+  sequel_id = lead.send(Server.films.start("Sequel {name}", :fps_24, :editor))
+  invite(lead, sequel_id, :composer, "left-{name}")
+  accept_first(leaver)
+  dismissing = Server.leaving.dismiss(sequel_id, holder_id(lead, sequel_id, :composer))
+
+  // Staff disable this one.
+  (retired, retired_id) = invited("retired-{name}", :staff)
+  disabling = Server.people.set_disabled(retired_id, true)
+
+  film_id = editor.send(Server.films.start("Film {name}", :fps_24, :editor))
+  invite(editor, film_id, :director, "dir-{name}")
+  invite(editor, film_id, :composer, "com-{name}")
+  accept_first(director)
+  accept_first(composer)
+  fill_scene(name, film_id, editor, director, composer)
+
+  // Another has invitations that are still open.
+  short_id = editor.send(Server.films.start("Short {name}", :fps_24, :editor))
+  invite(editor, short_id, :director, "dir-{name}")
+  editor.send(Server.invitations.withdraw(short_id, director.send(Server.invitations.mine())[0].id))
+  invite(editor, short_id, :director, "dir-{name}")
+  invite(editor, short_id, :composer, "com-{name}")
+
   Customer {
-    people: [user],
-    staff: [copy admin, copy clerk],  // They may see every user's data.
+    people: [copy editor, copy director, copy composer],
+    staff: [copy admin, copy clerk],
     staff_only: ["/_calls/people/*"],
     refused: [(signed_out, "/_calls/account/my_name"), (clerk, only_for_admins)],
-    leavers: [(leaver, admin.new_call(Server.people.set_disabled(leaver_id, true)))],
+    leavers: [(leaver, lead.new_call(dismissing)), (retired, admin.new_call(disabling))],
   }
+}
+
+fn fill_scene(
+  name: Str,
+  film_id: Str,
+  editor: TestClient,
+  director: TestClient,
+  composer: TestClient,
+) {
+  at = SceneId { film_id, scene_id: editor.send(Server.scenes.add(film_id, "Scene {name}")) }
+  footage = Footage { name: "Shot {name}", length: 50 }
+  editor.send(Server.cut.add(at, [footage, footage]))
+  shot_id = copy editor.send(Server.scenes.one(at)).plan.shots[0].id
+  spotting = Spotting { label: "Moment {name}", shot_id, frame: 12 }
+  for _ in 0..3 { director.send(Server.moments.add(at, spotting)) }
+  marks = copy director.send(Server.scenes.one(at)).plan.marks
+  moving = Edit.of(spotting, Spotting { ..spotting, frame: 24 })
+  _ = director.send(Server.moments.change(at, marks[0].id, moving))
+  director.send(Server.moments.delete(at, Seen.of(marks[1])))
+  _ = composer.send(Server.music.set(at, Edit.of(Cue {}, Cue { tempo: 90 })))
 }

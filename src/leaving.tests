@@ -7,7 +7,7 @@ import ./films
 
 with scenarios
 
-fn holder_id(viewer: TestClient, film_id: Str, part: Part) -> Text {
+pub fn holder_id(viewer: TestClient, film_id: Str, part: Part) -> Text {
   :held(holder) = viewer.send(Server.films.one(film_id)).crew[Int(part)].filling
     else panic("nobody has that part")
   holder.id
