@@ -37,9 +37,14 @@ pub fn tempo_text(tempo: Tempo) -> Text {
   Text(text.strip_suffix(".00") else text.strip_suffix("0") else text)
 }
 
-pub fn ticks_per_beat(rate: FrameRate) -> Int { 6000 * rate.frames }
+fn ticks_per_beat(rate: FrameRate) -> Int { 6000 * rate.frames }
 
-pub fn ticks_per_frame(rate: FrameRate, cue: Cue) -> Int { cue.tempo.units * rate.seconds }
+fn ticks_per_frame(rate: FrameRate, cue: Cue) -> Int { cue.tempo.units * rate.seconds }
+
+// This is rounded, so it's only for drawing and playing.
+pub fn frames_per_beat(rate: FrameRate, cue: Cue) -> F64 {
+  F64(ticks_per_beat(rate)) / F64(ticks_per_frame(rate, cue))
+}
 
 // `beat` is the nearest one, counting from 0. `offset` is how many frames the picture comes after
 // it, rounded for showing, and is negative if the picture comes first.

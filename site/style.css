@@ -20,3 +20,17 @@ fieldset[name=code] { display: contents }
 .part-director { --part: light-dark(#a34d06, #f7b665) }
 .part-composer { --part: light-dark(#6146d9, #b7a8fb) }
 .part-badge { color: var(--part); background: color-mix(in srgb, var(--part) 12%, transparent) }
+
+/* Each verdict's color. */
+:root { --hit: light-dark(#11793f, #55d68e); --miss: light-dark(#96610a, #f2bb4f); --lost: light-dark(#c5252f, #ff8087) }
+.verdict-hit { --verdict: var(--hit) }
+.verdict-miss { --verdict: var(--miss) }
+.verdict-lost { --verdict: var(--lost) }
+.verdict-trimmed, .verdict-unscored { --verdict: var(--muted-foreground) }
+.verdict { color: var(--verdict); background: color-mix(in srgb, var(--verdict) 12%, transparent) }
+
+/* A moment's number, which is filled in when it's a hit so that color isn't the only sign. */
+.pin { display: grid; flex: none; place-items: center; box-sizing: border-box; min-width: 1.5rem; height: 1.5rem; border: 2px solid var(--verdict); border-radius: 1rem; color: var(--verdict); background: var(--background); font-size: .75rem; font-weight: 700; line-height: 1 }
+.verdict-hit .pin { color: var(--background); background: var(--verdict) }
+.verdict-trimmed .pin { border-style: dashed }
+.must-hit svg { display: inline; width: .85em; height: .85em; margin-inline-start: .3em; color: light-dark(#c07c00, #f7b665); fill: currentColor; vertical-align: -.08em }

@@ -7,6 +7,7 @@ import ./film_screen
 import ./films_screen
 import ./people_screen
 import ./reset_screens
+import ./scene_screen
 import ./sign_in { SignInForm }
 
 // The page's settings, which an ordinary app leaves as they are.

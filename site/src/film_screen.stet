@@ -1,11 +1,14 @@
-// One film, with its crew.
+// One film, with its scenes and its crew.
 import ../../src/films
+import ../../src/scenes
 import ./crew { CrewCards }
 import ./layout { Shell }
 import ./part_badge { MyPart }
+import ./scene_list { SceneList }
 
 view FilmScreen(film_id: Text) at "/films/{film_id}" in Shell {
   live film = await Server.films.one(film_id)
+  live scene_list = await Server.scenes.list(film_id)
 
   <title>{@film.title}</title>
   <main class="flow">
@@ -18,5 +21,9 @@ view FilmScreen(film_id: Text) at "/films/{film_id}" in Shell {
       <MyPart part={@film.my_part}/>
     </header>
     <CrewCards film={@film}/>
+    <section>
+      <h2>"Scenes"</h2>
+      <SceneList film_id={film_id} scenes={@scene_list}/>
+    </section>
   </main>
 }

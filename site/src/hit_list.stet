@@ -1,0 +1,90 @@
+// Every moment, with how far it falls from its beat.
+import icons { Icon }
+import extra/data_table
+import ../../share/beats
+import ../../share/beats { Cue, Hundredths }
+import ../../share/frames { FrameRate }
+import ../../share/plan { Plan }
+import ./readings { beat_text, offset_text, Reading }
+
+pub view HitList(plan: Plan, readings: List<Reading>) {
+  live columns = [
+    data_table.column("number", "Moment"),
+    data_table.column("frame", "Time"),
+    data_table.column("offset", "Frames from the beat"),
+    data_table.column("verdict", "Result", cell_class: "card-top"),
+  ].map(column => data_table.Column { ..column, numeric: false })
+  live table = data_table.table(readings, reading => reading.id, @columns)
+
+  <data_table.Table table={@table} label="Moments" class="hit-list">
+    view cell(reading, field) {
+      match field {
+        "number" => <Name reading={reading}/>
+        "frame" => <Time plan={plan} reading={reading}/>
+        "offset" => <Offset plan={plan} reading={reading}/>
+        else => <span class="badge verdict verdict-{reading.verdict.name}">
+          {reading.verdict.label}
+        </span>
+      }
+    }
+  </data_table.Table>
+  if @table.page_count > 1 { <data_table.Footer table={@table}/> }
+}
+
+view Name(reading: Reading) {
+  <div class="moment verdict-{reading.verdict.name}">
+    <span class="pin">"{reading.number}"</span>
+    <div>
+      <strong>
+        <span class="moment-label">{reading.label}</span>
+        if reading.is_must_hit { <MustHit/> }
+      </strong>
+      <small class="place">"{reading.shot}, frame {reading.shot_frame}"</small>
+    </div>
+  </div>
+}
+
+pub view MustHit() {
+  <span class="must-hit" role="img" aria-label="Must hit" data-tip="Must hit">
+    <Icon name={icons.star}/>
+  </span>
+}
+
+view Time(plan: Plan, reading: Reading) {
+  if reading.frame is some(frame) {
+    <div class="two-lines">
+      <span class="timecode">{plan.rate.timecode(frame)}</span>
+      <small class="scene-frame">"Frame {frame}"</small>
+    </div>
+  } else {
+    <span class="muted">"Not in the cut"</span>
+  }
+}
+
+view Offset(plan: Plan, reading: Reading) {
+  if (plan.cue, reading.beat, reading.offset) is (some(cue), some(beat), some(offset)) {
+    <div class="landing verdict-{reading.verdict.name}">
+      <Gauge rate={plan.rate} cue={cue} offset={offset}/>
+      <div class="two-lines">
+        <span class="offset">{offset_text(offset)}</span>
+        <small class="beat">{beat_text(cue, beat)}</small>
+      </div>
+    </div>
+  } else {
+    <span class="muted">"Not scored"</span>
+  }
+}
+
+// The beat is in the middle, the band is the tolerance, and each end is half a beat away.
+view Gauge(rate: FrameRate, cue: Cue, offset: Hundredths) {
+  live per_frame = 100.0 / beats.frames_per_beat(rate, cue)
+  live band = min(F64(cue.tolerance) * @per_frame, 50.0)
+  live dot = (F64(offset.units) / 100.0 * @per_frame).clamp(-50.0, 50.0)
+
+  <svg class="gauge" viewBox="-56 0 112 20" aria-hidden="true">
+    <line x1="-50" x2="50" y1="10" y2="10"/>
+    <rect x={-@band} width={2.0 * @band} y="3" height="14" rx="3"/>
+    <line class="center" y2="20"/>
+    <circle cx={@dot} cy="10" r="5"/>
+  </svg>
+}

@@ -1,0 +1,77 @@
+// What the screen says of each moment. The hit list and the timeline both draw these.
+import fields
+import ../../share/beats { Cue, Hundredths }
+import ../../share/plan { Mark, Plan }
+import ../../share/shots
+
+pub table Verdict | label: Str {
+  hit             | "Hit"
+  miss            | "Miss"
+  lost            | "Lost"
+  trimmed         | "Trimmed away"
+  unscored        | "No music yet"
+}
+
+// `frame` is in the scene, and `shot_frame` in the untrimmed shot.
+pub data Reading {
+  key id: Text,
+  number: Int,
+  label: Text,
+  is_must_hit: Bool,
+  shot: Text,
+  shot_frame: Int,
+  frame: Int?,
+  beat: Int?,
+  offset: Hundredths?,
+  verdict: Verdict,
+}
+
+pub Reading is fields.Fields
+
+// Gives them in the order of the picture. One that's trimmed away keeps its place and its number.
+pub fn read_marks(plan: Plan, lost_ids: [Text]) -> List<Reading> {
+  in_order = plan.marks.sorted_by(mark => {
+    (shots.index_of(plan.shots, mark.spotting.shot_id) else plan.shots.size, mark.spotting.frame)
+  })
+
+  List.filled_by(
+    in_order.size,
+    i => read_mark(plan, in_order[i], i + 1, lost_ids.has(in_order[i].id)),
+  )
+}
+
+fn read_mark(plan: Plan, mark: Mark, number: Int, was_lost: Bool) -> Reading {
+  (frame, landing) = (plan.frame_of(mark), plan.landing_of(mark))
+  Reading {
+    id: mark.id,
+    number,
+    label: mark.spotting.label,
+    is_must_hit: mark.spotting.is_must_hit,
+    shot: plan.shot(mark.spotting.shot_id)?.footage.name else "",
+    shot_frame: mark.spotting.frame,
+    frame,
+    beat: landing?.beat,
+    offset: landing?.offset,
+    verdict: verdict(frame is not none, landing is not none, plan.is_hit(mark), was_lost),
+  }
+}
+
+table verdict(is_in_cut: Bool, has_music: Bool, is_hit: Bool, was_lost: Bool) -> Verdict {
+  false | _     | _     | _     => :trimmed
+  true  | false | _     | _     => :unscored
+  true  | true  | true  | _     => :hit
+  true  | true  | false | true  => :lost
+  true  | true  | false | false => :miss
+}
+
+pub fn beat_text(cue: Cue, beat: Int) -> Text {
+  (bar, beat_in_bar) = cue.bar_and_beat(beat)
+  "Bar {bar}, beat {beat_in_bar}"
+}
+
+pub fn offset_text(offset: Hundredths) -> Text {
+  if offset == 0 { return "On the beat" }
+  if offset < 0 { "{offset.abs()} before" } else { "{offset} after" }
+}
+
+pub fn frames_text(count: Int) -> Text { count.with_noun("frame", "frames") }

@@ -1,0 +1,82 @@
+// What everyone reads of a scene. moments.tests and music.tests say where the figures come from.
+import test_tabs { becomes_true, BrowserTab, css }
+import server/scenarios { TestClient }
+import ../cut { trim_shot }
+import ../invitations { team }
+import ../main { play }
+import ../moments { marked_scene }
+import ../music { scored_scene }
+import ../scenes { Session }
+
+with scenarios, test_tabs
+
+pub fn open_scene(person: TestClient, session: Session) -> BrowserTab {
+  person.open_tab("/films/{session.at.film_id}/scenes/{session.at.scene_id}")
+}
+
+pub fn verdicts(tab: BrowserTab) -> List<Text> { tab.texts(css(".hit-list .verdict")) }
+
+pub fn figures(tab: BrowserTab) -> List<Text> { tab.texts(css(".scoreboard dd")) }
+
+test "the hit list gives each moment's time, beat, distance and result" {
+  play(() => {
+    session = scored_scene()
+    tab = open_scene(session.director, session)
+    expect tab.texts(css(".moment-label"))
+      == ["Key turns", "She looks", "Door slams", "Bulb bursts"]
+    expect tab.texts(css(".place"))
+      == ["Hall, frame 24", "Hall, frame 95", "Door, frame 21", "Stairs, frame 26"]
+    expect tab.texts(css(".timecode")) == ["00:01:00", "00:03:23", "00:05:01", "00:07:18"]
+    expect tab.texts(css(".beat"))
+      == ["Bar 1, beat 3", "Bar 3, beat 1", "Bar 3, beat 3", "Bar 5, beat 1"]
+    expect tab.texts(css(".offset")) == ["On the beat", "1.00 before", "1.00 after", "6.00 before"]
+    expect tab.attribute(css("tr:has(.verdict-miss) .gauge circle"), "cx") == "-50"
+    expect verdicts(tab) == ["Hit", "Hit", "Hit", "Miss"]
+    expect figures(tab) == ["3 of 4", "1 of 1", "120 BPM", "±2 frames", "00:10:00"]
+  })
+}
+
+test "after a trim, an open screen flags the moment that's gone and stops scoring it" {
+  play(() => {
+    session = scored_scene()
+    tab = open_scene(session.composer, session)
+    trim_shot(session, "Hall", tail: 6)
+    expect becomes_true(15s, () => verdicts(tab) == ["Hit", "Trimmed away", "Lost", "Hit"])
+    expect tab.texts(css(".scene-frame")) == ["Frame 24", "Frame 115", "Frame 180"]
+    expect figures(tab) == ["2 of 3", "0 of 1", "120 BPM", "±2 frames", "00:09:18"]
+    tab.click("The Long Stair")
+    expect tab.texts(css(".scenes small")) == ["00:09:18 · 2 of 3 hit at 120 BPM"]
+    expect tab.is_visible("2 hits lost")
+  })
+}
+
+test "nothing is scored until there's music" {
+  play(() => {
+    session = marked_scene()
+    tab = open_scene(session.director, session)
+    expect verdicts(tab) == List.filled(4, Text("No music yet"))
+    expect figures(tab) == ["00:10:00"]
+  })
+}
+
+test "a scene is added, renamed, set aside and brought back" {
+  play(() => {
+    crew = team()
+    tab = crew.composer.open_tab("/films/{crew.film_id}")
+    tab.type("New scene", "Cellar")
+    tab.click("Add scene")
+    expect tab.is_visible("No moments yet")
+    tab.click("The Long Stair")
+    tab.click("More for Cellar")
+    tab.click("Rename")
+    tab.type("Scene's name", "Attic")
+    tab.click("Save")
+    tab.click("More for Attic")
+    tab.click(css("[role=menuitem]", text: "Set aside"))
+    expect tab.is_visible("No scenes yet")
+    tab.click("Set aside (1)")
+    tab.click("More for Attic")
+    tab.click("Bring back")
+    expect tab.texts(css(".scenes a")) == ["Attic"]
+  })
+}
