@@ -12,7 +12,8 @@ pub table Verdict | label: Str {
   unscored        | "No music yet"
 }
 
-// `frame` is in the scene, and `shot_frame` in the untrimmed shot.
+// `frame` is in the scene, and `shot_frame` in the untrimmed shot. `drawn_at` is the same as
+// `frame`, or else the cut that took it.
 pub data Reading {
   key id: Text,
   number: Int,
@@ -21,6 +22,7 @@ pub data Reading {
   shot: Text,
   shot_frame: Int,
   frame: Int?,
+  drawn_at: Int,
   beat: Int?,
   offset: Hundredths?,
   verdict: Verdict,
@@ -50,10 +52,17 @@ fn read_mark(plan: Plan, mark: Mark, number: Int, was_lost: Bool) -> Reading {
     shot: plan.shot(mark.spotting.shot_id)?.footage.name else "",
     shot_frame: mark.spotting.frame,
     frame,
+    drawn_at: frame else nearest_cut(plan, mark),
     beat: landing?.beat,
     offset: landing?.offset,
     verdict: verdict(frame is not none, landing is not none, plan.is_hit(mark), was_lost),
   }
+}
+
+fn nearest_cut(plan: Plan, mark: Mark) -> Int {
+  index = shots.index_of(plan.shots, mark.spotting.shot_id) else return plan.length()
+  is_in_head = mark.spotting.frame < plan.shots[index].footage.head
+  shots.total_length(plan.shots[..if is_in_head { index } else { index + 1 }])
 }
 
 table verdict(is_in_cut: Bool, has_music: Bool, is_hit: Bool, was_lost: Bool) -> Verdict {

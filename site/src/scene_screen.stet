@@ -6,6 +6,7 @@ import ./layout { Empty, Shell }
 import ./part_badge { MyPart }
 import ./readings { read_marks }
 import ./scoreboard { Scoreboard }
+import ./timeline { Timeline }
 
 view SceneScreen(film_id: Text, scene_id: Text) at "/films/{film_id}/scenes/{scene_id}" in Shell {
   live film = await Server.films.one(film_id)
@@ -26,6 +27,9 @@ view SceneScreen(film_id: Text, scene_id: Text) at "/films/{film_id}/scenes/{sce
       </div>
       <Scoreboard plan={@plan}/>
     </header>
+    if not @plan.shots.is_empty() {
+      <Timeline plan={@plan} readings={@readings} length={@plan.length()}/>
+    }
     <div class="desk">
       <section class="stack">
         <h2>"Moments"</h2>

@@ -1,0 +1,140 @@
+// The scene drawn against time, with a lane for each person's part.
+import widgets/range_slider
+import ../../share/beats { Cue }
+import ../../share/frames { FrameRate }
+import ../../share/plan { Plan }
+import ../../share/shots
+import ../../share/shots { Shot }
+import ./hit_list { MustHit }
+import ./readings { Reading }
+import ./viewport
+import ./viewport { Flag, Viewport, zoom_steps }
+
+// `length` may be more than the plan's, so that trying a trim doesn't rescale the picture.
+pub view Timeline(plan: Plan, readings: List<Reading>, length: Int) {
+  var zoom = range_slider.Range { low: 0, high: zoom_steps }
+  var pointed: Int? = none
+  live shown = viewport.zoomed(min(0, plan.cue?.start else 0), length, @zoom.low, @zoom.high)
+
+  <figure class="timeline dark" aria-label="Timeline">
+    <div class="scroller">
+      <div class="lanes">
+        <div class="lane-names" aria-hidden="true">
+          <span class="part-director">"Moments"</span>
+          <span class="part-editor">"Shots"</span>
+          <span class="part-composer">"Beats"</span>
+        </div>
+        <div
+          class="tracks"
+          on.pointermove={@pointed = @shown.frame_at(event.x / event.width)}
+          on.pointerleave={@pointed = none}
+        >
+          <Ruler rate={plan.rate} shown={@shown}/>
+          <ShotLane cut={plan.shots} shown={@shown}/>
+          if plan.cue is some(cue) {
+            <BeatLane rate={plan.rate} cue={cue} shown={@shown}/>
+          } else {
+            <p class="beat-lane silent">"No music yet"</p>
+          }
+          <Flags readings={readings} shown={@shown}/>
+          if @pointed is some(frame) { <i class="cursor" style.left="{@shown.x(F64(frame))}%"></i> }
+        </div>
+      </div>
+    </div>
+    <figcaption>
+      <p class="readout">
+        if @pointed is some(frame) { {describe_frame(plan, frame)} }
+      </p>
+      <div class="zoom">
+        <span>"Zoom"</span>
+        <range_slider.Slider
+          aria-label="Zoom"
+          low_label="Show from"
+          high_label="Show to"
+          max={zoom_steps}
+          value={edit @zoom}
+        />
+      </div>
+    </figcaption>
+  </figure>
+}
+
+fn describe_frame(plan: Plan, frame: Int) -> Text {
+  time = plan.rate.timecode(frame)
+  (shot_id, shot_frame) = shots.picture_at(plan.shots, frame) else return time
+  "{time} · {plan.shot(shot_id)?.footage.name else ""}, frame {shot_frame}"
+}
+
+view Ruler(rate: FrameRate, shown: Viewport) {
+  <div class="ruler">
+    for frame in shown.ticks(rate) key frame {
+      <span style.left="{shown.x(F64(frame))}%">{rate.timecode(frame)}</span>
+    }
+  </div>
+}
+
+view ShotLane(cut: List<Shot>, shown: Viewport) {
+  <div class="shot-lane">
+    for i, shot in cut if not shot.is_dropped {
+      start = shots.total_length(cut[..i])
+      (from, to) = (max(start, shown.first), min(start + shot.kept(), shown.last()))
+      if from >= to { continue }
+      <div
+        class="clip"
+        class.trimmed-head={shot.footage.head > 0 and from == start}
+        class.trimmed-tail={shot.footage.tail > 0 and to == start + shot.kept()}
+        style.left="{shown.x(F64(from))}%"
+        style.width="{shown.width(F64(to - from))}%"
+      >
+        <strong>{shot.footage.name}</strong>
+        <span>"{shot.kept()}"</span>
+      </div>
+    }
+  </div>
+}
+
+// With more beats than this in view they'd blur together, so only bars are drawn.
+const most_beats = 240
+
+view BeatLane(rate: FrameRate, cue: Cue, shown: Viewport) {
+  live is_crowded = shown.beat_count(rate, cue) > F64(most_beats)
+  live stride = if @is_crowded { shown.bar_stride(rate, cue, most_beats) } else { 1 }
+  live numbered = shown.bar_stride(rate, cue, 30)
+
+  <div class="beat-lane">
+    for beat in shown.beats(rate, cue, @stride) {
+      <div
+        class="pulse"
+        class.downbeat={beat.index % cue.beats_per_bar == 0}
+        style.left="{shown.x(beat.frame)}%"
+        style.width="{shown.width(F64(2 * cue.tolerance))}%"
+      >
+        if beat.index % @numbered == 0 { <span>"{cue.bar_and_beat(beat.index).0}"</span> }
+      </div>
+    }
+  </div>
+}
+
+view Flags(readings: List<Reading>, shown: Viewport) {
+  live in_view = readings.filter(reading => shown.first <= reading.drawn_at <= shown.last())
+  live places = viewport.flags(@in_view.map(reading => shown.x(F64(reading.drawn_at))))
+
+  for i, reading in @in_view { <MomentFlag reading={reading} flag={@places[i]}/> }
+}
+
+view MomentFlag(reading: Reading, flag: Flag) {
+  <i class="stem row-{flag.row} verdict-{reading.verdict.name}" style.left="{flag.x}%"></i>
+  <div
+    class="flag row-{flag.row} verdict-{reading.verdict.name}"
+    class.points-left={flag.points_left}
+    style.left="{flag.x}%"
+    style.max-width="{flag.room}%"
+    data-tip="{reading.label}: {reading.verdict.label}"
+  >
+    <span class="pin">"{reading.number}"</span>
+    <span class="flag-label">
+      {reading.label}
+      if reading.is_must_hit { <MustHit/> }
+    </span>
+  </div>
+}

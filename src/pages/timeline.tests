@@ -1,0 +1,45 @@
+import test_tabs { BrowserTab, css }
+import server/scenarios
+import ../cut { trim_shot }
+import ../main { play }
+import ../music { scored_scene }
+import ./reading { open_scene }
+
+with scenarios, test_tabs
+
+// The frame at which the middle of something is drawn, when `frames` are in view from `first`.
+fn drawn_at(tab: BrowserTab, selector: Str, frames: Int, first: Int = 0) -> Int {
+  (tracks, box) = (tab.bounding_box(css(".tracks")), tab.bounding_box(css(selector)))
+  share = (box.x + box.width / 2.0 - tracks.x) / tracks.width
+  first + (share * F64(frames)).round().to_int_clamped(-9999, 9999)
+}
+
+test "shots, beats and moments are drawn at their frames" {
+  play(() => {
+    session = scored_scene()
+    trim_shot(session, "Hall", tail: 6)
+    tab = open_scene(session.composer, session)
+    expect tab.texts(css(".clip span")) == ["94", "60", "80"]
+    expect drawn_at(tab, ".clip:nth-child(2)", 234) == 124
+    expect tab.count(css(".pulse")) == 20
+      and tab.texts(css(".pulse span")) == ["1", "2", "3", "4", "5"]
+    expect drawn_at(tab, ".pulse:nth-child(11)", 234) == 120
+    expect drawn_at(tab, ".stem.verdict-lost", 234) == 115
+
+    // The moment that's gone is drawn at the cut that took it.
+    expect drawn_at(tab, ".stem.verdict-trimmed", 234) == 94
+  })
+}
+
+test "zooming shows a part of the scene, and pointing names a frame" {
+  play(() => {
+    session = scored_scene()
+    tab = open_scene(session.composer, session)
+    tab.type("Show from", "500")
+    expect tab.texts(css(".flag .pin")) == ["3", "4"]
+    expect drawn_at(tab, ".stem.verdict-miss", 120, first: 120) == 186
+    tracks = tab.bounding_box(css(".tracks"))
+    tab.point_at(css(".tracks"), tracks.width * 10.5 / 120.0, 130.0)
+    expect tab.texts(css(".readout")) == ["00:05:10 · Door, frame 30"]
+  })
+}
