@@ -30,7 +30,7 @@ What's scored:
 - Anyone on a film can invite someone to a part that's open. An invitation isn't mailed. It waits on the invitee's first screen, and ends if its sender leaves.
 - Anyone can leave a film, except the last person on it, who can delete it instead.
 - Frames are counted from 0. A moment's frame is counted from the start of its untrimmed shot.
-- Timecodes are minutes, seconds and frames from the start of the scene, and are never drop-frame.
+- Timecodes count from the start of the scene, and are never drop-frame.
 - Anyone on a film can add a scene, rename it or put it aside. A scene is never deleted by itself, since it holds all three people's work.
 - A scene has at most 300 shots and 200 moments, and a shot at most 100,000 frames. A trim leaves at least one frame.
 - The director can only put a moment on a frame that's in the cut. They may move one to another shot, which nothing else does.

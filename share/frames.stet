@@ -16,15 +16,15 @@ pub table FrameRate | label: Str | frames: Int | seconds: Int {
 // The frames in one second of timecode, which is 24 for 23.976.
 pub fn FrameRate.base(self) -> Int { @frames.ceil_div(@seconds) }
 
-// Writes minutes, seconds and frames, with hours if there are any. No frame numbers are dropped.
+// Writes hours, minutes, seconds and frames. No frame numbers are dropped.
 pub fn FrameRate.timecode(self, frame: Int) -> Text {
-  (seconds, frames) = (frame.abs() / @base(), frame.abs() % @base())
+  seconds = frame.abs() / @base()
+  parts = [seconds / 3600, seconds / 60 % 60, seconds % 60, frame.abs() % @base()]
   sign = if frame < 0 { "−" } else { "" }
-  hours = if seconds >= 3600 { "{seconds / 3600}:" } else { "" }
-  "{sign}{hours}{(seconds / 60 % 60).zero_pad(2)}:{(seconds % 60).zero_pad(2)}:{frames.zero_pad(2)}"
+  "{sign}{parts.map(part => part.zero_pad(2)).join(":")}"
 }
 
-expect FrameRate.fps_24.timecode(23) == "00:00:23"
-expect FrameRate.fps_23_976.timecode(1465) == "01:01:01"
-expect FrameRate.fps_25.timecode(90_026) == "1:00:01:01"
-expect FrameRate.fps_24.timecode(-30) == "−00:01:06"
+expect FrameRate.fps_24.timecode(23) == "00:00:00:23"
+expect FrameRate.fps_23_976.timecode(1465) == "00:01:01:01"
+expect FrameRate.fps_25.timecode(90_026) == "01:00:01:01"
+expect FrameRate.fps_24.timecode(-30) == "−00:00:01:06"

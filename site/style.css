@@ -11,6 +11,7 @@
 .sign-in-again::backdrop { background: var(--background) }
 fieldset[name=code] { display: contents }
 
+.shell > header { padding-inline: clamp(1rem, 2.5vw, 2rem) }
 .account { display: flex; align-items: center; gap: .5rem; color: inherit; text-decoration: none }
 .crumbs { display: flex; gap: .5rem; font-size: .875rem; color: var(--muted-foreground) }
 .crumbs a { color: inherit }
@@ -34,3 +35,7 @@ fieldset[name=code] { display: contents }
 .verdict-hit .pin { color: var(--background); background: var(--verdict) }
 .verdict-trimmed .pin { border-style: dashed }
 .must-hit svg { display: inline; width: .85em; height: .85em; margin-inline-start: .3em; color: light-dark(#c07c00, #f7b665); fill: currentColor; vertical-align: -.08em }
+
+/* These columns sort as numbers, but read as words. */
+.hit-list :is(th, td), .hit-list th button { justify-content: start; text-align: start }
+.hit-list th button { flex-direction: row }

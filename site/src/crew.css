@@ -2,5 +2,6 @@
 li { display: grid; align-content: start; gap: .75rem; margin: 0; border-top: 3px solid var(--part) }
 h3 { display: flex; align-items: center; gap: .5rem; color: var(--part) }
 h3 small { font-weight: normal }
+.row { min-height: 2.25rem }
 .holder { flex: 1; font-weight: 500; overflow-wrap: anywhere }
 form > div { flex: 1; min-width: 0 }

@@ -13,7 +13,7 @@ pub view HitList(plan: Plan, readings: List<Reading>) {
     data_table.column("frame", "Time"),
     data_table.column("offset", "Frames from the beat"),
     data_table.column("verdict", "Result", cell_class: "card-top"),
-  ].map(column => data_table.Column { ..column, numeric: false })
+  ]
   live table = data_table.table(readings, reading => reading.id, @columns)
 
   <data_table.Table table={@table} label="Moments" class="hit-list">

@@ -14,7 +14,7 @@
 .shot-lane { height: 3rem }
 .clip { position: absolute; inset-block: 0; display: grid; align-content: center; box-sizing: border-box; overflow: hidden; border-radius: 4px; outline: 1px solid #15131f; background: #1f4d70; font-size: .75rem; line-height: 1.3; white-space: nowrap }
 .clip:nth-child(even) { background: #2a608a }
-.clip > * { overflow: hidden; padding-inline: .5rem .25rem; text-overflow: ellipsis }
+.clip > * { z-index: 1; justify-self: start; max-width: 100%; background: inherit; overflow: hidden; padding-inline: .375rem .125rem; text-overflow: ellipsis }
 .clip strong { font-weight: 600 }
 .clip span { color: #c3e0f5; font-variant-numeric: tabular-nums }
 .trimmed-head { border-left: 3px dotted #9fd8ff }

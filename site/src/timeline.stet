@@ -67,7 +67,8 @@ fn describe_frame(plan: Plan, frame: Int) -> Text {
 
 view Ruler(rate: FrameRate, shown: Viewport) {
   <div class="ruler">
-    for frame in shown.ticks(rate) key frame {
+    // A label that began any later would be cut off.
+    for frame in shown.ticks(rate) if shown.x(F64(frame)) < 90.0 key frame {
       <span style.left="{shown.x(F64(frame))}%">{rate.timecode(frame)}</span>
     }
   </div>

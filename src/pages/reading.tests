@@ -26,13 +26,14 @@ test "the hit list gives each moment's time, beat, distance and result" {
       == ["Key turns", "She looks", "Door slams", "Bulb bursts"]
     expect tab.texts(css(".place"))
       == ["Hall, frame 24", "Hall, frame 95", "Door, frame 21", "Stairs, frame 26"]
-    expect tab.texts(css(".timecode")) == ["00:01:00", "00:03:23", "00:05:01", "00:07:18"]
+    expect tab.texts(css(".timecode"))
+      == ["00:00:01:00", "00:00:03:23", "00:00:05:01", "00:00:07:18"]
     expect tab.texts(css(".beat"))
       == ["Bar 1, beat 3", "Bar 3, beat 1", "Bar 3, beat 3", "Bar 5, beat 1"]
     expect tab.texts(css(".offset")) == ["On the beat", "1.00 before", "1.00 after", "6.00 before"]
     expect tab.attribute(css("tr:has(.verdict-miss) .gauge circle"), "cx") == "-50"
     expect verdicts(tab) == ["Hit", "Hit", "Hit", "Miss"]
-    expect figures(tab) == ["3 of 4", "1 of 1", "120 BPM", "±2 frames", "00:10:00"]
+    expect figures(tab) == ["3 of 4", "1 of 1", "120 BPM", "±2 frames", "00:00:10:00"]
   })
 }
 
@@ -43,9 +44,9 @@ test "after a trim, an open screen flags the moment that's gone and stops scorin
     trim_shot(session, "Hall", tail: 6)
     expect becomes_true(15s, () => verdicts(tab) == ["Hit", "Trimmed away", "Lost", "Hit"])
     expect tab.texts(css(".scene-frame")) == ["Frame 24", "Frame 115", "Frame 180"]
-    expect figures(tab) == ["2 of 3", "0 of 1", "120 BPM", "±2 frames", "00:09:18"]
+    expect figures(tab) == ["2 of 3", "0 of 1", "120 BPM", "±2 frames", "00:00:09:18"]
     tab.click("The Long Stair")
-    expect tab.texts(css(".scenes small")) == ["00:09:18 · 2 of 3 hit at 120 BPM"]
+    expect tab.texts(css(".scenes small")) == ["00:00:09:18 · 2 of 3 hit at 120 BPM"]
     expect tab.is_visible("2 hits lost")
   })
 }
@@ -55,7 +56,7 @@ test "nothing is scored until there's music" {
     session = marked_scene()
     tab = open_scene(session.director, session)
     expect verdicts(tab) == List.filled(4, Text("No music yet"))
-    expect figures(tab) == ["00:10:00"]
+    expect figures(tab) == ["00:00:10:00"]
   })
 }
 

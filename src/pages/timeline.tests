@@ -40,6 +40,6 @@ test "zooming shows a part of the scene, and pointing names a frame" {
     expect drawn_at(tab, ".stem.verdict-miss", 120, first: 120) == 186
     tracks = tab.bounding_box(css(".tracks"))
     tab.point_at(css(".tracks"), tracks.width * 10.5 / 120.0, 130.0)
-    expect tab.texts(css(".readout")) == ["00:05:10 · Door, frame 30"]
+    expect tab.texts(css(".readout")) == ["00:00:05:10 · Door, frame 30"]
   })
 }
