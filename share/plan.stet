@@ -32,6 +32,14 @@ pub fn Plan.shot(self, id: Str) -> Shot? { @shots.first_where(shot => shot.id ==
 
 pub fn Plan.mark(self, id: Str) -> Mark? { @marks.first_where(mark => mark.id == id) }
 
+pub fn Plan.has_marks_in(self, shot_id: Str) -> Bool {
+  @marks.any(mark => mark.spotting.shot_id == shot_id)
+}
+
+pub fn Plan.with_shot(self, changed: Shot) -> Plan {
+  Plan { ..self, shots: @shots.map(shot => if shot.id == changed.id { changed } else { shot }) }
+}
+
 // Returns the moment's frame in the scene, or none if it has been trimmed away.
 pub fn Plan.frame_of(self, mark: Mark) -> Int? {
   shots.position(@shots, mark.spotting.shot_id, mark.spotting.frame)

@@ -36,6 +36,15 @@ pub fn total_length(shots: [Shot]) -> Int { shots.sum(shot => Int(shot.kept())) 
 
 pub fn index_of(shots: [Shot], id: Str) -> Size? { shots.find_where(shot => shot.id == id) }
 
+// Puts a shot just before `next_id`, or else last. Returns none if either of them isn't there.
+pub fn moved(shots: [Shot], id: Str, next_id: Text?) -> List<Shot>? {
+  var ordered: List<Shot> = shots
+  shot = ordered.remove(try index_of(shots, id))
+  index = if next_id is some(next) { try index_of(ordered, next) } else { ordered.size }
+  ordered.insert(index, shot)
+  ordered
+}
+
 // Returns the frame of the scene that shows this frame of a shot, or none if it has been cut.
 pub fn position(shots: [Shot], shot_id: Str, frame: Int) -> Int? {
   claim match index_of(shots, shot_id) {

@@ -39,3 +39,10 @@ fieldset[name=code] { display: contents }
 /* These columns sort as numbers, but read as words. */
 .hit-list :is(th, td), .hit-list th button { justify-content: start; text-align: start }
 .hit-list th button { flex-direction: row }
+
+/* The form that someone is working in, and a row of its fields. */
+.workbench { display: grid; gap: .75rem; padding: 1rem; border: 1px solid color-mix(in srgb, var(--part) 35%, transparent); border-radius: var(--radius); background: color-mix(in srgb, var(--part) 5%, transparent) }
+.fields { display: grid; grid-auto-columns: minmax(0, 1fr); grid-auto-flow: column; align-items: start; gap: .75rem }
+.fields input { width: 100%; min-width: 0 }
+form.fields { grid-auto-flow: row }
+form.fields > .form-error { grid-column: 1 / -1 }

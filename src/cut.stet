@@ -63,11 +63,10 @@ fn describe_trim(was: Footage, now: Footage) -> Text {
 // Puts a shot just before `next_id`, or else last.
 export mutation move(edit db: State, edit tx: Tx, at: SceneId, id: Text, next_id: Text?) {
   var plan = open(db, tx, at)
-  if next_id == id { return }
-  shot = plan.shots.remove(find(plan, id))
-  index = if next_id is some(next) { find(plan, next) } else { plan.shots.size }
-  plan.shots.insert(index, shot)
-  save(edit db, edit tx, at, plan, "moved {shot.footage.name}")
+  name = copy plan.shots[find(plan, id)].footage.name
+  plan.shots =
+    shots.moved(plan.shots, id, next_id) else fail calls.not_found("That shot has been deleted.")
+  save(edit db, edit tx, at, plan, "moved {name}")
 }
 
 // A shot that's dropped keeps its place and its moments, in case it's put back.
@@ -84,7 +83,7 @@ export mutation delete(edit db: State, edit tx: Tx, at: SceneId, seen: Seen<Shot
   var plan = open(db, tx, at)
   shot = plan.shots.remove(find(plan, seen.value.id))
   seen.check_unchanged(shot)
-  if plan.marks.any(mark => mark.spotting.shot_id == shot.id) {
+  if plan.has_marks_in(shot.id) {
     fail calls.forbidden(
       "The director has marked a moment in {shot.footage.name}, so it can be dropped but not deleted."
     )

@@ -1,18 +1,25 @@
 // One scene, where all three work. Each sees the whole plan, and gets the controls for their part.
+import ../../share/plan { lost_hits }
 import ../../src/films
 import ../../src/scenes { SceneId }
 import ./hit_list { HitList }
 import ./layout { Empty, Shell }
+import ./losses { Losses }
 import ./part_badge { MyPart }
 import ./readings { read_marks }
 import ./scoreboard { Scoreboard }
+import ./shots_panel { ShotsPanel }
 import ./timeline { Timeline }
+import ./trial
 
 view SceneScreen(film_id: Text, scene_id: Text) at "/films/{film_id}/scenes/{scene_id}" in Shell {
   live film = await Server.films.one(film_id)
   live scene = await Server.scenes.one(SceneId { film_id, scene_id })
-  live plan = @scene.plan
-  live readings = read_marks(@plan, @scene.losses.map(loss => loss.mark_id))
+  live at = SceneId { film_id, scene_id }
+  live plan = if trial.current is some(tried) { tried.applied_to(@scene.plan) } else { @scene.plan }
+  live lost_ids =
+    @scene.losses.map(loss => loss.mark_id) + lost_hits(@scene.plan, @plan).map(mark => mark.id)
+  live readings = read_marks(@plan, @lost_ids)
 
   <title>"{@scene.title} · {@film.title}"</title>
   <main class="scene">
@@ -28,17 +35,27 @@ view SceneScreen(film_id: Text, scene_id: Text) at "/films/{film_id}/scenes/{sce
       <Scoreboard plan={@plan}/>
     </header>
     if not @plan.shots.is_empty() {
-      <Timeline plan={@plan} readings={@readings} length={@plan.length()}/>
+      <Timeline
+        plan={@plan}
+        readings={@readings}
+        length={max(@plan.length(), @scene.plan.length())}
+        is_trial={trial.current is not none}
+      />
     }
     <div class="desk">
       <section class="stack">
         <h2>"Moments"</h2>
+        if not @scene.losses.is_empty() { <Losses plan={@scene.plan} losses={@scene.losses}/> }
         if @readings.is_empty() {
           <Empty title="No moments yet">"The director marks what the music should hit."</Empty>
         } else {
           <HitList plan={@plan} readings={@readings}/>
         }
       </section>
+      <aside class="card stack">
+        <h2>"Shots"</h2>
+        <ShotsPanel at={@at} plan={@scene.plan} is_mine={@film.my_part == :editor}/>
+      </aside>
     </div>
   </main>
 }

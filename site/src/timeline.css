@@ -1,4 +1,5 @@
 .timeline { margin: 0; border: 1px solid #2c2840; border-radius: calc(var(--radius) * 1.5); color: var(--foreground); background: #15131f; --background: #15131f }
+.trial { outline: 2px dashed #d9951a; outline-offset: 2px }
 .scroller { overflow-x: auto }
 .lanes { display: grid; grid-template-columns: 4.5rem 1fr; min-width: 46rem; padding: .75rem 1.5rem 0 1rem }
 .lane-names { display: grid; grid-template-rows: 5.5rem 3rem 3.25rem; align-items: center; padding-top: 1.5rem; font-size: .75rem; font-weight: 600 }

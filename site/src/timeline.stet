@@ -11,12 +11,12 @@ import ./viewport
 import ./viewport { Flag, Viewport, zoom_steps }
 
 // `length` may be more than the plan's, so that trying a trim doesn't rescale the picture.
-pub view Timeline(plan: Plan, readings: List<Reading>, length: Int) {
+pub view Timeline(plan: Plan, readings: List<Reading>, length: Int, is_trial: Bool = false) {
   var zoom = range_slider.Range { low: 0, high: zoom_steps }
   var pointed: Int? = none
   live shown = viewport.zoomed(min(0, plan.cue?.start else 0), length, @zoom.low, @zoom.high)
 
-  <figure class="timeline dark" aria-label="Timeline">
+  <figure class="timeline dark" class.trial={is_trial} aria-label="Timeline">
     <div class="scroller">
       <div class="lanes">
         <div class="lane-names" aria-hidden="true">
@@ -45,6 +45,9 @@ pub view Timeline(plan: Plan, readings: List<Reading>, length: Int) {
       <p class="readout">
         if @pointed is some(frame) { {describe_frame(plan, frame)} }
       </p>
+      if is_trial {
+        <span class="badge warning">"Trying a change that isn't saved"</span>
+      }
       <div class="zoom">
         <span>"Zoom"</span>
         <range_slider.Slider

@@ -1,0 +1,3 @@
+.losses { padding: .75rem 1rem; border-inline-start: 3px solid var(--lost); border-radius: 3px; background: color-mix(in srgb, var(--lost) 8%, transparent) }
+strong { color: var(--lost) }
+ul { margin: .25rem 0 0; padding: 0; list-style: none; overflow-wrap: anywhere }

@@ -1,0 +1,93 @@
+// The editor's forms, which add a shot and trim one.
+import editing { Draft }
+import widgets/dialog
+import ../../share/plan { lost_hits, Plan }
+import ../../share/shots { Footage, Length, Shot }
+import ../../share/words { Title }
+import ../../src/cut
+import ../../src/scenes { SceneId }
+import ./layout { Field }
+import ./readings { frames_text }
+import ./trial { Impact, labels, Trying }
+
+pub view AddShot(at: SceneId, count: Int) {
+  live usual_name = "Shot {count + 1}"
+
+  fn add(name: Title?, length: Length) {
+    await Server.cut.add(at, [Footage { name: name else @usual_name, length }])
+  }
+
+  <form
+    class="fields add-shot"
+    on.submit={
+      await add(form)
+      form.reset()
+      Window.focus("shot-name")
+    }
+  >
+    <Field
+      label="New shot"
+      id="shot-name"
+      name="name"
+      placeholder={@usual_name}
+      autocomplete="off"
+    />
+    <Field label="Frames" name="length" inputmode="numeric" required autocomplete="off"/>
+    <button class="primary">"Add shot"</button>
+  </form>
+}
+
+pub view TrimForm(at: SceneId, plan: Plan, shot: Shot, on.close) {
+  var draft = Draft.of(shot.footage)
+
+  fn drop_shot() {
+    lost = lost_hits(plan, plan.with_shot(Shot { ..shot, is_dropped: true }))
+    cost = if lost.is_empty() { "No hit will be lost." } else { "That will lose {labels(lost)}." }
+    question = "Drop {shot.footage.name} from the cut?"
+    if await dialog.confirm(question, "{cost} You can put it back later.", accept: "Drop it") {
+      await Server.cut.set_dropped(at, shot.id, true)
+      on.close()
+    }
+  }
+
+  <form
+    class="workbench part-editor"
+    edits={edit @draft}
+    key={shot.id}
+    on.submit={
+      await Server.cut.trim(at, shot.id, form)
+      on.close()
+    }
+  >
+    <div class="fields name-and-length">
+      <Field label="Shot" value={edit @draft.name} required autocomplete="off"/>
+      <Field label="Full length" type="number" min="1" value={edit @draft.length} required/>
+    </div>
+    <div class="fields">
+      <Field label="Trim from start" type="number" min="0" value={edit @draft.head} required/>
+      <Field
+        label="Trim from end"
+        type="number"
+        min="0"
+        value={edit @draft.tail}
+        required
+        autofocus
+      />
+    </div>
+    if @draft.value() is some(footage) {
+      <p class="kept">"Leaves " <strong>{frames_text(footage.kept())}</strong> " in the cut"</p>
+      if footage != shot.footage {
+        tried = Shot { ..shot, footage }
+        <Trying trial={:shot(tried)}/>
+        <Impact before={plan} after={plan.with_shot(tried)}/>
+      }
+    }
+    <footer class="row">
+      <button class="primary">"Save"</button>
+      <button type="button" on.click={on.close()}>"Cancel"</button>
+      <button type="button" class="ghost end" on.click={await drop_shot()}>
+        "Drop from the cut"
+      </button>
+    </footer>
+  </form>
+}

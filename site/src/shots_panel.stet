@@ -1,0 +1,115 @@
+// The shots in order. The editor also gets the controls to change them.
+import calls
+import extra/sortable { Sortable }
+import widgets/dialog
+import ../../share/plan { Plan }
+import ../../share/shots
+import ../../share/shots { Shot }
+import ../../src/cut
+import ../../src/scenes { SceneId }
+import ./layout { Empty }
+import ./readings { frames_text }
+import ./shot_forms { AddShot, TrimForm }
+
+pub view ShotsPanel(at: SceneId, plan: Plan, is_mine: Bool) {
+  if is_mine {
+    <EditorsShots at={at} plan={plan}/>
+  } else if plan.shots.is_empty() {
+    <Empty title="No shots yet">"The editor enters them, with their lengths in frames."</Empty>
+  } else {
+    <ol class="list">
+      for shot in plan.shots { <li><ShotSummary shot={shot}/></li> }
+    </ol>
+  }
+}
+
+view EditorsShots(at: SceneId, plan: Plan) {
+  var trimming_id: Text? = none
+  live in_order = with_pending_moves(
+    plan.shots,
+    Server.cut.move.pending.map(call => (call.args.id, call.args.next_id)),
+  )
+
+  if @trimming_id is some(id) and plan.shot(id) is some(shot) and not shot.is_dropped {
+    <TrimForm key={id} at={at} plan={plan} shot={shot} on.close={@trimming_id = none}/>
+  } else {
+    <AddShot at={at} count={plan.shots.size}/>
+  }
+  <Sortable
+    items={@in_order}
+    id={shot => shot.id}
+    name={shot => shot.footage.name}
+    label="Shots"
+    by_handle_only
+    on.move={Server.cut.move(at, value.id, value.before)}
+  >
+    view row(shot) {
+      <ShotSummary shot={shot}/>
+      if shot.is_dropped {
+        <DroppedButtons at={at} plan={plan} shot={shot}/>
+      } else {
+        <button
+          class="small"
+          aria-label="Trim {shot.footage.name}"
+          on.click={@trimming_id = shot.id}
+        >
+          "Trim"
+        </button>
+      }
+    }
+  </Sortable>
+}
+
+// A row that has been dragged stays where it was put while the server answers.
+fn with_pending_moves(saved: [Shot], moves: [(Text, Text?)]) -> List<Shot> {
+  var ordered: List<Shot> = saved
+  for (id, next_id) in moves { ordered = shots.moved(ordered, id, next_id) else continue }
+  ordered
+}
+
+view ShotSummary(shot: Shot) {
+  <div class="shot" class.dropped={shot.is_dropped}>
+    <div>
+      <strong class="shot-name">{shot.footage.name}</strong>
+      if shot.is_dropped {
+        <small>"Dropped from the cut"</small>
+      } else if shot.kept() < shot.footage.length {
+        <small>
+          "{shot.footage.length} less {shot.footage.head} at the start, {shot.footage.tail} at the end"
+        </small>
+      }
+    </div>
+    if not shot.is_dropped {
+      <span class="shot-length">{frames_text(shot.kept())}</span>
+    }
+  </div>
+}
+
+view DroppedButtons(at: SceneId, plan: Plan, shot: Shot) {
+  live decision = calls.deciding_on(shot)
+
+  if not plan.has_marks_in(shot.id) {
+    <button
+      class="ghost small"
+      aria-label="Delete {shot.footage.name}"
+      on.click={
+        if await dialog.confirm(
+          "Delete {shot.footage.name}?",
+          accept: "Delete",
+          is_destructive: true,
+        ) {
+          await Server.cut.delete(at, @decision.seen)
+        }
+      }
+    >
+      "Delete"
+    </button>
+  }
+  <button
+    class="small"
+    aria-label="Put back {shot.footage.name}"
+    on.click={await Server.cut.set_dropped(at, shot.id, false)}
+  >
+    "Put back"
+  </button>
+}

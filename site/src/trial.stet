@@ -1,0 +1,55 @@
+// A change that someone is trying out. The whole screen shows it, but only on their own device.
+import ../../share/beats { Cue }
+import ../../share/plan { lost_hits, Mark, Plan }
+import ../../share/shots { Shot }
+
+pub type Trial = shot(Shot) | music(Cue)
+
+pub var current: Trial? = none
+
+pub fn Trial.applied_to(self, plan: Plan) -> Plan {
+  match self {
+    :shot(shot) => plan.with_shot(shot)
+    :music(cue) => Plan { ..plan, cue }
+  }
+}
+
+// Tries a change for as long as it's drawn.
+pub view Trying(trial: Trial) {
+  task show {
+    restart on trial
+
+    @current = trial
+    shown = copy trial
+    on_exit(() => if @current == shown { @current = none })
+    await sleep(forever)
+  }
+}
+
+// What a change would do to the hits.
+pub view Impact(before: Plan, after: Plan) {
+  live lost = lost_hits(before, after)
+  live gained = lost_hits(after, before)
+  live cut_out =
+    before.marks.filter(mark => before.frame_of(mark) is not none and after.frame_of(mark) is none)
+
+  <ul class="impact" aria-live="polite">
+    if not @lost.is_empty() {
+      <li class="verdict-lost">
+        <strong>"Loses {@lost.size.with_noun("hit", "hits")}: "</strong>{labels(@lost)}
+      </li>
+    } else if before.marks.any(mark => before.is_hit(mark)) {
+      <li class="verdict-hit"><strong>"Keeps every hit"</strong></li>
+    }
+    if not @gained.is_empty() {
+      <li class="verdict-hit">
+        <strong>"Gains {@gained.size.with_noun("hit", "hits")}: "</strong>{labels(@gained)}
+      </li>
+    }
+    if not @cut_out.is_empty() {
+      <li class="verdict-trimmed"><strong>"Trims away: "</strong>{labels(@cut_out)}</li>
+    }
+  </ul>
+}
+
+pub fn labels(marks: [Mark]) -> Text { marks.map(mark => mark.spotting.label).join(", ") }

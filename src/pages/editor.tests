@@ -1,0 +1,118 @@
+import test_tabs { BrowserTab, css, wait }
+import server/scenarios
+import ../main { play }
+import ../music { scored_scene }
+import ../scenes { empty_scene }
+import ./reading { figures, open_scene, verdicts }
+
+with scenarios, test_tabs
+
+fn add_shot(tab: BrowserTab, name: Str, frames: Str) {
+  tab.type("New shot", name)
+  tab.type("Frames", frames)
+  tab.click("Add shot")
+}
+
+test "the editor enters shots, which get a number if they have no name" {
+  play(() => {
+    session = empty_scene()
+    tab = open_scene(session.editor, session)
+    add_shot(tab, "Hall", "100")
+    add_shot(tab, "", "0")
+    expect tab.is_visible("Enter a whole number from 1 to 100,000.")
+    add_shot(tab, "", "1")
+    expect tab.texts(css(".shot-name")) == ["Hall", "Shot 2"]
+    expect tab.texts(css(".shot-length")) == ["100 frames", "1 frame"]
+    expect figures(tab) == ["00:00:04:05"]
+  })
+}
+
+test "a shot is added once, whatever the network does" {
+  play(() => {
+    session = empty_scene()
+    tab = open_scene(session.editor, session)
+    tab.set_network(each(:lost_request(1), :lost_reply(1), :repeat(5s)))
+    add_shot(tab, "Hall", "100")
+    wait(45s)
+    expect session.plan().shots.size == 1
+  })
+}
+
+test "the editor sees what a trim would lose before saving it, and can back out" {
+  play(() => {
+    session = scored_scene()
+    tab = open_scene(session.editor, session)
+    tab.click("Trim Hall")
+    tab.type("Trim from end", "6")
+    expect tab.texts(css(".kept")) == ["Leaves 94 frames in the cut"]
+    expect tab.texts(css(".impact li")) == [
+      "Loses 2 hits: She looks, Door slams",
+      "Gains 1 hit: Bulb bursts",
+      "Trims away: She looks",
+    ]
+    expect verdicts(tab) == ["Hit", "Trimmed away", "Lost", "Hit"]
+    expect tab.is_visible("Trying a change that isn't saved") and session.plan().length() == 240
+
+    tab.type("Trim from end", "1")
+    expect tab.texts(css(".impact li")) == ["Keeps every hit"]
+    tab.click("Cancel")
+    expect verdicts(tab) == ["Hit", "Hit", "Hit", "Miss"] and figures(tab)[4] == "00:00:10:00"
+    expect not tab.is_visible("Trying a change that isn't saved")
+  })
+}
+
+test "a trim has to leave a frame, and once it's saved everyone is told what it lost" {
+  play(() => {
+    session = scored_scene()
+    tab = open_scene(session.editor, session)
+    tab.click("Trim Hall")
+    tab.type("Trim from end", "100")
+    tab.click("Save")
+    expect tab.has_text(css("form"), "Leave at least one frame")
+    tab.type("Trim from end", "6")
+    tab.click("Save")
+    expect tab.is_visible("100 less 0 at the start, 6 at the end")
+    expect open_scene(session.director, session).texts(css(".losses li")) == [
+      "Eve trimmed Hall from 100 to 94 frames, which lost She looks (trimmed away), Door slams.",
+    ]
+  })
+}
+
+test "a shot with a moment is dropped and put back, and one with none can be deleted" {
+  play(() => {
+    session = scored_scene()
+    tab = open_scene(session.editor, session)
+    add_shot(tab, "Spare", "10")
+    for name in ["Door", "Spare"] {
+      tab.click("Trim {name}")
+      tab.click("Drop from the cut")
+      expect tab.has_text(
+        css("dialog"),
+        if name == "Door" { "will lose Door slams." } else { "No hit" },
+      )
+      tab.click("Drop it")
+    }
+
+    expect verdicts(tab) == ["Hit", "Hit", "Trimmed away", "Miss"]
+      and not tab.is_visible("Delete Door")
+    tab.click("Delete Spare")
+    tab.click("Delete")
+    tab.click("Put back Door")
+    expect tab.texts(css(".shot-name")) == ["Hall", "Door", "Stairs"]
+    expect verdicts(tab) == ["Hit", "Hit", "Hit", "Miss"] and tab.count(css(".losses")) == 0
+  })
+}
+
+test "moving a shot takes its moments along" {
+  play(() => {
+    session = scored_scene()
+    tab = open_scene(session.editor, session)
+    tab.press_in("Move Door", "space")
+    tab.press("up")
+    tab.press("space")
+    expect tab.texts(css(".shot-name")) == ["Door", "Hall", "Stairs"]
+    expect tab.texts(css(".moment-label"))
+      == ["Door slams", "Key turns", "She looks", "Bulb bursts"]
+    expect tab.texts(css(".scene-frame")) == ["Frame 21", "Frame 84", "Frame 155", "Frame 186"]
+  })
+}
