@@ -21,6 +21,8 @@ pub Footage is Json
 
 pub fn Footage.kept(self) -> Length { @length - @head - @tail }
 
+pub fn Footage.last_kept(self) -> Frames { @length - @tail - 1 }
+
 // How many of its frames are in the cut.
 pub fn Shot.kept(self) -> Frames {
   if @is_dropped { 0 } else { @footage.kept() }

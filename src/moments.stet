@@ -26,13 +26,13 @@ fn find(plan: Plan, id: Str) -> Size {
 // The editor may have trimmed the frame away since the director chose it.
 fn check_in_cut(plan: Plan, spotting: Spotting) {
   shot = plan.shot(spotting.shot_id) else fail calls.invalid("The editor has deleted that shot.")
-  Footage { name, length, head, tail } = shot.footage
+  Footage { name, head, .. } = shot.footage
   if shot.is_dropped {
     fail calls.invalid("The editor has dropped {name} from the cut.")
   }
 
   if not shot.shows(spotting.frame) {
-    fail calls.invalid("Only frames {head} to {length - tail - 1} of {name} are in the cut.")
+    fail calls.invalid("Only frames {head} to {shot.footage.last_kept()} of {name} are in the cut.")
   }
 }
 

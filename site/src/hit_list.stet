@@ -7,13 +7,14 @@ import ../../share/frames { FrameRate }
 import ../../share/plan { Plan }
 import ./readings { beat_text, offset_text, Reading }
 
-pub view HitList(plan: Plan, readings: List<Reading>) {
+pub view HitList(plan: Plan, readings: List<Reading>, is_mine: Bool, on.change: Text) {
   live columns = [
     data_table.column("number", "Moment"),
     data_table.column("frame", "Time"),
     data_table.column("offset", "Frames from the beat"),
     data_table.column("verdict", "Result", cell_class: "card-top"),
-  ]
+    data_table.actions_column("Change"),
+  ].filter(column => is_mine or not column.is_actions)
   live table = data_table.table(readings, reading => reading.id, @columns)
 
   <data_table.Table table={@table} label="Moments" class="hit-list">
@@ -22,6 +23,13 @@ pub view HitList(plan: Plan, readings: List<Reading>) {
         "number" => <Name reading={reading}/>
         "frame" => <Time plan={plan} reading={reading}/>
         "offset" => <Offset plan={plan} reading={reading}/>
+        "actions" => <button
+          class="ghost icon small"
+          aria-label="Change {reading.label}"
+          on.click={on.change(reading.id)}
+        >
+          <Icon name={icons.pencil}/>
+        </button>
         else => <span class="badge verdict verdict-{reading.verdict.name}">
           {reading.verdict.label}
         </span>

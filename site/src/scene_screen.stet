@@ -2,9 +2,9 @@
 import ../../share/plan { lost_hits }
 import ../../src/films
 import ../../src/scenes { SceneId }
-import ./hit_list { HitList }
-import ./layout { Empty, Shell }
-import ./losses { Losses }
+import ./layout { Shell }
+import ./moment_forms { Picture, picture_at }
+import ./moments_panel { MomentsPanel }
 import ./part_badge { MyPart }
 import ./readings { read_marks }
 import ./scoreboard { Scoreboard }
@@ -20,6 +20,8 @@ view SceneScreen(film_id: Text, scene_id: Text) at "/films/{film_id}/scenes/{sce
   live lost_ids =
     @scene.losses.map(loss => loss.mark_id) + lost_hits(@scene.plan, @plan).map(mark => mark.id)
   live readings = read_marks(@plan, @lost_ids)
+  live is_director = @film.my_part == :director
+  var marking: Picture? = none
 
   <title>"{@scene.title} · {@film.title}"</title>
   <main class="scene">
@@ -40,18 +42,19 @@ view SceneScreen(film_id: Text, scene_id: Text) at "/films/{film_id}/scenes/{sce
         readings={@readings}
         length={max(@plan.length(), @scene.plan.length())}
         is_trial={trial.current is not none}
+        can_mark={@is_director}
+        on.pick={@marking = picture_at(@plan, value)}
       />
     }
     <div class="desk">
-      <section class="stack">
-        <h2>"Moments"</h2>
-        if not @scene.losses.is_empty() { <Losses plan={@scene.plan} losses={@scene.losses}/> }
-        if @readings.is_empty() {
-          <Empty title="No moments yet">"The director marks what the music should hit."</Empty>
-        } else {
-          <HitList plan={@plan} readings={@readings}/>
-        }
-      </section>
+      <MomentsPanel
+        at={@at}
+        scene={@scene}
+        plan={@plan}
+        readings={@readings}
+        is_mine={@is_director}
+        marking={edit @marking}
+      />
       <aside class="card stack">
         <h2>"Shots"</h2>
         <ShotsPanel at={@at} plan={@scene.plan} is_mine={@film.my_part == :editor}/>

@@ -7,6 +7,7 @@
 
 /* Time runs left to right in any language. What's inside lets the pointer through to the tracks. */
 .tracks { position: relative; direction: ltr; user-select: none }
+.markable { cursor: crosshair }
 .tracks > * { pointer-events: none }
 .ruler, .shot-lane, .beat-lane { position: relative }
 .ruler { height: 1.25rem; margin-bottom: 5.75rem; overflow: hidden; border-bottom: 1px solid #332f48 }

@@ -11,7 +11,14 @@ import ./viewport
 import ./viewport { Flag, Viewport, zoom_steps }
 
 // `length` may be more than the plan's, so that trying a trim doesn't rescale the picture.
-pub view Timeline(plan: Plan, readings: List<Reading>, length: Int, is_trial: Bool = false) {
+pub view Timeline(
+  plan: Plan,
+  readings: List<Reading>,
+  length: Int,
+  is_trial: Bool = false,
+  can_mark: Bool = false,
+  on.pick: Int,
+) {
   var zoom = range_slider.Range { low: 0, high: zoom_steps }
   var pointed: Int? = none
   live shown = viewport.zoomed(min(0, plan.cue?.start else 0), length, @zoom.low, @zoom.high)
@@ -26,7 +33,10 @@ pub view Timeline(plan: Plan, readings: List<Reading>, length: Int, is_trial: Bo
         </div>
         <div
           class="tracks"
+          role="presentation"
           on.pointermove={@pointed = @shown.frame_at(event.x / event.width)}
+          class.markable={can_mark}
+          on.click={if can_mark { on.pick(@shown.frame_at(event.x / event.width)) }}
           on.pointerleave={@pointed = none}
         >
           <Ruler rate={plan.rate} shown={@shown}/>
@@ -43,7 +53,11 @@ pub view Timeline(plan: Plan, readings: List<Reading>, length: Int, is_trial: Bo
     </div>
     <figcaption>
       <p class="readout">
-        if @pointed is some(frame) { {describe_frame(plan, frame)} }
+        if @pointed is some(frame) {
+          {describe_frame(plan, frame)}
+        } else if can_mark {
+          "Click a frame to mark a moment there."
+        }
       </p>
       if is_trial {
         <span class="badge warning">"Trying a change that isn't saved"</span>

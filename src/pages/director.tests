@@ -1,0 +1,81 @@
+import test_tabs { css, wait }
+import server/scenarios
+import ../cut { cut_scene, shot_named, trim_shot }
+import ../main { play }
+import ../music { scored_scene }
+import ../scenes { empty_scene }
+import ./reading { figures, open_scene, verdicts }
+
+with scenarios, test_tabs
+
+test "the director marks a moment, and is told where it will land" {
+  play(() => {
+    session = scored_scene()
+    tab = open_scene(session.director, session)
+    tab.click("Mark a moment")
+    tab.type("What happens", "Cat jumps")
+    tab.type("In shot", shot_named(session, "Door").id)
+    tab.type("At frame", "46")
+    tab.click(css("dialog [type=checkbox]"))
+    expect tab.texts(css(".hint p")) == [
+      "Frames 0 to 59 of this shot are in the cut.",
+      "Frame 46 is at 00:00:06:02, a hit. Bar 4, beat 1: 2.00 after.",
+    ]
+    tab.click("Mark it")
+    expect tab.texts(css(".moment-label"))[3] == "Cat jumps"
+    expect figures(tab)[..2] == ["4 of 5", "2 of 2"]
+  })
+}
+
+test "a click on the timeline marks the frame of the untrimmed shot that's there" {
+  play(() => {
+    session = cut_scene()
+    trim_shot(session, "Door", head: 20)
+    tab = open_scene(session.director, session)
+    tracks = tab.bounding_box(css(".tracks"))
+    tab.point_at(css(".tracks"), tracks.width * 105.5 / 220.0, 130.0)
+    tab.pointer_down()
+    tab.pointer_up()
+    tab.type("What happens", "Slam")
+    tab.click("Mark it")
+    expect tab.texts(css(".place")) == ["Door, frame 25"]
+  })
+}
+
+test "a moment that's trimmed away while it's being marked is refused, with the reason" {
+  play(() => {
+    session = cut_scene()
+    tab = open_scene(session.director, session)
+    tab.click("Mark a moment")
+    tab.type("What happens", "She looks")
+    tab.type("At frame", "95")
+    tab.set_network(:late_request(2s))
+    tab.click("Mark it")
+    trim_shot(session, "Hall", tail: 6)
+    wait(10s)
+    expect tab.is_visible("Only frames 0 to 93 of Hall are in the cut.")
+    expect tab.value("What happens") == "She looks" and session.plan().marks.is_empty()
+  })
+}
+
+test "the director brings a trimmed moment back into the cut, and deletes another" {
+  play(() => {
+    session = scored_scene()
+    trim_shot(session, "Hall", tail: 6)
+    tab = open_scene(session.director, session)
+    tab.click("Change She looks")
+    tab.type("At frame", "84")
+    tab.click("Save")
+    tab.click("Change Door slams")
+    tab.click("Delete")
+    tab.click("Delete it")
+    expect verdicts(tab) == ["Hit", "Hit", "Hit"] and tab.count(css("dialog, .losses")) == 0
+  })
+}
+
+test "there's nothing to mark until there are shots" {
+  play(() => {
+    session = empty_scene()
+    expect open_scene(session.director, session).is_disabled("Mark a moment")
+  })
+}
