@@ -4,7 +4,7 @@
 The brief is silent on these. Each says what the app does today.
 - **Who may take someone off a film?** Whoever started it, since people do get replaced. That leaves their work as it was, and the starter can't take the part over. Nothing can stop a starter from inviting a second account of their own, though the history would show its name.
 - **Can a moment before the music starts be a hit?** Only if it's within the tolerance of the first beat. There are no beats before that one.
-- **How are tempos ranked?** By how many of the director's must-hits they catch, then by hits in all, then by the smallest average error among those hits, and then slowest first.
+- **How are tempos ranked?** By how many of the director's must-hits they catch, then by hits in all, then by the smallest average error among those hits (to the hundredth of a frame that's shown), and then slowest first.
 - **Do half beats count?** No. A composer who wants eighth notes can double the tempo.
 
 ## Rules that always hold
@@ -36,3 +36,4 @@ What's scored:
 - The director can only put a moment on a frame that's in the cut. They may move one to another shot, which nothing else does.
 - A tempo is from 20 to 300, in hundredths. The tolerance is a whole number of frames, up to 24. The music may start before the scene does.
 - A hit that a change to the cut has lost stays flagged for everyone until it's a hit again, the director moves or deletes it, or the composer changes the start, the tempo or the tolerance. The history keeps it for good.
+- Anyone can try another tempo on their own screen. That saves nothing.

@@ -8,7 +8,7 @@ import ./moments_panel { MomentsPanel }
 import ./part_badge { MyPart }
 import ./readings { read_marks }
 import ./scoreboard { Scoreboard }
-import ./shots_panel { ShotsPanel }
+import ./side_panel { SidePanel }
 import ./timeline { Timeline }
 import ./trial
 
@@ -55,10 +55,7 @@ view SceneScreen(film_id: Text, scene_id: Text) at "/films/{film_id}/scenes/{sce
         is_mine={@is_director}
         marking={edit @marking}
       />
-      <aside class="card stack">
-        <h2>"Shots"</h2>
-        <ShotsPanel at={@at} plan={@scene.plan} is_mine={@film.my_part == :editor}/>
-      </aside>
+      <SidePanel at={@at} plan={@scene.plan} my_part={@film.my_part}/>
     </div>
   </main>
 }

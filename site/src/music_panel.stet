@@ -1,0 +1,94 @@
+// The music's settings, and the tempos to choose from. Anyone can try a tempo, but only the
+// composer can save one.
+import editing { Draft }
+import ../../share/beats { Cue, tempo_text, WholeTempo }
+import ../../share/plan { Plan }
+import ../../share/ranking
+import ../../src/music
+import ../../src/scenes { SceneId }
+import ./layout { Empty, Field }
+import ./ranking_table { RankingTable }
+import ./readings { frames_text }
+import ./trial { Trying }
+
+pub view MusicPanel(at: SceneId, plan: Plan, is_mine: Bool) {
+  if is_mine {
+    <ComposersMusic at={at} plan={plan}/>
+  } else if plan.cue is some(cue) {
+    <OthersMusic plan={plan} cue={cue}/>
+  } else {
+    <Empty title="No music yet">"The composer sets where it starts, and its tempo."</Empty>
+  }
+}
+
+view ComposersMusic(at: SceneId, plan: Plan) {
+  var draft = Draft.of(plan.cue else Cue {})
+  live typed = @draft.value()
+  live is_changed = @typed != plan.cue
+
+  // The ranking stays put while an entry is half typed.
+  live ranked_cue = @typed else plan.cue else Cue {}
+
+  <form
+    class="workbench part-composer"
+    edits={edit @draft}
+    key={at.scene_id}
+    on.submit={await Server.music.set(at, form)}
+  >
+    <CueFields cue={edit @draft}/>
+    if @is_changed and @typed is some(cue) {
+      <Trying trial={:music(cue)}/>
+    }
+    <footer class="row">
+      <button class="primary" disabled={not @is_changed}>"Save music"</button>
+      if not @is_changed {
+        <small role="status">"Saved"</small>
+      } else if plan.cue is some(saved) {
+        <button type="button" on.click={@draft.set(saved)}>"Revert"</button>
+      }
+    </footer>
+  </form>
+  <RankingTable
+    plan={plan}
+    cue={@ranked_cue}
+    on.try_tempo={@draft.tempo.set(ranking.at_tempo(@ranked_cue, value).tempo)}
+  />
+}
+
+view CueFields(edit cue: Draft<Cue>) {
+  <div class="fields">
+    <Field label="Start frame" type="number" value={edit @cue.start} required/>
+    <Field label="Tempo" type="number" step="any" value={edit @cue.tempo} required/>
+    <Field
+      label="Tolerance"
+      type="number"
+      min="0"
+      value={edit @cue.tolerance}
+      required
+      data-tip="A hit is within this many frames of a beat"
+    />
+  </div>
+  <div class="fields">
+    <Field label="Beats in a bar" type="number" min="1" value={edit @cue.beats_per_bar} required/>
+    <Field label="Rank from" type="number" value={edit @cue.slowest} required/>
+    <Field label="Rank to" type="number" value={edit @cue.fastest} required/>
+  </div>
+}
+
+view OthersMusic(plan: Plan, cue: Cue) {
+  var tried_tempo: WholeTempo? = none
+  live tried = if @tried_tempo is some(tempo) { ranking.at_tempo(cue, tempo) } else { cue }
+
+  <p class="music-summary">
+    <strong>"{tempo_text(cue.tempo)} BPM"</strong>
+    ", {cue.beats_per_bar} to a bar, from frame {cue.start}. A hit is within {frames_text(cue.tolerance)} of a beat."
+  </p>
+  <RankingTable plan={plan} cue={@tried} on.try_tempo={@tried_tempo = value}/>
+  if @tried != cue {
+    <Trying trial={:music(@tried)}/>
+    <div class="row">
+      <small>"Only you see this. The composer chooses the tempo."</small>
+      <button class="small end" on.click={@tried_tempo = none}>"Stop trying"</button>
+    </div>
+  }
+}

@@ -1,0 +1,34 @@
+// The tabs beside the hit list. Each person's opens on what they work with.
+import widgets/tabs
+import ../../share/parts { Part }
+import ../../share/plan { Plan }
+import ../../src/scenes { SceneId }
+import ./music_panel { MusicPanel }
+import ./shots_panel { ShotsPanel }
+
+table Tab | label: Str {
+  shots   | "Shots"
+  music   | "Music"
+}
+
+pub view SidePanel(at: SceneId, plan: Plan, my_part: Part) {
+  var selected: Tab = if my_part == :composer { :music } else { :shots }
+
+  <aside class="card stack" class.leads={my_part != :director}>
+    <tabs.Tabs
+      id="panel"
+      aria-label="Panels"
+      items={Tab.all}
+      selected={@selected}
+      on.select={@selected = value}
+    >
+      view label(tab) { {tab.label} }
+    </tabs.Tabs>
+    <tabs.Panel id="panel" class="stack">
+      match @selected {
+        :shots => <ShotsPanel at={at} plan={plan} is_mine={my_part == :editor}/>
+        :music => <MusicPanel at={at} plan={plan} is_mine={my_part == :composer}/>
+      }
+    </tabs.Panel>
+  </aside>
+}
