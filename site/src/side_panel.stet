@@ -3,12 +3,14 @@ import widgets/tabs
 import ../../share/parts { Part }
 import ../../share/plan { Plan }
 import ../../src/scenes { SceneId }
+import ./history_panel { HistoryPanel }
 import ./music_panel { MusicPanel }
 import ./shots_panel { ShotsPanel }
 
 table Tab | label: Str {
   shots   | "Shots"
   music   | "Music"
+  history | "History"
 }
 
 pub view SidePanel(at: SceneId, plan: Plan, my_part: Part) {
@@ -28,6 +30,7 @@ pub view SidePanel(at: SceneId, plan: Plan, my_part: Part) {
       match @selected {
         :shots => <ShotsPanel at={at} plan={plan} is_mine={my_part == :editor}/>
         :music => <MusicPanel at={at} plan={plan} is_mine={my_part == :composer}/>
+        :history => <HistoryPanel at={at}/>
       }
     </tabs.Panel>
   </aside>

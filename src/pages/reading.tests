@@ -81,3 +81,21 @@ test "a scene is added, renamed, set aside and brought back" {
     expect tab.texts(css(".scenes a")) == ["Attic"]
   })
 }
+
+test "the history lists each change, newest first, with what it lost and gained" {
+  play(() => {
+    session = scored_scene()
+    tab = open_scene(session.director, session)
+    tab.click("History")
+    trim_shot(session, "Hall", tail: 6)
+    expect becomes_true(15s, () => tab.count(css(".history li")) == 7)
+    expect tab.texts(css(".history p"))[..6] == [
+      "Eve trimmed Hall from 100 to 94 frames",
+      "Lost She looks, Door slams",
+      "Gained Bulb bursts",
+      "Cora set the music to 120 BPM from frame 0, within 2 frames",
+      "Gained Key turns, She looks, Door slams",
+      "Dan marked Bulb bursts",
+    ]
+  })
+}
