@@ -13,6 +13,7 @@ fieldset[name=code] { display: contents }
 
 .shell > header { padding-inline: clamp(1rem, 2.5vw, 2rem) }
 .account { display: flex; align-items: center; gap: .5rem; color: inherit; text-decoration: none }
+small { color: var(--muted-foreground) }
 .crumbs { display: flex; gap: .5rem; font-size: .875rem; color: var(--muted-foreground) }
 .crumbs a { color: inherit }
 
@@ -42,6 +43,7 @@ fieldset[name=code] { display: contents }
 
 /* The form that someone is working in, and a row of its fields. */
 .workbench { display: grid; gap: .75rem; padding: 1rem; border: 1px solid color-mix(in srgb, var(--part) 35%, transparent); border-radius: var(--radius); background: color-mix(in srgb, var(--part) 5%, transparent) }
+.workbench > footer { justify-content: start; margin: 0; padding: 0; border: 0 }
 .fields { display: grid; grid-auto-columns: minmax(0, 1fr); grid-auto-flow: column; align-items: start; gap: .75rem }
 .fields input { width: 100%; min-width: 0 }
 form.fields { grid-auto-flow: row }

@@ -32,7 +32,7 @@ export mutation add(edit db: State, edit tx: Tx, at: SceneId, added: List<Footag
   }
 
   for footage in added { plan.shots.push(Shot { id: tx.new_id(), footage }) }
-  what = if added is [only] { only.name } else { "{added.size} shots" }
+  what = if added is [only] { "“{only.name}”" } else { "{added.size} shots" }
   save(edit db, edit tx, at, plan, "added {what}")
 }
 
@@ -54,10 +54,13 @@ export mutation trim(
 
 fn describe_trim(was: Footage, now: Footage) -> Text {
   lengths = "from {was.kept()} to {now.kept().with_noun("frame", "frames")}"
-  if now.kept() < was.kept() { return "trimmed {now.name} {lengths}" }
-  if now.kept() > was.kept() { return "lengthened {now.name} {lengths}" }
-  if now.head != was.head { return "slipped {now.name} to begin at its frame {now.head}" }
-  if now.name != was.name { "renamed {was.name} to {now.name}" } else { "changed {now.name}" }
+  if now.kept() < was.kept() { return "trimmed “{now.name}” {lengths}" }
+  if now.kept() > was.kept() { return "lengthened “{now.name}” {lengths}" }
+  if now.head != was.head {
+    return "slipped “{now.name}” to begin at its frame {now.head}"
+  }
+
+  if now.name != was.name { "renamed “{was.name}” to “{now.name}”" } else { "changed “{now.name}”" }
 }
 
 // Puts a shot just before `next_id`, or else last.
@@ -66,7 +69,7 @@ export mutation move(edit db: State, edit tx: Tx, at: SceneId, id: Text, next_id
   name = copy plan.shots[find(plan, id)].footage.name
   plan.shots =
     shots.moved(plan.shots, id, next_id) else fail calls.not_found("That shot has been deleted.")
-  save(edit db, edit tx, at, plan, "moved {name}")
+  save(edit db, edit tx, at, plan, "moved “{name}”")
 }
 
 // A shot that's dropped keeps its place and its moments, in case it's put back.
@@ -75,7 +78,7 @@ export mutation set_dropped(edit db: State, edit tx: Tx, at: SceneId, id: Text, 
   index = find(plan, id)
   plan.shots[index].is_dropped = is_dropped
   verb = if is_dropped { "dropped" } else { "put back" }
-  save(edit db, edit tx, at, plan, "{verb} {plan.shots[index].footage.name}")
+  save(edit db, edit tx, at, plan, "{verb} “{plan.shots[index].footage.name}”")
 }
 
 // allow(mass-assignment): the shot that was seen is only compared.
@@ -85,9 +88,9 @@ export mutation delete(edit db: State, edit tx: Tx, at: SceneId, seen: Seen<Shot
   seen.check_unchanged(shot)
   if plan.has_marks_in(shot.id) {
     fail calls.forbidden(
-      "The director has marked a moment in {shot.footage.name}, so it can be dropped but not deleted."
+      "The director has marked a moment in “{shot.footage.name}”, so it can be dropped but not deleted."
     )
   }
 
-  save(edit db, edit tx, at, plan, "deleted {shot.footage.name}")
+  save(edit db, edit tx, at, plan, "deleted “{shot.footage.name}”")
 }

@@ -26,7 +26,7 @@ test "a trim's lost and gained hits are recorded, and last through a restart" {
     kill()
     start([])
     change = latest(session)
-    expect "{change.name} {change.summary}" == "Eve trimmed Hall from 100 to 94 frames"
+    expect "{change.name} {change.summary}" == "Eve trimmed “Hall” from 100 to 94 frames"
     expect change.lost == ["She looks", "Door slams"] and change.gained == ["Bulb bursts"]
     expect losses(session) == ["She looks", "Door slams"]
   })
@@ -77,8 +77,8 @@ test "the second page starts where the first one ends" {
     for tail in 1..=21 { trim_shot(session, "Stairs", tail: tail) }
     first = session.editor.send(Server.history.page(session.at, ""))
     second = session.editor.send(Server.history.page(session.at, first.older else ""))
-    expect first.newest_first[19].summary == "trimmed Stairs from 79 to 78 frames"
-    expect second.newest_first[0].summary == "trimmed Stairs from 80 to 79 frames"
+    expect first.newest_first[19].summary == "trimmed “Stairs” from 79 to 78 frames"
+    expect second.newest_first[0].summary == "trimmed “Stairs” from 80 to 79 frames"
     expect second.older is none
   })
 }

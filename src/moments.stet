@@ -28,11 +28,13 @@ fn check_in_cut(plan: Plan, spotting: Spotting) {
   shot = plan.shot(spotting.shot_id) else fail calls.invalid("The editor has deleted that shot.")
   Footage { name, head, .. } = shot.footage
   if shot.is_dropped {
-    fail calls.invalid("The editor has dropped {name} from the cut.")
+    fail calls.invalid("The editor has dropped “{name}” from the cut.")
   }
 
   if not shot.shows(spotting.frame) {
-    fail calls.invalid("Only frames {head} to {shot.footage.last_kept()} of {name} are in the cut.")
+    fail calls.invalid(
+      "Only frames {head} to {shot.footage.last_kept()} of “{name}” are in the cut."
+    )
   }
 }
 
@@ -44,7 +46,7 @@ export mutation add(edit db: State, edit tx: Tx, at: SceneId, spotting: Spotting
   }
 
   plan.marks.push(Mark { id: tx.new_id(), spotting })
-  save(edit db, edit tx, at, plan, "marked {spotting.label}")
+  save(edit db, edit tx, at, plan, "marked “{spotting.label}”")
 }
 
 // A moment that has been trimmed away can still be renamed where it is.
@@ -62,7 +64,7 @@ export mutation change(
   if is_moved { check_in_cut(plan, spotting) }
   plan.marks[index].spotting = spotting
   verb = if is_moved { "moved" } else { "changed" }
-  save(edit db, edit tx, at, plan, "{verb} {spotting.label}")
+  save(edit db, edit tx, at, plan, "{verb} “{spotting.label}”")
   spotting
 }
 
@@ -71,5 +73,5 @@ export mutation delete(edit db: State, edit tx: Tx, at: SceneId, seen: Seen<Mark
   var plan = open(db, tx, at)
   mark = plan.marks.remove(find(plan, seen.value.id))
   seen.check_unchanged(mark)
-  save(edit db, edit tx, at, plan, "deleted {mark.spotting.label}")
+  save(edit db, edit tx, at, plan, "deleted “{mark.spotting.label}”")
 }

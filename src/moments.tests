@@ -53,7 +53,7 @@ test "a moment can't be put on a frame that's cut, but one that's there can be r
     trim_shot(session, "Hall", head: 4, tail: 5)
     for frame in [3, 95, 100] {
       expect add_mark(session, "Late", "Hall", frame) fails calls.CallError(e)
-        and e.message == "Only frames 4 to 94 of Hall are in the cut."
+        and e.message == "Only frames 4 to 94 of “Hall” are in the cut."
     }
 
     looks = mark_named(session, "She looks")

@@ -7,7 +7,10 @@ pub view Losses(plan: Plan, losses: List<LostHit>) {
     <strong>"{losses.size.with_noun("hit", "hits")} lost to the cut"</strong>
     <ul>
       for cause, labels in by_cause(plan, losses) key cause {
-        <li>"{cause}, which lost {labels.join(", ")}."</li>
+        <li>
+          <p>"{cause}, which lost:"</p>
+          for i, label in labels key i { <span class="badge verdict verdict-lost">{label}</span> }
+        </li>
       }
     </ul>
   </div>

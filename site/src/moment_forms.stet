@@ -9,7 +9,7 @@ import ../../share/shots { Frames }
 import ../../src/moments
 import ../../src/scenes { SceneId }
 import ./layout { Field }
-import ./readings { beat_text, offset_text }
+import ./readings { offset_text }
 
 pub data Picture { shot_id: Text, frame: Frames }
 
@@ -50,7 +50,7 @@ pub view EditMoment(at: SceneId, plan: Plan, mark: Mark, on.close) {
 
   fn delete() {
     if await dialog.confirm(
-      "Delete {mark.spotting.label}?",
+      "Delete “{mark.spotting.label}”?",
       accept: "Delete it",
       is_destructive: true,
     ) {
@@ -106,7 +106,7 @@ view SpottingFields(plan: Plan, edit spotting: Draft<Spotting>) {
   </div>
   <label>
     <input type="checkbox" checked={edit @spotting.is_must_hit}/>
-    "Must hit: rank the tempos that catch it first"
+    "Must hit, so tempos that catch it rank first"
   </label>
 }
 
@@ -119,8 +119,7 @@ fn kept_frames(plan: Plan, shot_id: Str) -> Text {
 fn whereabouts(plan: Plan, shot_id: Str, shot_frame: Int) -> Text {
   frame = shots.position(plan.shots, shot_id, shot_frame) else return "Frame {shot_frame} isn't."
   time = "Frame {shot_frame} is at {plan.rate.timecode(frame)}"
-  cue = plan.cue else return "{time}."
-  landing = beats.landing(plan.rate, cue, frame)
+  landing = beats.landing(plan.rate, plan.cue else return "{time}.", frame)
   verdict = if landing.is_hit { "a hit" } else { "a miss" }
-  "{time}, {verdict}. {beat_text(cue, landing.beat)}: {offset_text(landing.offset).lower_ascii()}."
+  "{time}, {verdict} ({offset_text(landing.offset).lower_ascii()})."
 }

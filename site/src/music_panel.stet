@@ -58,15 +58,8 @@ view ComposersMusic(at: SceneId, plan: Plan) {
 view CueFields(edit cue: Draft<Cue>) {
   <div class="fields">
     <Field label="Start frame" type="number" value={edit @cue.start} required/>
-    <Field label="Tempo" type="number" step="any" value={edit @cue.tempo} required/>
-    <Field
-      label="Tolerance"
-      type="number"
-      min="0"
-      value={edit @cue.tolerance}
-      required
-      data-tip="A hit is within this many frames of a beat"
-    />
+    <Field label="Tempo (BPM)" type="number" step="any" value={edit @cue.tempo} required/>
+    <Field label="Tolerance (frames)" type="number" min="0" value={edit @cue.tolerance} required/>
   </div>
   <div class="fields">
     <Field label="Beats in a bar" type="number" min="1" value={edit @cue.beats_per_bar} required/>

@@ -29,7 +29,12 @@ pub view RankingTable(plan: Plan, cue: Cue, on.try_tempo: WholeTempo) {
   live table =
     data_table.table(@rows, row => "{row.tempo}", @columns, @query, on.query: @query = value)
 
-  <h3>"Tempos from {cue.slowest} to {cue.fastest}, best first"</h3>
+  <hgroup>
+    <h3>"Tempos from {cue.slowest} to {cue.fastest}, best first"</h3>
+    if not @targets.is_empty() {
+      <small>"{standing(@rows, cue)}Press a tempo to try it."</small>
+    }
+  </hgroup>
   if @targets.is_empty() {
     <p class="muted">"They'll be ranked once there's a moment in the cut."</p>
     return
@@ -55,9 +60,7 @@ pub view RankingTable(plan: Plan, cue: Cue, on.try_tempo: WholeTempo) {
     }
   </data_table.Table>
   if @table.page_count > 1 { <data_table.Footer table={@table}/> }
-  <small>
-    "Press a tempo to try it. Error is the hits' average distance from the beat, in frames."
-  </small>
+  <small>"Error is the hits' average distance from the beat, in frames."</small>
 }
 
 fn numbered(ranked: [Ranked]) -> List<Row> {
@@ -65,6 +68,12 @@ fn numbered(ranked: [Ranked]) -> List<Row> {
     ranking.Score { must_hits, hits, average_error } = ranked[i].score
     Row { place: i + 1, tempo: ranked[i].tempo, must_hits, hits, average_error }
   })
+}
+
+// Says nothing of a tempo that isn't whole, or is out of the range.
+fn standing(rows: [Row], cue: Cue) -> Text {
+  own = rows.first_where(row => cue == ranking.at_tempo(cue, row.tempo)) else return ""
+  "{own.tempo} BPM is number {own.place} of {rows.size}. "
 }
 
 view HitBar(hits: Int, out_of: Int) {

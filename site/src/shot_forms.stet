@@ -43,7 +43,7 @@ pub view TrimForm(at: SceneId, plan: Plan, shot: Shot, on.close) {
   fn drop_shot() {
     lost = lost_hits(plan, plan.with_shot(Shot { ..shot, is_dropped: true }))
     cost = if lost.is_empty() { "No hit will be lost." } else { "That will lose {labels(lost)}." }
-    question = "Drop {shot.footage.name} from the cut?"
+    question = "Drop “{shot.footage.name}” from the cut?"
     if await dialog.confirm(question, "{cost} You can put it back later.", accept: "Drop it") {
       await Server.cut.set_dropped(at, shot.id, true)
       on.close()

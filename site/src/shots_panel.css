@@ -3,3 +3,4 @@
 .shot-name { font-weight: 600 }
 .dropped .shot-name { color: var(--muted-foreground); text-decoration: line-through }
 .shot-length { white-space: nowrap; font-variant-numeric: tabular-nums }
+.shot:not(:last-child) { margin-inline-end: .5rem }

@@ -94,7 +94,7 @@ view DroppedButtons(at: SceneId, plan: Plan, shot: Shot) {
       aria-label="Delete {shot.footage.name}"
       on.click={
         if await dialog.confirm(
-          "Delete {shot.footage.name}?",
+          "Delete “{shot.footage.name}”?",
           accept: "Delete",
           is_destructive: true,
         ) {

@@ -39,6 +39,7 @@ test "the composer ranks a range, tries a tempo from it, and saves that" {
     tab.click("Try 117")
     expect tab.texts(css(".offset")) == ["0.62 before", "3.46 before", "2.08 before", "1.38 after"]
     expect verdicts(tab) == ["Hit", "Miss", "Miss", "Hit"] and session.plan().cue is none
+    expect tab.is_visible("117 BPM is number 4 of 4. Press a tempo to try it.")
     tab.click("Save music")
     expect session.plan().cue == Cue { tempo: 117, slowest: 117, fastest: 120 }
     expect tab.is_visible("Saved") and not tab.is_visible("Trying a change that isn't saved")
@@ -49,13 +50,13 @@ test "the start and the tolerance decide what's a hit, and can be reverted" {
   play(() => {
     session = scored_scene()
     tab = open_scene(session.composer, session)
-    tab.type("Tolerance", "0")
+    tab.type("Tolerance (frames)", "0")
     expect verdicts(tab) == ["Hit", "Lost", "Lost", "Miss"]
     tab.type("Start frame", "-11")
     expect verdicts(tab) == ["Lost", "Lost", "Hit", "Miss"]
     expect tab.texts(css(".beat"))[2] == "Bar 3, beat 4"
     tab.click("Revert")
-    expect figures(tab)[0] == "3 of 4" and tab.value("Tolerance") == "2"
+    expect figures(tab)[0] == "3 of 4" and tab.value("Tolerance (frames)") == "2"
   })
 }
 
@@ -67,7 +68,7 @@ test "a range that's backward, or a tempo that's too fast, is explained and isn'
     tab.click("Save music")
     expect tab.has_text(css("form"), "can't be above the fastest")
     tab.type("Rank from", "80")
-    tab.type("Tempo", "400")
+    tab.type("Tempo (BPM)", "400")
     tab.click("Save music")
     expect tab.is_visible("Enter a tempo from 20 to 300.") and session.plan().cue == Cue {}
   })

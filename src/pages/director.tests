@@ -19,7 +19,7 @@ test "the director marks a moment, and is told where it will land" {
     tab.click(css("dialog [type=checkbox]"))
     expect tab.texts(css(".hint p")) == [
       "Frames 0 to 59 of this shot are in the cut.",
-      "Frame 46 is at 00:00:06:02, a hit. Bar 4, beat 1: 2.00 after.",
+      "Frame 46 is at 00:00:06:02, a hit (2.00 after).",
     ]
     tab.click("Mark it")
     expect tab.texts(css(".moment-label"))[3] == "Cat jumps"
@@ -53,7 +53,7 @@ test "a moment that's trimmed away while it's being marked is refused, with the 
     tab.click("Mark it")
     trim_shot(session, "Hall", tail: 6)
     wait(10s)
-    expect tab.is_visible("Only frames 0 to 93 of Hall are in the cut.")
+    expect tab.is_visible("Only frames 0 to 93 of “Hall” are in the cut.")
     expect tab.value("What happens") == "She looks" and session.plan().marks.is_empty()
   })
 }

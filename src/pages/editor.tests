@@ -72,9 +72,10 @@ test "a trim has to leave a frame, and once it's saved everyone is told what it 
     tab.type("Trim from end", "6")
     tab.click("Save")
     expect tab.is_visible("100 less 0 at the start, 6 at the end")
-    expect open_scene(session.director, session).texts(css(".losses li")) == [
-      "Eve trimmed Hall from 100 to 94 frames, which lost She looks (trimmed away), Door slams.",
-    ]
+    director = open_scene(session.director, session)
+    expect director.texts(css(".losses p"))
+      == ["Eve trimmed “Hall” from 100 to 94 frames, which lost:"]
+    expect director.texts(css(".losses .badge")) == ["She looks (trimmed away)", "Door slams"]
   })
 }
 

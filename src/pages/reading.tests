@@ -90,12 +90,12 @@ test "the history lists each change, newest first, with what it lost and gained"
     trim_shot(session, "Hall", tail: 6)
     expect becomes_true(15s, () => tab.count(css(".history li")) == 7)
     expect tab.texts(css(".history p"))[..6] == [
-      "Eve trimmed Hall from 100 to 94 frames",
+      "Eve trimmed “Hall” from 100 to 94 frames",
       "Lost She looks, Door slams",
       "Gained Bulb bursts",
       "Cora set the music to 120 BPM from frame 0, within 2 frames",
       "Gained Key turns, She looks, Door slams",
-      "Dan marked Bulb bursts",
+      "Dan marked “Bulb bursts”",
     ]
   })
 }
