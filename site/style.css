@@ -48,3 +48,5 @@ small { color: var(--muted-foreground) }
 .fields input { width: 100%; min-width: 0 }
 form.fields { grid-auto-flow: row }
 form.fields > .form-error { grid-column: 1 / -1 }
+.advice { --gap: .375rem; font-size: .875rem }
+.advice button { border: 1px solid color-mix(in srgb, var(--part) 45%, transparent); color: var(--part); background: var(--background) }

@@ -1,7 +1,8 @@
 // The music's settings, and the tempos to choose from. Anyone can try a tempo, but only the
 // composer can save one.
 import editing { Draft }
-import ../../share/beats { Cue, tempo_text, WholeTempo }
+import ../../share/advice
+import ../../share/beats { Cue, SceneFrame, tempo_text, WholeTempo }
 import ../../share/plan { Plan }
 import ../../share/ranking
 import ../../src/music
@@ -39,6 +40,7 @@ view ComposersMusic(at: SceneId, plan: Plan) {
     if @is_changed and @typed is some(cue) {
       <Trying trial={:music(cue)}/>
     }
+    <BetterStart plan={plan} cue={@ranked_cue} on.pick={@draft.start.set(value)}/>
     <footer class="row">
       <button class="primary" disabled={not @is_changed}>"Save music"</button>
       if not @is_changed {
@@ -65,6 +67,26 @@ view CueFields(edit cue: Draft<Cue>) {
     <Field label="Beats in a bar" type="number" min="1" value={edit @cue.beats_per_bar} required/>
     <Field label="Rank from" type="number" value={edit @cue.slowest} required/>
     <Field label="Rank to" type="number" value={edit @cue.fastest} required/>
+  </div>
+}
+
+view BetterStart(plan: Plan, cue: Cue, on.pick: SceneFrame) {
+  live targets = plan.targets()
+  live found = advice.better_start(plan.rate, cue, @targets)
+
+  better = @found else return
+  score = ranking.score(plan.rate, better, @targets)
+  must_hits = if score.must_hits > 0 {
+    ", with {score.must_hits.with_noun("must-hit", "must-hits")}"
+  } else {
+    ""
+  }
+
+  <div class="row advice">
+    <button type="button" class="small" on.click={on.pick(better.start)}>
+      "Start at frame {better.start}"
+    </button>
+    <span>"to catch {score.hits} of {@targets.size}{must_hits}"</span>
   </div>
 }
 

@@ -1,6 +1,7 @@
 // The editor's forms, which add a shot and trim one.
 import editing { Draft }
 import widgets/dialog
+import ../../share/advice
 import ../../share/plan { lost_hits, Plan }
 import ../../share/shots { Footage, Length, Shot }
 import ../../share/words { Title }
@@ -80,6 +81,9 @@ pub view TrimForm(at: SceneId, plan: Plan, shot: Shot, on.close) {
         tried = Shot { ..shot, footage }
         <Trying trial={:shot(tried)}/>
         <Impact before={plan} after={plan.with_shot(tried)}/>
+        if not lost_hits(plan, plan.with_shot(tried)).is_empty() {
+          <SafeTrims plan={plan} shot={shot} wanted={footage} on.pick={@draft.set(value)}/>
+        }
       }
     }
     <footer class="row">
@@ -90,4 +94,19 @@ pub view TrimForm(at: SceneId, plan: Plan, shot: Shot, on.close) {
       </button>
     </footer>
   </form>
+}
+
+view SafeTrims(plan: Plan, shot: Shot, wanted: Footage, on.pick: Footage) {
+  live end: advice.End = if wanted.head != shot.footage.head { :start } else { :end }
+  live safe = advice.safe_trims(plan, shot, wanted, @end)
+
+  if @safe.is_empty() { return }
+  <div class="row advice">
+    <span>"To keep every hit, trim"</span>
+    for i, footage in @safe key i {
+      <button type="button" class="small" on.click={on.pick(footage)}>
+        "{advice.trim_at(footage, @end)} from the {@end.name}"
+      </button>
+    }
+  </div>
 }

@@ -111,3 +111,16 @@ test "each person is offered the controls for their own part, and no others" {
     }
   })
 }
+
+test "after a trim has shifted everything, the composer is offered a start that wins it back" {
+  play(() => {
+    session = scored_scene()
+    trim_shot(session, "Hall", head: 5)
+    tab = open_scene(session.composer, session)
+    expect tab.is_visible("to catch 3 of 4, with 1 must-hit")
+    tab.click("Start at frame -5")
+    tab.click("Save music")
+    expect verdicts(tab) == ["Hit", "Hit", "Hit", "Miss"]
+      and tab.count(css(".losses, .advice")) == 0
+  })
+}

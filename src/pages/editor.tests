@@ -117,3 +117,19 @@ test "moving a shot takes its moments along" {
     expect tab.texts(css(".scene-frame")) == ["Frame 21", "Frame 84", "Frame 155", "Frame 186"]
   })
 }
+
+test "a trim that loses a hit comes with the nearest ones that don't" {
+  play(() => {
+    session = scored_scene()
+    tab = open_scene(session.editor, session)
+    tab.click("Trim Door")
+    tab.type("Trim from start", "6")
+
+    // The slam is one frame after its beat, and may be up to two from one.
+    expect tab.texts(css(".advice button")) == ["3 from the start", "11 from the start"]
+    tab.click("11 from the start")
+    expect tab.texts(css(".impact li")) == ["Keeps every hit"]
+    tab.click("Save")
+    expect session.plan().length() == 229
+  })
+}
