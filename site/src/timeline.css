@@ -40,7 +40,9 @@
 .flag-label { overflow: hidden; border-radius: 3px; background: #15131f; white-space: nowrap; text-overflow: ellipsis }
 .verdict-trimmed .flag-label { color: var(--muted-foreground); text-decoration: line-through }
 .cursor { position: absolute; inset-block: 0; width: 1px; background: #fff8 }
+.playhead { position: absolute; z-index: 2; inset-block: 0; width: 2px; translate: -50%; background: #fff; box-shadow: 0 0 .5rem #fff }
 
 figcaption { display: flex; flex-wrap: wrap; align-items: center; gap: .5rem 1rem; margin-top: .25rem; padding: .5rem 1.5rem .5rem 1rem; border-top: 1px solid #2c2840; color: var(--muted-foreground); font-size: .8125rem }
 .readout { flex: 1; margin: 0; font-variant-numeric: tabular-nums }
 .zoom { display: grid; grid-template-columns: auto 1fr; align-items: center; gap: .75rem; width: min(20rem, 100%) }
+.play { min-width: 4.5rem }

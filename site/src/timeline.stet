@@ -1,10 +1,12 @@
 // The scene drawn against time, with a lane for each person's part.
+import icons { Icon }
 import widgets/range_slider
 import ../../share/beats { Cue }
 import ../../share/frames { FrameRate }
 import ../../share/plan { Plan }
 import ../../share/shots
 import ../../share/shots { Shot }
+import ./click_track
 import ./hit_list { MustHit }
 import ./readings { Reading }
 import ./viewport
@@ -47,11 +49,13 @@ pub view Timeline(
             <p class="beat-lane silent">"No music yet"</p>
           }
           <Flags readings={readings} shown={@shown}/>
+          <Playhead shown={@shown}/>
           if @pointed is some(frame) { <i class="cursor" style.left="{@shown.x(F64(frame))}%"></i> }
         </div>
       </div>
     </div>
     <figcaption>
+      <PlayButton plan={plan} shown={@shown}/>
       <p class="readout">
         if @pointed is some(frame) {
           {describe_frame(plan, frame)}
@@ -74,6 +78,32 @@ pub view Timeline(
       </div>
     </figcaption>
   </figure>
+}
+
+// Plays what's in view, and starts over if that or the plan changes.
+view PlayButton(plan: Plan, shown: Viewport) {
+  var is_playing = false
+
+  task playing {
+    run while @is_playing
+    restart on plan, shown
+
+    await click_track.play(plan, shown)
+    @is_playing = false
+  }
+
+  <button
+    class="small play"
+    data-tip="A click for each beat, and a thud for each moment"
+    on.click={@is_playing = not @is_playing}
+  >
+    if @is_playing { <Icon name={icons.square}/> "Stop" } else { <Icon name={icons.play}/> "Play" }
+  </button>
+}
+
+// This is a view of its own, since it's drawn again at every frame.
+view Playhead(shown: Viewport) {
+  if click_track.playhead is some(frame) { <i class="playhead" style.left="{shown.x(frame)}%"></i> }
 }
 
 fn describe_frame(plan: Plan, frame: Int) -> Text {

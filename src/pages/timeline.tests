@@ -1,4 +1,4 @@
-import test_tabs { BrowserTab, css }
+import test_tabs { BrowserTab, css, wait }
 import server/scenarios
 import ../cut { trim_shot }
 import ../main { play }
@@ -41,5 +41,26 @@ test "zooming shows a part of the scene, and pointing names a frame" {
     tracks = tab.bounding_box(css(".tracks"))
     tab.point_at(css(".tracks"), tracks.width * 10.5 / 120.0, 130.0)
     expect tab.texts(css(".readout")) == ["00:00:05:10 · Door, frame 30"]
+  })
+}
+
+test "the playhead crosses the scene in real time, and can be stopped" {
+  set_time_limit(2m)
+  play(() => {
+    session = scored_scene()
+    tab = open_scene(session.director, session)
+    tab.set_frame_rate(8)
+    tab.click("Play")
+    wait(5s)
+
+    // Five seconds are 120 frames, less a lead of 3.6 and up to two of the screen's, which are 3
+    // each.
+    expect 110 <= drawn_at(tab, ".playhead", 240) <= 117
+    wait(6s)
+    expect tab.count(css(".playhead")) == 0
+    tab.click("Play")
+    wait(1s)
+    tab.click("Stop")
+    expect tab.count(css(".playhead")) == 0
   })
 }
