@@ -2,6 +2,7 @@
 import icons { Icon }
 import ../../share/plan { Plan }
 import ../../src/scenes { SceneId, ShownScene }
+import ./downloads { DownloadMenu }
 import ./hit_list { HitList }
 import ./layout { Empty }
 import ./losses { Losses }
@@ -23,9 +24,12 @@ pub view MomentsPanel(
   <section class="stack">
     <header class="row">
       <h2>"Moments"</h2>
+      if not readings.is_empty() {
+        <DownloadMenu title={scene.title} plan={plan} readings={readings}/>
+      }
       if is_mine {
         <button
-          class="primary end"
+          class="primary"
           disabled={plan.length() == 0}
           on.click={@marking = picture_at(plan, 0)}
         >

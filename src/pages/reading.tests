@@ -1,4 +1,5 @@
 // What everyone reads of a scene. moments.tests and music.tests say where the figures come from.
+import csv
 import test_tabs { becomes_true, BrowserTab, css }
 import server/scenarios { TestClient }
 import ../cut { trim_shot }
@@ -97,5 +98,25 @@ test "the history lists each change, newest first, with what it lost and gained"
       "Gained Key turns, She looks, Door slams",
       "Dan marked “Bulb bursts”",
     ]
+  })
+}
+
+test "the downloads have what the screen shows" {
+  play(() => {
+    session = scored_scene()
+    trim_shot(session, "Hall", tail: 6)
+    tab = open_scene(session.composer, session)
+    for choice in ["Hit list for a spreadsheet", "Tempo and markers as MIDI"] {
+      tab.click("Download")
+      tab.click(choice)
+    }
+
+    files = tab.downloads()
+    expect files.map(file => file.name) == ["The cellar.csv", "The cellar.mid"]
+    expect csv.rows(files[0].body.utf8_lossy(), ',')[2..4].map(row => row.join("|")) == [
+      "She looks|No|Hall|95||||Trimmed away",
+      "Door slams|Yes|Door|21|00:00:04:19|Bar 3, beat 3|-5.00|Lost",
+    ]
+    expect files[1].body.contains("Door slams") and not files[1].body.contains("She looks")
   })
 }
