@@ -4,3 +4,4 @@
 .dropped .shot-name { color: var(--muted-foreground); text-decoration: line-through }
 .shot-length { white-space: nowrap; font-variant-numeric: tabular-nums }
 .shot:not(:last-child) { margin-inline-end: .5rem }
+.paste { align-self: start; justify-self: start; margin-top: -.5rem; font-size: .8125rem }

@@ -8,6 +8,7 @@ import ../../share/shots { Shot }
 import ../../src/cut
 import ../../src/scenes { SceneId }
 import ./layout { Empty }
+import ./paste_shots { PasteShots }
 import ./readings { frames_text }
 import ./shot_forms { AddShot, TrimForm }
 
@@ -25,6 +26,7 @@ pub view ShotsPanel(at: SceneId, plan: Plan, is_mine: Bool) {
 
 view EditorsShots(at: SceneId, plan: Plan) {
   var trimming_id: Text? = none
+  var is_pasting = false
   live in_order = with_pending_moves(
     plan.shots,
     Server.cut.move.pending.map(call => (call.args.id, call.args.next_id)),
@@ -34,6 +36,10 @@ view EditorsShots(at: SceneId, plan: Plan) {
     <TrimForm key={id} at={at} plan={plan} shot={shot} on.close={@trimming_id = none}/>
   } else {
     <AddShot at={at} count={plan.shots.size}/>
+    <button class="link paste" on.click={@is_pasting = true}>"Paste a list of shots"</button>
+  }
+  if @is_pasting {
+    <PasteShots at={at} count={plan.shots.size} on.close={@is_pasting = false}/>
   }
   <Sortable
     items={@in_order}

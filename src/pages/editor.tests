@@ -27,6 +27,21 @@ test "the editor enters shots, which get a number if they have no name" {
   })
 }
 
+test "the editor pastes a list, none of which is added until every line is right" {
+  play(() => {
+    session = empty_scene()
+    tab = open_scene(session.editor, session)
+    tab.click("Paste a list of shots")
+    tab.type(css("textarea"), "Hall 100\nDoor")
+    tab.click("Add them")
+    expect tab.has_text(css("dialog"), "Line 2 should be") and session.plan().shots.is_empty()
+    tab.type(css("textarea"), "Hall 100\n60")
+    expect tab.is_visible("2 shots, 160 frames")
+    tab.click("Add them")
+    expect tab.texts(css(".shot-name")) == ["Hall", "Shot 2"]
+  })
+}
+
 test "a shot is added once, whatever the network does" {
   play(() => {
     session = empty_scene()

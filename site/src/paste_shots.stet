@@ -1,0 +1,72 @@
+// Entering a whole scene's shots at once, as from a spreadsheet.
+import calls
+import widgets/dialog
+import ../../share/shots { Footage, Length }
+import ../../share/words { Title }
+import ../../src/cut
+import ../../src/scenes { SceneId }
+import ./readings { frames_text }
+
+// Each line is a length, after a name if it has one. `count` is how many shots there are already.
+fn read_shots(text: Str, count: Int) -> List<Footage> {
+  var found = List<Footage>()
+  for index, line in text.lines() {
+    if line.is_blank() { continue }
+    footage = read_line(line, "Shot {count + found.size + 1}") else fail calls.invalid(
+      "Line {index + 1} should be a name of up to 80 characters, a space, and a length from 1 to 100000.",
+      field: "text",
+    )
+    found.push(footage)
+  }
+
+  found
+}
+
+// A comma alone doesn't end a name, or "1,200" would be read as 200 frames.
+fn read_line(line: Str, usual_name: Str) -> Footage? {
+  words = line.words().list()
+  length = try Length.of(try (try words.last()).to_int())
+  typed = words[..words.size - 1].join(" ")
+  name = if typed.is_empty() { usual_name } else { typed.strip_suffix(",") else typed }
+  Footage { name: try Title.of(Text(name)), length }
+}
+
+fn summary(text: Str) -> Text {
+  found = read_shots(text, 0) catch _ { return "" }
+  if found.is_empty() { return "" }
+  "{found.size.with_noun("shot", "shots")}, {frames_text(found.sum(footage => Int(footage.length)))}"
+}
+
+pub view PasteShots(at: SceneId, count: Int, on.close) {
+  var typed = ""
+
+  fn add(text: Text) { await Server.cut.add(at, read_shots(text, count)) }
+
+  <dialog.Dialog aria-label="Several shots" on.close={on.close()}>
+    <form
+      on.submit={
+        await add(form)
+        form.reset()
+        on.close()
+      }
+    >
+      <h2>"Several shots"</h2>
+      <label>
+        "One on each line, with its frames last"
+        <textarea
+          name="text"
+          rows="8"
+          placeholder="Hallway, wide 188\nKey in the lock 62\n97"
+          required
+          autofocus
+          on.input={@typed = value}
+        ></textarea>
+      </label>
+      <small role="status">{summary(@typed)}</small>
+      <footer>
+        <button type="button" on.click={on.close()}>"Cancel"</button>
+        <button class="primary">"Add them"</button>
+      </footer>
+    </form>
+  </dialog.Dialog>
+}
