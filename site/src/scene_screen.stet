@@ -36,16 +36,14 @@ view SceneScreen(film_id: Text, scene_id: Text) at "/films/{film_id}/scenes/{sce
       </div>
       <Scoreboard plan={@plan}/>
     </header>
-    if not @plan.shots.is_empty() {
-      <Timeline
-        plan={@plan}
-        readings={@readings}
-        length={max(@plan.length(), @scene.plan.length())}
-        is_trial={trial.current is not none}
-        can_mark={@is_director}
-        on.pick={@marking = picture_at(@plan, value)}
-      />
-    }
+    <Timeline
+      plan={@plan}
+      readings={@readings}
+      length={max(@plan.length(), @scene.plan.length())}
+      is_trial={trial.current is not none}
+      can_mark={@is_director and @plan.length() > 0}
+      on.pick={@marking = picture_at(@plan, value)}
+    />
     <div class="desk">
       <MomentsPanel
         at={@at}

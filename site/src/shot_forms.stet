@@ -47,7 +47,7 @@ pub view TrimForm(at: SceneId, plan: Plan, shot: Shot, on.close) {
     question = "Drop “{shot.footage.name}” from the cut?"
     if await dialog.confirm(question, "{cost} You can put it back later.", accept: "Drop it") {
       await Server.cut.set_dropped(at, shot.id, true)
-      on.close()
+      await on.close()  // The form has gone by now, so a plain call would do nothing.
     }
   }
 

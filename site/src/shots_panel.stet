@@ -4,7 +4,7 @@ import extra/sortable { Sortable }
 import widgets/dialog
 import ../../share/plan { Plan }
 import ../../share/shots
-import ../../share/shots { Shot }
+import ../../share/shots { Footage, Shot }
 import ../../src/cut
 import ../../src/scenes { SceneId }
 import ./layout { Empty }
@@ -80,15 +80,18 @@ view ShotSummary(shot: Shot) {
       if shot.is_dropped {
         <small>"Dropped from the cut"</small>
       } else if shot.kept() < shot.footage.length {
-        <small>
-          "{shot.footage.length} less {shot.footage.head} at the start, {shot.footage.tail} at the end"
-        </small>
+        <small>{trims_text(shot.footage)}</small>
       }
     </div>
     if not shot.is_dropped {
       <span class="shot-length">{frames_text(shot.kept())}</span>
     }
   </div>
+}
+
+fn trims_text(footage: Footage) -> Text {
+  ends = [(footage.head, "start"), (footage.tail, "end")].filter(((frames, _)) => frames > 0)
+  ends.map(((frames, end)) => "{frames} off the {end}").join(", ")
 }
 
 view DroppedButtons(at: SceneId, plan: Plan, shot: Shot) {

@@ -13,7 +13,8 @@
 .ruler { height: 1.25rem; margin-bottom: 5.75rem; overflow: hidden; border-bottom: 1px solid #332f48 }
 .ruler span { position: absolute; bottom: 0; padding-left: .3rem; border-left: 1px solid #4a4566; color: var(--muted-foreground); font-size: .6875rem; font-variant-numeric: tabular-nums }
 
-.shot-lane { height: 3rem }
+.shot-lane { height: 3rem; margin: 0 }
+.shot-lane.vacant { border: 1px dashed #4a4566; border-radius: 4px }
 .clip { position: absolute; inset-block: 0; display: grid; align-content: center; box-sizing: border-box; overflow: hidden; border-radius: 4px; outline: 1px solid #15131f; background: #1f4d70; font-size: .75rem; line-height: 1.3; white-space: nowrap }
 .clip:nth-child(even) { background: #2a608a }
 .clip > * { z-index: 1; justify-self: start; max-width: 100%; background: inherit; overflow: hidden; padding-inline: .375rem .125rem; text-overflow: ellipsis }
@@ -28,7 +29,7 @@
 .pulse::before { content: ""; position: absolute; inset: 35% auto 0 50%; width: 1px; background: #9c8cf0 }
 .downbeat::before { top: 0; width: 2px; margin-left: -1px; background: #cfc5ff }
 .pulse span { position: absolute; top: 100%; left: 50%; translate: -50%; color: #b7a8fb; font-size: .6875rem }
-.silent { display: grid; place-items: center; color: var(--muted-foreground); font-size: .8125rem }
+.vacant { display: grid; place-items: center; color: var(--muted-foreground); font-size: .8125rem }
 
 .row-0 { top: 1.625rem }
 .row-1 { top: 3.375rem }

@@ -23,7 +23,8 @@ pub view Timeline(
 ) {
   var zoom = range_slider.Range { low: 0, high: zoom_steps }
   var pointed: Int? = none
-  live shown = viewport.zoomed(min(0, plan.cue?.start else 0), length, @zoom.low, @zoom.high)
+  live last_frame = if length > 0 { length } else { 10 * plan.rate.base() }
+  live shown = viewport.zoomed(min(0, plan.cue?.start else 0), @last_frame, @zoom.low, @zoom.high)
 
   <figure class="timeline dark" class.trial={is_trial} aria-label="Timeline">
     <div class="scroller">
@@ -42,11 +43,15 @@ pub view Timeline(
           on.pointerleave={@pointed = none}
         >
           <Ruler rate={plan.rate} shown={@shown}/>
-          <ShotLane cut={plan.shots} shown={@shown}/>
+          if plan.length() > 0 {
+            <ShotLane cut={plan.shots} shown={@shown}/>
+          } else {
+            <p class="shot-lane vacant">"No shots in the cut"</p>
+          }
           if plan.cue is some(cue) {
             <BeatLane rate={plan.rate} cue={cue} shown={@shown}/>
           } else {
-            <p class="beat-lane silent">"No music yet"</p>
+            <p class="beat-lane vacant">"No music yet"</p>
           }
           <Flags readings={readings} shown={@shown}/>
           <Playhead shown={@shown}/>

@@ -70,7 +70,7 @@ pub fn Viewport.beat_count(self, rate: FrameRate, cue: Cue) -> F64 {
 pub data Flag { x: F64, row: Int, room: F64, points_left: Bool }
 
 const flag_rows = 3
-const edge_room = 12.0
+const edge_room = 15.0
 
 // Neighbors take turns in the rows, and each label stops short of the next one in its row. `xs` is
 // in order.

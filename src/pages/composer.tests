@@ -50,13 +50,13 @@ test "the start and the tolerance decide what's a hit, and can be reverted" {
   play(() => {
     session = scored_scene()
     tab = open_scene(session.composer, session)
-    tab.type("Tolerance (frames)", "0")
+    tab.type("Tolerance", "0")
     expect verdicts(tab) == ["Hit", "Lost", "Lost", "Miss"]
     tab.type("Start frame", "-11")
     expect verdicts(tab) == ["Lost", "Lost", "Hit", "Miss"]
     expect tab.texts(css(".beat"))[2] == "Bar 3, beat 4"
     tab.click("Revert")
-    expect figures(tab)[0] == "3 of 4" and tab.value("Tolerance (frames)") == "2"
+    expect figures(tab)[0] == "3 of 4" and tab.value("Tolerance") == "2"
   })
 }
 
@@ -68,7 +68,7 @@ test "a range that's backward, or a tempo that's too fast, is explained and isn'
     tab.click("Save music")
     expect tab.has_text(css("form"), "can't be above the fastest")
     tab.type("Rank from", "80")
-    tab.type("Tempo (BPM)", "400")
+    tab.type("Tempo", "400")
     tab.click("Save music")
     expect tab.is_visible("Enter a tempo from 20 to 300.") and session.plan().cue == Cue {}
   })

@@ -86,7 +86,7 @@ test "a trim has to leave a frame, and once it's saved everyone is told what it 
     expect tab.has_text(css("form"), "Leave at least one frame")
     tab.type("Trim from end", "6")
     tab.click("Save")
-    expect tab.is_visible("100 less 0 at the start, 6 at the end")
+    expect tab.is_visible("6 off the end")
     director = open_scene(session.director, session)
     expect director.texts(css(".losses p"))
       == ["Eve trimmed “Hall” from 100 to 94 frames, which lost:"]
@@ -116,6 +116,11 @@ test "a shot with a moment is dropped and put back, and one with none can be del
     tab.click("Put back Door")
     expect tab.texts(css(".shot-name")) == ["Hall", "Door", "Stairs"]
     expect verdicts(tab) == ["Hit", "Hit", "Hit", "Miss"] and tab.count(css(".losses")) == 0
+    tab.click("Trim Door")
+    tab.click("Drop from the cut")
+    tab.click("Drop it")
+    tab.click("Put back Door")
+    expect tab.is_visible("Add shot")
   })
 }
 
