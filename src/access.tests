@@ -1,5 +1,6 @@
 import calls { Edit, Seen }
 import server/access_test { Customer }
+import server/request_search
 import server/scenarios { TestClient, anonymous }
 import server/two_worlds
 import ../share/beats { Cue }
@@ -25,6 +26,13 @@ test "each route keeps users apart" with scenarios {
     :shared("/_calls/account/join"),
     :shared("/_calls/reset/*"),
   ])
+}
+
+// This sends generated requests, and fails if one breaks a rule, panics or gets a 500. Each
+// seed takes some 20 seconds, so it tries four of them and not all 128.
+test "no request breaks a rule" with scenarios {
+  set_time_limit(10m)
+  request_search.run(play, each(0, 1, 2, 3), set_up_users)
 }
 
 // These play a scene twice, changing only a secret, and fail if any route then sends an outsider
@@ -123,8 +131,13 @@ fn fill_scene(
 ) {
   at = SceneId { film_id, scene_id: editor.send(Server.scenes.add(film_id, "Scene {name}")) }
   footage = Footage { name: "Shot {name}", length: 50 }
-  editor.send(Server.cut.add(at, [footage, footage]))
-  shot_id = copy editor.send(Server.scenes.one(at)).plan.shots[0].id
+  editor.send(Server.cut.add(at, [footage, footage, footage]))
+  shots = copy editor.send(Server.scenes.one(at)).plan.shots
+  shot_id = copy shots[0].id
+  _ = editor.send(Server.cut.trim(at, shot_id, Edit.of(footage, Footage { ..footage, tail: 5 })))
+  editor.send(Server.cut.move(at, shot_id, none))
+  editor.send(Server.cut.delete(at, Seen.of(shots[1])))
+  editor.send(Server.cut.set_dropped(at, shots[2].id, true))
   spotting = Spotting { label: "Moment {name}", shot_id, frame: 12 }
   for _ in 0..3 { director.send(Server.moments.add(at, spotting)) }
   marks = copy director.send(Server.scenes.one(at)).plan.marks

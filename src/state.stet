@@ -11,6 +11,7 @@ import ../share/parts { Part }
 import ../share/plan { Mark }
 import ../share/shots { Shot }
 import ../share/words { Title }
+import ./film_rules
 import ./roles { Role }
 
 pub type UserName = Text
@@ -127,7 +128,19 @@ pub State is saved_state.Stored {
   // This runs after every change, whichever mutation, job or sign-up made it. If a rule is broken,
   // nothing is saved.
   fn rules(before: State, after: State, edit tx: Tx) {
-    State { names, films, seats, invitations, scenes, cuts, marks, cues, history } = after
+    // A new table won't compile until it's listed here, as a reminder to give it a rule.
+    State {
+      names,
+      films: _,
+      seats: _,
+      invitations: _,
+      scenes: _,
+      cuts: _,
+      marks: _,
+      cues: _,
+      history: _,
+    } = after
+
     user_id = copy tx.user_id
 
     only_own_name = names.all_changes(before.names, (member_id, _, _) => member_id == user_id)
@@ -136,89 +149,74 @@ pub State is saved_state.Stored {
       only_own_name or tx.role >= Role.staff.rank(),
     )
 
-    keeps_part = seats.all_changes(before.seats, (key, old_seat, new_seat) => {
-      old_seat is none or new_seat?.part == old_seat?.part or not films.has(key.0)
-    })
+    tx.guard_rule(
+      "people get onto a film by starting it or by accepting",
+      film_rules.joins_by_invitation(before, after, user_id, address_of(tx.members, user_id)),
+    )
 
-    kept_parts = tx.keeps_rule("nobody ever has two parts on one film", keeps_part)
+    kept_parts =
+      tx.keeps_rule("nobody ever has two parts on one film", film_rules.keeps_parts(before, after))
     proved require kept_parts
 
-    only_last_deletes = films.all_changes(before.films, (film_id, _, film) => {
-      film is not none
-        or (before.part_of(film_id, user_id) is not none and before.is_alone(film_id, user_id))
-    })
+    kept_seats = tx.keeps_rule(
+      "only its starter can take someone else off a film",
+      film_rules.leaves_by_choice_or_starter(before, after, user_id),
+    )
+    proved require kept_seats
 
-    kept_films = tx.keeps_rule("only the last person on a film can delete it", only_last_deletes)
-    proved require kept_films
-
-    address = address_of(tx.members, user_id)
-    was_invited = seats.all_changes(before.seats, ((film_id, person_id), _, _) => {
-      part = after.part_of(film_id, person_id) else return true
-      is_invited = before.invitations.all()
-        .under(film_id)
-        .values()
-        .any(invitation => { invitation.part == part and invitation.address == address })
-      person_id == user_id and (is_invited or not before.films.has(film_id))
-    })
-
-    tx.guard_rule("people get onto a film by starting it or by accepting", was_invited)
-
-    crew_invites = invitations.all_changes(before.invitations, (key, _, invitation) => {
-      invitation is none or before.part_of(key.0, user_id) is not none
-    })
-
-    kept_invitations = tx.keeps_rule("only a film's crew can invite someone to it", crew_invites)
+    kept_invitations = tx.keeps_rule(
+      "only a film's crew can invite someone to it",
+      film_rules.only_crew_invites(before, after, user_id),
+    )
     proved require kept_invitations
 
-    by_crew = scenes.all_changes(before.scenes, (key, _, scene) => {
-      before.part_of(key.0, user_id) is not none and (scene is not none or not films.has(key.0))
-    })
+    kept_rates = tx.keeps_rule(
+      "a film keeps its frame rate and its starter",
+      film_rules.keeps_rate_and_starter(before, after),
+    )
+    proved require kept_rates
 
-    kept_scenes =
-      tx.keeps_rule("only its crew changes a scene, which lasts as long as its film", by_crew)
+    kept_films = tx.keeps_rule(
+      "only the last person on a film can delete it",
+      film_rules.only_last_deletes(before, after, user_id),
+    )
+    proved require kept_films
+
+    kept_scenes = tx.keeps_rule(
+      "only its crew changes a scene, which lasts as long as its film",
+      film_rules.only_crew_changes_scenes(before, after, user_id),
+    )
     proved require kept_scenes
 
-    // The one exception to each of these is a row that goes with its film.
-    by_editor = cuts.all_changes(before.cuts, (key, _, cut) => {
-      before.part_of(key.0, user_id) == :editor or (cut is none and not films.has(key.0))
-    })
-
-    kept_cuts = tx.keeps_rule("only the editor changes the shots", by_editor)
+    kept_cuts = tx.keeps_rule(
+      "only the editor changes the shots",
+      film_rules.only_editor_cuts(before, after, user_id),
+    )
     proved require kept_cuts
 
-    by_director = marks.all_changes(before.marks, (key, _, marked) => {
-      before.part_of(key.0, user_id) == :director or (marked is none and not films.has(key.0))
-    })
-
-    kept_marks = tx.keeps_rule("only the director changes the moments", by_director)
+    kept_marks = tx.keeps_rule(
+      "only the director changes the moments",
+      film_rules.only_director_marks(before, after, user_id),
+    )
     proved require kept_marks
 
-    by_composer = cues.all_changes(before.cues, (key, _, cue) => {
-      before.part_of(key.0, user_id) == :composer or (cue is none and not films.has(key.0))
-    })
-
-    kept_cues = tx.keeps_rule("only the composer changes the music", by_composer)
+    kept_cues = tx.keeps_rule(
+      "only the composer changes the music",
+      film_rules.only_composer_scores(before, after, user_id),
+    )
     proved require kept_cues
 
-    only_grows = history.all_changes(before.history, (key, old_entry, entry) => {
-      old_entry is none or (entry is none and not films.has(key.0))
-    })
-
-    kept_history = tx.keeps_rule("a scene's history is never rewritten", only_grows)
+    kept_history = tx.keeps_rule(
+      "a scene's history is never rewritten",
+      film_rules.history_only_grows(before, after),
+    )
     proved require kept_history
   }
 
   fn invariants(before: State, after: State, edit checks: saved_state.Checks) {
-    has_shots = after.cuts.all_changes(before.cuts, (key, _, _) => has_its_shots(after, key))
-      and after.marks.all_changes(before.marks, (key, _, _) => has_its_shots(after, key))
-    checks.guard_rule("a moment's shot is never deleted", has_shots)
+    checks.guard_rule(
+      "a moment's shot is never deleted",
+      film_rules.keeps_marked_shots(before, after),
+    )
   }
-}
-
-// Whether each of a scene's moments is in one of its shots, even one that has been dropped.
-fn has_its_shots(db: State, key: (Text, Text)) -> Bool {
-  reader = private_rows.read_as(key.0)
-  marks = db.marks.get(key)?.read(reader) else return true
-  shots = db.cuts.get(key)?.read(reader) else []
-  marks.all(mark => shots.any(shot => shot.id == mark.spotting.shot_id))
 }

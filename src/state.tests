@@ -54,6 +54,18 @@ test "people get onto a film by starting it or by accepting" {
   }).contains("by accepting")
 }
 
+test "only its starter can take someone else off a film" {
+  gone = Seat { part: :composer, has_left: true }
+  expect refusal(each("eve", "cora"), db => db.seats.put(("film", "cora"), gone)) == ""
+  expect refusal(each("dan", "mal"), db => db.seats.put(("film", "cora"), gone)).contains("starter")
+}
+
+test "a film keeps its frame rate and its starter" {
+  film = Film { title: "Stair", rate: :fps_24, starter_id: "eve" }
+  changed = each(Film { ..film, rate: :fps_25 }, Film { ..film, starter_id: "dan" })
+  expect refusal("dan", db => db.films.put("film", changed)).contains("keeps its frame rate")
+}
+
 test "only a film's crew can invite someone to it" {
   invitation = Invitation { part: :composer, address: "mal@example.com", sender_id: "dan" }
   expect refusal("dan", db => db.invitations.put(("film", "1"), invitation)) == ""

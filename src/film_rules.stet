@@ -1,0 +1,97 @@
+// What each of `State.rules` tests. Each function says whether a change from `before` to `after`
+// keeps its rule.
+import server/private_rows
+import ./state { State }
+
+// ## Films and their crews
+
+pub fn keeps_parts(before: State, after: State) -> Bool {
+  after.seats.all_changes(before.seats, (key, old_seat, new_seat) => {
+    old_seat is none or new_seat?.part == old_seat?.part or not after.films.has(key.0)
+  })
+}
+
+pub fn joins_by_invitation(before: State, after: State, user_id: Str, address: Str) -> Bool {
+  after.seats.all_changes(before.seats, ((film_id, person_id), _, _) => {
+    part = after.part_of(film_id, person_id) else return true
+    is_invited = before.invitations.all()
+      .under(film_id)
+      .values()
+      .any(invitation => { invitation.part == part and invitation.address == address })
+    person_id == user_id and (is_invited or not before.films.has(film_id))
+  })
+}
+
+pub fn leaves_by_choice_or_starter(before: State, after: State, user_id: Str) -> Bool {
+  after.seats.all_changes(before.seats, ((film_id, person_id), _, seat) => {
+    is_starter = before.films.get(film_id)?.starter_id == user_id
+      and before.part_of(film_id, user_id) is not none
+    seat?.has_left != true or person_id == user_id or is_starter
+  })
+}
+
+pub fn only_crew_invites(before: State, after: State, user_id: Str) -> Bool {
+  after.invitations.all_changes(before.invitations, (key, _, invitation) => {
+    invitation is none or before.part_of(key.0, user_id) is not none
+  })
+}
+
+pub fn keeps_rate_and_starter(before: State, after: State) -> Bool {
+  after.films.all_changes(before.films, (_, old_film, new_film) => {
+    (some(was), some(now)) = (old_film, new_film) else return true
+    now.rate == was.rate and now.starter_id == was.starter_id
+  })
+}
+
+pub fn only_last_deletes(before: State, after: State, user_id: Str) -> Bool {
+  after.films.all_changes(before.films, (film_id, _, film) => {
+    film is not none
+      or (before.part_of(film_id, user_id) is not none and before.is_alone(film_id, user_id))
+  })
+}
+
+// ## Scenes
+// A film's rows go when it does, whoever's part they are.
+
+pub fn only_crew_changes_scenes(before: State, after: State, user_id: Str) -> Bool {
+  after.scenes.all_changes(before.scenes, (key, _, scene) => {
+    before.part_of(key.0, user_id) is not none and (scene is not none or not after.films.has(key.0))
+  })
+}
+
+pub fn only_editor_cuts(before: State, after: State, user_id: Str) -> Bool {
+  after.cuts.all_changes(before.cuts, (key, _, cut) => {
+    before.part_of(key.0, user_id) == :editor or (cut is none and not after.films.has(key.0))
+  })
+}
+
+pub fn only_director_marks(before: State, after: State, user_id: Str) -> Bool {
+  after.marks.all_changes(before.marks, (key, _, marks) => {
+    before.part_of(key.0, user_id) == :director or (marks is none and not after.films.has(key.0))
+  })
+}
+
+pub fn only_composer_scores(before: State, after: State, user_id: Str) -> Bool {
+  after.cues.all_changes(before.cues, (key, _, cue) => {
+    before.part_of(key.0, user_id) == :composer or (cue is none and not after.films.has(key.0))
+  })
+}
+
+pub fn history_only_grows(before: State, after: State) -> Bool {
+  after.history.all_changes(before.history, (key, old_entry, entry) => {
+    old_entry is none or (entry is none and not after.films.has(key.0))
+  })
+}
+
+pub fn keeps_marked_shots(before: State, after: State) -> Bool {
+  after.cuts.all_changes(before.cuts, (key, _, _) => has_its_shots(after, key))
+    and after.marks.all_changes(before.marks, (key, _, _) => has_its_shots(after, key))
+}
+
+// Whether each of a scene's moments is in one of its shots, even one that has been dropped.
+fn has_its_shots(db: State, key: (Text, Text)) -> Bool {
+  reader = private_rows.read_as(key.0)
+  marks = db.marks.get(key)?.read(reader) else return true
+  shots = db.cuts.get(key)?.read(reader) else []
+  marks.all(mark => shots.any(shot => shot.id == mark.spotting.shot_id))
+}
