@@ -56,6 +56,8 @@ pub fn Plan.landing_of(self, mark: Mark) -> Landing? {
 }
 
 pub fn Plan.is_hit(self, mark: Mark) -> Bool {
+  claim result == (@landing_of(mark) is some(landing) and landing.is_hit)
+
   // A moment that the audience won't see is never a hit.
   claim if result {
     @shots.any(shot => shot.id == mark.spotting.shot_id and shot.shows(mark.spotting.frame))
@@ -86,12 +88,10 @@ fn Plan.target(self, mark: Mark) -> Target? {
 
 // The moments that are scored.
 pub fn Plan.targets(self) -> List<Target> {
-  claim result.size == @marks.count(mark => @frame_of(mark) is not none)
-  claim every target in result {
-    any mark in @marks {
-      @frame_of(mark) == target.frame and mark.spotting.is_must_hit == target.is_must_hit
-    }
-  }
+  spec in_cut = @marks.filter(mark => @frame_of(mark) is not none)
+  claim result == in_cut.map(mark => {
+    Target { frame: @frame_of(mark) else 0, is_must_hit: mark.spotting.is_must_hit }
+  })
 
   @marks.filter_map(mark => @target(mark))
 }
