@@ -1,2 +1,5 @@
-.input { gap: 0; padding-inline-end: .5rem; font-size: .75rem }
-.input input { padding-inline-end: 0; font-size: var(--font-size, .875rem) }
+.fields.cue { grid-auto-flow: row; grid-template-columns: repeat(3, minmax(0, 1fr)) }
+
+@container (width < 21rem) {
+  .fields.cue { grid-template-columns: repeat(2, minmax(0, 1fr)) }
+}

@@ -58,27 +58,22 @@ view ComposersMusic(at: SceneId, plan: Plan) {
 }
 
 view CueFields(edit cue: Draft<Cue>) {
-  <div class="fields">
+  <div class="fields cue">
     <Field label="Start frame" type="number" value={edit @cue.start} required/>
-    <UnitField label="Tempo" unit="BPM" type="number" step="any" value={edit @cue.tempo} required/>
-    <UnitField
-      label="Tolerance"
-      unit="frames"
-      type="number"
-      min="0"
-      value={edit @cue.tolerance}
-      required
-    />
-  </div>
-  <div class="fields">
+    <Field label="Tempo (BPM)" type="number" step="any" value={edit @cue.tempo} required/>
+    <div>
+      <label>
+        "Tolerance"
+        <span class="input">
+          <input aria-label="Tolerance" inputmode="numeric" value={edit @cue.tolerance} required/>
+          "frames"
+        </span>
+      </label>
+    </div>
     <Field label="Beats in a bar" type="number" min="1" value={edit @cue.beats_per_bar} required/>
     <Field label="Rank from" type="number" value={edit @cue.slowest} required/>
     <Field label="Rank to" type="number" value={edit @cue.fastest} required/>
   </div>
-}
-
-view UnitField(label: Str, unit: Str, ...input) {
-  <div><label>{label}<span class="input"><input aria-label={label} .../>{unit}</span></label></div>
 }
 
 view BetterStart(plan: Plan, cue: Cue, on.pick: SceneFrame) {

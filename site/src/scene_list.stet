@@ -15,12 +15,6 @@ pub view SceneList(film_id: Text, scenes: List<ShownScene>) {
   live current = scenes.filter(scene => not scene.is_aside)
   live aside = scenes.filter(scene => scene.is_aside)
 
-  if @current.is_empty() {
-    <Empty title="No scenes yet">"Add one for each stretch of the film that needs music."</Empty>
-  }
-  <ul class="list scenes">
-    for scene in @current { <SceneRow film_id={film_id} scene={scene}/> }
-  </ul>
   <form
     class="row add-scene"
     on.submit={
@@ -40,6 +34,12 @@ pub view SceneList(film_id: Text, scenes: List<ShownScene>) {
     </div>
     <button class="primary">"Add scene"</button>
   </form>
+  if @current.is_empty() {
+    <Empty title="No scenes yet">"Add one for each stretch of the film that needs music."</Empty>
+  }
+  <ul class="list scenes">
+    for scene in @current { <SceneRow film_id={film_id} scene={scene}/> }
+  </ul>
   if not @aside.is_empty() {
     <details>
       <summary>"Set aside ({@aside.size})"</summary>

@@ -5,5 +5,5 @@ h1 { overflow-wrap: anywhere }
 .desk { display: grid; grid-template-columns: minmax(0, 1fr); align-items: start; gap: 1.5rem }
 
 @media (min-width: 68rem) {
-  .desk { grid-template-columns: minmax(0, 1fr) 29rem }
+  .desk { grid-template-columns: minmax(0, 1fr) clamp(24rem, 33vw, 29rem) }
 }

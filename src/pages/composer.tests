@@ -68,7 +68,7 @@ test "a range that's backward, or a tempo that's too fast, is explained and isn'
     tab.click("Save music")
     expect tab.has_text(css("form"), "can't be above the fastest")
     tab.type("Rank from", "80")
-    tab.type("Tempo", "400")
+    tab.type("Tempo (BPM)", "400")
     tab.click("Save music")
     expect tab.is_visible("Enter a tempo from 20 to 300.") and session.plan().cue == Cue {}
   })
