@@ -38,3 +38,5 @@ What's scored:
 - A tempo is from 20 to 300, in hundredths. The tolerance is a whole number of frames, up to 24. The music may start before the scene does.
 - A hit that a change to the cut has lost stays flagged for everyone until it's a hit again, the director moves or deletes it, or the composer changes the start, the tempo or the tolerance. The history keeps it for good.
 - Anyone can try another tempo on their own screen. That saves nothing.
+- The music's start is a frame of the scene, so it stays where it is when a shot is trimmed.
+- Play and the downloads go by what's on the screen, including a change that's being tried. The MIDI file begins at the first beat, and leaves out any moment before it.
