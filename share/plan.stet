@@ -42,6 +42,10 @@ pub fn Plan.with_shot(self, changed: Shot) -> Plan {
 
 // Returns the moment's frame in the scene, or none if it has been trimmed away.
 pub fn Plan.frame_of(self, mark: Mark) -> Int? {
+  claim (result is not none)
+    == (shots.index_of(@shots, mark.spotting.shot_id) is some(own)
+      and @shots[own].shows(mark.spotting.frame))
+
   shots.position(@shots, mark.spotting.shot_id, mark.spotting.frame)
 }
 

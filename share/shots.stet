@@ -36,7 +36,11 @@ pub fn Shot.shows(self, frame: Int) -> Bool {
 
 pub fn total_length(shots: [Shot]) -> Int { shots.sum(shot => Int(shot.kept())) }
 
-pub fn index_of(shots: [Shot], id: Str) -> Size? { shots.find_where(shot => shot.id == id) }
+pub fn index_of(shots: [Shot], id: Str) -> Size? {
+  claim if result is some(i) { shots[i].id == id } else { not shots.any(shot => shot.id == id) }
+
+  shots.find_where(shot => shot.id == id)
+}
 
 // Puts a shot just before `next_id`, or else last. Returns none if either of them isn't there.
 pub fn moved(shots: [Shot], id: Str, next_id: Text?) -> List<Shot>? {

@@ -112,6 +112,10 @@ pub fn State.holder_of(self, film_id: Str, part: Part) -> Text? {
 
 // Whether nobody else is on the film.
 pub fn State.is_alone(self, film_id: Str, user_id: Str) -> Bool {
+  claim every other: Text {
+    if result and other != user_id { @part_of(film_id, other) is none }
+  }
+
   @seats.all().under(film_id).to_list().all(((key, seat)) => seat.has_left or key.1 == user_id)
 }
 
