@@ -107,3 +107,12 @@ test "calls that race for a scene's last places fill it and no more" {
     expect session.plan().shots.size == max_shots
   })
 }
+
+test "a change to a shot is described by what it did" {
+  was = Footage { name: "Hall", length: 50, head: 5, tail: 5 }
+  expect describe_trim(was, Footage { ..was, length: 60 })
+    == "lengthened “Hall” from 40 to 50 frames"
+  expect describe_trim(was, Footage { ..was, head: 8, tail: 2 })
+    == "slipped “Hall” to begin at its frame 8"
+  expect describe_trim(was, Footage { ..was, name: "Lobby" }) == "renamed “Hall” to “Lobby”"
+}

@@ -3,3 +3,5 @@
 @container (width < 21rem) {
   .fields.cue { grid-template-columns: repeat(2, minmax(0, 1fr)) }
 }
+
+.advice, .no-advice { align-content: center; min-height: 2rem }

@@ -66,7 +66,7 @@ view CueFields(edit cue: Draft<Cue>) {
         "Tolerance"
         <span class="input">
           <input aria-label="Tolerance" inputmode="numeric" value={edit @cue.tolerance} required/>
-          "frames"
+          <span>"frames"</span>
         </span>
       </label>
     </div>
@@ -80,20 +80,23 @@ view BetterStart(plan: Plan, cue: Cue, on.pick: SceneFrame) {
   live targets = plan.targets()
   live found = advice.better_start(plan.rate, cue, @targets)
 
-  better = @found else return
-  score = ranking.score(plan.rate, better, @targets)
-  must_hits = if score.must_hits > 0 {
-    ", with {score.must_hits.with_noun("must-hit", "must-hits")}"
-  } else {
-    ""
+  // There's a line either way, so that the tempos below stay put as they're tried.
+  if @found is some(better) {
+    <div class="row advice">
+      <button type="button" class="small" on.click={on.pick(better.start)}>
+        "Start at frame {better.start}"
+      </button>
+      <span>{gain_text(ranking.score(plan.rate, better, @targets), @targets.size)}</span>
+    </div>
+  } else if not @targets.is_empty() {
+    <small class="no-advice">"No start within half a beat does better."</small>
   }
+}
 
-  <div class="row advice">
-    <button type="button" class="small" on.click={on.pick(better.start)}>
-      "Start at frame {better.start}"
-    </button>
-    <span>"to catch {score.hits} of {@targets.size}{must_hits}"</span>
-  </div>
+fn gain_text(score: ranking.Score, out_of: Int) -> Text {
+  hits = "to catch {score.hits} of {out_of}"
+  if score.must_hits == 0 { return hits }
+  "{hits}, with {score.must_hits.with_noun("must-hit", "must-hits")}"
 }
 
 view OthersMusic(plan: Plan, cue: Cue) {

@@ -27,11 +27,17 @@ pub view SidePanel(at: SceneId, plan: Plan, my_part: Part) {
       view label(tab) { {tab.label} }
     </tabs.Tabs>
     <tabs.Panel id="panel" class="stack">
-      match @selected {
-        :shots => <ShotsPanel at={at} plan={plan} is_mine={my_part == :editor}/>
-        :music => <MusicPanel at={at} plan={plan} is_mine={my_part == :composer}/>
-        :history => <HistoryPanel at={at}/>
+      if @selected == :shots {
+        <ShotsPanel at={at} plan={plan} is_mine={my_part == :editor}/>
       }
+
+      // The composer's stays drawn behind the others, so that it keeps what they're trying.
+      if @selected == :music or my_part == :composer {
+        <div class="stack" hidden={@selected != :music}>
+          <MusicPanel at={at} plan={plan} is_mine={my_part == :composer}/>
+        </div>
+      }
+      if @selected == :history { <HistoryPanel at={at}/> }
     </tabs.Panel>
   </aside>
 }

@@ -124,3 +124,15 @@ test "after a trim has shifted everything, the composer is offered a start that 
       and tab.count(css(".losses, .advice")) == 0
   })
 }
+
+test "the composer's unsaved settings last through a look at the shots" {
+  play(() => {
+    session = scored_scene()
+    tab = open_scene(session.composer, session)
+    tab.click("Try 119")
+    tab.click("Shots")
+    expect not tab.is_visible("Save music")
+    tab.click("Music")
+    expect figures(tab)[2] == "119 BPM"
+  })
+}
