@@ -37,6 +37,10 @@ export mutation delete_film(edit db: State, edit tx: Tx, film_id: Text) {
     fail calls.forbidden("A film can't be deleted while anyone else is on it.")
   }
 
+  remove_film(edit db, film_id)
+}
+
+fn remove_film(edit db: State, film_id: Str) {
   db.films.remove(film_id)
   _ = db.seats.remove_range(:under(film_id))
   _ = db.invitations.remove_range(:under(film_id))

@@ -3,6 +3,7 @@ import ../share/parts { Part }
 import ./account { joined }
 import ./invitations { accept_first, invite, team }
 import ./main { play }
+import ./state { sample_state }
 import ./films
 
 with scenarios
@@ -67,4 +68,20 @@ test "only the last person on a film can delete it, and they can't just leave" {
     expect crew.composer.send(Server.films.mine()).is_empty()
     expect crew.editor.send(Server.invitations.mine()).is_empty()
   })
+}
+
+test "a deleted film leaves no rows, and takes none of another film's" {
+  var db = sample_state()
+  rows = row_counts(db)
+  remove_film(edit db, "fil")
+  expect row_counts(db) == rows and not rows.has(0)
+  remove_film(edit db, "film")
+  expect row_counts(db).sum() == 0
+}
+
+fn row_counts(db: State) -> List<Int> {
+  [
+    db.films.size(), db.seats.size(), db.scenes.size(), db.cuts.size(), db.marks.size(),
+    db.cues.size(), db.history.size(),
+  ]
 }

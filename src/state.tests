@@ -7,7 +7,7 @@ import ../share/shots { shot }
 const cellar: (Text, Text) = ("film", "cellar")
 
 // Eve started a film and edits it, Dan directs and Cora composes. Lee used to direct.
-fn sample_state() -> State {
+pub fn sample_state() -> State {
   var sample = State {}
   sample.films.insert("film", Film { title: "Stair", rate: :fps_24, starter_id: "eve" })
   sample.seats.insert(("film", "eve"), Seat { part: :editor })

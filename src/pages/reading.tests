@@ -33,6 +33,10 @@ test "the hit list gives each moment's time, beat, distance and result" {
       == ["Bar 1, beat 3", "Bar 3, beat 1", "Bar 3, beat 3", "Bar 5, beat 1"]
     expect tab.texts(css(".offset")) == ["On the beat", "1.00 before", "1.00 after", "6.00 before"]
     expect tab.attribute(css("tr:has(.verdict-miss) .gauge circle"), "cx") == "-50"
+
+    // Two frames each way are a third of a beat, which is the gauge's whole width of 100.
+    expect tab.attribute(css("tr:has(.verdict-miss) .gauge rect"), "width")?.starts_with("33.3")
+      == true
     expect verdicts(tab) == ["Hit", "Hit", "Hit", "Miss"]
     expect figures(tab) == ["3 of 4", "1 of 1", "120 BPM", "±2 frames", "00:00:10:00"]
   })

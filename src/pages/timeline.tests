@@ -24,10 +24,21 @@ test "shots, beats and moments are drawn at their frames" {
     expect tab.count(css(".pulse")) == 20
       and tab.texts(css(".pulse span")) == ["1", "2", "3", "4", "5"]
     expect drawn_at(tab, ".pulse:nth-child(11)", 234) == 120
+    band =
+      tab.bounding_box(css(".pulse:nth-child(11)")).width / tab.bounding_box(css(".tracks")).width
+    expect (band * 234.0).round() == 4.0
     expect drawn_at(tab, ".stem.verdict-lost", 234) == 115
 
     // The moment that's gone is drawn at the cut that took it.
     expect drawn_at(tab, ".stem.verdict-trimmed", 234) == 94
+  })
+}
+
+test "a moment that's trimmed off a shot's start is drawn at that start" {
+  play(() => {
+    session = scored_scene()
+    trim_shot(session, "Door", head: 30)
+    expect drawn_at(open_scene(session.editor, session), ".stem.verdict-trimmed", 210) == 100
   })
 }
 
