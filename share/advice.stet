@@ -27,9 +27,17 @@ pub fn with_trim(footage: Footage, end: End, frames: Int) -> Footage? {
 // Beyond this many frames, it's no longer the edit that the editor had in mind.
 const trim_reach = 36
 
+spec fn loses_no_hit(plan: Plan, trimmed: Shot) -> Bool {
+  every mark in plan.marks {
+    if plan.is_hit(mark) { plan.with_shot(trimmed).is_hit(mark) }
+  }
+}
+
 // The nearest trims to `wanted`, one smaller and one larger, that lose no hit. Leaving the shot as
 // it is doesn't count.
 pub fn safe_trims(plan: Plan, shot: Shot, wanted: Footage, end: End) -> List<Footage> {
+  claim every footage in result { loses_no_hit(plan, Shot { ..shot, footage }) }
+
   [-1, 1].filter_map(direction => nearest_safe_trim(plan, shot, wanted, end, direction))
 }
 
@@ -40,6 +48,8 @@ fn nearest_safe_trim(
   end: End,
   direction: Int,
 ) -> Footage? {
+  claim if result is some(footage) { loses_no_hit(plan, Shot { ..shot, footage }) }
+
   for distance in 1..=trim_reach {
     footage = try with_trim(wanted, end, trim_at(wanted, end) + direction * distance)
     if (footage.head, footage.kept()) == (shot.footage.head, shot.footage.kept()) { return none }

@@ -79,6 +79,16 @@ pub fn landing(rate: FrameRate, cue: Cue, frame: Int) -> Landing {
   // The figure on the screen never contradicts the verdict beside it.
   claim result.is_hit == (result.offset.units.abs() <= cue.tolerance * 100)
 
+  // It says "after" only if the picture comes after that beat, and "before" only if it comes first.
+  claim if result.offset > 0 { gap(rate, cue, frame, result.beat) > 0 }
+  claim if result.offset < 0 { gap(rate, cue, frame, result.beat) < 0 }
+
+  // It's the true distance to the nearest hundredth, or for a miss by a hair, to the next one up.
+  spec one_frame = rate.seconds * cue.tempo.units
+  spec rounding = (result.offset.units * one_frame - 100 * gap(rate, cue, frame, result.beat)).abs()
+  claim 2 * rounding <= one_frame
+    or (rounding < one_frame and result.offset.units.abs() == cue.tolerance * 100 + 1)
+
   (per_frame, per_beat) = (ticks_per_frame(rate, cue), ticks_per_beat(rate))
   since_start = (frame - cue.start) * per_frame
   beat = if since_start < 0 { 0 } else { divide_rounding(since_start, per_beat) }
@@ -101,5 +111,9 @@ pub fn divide_rounding(amount: Int, divisor: Int) -> Int {
 
 // Returns a beat's bar, and its place in that bar, as a musician counts them.
 pub fn Cue.bar_and_beat(self, beat: Int) -> (Int, Int) {
+  claim if beat >= 0 {
+    1 <= result.1 <= @beats_per_bar and (result.0 - 1) * @beats_per_bar + result.1 == beat + 1
+  }
+
   (beat / @beats_per_bar + 1, beat % @beats_per_bar + 1)
 }

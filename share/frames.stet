@@ -24,6 +24,14 @@ pub fn FrameRate.timecode(self, frame: Int) -> Text {
   "{sign}{parts.map(part => part.zero_pad(2)).join(":")}"
 }
 
+// The timing's claims take these numbers on trust, so each is compared with the label that's shown.
+test "each rate is as fast as its label says" {
+  rate = each(FrameRate.all)
+  labeled = rate.label.to_float() else panic("a label is a number")
+  expect (F64(rate.frames) / F64(rate.seconds) - labeled).abs() < 0.0001
+  expect rate.name == "fps_{rate.label.replace(".", "_")}"
+}
+
 expect FrameRate.fps_24.timecode(23) == "00:00:00:23"
 expect FrameRate.fps_23_976.timecode(1465) == "00:01:01:01"
 expect FrameRate.fps_25.timecode(90_026) == "01:00:01:01"

@@ -42,9 +42,18 @@ pub fn Plan.with_shot(self, changed: Shot) -> Plan {
 
 // Returns the moment's frame in the scene, or none if it has been trimmed away.
 pub fn Plan.frame_of(self, mark: Mark) -> Int? {
-  claim (result is not none)
-    == (shots.index_of(@shots, mark.spotting.shot_id) is some(own)
-      and @shots[own].shows(mark.spotting.frame))
+  claim match shots.index_of(@shots, mark.spotting.shot_id) {
+    some(own) if @shots[own].shows(mark.spotting.frame) =>
+      result == shots.total_length(@shots[..own]) + mark.spotting.frame - @shots[own].footage.head
+    else => result is none
+  }
+
+  // What's on screen at that frame of the scene is the very picture that was marked.
+  claim if result is some(at) {
+    shots.picture_at(@shots, at) is some((shot_id, frame))
+      and shot_id == mark.spotting.shot_id
+      and frame == mark.spotting.frame
+  }
 
   shots.position(@shots, mark.spotting.shot_id, mark.spotting.frame)
 }

@@ -1,6 +1,6 @@
 // Scoring a piece of music against the moments, and ranking the tempos by that.
 import ./beats
-import ./beats { Cue, Hundredths, Tempo, WholeTempo }
+import ./beats { Cue, Hundredths, Landing, Tempo, WholeTempo }
 import ./frames { FrameRate }
 import ./plan { Target }
 
@@ -11,15 +11,28 @@ pub fn score(rate: FrameRate, cue: Cue, targets: [Target]) -> Score {
   claim result.hits == targets.count(target => beats.landing(rate, cue, target.frame).is_hit)
   claim result.must_hits
     == targets.count(target => target.is_must_hit and beats.landing(rate, cue, target.frame).is_hit)
+  claim result.average_error
+    == average_error(targets.map(target => beats.landing(rate, cue, target.frame)))
 
-  hits = targets.filter(target => beats.landing(rate, cue, target.frame).is_hit)
-  error = hits.sum(target => beats.landing(rate, cue, target.frame).offset.units.abs())
-  average = if hits.is_empty() { 0 } else { beats.divide_rounding(error, hits.size) }
+  landings = targets.map(target => beats.landing(rate, cue, target.frame))
   Score {
-    must_hits: hits.count(target => target.is_must_hit),
-    hits: hits.size,
-    average_error: Hundredths.units(average),
+    must_hits: targets.count(
+      target => target.is_must_hit and beats.landing(rate, cue, target.frame).is_hit
+    ),
+    hits: landings.count(landing => landing.is_hit),
+    average_error: average_error(landings),
   }
+}
+
+// To the nearest hundredth. An early hit doesn't make up for a late one.
+fn average_error(landings: [Landing]) -> Hundredths {
+  spec count = landings.count(landing => landing.is_hit)
+  spec total = landings.sum(landing => if landing.is_hit { landing.offset.units.abs() } else { 0 })
+  claim if count == 0 { result == 0 } else { 2 * (result.units * count - total).abs() <= count }
+
+  hits = landings.filter(landing => landing.is_hit)
+  if hits.is_empty() { return 0 }
+  Hundredths.units(beats.divide_rounding(hits.sum(hit => hit.offset.units.abs()), hits.size))
 }
 
 pub fn Score.catches_more_than(self, other: Score) -> Bool {

@@ -34,7 +34,13 @@ pub fn Shot.shows(self, frame: Int) -> Bool {
   not @is_dropped and @footage.head <= frame < @footage.length - @footage.tail
 }
 
-pub fn total_length(shots: [Shot]) -> Int { shots.sum(shot => Int(shot.kept())) }
+pub fn total_length(shots: [Shot]) -> Int {
+  claim result == shots.sum(shot => {
+    if shot.is_dropped { 0 } else { shot.footage.length - shot.footage.head - shot.footage.tail }
+  })
+
+  shots.sum(shot => Int(shot.kept()))
+}
 
 pub fn index_of(shots: [Shot], id: Str) -> Size? {
   claim if result is some(i) { shots[i].id == id } else { not shots.any(shot => shot.id == id) }
@@ -72,6 +78,16 @@ pub fn position(shots: [Shot], shot_id: Str, frame: Int) -> Int? {
 
 // The reverse of `position`: which shot is on screen at this frame of the scene, and its frame.
 pub fn picture_at(shots: [Shot], scene_frame: Int) -> (Text, Int)? {
+  claim (result is not none) == (0 <= scene_frame < total_length(shots))
+  claim every i in 0..shots.size {
+    into_shot = scene_frame - total_length(shots[..i])
+    if 0 <= into_shot < shots[i].kept() {
+      result is some((id, frame))
+        and id == shots[i].id
+        and frame == shots[i].footage.head + into_shot
+    }
+  }
+
   var left = scene_frame
   for shot in shots {
     if 0 <= left < shot.kept() { return (shot.id, shot.footage.head + left) }
