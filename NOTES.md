@@ -5,6 +5,7 @@ The brief is silent on these. Each says what the app does today.
 - **Who may take someone off a film?** Whoever started it, since people do get replaced. That leaves their work as it was, and the starter can't take the part over. Nothing can stop a starter from inviting a second account of their own, though the history would show its name.
 - **Can a moment before the music starts be a hit?** Only if it's within the tolerance of the first beat. There are no beats before that one.
 - **How are tempos ranked?** By how many of the director's must-hits they catch, then by hits in all, then by the smallest average error among those hits (to the hundredth of a frame that's shown), and then slowest first.
+- **Does marking a moment on a beat gain a hit, and deleting it lose one?** No. The history's line already says that it was marked or deleted.
 - **Do half beats count?** No. A composer who wants eighth notes can double the tempo.
 
 ## Rules that always hold
@@ -24,7 +25,7 @@ What's scored:
 - A shot that has moments in it can be dropped from the cut, but not deleted.
 - A moment is a hit exactly when a beat is within the composer's tolerance of it. A moment right at the tolerance is a hit, and nothing is rounded first.
 - The ranking has every whole-number tempo in the composer's range, once each, best first.
-- A change to the cut loses a hit exactly when that moment was a hit before it and isn't one after.
+- A change loses a hit exactly when that moment was a hit before it, and is still there after it but isn't one. That goes for the director's moves too, and a gain is the reverse.
 
 ## Other rules
 - A film's frame rate is fixed when it's started, since all three parts are counted in it.
@@ -36,7 +37,7 @@ What's scored:
 - A scene has at most 300 shots and 200 moments, and a shot at most 100,000 frames. A trim leaves at least one frame.
 - The director can only put a moment on a frame that's in the cut. They may move one to another shot, which nothing else does.
 - A tempo is from 20 to 300, in hundredths. The tolerance is a whole number of frames, up to 24. The music may start before the scene does.
-- A hit that a change to the cut has lost stays flagged for everyone until it's a hit again, the director moves or deletes it, or the composer changes the start, the tempo or the tolerance. The history keeps it for good.
+- A hit that a change to the cut has lost stays flagged for everyone until it's a hit again, the director moves or deletes it, or the composer changes the start, the tempo or the tolerance. The history keeps it for good. A hit that the director or the composer loses is in the history, and isn't flagged.
 - Anyone can try another tempo on their own screen. That saves nothing.
 - The music's start is a frame of the scene, so it stays where it is when a shot is trimmed.
 - Play and the downloads go by what's on the screen, including a change that's being tried. The MIDI file begins at the first beat, and leaves out any moment before it.

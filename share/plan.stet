@@ -79,17 +79,25 @@ pub fn Plan.is_hit(self, mark: Mark) -> Bool {
   @landing_of(mark)?.is_hit else false
 }
 
-// The moments that are hits in `before`, and aren't in `after`. Swap the two for those gained.
+// The moments that are hits in `before`, and are still there in `after` but aren't hits. Swap the
+// two for those gained. Each plan scores a moment where it has it, since the director may have
+// moved it.
 pub fn lost_hits(before: Plan, after: Plan) -> List<Mark> {
-  claim every mark in result {
-    before.marks.has(mark) and before.is_hit(mark) and not after.is_hit(mark)
+  claim every was in result {
+    before.marks.has(was)
+      and before.is_hit(was)
+      and any now in after.marks { now.id == was.id and not after.is_hit(now) }
   }
 
-  claim every mark in before.marks {
-    if before.is_hit(mark) and not after.is_hit(mark) { result.has(mark) }
+  claim every was in before.marks {
+    every now in after.marks {
+      if now.id == was.id and before.is_hit(was) and not after.is_hit(now) { result.has(was) }
+    }
   }
 
-  before.marks.filter(mark => before.is_hit(mark) and not after.is_hit(mark))
+  before.marks.filter(was => {
+    before.is_hit(was) and after.marks.any(now => now.id == was.id and not after.is_hit(now))
+  })
 }
 
 // All that scoring needs to know of a moment.

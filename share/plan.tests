@@ -31,6 +31,14 @@ test "a trim of one whole beat keeps the hits that follow it" {
   expect lost_hits(sample(), trimmed).is_empty()
 }
 
+test "a moment that's moved off its beat is lost, and one that's moved onto a beat is gained" {
+  var moved = sample()
+  moved.marks[2].spotting.frame = 26
+  moved.marks[3].spotting.frame = 46
+  expect labels(lost_hits(sample(), moved)) == ["slam"]
+  expect labels(lost_hits(moved, sample())) == ["gasp"]
+}
+
 test "nothing is a hit before there's music" {
   silent = Plan { ..sample(), cue: none }
   expect not silent.marks.any(it => silent.is_hit(it))

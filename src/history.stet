@@ -22,8 +22,8 @@ pub fn record(edit db: State, edit tx: Tx, at: SceneId, after: Plan, summary: St
     user_id: crew.user_id,
     part: crew.part,
     summary,
-    lost: labels(lost),
-    gained: labels(lost_hits(after, before)),
+    lost: labels_in(after, lost),
+    gained: labels_in(after, lost_hits(after, before)),
   }
 
   db.history.insert((at.film_id, at.scene_id, tx.new_id()), Private(at.film_id, entry))
@@ -38,7 +38,10 @@ pub fn record(edit db: State, edit tx: Tx, at: SceneId, after: Plan, summary: St
   db.scenes.put(at.key(), Private(at.film_id, scene))
 }
 
-fn labels(marks: [Mark]) -> List<Text> { marks.map(mark => mark.spotting.label) }
+// The change may also have renamed a moment, and its summary has the new name.
+fn labels_in(plan: Plan, marks: [Mark]) -> List<Text> {
+  marks.map(mark => (plan.mark(mark.id) else mark).spotting.label)
+}
 
 // A loss stands until the moment is a hit again, or someone answers it by moving the moment or
 // retiming the music.

@@ -4,7 +4,7 @@ import ../share/beats { Cue }
 import ../share/plan { Spotting }
 import ./cut { shot_named, trim_shot }
 import ./main { play }
-import ./moments { mark_named }
+import ./moments { add_mark, mark_named }
 import ./music { scored_scene, set_tempo }
 import ./scenes { Session }
 
@@ -60,6 +60,47 @@ test "a loss is answered by moving or deleting its moment, or by retiming the mu
     expect losses(session) == ["Door slams"]
     set_tempo(session, 121)
     expect losses(session).is_empty()
+  })
+}
+
+fn move_mark(session: Session, label: Str, frame: Int, new_label: Text? = none) {
+  mark = mark_named(session, label)
+  spotting = Spotting { ..mark.spotting, frame, label: new_label else Text(label) }
+  _ = session.director.send(
+    Server.moments.change(session.at, mark.id, Edit.of(mark.spotting, spotting))
+  )
+}
+
+test "the director's move loses or gains its hit in the history, and flags nothing" {
+  play(() => {
+    session = scored_scene()
+    move_mark(session, "Door slams", 26)
+    expect latest(session).lost == ["Door slams"] and latest(session).gained.is_empty()
+    expect losses(session).is_empty()
+    move_mark(session, "Bulb bursts", 32)
+    expect latest(session).lost.is_empty() and latest(session).gained == ["Bulb bursts"]
+    move_mark(session, "Key turns", 36)
+    expect latest(session).lost.is_empty() and latest(session).gained.is_empty()
+  })
+}
+
+test "a moment that's moved and renamed at once is listed by its new name" {
+  play(() => {
+    session = scored_scene()
+    move_mark(session, "Door slams", 26, new_label: "Slam")
+    expect latest(session).summary == "moved “Slam”" and latest(session).lost == ["Slam"]
+    move_mark(session, "Slam", 20, new_label: "Bang")
+    expect latest(session).gained == ["Bang"]
+  })
+}
+
+test "marking a moment on a beat gains no hit, and deleting it loses none" {
+  play(() => {
+    session = scored_scene()
+    add_mark(session, "Step", "Hall", 48)
+    expect latest(session).summary == "marked “Step”" and latest(session).gained.is_empty()
+    session.director.send(Server.moments.delete(session.at, Seen.of(mark_named(session, "Step"))))
+    expect latest(session).summary == "deleted “Step”" and latest(session).lost.is_empty()
   })
 }
 
