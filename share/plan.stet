@@ -28,7 +28,7 @@ pub data Plan { rate: FrameRate, shots: List<Shot> = [], marks: List<Mark> = [],
 
 pub fn Plan.length(self) -> Int { shots.total_length(@shots) }
 
-pub fn Plan.shot(self, id: Str) -> Shot? { @shots.first_where(shot => shot.id == id) }
+pub fn Plan.shot(self, id: Str) -> Shot? { @shots[try shots.index_of(@shots, id)] }
 
 pub fn Plan.mark(self, id: Str) -> Mark? { @marks.first_where(mark => mark.id == id) }
 
@@ -37,6 +37,11 @@ pub fn Plan.has_marks_in(self, shot_id: Str) -> Bool {
 }
 
 pub fn Plan.with_shot(self, changed: Shot) -> Plan {
+  claim result == Plan { ..self, shots: result.shots } and result.shots.size == @shots.size
+  claim every i, shot in @shots {
+    result.shots[i] == if shot.id == changed.id { changed } else { shot }
+  }
+
   Plan { ..self, shots: @shots.map(shot => if shot.id == changed.id { changed } else { shot }) }
 }
 

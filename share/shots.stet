@@ -48,8 +48,25 @@ pub fn index_of(shots: [Shot], id: Str) -> Size? {
   shots.find_where(shot => shot.id == id)
 }
 
+// That shot is as it was, just before `next_id` or else last, and the others keep their order.
+pub spec fn is_moved(was: [Shot], now: [Shot], id: Str, next_id: Text?) -> Bool {
+  from = index_of(was, id) else return false
+  any to in 0..now.size {
+    now[to] == was[from] and now.without(to) == was.without(from) and now.get(to + 1)?.id == next_id
+  }
+}
+
 // Puts a shot just before `next_id`, or else last. Returns none if either of them isn't there.
 pub fn moved(shots: [Shot], id: Str, next_id: Text?) -> List<Shot>? {
+  claim if result is some(reordered) { is_permutation(reordered, shots) }
+  claim if result is some(reordered) { is_moved(shots, reordered, id, next_id) }
+  claim if shots.all_distinct(shot => shot.id) {
+    (result is not none)
+      == (shots.any(shot => shot.id == id)
+        and next_id != id
+        and (next_id is none or shots.any(shot => shot.id == next_id)))
+  }
+
   var ordered: List<Shot> = shots
   shot = ordered.remove(try index_of(shots, id))
   index = if next_id is some(next) { try index_of(ordered, next) } else { ordered.size }

@@ -70,6 +70,15 @@ pub fn scene(db: State, crew: Crew, id: Str) -> Scene {
 }
 
 pub fn plan(db: State, crew: Crew, scene_id: Str) -> Plan {
+  // The plan that's scored and shown is the one that's saved, at its own film's rate.
+  spec saved_at = (crew.film_id, Text(scene_id))
+  claim if succeeds and crew.reader.owner == crew.film_id {
+    result.shots == db.saved_shots(saved_at)
+      and result.marks == db.saved_marks(saved_at)
+      and result.cue == db.saved_cue(saved_at)
+      and result.rate == db.films.row(crew.film_id)?.rate
+  }
+
   _ = scene(db, crew, scene_id)
   key = (crew.film_id, Text(scene_id))
   Plan {

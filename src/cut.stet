@@ -10,11 +10,17 @@ import ./history
 import ./scenes { SceneId }
 import ./state { State }
 
+spec fn may_cut(db: State, tx: Tx, at: SceneId) -> Bool {
+  db.part_of(at.film_id, tx.user_id) == :editor and db.has_scene(at.key())
+}
+
 fn open(db: State, tx: Tx, at: SceneId) -> Plan {
   access.plan(db, access.writer_of(db, tx, at.film_id, :editor), at.scene_id)
 }
 
 fn save(edit db: State, edit tx: Tx, at: SceneId, plan: Plan, summary: Str) {
+  claim if succeeds { db.cuts.differs_only_at((old db).cuts, at.key()) }
+
   history.record(edit db, edit tx, at, plan, summary)
   db.cuts.put(at.key(), Private(at.film_id, plan.shots))
 }
@@ -25,13 +31,29 @@ fn find(plan: Plan, id: Str) -> Size {
 
 // Adds them at the end of the scene.
 export mutation add(edit db: State, edit tx: Tx, at: SceneId, added: List<Footage>) {
+  spec was = (old db).saved_shots(at.key())
+  claim succeeds == (may_cut(old db, old tx, at) and 0 < added.size <= max_shots - was.size)
+  claim if succeeds {
+    now = db.saved_shots(at.key())
+    now.size == was.size + added.size and now[..was.size] == was and every i, footage in added {
+      now[was.size + i].footage == footage and not now[was.size + i].is_dropped
+    }
+  }
+
   var plan = open(db, tx, at)
   if added.is_empty() { fail calls.invalid("Enter at least one shot.") }
   if plan.shots.size + added.size > max_shots {
     fail calls.invalid("A scene can have at most {max_shots} shots.")
   }
 
-  for footage in added { plan.shots.push(Shot { id: tx.new_id(), footage }) }
+  for done, footage in added {
+    invariant every i in 0..done {
+      plan.shots[was.size + i].footage == added[i] and not plan.shots[was.size + i].is_dropped
+    }
+
+    plan.shots.push(Shot { id: tx.new_id(), footage })
+  }
+
   what = if added is [only] { "“{only.name}”" } else { "{added.size} shots" }
   save(edit db, edit tx, at, plan, "added {what}")
 }
@@ -43,12 +65,21 @@ export mutation trim(
   id: Text,
   change: Edit<Footage>,
 ) -> Footage {
+  // Only the footage of the shot that was named changes, and to what was asked for.
+  spec was = (old db).saved_shots(at.key())
+  claim if succeeds {
+    shots.index_of(was, id) is some(named)
+      and result == change.over(was[named].footage)
+      and db.saved_shots(at.key())
+        == was.with_item_at(named, Shot { ..was[named], footage: result })
+  }
+
   var plan = open(db, tx, at)
   index = find(plan, id)
-  was = copy plan.shots[index].footage
-  footage = change.over(was)
+  earlier = copy plan.shots[index].footage
+  footage = change.over(earlier)
   plan.shots[index].footage = footage
-  save(edit db, edit tx, at, plan, describe_trim(was, footage))
+  save(edit db, edit tx, at, plan, describe_trim(earlier, footage))
   footage
 }
 
@@ -65,6 +96,10 @@ fn describe_trim(was: Footage, now: Footage) -> Text {
 
 // Puts a shot just before `next_id`, or else last.
 export mutation move(edit db: State, edit tx: Tx, at: SceneId, id: Text, next_id: Text?) {
+  claim if succeeds {
+    shots.is_moved((old db).saved_shots(at.key()), db.saved_shots(at.key()), id, next_id)
+  }
+
   var plan = open(db, tx, at)
   name = copy plan.shots[find(plan, id)].footage.name
   plan.shots =
@@ -74,6 +109,13 @@ export mutation move(edit db: State, edit tx: Tx, at: SceneId, id: Text, next_id
 
 // A shot that's dropped keeps its place and its moments, in case it's put back.
 export mutation set_dropped(edit db: State, edit tx: Tx, at: SceneId, id: Text, is_dropped: Bool) {
+  spec was = (old db).saved_shots(at.key())
+  claim succeeds == (may_cut(old db, old tx, at) and was.any(shot => shot.id == id))
+  claim if succeeds {
+    shots.index_of(was, id) is some(named)
+      and db.saved_shots(at.key()) == was.with_item_at(named, Shot { ..was[named], is_dropped })
+  }
+
   var plan = open(db, tx, at)
   index = find(plan, id)
   plan.shots[index].is_dropped = is_dropped
@@ -83,6 +125,16 @@ export mutation set_dropped(edit db: State, edit tx: Tx, at: SceneId, id: Text, 
 
 // allow(mass-assignment): the shot that was seen is only compared.
 export mutation delete(edit db: State, edit tx: Tx, at: SceneId, seen: Seen<Shot>) {
+  spec was = (old db).saved_shots(at.key())
+  claim if succeeds {
+    shots.index_of(was, seen.value.id) is some(named)
+      and db.saved_shots(at.key()) == was.without(named)
+  }
+
+  claim if succeeds {
+    every mark in db.saved_marks(at.key()) { mark.spotting.shot_id != seen.value.id }
+  }
+
   var plan = open(db, tx, at)
   shot = plan.shots.remove(find(plan, seen.value.id))
   seen.check_unchanged(shot)

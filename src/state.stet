@@ -2,6 +2,7 @@
 // and each change is synced to a log on disk before the reply is sent.
 import unicode
 import server/members
+import server/private_rows
 import server/private_rows { Private }
 import server/saved_state { Tx }
 import server/store
@@ -118,6 +119,21 @@ pub fn State.is_alone(self, film_id: Str, user_id: Str) -> Bool {
 
   @seats.all().under(film_id).to_list().all(((key, seat)) => seat.has_left or key.1 == user_id)
 }
+
+// What's saved of a scene, for claims to speak of.
+pub spec fn State.saved_shots(self, key: (Text, Text)) -> [Shot] {
+  @cuts.row(key)?.read(private_rows.read_as(key.0)) else []
+}
+
+pub spec fn State.saved_marks(self, key: (Text, Text)) -> [Mark] {
+  @marks.row(key)?.read(private_rows.read_as(key.0)) else []
+}
+
+pub spec fn State.saved_cue(self, key: (Text, Text)) -> Cue? {
+  @cues.row(key)?.read(private_rows.read_as(key.0))
+}
+
+pub spec fn State.has_scene(self, key: (Text, Text)) -> Bool { @scenes.row(key)?.owner == key.0 }
 
 // Returns someone's address as an invitation would have it.
 pub fn address_of(everyone: members.Members, user_id: Str) -> Text {
