@@ -14,6 +14,7 @@ Who may do what:
 - A film has at most one editor, one director and one composer.
 - Nobody ever has two parts on one film, even by leaving and coming back.
 - Nobody gets onto a film except by starting it or by accepting an invitation to their own address.
+- Only the people on a film can change its title or invite someone to it, and only they or the invitee can end an invitation.
 - Only the person who started a film can take someone else off it.
 - Only the editor changes the shots, only the director changes the moments, and only the composer changes the music.
 - Nobody's work is deleted with a film while anyone else is still on it.

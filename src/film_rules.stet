@@ -18,7 +18,8 @@ pub fn joins_by_invitation(before: State, after: State, user_id: Str, address: S
       .under(film_id)
       .values()
       .any(invitation => { invitation.part == part and invitation.address == address })
-    person_id == user_id and (is_invited or not before.films.has(film_id))
+    is_starting = after.films.has(film_id) and not before.films.has(film_id)
+    person_id == user_id and (is_invited or is_starting)
   })
 }
 
@@ -26,13 +27,37 @@ pub fn leaves_by_choice_or_starter(before: State, after: State, user_id: Str) ->
   after.seats.all_changes(before.seats, ((film_id, person_id), _, seat) => {
     is_starter = before.films.get(film_id)?.starter_id == user_id
       and before.part_of(film_id, user_id) is not none
-    seat?.has_left != true or person_id == user_id or is_starter
+    was_on_it = before.part_of(film_id, person_id) is not none
+    seat?.has_left != true or (was_on_it and (person_id == user_id or is_starter))
   })
 }
 
 pub fn only_crew_invites(before: State, after: State, user_id: Str) -> Bool {
   after.invitations.all_changes(before.invitations, (key, _, invitation) => {
-    invitation is none or before.part_of(key.0, user_id) is not none
+    invitation is none
+      or (before.part_of(key.0, user_id) is not none and invitation?.sender_id == user_id)
+  })
+}
+
+pub fn crew_or_invitee_ends_invitation(
+  before: State,
+  after: State,
+  user_id: Str,
+  address: Str,
+) -> Bool {
+  after.invitations.all_changes(before.invitations, (key, old_invitation, _) => {
+    ended = old_invitation else return true
+    before.part_of(key.0, user_id) is not none or ended.address == address
+  })
+}
+
+pub fn only_crew_changes_film(before: State, after: State, user_id: Str) -> Bool {
+  after.films.all_changes(before.films, (film_id, old_film, film) => {
+    if old_film is none {
+      film?.starter_id == user_id and after.part_of(film_id, user_id) is not none
+    } else {
+      before.part_of(film_id, user_id) is not none
+    }
   })
 }
 

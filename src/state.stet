@@ -162,6 +162,7 @@ pub State is saved_state.Stored {
     } = after
 
     user_id = copy tx.user_id
+    address = address_of(tx.members, user_id)
 
     only_own_name = names.all_changes(before.names, (member_id, _, _) => member_id == user_id)
     tx.guard_rule(
@@ -169,10 +170,11 @@ pub State is saved_state.Stored {
       only_own_name or tx.role >= Role.staff.rank(),
     )
 
-    tx.guard_rule(
+    kept_joining = tx.keeps_rule(
       "people get onto a film by starting it or by accepting",
-      film_rules.joins_by_invitation(before, after, user_id, address_of(tx.members, user_id)),
+      film_rules.joins_by_invitation(before, after, user_id, address),
     )
+    proved require kept_joining
 
     kept_parts =
       tx.keeps_rule("nobody ever has two parts on one film", film_rules.keeps_parts(before, after))
@@ -185,10 +187,16 @@ pub State is saved_state.Stored {
     proved require kept_seats
 
     kept_invitations = tx.keeps_rule(
-      "only a film's crew can invite someone to it",
+      "only a film's crew can invite someone to it, in their own name",
       film_rules.only_crew_invites(before, after, user_id),
     )
     proved require kept_invitations
+
+    kept_offers = tx.keeps_rule(
+      "only the crew or the invitee can end an invitation",
+      film_rules.crew_or_invitee_ends_invitation(before, after, user_id, address),
+    )
+    proved require kept_offers
 
     kept_rates = tx.keeps_rule(
       "a film keeps its frame rate and its starter",
@@ -201,6 +209,12 @@ pub State is saved_state.Stored {
       film_rules.only_last_deletes(before, after, user_id),
     )
     proved require kept_films
+
+    kept_titles = tx.keeps_rule(
+      "a film is started by its starter, and changed only by its crew",
+      film_rules.only_crew_changes_film(before, after, user_id),
+    )
+    proved require kept_titles
 
     kept_scenes = tx.keeps_rule(
       "only its crew changes a scene, which lasts as long as its film",

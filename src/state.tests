@@ -5,8 +5,10 @@ import ../share/plan { mark }
 import ../share/shots { shot }
 
 const cellar: (Text, Text) = ("film", "cellar")
+const to_ivy = Invitation { part: :composer, address: "ivy@example.com", sender_id: "dan" }
 
-// Eve started a film and edits it, Dan directs and Cora composes. Lee used to direct.
+// Eve started a film and edits it, Dan directs and Cora composes. Lee used to direct, and
+// Dan has invited Ivy.
 pub fn sample_state() -> State {
   var sample = State {}
   sample.films.insert("film", Film { title: "Stair", rate: :fps_24, starter_id: "eve" })
@@ -14,6 +16,7 @@ pub fn sample_state() -> State {
   sample.seats.insert(("film", "dan"), Seat { part: :director })
   sample.seats.insert(("film", "cora"), Seat { part: :composer })
   sample.seats.insert(("film", "lee"), Seat { part: :director, has_left: true })
+  sample.invitations.insert(("film", "ivy"), to_ivy)
   sample.scenes.insert(cellar, Private("film", Scene { title: "Cellar" }))
   sample.cuts.insert(cellar, Private("film", [shot("door", 50)]))
   sample.marks.insert(cellar, Private("film", [mark("slam", "door", 20)]))
@@ -54,10 +57,34 @@ test "people get onto a film by starting it or by accepting" {
   }).contains("by accepting")
 }
 
+test "nobody can take a seat on a film before it's started" {
+  expect refusal("mal", db => db.seats.put(("next", "mal"), Seat { part: :editor }))
+    .contains("by accepting")
+}
+
+// A test's Tx has no accounts, so the rules that go by an address are called directly.
+test "an invitation only lets in its own address, to its own part" {
+  (address, part) = (each("ivy@example.com", "mal@example.com"), each(Part.composer, :director))
+  var before = sample_state()
+  before.seats.put(("film", "cora"), Seat { part: :composer, has_left: true })
+  before.seats.put(("film", "dan"), Seat { part: :director, has_left: true })
+  var after = copy before
+  after.seats.put(("film", "new"), Seat { part })
+  expect film_rules.joins_by_invitation(before, after, "new", address)
+    == (address == "ivy@example.com" and part == :composer)
+  expect not film_rules.joins_by_invitation(before, after, "eve", address)
+}
+
 test "only its starter can take someone else off a film" {
   gone = Seat { part: :composer, has_left: true }
   expect refusal(each("eve", "cora"), db => db.seats.put(("film", "cora"), gone)) == ""
   expect refusal(each("dan", "mal"), db => db.seats.put(("film", "cora"), gone)).contains("starter")
+}
+
+// That would tie them to the part for good.
+test "someone who was never on a film can't be marked as having left it" {
+  gone = Seat { part: :composer, has_left: true }
+  expect refusal(each("eve", "mal"), db => db.seats.put(("film", "mal"), gone)).contains("starter")
 }
 
 test "a film keeps its frame rate and its starter" {
@@ -69,8 +96,49 @@ test "a film keeps its frame rate and its starter" {
 test "only a film's crew can invite someone to it" {
   invitation = Invitation { part: :composer, address: "mal@example.com", sender_id: "dan" }
   expect refusal("dan", db => db.invitations.put(("film", "1"), invitation)) == ""
-  expect refusal(each("lee", "mal"), db => db.invitations.put(("film", "1"), invitation))
-    .contains("crew can invite")
+  user = each("lee", "mal")
+  expect refusal(user, db => db.invitations.put(("film", "1"), Invitation {
+    ..invitation,
+    sender_id: user,
+  })).contains("crew can invite")
+
+  expect refusal(each("eve", user), db => db.invitations.put(("film", "1"), invitation))
+    .contains("own name")
+}
+
+test "only the crew or the invitee can end an invitation" {
+  expect refusal(each("eve", "dan", "cora"), db => db.invitations.remove(("film", "ivy"))) == ""
+  expect refusal(each("lee", "mal"), db => db.invitations.remove(("film", "ivy")))
+    .contains("end an invitation")
+}
+
+test "an invitation is its invitee's to decline, and no other outsider's" {
+  before = sample_state()
+  var after = copy before
+  after.invitations.remove(("film", "ivy"))
+  expect film_rules.crew_or_invitee_ends_invitation(before, after, "ivy", "ivy@example.com")
+  expect not film_rules.crew_or_invitee_ends_invitation(before, after, "mal", "mal@example.com")
+}
+
+test "only its crew changes a film's title" {
+  renamed = Film { title: "Ladder", rate: :fps_24, starter_id: "eve" }
+  expect refusal(each("eve", "dan", "cora"), db => db.films.put("film", renamed)) == ""
+  expect refusal(each("lee", "mal"), db => db.films.put("film", renamed))
+    .contains("only by its crew")
+}
+
+test "whoever starts a film is its starter, and is on it" {
+  (starter_id, takes_seat) = (each("mal", "eve"), each(true, false))
+  refused = refusal("mal", db => {
+    db.films.put("next", Film { title: "Next", rate: :fps_24, starter_id })
+    if takes_seat { db.seats.put(("next", "mal"), Seat { part: :editor }) }
+  })
+
+  expect if starter_id == "mal" and takes_seat {
+    refused == ""
+  } else {
+    refused.contains("started by its starter")
+  }
 }
 
 test "only the last person on a film can delete it" {
