@@ -18,7 +18,8 @@ Who may do what:
 - Only the person who started a film can take someone else off it.
 - Only the editor changes the shots, only the director changes the moments, and only the composer changes the music.
 - Nobody's work is deleted with a film while anyone else is still on it.
-- A scene's history is never rewritten.
+- Every change to the shots, the moments or the music adds a line to its scene's history, with the name and part of whoever made it. No line is ever rewritten.
+- Only the editor's changes flag a hit as lost.
 
 What's scored:
 - A moment stays on its own frame of its own shot, however that shot or any other is trimmed or moved.

@@ -102,8 +102,10 @@ export mutation move(edit db: State, edit tx: Tx, at: SceneId, id: Text, next_id
 
   var plan = open(db, tx, at)
   name = copy plan.shots[find(plan, id)].footage.name
-  plan.shots =
+  reordered =
     shots.moved(plan.shots, id, next_id) else fail calls.not_found("That shot has been deleted.")
+  if reordered == plan.shots { return }
+  plan.shots = reordered
   save(edit db, edit tx, at, plan, "moved “{name}”")
 }
 

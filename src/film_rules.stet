@@ -108,6 +108,38 @@ pub fn history_only_grows(before: State, after: State) -> Bool {
   })
 }
 
+pub fn history_is_signed(before: State, after: State, user_id: Str, now: Moment) -> Bool {
+  after.history.all_changes(before.history, ((film_id, scene_id, _), _, stored) => {
+    if stored is none { return true }
+    entry = stored?.read(private_rows.read_as(film_id)) else return false
+    entry.user_id == user_id
+      and entry.part == before.part_of(film_id, user_id)
+      and entry.time == now
+      and after.scenes.has((film_id, scene_id))
+  })
+}
+
+pub fn changes_are_recorded(before: State, after: State) -> Bool {
+  after.cuts.all_changes(before.cuts, (key, _, _) => is_recorded(before, after, key))
+    and after.marks.all_changes(before.marks, (key, _, _) => is_recorded(before, after, key))
+    and after.cues.all_changes(before.cues, (key, _, _) => is_recorded(before, after, key))
+}
+
+fn is_recorded(before: State, after: State, key: (Text, Text)) -> Bool {
+  after.history.count_under(key) > before.history.count_under(key) or not after.films.has(key.0)
+}
+
+pub fn only_editor_flags_losses(before: State, after: State, user_id: Str) -> Bool {
+  after.scenes.all_changes(before.scenes, (key, old_scene, scene) => {
+    reader = private_rows.read_as(key.0)
+    flagged = old_scene?.read(reader)?.losses else []
+    losses = scene?.read(reader)?.losses else []
+    before.part_of(key.0, user_id) == :editor or losses.all(loss => flagged.has(loss))
+  })
+}
+
+// ## What's true of all the rows
+
 pub fn keeps_marked_shots(before: State, after: State) -> Bool {
   after.cuts.all_changes(before.cuts, (key, _, _) => has_its_shots(after, key))
     and after.marks.all_changes(before.marks, (key, _, _) => has_its_shots(after, key))

@@ -17,9 +17,14 @@ import ./people
 import ./routes
 import ./state { database }
 
-// Only someone who is on a film can look inside its scenes, apart from the check on saved rows.
+// Only someone who is on a film can look inside its scenes, apart from the checks on saved rows.
 // This doesn't cover a copy.
-claim never uses private_rows.read_as except [access.viewer, access.writer, state.State.invariants]
+claim never uses private_rows.read_as except [
+  access.viewer,
+  access.writer,
+  state.State.rules,
+  state.State.invariants,
+]
 
 fn main() {
   system.private_file_modes()  // so that this machine's other users can't read what it saves

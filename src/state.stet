@@ -245,6 +245,24 @@ pub State is saved_state.Stored {
       film_rules.history_only_grows(before, after),
     )
     proved require kept_history
+
+    kept_signatures = tx.keeps_rule(
+      "a new line of history has its writer's own name and part, and the time",
+      film_rules.history_is_signed(before, after, user_id, tx.now),
+    )
+    proved require kept_signatures
+
+    kept_records = tx.keeps_rule(
+      "each change to a part adds a line to the history",
+      film_rules.changes_are_recorded(before, after),
+    )
+    proved require kept_records
+
+    kept_flags = tx.keeps_rule(
+      "only the editor's changes flag a hit as lost",
+      film_rules.only_editor_flags_losses(before, after, user_id),
+    )
+    proved require kept_flags
   }
 
   fn invariants(before: State, after: State, edit checks: saved_state.Checks) {

@@ -7,6 +7,13 @@ import ../share/shots { shot }
 const cellar: (Text, Text) = ("film", "cellar")
 const to_ivy = Invitation { part: :composer, address: "ivy@example.com", sender_id: "dan" }
 
+const by_eve = Entry {
+  time: Moment.epoch(),
+  user_id: "eve",
+  part: :editor,
+  summary: "dropped Hall",
+}
+
 // Eve started a film and edits it, Dan directs and Cora composes. Lee used to direct, and
 // Dan has invited Ivy.
 pub fn sample_state() -> State {
@@ -21,12 +28,8 @@ pub fn sample_state() -> State {
   sample.cuts.insert(cellar, Private("film", [shot("door", 50)]))
   sample.marks.insert(cellar, Private("film", [mark("slam", "door", 20)]))
   sample.cues.insert(cellar, Private("film", Cue {}))
-  sample.history.insert(("film", "cellar", "1"), entry("dropped Hall"))
+  sample.history.insert(("film", "cellar", "1"), Private("film", by_eve))
   sample
-}
-
-fn entry(summary: Str) -> Private<Entry> {
-  Private("film", Entry { time: Moment.epoch(), user_id: "eve", part: :editor, summary })
 }
 
 // Returns the name of the rule that stops `user_id` from making this edit, or "" if none does.
@@ -36,6 +39,15 @@ fn refusal(user_id: Str, role: Int = 0, make_edit: fn(edit State)) -> Text {
   make_edit(edit after)
   saved_state.run_rules(before, after, edit tx)
   if tx.broken_rule is some(rule) { "{rule.text()}" } else { "" }
+}
+
+// The same for an edit that comes with its line of history, as a mutation's does.
+fn recorded_refusal(user_id: Str, make_edit: fn(edit State)) -> Text {
+  refusal(user_id, db => {
+    make_edit(edit db)
+    part = db.part_of("film", user_id) else return
+    db.history.insert(("film", "cellar", "2"), Private("film", Entry { ..by_eve, user_id, part }))
+  })
 }
 
 test "only staff can set someone else's name" {
@@ -154,32 +166,66 @@ test "only its crew changes a scene, which lasts as long as its film" {
 
 test "only the editor changes the shots" {
   user = each("eve", "dan", "cora", "lee", "mal")
-  refused = refusal(user, db => db.cuts.put(cellar, Private("film", [shot("door", 40)])))
+  refused = recorded_refusal(user, db => db.cuts.put(cellar, Private("film", [shot("door", 40)])))
   expect if user == "eve" { refused == "" } else { refused.contains("only the editor") }
 }
 
 test "only the director changes the moments" {
   user = each("eve", "dan", "cora", "lee", "mal")
-  refused = refusal(user, db => db.marks.remove(cellar))
+  refused = recorded_refusal(user, db => db.marks.remove(cellar))
   expect if user == "dan" { refused == "" } else { refused.contains("only the director") }
 }
 
 test "only the composer changes the music" {
   user = each("eve", "dan", "cora", "lee", "mal")
-  refused = refusal(user, db => db.cues.put(cellar, Private("film", Cue { tolerance: 9 })))
+  refused = recorded_refusal(user, db => db.cues.put(cellar, Private("film", Cue { tolerance: 9 })))
   expect if user == "cora" { refused == "" } else { refused.contains("only the composer") }
 }
 
 test "a moment's shot is never deleted" {
   without_door: Private<List<Shot>> = Private("film", [shot("hall", 50)])
-  expect refusal("eve", db => db.cuts.put(cellar, without_door)).contains("moment's shot")
+  expect recorded_refusal("eve", db => db.cuts.put(cellar, without_door)).contains("moment's shot")
   elsewhere: Private<List<Mark>> = Private("film", [mark("slam", "attic", 1)])
-  expect refusal("dan", db => db.marks.put(cellar, elsewhere)).contains("moment's shot")
+  expect recorded_refusal("dan", db => db.marks.put(cellar, elsewhere)).contains("moment's shot")
 }
 
 test "a scene's history is never rewritten" {
-  expect refusal("eve", db => db.history.put(("film", "cellar", "2"), entry("added Hall"))) == ""
-  expect refusal("eve", db => db.history.put(("film", "cellar", "1"), entry("")))
-    .contains("history")
-  expect refusal("eve", db => db.history.remove(("film", "cellar", "1"))).contains("history")
+  line = Private("film", Entry { ..by_eve, summary: "added Hall" })
+  expect refusal("eve", db => db.history.put(("film", "cellar", "2"), line)) == ""
+  expect refusal("eve", db => db.history.put(("film", "cellar", "1"), line))
+    .contains("never rewritten")
+  expect refusal("eve", db => db.history.remove(("film", "cellar", "1")))
+    .contains("never rewritten")
+}
+
+test "a new line of history has its writer's own name and part, and the time" {
+  (user_id, forged) = each(
+    ("mal", by_eve),
+    ("mal", Entry { ..by_eve, user_id: "mal" }),
+    ("lee", Entry { ..by_eve, user_id: "lee", part: :director }),
+    ("dan", Entry { ..by_eve, part: :director }),
+    ("dan", Entry { ..by_eve, user_id: "dan" }),
+    ("eve", Entry { ..by_eve, time: Moment.epoch() + 1s }),
+  )
+  expect refusal(user_id, db => db.history.put(("film", "cellar", "2"), Private("film", forged)))
+    .contains("line of history")
+}
+
+test "a line of history belongs to a scene" {
+  expect refusal("eve", db => db.history.put(("film", "attic", "1"), Private("film", by_eve)))
+    .contains("line of history")
+}
+
+test "each change to a part adds a line to the history" {
+  expect refusal("eve", db => db.cuts.put(cellar, Private("film", [shot("door", 40)])))
+    .contains("adds a line")
+  expect refusal("dan", db => db.marks.remove(cellar)).contains("adds a line")
+  expect refusal("cora", db => db.cues.remove(cellar)).contains("adds a line")
+}
+
+test "only the editor's changes flag a hit as lost" {
+  user = each("eve", "dan", "cora")
+  flagged = Scene { title: "Cellar", losses: [Loss { mark_id: "slam", cause: "Eve trimmed it" }] }
+  refused = refusal(user, db => db.scenes.put(cellar, Private("film", flagged)))
+  expect if user == "eve" { refused == "" } else { refused.contains("flag a hit") }
 }
