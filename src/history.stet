@@ -16,31 +16,55 @@ pub fn record(edit db: State, edit tx: Tx, at: SceneId, after: Plan, summary: St
   before = access.plan(db, crew, at.scene_id)
   if before == after { return }
 
-  lost = lost_hits(before, after)
   entry = Entry {
     time: tx.now,
     user_id: crew.user_id,
     part: crew.part,
     summary,
-    lost: labels_in(after, lost),
+    lost: labels_in(after, lost_hits(before, after)),
     gained: labels_in(after, lost_hits(after, before)),
   }
 
   db.history.insert((at.film_id, at.scene_id, tx.new_id()), Private(at.film_id, entry))
 
   var scene = access.scene(db, crew, at.scene_id)
-  scene.losses.retain(loss => still_stands(loss, before, after))
-  if crew.part == :editor {
-    cause = "{account.name_of(db, crew.user_id)} {summary}"
-    for mark in lost { scene.losses.push(Loss { mark_id: mark.id, cause }) }
-  }
-
+  cause = "{account.name_of(db, crew.user_id)} {summary}"
+  scene.losses = flagged(scene.losses, before, after, crew.part, cause)
   db.scenes.put(at.key(), Private(at.film_id, scene))
 }
 
 // The change may also have renamed a moment, and its summary has the new name.
 fn labels_in(plan: Plan, marks: [Mark]) -> List<Text> {
   marks.map(mark => (plan.mark(mark.id) else mark).spotting.label)
+}
+
+// The hits that are flagged as lost to the cut, once this change by this part has been made.
+fn flagged(earlier: [Loss], before: Plan, after: Plan, part: Part, cause: Str) -> List<Loss> {
+  // Each hit that the editor loses is flagged, and nothing else is newly flagged.
+  claim if part == :editor {
+    every mark in lost_hits(before, after) { result.has(Loss { mark_id: mark.id, cause }) }
+  }
+
+  claim every loss in result {
+    earlier.has(loss)
+      or (part == :editor and lost_hits(before, after).any(mark => mark.id == loss.mark_id))
+  }
+
+  // A hit is never flagged, and nor is a moment that has been deleted.
+  claim every loss in result {
+    after.marks.any(mark => mark.id == loss.mark_id and not after.is_hit(mark))
+  }
+
+  // The editor can only clear a flag by winning the hit back.
+  claim if after.marks == before.marks and after.cue == before.cue {
+    every loss in earlier {
+      if after.mark(loss.mark_id) is some(mark) and not after.is_hit(mark) { result.has(loss) }
+    }
+  }
+
+  standing = earlier.filter(loss => still_stands(loss, before, after))
+  if part != :editor { return standing }
+  standing + lost_hits(before, after).map(mark => Loss { mark_id: mark.id, cause })
 }
 
 // A loss stands until the moment is a hit again, or someone answers it by moving the moment or
