@@ -11,18 +11,20 @@ The brief is silent on these. Each says what the app does today.
 ## Rules that always hold
 Who may do what:
 - Only the people on a film can see anything in it. That goes for the site's staff too. Someone who is invited sees just its title, the part and who asked them.
+- Each of a scene's saved rows belongs to the film that it's filed under.
 - A film has at most one editor, one director and one composer.
 - Nobody ever has two parts on one film, even by leaving and coming back.
 - Nobody gets onto a film except by starting it or by accepting an invitation to their own address.
-- Only the people on a film can change its title or invite someone to it, and only they or the invitee can end an invitation.
+- Only the people on a film can change its title or invite someone to it, and only they or the invitee can end an invitation. It also ends if its sender leaves.
 - Only the person who started a film can take someone else off it.
 - Only the editor changes the shots, only the director changes the moments, and only the composer changes the music.
-- Nobody's work is deleted with a film while anyone else is still on it.
+- Nobody's work is deleted with a film while anyone else is still on it. A deleted film leaves nothing behind.
 - Every change to the shots, the moments or the music adds a line to its scene's history, with the name and part of whoever made it. No line is ever rewritten.
 - Only the editor's changes flag a hit as lost.
 
 What's scored:
 - A moment stays on its own frame of its own shot, however that shot or any other is trimmed or moved.
+- No two of a scene's shots have the same id, and no two of its moments.
 - A moment whose frame has been trimmed away is flagged, and counts for nothing in any score or ranking. It comes back if its frame does.
 - A shot that has moments in it can be dropped from the cut, but not deleted.
 - A moment is a hit exactly when a beat is within the composer's tolerance of it. A moment right at the tolerance is a hit, and nothing is rounded first.
@@ -31,7 +33,7 @@ What's scored:
 
 ## Other rules
 - A film's frame rate is fixed when it's started, since all three parts are counted in it.
-- Anyone on a film can invite someone to a part that's open. An invitation isn't mailed. It waits on the invitee's first screen, and ends if its sender leaves.
+- Anyone on a film can invite someone to a part that's open. An invitation isn't mailed. It waits on the invitee's first screen.
 - Anyone can leave a film, except the last person on it, who can delete it instead.
 - Frames are counted from 0. A moment's frame is counted from the start of its untrimmed shot.
 - Timecodes count from the start of the scene, and are never drop-frame.

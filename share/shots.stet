@@ -50,6 +50,8 @@ pub fn index_of(shots: [Shot], id: Str) -> Size? {
 
 // That shot is as it was, just before `next_id` or else last, and the others keep their order.
 pub spec fn is_moved(was: [Shot], now: [Shot], id: Str, next_id: Text?) -> Bool {
+  opaque
+
   from = index_of(was, id) else return false
   any to in 0..now.size {
     now[to] == was[from] and now.without(to) == was.without(from) and now.get(to + 1)?.id == next_id

@@ -7,6 +7,7 @@ import ../share/shots
 import ../share/shots { Footage, max_shots, Shot }
 import ./access
 import ./history
+import ./row_rules { are_in_shots }
 import ./scenes { SceneId }
 import ./state { State }
 
@@ -96,9 +97,10 @@ fn describe_trim(was: Footage, now: Footage) -> Text {
 
 // Puts a shot just before `next_id`, or else last.
 export mutation move(edit db: State, edit tx: Tx, at: SceneId, id: Text, next_id: Text?) {
-  claim if succeeds {
-    shots.is_moved((old db).saved_shots(at.key()), db.saved_shots(at.key()), id, next_id)
-  }
+  spec was = (old db).saved_shots(at.key())
+  spec marks = (old db).saved_marks(at.key())
+  claim if succeeds { shots.is_moved(was, db.saved_shots(at.key()), id, next_id) }
+  claim if succeeds and are_in_shots(marks, was) { are_in_shots(marks, db.saved_shots(at.key())) }
 
   var plan = open(db, tx, at)
   name = copy plan.shots[find(plan, id)].footage.name

@@ -137,18 +137,3 @@ pub fn only_editor_flags_losses(before: State, after: State, user_id: Str) -> Bo
     before.part_of(key.0, user_id) == :editor or losses.all(loss => flagged.has(loss))
   })
 }
-
-// ## What's true of all the rows
-
-pub fn keeps_marked_shots(before: State, after: State) -> Bool {
-  after.cuts.all_changes(before.cuts, (key, _, _) => has_its_shots(after, key))
-    and after.marks.all_changes(before.marks, (key, _, _) => has_its_shots(after, key))
-}
-
-// Whether each of a scene's moments is in one of its shots, even one that has been dropped.
-fn has_its_shots(db: State, key: (Text, Text)) -> Bool {
-  reader = private_rows.read_as(key.0)
-  marks = db.marks.get(key)?.read(reader) else return true
-  shots = db.cuts.get(key)?.read(reader) else []
-  marks.all(mark => shots.any(shot => shot.id == mark.spotting.shot_id))
-}

@@ -26,7 +26,10 @@ export mutation dismiss(edit db: State, edit tx: Tx, film_id: Text, person_id: T
 fn vacate(edit db: State, film_id: Str, person_id: Str) {
   part = db.part_of(film_id, person_id) else fail calls.invalid("They've already left.")
   db.seats.put((film_id, person_id), Seat { part, has_left: true })
-  for key in db.invitations.all().under(film_id).keys() {
+  keys = db.invitations.all().under(film_id).keys()
+  for done, key in keys {
+    invariant every i in 0..done { db.invitations.row(keys[i])?.sender_id != person_id }
+
     if db.invitations.get(key)?.sender_id == person_id { db.invitations.remove(key) }
   }
 }

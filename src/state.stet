@@ -14,6 +14,7 @@ import ../share/shots { Shot }
 import ../share/words { Title }
 import ./film_rules
 import ./roles { Role }
+import ./row_rules
 
 pub type UserName = Text
   where not it.is_blank() and it.char_count() <= 100, "Enter a name of up to 100 characters."
@@ -113,11 +114,14 @@ pub fn State.holder_of(self, film_id: Str, part: Part) -> Text? {
 
 // Whether nobody else is on the film.
 pub fn State.is_alone(self, film_id: Str, user_id: Str) -> Bool {
-  claim every other: Text {
-    if result and other != user_id { @part_of(film_id, other) is none }
+  claim result == every other: Text { other == user_id or @part_of(film_id, other) is none }
+
+  seats = @seats.all().under(film_id).to_list()
+  prove every i in 0..seats.size {
+    seats[i].1.has_left or @part_of(film_id, seats[i].0.1) is not none
   }
 
-  @seats.all().under(film_id).to_list().all(((key, seat)) => seat.has_left or key.1 == user_id)
+  seats.all(((key, seat)) => seat.has_left or key.1 == user_id)
 }
 
 // What's saved of a scene, for claims to speak of.
@@ -266,9 +270,34 @@ pub State is saved_state.Stored {
   }
 
   fn invariants(before: State, after: State, edit checks: saved_state.Checks) {
-    checks.guard_rule(
-      "a moment's shot is never deleted",
-      film_rules.keeps_marked_shots(before, after),
+    kept_owners = checks.keeps_rule(
+      "a private row's owner is the film in its key",
+      row_rules.films_own_their_rows(before, after),
     )
+    proved require kept_owners
+
+    // This rests on `tx.new_id` never repeating, which a proof doesn't know.
+    checks.guard_rule(
+      "no two of a scene's shots or moments have the same id",
+      row_rules.ids_are_distinct(before, after),
+    )
+
+    kept_shots = checks.keeps_rule(
+      "a moment's shot is never deleted",
+      row_rules.keeps_marked_shots(before, after),
+    )
+    proved require kept_shots
+
+    kept_nothing = checks.keeps_rule(
+      "a deleted film leaves no rows",
+      row_rules.deleted_film_leaves_nothing(before, after),
+    )
+    proved require kept_nothing
+
+    kept_senders = checks.keeps_rule(
+      "an invitation ends when its sender leaves",
+      row_rules.invitations_end_with_sender(before, after),
+    )
+    proved require kept_senders
   }
 }

@@ -229,3 +229,57 @@ test "only the editor's changes flag a hit as lost" {
   refused = refusal(user, db => db.scenes.put(cellar, Private("film", flagged)))
   expect if user == "eve" { refused == "" } else { refused.contains("flag a hit") }
 }
+
+test "a private row's owner is the film in its key" {
+  refusals = [
+    refusal("eve", db => db.scenes.put(cellar, Private("other", Scene { title: "Cellar" }))),
+    recorded_refusal("eve", db => db.cuts.put(cellar, Private("other", [shot("door", 50)]))),
+    recorded_refusal("dan", db => db.marks.put(cellar, Private("other", [
+      mark("slam", "door", 20),
+    ]))),
+    recorded_refusal("cora", db => db.cues.put(cellar, Private("other", Cue {}))),
+  ]
+  expect refusals.all(refused => refused.contains("owner is the film"))
+}
+
+test "no two of a scene's shots or moments have the same id" {
+  shots: List<Shot> = [shot("door", 50), shot("hall", 9), shot("door", 40)]
+  expect recorded_refusal("eve", db => db.cuts.put(cellar, Private("film", shots)))
+    .contains("same id")
+  marks: List<Mark> = [mark("slam", "door", 1), mark("slam", "door", 2)]
+  expect recorded_refusal("dan", db => db.marks.put(cellar, Private("film", marks)))
+    .contains("same id")
+}
+
+test "an invitation ends when its sender leaves" {
+  gone = Seat { part: :director, has_left: true }
+  expect refusal("dan", db => db.seats.put(("film", "dan"), gone)).contains("sender leaves")
+  expect refusal("dan", db => {
+    db.seats.put(("film", "dan"), gone)
+    db.invitations.remove(("film", "ivy"))
+  }) == ""
+}
+
+test "a deleted film leaves no rows" {
+  spared = each("", "seats", "invitations", "scenes", "cuts", "marks", "cues", "history")
+  before = sample_state()
+  var after = copy before
+  after.films.remove("film")
+  if spared != "seats" { _ = after.seats.remove_range(:all) }
+  if spared != "invitations" { _ = after.invitations.remove_range(:all) }
+  if spared != "scenes" { _ = after.scenes.remove_range(:all) }
+  if spared != "cuts" { _ = after.cuts.remove_range(:all) }
+  if spared != "marks" { _ = after.marks.remove_range(:all) }
+  if spared != "cues" { _ = after.cues.remove_range(:all) }
+  if spared != "history" { _ = after.history.remove_range(:all) }
+  expect row_rules.deleted_film_leaves_nothing(before, after) == (spared == "")
+}
+
+test "a start finds rows that were saved wrongly before it" {
+  before = State {}
+  var after = copy before
+  after.marks.insert(cellar, Private("film", [mark("slam", "attic", 1)]))
+  expect not row_rules.keeps_marked_shots(before, after)
+  after.history.insert(("film", "cellar", "1"), Private("other", by_eve))
+  expect not row_rules.films_own_their_rows(before, after)
+}
