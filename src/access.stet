@@ -34,7 +34,7 @@ pub fn writer(db: State, tx: Tx, film_id: Str) -> Crew {
   Crew { film_id, user_id: tx.user_id, part, reader: private_rows.read_as(film_id) }
 }
 
-fn not_on_film() -> calls.CallError {
+pub fn not_on_film() -> calls.CallError {
   calls.not_found("You aren't on this film, or it has been deleted.")
 }
 
@@ -101,6 +101,10 @@ pub fn invitations_from(db: State, crew: Crew) -> List<(Text, Invitation)> {
 }
 
 pub fn offers_to(db: State, address: Str) -> List<Offer> {
+  claim every offer in result {
+    db.invitations.row((offer.film_id, offer.id))?.address == address
+  }
+
   db.invitations.all_with_key(it => it.address, address).map(row => {
     ((film_id, id), invitation) = (row.key(), row.value())
     title = db.films.get(film_id)?.title else panic("a film's invitations are removed with it")

@@ -12,7 +12,7 @@ import ./scenes { SceneId }
 import ./state { State }
 
 spec fn may_cut(db: State, tx: Tx, at: SceneId) -> Bool {
-  db.part_of(at.film_id, tx.user_id) == :editor and db.has_scene(at.key())
+  db.part_of(at.film_id, tx.user_id) == :editor and db.saved_scene(at.key()) is not none
 }
 
 fn open(db: State, tx: Tx, at: SceneId) -> Plan {

@@ -47,6 +47,10 @@ pub fn filling_of(db: State, crew: Crew, part: Part) -> Filling {
 }
 
 export query mine(user: User, db: State) -> List<ShownFilm> {
+  claim if succeeds {
+    every film in result { db.part_of(film.id, user.id) == film.my_part }
+  }
+
   access.films_of(db, user).map(crew => shown(db, crew))
 }
 

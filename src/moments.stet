@@ -11,7 +11,7 @@ import ./scenes { SceneId }
 import ./state { State }
 
 spec fn may_mark(db: State, tx: Tx, at: SceneId) -> Bool {
-  db.part_of(at.film_id, tx.user_id) == :director and db.has_scene(at.key())
+  db.part_of(at.film_id, tx.user_id) == :director and db.saved_scene(at.key()) is not none
 }
 
 spec fn is_in_cut(cut: [Shot], spotting: Spotting) -> Bool {

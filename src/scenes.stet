@@ -23,6 +23,18 @@ pub data ShownScene {
   losses: List<LostHit>,
 }
 
+// Whether it has what's saved of that film's scene, and nothing from anywhere else.
+spec fn ShownScene.is_as_saved(self, db: State, film_id: Str) -> Bool {
+  key = (Text(film_id), @id)
+  scene = db.saved_scene(key) else return false
+  (@title, @is_aside) == (scene.title, scene.is_aside)
+    and @losses == scene.losses.map(loss => LostHit { mark_id: loss.mark_id, cause: loss.cause })
+    and @plan.rate == db.films.row(film_id)?.rate
+    and @plan.shots == db.saved_shots(key)
+    and @plan.marks == db.saved_marks(key)
+    and @plan.cue == db.saved_cue(key)
+}
+
 fn shown(db: State, crew: Crew, id: Str) -> ShownScene {
   Scene { title, is_aside, losses } = access.scene(db, crew, id)
   ShownScene {
@@ -35,11 +47,21 @@ fn shown(db: State, crew: Crew, id: Str) -> ShownScene {
 }
 
 export query list(user: User, db: State, film_id: Text) -> List<ShownScene> {
+  claim if succeeds {
+    every scene in result { scene.is_as_saved(db, film_id) }
+  }
+
   crew = access.viewer(db, user, film_id)
   db.scenes.all().under(crew.film_id).keys().map(key => shown(db, crew, key.1))
 }
 
 export query one(user: User, db: State, at: SceneId) -> ShownScene {
+  claim succeeds
+    == (db.part_of(at.film_id, user.id) is not none and db.saved_scene(at.key()) is not none)
+  claim if succeeds {
+    result.id == at.scene_id and result.is_as_saved(db, at.film_id)
+  }
+
   shown(db, access.viewer(db, user, at.film_id), at.scene_id)
 }
 

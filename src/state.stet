@@ -137,7 +137,9 @@ pub spec fn State.saved_cue(self, key: (Text, Text)) -> Cue? {
   @cues.row(key)?.read(private_rows.read_as(key.0))
 }
 
-pub spec fn State.has_scene(self, key: (Text, Text)) -> Bool { @scenes.row(key)?.owner == key.0 }
+pub spec fn State.saved_scene(self, key: (Text, Text)) -> Scene? {
+  @scenes.row(key)?.read(private_rows.read_as(key.0))
+}
 
 // Returns someone's address as an invitation would have it.
 pub fn address_of(everyone: members.Members, user_id: Str) -> Text {
