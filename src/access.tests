@@ -4,6 +4,7 @@ import server/request_search
 import server/scenarios { TestClient, anonymous }
 import server/two_worlds
 import ../share/beats { Cue }
+import ../share/parts { Part }
 import ../share/plan { Spotting }
 import ../share/shots { Footage }
 import ./account { joined, signed_in }
@@ -12,7 +13,7 @@ import ./invitations { accept_first, invite }
 import ./leaving { holder_id }
 import ./main { play }
 import ./music { scored_scene }
-import ./people { invited }
+import ./people { id_of, invited }
 import ./scenes { SceneId }
 import ./cut
 import ./films
@@ -29,10 +30,14 @@ test "each route keeps users apart" with scenarios {
 }
 
 // This sends generated requests, and fails if one breaks a rule, panics or gets a 500. Each
-// seed takes some 20 seconds, so it tries four of them and not all 128.
+// seed takes up to a minute, so it tries four of them and not all 128.
 test "no request breaks a rule" with scenarios {
   set_time_limit(10m)
-  request_search.run(play, each(0, 1, 2, 3), set_up_users)
+
+  // A replay can't follow a mailed code or a new account's id, so the search never gets these two
+  // to save. reset.tests and people.tests have scenes for them.
+  unsaved: [Str] = ["POST /_calls/reset/set_password", "POST /_calls/people/withdraw"]
+  request_search.run(play, each(0, 1, 2, 3), set_up_users, except: unsaved)
 }
 
 // These play a scene twice, changing only a secret, and fail if any route then sends an outsider
@@ -53,7 +58,10 @@ test "an invitee, a former director and the site's staff can't tell what's in a 
       ])),
     )
 
-    for outsider in [copy invitee, copy session.director, copy admin] {
+    _ = invited("una")  // so that a guest chooses a password, with a real code
+    invitation_id = first_offer(invitee)
+    for outsider in [copy invitee, copy session.director, copy admin, anonymous()] {
+      _ = outsider.post_call(Server.invitations.withdraw(session.at.film_id, invitation_id))
       _ = outsider.post_call(Server.scenes.one(session.at))
       _ = outsider.post_call(Server.history.page(session.at, ""))
     }
@@ -70,7 +78,25 @@ test "only staff can tell what a member's email address is" with scenarios {
       () => admin.post_call(Server.people.invite("Ann", "ann@example.com", :member)),
       () => admin.post_call(Server.people.invite("Ann", "amy@example.com", :member)),
     )
+
+    // Bo works on films of his own, and invites both addresses to one.
+    (cutting, scoring) = (own_scene(bo, :editor), own_scene(bo, :composer))
+    invite(bo, cutting.film_id, :director, "ann")
+    invite(bo, cutting.film_id, :composer, "amy")
+    footage = Footage { name: "Hall", length: 50 }
+    bo.send(Server.cut.add(cutting, [footage]))
+    shot_id = copy bo.send(Server.scenes.one(cutting)).plan.shots[0].id
+    _ = bo.send(Server.cut.trim(cutting, shot_id, Edit.of(footage, Footage { ..footage, tail: 5 })))
+    _ = bo.send(Server.music.set(scoring, Edit.of(Cue {}, Cue { tempo: 90 })))
+    for outsider in [copy bo, anonymous()] {
+      _ = outsider.post_call(Server.history.page(cutting, ""))
+    }
   })
+}
+
+fn own_scene(person: TestClient, part: Part) -> SceneId {
+  film_id = person.send(Server.films.start("Solo", :fps_24, part))
+  SceneId { film_id, scene_id: person.send(Server.scenes.add(film_id, "Opening")) }
 }
 
 // List what a lower role may use after `except`, so that a route that's added later is refused too.
@@ -80,47 +106,78 @@ const only_for_admins = """
   """
 
 // This is called for each of two crews, on one server. If the test can't make an export work, it
-// prints a line to add here, and a release waits for that.
+// prints a line to add here, and a release waits for that. A request that works only once has to
+// come after the leavers have joined. Their own acceptance can't, so leaving.tests tries that.
 fn set_up_users(name: Str) -> Customer {
   (editor, director, composer) = (joined(name), joined("dir-{name}"), joined("com-{name}"))
-  (signed_out, admin, (clerk, _)) =
-    (joined("old-{name}"), signed_in("admin"), invited("clerk-{name}", :staff))
-  expect signed_out.post("/_calls/sign_out", "").status() == 204
 
-  // One film has a composer to dismiss. Its starter isn't among `people`, whose sessions may not
-  // outlast the test's own calls.
-  (lead, leaver) = (joined("lead-{name}"), joined("left-{name}"))
-  sequel_id = lead.send(Server.films.start("Sequel {name}", :fps_24, :editor))
-  invite(lead, sequel_id, :composer, "left-{name}")
-  accept_first(leaver)
-  dismissing = Server.leaving.dismiss(sequel_id, holder_id(lead, sequel_id, :composer))
+  // Signing out and a new password each end a session, so this one has no part in the rest.
+  expect joined("new-{name}").post("/_calls/sign_out", "").status() == 204
+  careful = with_changed_password(signed_in("new-{name}"))
+
+  (signed_out, admin, (clerk, clerk_id)) =
+    (joined("old-{name}"), signed_in("admin"), invited("clerk-{name}"))
+  expect signed_out.post("/_calls/sign_out", "").status() == 204
+  admin.send(Server.people.set_role(clerk_id, :staff))
 
   // Staff disable this one.
   (retired, retired_id) = invited("retired-{name}", :staff)
   disabling = Server.people.set_disabled(retired_id, true)
 
-  film_id = editor.send(Server.films.start("Film {name}", :fps_24, :editor))
-  invite(editor, film_id, :director, "dir-{name}")
-  invite(editor, film_id, :composer, "com-{name}")
-  accept_first(director)
+  // The test has staff disable the first of `people`, as it tries ids in that route, and that
+  // signs them out. So the dismissal comes from the director, who is second.
+  leaver = joined("left-{name}")
+  film_id = director.send(Server.films.start("Film {name}", :fps_24, :director))
+  invite(director, film_id, :editor, name)
+  invite(director, film_id, :composer, "com-{name}")
+  accept_first(editor)
   accept_first(composer)
+
+  sequel_id = director.send(Server.films.start("Sequel {name}", :fps_24, :director))
+  invite(director, sequel_id, :composer, "left-{name}")
+  accept_first(leaver)
+  dismissing = Server.leaving.dismiss(sequel_id, holder_id(director, sequel_id, :composer))
   fill_scene(name, film_id, editor, director, composer)
 
-  // Another has invitations that are still open.
+  // In another, an invitation is ended in each way. One is left open, and someone to dismiss.
   short_id = editor.send(Server.films.start("Short {name}", :fps_24, :editor))
   invite(editor, short_id, :director, "dir-{name}")
-  editor.send(Server.invitations.withdraw(short_id, director.send(Server.invitations.mine())[0].id))
+  editor.send(Server.invitations.withdraw(short_id, first_offer(director)))
   invite(editor, short_id, :director, "dir-{name}")
+  director.send(Server.invitations.decline(short_id, first_offer(director)))
+  invite(editor, short_id, :director, "dir-{name}")
+  accept_first(director)
+  editor.send(Server.leaving.dismiss(short_id, holder_id(editor, short_id, :director)))
+  invite(editor, short_id, :director, "dir-{name}")
+  accept_first(director)
   invite(editor, short_id, :composer, "com-{name}")
 
+  // The search doesn't always replay an invitation, so it gets music on a film that needs none.
+  scrapped = own_scene(editor, :composer)
+  _ = editor.send(Server.music.set(scrapped, Edit.of(Cue {}, Cue { tempo: 96 })))
+  editor.send(Server.leaving.delete_film(scrapped.film_id))
+
+  for late in ["late-{name}", "later-{name}"] {
+    admin.send(Server.people.invite(late, "{late}@example.com", :member))
+  }
+
+  admin.send(Server.people.set_disabled(id_of(admin, "later-{name}"), true))
+  admin.send(Server.people.withdraw(id_of(admin, "late-{name}")))
+
   Customer {
-    people: [copy editor, copy director, copy composer],
+    people: [copy editor, copy director, copy composer, careful],
     staff: [copy admin, copy clerk],
     staff_only: ["/_calls/people/*"],
     refused: [(signed_out, "/_calls/account/my_name"), (clerk, only_for_admins)],
-    leavers: [(leaver, lead.new_call(dismissing)), (retired, admin.new_call(disabling))],
+    leavers: [(leaver, director.new_call(dismissing)), (retired, admin.new_call(disabling))],
   }
 }
+
+fn with_changed_password(client: TestClient) -> TestClient {
+  client.with_login(client.post_call(Server.account.change_password("a-password", "a-password")))
+}
+
+fn first_offer(invitee: TestClient) -> Text { copy invitee.send(Server.invitations.mine())[0].id }
 
 fn fill_scene(
   name: Str,
@@ -135,7 +192,7 @@ fn fill_scene(
   shots = copy editor.send(Server.scenes.one(at)).plan.shots
   shot_id = copy shots[0].id
   _ = editor.send(Server.cut.trim(at, shot_id, Edit.of(footage, Footage { ..footage, tail: 5 })))
-  editor.send(Server.cut.move(at, shot_id, none))
+  editor.send(Server.cut.move(at, shot_id, shots[2].id))
   editor.send(Server.cut.delete(at, Seen.of(shots[1])))
   editor.send(Server.cut.set_dropped(at, shots[2].id, true))
   spotting = Spotting { label: "Moment {name}", shot_id, frame: 12 }

@@ -1,10 +1,11 @@
 import server/scenarios { TestClient }
 import ../share/parts { Part }
-import ./account { joined }
+import ./account { joined, signed_in }
 import ./invitations { accept_first, invite, team }
 import ./main { play }
 import ./state { sample_state }
 import ./films
+import ./people
 
 with scenarios
 
@@ -40,6 +41,31 @@ test "someone who leaves can come back in their own part, and in no other" {
     invite(crew.editor, crew.film_id, :director, "dan")
     accept_first(crew.director)
     expect crew.director.send(Server.films.one(crew.film_id)).my_part == :director
+  })
+}
+
+test "someone who is taken off a film can't get back on with the invitation that they used" {
+  play(() => {
+    (eve, cora) = (joined("eve"), joined("cora"))
+    film_id = eve.send(Server.films.start("The Long Stair", :fps_24, :editor))
+    invite(eve, film_id, :composer, "cora")
+    accepting = Server.invitations.accept(film_id, cora.send(Server.invitations.mine())[0].id)
+    cora.send(accepting)
+    eve.send(Server.leaving.dismiss(film_id, holder_id(eve, film_id, :composer)))
+    expect cora.send(accepting) fails e and e.kind is :not_found
+    expect cora.send(Server.films.mine()).is_empty()
+  })
+}
+
+// This is the 401 that a starter gets for a dismissal once their own account has been disabled.
+test "staff can sign a starter out by disabling them, and the film is left as it was" {
+  play(() => {
+    (crew, admin) = (team(), signed_in("admin"))
+    dismissing =
+      Server.leaving.dismiss(crew.film_id, holder_id(crew.editor, crew.film_id, :composer))
+    admin.send(Server.people.set_disabled(holder_id(crew.editor, crew.film_id, :editor), true))
+    expect crew.editor.send(dismissing) fails e and e.kind is :signed_out
+    expect crew.composer.send(Server.films.one(crew.film_id)).crew.all(it => it.filling is :held(_))
   })
 }
 
