@@ -1,0 +1,202 @@
+// Compares the server with a plain model of one scene, which splices its reel a frame at a time
+// and counts out each beat. It calls nothing in share/.
+import calls { Edit }
+import tasks
+import server/scenarios { kill, start }
+import ../share/beats { Cue, Hundredths }
+import ../share/plan { Spotting }
+import ./cut { shot_named, trim_shot }
+import ./history
+import ./main { play }
+import ./moments { mark_named }
+import ./music { scored_scene }
+import ./scenes { Session }
+
+with scenarios
+
+table Take | title: Str | length: Int {
+  hall     | "Hall"     | 100
+  door     | "Door"     | 60
+  stairs   | "Stairs"   | 80
+}
+
+table Key | label: Str {
+  turns   | "Key turns"
+  looks   | "She looks"
+  slams   | "Door slams"
+  bursts  | "Bulb bursts"
+}
+
+table Pace | tempo: Int | frames_per_beat: Int {
+  slow     | 90         | 16
+  medium   | 96         | 15
+  fast     | 120        | 12
+}
+
+type Few = Int where 0 <= it <= 29
+type Slack = Int where 0 <= it <= 3
+
+type Action =
+  | trim(shot: Take, head: Few, tail: Few)
+  | move_last(Take)
+  | set_dropped(shot: Take, is_dropped: Bool)
+  | move_moment(moment: Key, shot: Take, frame: Few)
+  | retime(pace: Pace, first_beat: Few, tolerance: Slack)
+  | crash
+
+type Actions = List<Action> where it.size <= 14
+
+// It begins as `scored_scene` does.
+data Model {
+  order: List<Take> = [:hall, :door, :stairs],
+  trims: List<(Int, Int)> = [(0, 0), (0, 0), (0, 0)],
+  dropped: List<Take> = [],
+  places: List<(Take, Int)> = [(:hall, 24), (:hall, 95), (:door, 21), (:stairs, 26)],
+  music: (Pace, Int, Int) = (:fast, 0, 2),
+  flagged: List<Key> = [],
+}
+
+fn Model.reel(self) -> List<(Take, Int)> {
+  var reel = List<(Take, Int)>()
+  for shot in @order {
+    if @dropped.has(shot) { continue }
+    (head, tail) = @trims[Int(shot)]
+    for frame in head..shot.length - tail { reel.push((shot, frame)) }
+  }
+
+  reel
+}
+
+fn Model.frame_of(self, moment: Key) -> Int? {
+  @reel().find(@places[Int(moment)]).map(at => Int(at))
+}
+
+fn Model.is_hit(self, moment: Key) -> Bool {
+  frame = @frame_of(moment) else return false
+  (pace, first_beat, tolerance) = @music
+  for beat in 0..30 {
+    if (first_beat + beat * pace.frames_per_beat - frame).abs() <= tolerance { return true }
+  }
+
+  false
+}
+
+fn lost_between(before: Model, after: Model) -> List<Key> {
+  Key.all.filter(moment => before.is_hit(moment) and not after.is_hit(moment))
+}
+
+fn Model.after(self, action: Action) -> Model {
+  var next = copy self
+  match action {
+    :trim(shot, head, tail) => next.trims[Int(shot)] = (head, tail)
+    :move_last(shot) => next.order = @order.filter(other => other != shot) + [shot]
+    :set_dropped(shot, is_dropped) => next.dropped =
+      Take.all.filter(other => if other == shot { is_dropped } else { @dropped.has(other) })
+    :move_moment(moment, shot, frame) => if @reel().has((shot, frame)) {
+      next.places[Int(moment)] = (shot, frame)
+    }
+    :retime(pace, first_beat, tolerance) => next.music = (pace, first_beat, tolerance)
+    :crash => {}
+  }
+
+  newly_lost = if action is :move_moment(_, _, _) | :retime(_, _, _) {
+    []
+  } else {
+    lost_between(self, next)
+  }
+
+  standing = @flagged.filter(moment => {
+    next.music == @music
+      and next.places[Int(moment)] == @places[Int(moment)]
+      and not next.is_hit(moment)
+  })
+
+  Model { ..next, flagged: standing + newly_lost }
+}
+
+fn perform(session: Session, action: Action) {
+  at = copy session.at
+  match action {
+    :trim(shot, head, tail) => trim_shot(session, shot.title, head, tail)
+    :move_last(shot) =>
+      session.editor.send(Server.cut.move(at, shot_named(session, shot.title).id, none))
+    :set_dropped(shot, is_dropped) => session.editor.send(
+      Server.cut.set_dropped(at, shot_named(session, shot.title).id, is_dropped)
+    )
+    :move_moment(moment, shot, frame) => {
+      mark = mark_named(session, moment.label)
+      moved = Spotting { ..mark.spotting, shot_id: shot_named(session, shot.title).id, frame }
+
+      // This is refused if the frame isn't in the cut, and the model then stays as it was.
+      _ = session.director.post_call(
+        Server.moments.change(at, mark.id, Edit.of(mark.spotting, moved))
+      )
+    }
+    :retime(pace, first_beat, tolerance) => {
+      cue = Cue { tempo: Hundredths.units(pace.tempo * 100), start: first_beat, tolerance }
+      _ = session.composer.send(Server.music.set(at, Edit.of(session.plan().cue else Cue {}, cue)))
+    }
+    :crash => {
+      kill()
+      start([])
+    }
+  }
+}
+
+fn labels(moments: [Key]) -> List<Text> { moments.map(moment => Text(moment.label)) }
+
+fn expect_scene(session: Session, model: Model) {
+  scene = session.composer.send(Server.scenes.one(session.at))
+  expect scene.plan.marks.map(mark => scene.plan.frame_of(mark))
+    == Key.all.map(moment => model.frame_of(moment))
+  expect scene.plan.marks.map(mark => scene.plan.is_hit(mark))
+    == Key.all.map(moment => model.is_hit(moment))
+  expect scene.losses.map(loss => scene.plan.mark(loss.mark_id)?.spotting.label else "?")
+    == labels(model.flagged)
+}
+
+fn expect_line(line: history.Change, before: Model, after: Model) {
+  expect line.lost == labels(lost_between(before, after))
+  expect line.gained == labels(lost_between(after, before))
+}
+
+fn lines(session: Session) -> List<history.Change> {
+  session.editor.send(Server.history.page(session.at, "")).newest_first
+}
+
+test "a scene's places, hits, flags and history agree with a plain model" (actions: Actions) {
+  play(() => {
+    session = scored_scene()
+    var model = Model {}
+    for action in actions {
+      (last_id, next) = (copy lines(session)[0].id, model.after(action))
+      perform(session, action)
+      expect_scene(session, next)
+      if next == model {
+        expect lines(session)[0].id == last_id
+      } else {
+        expect lines(session)[1].id == last_id
+        expect_line(lines(session)[0], model, next)
+      }
+
+      model = next
+    }
+  })
+}
+
+// Whether the slam is a hit depends on all three of these.
+test "when all three save at once, each line of history is true of the plan that it found" {
+  play(() => {
+    session = scored_scene()
+    by_part: [Action] = [:trim(:hall, 0, 6), :move_moment(:slams, :door, 26), :retime(:fast, 6, 1)]
+    simulate(only: [], () => { _ = tasks.map(by_part, action => perform(session, action)) })
+    var model = Model {}
+    for line in lines(session)[..3].reversed() {
+      next = model.after(by_part[Int(line.part)])
+      expect_line(line, model, next)
+      model = next
+    }
+
+    expect_scene(session, model)
+  })
+}
