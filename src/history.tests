@@ -104,6 +104,18 @@ test "marking a moment on a beat gains no hit, and deleting it loses none" {
   })
 }
 
+test "moving a moment to the same frame of another shot answers its loss" {
+  play(() => {
+    session = scored_scene()
+    trim_shot(session, "Door", head: 4)
+    slam = mark_named(session, "Door slams")
+    moving =
+      Edit.of(slam.spotting, Spotting { ..slam.spotting, shot_id: shot_named(session, "Hall").id })
+    _ = session.director.send(Server.moments.change(session.at, slam.id, moving))
+    expect latest(session).summary == "moved “Door slams”" and losses(session).is_empty()
+  })
+}
+
 test "saving a shot as it was isn't a change" {
   play(() => {
     session = scored_scene()

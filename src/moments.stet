@@ -87,7 +87,7 @@ export mutation change(
       and result == change.over(was[named].spotting)
       and db.saved_marks(at.key()) == was.with_item_at(named, Mark { id, spotting: result })
       and (is_in_cut((old db).saved_shots(at.key()), result)
-        or result.is_same_place(was[named].spotting))
+        or (result.shot_id, result.frame) == (was[named].spotting.shot_id, was[named].spotting.frame))
   }
 
   var plan = open(db, tx, at)

@@ -43,6 +43,10 @@ pub fn read_marks(plan: Plan, lost_ids: [Text]) -> List<Reading> {
 }
 
 fn read_mark(plan: Plan, mark: Mark, number: Int, was_lost: Bool) -> Reading {
+  claim result.frame == plan.frame_of(mark) and result.offset == plan.landing_of(mark)?.offset
+  claim (result.verdict == :trimmed) == (plan.frame_of(mark) is none)
+  claim (result.verdict == :hit) == plan.is_hit(mark)
+
   (frame, landing) = (plan.frame_of(mark), plan.landing_of(mark))
   Reading {
     id: mark.id,
@@ -79,6 +83,9 @@ pub fn beat_text(cue: Cue, beat: Int) -> Text {
 }
 
 pub fn offset_text(offset: Hundredths) -> Text {
+  claim if offset < 0 { result.ends_with(" before") }
+  claim if offset > 0 { result.ends_with(" after") }
+
   if offset == 0 { return "On the beat" }
   if offset < 0 { "{offset.abs()} before" } else { "{offset} after" }
 }
