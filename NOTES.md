@@ -33,7 +33,7 @@ What's scored:
 
 ## Other rules
 - A film's frame rate is fixed when it's started, since all three parts are counted in it.
-- Anyone on a film can invite someone to a part that's open. An invitation isn't mailed. It waits on the invitee's first screen.
+- Anyone on a film can invite someone to a part that's open. An invitation isn't mailed. It waits on the invitee's first screen. Its address has to be ASCII, and capitals in it don't matter.
 - Anyone can leave a film, except the last person on it, who can delete it instead.
 - Frames are counted from 0. A moment's frame is counted from the start of its untrimmed shot.
 - Timecodes count from the start of the scene, and are never drop-frame.

@@ -2,7 +2,6 @@
 // nobody is told whether it has.
 import calls
 import email { Email }
-import unicode
 import server/backend { Tx, User }
 import ../share/parts { Part }
 import ./access
@@ -25,7 +24,7 @@ export mutation send(edit db: State, edit tx: Tx, film_id: Text, part: Part, to:
     :open => {}
   }
 
-  address = unicode.lower("{to}")
+  address = "{to}".lower_ascii()
   if address == state.address_of(tx.members, tx.user_id) {
     fail calls.invalid("You're the {crew.part.name}, and nobody can have two parts.", field: "to")
   }

@@ -52,6 +52,19 @@ test "an invitation waits for whoever joins with its address, in any case" {
   })
 }
 
+// The Kelvin sign's lower case is a plain k, but it's another mailbox and another account.
+test "an address that only looks like the invitee's doesn't get their invitation" {
+  play(() => {
+    (eve, invitee, other) = (joined("eve"), joined("Kim"), joined("\u{212A}im"))
+    film_id = start_film(eve)
+    invite(eve, film_id, :composer, "kim")
+    id = copy invitee.send(Server.invitations.mine())[0].id
+    expect other.send(Server.invitations.mine()).is_empty()
+    expect other.send(Server.invitations.accept(film_id, id)) fails e and e.kind is :not_found
+    invitee.send(Server.invitations.accept(film_id, id))
+  })
+}
+
 test "a stranger can't use someone else's invitation, or invite themselves" {
   play(() => {
     (eve, cora, mal) = (joined("eve"), joined("cora"), joined("mal"))

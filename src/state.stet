@@ -1,6 +1,5 @@
 // What the server saves, and the rules that every change has to follow. Rows are held in memory,
 // and each change is synced to a log on disk before the reply is sent.
-import unicode
 import server/members
 import server/private_rows
 import server/private_rows { Private }
@@ -141,9 +140,10 @@ pub spec fn State.saved_scene(self, key: (Text, Text)) -> Scene? {
   @scenes.row(key)?.read(private_rows.read_as(key.0))
 }
 
-// Returns someone's address as an invitation would have it.
+// Returns someone's address as an invitation would have it. Those are all ASCII, and
+// `unicode.lower` would turn another account's Kelvin sign into a plain k.
 pub fn address_of(everyone: members.Members, user_id: Str) -> Text {
-  unicode.lower(everyone.get(user_id)?.name else "")
+  (everyone.get(user_id)?.name else "").lower_ascii()
 }
 
 pub State is saved_state.Stored {
