@@ -20,8 +20,6 @@ fn open(db: State, tx: Tx, at: SceneId) -> Plan {
 }
 
 fn save(edit db: State, edit tx: Tx, at: SceneId, plan: Plan, summary: Str) {
-  claim if succeeds { db.cuts.differs_only_at((old db).cuts, at.key()) }
-
   history.record(edit db, edit tx, at, plan, summary)
   db.cuts.put(at.key(), Private(at.film_id, plan.shots))
 }
@@ -33,6 +31,7 @@ fn find(plan: Plan, id: Str) -> Size {
 // Adds them at the end of the scene.
 export mutation add(edit db: State, edit tx: Tx, at: SceneId, added: List<Footage>) {
   spec was = (old db).saved_shots(at.key())
+  claim if succeeds { db.cuts.differs_only_at((old db).cuts, at.key()) }
   claim succeeds == (may_cut(old db, old tx, at) and 0 < added.size <= max_shots - was.size)
   claim if succeeds {
     now = db.saved_shots(at.key())
@@ -68,6 +67,7 @@ export mutation trim(
 ) -> Footage {
   // Only the footage of the shot that was named changes, and to what was asked for.
   spec was = (old db).saved_shots(at.key())
+  claim if succeeds { db.cuts.differs_only_at((old db).cuts, at.key()) }
   claim if succeeds {
     shots.index_of(was, id) is some(named)
       and result == change.over(was[named].footage)
@@ -77,9 +77,11 @@ export mutation trim(
 
   var plan = open(db, tx, at)
   index = find(plan, id)
+  prove plan.shots == was and shots.index_of(was, id) == index
   earlier = copy plan.shots[index].footage
   footage = change.over(earlier)
   plan.shots[index].footage = footage
+  prove plan.shots == was.with_item_at(index, Shot { ..was[index], footage })
   save(edit db, edit tx, at, plan, describe_trim(earlier, footage))
   footage
 }
@@ -99,6 +101,7 @@ fn describe_trim(was: Footage, now: Footage) -> Text {
 export mutation move(edit db: State, edit tx: Tx, at: SceneId, id: Text, next_id: Text?) {
   spec was = (old db).saved_shots(at.key())
   spec marks = (old db).saved_marks(at.key())
+  claim if succeeds { db.cuts.differs_only_at((old db).cuts, at.key()) }
   claim if succeeds { shots.is_moved(was, db.saved_shots(at.key()), id, next_id) }
   claim if succeeds and are_in_shots(marks, was) { are_in_shots(marks, db.saved_shots(at.key())) }
 
@@ -114,6 +117,7 @@ export mutation move(edit db: State, edit tx: Tx, at: SceneId, id: Text, next_id
 // A shot that's dropped keeps its place and its moments, in case it's put back.
 export mutation set_dropped(edit db: State, edit tx: Tx, at: SceneId, id: Text, is_dropped: Bool) {
   spec was = (old db).saved_shots(at.key())
+  claim if succeeds { db.cuts.differs_only_at((old db).cuts, at.key()) }
   claim succeeds == (may_cut(old db, old tx, at) and was.any(shot => shot.id == id))
   claim if succeeds {
     shots.index_of(was, id) is some(named)
@@ -130,6 +134,7 @@ export mutation set_dropped(edit db: State, edit tx: Tx, at: SceneId, id: Text, 
 // allow(mass-assignment): the shot that was seen is only compared.
 export mutation delete(edit db: State, edit tx: Tx, at: SceneId, seen: Seen<Shot>) {
   spec was = (old db).saved_shots(at.key())
+  claim if succeeds { db.cuts.differs_only_at((old db).cuts, at.key()) }
   claim if succeeds {
     shots.index_of(was, seen.value.id) is some(named)
       and db.saved_shots(at.key()) == was.without(named)

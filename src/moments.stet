@@ -23,8 +23,6 @@ fn open(db: State, tx: Tx, at: SceneId) -> Plan {
 }
 
 fn save(edit db: State, edit tx: Tx, at: SceneId, plan: Plan, summary: Str) {
-  claim if succeeds { db.marks.differs_only_at((old db).marks, at.key()) }
-
   history.record(edit db, edit tx, at, plan, summary)
   db.marks.put(at.key(), Private(at.film_id, plan.marks))
 }
@@ -53,6 +51,7 @@ fn check_in_cut(plan: Plan, spotting: Spotting) {
 
 export mutation add(edit db: State, edit tx: Tx, at: SceneId, spotting: Spotting) {
   spec was = (old db).saved_marks(at.key())
+  claim if succeeds { db.marks.differs_only_at((old db).marks, at.key()) }
   claim succeeds
     == (may_mark(old db, old tx, at)
       and is_in_cut((old db).saved_shots(at.key()), spotting)
@@ -82,12 +81,14 @@ export mutation change(
 ) -> Spotting {
   // Only the moment that was named changes, to what was asked for, and never moves out of the cut.
   spec was = (old db).saved_marks(at.key())
+  claim if succeeds { db.marks.differs_only_at((old db).marks, at.key()) }
   claim if succeeds {
     was.find_where(mark => mark.id == id) is some(named)
       and result == change.over(was[named].spotting)
       and db.saved_marks(at.key()) == was.with_item_at(named, Mark { id, spotting: result })
       and (is_in_cut((old db).saved_shots(at.key()), result)
-        or (result.shot_id, result.frame) == (was[named].spotting.shot_id, was[named].spotting.frame))
+        or (result.shot_id, result.frame)
+          == (was[named].spotting.shot_id, was[named].spotting.frame))
   }
 
   var plan = open(db, tx, at)
@@ -104,6 +105,7 @@ export mutation change(
 // allow(mass-assignment): the moment that was seen is only compared.
 export mutation delete(edit db: State, edit tx: Tx, at: SceneId, seen: Seen<Mark>) {
   spec was = (old db).saved_marks(at.key())
+  claim if succeeds { db.marks.differs_only_at((old db).marks, at.key()) }
   claim if succeeds {
     was.find_where(mark => mark.id == seen.value.id) is some(named)
       and db.saved_marks(at.key()) == was.without(named)
