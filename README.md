@@ -19,32 +19,54 @@ It needs no settings. Create an account with the code that `stet run` prints in 
 The site's admins give site roles, and can demote or disable each other. Its staff can invite members and disable them. Neither can see into a film.
 
 ## What's proved
-For every mutation, including any that's added later:
-- Only the editor changes a scene's shots, only the director its moments, and only the composer its music, except that they all go when the film is deleted. Only the last person on a film can delete it.
-- Nobody's part on a film ever changes, only its crew can invite someone, and only its starter can take someone else off it.
-- A film's frame rate never changes, and nor does a line of a scene's history.
+Each proof is about calls that return, and takes Stet's store and sign-in on trust.
 
-For the timing in share/, in any call that returns:
-- A frame of a shot is placed inside that shot's own stretch of the scene, at the right distance from its start. It has no place exactly when it isn't in the cut.
-- A frame is a hit exactly when one of the music's beats is within the tolerance. The beat that's named is the nearest, and the distance that's shown never contradicts the verdict.
-- The moments that are scored are exactly those in the cut, and one that's trimmed away is never a hit.
-- The ranking has each whole tempo in the range once, with the right counts of hits and must-hits, best first.
-- The hits that a change loses are exactly those that were hits before it and aren't after.
+**For every mutation, including any that's added later.** These are also checked as each change is saved.
+- Only the editor changes a scene's shots, only the director its moments, and only the composer its music, except that they all go when the film is deleted. Only the last person on a film can delete it, and it leaves no rows.
+- Each change to those three adds a line to the scene's history. A line has its writer's own name and part, and is never rewritten. What it says was done, lost and gained is only tested.
+- A moment's shot is never deleted, and only the editor's changes flag a hit as lost.
+- Nobody gets onto a film without starting it or being invited to that part, and nobody's part ever changes. Only its starter can take someone else off it.
+- Only a film's crew can change its title or invite someone. Only they or the invitee can end an invitation, and it ends if its sender leaves. Matching an account to an invitation's address is only tested.
+- A film's frame rate never changes, and each of a scene's saved rows belongs to the film that it's filed under.
 
-The compiler also checks that only two functions, and the store's own check of its rows, can open a scene's saved rows. Those two are proved to do that only for someone who is on the film.
+**For today's mutations of the three parts.** A new one needs a claim of its own.
+- A trim saves what was asked for, in just the shot that was named. Dropping or deleting a shot affects no other, a move only reorders them, and new ones go at the end. Likewise, a change to a moment or to the music saves just what was asked for.
+- A moment is only ever added or moved to a frame that's in the cut.
+- Adding shots or a moment, and dropping a shot, are accepted whenever they're valid. That the other changes are accepted is only tested.
+
+**For the timing.**
+- A moment's frame in the scene is the one that shows the very picture that was marked, counting the frames that each earlier shot keeps. It has none exactly when that picture isn't in the cut.
+- A frame is a hit exactly when one of the music's beats is within the tolerance. The beat that's named is the nearest. The distance is right to a hundredth of a frame, says "before" or "after" the right way round, and never contradicts the verdict.
+- The moments that are scored are exactly those in the cut. One that's trimmed away is never a hit, and its verdict is "Trimmed away".
+- The ranking has each whole tempo in the range once, with the right counts of hits and must-hits and the right average error, best first.
+- Given the plans before and after a change, the hits that it loses are exactly the moments that were hits before it, and are still there after it but aren't hits.
+- Given those plans, each hit that the editor loses is flagged, and stays so through their later changes until it's a hit again. A hit is never flagged. Passing in the right plans and saving the flags is only tested.
+- A suggested trim loses no hit. That one is found, and is the nearest, is only tested.
+
+**For who sees what.** src/privacy.stet lists the calls that the first two cover, and a new one has to be added there.
+- Someone who isn't on a film gets one fixed refusal from every call that names it, whatever is saved and whether or not it exists. That leaves out accepting and declining an invitation.
+- Nothing in a film's scenes makes any difference to an outsider's films, to a scene that they open, or to the invitations that are found for an address. Nor does it to the history that they read, though for the film's own history that's only tested.
+- A scene is sent just as it's saved, and to anyone on its film who asks. A list of scenes has only that film's, a list of films only the person's own, and a list of invitations only those to the address that's looked up. That these lists leave nothing out is only tested.
+- The compiler checks that only two functions, and the store's rules, can open a scene's saved rows. Those two only do that for someone who is on the film.
 
 ## What's checked on every change
-A moment's shot is never deleted, no two people have the same part, and nobody gets onto a film without starting it or being invited. A change that would break one of these is refused as it's made.
+A change that would break one of these is refused as it's made.
+- No two of a scene's shots have the same id, and no two of its moments. A moment finds its shot by that id, so its staying with its own shot rests on this check.
+- No two people have the same part of a film.
+- Only staff can set someone else's name.
 
 ## What's only tested
-- Adding up the shots' lengths, the frame rates and timecodes, the distances that are shown, and the average error that settles ties in the ranking.
-- That each mutation saves what was asked for, records what it lost, and keeps a lost hit flagged until it's answered.
-- That outsiders learn nothing of a film, and what happens with stale screens, races, lost replies and crashes.
-- The suggested trims and starts, the downloads, and everything that the page draws. The click track's timing is tested, but its sound isn't.
+Besides what's named above:
+- The frame rates' numbers, the timecodes, and how the director or the composer clears a flag. A plain model of a scene is compared with the server over generated changes by all three.
+- What happens with stale screens, races, lost replies and crashes.
+- That other replies tell outsiders nothing of a scene, or of a member's address. Nothing tests how long a reply takes.
+- The accounts, the suggested starts, the downloads, and everything that the page draws. The click track's timing is tested, but its sound isn't.
+
+The generated access test can't have a dismissed person accept their invitation again, and the request search can't choose a password or withdraw an account's invitation. Each of those has a scene of its own.
 
 ## Reading the code
 - share/ is the timing, which the server and the page both use. Start at shots.stet, beats.stet and plan.stet.
-- src/ is the server. state.stet has the data and lists its rules, access.stet says who may see what, and cut.stet, moments.stet and music.stet are the three parts. src/pages/ tests the page against the real server.
+- src/ is the server. state.stet has the data and lists its rules, which film_rules.stet and row_rules.stet spell out. access.stet says who may see what, and cut.stet, moments.stet and music.stet are the three parts. src/pages/ tests the page against the real server.
 - site/src/ is the page, whose main screen is scene_screen.stet.
 
 The page uses Stet's look, data tables, sortable list, dialogs, tabs, menus, tooltips and range slider. It leaves these:
