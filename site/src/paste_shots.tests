@@ -12,3 +12,23 @@ test "a spreadsheet's row is refused if its length is missing or has a space in 
   row = each("Shot 12\t", "12\t", "Hall\t1 200")
   expect described("10\n{row}") fails e and e.message.starts_with("Line 2 ")
 }
+
+table Cell | text: Str  | frames: Int? {
+  blank    | ""         | none
+  word     | "Hall"     | none
+  numbered | "Shot 12"  | none
+  number   | "48"       | 48
+  padded   | " 1200 "   | 1200
+  grouped  | "1 200"    | none
+  timecode | "00:00:02" | none
+}
+
+type Cells = List<Cell> where 1 <= it.size <= 4
+
+test "a spreadsheet's row takes its length from all of its last cell, and from no other" (
+  earlier: Cells,
+  last: Cell,
+) {
+  row = (earlier + [last]).map(cell => cell.text).join("\t")
+  expect read_line(row, "Shot 1").map(footage => Int(footage.length)) == last.frames
+}
