@@ -22,10 +22,13 @@ fn read_shots(text: Str, count: Int) -> List<Footage> {
   found
 }
 
-// A comma alone doesn't end a name, or "1,200" would be read as 200 frames.
+// A comma alone doesn't end a name, or "1,200" would be read as 200 frames. A spreadsheet's row has
+// tabs, and its length is all of its last cell, since a name such as "Shot 12" ends in a number
+// too.
 fn read_line(line: Str, usual_name: Str) -> Footage? {
   words = line.words().list()
-  length = try Length.of(try (try words.last()).to_int())
+  frames = line.cut_last('\t').1 else try words.last()
+  length = try Length.of(try frames.trim().to_int())
   typed = words[..words.size - 1].join(" ")
   name = if typed.is_empty() { usual_name } else { typed.strip_suffix(",") else typed }
   Footage { name: try Title.of(Text(name)), length }
