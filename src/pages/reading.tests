@@ -2,10 +2,11 @@
 import csv
 import test_tabs { becomes_true, BrowserTab, css }
 import server/scenarios { TestClient }
+import ../../share/shots { Footage }
 import ../cut { trim_shot }
 import ../invitations { team }
 import ../main { play }
-import ../moments { marked_scene }
+import ../moments { add_mark, marked_scene }
 import ../music { scored_scene }
 import ../scenes { Session }
 
@@ -122,5 +123,19 @@ test "the downloads have what the screen shows" {
       "Door slams|Yes|Door|21|00:00:04:19|Bar 3, beat 3|-5.00|Lost",
     ]
     expect files[1].body.contains("Door slams") and not files[1].body.contains("She looks")
+  })
+}
+
+// Without the ', a spreadsheet reads these as a date, 10 and 12000.
+test "a name that looks like a number or a date is downloaded as text" {
+  play(() => {
+    (session, name) = (scored_scene(), each("12-3", "010", "12E3"))
+    session.editor.send(Server.cut.add(session.at, [Footage { name, length: 20 }]))
+    add_mark(session, name, name, 11)
+    tab = open_scene(session.director, session)
+    tab.click("Download")
+    tab.click("Hit list for a spreadsheet")
+    expect csv.rows(tab.downloads()[0].body.utf8_lossy(), ',')[5].join("|")
+      == "'{name}|No|'{name}|11|00:00:10:11|Bar 6, beat 2|-1.00|Hit"
   })
 }
