@@ -24,7 +24,8 @@ pub view DownloadMenu(title: Text, plan: Plan, readings: List<Reading>) {
 }
 
 fn hit_sheet(plan: Plan, readings: [Reading]) -> Text {
-  var sheet = csv.Writer.for_people(',')
+  // The names are :words, or a spreadsheet would take a shot called 12-3 for a date.
+  var sheet = csv.Writer.for_people(',', columns: [:words, :general, :words])
   sheet.write_row([
     "Moment",
     "Must hit",
