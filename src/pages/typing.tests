@@ -1,5 +1,5 @@
 // What someone has typed stays until they save it or cancel it.
-import test_tabs { css }
+import test_tabs { BrowserTab, css }
 import server/scenarios
 import ../main { play }
 import ../music { scored_scene }
@@ -16,5 +16,50 @@ test "the editor's unsaved trim lasts through a look at the music" {
     tab.click("Music")
     tab.click("Shots")
     expect tab.texts(css(".kept")) == ["Leaves 94 frames in the cut"]
+  })
+}
+
+table Entry | opened_by: Str | field: Str {
+  new_shot  | "Shots"        | "Frames"
+  trim      | "Trim Hall"    | "Trim from end"
+  start     | "Music"        | "Start frame"
+}
+
+type Detour = see_history | see_shots | try_tempo | press_trim
+type Detours = List<Detour> where it.size <= 4
+
+// Each ends on the person's own tab, and backs out of whatever it began.
+fn take_detour(tab: BrowserTab, detour: Detour, own_tab: Str) {
+  match detour {
+    :see_history => tab.click("History")
+    :see_shots => tab.click("Shots")
+    :try_tempo => {
+      tab.click("Music")
+      tab.click("Try {tab.texts(css(".ranking .tempo"))[0]}")
+    }
+    :press_trim => if own_tab == "Shots" {
+      tab.click("Trim Door")
+      tab.click(if tab.is_visible("Keep it") { "Keep it" } else { "Cancel" })
+    }
+  }
+
+  tab.click(own_tab)
+}
+
+test "what's typed beside the hit list lasts through anything else that's looked at" (
+  entry: Entry,
+  detours: Detours,
+) {
+  play(() => {
+    session = scored_scene()
+    is_composer = entry == :start
+    tab = open_scene(if is_composer { session.composer } else { session.editor }, session)
+    tab.click(entry.opened_by)
+    tab.type(entry.field, "6")
+    for detour in detours {
+      take_detour(tab, detour, if is_composer { "Music" } else { "Shots" })
+    }
+
+    expect tab.is_visible(entry.field) and tab.value(entry.field) == "6"
   })
 }
