@@ -16,7 +16,7 @@ view SceneScreen(film_id: Text, scene_id: Text) at "/films/{film_id}/scenes/{sce
   live film = await Server.films.one(film_id)
   live scene = await Server.scenes.one(SceneId { film_id, scene_id })
   live at = SceneId { film_id, scene_id }
-  live plan = if trial.current is some(tried) { tried.applied_to(@scene.plan) } else { @scene.plan }
+  live plan = trial.applied(trial.current, @scene.plan)
   live lost_ids =
     @scene.losses.map(loss => loss.mark_id) + lost_hits(@scene.plan, @plan).map(mark => mark.id)
   live readings = read_marks(@plan, @lost_ids)
@@ -40,7 +40,7 @@ view SceneScreen(film_id: Text, scene_id: Text) at "/films/{film_id}/scenes/{sce
       plan={@plan}
       readings={@readings}
       length={max(@plan.length(), @scene.plan.length())}
-      is_trial={trial.current is not none}
+      is_trial={not trial.current.is_empty()}
       can_mark={@is_director and @plan.length() > 0}
       on.pick={@marking = picture_at(@plan, value)}
     />
@@ -53,7 +53,7 @@ view SceneScreen(film_id: Text, scene_id: Text) at "/films/{film_id}/scenes/{sce
         is_mine={@is_director}
         marking={edit @marking}
       />
-      <SidePanel at={@at} plan={@scene.plan} my_part={@film.my_part}/>
+      <SidePanel at={@at} plan={@scene.plan} tried={@plan} my_part={@film.my_part}/>
     </div>
   </main>
 }

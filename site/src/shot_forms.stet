@@ -52,6 +52,7 @@ pub view TrimForm(at: SceneId, plan: Plan, shot: Shot, on.close) {
   }
 
   <form
+    id="trim"
     class="workbench part-editor"
     edits={edit @draft}
     key={shot.id}

@@ -1,5 +1,6 @@
 // The shots in order. The editor also gets the controls to change them.
 import calls
+import form_state
 import extra/sortable { Sortable }
 import widgets/dialog
 import ../../share/plan { Plan }
@@ -31,13 +32,24 @@ view EditorsShots(at: SceneId, plan: Plan) {
     plan.shots,
     Server.cut.move.pending.map(call => (call.args.id, call.args.next_id)),
   )
+  live trimming = plan.shots.first_where(shot => shot.id == @trimming_id and not shot.is_dropped)
 
-  if @trimming_id is some(id) and plan.shot(id) is some(shot) and not shot.is_dropped {
-    <TrimForm key={id} at={at} plan={plan} shot={shot} on.close={@trimming_id = none}/>
-  } else {
+  fn begin_trim(id: Text) {
+    if @trimming is some(other) and other.id != id and form_state.is_dirty("trim") {
+      question = "Discard your change to “{other.footage.name}”?"
+      if not await dialog.confirm(question, accept: "Discard it", decline: "Keep it") { return }
+    }
+
+    @trimming_id = id
+  }
+
+  if @trimming is some(shot) {
+    <TrimForm key={shot.id} at={at} plan={plan} shot={shot} on.close={@trimming_id = none}/>
+  }
+  <div class="stack" hidden={@trimming is not none}>
     <AddShot at={at} count={plan.shots.size}/>
     <button class="link paste" on.click={@is_pasting = true}>"Paste a list of shots"</button>
-  }
+  </div>
   if @is_pasting {
     <PasteShots at={at} count={plan.shots.size} on.close={@is_pasting = false}/>
   }
@@ -57,7 +69,7 @@ view EditorsShots(at: SceneId, plan: Plan) {
         <button
           class="small"
           aria-label="Trim {shot.footage.name}"
-          on.click={@trimming_id = shot.id}
+          on.click={await begin_trim(shot.id)}
         >
           "Trim"
         </button>

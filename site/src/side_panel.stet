@@ -13,7 +13,8 @@ table Tab | label: Str {
   history | "History"
 }
 
-pub view SidePanel(at: SceneId, plan: Plan, my_part: Part) {
+// `plan` is as it's saved, and `tried` has any change that's being tried.
+pub view SidePanel(at: SceneId, plan: Plan, tried: Plan, my_part: Part) {
   var selected: Tab = if my_part == :composer { :music } else { :shots }
 
   <aside class="card stack" class.leads={my_part != :director}>
@@ -27,14 +28,15 @@ pub view SidePanel(at: SceneId, plan: Plan, my_part: Part) {
       view label(tab) { {tab.label} }
     </tabs.Tabs>
     <tabs.Panel id="panel" class="stack">
-      if @selected == :shots {
-        <ShotsPanel at={at} plan={plan} is_mine={my_part == :editor}/>
+      // Someone's own panel stays drawn behind the others, so that it keeps what they're trying.
+      if @selected == :shots or my_part == :editor {
+        <div class="stack" hidden={@selected != :shots}>
+          <ShotsPanel at={at} plan={plan} is_mine={my_part == :editor}/>
+        </div>
       }
-
-      // The composer's stays drawn behind the others, so that it keeps what they're trying.
       if @selected == :music or my_part == :composer {
         <div class="stack" hidden={@selected != :music}>
-          <MusicPanel at={at} plan={plan} is_mine={my_part == :composer}/>
+          <MusicPanel at={at} plan={Plan { ..tried, cue: plan.cue }} is_mine={my_part == :composer}/>
         </div>
       }
       if @selected == :history { <HistoryPanel at={at}/> }

@@ -5,13 +5,19 @@ import ../../share/shots { Shot }
 
 pub type Trial = shot(Shot) | music(Cue)
 
-pub var current: Trial? = none
+// The editor can try a tempo on top of a trim.
+pub var current: List<Trial> = []
 
-pub fn Trial.applied_to(self, plan: Plan) -> Plan {
-  match self {
-    :shot(shot) => plan.with_shot(shot)
-    :music(cue) => Plan { ..plan, cue }
+pub fn applied(trials: [Trial], plan: Plan) -> Plan {
+  var tried = copy plan
+  for trial in trials {
+    match trial {
+      :shot(shot) => tried = tried.with_shot(shot)
+      :music(cue) => tried.cue = cue
+    }
   }
+
+  tried
 }
 
 // Tries a change for as long as it's drawn.
@@ -19,9 +25,9 @@ pub view Trying(trial: Trial) {
   task show {
     restart on trial
 
-    @current = trial
+    @current.push(trial)
     shown = copy trial
-    on_exit(() => if @current == shown { @current = none })
+    on_exit(() => @current.retain(other => other != shown))
     await sleep(forever)
   }
 }

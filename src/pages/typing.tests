@@ -3,7 +3,7 @@ import test_tabs { BrowserTab, css }
 import server/scenarios
 import ../main { play }
 import ../music { scored_scene }
-import ./reading { open_scene }
+import ./reading { figures, open_scene }
 
 with scenarios, test_tabs
 
@@ -16,6 +16,35 @@ test "the editor's unsaved trim lasts through a look at the music" {
     tab.click("Music")
     tab.click("Shots")
     expect tab.texts(css(".kept")) == ["Leaves 94 frames in the cut"]
+  })
+}
+
+test "the tempos are ranked, and can be tried, on a trim that isn't saved" {
+  play(() => {
+    session = scored_scene()
+    tab = open_scene(session.editor, session)
+    tab.click("Trim Hall")
+    tab.type("Trim from end", "6")
+    tab.click("Music")
+    (best, hits) = (copy tab.texts(css(".tempo"))[0], copy tab.texts(css(".hit-count"))[0])
+    tab.click("Try {best}")
+    expect hits == "3 of 3"
+    expect figures(tab) == ["3 of 3", "1 of 1", "{best} BPM", "±2 frames", "00:00:09:18"]
+    tab.click("Shots")
+    expect figures(tab) == ["2 of 3", "0 of 1", "120 BPM", "±2 frames", "00:00:09:18"]
+  })
+}
+
+test "the editor is asked before another trim takes the place of one that they've begun" {
+  play(() => {
+    session = scored_scene()
+    tab = open_scene(session.editor, session)
+    tab.click("Trim Stairs")
+    tab.click("Trim Hall")
+    tab.type("Trim from end", each("6", "600"))
+    tab.click("Trim Door")
+    tab.click("Discard it")
+    expect tab.value("Shot") == "Door" and figures(tab)[4] == "00:00:10:00"
   })
 }
 
