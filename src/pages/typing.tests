@@ -3,6 +3,7 @@ import test_tabs { BrowserTab, css }
 import server/scenarios
 import ../main { play }
 import ../music { scored_scene }
+import ../scenes { Session }
 import ./reading { figures, open_scene }
 
 with scenarios, test_tabs
@@ -90,5 +91,41 @@ test "what's typed beside the hit list lasts through anything else that's looked
     }
 
     expect tab.is_visible(entry.field) and tab.value(entry.field) == "6"
+  })
+}
+
+table Dialog | field: Str {
+  new_film   | "Title"
+  rename     | "Scene's name"
+  paste      | "One on each line, with its frames last"
+  mark       | "What happens"
+  change     | "What happens"
+}
+
+fn open_dialog(session: Session, dialog: Dialog) -> BrowserTab {
+  tab = open_scene(if dialog == :paste { session.editor } else { session.director }, session)
+  presses: List<Str> = match dialog {
+    :new_film => ["Films", "Start a film"]
+    :rename => ["The Long Stair", "More for The cellar", "Rename"]
+    :paste => ["Paste a list of shots"]
+    :mark => ["Mark a moment"]
+    :change => ["Change Key turns"]
+  }
+
+  for label in presses { tab.click(label) }
+  tab
+}
+
+test "a stray click beside a dialog doesn't throw away what's in it" {
+  play(() => {
+    dialog = each(Dialog.all)
+    tab = open_dialog(scored_scene(), dialog)
+    tab.type(dialog.field, "Attic 40")
+    tab.point_at(css("dialog"), -20.0, 20.0)
+    tab.pointer_down()
+    tab.pointer_up()
+    expect tab.count(css("dialog")) == 1 and tab.value(dialog.field) == "Attic 40"
+    tab.press("escape")
+    expect tab.count(css("dialog")) == 0
   })
 }
