@@ -76,7 +76,7 @@ view FilmCard(film: ShownFilm) {
 }
 
 view StartFilm(on.close) {
-  <dialog.Dialog aria-label="New film" on.close={on.close()}>
+  <dialog.AlertDialog aria-label="New film" on.close={on.close()}>
     <form
       on.submit={
         id = await Server.films.start(form)
@@ -107,5 +107,5 @@ view StartFilm(on.close) {
         <button class="primary">"Start"</button>
       </footer>
     </form>
-  </dialog.Dialog>
+  </dialog.AlertDialog>
 }

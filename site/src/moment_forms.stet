@@ -24,7 +24,7 @@ pub view NewMoment(at: SceneId, plan: Plan, picture: Picture, on.close) {
     new.frame.set(picture.frame)
   })
 
-  <dialog.Dialog aria-label="New moment" on.close={on.close()}>
+  <dialog.AlertDialog aria-label="New moment" on.close={on.close()}>
     <form
       edits={edit @draft}
       key={picture}
@@ -41,7 +41,7 @@ pub view NewMoment(at: SceneId, plan: Plan, picture: Picture, on.close) {
         <button class="primary">"Mark it"</button>
       </footer>
     </form>
-  </dialog.Dialog>
+  </dialog.AlertDialog>
 }
 
 pub view EditMoment(at: SceneId, plan: Plan, mark: Mark, on.close) {
@@ -58,7 +58,7 @@ pub view EditMoment(at: SceneId, plan: Plan, mark: Mark, on.close) {
     }
   }
 
-  <dialog.Dialog aria-label="Change a moment" on.close={on.close()}>
+  <dialog.AlertDialog aria-label="Change a moment" on.close={on.close()}>
     <form
       edits={edit @draft}
       key={mark.id}
@@ -75,7 +75,7 @@ pub view EditMoment(at: SceneId, plan: Plan, mark: Mark, on.close) {
         <button class="primary">"Save"</button>
       </footer>
     </form>
-  </dialog.Dialog>
+  </dialog.AlertDialog>
 }
 
 view SpottingFields(plan: Plan, edit spotting: Draft<Spotting>) {

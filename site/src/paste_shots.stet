@@ -45,7 +45,7 @@ pub view PasteShots(at: SceneId, count: Int, on.close) {
 
   fn add(text: Text) { await Server.cut.add(at, read_shots(text, count)) }
 
-  <dialog.Dialog aria-label="Several shots" on.close={on.close()}>
+  <dialog.AlertDialog aria-label="Several shots" on.close={on.close()}>
     <form
       on.submit={
         await add(form)
@@ -71,5 +71,5 @@ pub view PasteShots(at: SceneId, count: Int, on.close) {
         <button class="primary">"Add them"</button>
       </footer>
     </form>
-  </dialog.Dialog>
+  </dialog.AlertDialog>
 }

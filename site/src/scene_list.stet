@@ -92,7 +92,7 @@ fn progress(plan: Plan) -> Text {
 view Rename(at: SceneId, title: Title, on.close) {
   var draft = Draft.of(title)
 
-  <dialog.Dialog aria-label="Rename scene" on.close={on.close()}>
+  <dialog.AlertDialog aria-label="Rename scene" on.close={on.close()}>
     <form
       edits={edit @draft}
       key={at.scene_id}
@@ -107,5 +107,5 @@ view Rename(at: SceneId, title: Title, on.close) {
         <button class="primary">"Save"</button>
       </footer>
     </form>
-  </dialog.Dialog>
+  </dialog.AlertDialog>
 }
