@@ -136,3 +136,13 @@ test "the composer's unsaved settings last through a look at the shots" {
     expect figures(tab)[2] == "119 BPM"
   })
 }
+
+test "a composer who clears the tempo, to pick one, still has their own range ranked" {
+  play(() => {
+    session = scored_scene()
+    tab = open_scene(session.composer, session)
+    rank_from_117_to_120(tab)
+    tab.type("Tempo (BPM)", "")
+    expect tab.texts(css(".ranking .tempo")) == ["119", "120", "118", "117"]
+  })
+}
