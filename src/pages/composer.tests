@@ -146,3 +146,27 @@ test "a composer who clears the tempo, to pick one, still has their own range ra
     expect tab.texts(css(".ranking .tempo")) == ["119", "120", "118", "117"]
   })
 }
+
+table Setting | label: Str       | saved: Str | typed: Str {
+  start       | "Start frame"    | "0"        | "5"
+  tempo       | "Tempo (BPM)"    | "120"      | "96"
+  tolerance   | "Tolerance"      | "2"        | "1"
+  meter       | "Beats in a bar" | "4"        | "3"
+  slowest     | "Rank from"      | "80"       | "100"
+  fastest     | "Rank to"        | "140"      | "110"
+}
+
+test "an entry that's half typed counts as it's saved, and the others as they're typed" {
+  play(() => {
+    session = scored_scene()
+    tab = open_scene(session.composer, session)
+    for setting in Setting.all { tab.type(setting.label, setting.typed) }
+    unfinished = each(Setting.all)
+    tab.type(unfinished.label, unfinished.saved)
+    expected = ranked(tab)
+    for text in ["", "99999999"] {
+      tab.type(unfinished.label, text)
+      expect ranked(tab) == expected
+    }
+  })
+}
