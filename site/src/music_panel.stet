@@ -26,9 +26,7 @@ view ComposersMusic(at: SceneId, plan: Plan) {
   var draft = Draft.of(plan.cue else Cue {})
   live typed = @draft.value()
   live is_changed = @typed != plan.cue
-
-  // The ranking stays put while an entry is half typed.
-  live ranked_cue = @typed else plan.cue else Cue {}
+  live ranked_cue = typed_so_far(@draft, plan.cue else Cue {})
 
   <form
     class="workbench part-composer"
@@ -55,6 +53,20 @@ view ComposersMusic(at: SceneId, plan: Plan) {
     cue={@ranked_cue}
     on.try_tempo={@draft.tempo.set(ranking.at_tempo(@ranked_cue, value).tempo)}
   />
+}
+
+// An entry that's half typed counts as it's saved, and so does a range that's backward.
+fn typed_so_far(draft: Draft<Cue>, saved: Cue) -> Cue {
+  range = (draft.slowest.value() else saved.slowest, draft.fastest.value() else saved.fastest)
+  (slowest, fastest) = if range.0 <= range.1 { range } else { (saved.slowest, saved.fastest) }
+  Cue {
+    start: draft.start.value() else saved.start,
+    tempo: draft.tempo.value() else saved.tempo,
+    tolerance: draft.tolerance.value() else saved.tolerance,
+    beats_per_bar: draft.beats_per_bar.value() else saved.beats_per_bar,
+    slowest,
+    fastest,
+  }
 }
 
 view CueFields(edit cue: Draft<Cue>) {
