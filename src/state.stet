@@ -1,5 +1,6 @@
 // What the server saves, and the rules that every change has to follow. Rows are held in memory,
 // and each change is synced to a log on disk before the reply is sent.
+import time
 import server/members
 import server/private_rows
 import server/private_rows { Private }
@@ -11,6 +12,7 @@ import ../share/parts { Part }
 import ../share/plan { Mark }
 import ../share/shots { Shot }
 import ../share/words { Title }
+import ./allowance
 import ./film_rules
 import ./roles { Role }
 import ./row_rules
@@ -59,6 +61,9 @@ pub data Entry {
   gained: List<Text> = [],
 }
 
+// What someone added to the other tables, on the last day that they added anything.
+pub data Usage { day: time.Date, bytes: Int }
+
 pub type State {
   pub names: store.Table<Text, UserName> = store.Table(),  // by user id
   pub films: store.Table<Text, Film> = store.Table(),
@@ -77,6 +82,8 @@ pub type State {
   pub marks: store.Table<(Text, Text), Private<List<Mark>>> = store.Table(),
   pub cues: store.Table<(Text, Text), Private<Cue>> = store.Table(),
   pub history: store.Table<(Text, Text, Text), Private<Entry>> = store.Table(),  // and by id
+
+  pub usage: store.Table<Text, Usage, store.Unsaved> = store.Table(),  // by user id
 }
 
 pub State is store.Tables
@@ -165,6 +172,7 @@ pub State is saved_state.Stored {
       marks: _,
       cues: _,
       history: _,
+      usage: _,
     } = after
 
     user_id = copy tx.user_id
@@ -174,6 +182,12 @@ pub State is saved_state.Stored {
     tx.guard_rule(
       "only staff can set someone else's name",
       only_own_name or tx.role >= Role.staff.rank(),
+    )
+
+    tx.guard_rule(
+      "whatever someone adds is counted, and fits in their allowance for the day",
+      allowance.is_kept(before, after, user_id, tx.now),
+      message: "You've added as much as one person can in a day. You can go on after midnight UTC.",
     )
 
     kept_joining = tx.keeps_rule(
