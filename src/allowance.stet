@@ -4,8 +4,17 @@ import bytes
 import time
 import ./state { State, Usage }
 
-// In bytes. Entering and recutting a whole feature in one day takes under half of this.
+// In bytes. That is enough to enter a feature of 3,000 shots, and then make 13,000 trims.
 const daily_allowance = 10_000_000
+
+pub fn count(before: State, edit after: State, user_id: Str, now: Moment) {
+  added = growth(before, after)
+  if added <= 0 { return }
+  after.usage.put(user_id, Usage {
+    day: time.date(now),
+    bytes: used_today(before, user_id, now) + added,
+  })
+}
 
 // A change that adds nothing is always allowed, so anyone can still leave a film or delete it.
 pub fn is_kept(before: State, after: State, user_id: Str, now: Moment) -> Bool {

@@ -1,4 +1,4 @@
-import server/scenarios
+import server/scenarios { wait }
 import ../share/plan { max_marks, Spotting }
 import ../share/shots { Footage }
 import ./cut { shot_named }
@@ -6,6 +6,7 @@ import ./main { play }
 import ./moments
 import ./music { set_tempo }
 import ./scenes { empty_scene, Session }
+import ./state { sample_state, Seat }
 
 with scenarios
 
@@ -39,5 +40,46 @@ test "one account can't go on filling the server with lines of history" {
 
     // That's 10 MB, less what each line takes besides its labels.
     expect 120 <= saved <= 156
+
+    // Nobody else is held up, and the editor can go on the next day.
+    dropping = Server.cut.set_dropped(session.at, leader.id, saved % 2 == 0)
+    expect session.editor.send(dropping) fails e and e.message.contains("after midnight UTC")
+    set_tempo(session, 96)
+    wait(15h)
+    session.editor.send(dropping)
   })
+}
+
+// Whether Eve may make this edit, once she has used up today's allowance.
+fn fits_when_spent(make_edit: fn(edit State)) -> Bool {
+  now = Moment.epoch()
+  var before = sample_state()
+  before.usage.put("eve", Usage { day: time.date(now), bytes: daily_allowance })
+  var after = copy before
+  make_edit(edit after)
+  count(before, edit after, "eve", now)
+  is_kept(before, after, "eve", now)
+}
+
+test "a new row counts, whichever table it's in" {
+  key: (Text, Text) = ("sequel", "new")
+  expect not fits_when_spent(db => db.films.put("sequel", db.films.all().values()[0]))
+  expect not fits_when_spent(db => db.seats.put(key, db.seats.all().values()[0]))
+  expect not fits_when_spent(db => db.invitations.put(key, db.invitations.all().values()[0]))
+  expect not fits_when_spent(db => db.scenes.put(key, db.scenes.all().values()[0]))
+  expect not fits_when_spent(db => db.cuts.put(key, db.cuts.all().values()[0]))
+  expect not fits_when_spent(db => db.marks.put(key, db.marks.all().values()[0]))
+  expect not fits_when_spent(db => db.cues.put(key, db.cues.all().values()[0]))
+  expect not fits_when_spent(
+    db => db.history.put((key.0, key.1, "1"), db.history.all().values()[0])
+  )
+}
+
+test "someone who has used up their allowance can still take a person off, or remove a row" {
+  expect fits_when_spent(db => db.seats.put(("film", "cora"), Seat {
+    part: :composer,
+    has_left: true,
+  }))
+
+  expect fits_when_spent(db => db.invitations.clear())
 }

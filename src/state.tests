@@ -37,6 +37,7 @@ fn refusal(user_id: Str, role: Int = 0, make_edit: fn(edit State)) -> Text {
   before = sample_state()
   var after = copy before, tx = saved_state.fake_tx(user_id, Moment.epoch(), role)
   make_edit(edit after)
+  allowance.count(before, edit after, user_id, tx.now)
   saved_state.run_rules(before, after, edit tx)
   if tx.broken_rule is some(rule) { "{rule.text()}" } else { "" }
 }
