@@ -105,6 +105,24 @@ test "nobody gets a second part, or one that's taken" {
   })
 }
 
+test "a stranger can't bury someone's first screen in invitations" {
+  play(() => {
+    (mal, eve, cora) = (joined("mal"), joined("eve"), joined("cora"))
+    for _ in 0..40 {
+      _ = mal.post_call(Server.invitations.send(start_film(mal), :composer, address("cora")))
+    }
+
+    expect cora.send(Server.invitations.mine()).size == 30
+
+    // That holds up no other sender and no other address, and an answer makes room for one more.
+    invite(eve, start_film(eve), :composer, "cora")
+    invite(mal, start_film(mal), :composer, "dan")
+    accept_first(cora)
+    invite(mal, start_film(mal), :composer, "cora")
+    expect invite(mal, start_film(mal), :director, "CORA") fails e and e.field == "to"
+  })
+}
+
 test "of several invitations to one part that are sent at once, exactly one is kept" {
   play(() => {
     simulate(only: [], () => {
