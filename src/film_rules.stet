@@ -1,7 +1,7 @@
 // What each of `State.rules` tests. Each function says whether a change from `before` to `after`
 // keeps its rule.
 import server/private_rows
-import ./state { State }
+import ./state { max_invitations, State }
 
 // ## Films and their crews
 
@@ -37,6 +37,14 @@ pub fn only_crew_invites(before: State, after: State, user_id: Str) -> Bool {
     invitation is none
       or (before.part_of(key.0, user_id) is not none and invitation?.sender_id == user_id)
   })
+}
+
+pub fn invitations_are_few(before: State, after: State) -> Bool {
+  after.invitations.all_new_values(
+    before.invitations,
+    invitation => (invitation.sender_id, invitation.address),
+    pair => after.invitations.count_by(it => it.sender_and_address, pair) <= max_invitations,
+  )
 }
 
 pub fn crew_or_invitee_ends_invitation(

@@ -29,6 +29,10 @@ fn vacate(edit db: State, film_id: Str, person_id: Str) {
   keys = db.invitations.all().under(film_id).keys()
   for done, key in keys {
     invariant every i in 0..done { db.invitations.row(keys[i])?.sender_id != person_id }
+    invariant every other: (Text, Text) {
+      db.invitations.row(other) is none
+        or db.invitations.row(other) == (old db).invitations.row(other)
+    }
 
     if db.invitations.get(key)?.sender_id == person_id { db.invitations.remove(key) }
   }

@@ -38,11 +38,18 @@ pub SeatIndexes is store.Indexes<(Text, Text), Seat> {
 // `address` is in lower case.
 pub data Invitation { part: Part, address: Text, sender_id: Text }
 
-pub data InvitationIndexes { address: store.Index<Text> }
+// How many may be waiting from one person to one address. That's enough for a season's episodes.
+pub const max_invitations = 30
+
+pub data InvitationIndexes {
+  address: store.Index<Text>,
+  sender_and_address: store.Index<(Text, Text)>,
+}
 
 pub InvitationIndexes is store.Indexes<(Text, Text), Invitation> {
   fn add_keys(edit self, _key: (Text, Text), invitation: Invitation) {
     @address.add(invitation.address)
+    @sender_and_address.add((invitation.sender_id, invitation.address))
   }
 }
 
@@ -215,6 +222,12 @@ pub State is saved_state.Stored {
       film_rules.only_crew_invites(before, after, user_id),
     )
     proved require kept_invitations
+
+    kept_few = tx.keeps_rule(
+      "nobody has too many invitations waiting for one address",
+      film_rules.invitations_are_few(before, after),
+    )
+    proved require kept_few
 
     kept_offers = tx.keeps_rule(
       "only the crew or the invitee can end an invitation",

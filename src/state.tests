@@ -119,6 +119,15 @@ test "only a film's crew can invite someone to it" {
     .contains("own name")
 }
 
+test "nobody has too many invitations waiting for one address" {
+  more = each(29, 30)
+  refused = refusal("dan", db => {
+    for i in 0..more { db.invitations.put(("film", "{i}"), to_ivy) }
+  })
+
+  expect if more == 29 { refused == "" } else { refused.contains("too many") }
+}
+
 test "only the crew or the invitee can end an invitation" {
   expect refusal(each("eve", "dan", "cora"), db => db.invitations.remove(("film", "ivy"))) == ""
   expect refusal(each("lee", "mal"), db => db.invitations.remove(("film", "ivy")))

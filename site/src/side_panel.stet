@@ -36,7 +36,11 @@ pub view SidePanel(at: SceneId, plan: Plan, tried: Plan, my_part: Part) {
       }
       if @selected == :music or my_part == :composer {
         <div class="stack" hidden={@selected != :music}>
-          <MusicPanel at={at} plan={Plan { ..tried, cue: plan.cue }} is_mine={my_part == :composer}/>
+          <MusicPanel
+            at={at}
+            plan={Plan { ..tried, cue: plan.cue }}
+            is_mine={my_part == :composer}
+          />
         </div>
       }
       if @selected == :history { <HistoryPanel at={at}/> }
