@@ -6,7 +6,7 @@ import server/backend { Tx, User }
 import ../share/parts { Part }
 import ./access
 import ./films
-import ./state { database, Invitation, Seat, State }
+import ./state { database, Invitation, max_invitations, Seat, State }
 
 // All that someone may know of a film before they've accepted.
 pub data Offer { film_id: Text, key id: Text, title: Text, part: Part, sender: Text }
@@ -27,6 +27,11 @@ export mutation send(edit db: State, edit tx: Tx, film_id: Text, part: Part, to:
   address = "{to}".lower_ascii()
   if address == state.address_of(tx.members, tx.user_id) {
     fail calls.invalid("You're the {crew.part.name}, and nobody can have two parts.", field: "to")
+  }
+
+  waiting = db.invitations.count_by(it => it.sender_and_address, (tx.user_id, address))
+  if waiting >= max_invitations {
+    fail calls.invalid("They have yet to answer {waiting} of your invitations.", field: "to")
   }
 
   db.invitations.insert((film_id, tx.new_id()), Invitation { part, address, sender_id: tx.user_id })
