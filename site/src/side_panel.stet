@@ -16,6 +16,7 @@ table Tab | label: Str {
 // `plan` is as it's saved, and `tried` has any change that's being tried.
 pub view SidePanel(at: SceneId, plan: Plan, tried: Plan, my_part: Part) {
   var selected: Tab = if my_part == :composer { :music } else { :shots }
+  live tried_cut = Plan { ..tried, cue: plan.cue }
 
   <aside class="card stack" class.leads={my_part != :director}>
     <tabs.Tabs
@@ -36,11 +37,7 @@ pub view SidePanel(at: SceneId, plan: Plan, tried: Plan, my_part: Part) {
       }
       if @selected == :music or my_part == :composer {
         <div class="stack" hidden={@selected != :music}>
-          <MusicPanel
-            at={at}
-            plan={Plan { ..tried, cue: plan.cue }}
-            is_mine={my_part == :composer}
-          />
+          <MusicPanel at={at} plan={@tried_cut} is_mine={my_part == :composer}/>
         </div>
       }
       if @selected == :history { <HistoryPanel at={at}/> }
