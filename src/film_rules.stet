@@ -145,3 +145,12 @@ pub fn only_editor_flags_losses(before: State, after: State, user_id: Str) -> Bo
     before.part_of(key.0, user_id) == :editor or losses.all(loss => flagged.has(loss))
   })
 }
+
+pub fn flags_change_on_record(before: State, after: State) -> Bool {
+  after.scenes.all_changes(before.scenes, (key, old_scene, scene) => {
+    reader = private_rows.read_as(key.0)
+    flagged = old_scene?.read(reader)?.losses else []
+    losses = scene?.read(reader)?.losses else []
+    losses == flagged or is_recorded(before, after, key)
+  })
+}

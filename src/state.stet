@@ -300,6 +300,12 @@ pub State is saved_state.Stored {
       film_rules.only_editor_flags_losses(before, after, user_id),
     )
     proved require kept_flags
+
+    kept_losses = tx.keeps_rule(
+      "a lost hit's flag only comes or goes with a line of history",
+      film_rules.flags_change_on_record(before, after),
+    )
+    proved require kept_losses
   }
 
   fn invariants(before: State, after: State, edit checks: saved_state.Checks) {

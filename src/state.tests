@@ -236,8 +236,18 @@ test "each change to a part adds a line to the history" {
 test "only the editor's changes flag a hit as lost" {
   user = each("eve", "dan", "cora")
   flagged = Scene { title: "Cellar", losses: [Loss { mark_id: "slam", cause: "Eve trimmed it" }] }
-  refused = refusal(user, db => db.scenes.put(cellar, Private("film", flagged)))
+  refused = recorded_refusal(user, db => db.scenes.put(cellar, Private("film", flagged)))
   expect if user == "eve" { refused == "" } else { refused.contains("flag a hit") }
+}
+
+test "a lost hit's flag only comes or goes with a line of history" {
+  flagged = Scene { title: "Cellar", losses: [Loss { mark_id: "slam", cause: "Eve trimmed it" }] }
+  expect refusal("eve", db => db.scenes.put(cellar, Private("film", flagged)))
+    .contains("comes or goes")
+
+  var before = sample_state()
+  before.scenes.put(cellar, Private("film", flagged))
+  expect not film_rules.flags_change_on_record(before, sample_state())
 }
 
 test "a private row's owner is the film in its key" {
