@@ -42,7 +42,10 @@ pub fn Plan.with_shot(self, changed: Shot) -> Plan {
     result.shots[i] == if shot.id == changed.id { changed } else { shot }
   }
 
-  Plan { ..copy self, shots: @shots.map(shot => if shot.id == changed.id { changed } else { shot }) }
+  Plan {
+    ..copy self,
+    shots: @shots.map(shot => if shot.id == changed.id { changed } else { shot }),
+  }
 }
 
 // Returns the moment's frame in the scene, or none if it has been trimmed away.

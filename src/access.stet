@@ -105,6 +105,8 @@ pub fn offers_to(db: State, address: Str) -> List<Offer> {
     db.invitations.row((offer.film_id, offer.id))?.address == address
   }
 
+  claim result.size == db.invitations.count_by(it => it.address, address)
+
   db.invitations.all_with_key(it => it.address, address).map(row => {
     ((film_id, id), invitation) = (row.key(), row.value())
     title = db.films.get(film_id)?.title else panic("a film's invitations are removed with it")

@@ -51,6 +51,8 @@ export query mine(user: User, db: State) -> List<ShownFilm> {
     every film in result { db.part_of(film.id, user.id) == film.my_part }
   }
 
+  claim if succeeds { result.size == db.seats.count_by(it => it.person, user.id) }
+
   access.films_of(db, user).map(crew => shown(db, crew))
 }
 

@@ -51,6 +51,10 @@ export query list(user: User, db: State, film_id: Text) -> List<ShownScene> {
     every scene in result { scene.is_as_saved(db, film_id) }
   }
 
+  claim if succeeds {
+    result.map(scene => scene.id) == db.scenes.all().under(film_id).keys().map(key => key.1)
+  }
+
   crew = access.viewer(db, user, film_id)
   db.scenes.all().under(crew.film_id).keys().map(key => shown(db, crew, key.1))
 }

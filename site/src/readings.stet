@@ -32,6 +32,15 @@ pub Reading is fields.Fields
 
 // Gives them in the order of the picture. One that's trimmed away keeps its place and its number.
 pub fn read_marks(plan: Plan, lost_ids: [Text]) -> List<Reading> {
+  claim result.size == plan.marks.size
+  claim every mark in plan.marks {
+    result.any(reading => {
+      reading.id == mark.id
+        and (reading.verdict == :hit) == plan.is_hit(mark)
+        and (reading.verdict == :trimmed) == (plan.frame_of(mark) is none)
+    })
+  }
+
   in_order = plan.marks.sorted_by(mark => {
     (shots.index_of(plan.shots, mark.spotting.shot_id) else plan.shots.size, mark.spotting.frame)
   })
