@@ -22,3 +22,31 @@ test "a better start is the one that centers the hits, and is only offered if it
   expect better_start(:fps_24, Cue { start: 4 }, targets) is none
   expect better_start(:fps_24, Cue { start: -100_000 }, []) is none
 }
+
+type Trim = Int where 1 <= it <= 49
+
+test "the trims that are offered are the nearest safe one on each side, within 36 frames" (
+  frames: Trim,
+  end: End,
+  is_first_shot: Bool,
+  tempo: beats.WholeTempo,
+) {
+  scene = Plan { ..sample(), cue: ranking.at_tempo(Cue {}, tempo) }
+  shot = copy scene.shots[if is_first_shot { 0 } else { 1 }]
+  safe = List.filled_by(49, i => i + 1).filter(other => {
+    trimmed = scene.with_shot(Shot { ..shot, footage: trimmed_by(shot.footage, end, other) })
+    (other - frames).abs() <= 36 and lost_hits(scene, trimmed).is_empty()
+  })
+
+  nearest = [safe.last_where(other => other < frames), safe.first_where(other => other > frames)]
+  expect safe_trims(scene, shot, trimmed_by(shot.footage, end, frames), end)
+    == nearest.filter_map(other => some(trimmed_by(shot.footage, end, try other)))
+}
+
+fn trimmed_by(footage: Footage, end: End, frames: Int) -> Footage {
+  if end == :start {
+    Footage { ..footage, head: frames }
+  } else {
+    Footage { ..footage, tail: frames }
+  }
+}

@@ -1,4 +1,5 @@
 import server/scenarios { TestClient, anonymous }
+import ../share/frames { FrameRate }
 import ./account { joined, signed_in }
 import ./invitations { team }
 import ./main { play }
@@ -9,8 +10,8 @@ with scenarios
 // A scene, and the three people who are working on it.
 pub data Session { at: SceneId, editor: TestClient, director: TestClient, composer: TestClient }
 
-pub fn empty_scene() -> Session {
-  crew = team()
+pub fn empty_scene(rate: FrameRate = :fps_24) -> Session {
+  crew = team(rate)
   scene_id = crew.director.send(Server.scenes.add(crew.film_id, "The cellar"))
   at = SceneId { film_id: crew.film_id, scene_id }
   Session { at, editor: crew.editor, director: crew.director, composer: crew.composer }

@@ -2,13 +2,14 @@
 import csv
 import test_tabs { becomes_true, BrowserTab, css }
 import server/scenarios { TestClient }
+import ../../share/frames { FrameRate }
 import ../../share/shots { Footage }
 import ../cut { trim_shot }
 import ../invitations { team }
 import ../main { play }
 import ../moments { add_mark, marked_scene }
 import ../music { scored_scene }
-import ../scenes { Session }
+import ../scenes { empty_scene, Session }
 
 with scenarios, test_tabs
 
@@ -137,5 +138,25 @@ test "a name that looks like a number or a date is downloaded as text" {
     tab.click("Hit list for a spreadsheet")
     expect csv.rows(tab.downloads()[0].body.utf8_lossy(), ',')[5].join("|")
       == "'{name}|No|'{name}|11|00:00:10:11|Bar 6, beat 2|-1.00|Hit"
+  })
+}
+
+// The moment is 1,001 seconds in. Of the tempos from 80 to 140, only 120 has a beat right there.
+test "the hit list, the score, the ranking and the MIDI file all go by the film's own frame rate" {
+  set_time_limit(3m)
+  play(() => {
+    rate = each(FrameRate.all)
+    session = empty_scene(rate)
+    session.editor.send(Server.cut.add(session.at, [Footage { name: "Hall", length: 70_000 }]))
+    add_mark(session, "Slam", "Hall", 1001 * rate.frames / rate.seconds)
+    tab = open_scene(session.composer, session)
+    tab.type("Tolerance", "0")
+    expect tab.texts(css(".beat")) == ["Bar 501, beat 3"] and figures(tab)[0] == "1 of 1"
+    expect tab.texts(css(".ranking .tempo"))[..2] == ["120", "80"]
+    tab.click("Download")
+    tab.click("Tempo and markers as MIDI")
+
+    // That's 2,002 beats of 960 pulses, and then a marker.
+    expect tab.downloads()[0].body.contains([0xf5, 0xa7, 0x00, 0xff, 0x06])
   })
 }
