@@ -1,10 +1,14 @@
 # Notes
 
 ## Open questions
-The brief is silent on these. Each says what the app does today.
-- **Who may take someone off a film?** Whoever started it, since people do get replaced. That leaves their work as it was, and the starter can't take the part over. Nothing can stop a starter from inviting a second account of their own, though the history would show its name.
+The brief is silent on these. Each says what the app does today. **Settle the first two before a release,** since each is a way around "none of the three can change another's part".
+- **May a starter delete the others' work?** Today they can, by taking both off the film and then deleting it. Nobody is asked, and it can't be undone. The alternative is to keep a film until everyone with work in it has left by choice.
+- **May someone hold a second part through a second account?** Nothing stops them. Anyone can invite another address of theirs to an open part, and the starter can open one by taking its holder off. That account can have the old holder's name, and the history then can't tell them apart. The alternative is to have both of the others agree to a change of crew, and to show addresses in the history.
+- **Who may take someone off a film?** Whoever started it, and that leaves the person's work as it was. The third person can invite them straight back. Once the starter has left or been disabled, nobody can be taken off, so a vanished person's part is stuck. The alternative is to pass the starter's right on.
+- **Should anyone be able to join?** They can. Each account is limited in what it adds and whom it invites, but someone with many addresses, or many days, could still fill the server or someone's first screen. The alternative is to have staff invite everyone (share/joining.stet).
+- **Should an address such as zoë@example.com work?** It can join and start a film, but can't be invited to one. The alternative is to refuse it at joining too.
 - **Can a moment before the music starts be a hit?** Only if it's within the tolerance of the first beat. There are no beats before that one.
-- **How are tempos ranked?** By how many of the director's must-hits they catch, then by hits in all, then by the smallest average error among those hits (to the hundredth of a frame that's shown), and then slowest first.
+- **How are tempos ranked?** By how many of the director's must-hits they catch, then by hits in all, then by the smallest average error among those hits (the average of their distances as they're shown, which can be 0.01 from the exact one), and then slowest first.
 - **Does marking a moment on a beat gain a hit, and deleting it lose one?** No. The history's line already says that it was marked or deleted.
 - **Do half beats count?** No. A composer who wants eighth notes can double the tempo.
 
@@ -13,14 +17,14 @@ Who may do what:
 - Only the people on a film can see anything in it. That goes for the site's staff too. Someone who is invited sees just its title, the part and who asked them.
 - Each of a scene's saved rows belongs to the film that it's filed under.
 - A film has at most one editor, one director and one composer.
-- Nobody ever has two parts on one film, even by leaving and coming back.
+- No account ever has two parts on one film, even by leaving and coming back.
 - Nobody gets onto a film except by starting it or by accepting an invitation to their own address.
-- Only the people on a film can change its title or invite someone to it, and only they or the invitee can end an invitation. It also ends if its sender leaves.
+- Only the people on a film can invite someone to it, and only they or the invitee can end an invitation. It also ends if its sender leaves.
 - Only the person who started a film can take someone else off it.
 - Only the editor changes the shots, only the director changes the moments, and only the composer changes the music.
 - Nobody's work is deleted with a film while anyone else is still on it. A deleted film leaves nothing behind.
 - Every change to the shots, the moments or the music adds a line to its scene's history, with the name and part of whoever made it. No line is ever rewritten.
-- Only the editor's changes flag a hit as lost.
+- Only the editor's changes flag a hit as lost, and a flag only comes or goes with a line of history.
 
 What's scored:
 - A moment stays on its own frame of its own shot, however that shot or any other is trimmed or moved.
@@ -32,16 +36,20 @@ What's scored:
 - A change loses a hit exactly when that moment was a hit before it, and is still there after it but isn't one. That goes for the director's moves too, and a gain is the reverse.
 
 ## Other rules
-- A film's frame rate is fixed when it's started, since all three parts are counted in it.
+- A film's frame rate is fixed when it's started, since all three parts are counted in it. Nothing changes its title either.
 - Anyone on a film can invite someone to a part that's open. An invitation isn't mailed. It waits on the invitee's first screen. Its address has to be ASCII, and capitals in it don't matter.
+- One person can have at most 30 invitations waiting for one address.
+- An account can add 10 MB a day, which is thousands of changes. After that it can only make changes that add nothing, such as leaving or deleting a film, until midnight UTC or a restart.
 - Anyone can leave a film, except the last person on it, who can delete it instead.
 - Frames are counted from 0. A moment's frame is counted from the start of its untrimmed shot.
 - Timecodes count from the start of the scene, and are never drop-frame.
 - Anyone on a film can add a scene, rename it or put it aside. A scene is never deleted by itself, since it holds all three people's work.
 - A scene has at most 300 shots and 200 moments, and a shot at most 100,000 frames. A trim leaves at least one frame.
+- A pasted line's length is its last word, or all of its last cell if it has tabs.
 - The director can only put a moment on a frame that's in the cut. They may move one to another shot, which nothing else does.
 - A tempo is from 20 to 300, in hundredths. The tolerance is a whole number of frames, up to 24. The music may start before the scene does.
 - A hit that a change to the cut has lost stays flagged for everyone until it's a hit again, the director moves or deletes it, or the composer changes the start, the tempo or the tolerance. The history keeps it for good. A hit that the director or the composer loses is in the history, and isn't flagged.
-- Anyone can try another tempo on their own screen. That saves nothing.
+- Anyone can try another tempo on their own screen. That saves nothing. The editor's ranking goes by a trim that they're trying, and the composer's by what they've typed, with the saved value for anything unfinished.
+- What's typed beside the hit list lasts through a look at another tab. A dialog's form closes by its buttons or Escape, and not by a click outside it.
 - The music's start is a frame of the scene, so it stays where it is when a shot is trimmed.
-- Play and the downloads go by what's on the screen, including a change that's being tried. The MIDI file begins at the first beat, and leaves out any moment before it.
+- Play and the downloads go by what's on the screen, including a change that's being tried. The MIDI file begins at the first beat, and leaves out any moment before it. In the hit list's file, a name that a spreadsheet would take for a number or a date has a ' before it.

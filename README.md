@@ -19,14 +19,15 @@ It needs no settings. Create an account with the code that `stet run` prints in 
 The site's admins give site roles, and can demote or disable each other. Its staff can invite members and disable them. Neither can see into a film.
 
 ## What's proved
-Each proof is about calls that return, and takes Stet's store and sign-in on trust.
+Each proof is about calls that return, and takes Stet's store and sign-in on trust. A person here is an account. NOTES.md begins with what that, and a starter's right to take people off a film, still allow.
 
 **For every mutation, including any that's added later.** These are also checked as each change is saved.
 - Only the editor changes a scene's shots, only the director its moments, and only the composer its music, except that they all go when the film is deleted. Only the last person on a film can delete it, and it leaves no rows.
-- Each change to those three adds a line to the scene's history. A line has its writer's own name and part, and is never rewritten. What it says was done, lost and gained is only tested.
-- A moment's shot is never deleted, and only the editor's changes flag a hit as lost.
+- Each change to those three adds a line to the scene's history. A line has its writer's own account and part, and is never rewritten. The name that's shown, and what it says was done, lost and gained, are only tested.
+- A moment's shot is never deleted, and only the editor's changes flag a hit as lost. A flag only comes or goes with a line of history.
 - Nobody gets onto a film without starting it or being invited to that part, and nobody's part ever changes. Only its starter can take someone else off it.
 - Only a film's crew can change its title or invite someone. Only they or the invitee can end an invitation, and it ends if its sender leaves. Matching an account to an invitation's address is only tested.
+- Nobody can send an address more than 30 invitations that are waiting at once.
 - A film's frame rate never changes, and each of a scene's saved rows belongs to the film that it's filed under.
 
 **For today's mutations of the three parts.** A new one needs a claim of its own.
@@ -37,8 +38,8 @@ Each proof is about calls that return, and takes Stet's store and sign-in on tru
 **For the timing.**
 - A moment's frame in the scene is the one that shows the very picture that was marked, counting the frames that each earlier shot keeps. It has none exactly when that picture isn't in the cut.
 - A frame is a hit exactly when one of the music's beats is within the tolerance. The beat that's named is the nearest. The distance is right to a hundredth of a frame, says "before" or "after" the right way round, and never contradicts the verdict.
-- The moments that are scored are exactly those in the cut. One that's trimmed away is never a hit, and its verdict is "Trimmed away".
-- The ranking has each whole tempo in the range once, with the right counts of hits and must-hits and the right average error, best first.
+- The moments that are scored are exactly those in the cut. One that's trimmed away is never a hit, and its verdict is "Trimmed away". Every moment is in the list that the hit list, the timeline and the downloads are made from.
+- The ranking has each whole tempo in the range once, with the right counts of hits and must-hits and the average of its hits' rounded distances, best first. That the page passes it the right rate and settings is only tested.
 - Given the plans before and after a change, the hits that it loses are exactly the moments that were hits before it, and are still there after it but aren't hits.
 - Given those plans, each hit that the editor loses is flagged, and stays so through their later changes until it's a hit again. A hit is never flagged. Passing in the right plans and saving the flags is only tested.
 - A suggested trim loses no hit. That one is found, and is the nearest, is only tested.
@@ -46,13 +47,14 @@ Each proof is about calls that return, and takes Stet's store and sign-in on tru
 **For who sees what.** src/privacy.stet lists the calls that the first two cover, and a new one has to be added there.
 - Someone who isn't on a film gets one fixed refusal from every call that names it, whatever is saved and whether or not it exists. That leaves out accepting and declining an invitation.
 - Nothing in a film's scenes makes any difference to an outsider's films, to a scene that they open, or to the invitations that are found for an address. Nor does it to the history that they read, though for the film's own history that's only tested.
-- A scene is sent just as it's saved, and to anyone on its film who asks. A list of scenes has only that film's, a list of films only the person's own, and a list of invitations only those to the address that's looked up. That these lists leave nothing out is only tested.
+- A scene is sent just as it's saved, and to anyone on its film who asks. A list of scenes has only that film's, a list of films only the person's own, and a list of invitations only those to the address that's looked up. The first has every scene, and the other two have as many entries as the store's indexes do.
 - The compiler checks that only two functions, and the store's rules, can open a scene's saved rows. Those two only do that for someone who is on the film.
 
 ## What's checked on every change
 A change that would break one of these is refused as it's made.
 - No two of a scene's shots have the same id, and no two of its moments. A moment finds its shot by that id, so its staying with its own shot rests on this check.
 - No two people have the same part of a film.
+- Whatever an account adds to a film is counted, and comes to at most 10 MB a day. The measuring is only tested, and a restart clears the count.
 - Only staff can set someone else's name.
 
 ## What's only tested
@@ -66,7 +68,7 @@ The generated access test can't have a dismissed person accept their invitation 
 
 ## Reading the code
 - share/ is the timing, which the server and the page both use. Start at shots.stet, beats.stet and plan.stet.
-- src/ is the server. state.stet has the data and lists its rules, which film_rules.stet and row_rules.stet spell out. access.stet says who may see what, and cut.stet, moments.stet and music.stet are the three parts. src/pages/ tests the page against the real server.
+- src/ is the server. state.stet has the data and lists its rules, which film_rules.stet, row_rules.stet and allowance.stet spell out. access.stet says who may see what, and cut.stet, moments.stet and music.stet are the three parts. src/pages/ tests the page against the real server.
 - site/src/ is the page, whose main screen is scene_screen.stet.
 
 The page uses Stet's look, data tables, sortable list, dialogs, tabs, menus, tooltips and range slider. It leaves these:
