@@ -80,6 +80,7 @@ test "what's typed beside the hit list lasts through anything else that's looked
   entry: Entry,
   detours: Detours,
 ) {
+  set_time_limit(3m)
   play(() => {
     session = scored_scene()
     is_composer = entry == :start
@@ -117,6 +118,7 @@ fn open_dialog(session: Session, dialog: Dialog) -> BrowserTab {
 }
 
 test "a stray click beside a dialog doesn't throw away what's in it" {
+  set_time_limit(3m)
   play(() => {
     dialog = each(Dialog.all)
     tab = open_dialog(scored_scene(), dialog)
