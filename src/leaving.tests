@@ -3,6 +3,7 @@ import ../share/parts { Part }
 import ./account { joined, signed_in }
 import ./invitations { accept_first, invite, team }
 import ./main { play }
+import ./music { scored_scene }
 import ./state { sample_state }
 import ./films
 import ./people
@@ -25,6 +26,20 @@ test "only the starter can take someone off a film, which then shuts them out" {
     expect crew.composer.send(Server.films.one(crew.film_id)) fails e and e.kind is :not_found
     expect crew.composer.send(Server.films.mine()).is_empty()
     expect crew.editor.send(dismissing) fails e and e.message == "They've already left."
+  })
+}
+
+test "a starter can't take the others off a film alone, and then delete their work" {
+  play(() => {
+    session = scored_scene()
+    (eve, film_id) = (copy session.editor, copy session.at.film_id)
+    for part in [Part.director, :composer] {
+      _ = eve.post_call(Server.leaving.dismiss(film_id, holder_id(eve, film_id, part)))
+    }
+
+    _ = eve.post_call(Server.leaving.delete_film(film_id))
+    expect session.composer.send(Server.films.mine()).size == 1
+    expect session.plan().marks.size == 4 and session.plan().cue?.tempo == 120
   })
 }
 
