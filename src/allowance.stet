@@ -32,13 +32,25 @@ fn used_today(db: State, user_id: Str, now: Moment) -> Int {
 fn growth(before: State, after: State) -> Int {
   // A new table won't compile until it's listed here. The two that are left out have a row for each
   // account.
-  State { names: _, usage: _, films, seats, invitations, scenes, cuts, marks, cues, history } =
-    after
+  State {
+    names: _,
+    usage: _,
+    films,
+    seats,
+    invitations,
+    requests,
+    scenes,
+    cuts,
+    marks,
+    cues,
+    history,
+  } = after
 
   Int(
     films.total_change(before.films, row => size_of(row))
       + seats.total_change(before.seats, row => size_of(row))
       + invitations.total_change(before.invitations, row => size_of(row))
+      + requests.total_change(before.requests, row => size_of(row))
       + scenes.total_change(before.scenes, row => size_of(row))
       + cuts.total_change(before.cuts, row => size_of(row))
       + marks.total_change(before.marks, row => size_of(row))

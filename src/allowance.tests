@@ -66,6 +66,7 @@ test "a new row counts, whichever table it's in" {
   expect not fits_when_spent(db => db.films.put("sequel", db.films.all().values()[0]))
   expect not fits_when_spent(db => db.seats.put(key, db.seats.all().values()[0]))
   expect not fits_when_spent(db => db.invitations.put(key, db.invitations.all().values()[0]))
+  expect not fits_when_spent(db => db.requests.put(key, db.requests.all().values()[0]))
   expect not fits_when_spent(db => db.scenes.put(key, db.scenes.all().values()[0]))
   expect not fits_when_spent(db => db.cuts.put(key, db.cuts.all().values()[0]))
   expect not fits_when_spent(db => db.marks.put(key, db.marks.all().values()[0]))

@@ -23,12 +23,48 @@ pub fn joins_by_invitation(before: State, after: State, user_id: Str, address: S
   })
 }
 
-pub fn leaves_by_choice_or_starter(before: State, after: State, user_id: Str) -> Bool {
+pub fn leaves_by_choice_or_agreement(before: State, after: State, user_id: Str) -> Bool {
   after.seats.all_changes(before.seats, ((film_id, person_id), _, seat) => {
-    is_starter = before.films.get(film_id)?.starter_id == user_id
+    if seat?.has_left != true { return true }
+    if before.part_of(film_id, person_id) is none { return false }
+    if person_id == user_id { return true }
+    request = before.requests.get((film_id, person_id)) else return false
+    request.asker_id != user_id
+      and request.asker_id != person_id
+      and before.part_of(film_id, request.asker_id) is not none
       and before.part_of(film_id, user_id) is not none
-    was_on_it = before.part_of(film_id, person_id) is not none
-    seat?.has_left != true or (was_on_it and (person_id == user_id or is_starter))
+  })
+}
+
+// A request is never rewritten either.
+pub fn asks_in_own_name(before: State, after: State, user_id: Str) -> Bool {
+  after.requests.all_changes(before.requests, ((film_id, person_id), old_request, request) => {
+    if request is none { return true }
+    old_request is none
+      and request?.asker_id == user_id
+      and person_id != user_id
+      and after.part_of(film_id, user_id) is not none
+      and after.part_of(film_id, person_id) is not none
+      and after.is_full(film_id)
+  })
+}
+
+pub fn only_others_end_request(before: State, after: State, user_id: Str) -> Bool {
+  after.requests.all_changes(before.requests, ((film_id, person_id), _, request) => {
+    if request is not none { return true }
+    nobody_came_off = after.seats.all_changes(before.seats, (key, _, _) => {
+      key.0 != film_id or after.part_of(film_id, key.1) is not none
+    })
+
+    is_same_crew = after.films.has(film_id) and nobody_came_off
+    before.part_of(film_id, user_id) is not none and (user_id != person_id or not is_same_crew)
+  })
+}
+
+// Otherwise someone's asking would count for a later crew.
+pub fn requests_end_with_crew(before: State, after: State) -> Bool {
+  after.seats.all_changes(before.seats, ((film_id, person_id), _, _) => {
+    after.part_of(film_id, person_id) is not none or after.requests.count_under(film_id) == 0
   })
 }
 

@@ -26,6 +26,7 @@ export mutation dismiss(edit db: State, edit tx: Tx, film_id: Text, person_id: T
 fn vacate(edit db: State, film_id: Str, person_id: Str) {
   part = db.part_of(film_id, person_id) else fail calls.invalid("They've already left.")
   db.seats.put((film_id, person_id), Seat { part, has_left: true })
+  _ = db.requests.remove_range(:under(film_id))
   keys = db.invitations.all().under(film_id).keys()
   for done, key in keys {
     invariant every i in 0..done { db.invitations.row(keys[i])?.sender_id != person_id }
@@ -51,6 +52,7 @@ fn remove_film(edit db: State, film_id: Str) {
   db.films.remove(film_id)
   _ = db.seats.remove_range(:under(film_id))
   _ = db.invitations.remove_range(:under(film_id))
+  _ = db.requests.remove_range(:under(film_id))
   _ = db.scenes.remove_range(:under(film_id))
   _ = db.cuts.remove_range(:under(film_id))
   _ = db.marks.remove_range(:under(film_id))

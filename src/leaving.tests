@@ -122,7 +122,7 @@ test "a deleted film leaves no rows, and takes none of another film's" {
 
 fn row_counts(db: State) -> List<Int> {
   [
-    db.films.size(), db.seats.size(), db.invitations.size(), db.scenes.size(), db.cuts.size(),
-    db.marks.size(), db.cues.size(), db.history.size(),
+    db.films.size(), db.seats.size(), db.invitations.size(), db.requests.size(), db.scenes.size(),
+    db.cuts.size(), db.marks.size(), db.cues.size(), db.history.size(),
   ]
 }

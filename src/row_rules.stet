@@ -57,6 +57,7 @@ pub fn deleted_film_leaves_nothing(before: State, after: State) -> Bool {
     if film is not none { return true }
     after.seats.count_under(film_id) == 0
       and after.invitations.count_under(film_id) == 0
+      and after.requests.count_under(film_id) == 0
       and after.scenes.count_under(film_id) == 0
       and after.cuts.count_under(film_id) == 0
       and after.marks.count_under(film_id) == 0

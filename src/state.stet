@@ -20,6 +20,7 @@ import ./row_rules
 pub type UserName = Text
   where not it.is_blank() and it.char_count() <= 100, "Enter a name of up to 100 characters."
 
+// Starting a film gives no right that the other two lack.
 pub data Film { title: Title, rate: FrameRate, starter_id: Text }
 
 // The row stays when someone leaves, so that they can't come back in another part.
@@ -53,6 +54,10 @@ pub InvitationIndexes is store.Indexes<(Text, Text), Invitation> {
   }
 }
 
+// One person's asking to take another off a film, which waits for the third. Asking again after it
+// has ended makes a new id, so that an answer from an old screen can't count for the new request.
+pub data Request { id: Text, asker_id: Text }
+
 // A hit that a change to the cut has lost, and that nobody has answered yet.
 pub data Loss { mark_id: Text, cause: Text }
 
@@ -81,6 +86,9 @@ pub type State {
   // By film and an id of their own.
   pub invitations: store.Table<(Text, Text), Invitation, store.InMemory, InvitationIndexes> =
     store.Table(),
+
+  // By film and the id of the person that it's about, so there's at most one about each.
+  pub requests: store.Table<(Text, Text), Request> = store.Table(),
 
   // These are by film and scene, and each row's owner is its film. Each part has a table of its
   // own, so that the rules can say who may write to it. A part that's empty has no row.
@@ -137,6 +145,16 @@ pub fn State.is_alone(self, film_id: Str, user_id: Str) -> Bool {
   seats.all(((key, seat)) => seat.has_left or key.1 == user_id)
 }
 
+// Whether all three are on the film.
+pub fn State.is_full(self, film_id: Str) -> Bool {
+  claim result == every part: Part {
+    any id: Text { @part_of(film_id, id) == part }
+  }
+
+  keys = @seats.all().under(film_id).keys()
+  Part.all.all(part => keys.any(key => @part_of(film_id, key.1) == part))
+}
+
 // What's saved of a scene, for claims to speak of.
 pub spec fn State.saved_shots(self, key: (Text, Text)) -> [Shot] {
   @cuts.row(key)?.read(private_rows.read_as(key.0)) else []
@@ -178,6 +196,7 @@ pub State is saved_state.Stored {
       films: _,
       seats: _,
       invitations: _,
+      requests: _,
       scenes: _,
       cuts: _,
       marks: _,
@@ -212,10 +231,28 @@ pub State is saved_state.Stored {
     proved require kept_parts
 
     kept_seats = tx.keeps_rule(
-      "only its starter can take someone else off a film",
-      film_rules.leaves_by_choice_or_starter(before, after, user_id),
+      "someone comes off a film by choice, or when both of the others agree",
+      film_rules.leaves_by_choice_or_agreement(before, after, user_id),
     )
     proved require kept_seats
+
+    kept_requests = tx.keeps_rule(
+      "a request is made by one of a full crew, in their own name and about another",
+      film_rules.asks_in_own_name(before, after, user_id),
+    )
+    proved require kept_requests
+
+    kept_answers = tx.keeps_rule(
+      "only the other two can end a request, while nobody comes off the film",
+      film_rules.only_others_end_request(before, after, user_id),
+    )
+    proved require kept_answers
+
+    kept_crews = tx.keeps_rule(
+      "a film's requests end when anyone comes off it",
+      film_rules.requests_end_with_crew(before, after),
+    )
+    proved require kept_crews
 
     kept_invitations = tx.keeps_rule(
       "only a film's crew can invite someone to it, in their own name",

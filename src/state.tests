@@ -7,6 +7,8 @@ import ../share/shots { shot }
 const cellar: (Text, Text) = ("film", "cellar")
 const to_ivy = Invitation { part: :composer, address: "ivy@example.com", sender_id: "dan" }
 
+const about_cora: (Text, Text) = ("film", "cora")
+
 const by_eve = Entry {
   time: Moment.epoch(),
   user_id: "eve",
@@ -14,8 +16,8 @@ const by_eve = Entry {
   summary: "dropped Hall",
 }
 
-// Eve started a film and edits it, Dan directs and Cora composes. Lee used to direct, and
-// Dan has invited Ivy.
+// Eve started a film and edits it, Dan directs and Cora composes. Lee used to direct, Dan has
+// invited Ivy, and Eve has asked to take Cora off.
 pub fn sample_state() -> State {
   var sample = State {}
   sample.films.insert("film", Film { title: "Stair", rate: :fps_24, starter_id: "eve" })
@@ -24,6 +26,7 @@ pub fn sample_state() -> State {
   sample.seats.insert(("film", "cora"), Seat { part: :composer })
   sample.seats.insert(("film", "lee"), Seat { part: :director, has_left: true })
   sample.invitations.insert(("film", "ivy"), to_ivy)
+  sample.requests.insert(about_cora, Request { id: "1", asker_id: "eve" })
   sample.scenes.insert(cellar, Private("film", Scene { title: "Cellar" }))
   sample.cuts.insert(cellar, Private("film", [shot("door", 50)]))
   sample.marks.insert(cellar, Private("film", [mark("slam", "door", 20)]))
@@ -88,16 +91,68 @@ test "an invitation only lets in its own address, to its own part" {
   expect not film_rules.joins_by_invitation(before, after, "eve", address)
 }
 
-test "only its starter can take someone else off a film" {
-  gone = Seat { part: :composer, has_left: true }
-  expect refusal(each("eve", "cora"), db => db.seats.put(("film", "cora"), gone)) == ""
-  expect refusal(each("dan", "mal"), db => db.seats.put(("film", "cora"), gone)).contains("starter")
+fn take_off(edit db: State, person_id: Str) {
+  _ = db.seats.update(("film", person_id), seat => { seat.has_left = true })
+  db.requests.clear()
+}
+
+test "someone comes off a film by choice, or when both of the others agree" {
+  (user, person) = (each("eve", "dan", "cora", "lee", "mal"), each("eve", "cora"))
+  refused = refusal(user, db => take_off(edit db, person))
+  expect if user == person or (user == "dan" and person == "cora") {
+    refused == ""
+  } else {
+    refused.contains("both of the others")
+  }
+}
+
+test "a request only counts if its asker is another of the crew" {
+  var before = sample_state()
+  before.requests.put(about_cora, Request { id: "1", asker_id: each("cora", "lee", "mal") })
+  var after = copy before
+  take_off(edit after, "cora")
+  expect not film_rules.leaves_by_choice_or_agreement(before, after, "dan")
+}
+
+test "a request is made by one of a full crew, in their own name and about another" {
+  (user, asker_id) = (each("dan", "lee", "mal"), each("dan", "cora", "lee", "mal"))
+  person = each("eve", "dan", "cora", "lee", "mal")
+  refused = refusal(user, db => db.requests.put(("film", person), Request { id: "2", asker_id }))
+
+  // There's already one about Cora.
+  expect if (user, asker_id, person) == ("dan", "dan", "eve") {
+    refused == ""
+  } else {
+    refused.contains("full crew")
+  }
+}
+
+test "there are no requests on a film of two" {
+  var before = sample_state()
+  take_off(edit before, "cora")
+  var after = copy before
+  after.requests.put(("film", "eve"), Request { id: "2", asker_id: "dan" })
+  expect not film_rules.asks_in_own_name(before, after, "dan")
+}
+
+test "only the other two can end a request, while nobody comes off the film" {
+  expect refusal(each("eve", "dan"), db => db.requests.remove(about_cora)) == ""
+  expect refusal(each("cora", "lee", "mal"), db => db.requests.remove(about_cora))
+    .contains("end a request")
+}
+
+test "a film's requests end when anyone comes off it" {
+  user = each("eve", "dan", "cora")
+  expect refusal(user, db => {
+    _ = db.seats.update(("film", user), seat => { seat.has_left = true })
+  }).contains("requests end")
 }
 
 // That would tie them to the part for good.
 test "someone who was never on a film can't be marked as having left it" {
   gone = Seat { part: :composer, has_left: true }
-  expect refusal(each("eve", "mal"), db => db.seats.put(("film", "mal"), gone)).contains("starter")
+  expect refusal(each("eve", "mal"), db => db.seats.put(("film", "mal"), gone))
+    .contains("by choice")
 }
 
 test "a film keeps its frame rate and its starter" {
@@ -272,21 +327,22 @@ test "no two of a scene's shots or moments have the same id" {
 }
 
 test "an invitation ends when its sender leaves" {
-  gone = Seat { part: :director, has_left: true }
-  expect refusal("dan", db => db.seats.put(("film", "dan"), gone)).contains("sender leaves")
+  expect refusal("dan", db => take_off(edit db, "dan")).contains("sender leaves")
   expect refusal("dan", db => {
-    db.seats.put(("film", "dan"), gone)
+    take_off(edit db, "dan")
     db.invitations.remove(("film", "ivy"))
   }) == ""
 }
 
 test "a deleted film leaves no rows" {
-  spared = each("", "seats", "invitations", "scenes", "cuts", "marks", "cues", "history")
+  spared =
+    each("", "seats", "invitations", "requests", "scenes", "cuts", "marks", "cues", "history")
   before = sample_state()
   var after = copy before
   after.films.remove("film")
   if spared != "seats" { _ = after.seats.remove_range(:all) }
   if spared != "invitations" { _ = after.invitations.remove_range(:all) }
+  if spared != "requests" { _ = after.requests.remove_range(:all) }
   if spared != "scenes" { _ = after.scenes.remove_range(:all) }
   if spared != "cuts" { _ = after.cuts.remove_range(:all) }
   if spared != "marks" { _ = after.marks.remove_range(:all) }
