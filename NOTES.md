@@ -1,10 +1,7 @@
 # Notes
 
 ## Open questions
-The brief is silent on these. Each says what the app does today. **Settle the first two before a release,** since each is a way around "none of the three can change another's part".
-- **May a starter delete the others' work?** Today they can, by taking both off the film and then deleting it. Nobody is asked, and it can't be undone. The alternative is to keep a film until everyone with work in it has left by choice.
-- **May someone hold a second part through a second account?** Nothing stops them. Anyone can invite another address of theirs to an open part, and the starter can open one by taking its holder off. That account can have the old holder's name, and the history then can't tell them apart. The alternative is to have both of the others agree to a change of crew, and to show addresses in the history.
-- **Who may take someone off a film?** Whoever started it, and that leaves the person's work as it was. The third person can invite them straight back. Once the starter has left or been disabled, nobody can be taken off, so a vanished person's part is stuck. The alternative is to pass the starter's right on.
+The brief is silent on these. Each says what the app does today.
 - **Should anyone be able to join?** They can. Each account is limited in what it adds and whom it invites, but someone with many addresses, or many days, could still fill the server or someone's first screen. The alternative is to have staff invite everyone (share/joining.stet).
 - **Should an address such as zoë@example.com work?** It can join and start a film, but can't be invited to one. The alternative is to refuse it at joining too.
 - **Can a moment before the music starts be a hit?** Only if it's within the tolerance of the first beat. There are no beats before that one.
@@ -20,7 +17,8 @@ Who may do what:
 - No account ever has two parts on one film, even by leaving and coming back.
 - Nobody gets onto a film except by starting it or by accepting an invitation to their own address.
 - Only the people on a film can invite someone to it, and only they or the invitee can end an invitation. It also ends if its sender leaves.
-- Only the person who started a film can take someone else off it.
+- Nobody comes off a film, short of its deletion, unless they chose to or both of the other two who are on it agreed. Whoever started it has no special right.
+- When anyone comes off a film, all its requests end, so nobody's asking counts for a later crew.
 - Only the editor changes the shots, only the director changes the moments, and only the composer changes the music.
 - Nobody's work is deleted with a film while anyone else is still on it. A deleted film leaves nothing behind.
 - Every change to the shots, the moments or the music adds a line to its scene's history, with the name and part of whoever made it. No line is ever rewritten.
@@ -40,6 +38,9 @@ What's scored:
 - Anyone on a film can invite someone to a part that's open. An invitation isn't mailed. It waits on the invitee's first screen. Its address has to be ASCII, and capitals in it don't matter.
 - One person can have at most 30 invitations waiting for one address.
 - An account can add 10 MB a day, which is thousands of changes. After that it can only make changes that add nothing, such as leaving or deleting a film, until midnight UTC or a restart.
+- Asking to take someone off needs three people on the film, and someone who is only invited doesn't count. There's at most one request about each person. Asking again changes nothing, and both of the others asking is agreement.
+- Someone who is taken off leaves their work as it was, and either of the two can invite them back to the same part.
+- Someone whose account is disabled is still on their films. They can be taken off like anyone else, and a request that they made still counts.
 - Anyone can leave a film, except the last person on it, who can delete it instead.
 - Frames are counted from 0. A moment's frame is counted from the start of its untrimmed shot.
 - Timecodes count from the start of the scene, and are never drop-frame.

@@ -6,7 +6,7 @@ import server/private_rows { Private, Reader }
 import ../share/parts { Part }
 import ../share/plan { Plan }
 import ./invitations { Offer }
-import ./state { Entry, Film, Invitation, Scene, State }
+import ./state { Entry, Film, Invitation, Request, Scene, State }
 
 // Someone who is on a film. Only this module can make one, so an export can't skip the check.
 pub check Crew {
@@ -59,8 +59,23 @@ pub fn film(db: State, crew: Crew) -> Film {
   db.films.get(crew.film_id) else panic("a film's seats are removed with it")
 }
 
-pub fn may_dismiss(db: State, crew: Crew, person_id: Str) -> Bool {
-  film(db, crew).starter_id == crew.user_id and person_id != crew.user_id
+// ## Requests to take someone off
+
+// Where one of the crew stands on a request. Only the third person can agree to it.
+pub type Side = asker | subject | third
+
+pub fn request_about(db: State, crew: Crew, person_id: Str) -> Request? {
+  request = try db.requests.get((crew.film_id, person_id))
+  if request.asker_id == person_id or db.part_of(crew.film_id, request.asker_id) is none {
+    panic("a request is by another of the crew, and ends when they leave")
+  }
+
+  request
+}
+
+pub fn side_of(crew: Crew, person_id: Str, request: Request) -> Side {
+  if crew.user_id == request.asker_id { return :asker }
+  if crew.user_id == person_id { :subject } else { :third }
 }
 
 // ## Scenes

@@ -14,6 +14,7 @@ import ./leaving { holder_id }
 import ./main { play }
 import ./music { scored_scene }
 import ./people { id_of, invited }
+import ./requests { ask_about, take_off }
 import ./scenes { SceneId }
 import ./cut
 import ./films
@@ -124,22 +125,24 @@ fn set_up_users(name: Str) -> Customer {
   (retired, retired_id) = invited("retired-{name}", :staff)
   disabling = Server.people.set_disabled(retired_id, true)
 
-  // The test has staff disable the first of `people`, as it tries ids in that route, and that
-  // signs them out. So the dismissal comes from the director, who is second.
-  leaver = joined("left-{name}")
   film_id = director.send(Server.films.start("Film {name}", :fps_24, :director))
   invite(director, film_id, :editor, name)
   invite(director, film_id, :composer, "com-{name}")
   accept_first(editor)
   accept_first(composer)
 
+  // The one who agrees isn't among `people`, or the test would have them agree early.
+  (leaver, seconder) = (joined("left-{name}"), joined("yes-{name}"))
   sequel_id = director.send(Server.films.start("Sequel {name}", :fps_24, :director))
   invite(director, sequel_id, :composer, "left-{name}")
+  invite(director, sequel_id, :editor, "yes-{name}")
   accept_first(leaver)
-  dismissing = Server.leaving.dismiss(sequel_id, holder_id(director, sequel_id, :composer))
+  accept_first(seconder)
+  ask_about(director, sequel_id, :composer)
+  dismissing = Server.requests.ask(sequel_id, holder_id(seconder, sequel_id, :composer))
   fill_scene(name, film_id, editor, director, composer)
 
-  // In another, an invitation is ended in each way. One is left open, and someone to dismiss.
+  // In another, an invitation is ended in each way. Someone is taken off, and invited back.
   short_id = editor.send(Server.films.start("Short {name}", :fps_24, :editor))
   invite(editor, short_id, :director, "dir-{name}")
   editor.send(Server.invitations.withdraw(short_id, first_offer(director)))
@@ -147,14 +150,16 @@ fn set_up_users(name: Str) -> Customer {
   director.send(Server.invitations.decline(short_id, first_offer(director)))
   invite(editor, short_id, :director, "dir-{name}")
   accept_first(director)
-  editor.send(Server.leaving.dismiss(short_id, holder_id(editor, short_id, :director)))
-  invite(editor, short_id, :director, "dir-{name}")
-  accept_first(director)
+  invite(editor, short_id, :composer, "com-{name}")
+  accept_first(composer)
+  take_off(editor, director, short_id, :composer)
   invite(editor, short_id, :composer, "com-{name}")
 
   // The search doesn't always replay an invitation, so it gets music on a film that needs none.
   scrapped = own_scene(editor, :composer)
   _ = editor.send(Server.music.set(scrapped, Edit.of(Cue {}, Cue { tempo: 96 })))
+  _ = editor.send(Server.scenes.rename(scrapped, Edit.of("Opening", "Ending {name}")))
+  editor.send(Server.scenes.set_aside(scrapped, true))
   editor.send(Server.leaving.delete_film(scrapped.film_id))
 
   for late in ["late-{name}", "later-{name}"] {
@@ -169,7 +174,7 @@ fn set_up_users(name: Str) -> Customer {
     staff: [copy admin, copy clerk],
     staff_only: ["/_calls/people/*"],
     refused: [(signed_out, "/_calls/account/my_name"), (clerk, only_for_admins)],
-    leavers: [(leaver, director.new_call(dismissing)), (retired, admin.new_call(disabling))],
+    leavers: [(leaver, seconder.new_call(dismissing)), (retired, admin.new_call(disabling))],
   }
 }
 
@@ -187,6 +192,7 @@ fn fill_scene(
   composer: TestClient,
 ) {
   at = SceneId { film_id, scene_id: editor.send(Server.scenes.add(film_id, "Scene {name}")) }
+  _ = editor.send(Server.scenes.list(film_id))
   footage = Footage { name: "Shot {name}", length: 50 }
   editor.send(Server.cut.add(at, [footage, footage, footage]))
   shots = copy editor.send(Server.scenes.one(at)).plan.shots

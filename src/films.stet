@@ -8,7 +8,7 @@ import ./access { Crew }
 import ./account
 import ./state { Film, Seat, State }
 
-pub data Holder { id: Text, name: Text, may_dismiss: Bool }
+pub data Holder { id: Text, name: Text }
 pub data Invited { id: Text, address: Text }
 pub type Filling = held(Holder) | invited(Invited) | open
 pub data CrewPart { part: Part, filling: Filling }
@@ -35,8 +35,7 @@ fn shown(db: State, crew: Crew) -> ShownFilm {
 
 pub fn filling_of(db: State, crew: Crew, part: Part) -> Filling {
   if db.holder_of(crew.film_id, part) is some(id) {
-    may_dismiss = access.may_dismiss(db, crew, id)
-    return :held(Holder { id, name: account.name_of(db, id), may_dismiss })
+    return :held(Holder { id, name: account.name_of(db, id) })
   }
 
   for (id, invitation) in access.invitations_from(db, crew) {

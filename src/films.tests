@@ -3,6 +3,7 @@ import server/scenarios
 import ./account { join_by_form, joined }
 import ./invitations { team }
 import ./main { play }
+import ./requests { ask_about }
 
 with scenarios, test_tabs
 
@@ -38,9 +39,9 @@ test "someone who is taken off a film loses the screen that they have open" {
     crew = team()
     address = "/films/{crew.film_id}"
     (eve, cora) = (crew.editor.open_tab(address), crew.composer.open_tab(address))
-    expect not cora.is_visible("Remove Dan")
-    eve.click("Remove Cora")
-    eve.click("Take off")
+    ask_about(crew.director, crew.film_id, :composer)
+    eve.click("Ask to remove the composer")
+    eve.click("Ask")
     expect becomes_true(
       15s,
       () => cora.is_visible("You aren't on this film, or it has been deleted."),

@@ -13,18 +13,10 @@ export mutation leave(edit db: State, edit tx: Tx, film_id: Text) {
   vacate(edit db, crew.film_id, crew.user_id)
 }
 
-export mutation dismiss(edit db: State, edit tx: Tx, film_id: Text, person_id: Text) {
-  crew = access.writer(db, tx, film_id)
-  if not access.may_dismiss(db, crew, person_id) {
-    fail calls.forbidden("Only the person who started the film can take someone else off it.")
-  }
-
-  vacate(edit db, crew.film_id, person_id)
-}
-
-// Their invitations go too, or one to a second address would let them back in.
-fn vacate(edit db: State, film_id: Str, person_id: Str) {
-  part = db.part_of(film_id, person_id) else fail calls.invalid("They've already left.")
+// Their invitations go too, or one to a second address would let them back in. So do all the film's
+// requests, which were for this crew to decide.
+pub fn vacate(edit db: State, film_id: Str, person_id: Str) {
+  part = db.part_of(film_id, person_id) else panic("only someone on a film can come off it")
   db.seats.put((film_id, person_id), Seat { part, has_left: true })
   _ = db.requests.remove_range(:under(film_id))
   keys = db.invitations.all().under(film_id).keys()

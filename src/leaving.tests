@@ -1,12 +1,11 @@
 import server/scenarios { TestClient }
 import ../share/parts { Part }
-import ./account { joined, signed_in }
+import ./account { joined }
 import ./invitations { accept_first, invite, team }
 import ./main { play }
-import ./music { scored_scene }
+import ./requests { take_off }
 import ./state { sample_state }
 import ./films
-import ./people
 
 with scenarios
 
@@ -14,33 +13,6 @@ pub fn holder_id(viewer: TestClient, film_id: Str, part: Part) -> Text {
   :held(holder) = viewer.send(Server.films.one(film_id)).crew[Int(part)].filling
     else panic("nobody has that part")
   holder.id
-}
-
-test "only the starter can take someone off a film, which then shuts them out" {
-  play(() => {
-    crew = team()
-    dismissing =
-      Server.leaving.dismiss(crew.film_id, holder_id(crew.editor, crew.film_id, :composer))
-    expect crew.director.send(dismissing) fails e and e.kind is :forbidden
-    crew.editor.send(dismissing)
-    expect crew.composer.send(Server.films.one(crew.film_id)) fails e and e.kind is :not_found
-    expect crew.composer.send(Server.films.mine()).is_empty()
-    expect crew.editor.send(dismissing) fails e and e.message == "They've already left."
-  })
-}
-
-test "a starter can't take the others off a film alone, and then delete their work" {
-  play(() => {
-    session = scored_scene()
-    (eve, film_id) = (copy session.editor, copy session.at.film_id)
-    for part in [Part.director, :composer] {
-      _ = eve.post_call(Server.leaving.dismiss(film_id, holder_id(eve, film_id, part)))
-    }
-
-    _ = eve.post_call(Server.leaving.delete_film(film_id))
-    expect session.composer.send(Server.films.mine()).size == 1
-    expect session.plan().marks.size == 4 and session.plan().cue?.tempo == 120
-  })
 }
 
 test "someone who leaves can come back in their own part, and in no other" {
@@ -61,26 +33,16 @@ test "someone who leaves can come back in their own part, and in no other" {
 
 test "someone who is taken off a film can't get back on with the invitation that they used" {
   play(() => {
-    (eve, cora) = (joined("eve"), joined("cora"))
+    (eve, dan, cora) = (joined("eve"), joined("dan"), joined("cora"))
     film_id = eve.send(Server.films.start("The Long Stair", :fps_24, :editor))
+    invite(eve, film_id, :director, "dan")
+    accept_first(dan)
     invite(eve, film_id, :composer, "cora")
     accepting = Server.invitations.accept(film_id, cora.send(Server.invitations.mine())[0].id)
     cora.send(accepting)
-    eve.send(Server.leaving.dismiss(film_id, holder_id(eve, film_id, :composer)))
+    take_off(eve, dan, film_id, :composer)
     expect cora.send(accepting) fails e and e.kind is :not_found
     expect cora.send(Server.films.mine()).is_empty()
-  })
-}
-
-// This is the 401 that a starter gets for a dismissal once their own account has been disabled.
-test "staff can sign a starter out by disabling them, and the film is left as it was" {
-  play(() => {
-    (crew, admin) = (team(), signed_in("admin"))
-    dismissing =
-      Server.leaving.dismiss(crew.film_id, holder_id(crew.editor, crew.film_id, :composer))
-    admin.send(Server.people.set_disabled(holder_id(crew.editor, crew.film_id, :editor), true))
-    expect crew.editor.send(dismissing) fails e and e.kind is :signed_out
-    expect crew.composer.send(Server.films.one(crew.film_id)).crew.all(it => it.filling is :held(_))
   })
 }
 

@@ -20,6 +20,7 @@ import ./invitations { Offer }
 import ./leaving
 import ./moments
 import ./music
+import ./requests
 import ./scenes
 import ./scenes { SceneId, ShownScene }
 import ./state { Entry, Scene, State }
@@ -52,7 +53,7 @@ pub type Call =
   | invite(part: Part, to: Email)
   | withdraw(id: Text)
   | leave
-  | dismiss(person_id: Text)
+  | ask(person_id: Text)
   | delete_film
 
 fn make(edit db: State, edit tx: Tx, user: User, at: SceneId, call: Call) {
@@ -76,7 +77,7 @@ fn make(edit db: State, edit tx: Tx, user: User, at: SceneId, call: Call) {
     :invite(part, to) => invitations.send(edit db, edit tx, at.film_id, part, to)
     :withdraw(id) => invitations.withdraw(edit db, edit tx, at.film_id, id)
     :leave => leaving.leave(edit db, edit tx, at.film_id)
-    :dismiss(person_id) => leaving.dismiss(edit db, edit tx, at.film_id, person_id)
+    :ask(person_id) => requests.ask(edit db, edit tx, at.film_id, person_id)
     :delete_film => leaving.delete_film(edit db, edit tx, at.film_id)
   }
 }

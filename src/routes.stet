@@ -11,6 +11,7 @@ import ./leaving
 import ./moments
 import ./music
 import ./people
+import ./requests
 import ./reset
 import ./scenes
 import ./state { database }
@@ -33,6 +34,7 @@ pub fn add(edit router: backend.Router) {
   moments.add_routes(edit router)
   music.add_routes(edit router)
   people.add_routes(edit router)
+  requests.add_routes(edit router)
   reset.add_routes(edit router)
   scenes.add_routes(edit router)
   backend.add_sign_out(edit router, database)

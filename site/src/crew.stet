@@ -5,6 +5,7 @@ import ../../share/parts { Part }
 import ../../src/films { CrewPart, Holder, Invited, ShownFilm }
 import ../../src/invitations
 import ../../src/leaving
+import ../../src/requests
 import ./part_badge { PartIcon }
 
 pub view CrewCards(film: ShownFilm) {
@@ -27,16 +28,17 @@ view CrewCard(film: ShownFilm, entry: CrewPart) {
 }
 
 view Held(film: ShownFilm, part: Part, holder: Holder) {
-  fn dismiss() {
+  fn ask() {
     (film_id, person_id) = (copy film.id, copy holder.id)
-    detail = "They'll no longer see it. Their {part.work} will stay, for the next {part.name}."
+    detail = "They'll come off once you've both agreed, and will no longer see it. "
+      + "Their {part.work} will stay, for the next {part.name}."
     if await dialog.confirm(
-      "Take {holder.name} off the film?",
+      "Ask to take {holder.name} off the film?",
       detail,
-      accept: "Take off",
+      accept: "Ask",
       is_destructive: true,
     ) {
-      await Server.leaving.dismiss(film_id, person_id)
+      await Server.requests.ask(film_id, person_id)
     }
   }
 
@@ -44,9 +46,13 @@ view Held(film: ShownFilm, part: Part, holder: Holder) {
     <p class="holder">{holder.name}</p>
     if part == film.my_part {
       <LeaveButton film={film}/>
-    } else if holder.may_dismiss {
-      <button class="ghost small end" aria-label="Remove {holder.name}" on.click={await dismiss()}>
-        "Remove"
+    } else {
+      <button
+        class="ghost small end"
+        aria-label="Ask to remove the {part.name}"
+        on.click={await ask()}
+      >
+        "Ask to remove"
       </button>
     }
   </div>
