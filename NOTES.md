@@ -11,7 +11,7 @@ The brief is silent on these. Each says what the app does today.
 
 ## Rules that always hold
 Who may do what:
-- Only the people on a film can see anything in it. That goes for the site's staff too. Someone who is invited sees just its title, the part and who asked them.
+- Only the people on a film can see anything in it, including its requests. That goes for the site's staff too. Someone who is invited sees just its title, the part and who asked them.
 - Each of a scene's saved rows belongs to the film that it's filed under.
 - A film has at most one editor, one director and one composer.
 - No account ever has two parts on one film, even by leaving and coming back.
@@ -37,8 +37,9 @@ What's scored:
 - A film's frame rate is fixed when it's started, since all three parts are counted in it. Nothing changes its title either.
 - Anyone on a film can invite someone to a part that's open. An invitation isn't mailed. It waits on the invitee's first screen. Its address has to be ASCII, and capitals in it don't matter.
 - One person can have at most 30 invitations waiting for one address.
-- An account can add 10 MB a day, which is thousands of changes. After that it can only make changes that add nothing, such as leaving or deleting a film, until midnight UTC or a restart.
+- An account can add 10 MB a day, which is thousands of changes. After that it can only make changes that add nothing, such as leaving or deleting a film, until midnight UTC or a restart. So it can answer or withdraw a request, but can't make a new one.
 - Asking to take someone off needs three people on the film, and someone who is only invited doesn't count. There's at most one request about each person. Asking again changes nothing, and both of the others asking is agreement.
+- While a request waits, the person that it's about works as before, and can't answer or end it. The asker can withdraw it, and the third person can agree or decline. An answer to one that has ended changes nothing, even if the same person has asked again.
 - Someone who is taken off leaves their work as it was, and either of the two can invite them back to the same part.
 - Someone whose account is disabled is still on their films. They can be taken off like anyone else, and a request that they made still counts.
 - Anyone can leave a film, except the last person on it, who can delete it instead.

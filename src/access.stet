@@ -6,6 +6,7 @@ import server/private_rows { Private, Reader }
 import ../share/parts { Part }
 import ../share/plan { Plan }
 import ./invitations { Offer }
+import ./requests { RequestId }
 import ./state { Entry, Film, Invitation, Request, Scene, State }
 
 // Someone who is on a film. Only this module can make one, so an export can't skip the check.
@@ -76,6 +77,24 @@ pub fn request_about(db: State, crew: Crew, person_id: Str) -> Request? {
 pub fn side_of(crew: Crew, person_id: Str, request: Request) -> Side {
   if crew.user_id == request.asker_id { return :asker }
   if crew.user_id == person_id { :subject } else { :third }
+}
+
+// Fails unless that very request is still waiting, and they're on that side of it.
+pub fn check_side(db: State, crew: Crew, at: RequestId, side: Side) {
+  request = request_about(db, crew, at.person_id) else fail request_ended()
+  if request.id != at.id { fail request_ended() }
+  if side_of(crew, at.person_id, request) == side { return }
+  fail calls.forbidden(
+    if side is :asker {
+      "Only the person who asked can withdraw a request."
+    } else {
+      "Only the third person can answer a request, and not its asker or the one that it's about."
+    }
+  )
+}
+
+fn request_ended() -> calls.CallError {
+  calls.invalid("That request has ended, so nothing was changed.")
 }
 
 // ## Scenes

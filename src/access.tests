@@ -14,7 +14,7 @@ import ./leaving { holder_id }
 import ./main { play }
 import ./music { scored_scene }
 import ./people { id_of, invited }
-import ./requests { ask_about, take_off }
+import ./requests { ask_about, seen_request, take_off }
 import ./scenes { SceneId }
 import ./cut
 import ./films
@@ -49,6 +49,8 @@ test "an invitee, a former director and the site's staff can't tell what's in a 
   two_worlds.run(play, worlds => {
     session = scored_scene()
     (invitee, admin) = (joined("ivy"), signed_in("admin"))
+    ask_about(session.editor, session.at.film_id, :composer)
+    request = seen_request(session.director, session.at.film_id, :composer)
     session.director.send(Server.leaving.leave(session.at.film_id))
     invite(session.editor, session.at.film_id, :director, "ivy")
     _ = worlds.secretly(
@@ -63,6 +65,10 @@ test "an invitee, a former director and the site's staff can't tell what's in a 
     invitation_id = first_offer(invitee)
     for outsider in [copy invitee, copy session.director, copy admin, anonymous()] {
       _ = outsider.post_call(Server.invitations.withdraw(session.at.film_id, invitation_id))
+      _ = outsider.post_call(Server.requests.agree(request))
+      _ = outsider.post_call(Server.requests.decline(request))
+      _ = outsider.post_call(Server.requests.withdraw(request))
+      _ = outsider.post_call(Server.scenes.rename(session.at, Edit.of("The cellar", "Attic")))
       _ = outsider.post_call(Server.scenes.one(session.at))
       _ = outsider.post_call(Server.history.page(session.at, ""))
     }
@@ -141,6 +147,10 @@ fn set_up_users(name: Str) -> Customer {
   ask_about(director, sequel_id, :composer)
   dismissing = Server.requests.ask(sequel_id, holder_id(seconder, sequel_id, :composer))
   fill_scene(name, film_id, editor, director, composer)
+  ask_about(editor, film_id, :composer)
+  editor.send(Server.requests.withdraw(seen_request(editor, film_id, :composer)))
+  ask_about(editor, film_id, :composer)
+  director.send(Server.requests.decline(seen_request(director, film_id, :composer)))
 
   // In another, an invitation is ended in each way. Someone is taken off, and invited back.
   short_id = editor.send(Server.films.start("Short {name}", :fps_24, :editor))

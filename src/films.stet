@@ -4,11 +4,14 @@ import ../share/frames { FrameRate }
 import ../share/parts { Part }
 import ../share/words { Title }
 import ./access
-import ./access { Crew }
+import ./access { Crew, Side }
 import ./account
 import ./state { Film, Seat, State }
 
-pub data Holder { id: Text, name: Text }
+// A request to take someone off the film.
+pub data ShownRequest { id: Text, asker: Text, my_side: Side }
+
+pub data Holder { id: Text, name: Text, request: ShownRequest? }
 pub data Invited { id: Text, address: Text }
 pub type Filling = held(Holder) | invited(Invited) | open
 pub data CrewPart { part: Part, filling: Filling }
@@ -35,7 +38,8 @@ fn shown(db: State, crew: Crew) -> ShownFilm {
 
 pub fn filling_of(db: State, crew: Crew, part: Part) -> Filling {
   if db.holder_of(crew.film_id, part) is some(id) {
-    return :held(Holder { id, name: account.name_of(db, id) })
+    request = shown_request(db, crew, id)
+    return :held(Holder { id, name: account.name_of(db, id), request })
   }
 
   for (id, invitation) in access.invitations_from(db, crew) {
@@ -43,6 +47,15 @@ pub fn filling_of(db: State, crew: Crew, part: Part) -> Filling {
   }
 
   :open
+}
+
+fn shown_request(db: State, crew: Crew, person_id: Str) -> ShownRequest? {
+  request = try access.request_about(db, crew, person_id)
+  ShownRequest {
+    id: request.id,
+    asker: account.name_of(db, request.asker_id),
+    my_side: access.side_of(crew, person_id, request),
+  }
 }
 
 export query mine(user: User, db: State) -> List<ShownFilm> {

@@ -5,14 +5,18 @@ import ./invitations { accept_first, invite, team }
 import ./main { play }
 import ./requests { take_off }
 import ./state { sample_state }
-import ./films
+import ./films { Holder }
 
 with scenarios
 
-pub fn holder_id(viewer: TestClient, film_id: Str, part: Part) -> Text {
-  :held(holder) = viewer.send(Server.films.one(film_id)).crew[Int(part)].filling
+pub fn holder(viewer: TestClient, film_id: Str, part: Part) -> Holder {
+  :held(found) = viewer.send(Server.films.one(film_id)).crew[Int(part)].filling
     else panic("nobody has that part")
-  holder.id
+  found
+}
+
+pub fn holder_id(viewer: TestClient, film_id: Str, part: Part) -> Text {
+  holder(viewer, film_id, part).id
 }
 
 test "someone who leaves can come back in their own part, and in no other" {

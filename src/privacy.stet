@@ -21,6 +21,7 @@ import ./leaving
 import ./moments
 import ./music
 import ./requests
+import ./requests { RequestId }
 import ./scenes
 import ./scenes { SceneId, ShownScene }
 import ./state { Entry, Scene, State }
@@ -54,6 +55,9 @@ pub type Call =
   | withdraw(id: Text)
   | leave
   | ask(person_id: Text)
+  | agree(person_id: Text, id: Text)
+  | decline(person_id: Text, id: Text)
+  | withdraw_request(person_id: Text, id: Text)
   | delete_film
 
 fn make(edit db: State, edit tx: Tx, user: User, at: SceneId, call: Call) {
@@ -78,6 +82,9 @@ fn make(edit db: State, edit tx: Tx, user: User, at: SceneId, call: Call) {
     :withdraw(id) => invitations.withdraw(edit db, edit tx, at.film_id, id)
     :leave => leaving.leave(edit db, edit tx, at.film_id)
     :ask(person_id) => requests.ask(edit db, edit tx, at.film_id, person_id)
+    :agree(person_id, id) => requests.agree(edit db, edit tx, RequestId { film_id: at.film_id, person_id, id })
+    :decline(person_id, id) => requests.decline(edit db, edit tx, RequestId { film_id: at.film_id, person_id, id })
+    :withdraw_request(person_id, id) => requests.withdraw(edit db, edit tx, RequestId { film_id: at.film_id, person_id, id })
     :delete_film => leaving.delete_film(edit db, edit tx, at.film_id)
   }
 }

@@ -6,6 +6,10 @@ import ./access
 import ./leaving
 import ./state { Request, State }
 
+pub data RequestId { film_id: Text, person_id: Text, id: Text }
+
+pub fn RequestId.key(self) -> (Text, Text) { (@film_id, @person_id) }
+
 // If the other of the two has already asked, this agrees with them.
 export mutation ask(edit db: State, edit tx: Tx, film_id: Text, person_id: Text) {
   crew = access.writer(db, tx, film_id)
@@ -24,4 +28,19 @@ export mutation ask(edit db: State, edit tx: Tx, film_id: Text, person_id: Text)
       leaving.vacate(edit db, film_id, person_id)
     }
   }
+}
+
+export mutation agree(edit db: State, edit tx: Tx, at: RequestId) {
+  access.check_side(db, access.writer(db, tx, at.film_id), at, :third)
+  leaving.vacate(edit db, at.film_id, at.person_id)
+}
+
+export mutation decline(edit db: State, edit tx: Tx, at: RequestId) {
+  access.check_side(db, access.writer(db, tx, at.film_id), at, :third)
+  db.requests.remove(at.key())
+}
+
+export mutation withdraw(edit db: State, edit tx: Tx, at: RequestId) {
+  access.check_side(db, access.writer(db, tx, at.film_id), at, :asker)
+  db.requests.remove(at.key())
 }
