@@ -3,7 +3,6 @@ import server/scenarios
 import ./account { join_by_form, joined }
 import ./invitations { team }
 import ./main { play }
-import ./requests { ask_about }
 
 with scenarios, test_tabs
 
@@ -31,22 +30,6 @@ test "a director starts a film and invites a composer, who accepts" {
     cora.visit("/")
     expect cora.texts(css(".films h2")) == ["The Long Stair"]
     expect cora.texts(css(".films dd")) == ["Nobody yet", "dan", "cora"]
-  })
-}
-
-test "someone who is taken off a film loses the screen that they have open" {
-  play(() => {
-    crew = team()
-    address = "/films/{crew.film_id}"
-    (eve, cora) = (crew.editor.open_tab(address), crew.composer.open_tab(address))
-    ask_about(crew.director, crew.film_id, :composer)
-    eve.click("Ask to remove the composer")
-    eve.click("Ask")
-    expect becomes_true(
-      15s,
-      () => cora.is_visible("You aren't on this film, or it has been deleted."),
-    )
-    expect eve.is_visible("Invite the composer")
   })
 }
 

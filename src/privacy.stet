@@ -82,9 +82,12 @@ fn make(edit db: State, edit tx: Tx, user: User, at: SceneId, call: Call) {
     :withdraw(id) => invitations.withdraw(edit db, edit tx, at.film_id, id)
     :leave => leaving.leave(edit db, edit tx, at.film_id)
     :ask(person_id) => requests.ask(edit db, edit tx, at.film_id, person_id)
-    :agree(person_id, id) => requests.agree(edit db, edit tx, RequestId { film_id: at.film_id, person_id, id })
-    :decline(person_id, id) => requests.decline(edit db, edit tx, RequestId { film_id: at.film_id, person_id, id })
-    :withdraw_request(person_id, id) => requests.withdraw(edit db, edit tx, RequestId { film_id: at.film_id, person_id, id })
+    :agree(person_id, id) =>
+      requests.agree(edit db, edit tx, RequestId { film_id: at.film_id, person_id, id })
+    :decline(person_id, id) =>
+      requests.decline(edit db, edit tx, RequestId { film_id: at.film_id, person_id, id })
+    :withdraw_request(person_id, id) =>
+      requests.withdraw(edit db, edit tx, RequestId { film_id: at.film_id, person_id, id })
     :delete_film => leaving.delete_film(edit db, edit tx, at.film_id)
   }
 }

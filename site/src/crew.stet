@@ -30,7 +30,7 @@ view CrewCard(film: ShownFilm, entry: CrewPart) {
 view Held(film: ShownFilm, part: Part, holder: Holder) {
   fn ask() {
     (film_id, person_id) = (copy film.id, copy holder.id)
-    detail = "They'll come off once you've both agreed, and will no longer see it. "
+    detail = "They'll come off once the third person agrees, and will no longer see it. "
       + "Their {part.work} will stay, for the next {part.name}."
     if await dialog.confirm(
       "Ask to take {holder.name} off the film?",
@@ -46,7 +46,7 @@ view Held(film: ShownFilm, part: Part, holder: Holder) {
     <p class="holder">{holder.name}</p>
     if part == film.my_part {
       <LeaveButton film={film}/>
-    } else {
+    } else if holder.request is none {
       <button
         class="ghost small end"
         aria-label="Ask to remove the {part.name}"

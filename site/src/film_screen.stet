@@ -4,6 +4,7 @@ import ../../src/scenes
 import ./crew { CrewCards }
 import ./layout { Shell }
 import ./part_badge { MyPart }
+import ./request_list { RequestList }
 import ./scene_list { SceneList }
 
 view FilmScreen(film_id: Text) at "/films/{film_id}" in Shell {
@@ -21,6 +22,7 @@ view FilmScreen(film_id: Text) at "/films/{film_id}" in Shell {
       <MyPart part={@film.my_part}/>
     </header>
     <CrewCards film={@film}/>
+    <RequestList film={@film}/>
     <section>
       <h2>"Scenes"</h2>
       <SceneList film_id={film_id} scenes={@scene_list}/>
