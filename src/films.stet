@@ -42,11 +42,9 @@ pub fn filling_of(db: State, crew: Crew, part: Part) -> Filling {
     return :held(Holder { id, name: account.name_of(db, id), request })
   }
 
-  for (id, invitation) in access.invitations_from(db, crew) {
-    if invitation.part == part { return :invited(Invited { id, address: invitation.address }) }
-  }
-
-  :open
+  (id, invitation) =
+    access.invitations_from(db, crew).first_where(it => it.1.part == part) else return :open
+  :invited(Invited { id, address: invitation.address })
 }
 
 fn shown_request(db: State, crew: Crew, person_id: Str) -> ShownRequest? {

@@ -24,7 +24,7 @@ import ./requests
 import ./requests { RequestId }
 import ./scenes
 import ./scenes { SceneId, ShownScene }
-import ./state { Entry, Scene, State }
+import ./state { Entry, Request, Scene, State }
 
 // This doesn't call `part_of`, or a mistake there would change the rule along with the code.
 fn is_on_film(db: State, user_id: Str, film_id: Str) -> Bool {
@@ -149,13 +149,14 @@ fn ask(db: State, user: User, question: Question) -> Answer {
   }
 }
 
-// A scene's row in one of the private tables, or none to remove it.
+// A scene's row in one of the private tables, or a request on its film. It's none to remove it.
 pub type Secret =
   | scene(Private<Scene>?)
   | cut(Private<List<Shot>>?)
   | marks(Private<List<Mark>>?)
   | cue(Private<Cue>?)
   | entry(id: Text, row: Private<Entry>?)
+  | request(person_id: Text, row: Request?)
 
 fn rewrite(edit db: State, at: SceneId, secret: Secret) {
   match secret {
@@ -169,11 +170,14 @@ fn rewrite(edit db: State, at: SceneId, secret: Secret) {
     :cue(none) => db.cues.remove(at.key())
     :entry(id, some(row)) => db.history.put((at.film_id, at.scene_id, id), row)
     :entry(id, none) => db.history.remove((at.film_id, at.scene_id, id))
+    :request(person_id, some(row)) => db.requests.put((at.film_id, person_id), row)
+    :request(person_id, none) => db.requests.remove((at.film_id, person_id))
   }
 }
 
-// Adding, changing or removing anything in a scene makes no difference to what an outsider is sent.
-pub fn hidden_scene_changes_no_answer(
+// Adding, changing or removing a request, or anything in a scene, makes no difference to what an
+// outsider is sent.
+pub fn hidden_row_changes_no_answer(
   edit db: State,
   user: User,
   question: Question,
