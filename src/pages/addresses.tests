@@ -1,11 +1,13 @@
 // Telling apart two people who have the same name.
 import test_tabs { becomes_true, BrowserTab, css }
-import server/scenarios
+import server/scenarios { kill, start }
+import ../../share/beats { Hundredths }
 import ../account { joined_at }
 import ../invitations { accept_first, invite }
+import ../leaving
 import ../main { play }
 import ../music { set_tempo }
-import ../requests { take_off }
+import ../requests { ask_about, take_off }
 import ../scenes { empty_scene, Session }
 import ./reading { open_scene }
 
@@ -38,5 +40,54 @@ test "a second account with the composer's name is told from her by its address"
     expect lines[1].contains("90 BPM") and lines[1].contains("cora@example.com")
     card = copy dan.open_tab("/films/{film_id}").texts(css(".crew li"))[2]
     expect card.contains("Cora") and card.contains("eve2@example.com")
+  })
+}
+
+// People choose their own names, so one can be anything that would pass for someone else.
+table Alias | text: Str {
+  composer  | "Cora"
+  director  | "Dan"
+  address   | "Cora cora@example.com"
+}
+
+// How a composer gives way to the next.
+data Handover { next: Alias, is_by_choice: Bool, has_restart: Bool }
+type Handovers = List<Handover> where it.size <= 3
+
+test "whatever people call themselves, each line, card and request has their own address" (
+  handovers: Handovers,
+) {
+  set_time_limit(5m)
+  play(() => {
+    var session = empty_scene(), newest_first: List<Text> = ["cora@example.com"]
+    (eve, dan, film_id) = (copy session.editor, copy session.director, copy session.at.film_id)
+    set_tempo(session, 90)
+    for i, handover in handovers {
+      if handover.is_by_choice {
+        session.composer.send(Server.leaving.leave(film_id))
+      } else {
+        take_off(eve, dan, film_id, :composer)
+      }
+
+      if handover.has_restart {
+        kill()
+        start([])
+      }
+
+      invite(dan, film_id, :composer, "next{i}")
+      session.composer = joined_at("Next{i}", handover.next.text)
+      accept_first(session.composer)
+      set_tempo(session, Hundredths.units(10_000 + i))
+      newest_first.insert(0, "next{i}@example.com")
+    }
+
+    ask_about(session.composer, film_id, :director)
+    tab = open_scene(eve, session)
+    expect history_of(tab).size == newest_first.size
+    expect tab.texts(css(".history .address")) == newest_first
+    tab.visit("/films/{film_id}")
+    composer = copy newest_first[0]
+    expect tab.texts(css(".crew .address")) == ["eve@example.com", "dan@example.com", composer]
+    expect tab.texts(css(".request .address")) == [composer, "dan@example.com"]
   })
 }
