@@ -11,7 +11,7 @@ The brief is silent on these. Each says what the app does today.
 
 ## Rules that always hold
 Who may do what:
-- Only the people on a film can see anything in it, including its requests. That goes for the site's staff too. Someone who is invited sees just its title, the part and who asked them.
+- Only the people on a film can see anything in it, including its requests, or learn an address from it. That goes for the site's staff too. Someone who is invited sees just its title, the part and the name of who asked them.
 - Each of a scene's saved rows belongs to the film that it's filed under.
 - A film has at most one editor, one director and one composer.
 - No account ever has two parts on one film, even by leaving and coming back.
@@ -21,7 +21,7 @@ Who may do what:
 - When anyone comes off a film, all its requests end, so nobody's asking counts for a later crew.
 - Only the editor changes the shots, only the director changes the moments, and only the composer changes the music.
 - Nobody's work is deleted with a film while anyone else is still on it. A deleted film leaves nothing behind.
-- Every change to the shots, the moments or the music adds a line to its scene's history, with the name and part of whoever made it. No line is ever rewritten.
+- Every change to the shots, the moments or the music adds a line to its scene's history, with the name, address and part of whoever made it. No line is ever rewritten.
 - Only the editor's changes flag a hit as lost, and a flag only comes or goes with a line of history.
 
 What's scored:
@@ -43,6 +43,7 @@ What's scored:
 - Someone who is taken off leaves their work as it was, and either of the two can invite them back to the same part.
 - Someone whose account is disabled is still on their films. They can be taken off like anyone else, and a request that they made still counts.
 - Anyone can leave a film, except the last person on it, who can delete it instead.
+- A person's address is shown with their name on the crew's cards, in a request and on each line of history, even once they've left. It's shown in lower case. The list of films and a lost hit's flag have only names.
 - Frames are counted from 0. A moment's frame is counted from the start of its untrimmed shot.
 - Timecodes count from the start of the scene, and are never drop-frame.
 - Anyone on a film can add a scene, rename it or put it aside. A scene is never deleted by itself, since it holds all three people's work.

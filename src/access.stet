@@ -5,6 +5,7 @@ import server/backend { Tx, User }
 import server/private_rows { Private, Reader }
 import ../share/parts { Part }
 import ../share/plan { Plan }
+import ./account
 import ./invitations { Offer }
 import ./requests { RequestId }
 import ./state { Entry, Film, Invitation, Request, Scene, State }
@@ -58,6 +59,25 @@ pub fn films_of(db: State, user: User) -> List<Crew> {
 
 pub fn film(db: State, crew: Crew) -> Film {
   db.films.get(crew.film_id) else panic("a film's seats are removed with it")
+}
+
+// Someone who is or was on a film, as its crew see them. Two can have one name, but not one
+// address.
+pub data Person { name: Text, address: Text }
+
+// Whether this is that very account, which is or was on that film.
+pub spec fn Person.is_account(self, db: State, film_id: Str, user_id: Str) -> Bool {
+  db.seats.row((film_id, user_id)) is not none
+    and @name == (db.names.row(user_id) else "")
+    and @address == db.addresses.row(user_id)
+}
+
+pub fn person(db: State, crew: Crew, user_id: Str) -> Person {
+  claim result.is_account(db, crew.film_id, user_id)
+
+  if not db.seats.has((crew.film_id, user_id)) { panic("a seat lasts as long as its film") }
+  address = db.addresses.get(user_id) else panic("whoever has a seat has their address noted")
+  Person { name: account.name_of(db, user_id), address }
 }
 
 // ## Requests to take someone off

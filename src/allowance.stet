@@ -30,11 +30,12 @@ fn used_today(db: State, user_id: Str, now: Moment) -> Int {
 }
 
 fn growth(before: State, after: State) -> Int {
-  // A new table won't compile until it's listed here. The two that are left out have a row for each
-  // account.
+  // A new table won't compile until it's listed here. The three that are left out have at most a
+  // row for each account.
   State {
     names: _,
     usage: _,
+    addresses: _,
     films,
     seats,
     invitations,

@@ -106,7 +106,7 @@ fn Stage.screens(self) -> List<List<Text>> {
   @people.map(person => person.send(Server.films.mine()).flat_map(film => {
     film.crew.map(entry => {
       :held(holder) = entry.filling else return Text("open")
-      Text("{holder.name}, {holder.request?.asker else "nobody"} asks")
+      Text("{holder.person.name}, {holder.request?.asker.name else "nobody"} asks")
     })
   }))
 }

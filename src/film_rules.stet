@@ -1,5 +1,6 @@
 // What each of `State.rules` tests. Each function says whether a change from `before` to `after`
 // keeps its rule.
+import server/members { Members }
 import server/private_rows
 import ./state { max_invitations, State }
 
@@ -66,6 +67,17 @@ pub fn requests_end_with_crew(before: State, after: State) -> Bool {
   after.seats.all_changes(before.seats, ((film_id, person_id), _, _) => {
     after.part_of(film_id, person_id) is not none or after.requests.count_under(film_id) == 0
   })
+}
+
+pub fn addresses_are_true(before: State, after: State, everyone: Members) -> Bool {
+  after.addresses.all_changes(
+    before.addresses,
+    (id, _, address) => address == state.address_of(everyone, id),
+  )
+    and after.seats.all_changes(
+      before.seats,
+      (key, old_seat, _) => old_seat is not none or after.addresses.has(key.1),
+    )
 }
 
 pub fn only_crew_invites(before: State, after: State, user_id: Str) -> Bool {

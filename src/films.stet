@@ -4,14 +4,14 @@ import ../share/frames { FrameRate }
 import ../share/parts { Part }
 import ../share/words { Title }
 import ./access
-import ./access { Crew, Side }
-import ./account
+import ./access { Crew, Person, Side }
+import ./addresses
 import ./state { Film, Seat, State }
 
 // A request to take someone off the film.
-pub data ShownRequest { id: Text, asker: Text, my_side: Side }
+pub data ShownRequest { id: Text, asker: Person, my_side: Side }
 
-pub data Holder { id: Text, name: Text, request: ShownRequest? }
+pub data Holder { id: Text, person: Person, request: ShownRequest? }
 pub data Invited { id: Text, address: Text }
 pub type Filling = held(Holder) | invited(Invited) | open
 pub data CrewPart { part: Part, filling: Filling }
@@ -39,7 +39,7 @@ fn shown(db: State, crew: Crew) -> ShownFilm {
 pub fn filling_of(db: State, crew: Crew, part: Part) -> Filling {
   if db.holder_of(crew.film_id, part) is some(id) {
     request = shown_request(db, crew, id)
-    return :held(Holder { id, name: account.name_of(db, id), request })
+    return :held(Holder { id, person: access.person(db, crew, id), request })
   }
 
   (id, invitation) =
@@ -51,7 +51,7 @@ fn shown_request(db: State, crew: Crew, person_id: Str) -> ShownRequest? {
   request = try access.request_about(db, crew, person_id)
   ShownRequest {
     id: request.id,
-    asker: account.name_of(db, request.asker_id),
+    asker: access.person(db, crew, request.asker_id),
     my_side: access.side_of(crew, person_id, request),
   }
 }
@@ -80,5 +80,6 @@ export mutation start(
   id = tx.new_id()
   db.films.insert(id, Film { title, rate, starter_id: tx.user_id })
   db.seats.insert((id, tx.user_id), Seat { part })
+  addresses.note(edit db, tx.members, tx.user_id)
   id
 }

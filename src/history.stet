@@ -5,6 +5,7 @@ import server/private_rows { Private }
 import ../share/parts { Part }
 import ../share/plan { lost_hits, Mark, Plan }
 import ./access
+import ./access { Person }
 import ./account
 import ./scenes { SceneId }
 import ./state { Entry, Loss, State }
@@ -78,7 +79,7 @@ fn still_stands(loss: Loss, before: Plan, after: Plan) -> Bool {
 pub data Change {
   key id: Text,
   time: Moment,
-  name: Text,
+  writer: Person,
   part: Part,
   summary: Text,
   lost: List<Text>,
@@ -95,7 +96,8 @@ export query page(user: User, db: State, at: SceneId, cursor: Text) -> Changes {
   _ = access.scene(db, crew, at.scene_id)
   found = db.history.all().under(at.key()).reversed().page(cursor, page_size, (key, stored) => {
     Entry { time, user_id, part, summary, lost, gained } = try access.entry(crew, stored)
-    Change { id: key.2, time, name: account.name_of(db, user_id), part, summary, lost, gained }
+    writer = access.person(db, crew, user_id)
+    Change { id: key.2, time, writer, part, summary, lost, gained }
   })
 
   Changes { newest_first: found.items, older: found.next }

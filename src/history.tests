@@ -26,7 +26,7 @@ test "a trim's lost and gained hits are recorded, and last through a restart" {
     kill()
     start([])
     change = latest(session)
-    expect "{change.name} {change.summary}" == "Eve trimmed “Hall” from 100 to 94 frames"
+    expect "{change.writer.name} {change.summary}" == "Eve trimmed “Hall” from 100 to 94 frames"
     expect change.lost == ["She looks", "Door slams"] and change.gained == ["Bulb bursts"]
     expect losses(session) == ["She looks", "Door slams"]
   })

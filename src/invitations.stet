@@ -5,6 +5,7 @@ import email { Email }
 import server/backend { Tx, User }
 import ../share/parts { Part }
 import ./access
+import ./addresses
 import ./films
 import ./state { database, Invitation, max_invitations, Seat, State }
 
@@ -18,7 +19,7 @@ export query mine(user: User) -> List<Offer> {
 export mutation send(edit db: State, edit tx: Tx, film_id: Text, part: Part, to: Email) {
   crew = access.writer(db, tx, film_id)
   match films.filling_of(db, crew, part) {
-    :held(holder) => fail calls.invalid("{holder.name} is already the {part.name}.")
+    :held(holder) => fail calls.invalid("{holder.person.name} is already the {part.name}.")
     :invited(other) =>
       fail calls.invalid("{other.address} has already been invited as {part.name}.")
     :open => {}
@@ -54,6 +55,7 @@ export mutation accept(edit db: State, edit tx: Tx, film_id: Text, id: Text) {
 
   db.invitations.remove((film_id, id))
   db.seats.put((film_id, tx.user_id), Seat { part: invitation.part })
+  addresses.note(edit db, tx.members, tx.user_id)
 }
 
 export mutation decline(edit db: State, edit tx: Tx, film_id: Text, id: Text) {

@@ -28,7 +28,7 @@ pub fn take_off(asker: TestClient, third: TestClient, film_id: Str, part: Part) 
 fn waiting(viewer: TestClient, film_id: Str) -> List<Text> {
   viewer.send(Server.films.one(film_id)).crew.filter_map(entry => {
     :held(about) = entry.filling else return none
-    some(Text("{(try about.request).asker} about {about.name}"))
+    some(Text("{(try about.request).asker.name} about {about.person.name}"))
   })
 }
 

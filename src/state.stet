@@ -98,7 +98,9 @@ pub type State {
   pub cues: store.Table<(Text, Text), Private<Cue>> = store.Table(),
   pub history: store.Table<(Text, Text, Text), Private<Entry>> = store.Table(),  // and by id
 
-  pub usage: store.Table<Text, Usage, store.Unsaved> = store.Table(),  // by user id
+  // These are by user id.
+  pub usage: store.Table<Text, Usage, store.Unsaved> = store.Table(),
+  pub addresses: store.Table<Text, Text, store.Unsaved> = store.Table(),
 }
 
 pub State is store.Tables
@@ -203,6 +205,7 @@ pub State is saved_state.Stored {
       cues: _,
       history: _,
       usage: _,
+      addresses: _,
     } = after
 
     user_id = copy tx.user_id
@@ -253,6 +256,12 @@ pub State is saved_state.Stored {
       film_rules.requests_end_with_crew(before, after),
     )
     proved require kept_crews
+
+    kept_addresses = tx.keeps_rule(
+      "whoever gets onto a film has their own address noted",
+      film_rules.addresses_are_true(before, after, tx.members),
+    )
+    proved require kept_addresses
 
     kept_invitations = tx.keeps_rule(
       "only a film's crew can invite someone to it, in their own name",

@@ -155,6 +155,16 @@ test "someone who was never on a film can't be marked as having left it" {
     .contains("by choice")
 }
 
+// With no accounts, everyone's true address is "".
+test "whoever gets onto a film has their own address noted" {
+  expect refusal("eve", db => db.addresses.put("eve", "")) == ""
+  expect refusal("eve", db => db.addresses.put("eve", "cora@example.com")).contains("own address")
+  expect refusal("mal", db => {
+    db.films.put("next", Film { title: "Next", rate: :fps_24, starter_id: "mal" })
+    db.seats.put(("next", "mal"), Seat { part: :editor })
+  }).contains("own address")
+}
+
 test "a film keeps its frame rate and its starter" {
   film = Film { title: "Stair", rate: :fps_24, starter_id: "eve" }
   changed = each(Film { ..film, rate: :fps_25 }, Film { ..film, starter_id: "dan" })
@@ -209,6 +219,7 @@ test "whoever starts a film is its starter, and is on it" {
   refused = refusal("mal", db => {
     db.films.put("next", Film { title: "Next", rate: :fps_24, starter_id })
     if takes_seat { db.seats.put(("next", "mal"), Seat { part: :editor }) }
+    db.addresses.put("mal", "")
   })
 
   expect if starter_id == "mal" and takes_seat {

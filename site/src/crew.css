@@ -5,3 +5,5 @@ h3 small { font-weight: normal }
 .row { min-height: 2.25rem }
 .holder { flex: 1; font-weight: 500; overflow-wrap: anywhere }
 form > div { flex: 1; min-width: 0 }
+.person { flex: 1; min-width: 0 }
+.person p { margin: 0 }

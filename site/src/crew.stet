@@ -7,6 +7,7 @@ import ../../src/invitations
 import ../../src/leaving
 import ../../src/requests
 import ./part_badge { PartIcon }
+import ./person { Address }
 
 pub view CrewCards(film: ShownFilm) {
   <ul class="crew">
@@ -33,7 +34,7 @@ view Held(film: ShownFilm, part: Part, holder: Holder) {
     detail = "They'll come off once the third person agrees, and will no longer see it. "
       + "Their {part.work} will stay, for the next {part.name}."
     if await dialog.confirm(
-      "Ask to take {holder.name} off the film?",
+      "Ask to take {holder.person.name}, the {part.name}, off the film?",
       detail,
       accept: "Ask",
       is_destructive: true,
@@ -43,7 +44,10 @@ view Held(film: ShownFilm, part: Part, holder: Holder) {
   }
 
   <div class="row">
-    <p class="holder">{holder.name}</p>
+    <div class="person">
+      <p class="holder">{holder.person.name}</p>
+      <Address person={holder.person}/>
+    </div>
     if part == film.my_part {
       <LeaveButton film={film}/>
     } else if holder.request is none {

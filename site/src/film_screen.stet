@@ -21,8 +21,8 @@ view FilmScreen(film_id: Text) at "/films/{film_id}" in Shell {
       </hgroup>
       <MyPart part={@film.my_part}/>
     </header>
-    <CrewCards film={@film}/>
     <RequestList film={@film}/>
+    <CrewCards film={@film}/>
     <section>
       <h2>"Scenes"</h2>
       <SceneList film_id={film_id} scenes={@scene_list}/>

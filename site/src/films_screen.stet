@@ -64,7 +64,7 @@ view FilmCard(film: ShownFilm) {
         for entry in film.crew key entry.part {
           <dt>{entry.part.title}</dt>
           match entry.filling {
-            :held(holder) => <dd>{holder.name}</dd>
+            :held(holder) => <dd>{holder.person.name}</dd>
             :invited(_) => <dd class="muted">"Invited"</dd>
             :open => <dd class="muted">"Nobody yet"</dd>
           }

@@ -4,6 +4,7 @@ import ../../src/history { Change }
 import ../../src/scenes { SceneId }
 import ./layout { Empty }
 import ./part_badge { PartIcon }
+import ./person { Address, Name }
 
 pub view HistoryPanel(at: SceneId) {
   var cursor = ""
@@ -35,14 +36,17 @@ view ChangeRow(change: Change) {
       <PartIcon part={change.part}/>
     </span>
     <div>
-      <p class="what"><strong>{change.name}</strong>" {change.summary}"</p>
+      <p class="what"><Name person={change.writer}/>" {change.summary}"</p>
       if not change.lost.is_empty() {
         <p class="effect verdict-lost">"Lost {change.lost.join(", ")}"</p>
       }
       if not change.gained.is_empty() {
         <p class="effect verdict-hit">"Gained {change.gained.join(", ")}"</p>
       }
-      <small><RelativeTime at={change.time} is_past={true}/></small>
+      <div class="signature">
+        <Address person={change.writer}/>
+        <small><RelativeTime at={change.time} is_past={true}/></small>
+      </div>
     </div>
   </li>
 }

@@ -3,6 +3,7 @@ import widgets/dialog
 import ../../share/parts { Part }
 import ../../src/films { Holder, ShownFilm, ShownRequest }
 import ../../src/requests { RequestId }
+import ./person { Address, Name }
 
 pub view RequestList(film: ShownFilm) {
   for entry in film.crew key entry.part {
@@ -16,7 +17,7 @@ pub view RequestList(film: ShownFilm) {
 view RequestRow(at: RequestId, part: Part, holder: Holder, request: ShownRequest) {
   fn agree() {
     if await dialog.confirm(
-      "Take {holder.name} off the film?",
+      "Take {holder.person.name}, the {part.name}, off the film?",
       "They'll no longer see it. Their {part.work} will stay, for the next {part.name}.",
       accept: "Take off",
       is_destructive: true,
@@ -28,8 +29,10 @@ view RequestRow(at: RequestId, part: Part, holder: Holder, request: ShownRequest
   <div class="request card row" role="status">
     <div>
       <p>
-        <strong>{request.asker}</strong> " has asked to take " <strong>{holder.name}</strong>
-        " off the film."
+        <Name person={request.asker}/> " (" <Address person={request.asker}/>
+        ") has asked to take "
+        <Name person={holder.person}/> " (" <Address person={holder.person}/>
+        ") off the film."
       </p>
       <small>
         match request.my_side {

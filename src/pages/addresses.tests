@@ -91,3 +91,24 @@ test "whatever people call themselves, each line, card and request has their own
     expect tab.texts(css(".request .address")) == [composer, "dan@example.com"]
   })
 }
+
+test "a long address fits a phone, on a card, in a request and in the history" {
+  play(() => {
+    session = empty_scene()
+    (dan, film_id, mailbox) = (copy session.director, copy session.at.film_id, "w".repeat(64))
+    session.composer.send(Server.leaving.leave(film_id))
+    invite(dan, film_id, :composer, mailbox)
+    composer = joined_at(mailbox, "Cora")
+    accept_first(composer)
+    set_tempo(Session { ..session, composer }, 100)
+    ask_about(session.editor, film_id, :composer)
+
+    tab = open_scene(dan, session)
+    tab.resize(360, 740)
+    expect history_of(tab)[0].contains(mailbox)
+    expect not tab.overflows_horizontally(css("html"))
+    tab.visit("/films/{film_id}")
+    expect tab.count(css(".address", text: "{mailbox}@example.com")) == 2
+    expect not tab.overflows_horizontally(css("html"))
+  })
+}

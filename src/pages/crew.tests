@@ -24,7 +24,8 @@ test "all three see a request, and once it's agreed its subject loses the screen
     eve.click("Ask")
     wait(1s)
     for tab in [copy eve, copy dan, copy cora] {
-      expect requests_on(tab) == ["Eve has asked to take Cora off the film."]
+      expect requests_on(tab)
+        == ["Eve (eve@example.com) has asked to take Cora (cora@example.com) off the film."]
     }
 
     expect eve.texts(css(".request button")) == ["Withdraw"]
@@ -49,7 +50,8 @@ test "a request is declined, and the next is withdrawn" {
     expect requests_on(dan).is_empty()
     dan.click("Ask to remove the composer")
     dan.click("Ask")
-    expect requests_on(dan) == ["Dan has asked to take Cora off the film."]
+    expect requests_on(dan)
+      == ["Dan (dan@example.com) has asked to take Cora (cora@example.com) off the film."]
     dan.click("Withdraw the request about the composer")
     expect requests_on(dan).is_empty() and dan.count(css(".holder")) == 3
   })
