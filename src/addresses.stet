@@ -12,6 +12,14 @@ pub fn note(edit db: State, everyone: Members, user_id: Str) {
 pub fn load() {
   database.change(rules.no_caller(), (db, tx) => {
     tx.allow_when_full()
-    for (_, user_id) in db.seats.all().keys() { note(edit db, tx.members, user_id) }
+    spec before = db.addresses
+    for (_, user_id) in db.seats.all().keys() {
+      invariant every id: Text {
+        db.addresses.row(id) == before.row(id)
+          or db.addresses.row(id) == state.address_of(tx.members, id)
+      }
+
+      note(edit db, tx.members, user_id)
+    }
   })
 }

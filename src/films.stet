@@ -25,6 +25,18 @@ pub data ShownFilm {
   crew: List<CrewPart>,
 }
 
+// Whether it shows who has that part, and the request about them exactly if there is one.
+spec fn Holder.is_as_saved(self, db: State, film_id: Str, part: Part) -> Bool {
+  is_request_true = match (@request, db.requests.row((film_id, @id))) {
+    (none, none) => true
+    (some(sent), some(saved)) =>
+      sent.id == saved.id and sent.asker.is_account(db, film_id, saved.asker_id)
+    else => false
+  }
+
+  db.part_of(film_id, @id) == part and @person.is_account(db, film_id, @id) and is_request_true
+}
+
 fn shown(db: State, crew: Crew) -> ShownFilm {
   film = access.film(db, crew)
   ShownFilm {
@@ -67,6 +79,12 @@ export query mine(user: User, db: State) -> List<ShownFilm> {
 }
 
 export query one(user: User, db: State, film_id: Text) -> ShownFilm {
+  claim if succeeds {
+    every entry in result.crew {
+      if entry.filling is :held(holder) { holder.is_as_saved(db, film_id, entry.part) }
+    }
+  }
+
   shown(db, access.viewer(db, user, film_id))
 }
 

@@ -92,13 +92,23 @@ pub data Changes { newest_first: List<Change>, older: Text? }
 const page_size = 20
 
 export query page(user: User, db: State, at: SceneId, cursor: Text) -> Changes {
+  claim if succeeds {
+    every line in result.newest_first {
+      db.saved_entry((at.film_id, at.scene_id, line.id)) is some(entry)
+        and line.writer.is_account(db, at.film_id, entry.user_id)
+    }
+  }
+
   crew = access.viewer(db, user, at.film_id)
   _ = access.scene(db, crew, at.scene_id)
   found = db.history.all().under(at.key()).reversed().page(cursor, page_size, (key, stored) => {
-    Entry { time, user_id, part, summary, lost, gained } = try access.entry(crew, stored)
-    writer = access.person(db, crew, user_id)
-    Change { id: key.2, time, writer, part, summary, lost, gained }
+    some((copy key.2, try access.entry(crew, stored)))
   })
 
-  Changes { newest_first: found.items, older: found.next }
+  newest_first = found.items.map(((id, entry)) => {
+    Entry { time, user_id, part, summary, lost, gained } = entry
+    Change { id, time, writer: access.person(db, crew, user_id), part, summary, lost, gained }
+  })
+
+  Changes { newest_first, older: found.next }
 }

@@ -114,12 +114,7 @@ pub fn outsider_is_always_told_the_same(
 // ## Queries about anything else
 
 // `scenes.list` isn't here, since a proof can't compare two of its walks. It has a claim instead.
-pub type Question =
-  | my_films
-  | film(id: Text)
-  | scene(at: SceneId)
-  | history(at: SceneId, cursor: Text)
-  | offers(address: Text)
+pub type Question = my_films | film(id: Text) | scene(at: SceneId) | offers(address: Text)
 
 type Answer =
   | films(List<ShownFilm>)
@@ -144,7 +139,6 @@ fn ask(db: State, user: User, question: Question) -> Answer {
     :my_films => :films(films.mine(user, db))
     :film(id) => :film(films.one(user, db, id))
     :scene(at) => :scene(scenes.one(user, db, at))
-    :history(at, cursor) => :history(history.page(user, db, at, cursor))
     :offers(address) => :offers(access.offers_to(db, address))
   }
 }
@@ -188,11 +182,83 @@ pub fn hidden_row_changes_no_answer(
 
   if is_on_film(db, user.id, at.film_id) { return proof_only(true) }
 
-  // A proof can't tell that a walk finds the same rows in a table that has changed.
-  if (question, secret) is (:history(_, _), :entry(_, _)) { return proof_only(true) }
-
   before = answer(db, user, question)
   rewrite(edit db, at, secret)
   after = answer(db, user, question)
+  proof_only(identical(before, after))
+}
+
+// Nor does someone's address, unless they are or were on one of the asker's films.
+pub fn strangers_address_changes_no_answer(
+  edit db: State,
+  user: User,
+  question: Question,
+  person_id: Text,
+  address: Text,
+) -> ProofOnly<Bool> fails nothing {
+  proved require is_stranger(db, user.id, person_id)
+  claim result
+
+  before = answer(db, user, question)
+  db.addresses.put(person_id, address)
+  after = answer(db, user, question)
+  prove if question is :my_films { identical(before, after) }
+  prove if question is :film(_) { identical(before, after) }
+  proof_only(identical(before, after))
+}
+
+spec fn is_stranger(db: State, user_id: Str, person_id: Str) -> Bool {
+  every film_id: Text {
+    not is_on_film(db, user_id, film_id) or not db.seats.has((film_id, person_id))
+  }
+}
+
+// ## The same for a scene's history
+// One proof of this with the other questions takes too long to find.
+
+fn history_of(db: State, user: User, at: SceneId, cursor: Text) -> Answer {
+  Answer.history(history.page(user, db, at, cursor)) catch failure {
+    match failure {
+      CallError(refusal) => :refused(refusal)
+      error.Error(fault) => :failed(fault)
+    }
+  }
+}
+
+pub fn hidden_row_changes_no_history(
+  edit db: State,
+  user: User,
+  asked: SceneId,
+  cursor: Text,
+  at: SceneId,
+  secret: Secret,
+) -> ProofOnly<Bool> fails nothing {
+  claim result
+
+  if is_on_film(db, user.id, at.film_id) { return proof_only(true) }
+
+  // A proof can't tell that a walk finds the same rows in a table that has changed.
+  if secret is :entry(_, _) { return proof_only(true) }
+
+  before = history_of(db, user, asked, cursor)
+  rewrite(edit db, at, secret)
+  after = history_of(db, user, asked, cursor)
+  proof_only(identical(before, after))
+}
+
+pub fn strangers_address_changes_no_history(
+  edit db: State,
+  user: User,
+  asked: SceneId,
+  cursor: Text,
+  person_id: Text,
+  address: Text,
+) -> ProofOnly<Bool> fails nothing {
+  proved require is_stranger(db, user.id, person_id)
+  claim result
+
+  before = history_of(db, user, asked, cursor)
+  db.addresses.put(person_id, address)
+  after = history_of(db, user, asked, cursor)
   proof_only(identical(before, after))
 }

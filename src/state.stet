@@ -174,6 +174,10 @@ pub spec fn State.saved_scene(self, key: (Text, Text)) -> Scene? {
   @scenes.row(key)?.read(private_rows.read_as(key.0))
 }
 
+pub spec fn State.saved_entry(self, key: (Text, Text, Text)) -> Entry? {
+  @history.row(key)?.read(private_rows.read_as(key.0))
+}
+
 // Returns someone's address as an invitation would have it. Those are all ASCII, and
 // `unicode.lower` would turn another account's Kelvin sign into a plain k.
 pub fn address_of(everyone: members.Members, user_id: Str) -> Text {
