@@ -1,7 +1,7 @@
 // Scenes get their users from `joined`, `signed_in` and `join_by_form`, and from people.tests.
 import test_tabs { BrowserTab, open_tab }
 import server/scenarios {
-  Checkpoint, Reply, TestClient, anonymous, as_user, becomes_true, checkpoint, last_as_reply,
+  Checkpoint, Reply, TestClient, anonymous, as_user, becomes_true, checkpoint, last_as_reply, wait,
 }
 import ./main { play }
 import ./people { invited }
@@ -82,5 +82,15 @@ test "nobody joins without the code that was mailed to their address" with scena
     refusal = if anyone_may_join { "That code is wrong" } else { "You need an invitation" }
     expect post_join("bo", "bo", code).contains(refusal)
     expect anonymous().send(Server.account.sign_in("bo@example.com", "a-password")) fails _
+  })
+}
+
+test "an address that can't be invited to a film can't join, and is mailed no code" with scenarios {
+  play(() => {
+    since = checkpoint()
+    reply = post_join("zoë", "Zoë", none)
+    wait(1m)
+    expect reply.status() == 400 and reply.contains("can't be invited to a film")
+    expect since.outgoing_calls("MAIL").is_empty()
   })
 }
