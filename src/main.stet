@@ -2,6 +2,7 @@
 // STET_BEHIND_PROXY, ADMIN_EMAIL, ADMIN_PASSWORD and those in mail_settings.stet.
 
 import cores
+import email { Email }
 import settings
 import system
 import server/backend
@@ -10,6 +11,7 @@ import server/compression
 import server/config
 import server/earlier_pages
 import server/http
+import server/password_reset
 import server/private_rows
 import server/saved_state
 import ./access
@@ -27,6 +29,11 @@ claim never uses private_rows.read_as except [
   state.State.rules,
   state.State.invariants,
 ]
+
+// Nobody joins, or is invited by staff, at an address that a film's invitation can't be sent to.
+// These two calls are also what queue the mail.
+claim before backend.sign_up_with_code(_, address, _, _, _, _) { Email.read(address) is not none }
+claim before password_reset.invite(_, address, _, _) { Email.read(address) is not none }
 
 fn main() {
   system.private_file_modes()  // so that this machine's other users can't read what it saves
