@@ -3,7 +3,6 @@
 ## Open questions
 The brief is silent on these. Each says what the app does today.
 - **Should anyone be able to join?** They can. Each account is limited in what it adds and whom it invites, but someone with many addresses, or many days, could still fill the server or someone's first screen. The alternative is to have staff invite everyone (share/joining.stet).
-- **Should an address such as zoë@example.com work?** It can join and start a film, but can't be invited to one. The alternative is to refuse it at joining too.
 - **Can a moment before the music starts be a hit?** Only if it's within the tolerance of the first beat. There are no beats before that one.
 - **How are tempos ranked?** By how many of the director's must-hits they catch, then by hits in all, then by the smallest average error among those hits (the average of their distances as they're shown, which can be 0.01 from the exact one), and then slowest first.
 - **Does marking a moment on a beat gain a hit, and deleting it lose one?** No. The history's line already says that it was marked or deleted.
@@ -36,6 +35,7 @@ What's scored:
 ## Other rules
 - A film's frame rate is fixed when it's started, since all three parts are counted in it. Nothing changes its title either.
 - Anyone on a film can invite someone to a part that's open. An invitation isn't mailed. It waits on the invitee's first screen. Its address has to be ASCII, and capitals in it don't matter.
+- An address that can't be invited to a film is refused when someone joins with it or staff invite it, with the reason and before any mail is sent. An account that already has one can still sign in.
 - One person can have at most 30 invitations waiting for one address.
 - An account can add 10 MB a day, which is thousands of changes. After that it can only make changes that add nothing, such as leaving or deleting a film, until midnight UTC or a restart. So it can answer or withdraw a request, but can't make a new one.
 - Asking to take someone off needs three people on the film, and someone who is only invited doesn't count. There's at most one request about each person. Asking again changes nothing, and both of the others asking is agreement.

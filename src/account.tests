@@ -1,5 +1,5 @@
 // Scenes get their users from `joined`, `signed_in` and `join_by_form`, and from people.tests.
-import test_tabs { BrowserTab, open_tab }
+import test_tabs { BrowserTab, css, open_tab }
 import server/scenarios {
   Checkpoint, Reply, TestClient, anonymous, as_user, becomes_true, checkpoint, last_as_reply, wait,
 }
@@ -92,5 +92,21 @@ test "an address that can't be invited to a film can't join, and is mailed no co
     wait(1m)
     expect reply.status() == 400 and reply.contains("can't be invited to a film")
     expect since.outgoing_calls("MAIL").is_empty()
+  })
+}
+
+test "the form for joining says why an address is refused" with scenarios, test_tabs {
+  play(() => {
+    (tab, since) = (open_tab("/"), checkpoint())
+    tab.click("Create an account")
+    (typed, reason) =
+      each(("zoë@example.com", "ë"), ("z%oe@example.com", "can't be invited to a film"))
+    tab.type("Email", typed)
+    tab.type("Name", "Zoe")
+    tab.type("Password", "a-password")
+    tab.click("Join")
+    wait(1m)
+    expect tab.texts(css(".field-error")).any(text => text.contains(reason))
+    expect since.outgoing_calls("MAIL").is_empty() and not tab.is_visible("Code")
   })
 }

@@ -2,8 +2,8 @@ import email { Email }
 import tasks
 import server/scenarios { TestClient }
 import ../share/frames { FrameRate }
-import ./account { joined }
-import ./main { play }
+import ./account { joined, signed_in }
+import ./main { play, play_with_admin }
 
 with scenarios
 
@@ -54,8 +54,8 @@ test "an invitation waits for whoever joins with its address, in any case" {
 
 // The Kelvin sign's lower case is a plain k, but it's another mailbox and another account.
 test "an address that only looks like the invitee's doesn't get their invitation" {
-  play(() => {
-    (eve, invitee, other) = (joined("eve"), joined("Kim"), joined("\u{212A}im"))
+  play_with_admin("\u{212A}im", () => {
+    (eve, invitee, other) = (joined("eve"), joined("Kim"), signed_in("\u{212A}im"))
     film_id = start_film(eve)
     invite(eve, film_id, :composer, "kim")
     id = copy invitee.send(Server.invitations.mine())[0].id
