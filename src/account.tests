@@ -3,7 +3,7 @@ import test_tabs { BrowserTab, css, open_tab }
 import server/scenarios {
   Checkpoint, Reply, TestClient, anonymous, as_user, becomes_true, checkpoint, last_as_reply, wait,
 }
-import ./main { play }
+import ./main { play, play_with_admin }
 import ./people { invited }
 
 // `Server.FILE.NAME(…)` makes the call that the page would. A client's `send` sends it and returns
@@ -108,5 +108,18 @@ test "the form for joining says why an address is refused" with scenarios, test_
     wait(1m)
     expect tab.texts(css(".field-error")).any(text => text.contains(reason))
     expect since.outgoing_calls("MAIL").is_empty() and not tab.is_visible("Code")
+  })
+}
+
+test "an account that already has such an address can sign in, and reset its password"
+    with scenarios, test_tabs {
+  play_with_admin("zoë", () => {
+    (tab, since) = (open_tab("/forgot-password"), checkpoint())
+    tab.type("Email", "zoë@example.com")
+    tab.click("Send a link")
+    expect becomes_true(20s, () => not since.outgoing_calls("MAIL").is_empty())
+    tab.visit("/")
+    sign_in_by_form(tab, "zoë", "a-password")
+    expect tab.is_visible("No films yet")
   })
 }
