@@ -115,6 +115,8 @@ test "an account that already has such an address can sign in, and reset its pas
     with scenarios, test_tabs {
   play_with_admin("zoë", () => {
     (tab, since) = (open_tab("/forgot-password"), checkpoint())
+    tab.click("Send a link")
+    expect tab.is_visible("Enter an email address.")
     tab.type("Email", "zoë@example.com")
     tab.click("Send a link")
     expect becomes_true(20s, () => not since.outgoing_calls("MAIL").is_empty())

@@ -3,19 +3,23 @@ import router
 import ../../src/reset
 import ./layout { Field, NarrowLayout }
 
+// This stands in for the browser's own test, which would refuse an older account's address such as
+// zoë@example.com.
+type AnyAddress = Text where it.has('@'), "Enter an email address."
+
 view ForgotPassword() at "/forgot-password" in NarrowLayout {
   var is_sent = false
 
+  fn send_link(email: AnyAddress) {
+    @is_sent = false
+    await Server.reset.send_link(email)
+    @is_sent = true
+  }
+
   <title>"Forgot your password?"</title>
   <h1>"Forgot your password?"</h1>
-  <form
-    class="card"
-    on.submit={
-      @is_sent = false
-      await Server.reset.send_link(form)
-      @is_sent = true
-    }
-  >
+
+  <form class="card" novalidate on.submit={await send_link(form)}>
     <Field label="Email" name="email" type="email" required autocomplete="email" autofocus/>
     <button class="primary">"Send a link"</button>
     <p role="status">
