@@ -1,12 +1,9 @@
 # Notes
 
 ## Open questions
-The brief is silent on these. Each says what the app does today.
-- **Should anyone be able to join?** They can. Each account is limited in what it adds and whom it invites, but someone with many addresses, or many days, could still fill the server or someone's first screen. The alternative is to have staff invite everyone (share/joining.stet).
-- **Can a moment before the music starts be a hit?** Only if it's within the tolerance of the first beat. There are no beats before that one.
-- **How are tempos ranked?** By how many of the director's must-hits they catch, then by hits in all, then by the smallest average error among those hits (the average of their distances as they're shown, which can be 0.01 from the exact one), and then slowest first.
-- **Does marking a moment on a beat gain a hit, and deleting it lose one?** No. The history's line already says that it was marked or deleted.
-- **Do half beats count?** No. A composer who wants eighth notes can double the tempo.
+The brief and the tickets are silent on these. Each says what the app does today.
+- **Does a request still count once its asker's account is disabled?** Yes, since they're still on the film and did ask. The third person can decline it. The alternative is to end their requests when they're disabled.
+- **Should ADMIN_EMAIL refuse an address that can't be invited to a film?** It doesn't, since a server that already has such an admin would then not start. That admin can start films, but can't be invited to one.
 
 ## Rules that always hold
 Who may do what:
@@ -17,6 +14,7 @@ Who may do what:
 - Nobody gets onto a film except by starting it or by accepting an invitation to their own address.
 - Only the people on a film can invite someone to it, and only they or the invitee can end an invitation. It also ends if its sender leaves.
 - Nobody comes off a film, short of its deletion, unless they chose to or both of the other two who are on it agreed. Whoever started it has no special right.
+- The person that a request is about can't answer or end it.
 - When anyone comes off a film, all its requests end, so nobody's asking counts for a later crew.
 - Only the editor changes the shots, only the director changes the moments, and only the composer changes the music.
 - Nobody's work is deleted with a film while anyone else is still on it. A deleted film leaves nothing behind.
@@ -29,19 +27,21 @@ What's scored:
 - A moment whose frame has been trimmed away is flagged, and counts for nothing in any score or ranking. It comes back if its frame does.
 - A shot that has moments in it can be dropped from the cut, but not deleted.
 - A moment is a hit exactly when a beat is within the composer's tolerance of it. A moment right at the tolerance is a hit, and nothing is rounded first.
-- The ranking has every whole-number tempo in the composer's range, once each, best first.
-- A change loses a hit exactly when that moment was a hit before it, and is still there after it but isn't one. That goes for the director's moves too, and a gain is the reverse.
+- There are no beats before the music's start, so an earlier moment is a hit only if it's within the tolerance of the first beat. Half beats don't count.
+- The ranking has every whole-number tempo in the composer's range, once each, best first. That goes by how many of the director's must-hits a tempo catches, then by hits in all, then by the smallest average error among those hits, and then slowest first. The average is of their distances as they're shown, and can be 0.01 from the exact one.
+- A change loses a hit exactly when that moment was a hit before it, and is still there after it but isn't one. That goes for the director's moves too, and a gain is the reverse. So marking or deleting a moment gains or loses no hit.
 
 ## Other rules
+- Anyone may join.
 - A film's frame rate is fixed when it's started, since all three parts are counted in it. Nothing changes its title either.
 - Anyone on a film can invite someone to a part that's open. An invitation isn't mailed. It waits on the invitee's first screen. Its address has to be ASCII, and capitals in it don't matter.
 - An address that can't be invited to a film is refused when someone joins with it or staff invite it, with the reason and before any mail is sent. An account that already has one can still sign in.
 - One person can have at most 30 invitations waiting for one address.
 - An account can add 10 MB a day, which is thousands of changes. After that it can only make changes that add nothing, such as leaving or deleting a film, until midnight UTC or a restart. So it can answer or withdraw a request, but can't make a new one.
 - Asking to take someone off needs three people on the film, and someone who is only invited doesn't count. There's at most one request about each person. Asking again changes nothing, and both of the others asking is agreement.
-- While a request waits, the person that it's about works as before, and can't answer or end it. The asker can withdraw it, and the third person can agree or decline. An answer to one that has ended changes nothing, even if the same person has asked again.
+- While a request waits, the person that it's about works as before. The asker can withdraw it, and the third person can agree or decline. An answer to one that has ended changes nothing, even if the same person has asked again.
 - Someone who is taken off leaves their work as it was, and either of the two can invite them back to the same part.
-- Someone whose account is disabled is still on their films. They can be taken off like anyone else, and a request that they made still counts.
+- Someone whose account is disabled is still on their films. They can be taken off like anyone else.
 - Anyone can leave a film, except the last person on it, who can delete it instead.
 - A person's address is shown with their name on the crew's cards, in a request and on each line of history, even once they've left. It's shown in lower case. The list of films and a lost hit's flag have only names.
 - Frames are counted from 0. A moment's frame is counted from the start of its untrimmed shot.

@@ -5,9 +5,10 @@ A film music plan for three people. The **editor** enters a scene's shots in fra
 - A timeline and a hit list show how far each moment falls from a beat, and follow the others' changes as they're made.
 - Every whole-number tempo in the composer's range is ranked. Anyone can try one, and hear it as a click track.
 - The editor sees which hits a trim would lose before saving it, with the nearest trims that lose none. Once it's saved, everyone is told what it lost.
+- Taking someone off a film takes both of the others: one asks, and the other agrees. The crew's cards and the history show each person's address, since names can be the same.
 - The hit list downloads as a spreadsheet, and the tempo and markers as MIDI.
 
-[NOTES.md](NOTES.md) has the rules, and the questions that the brief left open.
+[NOTES.md](NOTES.md) has the rules, and the questions that are still open.
 
 ## Starting it
     stet run --watch    # serves it at http://127.0.0.1:8081, and needs Node 22.15 or later
@@ -18,14 +19,22 @@ It needs no settings. Create an account with the code that `stet run` prints in 
 
 The site's admins give site roles, and can demote or disable each other. Its staff can invite members and disable them. Neither can see into a film.
 
+Two limits are left:
+- The app can't know that two accounts are one person. Someone can still invite a second address of theirs to an open part, and then has two voices.
+- If both of the others vanish, their parts are stuck. The one who is left can't take either off, or delete the film.
+
 ## What's proved
-Each proof is about calls that return, and takes Stet's store and sign-in on trust. A person here is an account. NOTES.md begins with what that, and a starter's right to take people off a film, still allow.
+Each proof is about calls that return, and takes Stet's store and sign-in on trust. A person here is an account.
 
 **For every mutation, including any that's added later.** These are also checked as each change is saved.
 - Only the editor changes a scene's shots, only the director its moments, and only the composer its music, except that they all go when the film is deleted. Only the last person on a film can delete it, and it leaves no rows.
-- Each change to those three adds a line to the scene's history. A line has its writer's own account and part, and is never rewritten. The name that's shown, and what it says was done, lost and gained, are only tested.
+- Each change to those three adds a line to the scene's history. A line has its writer's own account and part, and is never rewritten. What it says was done, lost and gained is only tested.
 - A moment's shot is never deleted, and only the editor's changes flag a hit as lost. A flag only comes or goes with a line of history.
-- Nobody gets onto a film without starting it or being invited to that part, and nobody's part ever changes. Only its starter can take someone else off it.
+- Nobody gets onto a film without starting it or being invited to that part, and nobody's part ever changes.
+- Nobody comes off a film, short of its deletion, except by their own call, or by a call from one of the other two while the other's request about them is waiting.
+- A request is made in its asker's own name, about another of the crew, and only while all three are on the film. It's never rewritten, and the person that it's about can't end it while the crew stays the same. When anyone comes off a film, all its requests end.
+- Whoever gets onto a film has an address noted for showing, and it's only ever their account's own. Noting them again after a restart is only tested.
+- Nobody joins, or is invited by staff, at an address that a film's invitation would refuse. That other addresses can join, and that no mail goes to a refused one, are only tested.
 - Only a film's crew can change its title or invite someone. Only they or the invitee can end an invitation, and it ends if its sender leaves. Matching an account to an invitation's address is only tested.
 - Nobody can send an address more than 30 invitations that are waiting at once.
 - A film's frame rate never changes, and each of a scene's saved rows belongs to the film that it's filed under.
@@ -34,6 +43,10 @@ Each proof is about calls that return, and takes Stet's store and sign-in on tru
 - A trim saves what was asked for, in just the shot that was named. Dropping or deleting a shot affects no other, a move only reorders them, and new ones go at the end. Likewise, a change to a moment or to the music saves just what was asked for.
 - A moment is only ever added or moved to a frame that's in the cut.
 - Adding shots or a moment, and dropping a shot, are accepted whenever they're valid. That the other changes are accepted is only tested.
+
+**For requests.**
+- Any of a full crew can ask about either of the others. Asking again changes nothing, and asking after the other has takes the person off.
+- The third person, and nobody else, can agree to the very request that's waiting or decline it, and only its asker can withdraw it. Agreeing takes the person off. The other two end just that request, and change no crew.
 
 **For the timing.**
 - A moment's frame in the scene is the one that shows the very picture that was marked, counting the frames that each earlier shot keeps. It has none exactly when that picture isn't in the cut.
@@ -44,38 +57,41 @@ Each proof is about calls that return, and takes Stet's store and sign-in on tru
 - Given those plans, each hit that the editor loses is flagged, and stays so through their later changes until it's a hit again. A hit is never flagged. Passing in the right plans and saving the flags is only tested.
 - A suggested trim loses no hit. That one is found, and is the nearest, is only tested.
 
-**For who sees what.** src/privacy.stet lists the calls that the first two cover, and a new one has to be added there.
+**For who sees what.** src/privacy.stet lists the calls that the first three cover, and a new one has to be added there.
 - Someone who isn't on a film gets one fixed refusal from every call that names it, whatever is saved and whether or not it exists. That leaves out accepting and declining an invitation.
-- Nothing in a film's scenes makes any difference to an outsider's films, to a scene that they open, or to the invitations that are found for an address. Nor does it to the history that they read, though for the film's own history that's only tested.
+- No request on a film, and nothing in its scenes, makes any difference to an outsider's films, to a scene that they open, or to the invitations that are found for an address. Nor does it to the history that they read, though for the film's own history that's only tested.
+- Someone's noted address makes no difference to any of those answers, unless they are or were on one of the asker's films.
+- Each person who is sent for a film's cards, its requests or a line of history has the name and address of the right account. That every card and line is sent is only tested.
 - A scene is sent just as it's saved, and to anyone on its film who asks. A list of scenes has only that film's, a list of films only the person's own, and a list of invitations only those to the address that's looked up. The first has every scene, and the other two have as many entries as the store's indexes do.
 - The compiler checks that only two functions, and the store's rules, can open a scene's saved rows. Those two only do that for someone who is on the film.
 
 ## What's checked on every change
 A change that would break one of these is refused as it's made.
 - No two of a scene's shots have the same id, and no two of its moments. A moment finds its shot by that id, so its staying with its own shot rests on this check.
-- No two people have the same part of a film.
+- No two people have the same part of a film, so the two who agree to take someone off are all of the others.
+- A request's asker is another of the crew. The proof about coming off a film rests on this check, which is made whenever a request is read.
 - Whatever an account adds to a film is counted, and comes to at most 10 MB a day. The measuring is only tested, and a restart clears the count.
 - Only staff can set someone else's name.
 
 ## What's only tested
 Besides what's named above:
-- The frame rates' numbers, the timecodes, and how the director or the composer clears a flag. A plain model of a scene is compared with the server over generated changes by all three.
+- The frame rates' numbers, the timecodes, and how the director or the composer clears a flag. A plain model of a scene is compared with the server over generated changes by all three, and so is one of a crew and its requests.
 - What happens with stale screens, races, lost replies and crashes.
 - That other replies tell outsiders nothing of a scene, or of a member's address. Nothing tests how long a reply takes.
 - The accounts, the suggested starts, the downloads, and everything that the page draws. The click track's timing is tested, but its sound isn't.
 
-The generated access test can't have a dismissed person accept their invitation again, and the request search can't choose a password or withdraw an account's invitation. Each of those has a scene of its own.
+The generated access test can't have a dismissed person accept their invitation again, and the request search can't choose a password, withdraw an account's invitation, or decline or withdraw a request. Each of those has a scene of its own.
 
 ## Reading the code
 - share/ is the timing, which the server and the page both use. Start at shots.stet, beats.stet and plan.stet.
-- src/ is the server. state.stet has the data and lists its rules, which film_rules.stet, row_rules.stet and allowance.stet spell out. access.stet says who may see what, and cut.stet, moments.stet and music.stet are the three parts. src/pages/ tests the page against the real server.
+- src/ is the server. state.stet has the data and lists its rules, which film_rules.stet, row_rules.stet and allowance.stet spell out. access.stet says who may see what, and cut.stet, moments.stet and music.stet are the three parts. requests.stet takes someone off a film. src/pages/ tests the page against the real server.
 - site/src/ is the page, whose main screen is scene_screen.stet.
 
 The page uses Stet's look, data tables, sortable list, dialogs, tabs, menus, tooltips and range slider. It leaves these:
 - extra/zoomable enlarges a picture both ways, labels and all. The timeline has to stretch only time, so it's zoomed by the range slider.
 - extra/panes fills a box of a fixed size, where the scene's screen scrolls and becomes one column on a phone.
 - The combobox would be for picking people, but accounts aren't listed to strangers, so invitations go by a typed address.
-- Toasts go away, and a lost hit has to stay in sight until someone answers it.
+- Toasts go away, and a lost hit or a request has to stay in sight until someone answers it.
 
 ## Putting it online
 Stet's pages are experimental. After changing a saved type, run `stet accept` and commit saved/.
