@@ -20,6 +20,12 @@ fn open(db: State, tx: Tx, at: SceneId) -> Plan {
 }
 
 fn save(edit db: State, edit tx: Tx, at: SceneId, plan: Plan, summary: Str) {
+  // This shortens the proof that each change adds a line to the history.
+  claim if succeeds and not (old db).saved_shots(at.key()).is_empty() {
+    db.history.count_under(at.key()) > (old db).history.count_under(at.key())
+      or identical(db.cuts.row(at.key()), (old db).cuts.row(at.key()))
+  }
+
   history.record(edit db, edit tx, at, plan, summary)
   db.cuts.put(at.key(), Private(at.film_id, plan.shots))
 }
