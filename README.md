@@ -94,7 +94,7 @@ The page uses Stet's look, data tables, sortable list, dialogs, tabs, menus, too
 - Toasts go away, and a lost hit or a request has to stay in sight until someone answers it.
 
 ## Putting it online
-Stet's pages are experimental. After changing a saved type, run `stet accept` and commit saved/.
+Stet's pages are experimental. After changing a saved type, run `stet accept` and commit saved/. A release from before requests to take someone off won't start while one is waiting, and its log says how to drop them.
 
 For a hosting service, run `stet release --verify --target x86_64-linux-gnu` and then `stet deploy docker`, which adds a Dockerfile and out/backup. Ship everything in out/, and give it these settings. `stet doc DEPLOY BACKUPS` has the rest.
 - HOST=0.0.0.0 serves other machines, and PORT is 8080 by default. HOSTS lists the names that people call it by, separated by commas, such as notes.example.com or a router's nas.lan or nas.fritz.box. The server refuses any other, apart from an address or a local name such as localhost.
