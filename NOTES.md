@@ -2,8 +2,8 @@
 
 ## Open questions
 The brief and the tickets are silent on these. Each says what the app does today.
-- **Does a request still count once its asker's account is disabled?** Yes, since they're still on the film and did ask. The third person can decline it. The alternative is to end their requests when they're disabled.
-- **Should ADMIN_EMAIL refuse an address that can't be invited to a film?** It doesn't, since a server that already has such an admin would then not start. That admin can start films, but can't be invited to one.
+- **Should a catch that alters only the first tempo keep the other flags?** That happens when it bends from the first beat to the last, or to a change that's already there. Today it clears them all, as any new first tempo does, since such a save touches no change and no end.
+- **Is 10,000,000 beats far enough for a change or the end?** The ticket gives no limit, but the MIDI file has to count out every beat up to them. No moment can be past beat 6,300,000.
 
 ## Rules that always hold
 Who may do what:
@@ -26,22 +26,25 @@ What's scored:
 - No two of a scene's shots have the same id, and no two of its moments.
 - A moment whose frame has been trimmed away is flagged, and counts for nothing in any score or ranking. It comes back if its frame does.
 - A shot that has moments in it can be dropped from the cut, but not deleted.
-- A moment is a hit exactly when a beat is within the composer's tolerance of it. A moment right at the tolerance is a hit, and nothing is rounded first.
-- There are no beats before the music's start, so an earlier moment is a hit only if it's within the tolerance of the first beat. Half beats don't count.
-- The ranking has every whole-number tempo in the composer's range, once each, best first. That goes by how many of the director's must-hits a tempo catches, then by hits in all, then by the smallest average error among those hits, and then slowest first. The average is of their distances as they're shown, and can be 0.01 from the exact one.
+- A moment is a hit exactly when a beat is within the composer's tolerance of it. A moment right at the tolerance is a hit, and nothing is rounded first, however many tempo changes come before it.
+- There are no beats before the music's start or after its end, so a moment out there is a hit only if it's within the tolerance of the first or the last beat. Half beats don't count. A moment midway between two beats takes the later.
+- Adding, altering or removing a tempo change never moves its own beat or an earlier one. Moving one to another beat is removing it and adding another.
+- The music has at most 30 tempo changes, each on a beat of its own after the first, and its end is later than all of them. They keep their count of beats from the first, whatever happens to the start, the tempos, the meter or the cut.
+- A catch makes its moment a hit. Unless the composer picks where it begins, it loses no hit on an earlier beat.
+- A section's ranking has every whole-number tempo in the composer's range, once each, best first. Each row is what the whole scene scores with only that section's tempo replaced. The order goes by how many of the director's must-hits a tempo catches, then by hits in all, then by the smallest average error among those hits, and then slowest first. The average is of their distances as they're shown, and can be 0.01 from the exact one.
 - A change loses a hit exactly when that moment was a hit before it, and is still there after it but isn't one. That goes for the director's moves too, and a gain is the reverse. So marking or deleting a moment gains or loses no hit.
 
 ## Other rules
 - Anyone may join.
 - A film's frame rate is fixed when it's started, since all three parts are counted in it. Nothing changes its title either.
 - Anyone on a film can invite someone to a part that's open. An invitation isn't mailed. It waits on the invitee's first screen. Its address has to be ASCII, and capitals in it don't matter.
-- An address that can't be invited to a film is refused when someone joins with it or staff invite it, with the reason and before any mail is sent. An account that already has one can still sign in.
+- An address that can't be invited to a film is refused when someone joins with it or staff invite it, with the reason and before any mail is sent. An account that already has one can still sign in. ADMIN_EMAIL may be one too, so that a server which has such an admin still starts. That admin can start films, but can't be invited to one.
 - One person can have at most 30 invitations waiting for one address.
 - An account can add 10 MB a day, which is thousands of changes. After that it can only make changes that add nothing, such as leaving or deleting a film, until midnight UTC or a restart. So it can answer or withdraw a request, but can't make a new one.
 - Asking to take someone off needs three people on the film, and someone who is only invited doesn't count. There's at most one request about each person. Asking again changes nothing, and both of the others asking is agreement.
 - While a request waits, the person that it's about works as before. The asker can withdraw it, and the third person can agree or decline. An answer to one that has ended changes nothing, even if the same person has asked again.
 - Someone who is taken off leaves their work as it was, and either of the two can invite them back to the same part.
-- Someone whose account is disabled is still on their films. They can be taken off like anyone else.
+- Someone whose account is disabled is still on their films. They can be taken off like anyone else. A request that they made still counts, and the third person can decline it.
 - Anyone can leave a film, except the last person on it, who can delete it instead.
 - A person's address is shown with their name on the crew's cards, in a request and on each line of history, even once they've left. It's shown in lower case. The list of films and a lost hit's flag have only names.
 - Frames are counted from 0. A moment's frame is counted from the start of its untrimmed shot.
@@ -51,8 +54,12 @@ What's scored:
 - A pasted line's length is its last word, or all of its last cell if it has tabs.
 - The director can only put a moment on a frame that's in the cut. They may move one to another shot, which nothing else does.
 - A tempo is from 20 to 300, in hundredths. The tolerance is a whole number of frames, up to 24. The music may start before the scene does.
-- A hit that a change to the cut has lost stays flagged for everyone until it's a hit again, the director moves or deletes it, or the composer changes the start, the tempo or the tolerance. The history keeps it for good. A hit that the director or the composer loses is in the history, and isn't flagged.
-- Anyone can try another tempo on their own screen. That saves nothing. The editor's ranking goes by a trim that they're trying, and the composer's by what they've typed, with the saved value for anything unfinished.
+- A section runs from the first beat or a change to the next change. Bars count straight on through them. A beat that the bar lacks is refused. With no changes, the end may be the first beat.
+- A catch bends the tempo so that a miss's nearest beat lands on it. The bend begins at the latest of these before that beat: the first beat, a change, or a hit's nearest beat. The composer can pick any other beat of that section that's before the moment's, even if the first choice was refused.
+- A bend's tempo is the exact one, rounded to hundredths, halves up. At the moment's beat a new change brings back the tempo that followed it, unless that beat is the last or already has a change.
+- A catch is refused if the nearest beat is the first, the rounded tempo would be outside 20 to 300, the moment would still miss, or it needs over 30 changes. It goes on from what the composer is trying, and is only tried until it's saved.
+- A hit that a change to the cut has lost stays flagged for everyone until it's a hit again, the director moves or deletes it, or the composer changes the start, the first tempo or the tolerance. But a save that touches a change or the end clears only the flags of hits that it wins back, whatever else is in it. The history keeps it for good. A hit that the director or the composer loses is in the history, and isn't flagged.
+- Anyone can try another tempo for a section on their own screen. That saves nothing, and for the editor and the director it ends when they pick another section. The editor's ranking goes by a trim that they're trying, and the composer's by what they've typed, with the saved value for anything unfinished.
 - What's typed beside the hit list lasts through a look at another tab. A dialog's form closes by its buttons or Escape, and not by a click outside it.
 - The music's start is a frame of the scene, so it stays where it is when a shot is trimmed.
-- Play and the downloads go by what's on the screen, including a change that's being tried. The MIDI file begins at the first beat, and leaves out any moment before it. In the hit list's file, a name that a spreadsheet would take for a number or a date has a ' before it.
+- Play and the downloads go by what's on the screen, including a change that's being tried. The MIDI file begins at the first beat, and leaves out any moment before it. It has each tempo at its beat, and counts on at the last tempo for a moment after the end. In the hit list's file, a name that a spreadsheet would take for a number or a date has a ' before it.
