@@ -198,3 +198,19 @@ test "someone who is disabled stays on their film, until both of the others take
     expect cora.send(Server.films.one(film_id)).crew[0].filling is :open
   })
 }
+
+test "a request still counts once its asker is disabled, and the third person can decline it" {
+  play(() => {
+    Team { film_id, editor: eve, director: dan, composer: cora } = team()
+    ask_about(eve, film_id, :composer)
+    signed_in("admin").send(Server.people.set_disabled(holder_id(eve, film_id, :editor), true))
+    (request, agrees) = (seen_request(dan, film_id, :composer), each(true, false))
+    if agrees {
+      dan.send(Server.requests.agree(request))
+    } else {
+      dan.send(Server.requests.decline(request))
+    }
+
+    expect is_on(cora, film_id) != agrees and waiting(dan, film_id).is_empty()
+  })
+}
