@@ -61,7 +61,7 @@ fn nearest_safe_trim(
 
 // The same music with the best start that's within half a beat, if that catches more.
 pub fn better_start(rate: FrameRate, cue: Cue, targets: [Target]) -> Cue? {
-  reach = (beats.frames_per_beat(rate, cue) / 2.0).ceil().to_int_clamped(0, 100)
+  reach = (beats.frames_per_beat(rate, cue.tempo) / 2.0).ceil().to_int_clamped(0, 100)
   shifted = List
     .filled_by(2 * reach + 1, i => cue.start + i - reach)
     .filter_map(start => Cue { ..cue, start: try SceneFrame.of(start) })

@@ -1,8 +1,7 @@
-// The composer's music, and how far a frame falls from its beats. A beat seldom lasts a whole
-// number of frames, so this counts in ticks that divide both exactly, and rounds nothing before it
-// decides.
+// The composer's music, and what it means for a frame to be on one of its beats.
 import json { Json }
 import ./frames { FrameRate }
+import ./grid { Grid }
 
 pub type Hundredths = Decimal(2)
 
@@ -15,7 +14,16 @@ pub type BeatsPerBar = Int where 1 <= it <= 12, "Enter a whole number from 1 to 
 pub type SceneFrame = Int
   where -100_000 <= it <= 30_000_000, "Enter a frame from −100,000 to 30,000,000."
 
-// The first beat is at `start`. `slowest` and `fastest` are the ends of the range that's ranked.
+// A beat's count from the first, which is 0. The longest scene at the fastest tempo has fewer.
+pub type BeatCount = Int where 0 <= it <= 10_000_000, "That's later than any scene can reach."
+
+// `tempo` spaces the beats after `beat`.
+pub data TempoChange { beat: BeatCount, tempo: Tempo }
+
+pub const max_changes = 30
+
+// The first beat is at `start`, and `tempo` lasts until the first change. `slowest` and `fastest`
+// are the ends of the range that's ranked.
 pub data Cue {
   start: SceneFrame = 0,
   tempo: Tempo = 120,
@@ -23,13 +31,30 @@ pub data Cue {
   beats_per_bar: BeatsPerBar = 4,
   slowest: WholeTempo = 80,
   fastest: WholeTempo = 140,
-} where slowest <= fastest, "The slowest tempo to rank can't be above the fastest."
+  changes: List<TempoChange> = [],
+  last_beat: BeatCount? = none,
+}
+  where slowest <= fastest, "The slowest tempo to rank can't be above the fastest.",
+    changes.size <= max_changes, "The music can have at most 30 tempo changes.",
+    every change in changes { change.beat > 0 }, "A tempo change can't be on the first beat.",
+    every i in 1..changes.size { changes[i - 1].beat < changes[i].beat },
+    "Two tempo changes can't be on one beat, or out of order.",
+    every change in changes { change.beat < (last_beat else change.beat + 1) },
+    "The end has to be later than every tempo change."
 
 // The whole crew may see all of a cue.
 pub Cue is Json
+pub TempoChange is Json
 
-// The settings that decide what's a hit.
+// The settings that decide what's a hit, apart from the changes and the end.
 pub fn Cue.timing(self) -> (Int, Tempo, Int) { (@start, @tempo, @tolerance) }
+
+pub fn Cue.has_beat(self, beat: Int) -> Bool { 0 <= beat <= (@last_beat else beat) }
+
+// The tempo from this beat to the next.
+pub fn Cue.tempo_after(self, beat: Int) -> Tempo {
+  @changes.last_where(change => change.beat <= beat)?.tempo else @tempo
+}
 
 // Writes 96 and 96.5, and not 96.00 and 96.50.
 pub fn tempo_text(tempo: Tempo) -> Text {
@@ -37,42 +62,64 @@ pub fn tempo_text(tempo: Tempo) -> Text {
   Text(text.strip_suffix(".00") else text.strip_suffix("0") else text)
 }
 
-fn ticks_per_beat(rate: FrameRate) -> Int { 6000 * rate.frames }
-
-fn ticks_per_frame(rate: FrameRate, cue: Cue) -> Int { cue.tempo.units * rate.seconds }
-
 // This is rounded, so it's only for drawing and playing.
-pub fn frames_per_beat(rate: FrameRate, cue: Cue) -> F64 {
-  F64(ticks_per_beat(rate)) / F64(ticks_per_frame(rate, cue))
+pub fn frames_per_beat(rate: FrameRate, tempo: Tempo) -> F64 {
+  F64(6000 * rate.frames) / F64(tempo.units * rate.seconds)
 }
 
 // `beat` is the nearest one, counting from 0. `offset` is how many frames the picture comes after
 // it, rounded for showing, and is negative if the picture comes first.
 pub data Landing { beat: Int, offset: Hundredths, is_hit: Bool }
 
-// The seconds from the start to a frame, less the seconds to a beat, with both multiplied by the
-// rate's frames and the tempo's hundredths so that nothing is divided.
-spec fn gap(rate: FrameRate, cue: Cue, frame: Int, beat: Int) -> Int {
-  (frame - cue.start) * rate.seconds * cue.tempo.units - beat * 60 * 100 * rate.frames
+// Claims count time in units that divide a frame and every beat exactly. A second has this many,
+// times the rate's frames.
+pub spec fn Cue.scale(self) -> Int { @tempo.units * product(@changes) }
+
+spec fn product(changes: [TempoChange]) -> Int {
+  claim result > 0
+
+  last = changes.last() else return 1
+  product(changes[..changes.size - 1]) * last.tempo.units
 }
 
-spec fn is_within(rate: FrameRate, cue: Cue, frame: Int, beat: Int) -> Bool {
-  allowed = cue.tolerance * rate.seconds * cue.tempo.units
+pub spec fn one_frame(rate: FrameRate, cue: Cue) -> Int { rate.seconds * cue.scale() }
+
+// The time from the first beat to this one. Each beat lasts 60 seconds, divided by its tempo.
+pub spec fn beat_time(rate: FrameRate, cue: Cue, beat: Int) -> Int {
+  if beat <= 0 { return 0 }
+  beat_time(rate, cue, beat - 1)
+    + 60 * 100 * rate.frames * (cue.scale() / cue.tempo_after(beat - 1).units)
+}
+
+// How long after a beat a frame comes.
+pub spec fn gap(rate: FrameRate, cue: Cue, frame: Int, beat: Int) -> Int {
+  (frame - cue.start) * one_frame(rate, cue) - beat_time(rate, cue, beat)
+}
+
+pub spec fn is_within(rate: FrameRate, cue: Cue, frame: Int, beat: Int) -> Bool {
+  allowed = cue.tolerance * one_frame(rate, cue)
   -allowed <= gap(rate, cue, frame, beat) <= allowed
 }
 
+// To score many frames, make the Grid once.
 pub fn landing(rate: FrameRate, cue: Cue, frame: Int) -> Landing {
   // It's a hit exactly when one of the music's beats is within the tolerance.
-  claim result.beat >= 0
+  claim cue.has_beat(result.beat)
   claim if result.is_hit { is_within(rate, cue, frame, result.beat) }
   claim every other: Int {
-    if other >= 0 and is_within(rate, cue, frame, other) { result.is_hit }
+    if cue.has_beat(other) and is_within(rate, cue, frame, other) { result.is_hit }
   }
 
-  // No beat is nearer than the one that's named.
+  // No beat is nearer than the one that's named, and of two that are as near, it's the later.
   claim every other: Int {
-    if other >= 0 {
+    if cue.has_beat(other) {
       gap(rate, cue, frame, result.beat).abs() <= gap(rate, cue, frame, other).abs()
+    }
+  }
+
+  claim every other: Int {
+    if cue.has_beat(other) and other > result.beat {
+      gap(rate, cue, frame, result.beat).abs() < gap(rate, cue, frame, other).abs()
     }
   }
 
@@ -84,21 +131,12 @@ pub fn landing(rate: FrameRate, cue: Cue, frame: Int) -> Landing {
   claim if result.offset < 0 { gap(rate, cue, frame, result.beat) < 0 }
 
   // It's the true distance to the nearest hundredth, or for a miss by a hair, to the next one up.
-  spec one_frame = rate.seconds * cue.tempo.units
-  spec rounding = (result.offset.units * one_frame - 100 * gap(rate, cue, frame, result.beat)).abs()
-  claim 2 * rounding <= one_frame
-    or (rounding < one_frame and result.offset.units.abs() == cue.tolerance * 100 + 1)
+  spec whole = one_frame(rate, cue)
+  spec rounding = (result.offset.units * whole - 100 * gap(rate, cue, frame, result.beat)).abs()
+  claim 2 * rounding <= whole
+    or (rounding < whole and result.offset.units.abs() == cue.tolerance * 100 + 1)
 
-  (per_frame, per_beat) = (ticks_per_frame(rate, cue), ticks_per_beat(rate))
-  since_start = (frame - cue.start) * per_frame
-  beat = if since_start < 0 { 0 } else { divide_rounding(since_start, per_beat) }
-  error = since_start - beat * per_beat
-  is_hit = error.abs() <= cue.tolerance * per_frame
-
-  // A miss by 2.004 frames shows as 2.01, since 2.00 would look like a hit.
-  rounded = divide_rounding(error.abs() * 100, per_frame)
-  shown = if is_hit { rounded } else { max(rounded, cue.tolerance * 100 + 1) }
-  Landing { beat, offset: Hundredths.units(if error < 0 { -shown } else { shown }), is_hit }
+  Grid(rate, cue).landing(frame)
 }
 
 // Halves round up.

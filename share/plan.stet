@@ -3,6 +3,7 @@ import json { Json }
 import ./beats
 import ./beats { Cue, Landing }
 import ./frames { FrameRate }
+import ./grid { Grid }
 import ./shots
 import ./shots { Frames, Shot }
 import ./words { Title }
@@ -103,9 +104,17 @@ pub fn lost_hits(before: Plan, after: Plan) -> List<Mark> {
     }
   }
 
+  (old_grid, new_grid) = (before.grid(), after.grid())
   before.marks.filter(was => {
-    before.is_hit(was) and after.marks.any(now => now.id == was.id and not after.is_hit(now))
+    before.is_hit_on(old_grid, was)
+      and after.marks.any(now => now.id == was.id and not after.is_hit_on(new_grid, now))
   })
+}
+
+pub fn Plan.grid(self) -> Grid? { Grid(@rate, try @cue) }
+
+fn Plan.is_hit_on(self, grid: Grid?, mark: Mark) -> Bool {
+  grid is some(music) and @frame_of(mark) is some(frame) and music.landing(frame).is_hit
 }
 
 // All that scoring needs to know of a moment.

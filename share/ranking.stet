@@ -2,6 +2,7 @@
 import ./beats
 import ./beats { Cue, Hundredths, Landing, Tempo, WholeTempo }
 import ./frames { FrameRate }
+import ./grid { Grid }
 import ./plan { Target }
 
 // `average_error` is in frames, and is over the hits alone.
@@ -14,11 +15,10 @@ pub fn score(rate: FrameRate, cue: Cue, targets: [Target]) -> Score {
   claim result.average_error
     == average_error(targets.map(target => beats.landing(rate, cue, target.frame)))
 
-  landings = targets.map(target => beats.landing(rate, cue, target.frame))
+  grid = Grid(rate, cue)
+  landings = targets.map(target => grid.landing(target.frame))
   Score {
-    must_hits: targets.count(
-      target => target.is_must_hit and beats.landing(rate, cue, target.frame).is_hit
-    ),
+    must_hits: targets.count(target => target.is_must_hit and grid.landing(target.frame).is_hit),
     hits: landings.count(landing => landing.is_hit),
     average_error: average_error(landings),
   }

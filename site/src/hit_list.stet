@@ -85,7 +85,7 @@ view Offset(plan: Plan, reading: Reading) {
 
 // The beat is in the middle, the band is the tolerance, and each end is half a beat away.
 view Gauge(rate: FrameRate, cue: Cue, offset: Hundredths) {
-  live per_frame = 100.0 / beats.frames_per_beat(rate, cue)
+  live per_frame = 100.0 / beats.frames_per_beat(rate, cue.tempo)
   live band = min(F64(cue.tolerance) * @per_frame, 50.0)
   live dot = (F64(offset.units) / 100.0 * @per_frame).clamp(-50.0, 50.0)
 

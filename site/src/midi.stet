@@ -41,7 +41,7 @@ pub fn tempo_map(rate: FrameRate, cue: Cue, readings: [Reading]) -> List<u8> {
 }
 
 fn pulse_at(rate: FrameRate, cue: Cue, frame: Int) -> Int {
-  beat = F64(frame - cue.start) / beats.frames_per_beat(rate, cue)
+  beat = F64(frame - cue.start) / beats.frames_per_beat(rate, cue.tempo)
   (beat * F64(pulses_per_beat)).round().to_int() else panic("a scene has a limited length")
 }
 

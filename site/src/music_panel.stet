@@ -23,10 +23,11 @@ pub view MusicPanel(at: SceneId, plan: Plan, is_mine: Bool) {
 }
 
 view ComposersMusic(at: SceneId, plan: Plan) {
-  var draft = Draft.of(plan.cue else Cue {})
+  live saved: Cue = plan.cue else Cue {}
+  var draft = Draft.of(@saved)
   live typed = @draft.value()
   live is_changed = @typed != plan.cue
-  live ranked_cue = typed_so_far(@draft, plan.cue else Cue {})
+  live ranked_cue = typed_so_far(@draft, @saved)
 
   <form
     class="workbench part-composer"
@@ -43,8 +44,8 @@ view ComposersMusic(at: SceneId, plan: Plan) {
       <button class="primary" disabled={not @is_changed}>"Save music"</button>
       if not @is_changed {
         <small role="status">"Saved"</small>
-      } else if plan.cue is some(saved) {
-        <button type="button" on.click={@draft.set(saved)}>"Revert"</button>
+      } else if plan.cue is not none {
+        <button type="button" on.click={@draft.set(@saved)}>"Revert"</button>
       }
     </footer>
   </form>
@@ -60,6 +61,7 @@ fn typed_so_far(draft: Draft<Cue>, saved: Cue) -> Cue {
   range = (draft.slowest.value() else saved.slowest, draft.fastest.value() else saved.fastest)
   (slowest, fastest) = if range.0 <= range.1 { range } else { (saved.slowest, saved.fastest) }
   Cue {
+    ..saved,
     start: draft.start.value() else saved.start,
     tempo: draft.tempo.value() else saved.tempo,
     tolerance: draft.tolerance.value() else saved.tolerance,

@@ -44,7 +44,7 @@ pub data Beat { key index: Int, frame: F64 }
 
 // Every `stride`th beat that's in view.
 pub fn Viewport.beats(self, rate: FrameRate, cue: Cue, stride: Int = 1) -> List<Beat> {
-  apart = beats.frames_per_beat(rate, cue) * F64(stride)
+  apart = beats.frames_per_beat(rate, cue.tempo) * F64(stride)
   var count = (F64(@first - cue.start) / apart).ceil().to_int_clamped(0, 1 << 40)
   var found = List<Beat>()
   loop {
@@ -63,7 +63,7 @@ pub fn Viewport.bar_stride(self, rate: FrameRate, cue: Cue, limit: Int) -> Int {
 }
 
 pub fn Viewport.beat_count(self, rate: FrameRate, cue: Cue) -> F64 {
-  F64(@length) / beats.frames_per_beat(rate, cue)
+  F64(@length) / beats.frames_per_beat(rate, cue.tempo)
 }
 
 // Where a moment's flag goes. `room` is the width that its label may take, as a percentage.

@@ -1,0 +1,64 @@
+// Where the music's beats fall, worked out once so that any number of frames can be scored.
+//
+// Time is counted from the first beat, in *slices* of half a hundredth of a frame or less. Each
+// section also splits a slice into *ticks*, so that its own beats are a whole number of ticks long.
+// A section may still begin between two ticks, and then counts as beginning on the odd one. All that
+// a distance is compared with is even, so every comparison comes out as it would with no rounding.
+import ./beats
+import ./beats { BeatCount, Cue, Hundredths, Landing, Tempo }
+import ./exact
+import ./exact { Exact }
+import ./frames { FrameRate }
+
+fn slices_per_frame(rate: FrameRate) -> Int { 200 * rate.seconds }
+
+// Divide this by a tempo's hundredths for the slices in one of its beats.
+fn beat_slices(rate: FrameRate) -> Int { 200 * 6000 * rate.frames }
+
+// `start` is the time of its first beat, which is `ticks` after the slice `start.whole`.
+data Section { beat: BeatCount, tempo: Tempo, start: Exact, ticks: Int }
+
+fn Section.new(beat: BeatCount, tempo: Tempo, take start: Exact) -> Section {
+  pairs = start.fraction_times(tempo.units)
+  Section { beat, tempo, start, ticks: 2 * pairs.whole + if pairs.is_whole() { 0 } else { 1 } }
+}
+
+fn Section.time_of(self, rate: FrameRate, beat: BeatCount) -> Exact {
+  @start.plus((beat - @beat) * beat_slices(rate), @tempo.units)
+}
+
+pub type Grid { rate: FrameRate, pub readonly cue: Cue, sections: List<Section> }
+
+pub fn Grid.new(rate: FrameRate, cue: Cue) -> Grid {
+  var sections: List<Section> = [Section(0, cue.tempo, exact.zero())]
+  for i, change in cue.changes {
+    sections.push(Section(change.beat, change.tempo, sections[i].time_of(rate, change.beat)))
+  }
+
+  Grid { rate, cue, sections }
+}
+
+fn Grid.slice_at(self, frame: Int) -> Int { (frame - @cue.start) * slices_per_frame(@rate) }
+
+// The last section that begins before this slice, or else the first.
+fn Grid.section_at(self, slice: Int) -> Int {
+  max(@sections.partition_point(section => section.start.whole < slice) - 1, 0)
+}
+
+// `beats.landing` has the claims about this.
+pub fn Grid.landing(self, frame: Int) -> Landing {
+  slice = @slice_at(frame)
+  section = @sections[@section_at(slice)]
+  since_start = (slice - section.start.whole) * 2 * section.tempo.units - section.ticks
+  per_beat = 2 * beat_slices(@rate)
+  count = if since_start < 0 { 0 } else { beats.divide_rounding(since_start, per_beat) }
+  beat = min(section.beat + count, @cue.last_beat else section.beat + count)
+  error = since_start - (beat - section.beat) * per_beat
+  per_hundredth = 4 * @rate.seconds * section.tempo.units
+  is_hit = error.abs() <= @cue.tolerance * 100 * per_hundredth
+
+  // A miss by 2.004 frames shows as 2.01, since 2.00 would look like a hit.
+  rounded = beats.divide_rounding(error.abs(), per_hundredth)
+  shown = if is_hit { rounded } else { max(rounded, @cue.tolerance * 100 + 1) }
+  Landing { beat, offset: Hundredths.units(if error < 0 { -shown } else { shown }), is_hit }
+}
