@@ -49,6 +49,14 @@ pub TempoChange is Json
 // The settings that decide what's a hit, apart from the changes and the end.
 pub fn Cue.timing(self) -> (Int, Tempo, Int) { (@start, @tempo, @tolerance) }
 
+pub fn Cue.has_same_changes_and_end(self, other: Cue) -> Bool {
+  @changes == other.changes and @last_beat == other.last_beat
+}
+
+pub fn Cue.change_at(self, beat: Int) -> TempoChange? {
+  @changes.first_where(change => change.beat == beat)
+}
+
 pub fn Cue.has_beat(self, beat: Int) -> Bool { 0 <= beat <= (@last_beat else beat) }
 
 // The tempo from this beat to the next.
@@ -154,4 +162,9 @@ pub fn Cue.bar_and_beat(self, beat: Int) -> (Int, Int) {
   }
 
   (beat / @beats_per_bar + 1, beat % @beats_per_bar + 1)
+}
+
+pub fn Cue.place_text(self, beat: Int) -> Text {
+  (bar, beat_in_bar) = @bar_and_beat(beat)
+  "bar {bar}, beat {beat_in_bar}"
 }

@@ -63,6 +63,15 @@ fn flagged(earlier: [Loss], before: Plan, after: Plan, part: Part, cause: Str) -
     }
   }
 
+  // So it is with a save that touches a tempo change or the end, whatever else is in it.
+  claim if after.marks == before.marks
+      and (before.cue, after.cue) is (some(was), some(now))
+      and (was.changes != now.changes or was.last_beat != now.last_beat) {
+    every loss in earlier {
+      if after.mark(loss.mark_id) is some(mark) and not after.is_hit(mark) { result.has(loss) }
+    }
+  }
+
   standing = earlier.filter(loss => still_stands(loss, before, after))
   if part != :editor { return standing }
   standing + lost_hits(before, after).map(mark => Loss { mark_id: mark.id, cause })
@@ -72,8 +81,15 @@ fn flagged(earlier: [Loss], before: Plan, after: Plan, part: Part, cause: Str) -
 // retiming the music.
 fn still_stands(loss: Loss, before: Plan, after: Plan) -> Bool {
   (some(was), some(now)) = (before.mark(loss.mark_id), after.mark(loss.mark_id)) else return false
-  is_retimed = before.cue?.timing() != after.cue?.timing()
-  now.spotting.is_same_place(was.spotting) and not is_retimed and not after.is_hit(now)
+  now.spotting.is_same_place(was.spotting)
+    and not is_retimed(before, after)
+    and not after.is_hit(now)
+}
+
+// A composer who touches a change or the end is working through the flags, so that doesn't count.
+fn is_retimed(before: Plan, after: Plan) -> Bool {
+  (some(was), some(now)) = (before.cue, after.cue) else return before.cue != after.cue
+  was.timing() != now.timing() and was.has_same_changes_and_end(now)
 }
 
 pub data Change {

@@ -10,11 +10,11 @@ import ./scenes { Session }
 
 with scenarios
 
-fn latest(session: Session) -> Change {
+pub fn latest(session: Session) -> Change {
   copy session.composer.send(Server.history.page(session.at, "")).newest_first[0]
 }
 
-fn losses(session: Session) -> List<Text> {
+pub fn losses(session: Session) -> List<Text> {
   scene = session.composer.send(Server.scenes.one(session.at))
   scene.losses.map(loss => scene.plan.mark(loss.mark_id)?.spotting.label else "?")
 }

@@ -3,13 +3,13 @@
 import calls { Edit }
 import tasks
 import server/scenarios { kill, start }
-import ../share/beats { Cue, Hundredths }
+import ../share/beats { Cue, Hundredths, TempoChange }
 import ../share/plan { Spotting }
 import ./cut { shot_named, trim_shot }
 import ./history
 import ./main { play }
 import ./moments { mark_named }
-import ./music { scored_scene }
+import ./music { scored_scene, set_music }
 import ./scenes { Session }
 
 with scenarios
@@ -34,6 +34,7 @@ table Pace | tempo: Int | frames_per_beat: Int {
 }
 
 type Few = Int where 0 <= it <= 29
+type Early = Int where 1 <= it <= 16
 type Slack = Int where 0 <= it <= 3
 
 type Action =
@@ -42,6 +43,8 @@ type Action =
   | set_dropped(shot: Take, is_dropped: Bool)
   | move_moment(moment: Key, shot: Take, frame: Few)
   | retime(pace: Pace, first_beat: Few, tolerance: Slack)
+  | set_change(beat: Early, pace: Pace?)
+  | set_end(Early?)
   | crash
 
 type Actions = List<Action> where it.size <= 14
@@ -53,6 +56,8 @@ data Model {
   dropped: List<Take> = [],
   places: List<(Take, Int)> = [(:hall, 24), (:hall, 95), (:door, 21), (:stairs, 26)],
   music: (Pace, Int, Int) = (:fast, 0, 2),
+  changes: List<Pace?> = List.filled(30, none),  // by beat
+  last_beat: Int? = none,
   flagged: List<Key> = [],
 }
 
@@ -73,12 +78,28 @@ fn Model.frame_of(self, moment: Key) -> Int? {
 
 fn Model.is_hit(self, moment: Key) -> Bool {
   frame = @frame_of(moment) else return false
-  (pace, first_beat, tolerance) = @music
-  for beat in 0..30 {
-    if (first_beat + beat * pace.frames_per_beat - frame).abs() <= tolerance { return true }
+  (first_pace, first_beat, tolerance) = @music
+  var pace = first_pace, beat_frame = first_beat
+  for beat in 0..=(@last_beat else 29) {
+    if (beat_frame - frame).abs() <= tolerance { return true }
+    pace = @changes[beat] else pace
+    beat_frame += pace.frames_per_beat
   }
 
   false
+}
+
+fn Model.cue(self) -> Cue {
+  (pace, first_beat, tolerance) = @music
+  var cue = Cue { tempo: Hundredths.units(pace.tempo * 100), start: first_beat, tolerance }
+  for beat, change in @changes {
+    if change is some(next) {
+      cue.changes.push(TempoChange { beat, tempo: Hundredths.units(next.tempo * 100) })
+    }
+  }
+
+  if @last_beat is some(beat) { cue.last_beat = beat }
+  cue
 }
 
 fn lost_between(before: Model, after: Model) -> List<Key> {
@@ -96,13 +117,17 @@ fn Model.after(self, action: Action) -> Model {
       next.places[Int(moment)] = (shot, frame)
     }
     :retime(pace, first_beat, tolerance) => next.music = (pace, first_beat, tolerance)
+    :set_change(beat, pace) => if beat < (@last_beat else 30) { next.changes[beat] = pace }
+    :set_end(beat) => if @changes[(beat else 30)..].all(change => change is none) {
+      next.last_beat = beat
+    }
     :crash => {}
   }
 
-  newly_lost = if action is :move_moment(_, _, _) | :retime(_, _, _) {
-    []
-  } else {
+  newly_lost = if action is :trim(_, _, _) | :move_last(_) | :set_dropped(_, _) {
     lost_between(self, next)
+  } else {
+    []
   }
 
   standing = @flagged.filter(moment => {
@@ -114,7 +139,8 @@ fn Model.after(self, action: Action) -> Model {
   Model { ..next, flagged: standing + newly_lost }
 }
 
-fn perform(session: Session, action: Action) {
+// `next` is what the model makes of the action, which is the music that the composer saves.
+fn perform(session: Session, action: Action, next: Model) {
   at = copy session.at
   match action {
     :trim(shot, head, tail) => trim_shot(session, shot.title, head, tail)
@@ -132,10 +158,7 @@ fn perform(session: Session, action: Action) {
         Server.moments.change(at, mark.id, Edit.of(mark.spotting, moved))
       )
     }
-    :retime(pace, first_beat, tolerance) => {
-      cue = Cue { tempo: Hundredths.units(pace.tempo * 100), start: first_beat, tolerance }
-      _ = session.composer.send(Server.music.set(at, Edit.of(session.plan().cue else Cue {}, cue)))
-    }
+    :retime(_, _, _) | :set_change(_, _) | :set_end(_) => set_music(session, next.cue())
     :crash => {
       kill()
       start([])
@@ -170,7 +193,7 @@ test "a scene's places, hits, flags and history agree with a plain model" (actio
     var model = Model {}
     for action in actions {
       (last_id, next) = (copy lines(session)[0].id, model.after(action))
-      perform(session, action)
+      perform(session, action, next)
       expect_scene(session, next)
       if next == model {
         expect lines(session)[0].id == last_id
@@ -189,7 +212,10 @@ test "when all three save at once, each line of history is true of the plan that
   play(() => {
     session = scored_scene()
     by_part: [Action] = [:trim(:hall, 0, 6), :move_moment(:slams, :door, 26), :retime(:fast, 6, 1)]
-    simulate(only: [], () => { _ = tasks.map(by_part, action => perform(session, action)) })
+    simulate(only: [], () => {
+      _ = tasks.map(by_part, action => perform(session, action, Model {}.after(action)))
+    })
+
     var model = Model {}
     for line in lines(session)[..3].reversed() {
       next = model.after(by_part[Int(line.part)])
