@@ -62,3 +62,22 @@ pub fn Grid.landing(self, frame: Int) -> Landing {
   shown = if is_hit { rounded } else { max(rounded, @cue.tolerance * 100 + 1) }
   Landing { beat, offset: Hundredths.units(if error < 0 { -shown } else { shown }), is_hit }
 }
+
+// ## For drawing and playing
+// These are rounded, and go on past the end at the last tempo.
+
+fn Grid.start_frame(self, section: Section) -> F64 {
+  slices = F64(section.start.whole) + F64(section.ticks) / F64(2 * section.tempo.units)
+  F64(@cue.start) + slices / F64(slices_per_frame(@rate))
+}
+
+pub fn Grid.frame_of(self, beat: Int) -> F64 {
+  section = @sections[@cue.changes.partition_point(change => change.beat <= beat)]
+  @start_frame(section) + F64(beat - section.beat) * beats.frames_per_beat(@rate, section.tempo)
+}
+
+// How many beats after the first a frame is.
+pub fn Grid.beats_to(self, frame: Int) -> F64 {
+  section = @sections[@section_at(@slice_at(frame))]
+  F64(section.beat) + (F64(frame) - @start_frame(section)) / beats.frames_per_beat(@rate, section.tempo)
+}

@@ -17,7 +17,17 @@ pub fn sample() -> Plan {
   }
 }
 
-fn labels(marks: [Mark]) -> List<Text> { marks.map(it => it.spotting.label) }
+// The moments are at 48, 141 and 201. At 120, Key is on a beat, and the others are 3 before theirs.
+pub fn stairs(cue: Cue = Cue {}, hall_trim: Int = 0) -> Plan {
+  Plan {
+    rate: :fps_24,
+    shots: [shot("Hall", 100, tail: hall_trim), shot("Door", 100), shot("Stairs", 200)],
+    marks: [mark("Key", "Hall", 48), mark("Slam", "Door", 41, true), mark("Bulb", "Stairs", 1)],
+    cue,
+  }
+}
+
+pub fn labels(marks: [Mark]) -> List<Text> { marks.map(it => it.spotting.label) }
 
 test "a trim loses the hit that it cuts out and the one that it shifts, and may gain another" {
   trimmed = Plan { ..sample(), shots: [shot("hall", 50, tail: 6), shot("door", 50)] }

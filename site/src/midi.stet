@@ -1,8 +1,9 @@
-// A standard MIDI file with the tempo, the meter and a marker for each moment, for the composer's
+// A standard MIDI file with each tempo, the meter and a marker for each moment, for the composer's
 // sequencer. It begins at the music's first beat, so it leaves out any moment before that.
 import ../../share/beats
-import ../../share/beats { Cue }
+import ../../share/beats { Cue, Tempo }
 import ../../share/frames { FrameRate }
+import ../../share/grid { Grid }
 import ./readings { Reading }
 
 const pulses_per_beat = 960
@@ -18,31 +19,48 @@ table Event    | code: u8 {
   meter        | 0x58
 }
 
+data Timed { pulse: Int, event: Event, content: List<u8> }
+
 // `readings` are in the order of the picture.
 pub fn tempo_map(rate: FrameRate, cue: Cue, readings: [Reading]) -> List<u8> {
-  var microseconds = List<u8>(), track = List<u8>()
-  microseconds.put_be32(u32(beats.divide_rounding(60_000_000 * 100, cue.tempo.units)))
-  put_event(edit track, 0, :tempo, microseconds[1..])
-
   // The beat is a quarter note, with the usual counts of clocks and of 32nd notes.
-  put_event(edit track, 0, :meter, [u8(cue.beats_per_bar), 2, 24, 8])
+  meter = Timed { pulse: 0, event: :meter, content: [u8(cue.beats_per_bar), 2, 24, 8] }
+  var events: List<Timed> = [tempo_event(0, cue.tempo), meter]
+  for change in cue.changes { events.push(tempo_event(change.beat, change.tempo)) }
 
-  var last_pulse = 0
+  grid = Grid(rate, cue)
   for reading in readings {
     frame = reading.frame else continue
     if frame < cue.start { continue }
-    pulse = pulse_at(rate, cue, frame)
-    put_event(edit track, pulse - last_pulse, :marker, reading.label)
-    last_pulse = pulse
+    events.push(Timed {
+      pulse: pulse_at(grid, frame),
+      event: :marker,
+      content: reading.label.bytes,
+    })
   }
 
-  put_event(edit track, 0, :end_of_track, [])
+  events.sort_by(timed => timed.pulse)
+  var track = List<u8>(), last_pulse = 0
+  for timed in events {
+    put_event(edit track, timed.pulse - last_pulse, timed.event, timed.content)
+    last_pulse = timed.pulse
+  }
+
+  // The track lasts until the music's end, or longer if there's a marker after that.
+  end = max((cue.last_beat else 0) * pulses_per_beat, last_pulse)
+  put_event(edit track, end - last_pulse, :end_of_track, [])
   with_header(track)
 }
 
-fn pulse_at(rate: FrameRate, cue: Cue, frame: Int) -> Int {
-  beat = F64(frame - cue.start) / beats.frames_per_beat(rate, cue.tempo)
-  (beat * F64(pulses_per_beat)).round().to_int() else panic("a scene has a limited length")
+fn tempo_event(beat: Int, tempo: Tempo) -> Timed {
+  var microseconds = List<u8>()
+  microseconds.put_be32(u32(beats.divide_rounding(60_000_000 * 100, tempo.units)))
+  Timed { pulse: beat * pulses_per_beat, event: :tempo, content: microseconds[1..] }
+}
+
+fn pulse_at(grid: Grid, frame: Int) -> Int {
+  pulse = grid.beats_to(frame) * F64(pulses_per_beat)
+  pulse.round().to_int() else panic("a scene has a limited length")
 }
 
 // Format 0, which has one track.

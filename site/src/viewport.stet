@@ -2,6 +2,7 @@
 import ../../share/beats
 import ../../share/beats { Cue }
 import ../../share/frames { FrameRate }
+import ../../share/grid { Grid }
 
 pub data Viewport { first: Int, length: Int } where length > 0
 
@@ -44,26 +45,35 @@ pub data Beat { key index: Int, frame: F64 }
 
 // Every `stride`th beat that's in view.
 pub fn Viewport.beats(self, rate: FrameRate, cue: Cue, stride: Int = 1) -> List<Beat> {
-  apart = beats.frames_per_beat(rate, cue.tempo) * F64(stride)
-  var count = (F64(@first - cue.start) / apart).ceil().to_int_clamped(0, 1 << 40)
+  grid = Grid(rate, cue)
+  var index = (grid.beats_to(@first) / F64(stride)).floor().to_int_clamped(0, 1 << 40) * stride
   var found = List<Beat>()
   loop {
-    frame = F64(cue.start) + F64(count) * apart
-    if frame > F64(@last()) { return found }
-    found.push(Beat { index: count * stride, frame })
-    count += 1
+    frame = grid.frame_of(index)
+    if frame > F64(@last()) or not cue.has_beat(index) { return found }
+    if frame >= F64(@first) { found.push(Beat { index, frame }) }
+    index += stride
   }
 }
 
 // The fewest beats to step by, in whole bars, for at most `limit` of them to be in view.
 pub fn Viewport.bar_stride(self, rate: FrameRate, cue: Cue, limit: Int) -> Int {
+  count = @beat_count(rate, cue)
   var stride: Int = cue.beats_per_bar
-  while @beat_count(rate, cue) > F64(stride * limit) { stride *= 2 }
+  while count > F64(stride * limit) { stride *= 2 }
   stride
 }
 
+// How many beats would fill the view, at the fastest tempo that's in it.
 pub fn Viewport.beat_count(self, rate: FrameRate, cue: Cue) -> F64 {
-  F64(@length) / beats.frames_per_beat(rate, cue.tempo)
+  grid = Grid(rate, cue)
+  (from, to) = (grid.beats_to(@first), grid.beats_to(@last()))
+  var fastest = cue.tempo_after(from.floor().to_int_clamped(0, 1 << 40))
+  for change in cue.changes {
+    if from < F64(change.beat) < to { fastest = max(fastest, change.tempo) }
+  }
+
+  F64(@length) / beats.frames_per_beat(rate, fastest)
 }
 
 // Where a moment's flag goes. `room` is the width that its label may take, as a percentage.
