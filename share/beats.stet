@@ -59,6 +59,9 @@ pub fn Cue.change_at(self, beat: Int) -> TempoChange? {
 
 pub fn Cue.has_beat(self, beat: Int) -> Bool { 0 <= beat <= (@last_beat else beat) }
 
+// A section runs from the first beat or a change to the next change.
+pub fn Cue.section_starts(self) -> List<Int> { [0] + @changes.map(change => Int(change.beat)) }
+
 // The tempo from this beat to the next.
 pub fn Cue.tempo_after(self, beat: Int) -> Tempo {
   @changes.last_where(change => change.beat <= beat)?.tempo else @tempo

@@ -72,7 +72,7 @@ view Time(plan: Plan, reading: Reading) {
 view Offset(plan: Plan, reading: Reading) {
   if (plan.cue, reading.beat, reading.offset) is (some(cue), some(beat), some(offset)) {
     <div class="landing verdict-{reading.verdict.name}">
-      <Gauge rate={plan.rate} cue={cue} offset={offset}/>
+      <Gauge rate={plan.rate} cue={cue} beat={beat} offset={offset}/>
       <div class="two-lines">
         <span class="offset">{offset_text(offset)}</span>
         <small class="beat">{beat_text(cue, beat)}</small>
@@ -83,9 +83,11 @@ view Offset(plan: Plan, reading: Reading) {
   }
 }
 
-// The beat is in the middle, the band is the tolerance, and each end is half a beat away.
-view Gauge(rate: FrameRate, cue: Cue, offset: Hundredths) {
-  live per_frame = 100.0 / beats.frames_per_beat(rate, cue.tempo)
+// The beat is in the middle, the band is the tolerance, and each end is half a beat away, at the
+// tempo on the moment's side of it.
+view Gauge(rate: FrameRate, cue: Cue, beat: Int, offset: Hundredths) {
+  live tempo = cue.tempo_after(if offset < 0 { beat - 1 } else { beat })
+  live per_frame = 100.0 / beats.frames_per_beat(rate, @tempo)
   live band = min(F64(cue.tolerance) * @per_frame, 50.0)
   live dot = (F64(offset.units) / 100.0 * @per_frame).clamp(-50.0, 50.0)
 

@@ -9,7 +9,7 @@ import ../../src/music
 import ../../src/scenes { SceneId }
 import ./layout { Empty, Field }
 import ./ranking_table { RankingTable }
-import ./readings { frames_text }
+import ./readings { frames_text, tempos_text }
 import ./trial { Trying }
 
 pub view MusicPanel(at: SceneId, plan: Plan, is_mine: Bool) {
@@ -118,8 +118,12 @@ view OthersMusic(plan: Plan, cue: Cue) {
   live tried = if @tried_tempo is some(tempo) { ranking.at_tempo(cue, tempo) } else { cue }
 
   <p class="music-summary">
-    <strong>"{tempo_text(cue.tempo)} BPM"</strong>
+    <strong>{tempos_text(cue)}</strong>
     ", {cue.beats_per_bar} to a bar, from frame {cue.start}. A hit is within {frames_text(cue.tolerance)} of a beat."
+    if not cue.changes.is_empty() {
+      " It begins at {tempo_text(cue.tempo)} BPM, and has {cue.changes.size.with_noun("tempo change", "tempo changes")}."
+    }
+    if cue.last_beat is some(beat) { " It ends at {cue.place_text(beat)}." }
   </p>
   <RankingTable plan={plan} cue={@tried} on.try_tempo={@tried_tempo = value}/>
   if @tried != cue {

@@ -1,6 +1,6 @@
 // What the screen says of each moment. The hit list and the timeline both draw these.
 import fields
-import ../../share/beats { Cue, Hundredths }
+import ../../share/beats { Cue, Hundredths, tempo_text }
 import ../../share/plan { Mark, Plan }
 import ../../share/shots
 
@@ -89,6 +89,18 @@ table verdict(is_in_cut: Bool, has_music: Bool, is_hit: Bool, was_lost: Bool) ->
 pub fn beat_text(cue: Cue, beat: Int) -> Text {
   (bar, beat_in_bar) = cue.bar_and_beat(beat)
   "Bar {bar}, beat {beat_in_bar}"
+}
+
+// Gives the slowest and the fastest, if there's more than one.
+pub fn tempos_text(cue: Cue) -> Text {
+  var slowest = cue.tempo, fastest = cue.tempo
+  for change in cue.changes {
+    slowest = min(slowest, change.tempo)
+    fastest = max(fastest, change.tempo)
+  }
+
+  if slowest == fastest { return "{tempo_text(slowest)} BPM" }
+  "{tempo_text(slowest)} to {tempo_text(fastest)} BPM"
 }
 
 pub fn offset_text(offset: Hundredths) -> Text {

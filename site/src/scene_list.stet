@@ -4,11 +4,11 @@ import icons { Icon }
 import router
 import widgets/dialog
 import widgets/menus
-import ../../share/beats { tempo_text }
 import ../../share/plan { Plan }
 import ../../share/words { Title }
 import ../../src/scenes { SceneId, ShownScene }
 import ./layout { Empty, Field }
+import ./readings { tempos_text }
 import ./readings { read_marks }
 
 pub view SceneList(film_id: Text, scenes: List<ShownScene>) {
@@ -86,7 +86,7 @@ fn progress(plan: Plan) -> Text {
   if plan.marks.is_empty() { return "{length} · Waiting for the director's moments" }
   cue = plan.cue else return "{length} · Waiting for the composer's music"
   hits = plan.marks.count(mark => plan.is_hit(mark))
-  "{length} · {hits} of {plan.targets().size} hit at {tempo_text(cue.tempo)} BPM"
+  "{length} · {hits} of {plan.targets().size} hit at {tempos_text(cue)}"
 }
 
 view Rename(at: SceneId, title: Title, on.close) {

@@ -1,8 +1,7 @@
 // A scene's figures at a glance.
-import ../../share/beats { tempo_text }
 import ../../share/plan { Plan }
 import ../../share/ranking
-import ./readings { frames_text }
+import ./readings { frames_text, tempos_text }
 
 pub view Scoreboard(plan: Plan) {
   live targets = plan.targets()
@@ -15,7 +14,7 @@ pub view Scoreboard(plan: Plan) {
       if @must_hits > 0 {
         <div><dt>"Must-hits"</dt><dd>"{score.must_hits} of {@must_hits}"</dd></div>
       }
-      <div><dt>"Tempo"</dt><dd>"{tempo_text(cue.tempo)} BPM"</dd></div>
+      <div><dt>if cue.changes.is_empty() { "Tempo" } else { "Tempos" }</dt><dd>{tempos_text(cue)}</dd></div>
       <div><dt>"Tolerance"</dt><dd>"±{frames_text(cue.tolerance)}"</dd></div>
     }
     <div><dt>"Length"</dt><dd>{plan.rate.timecode(plan.length())}</dd></div>

@@ -1,8 +1,8 @@
 .timeline { margin: 0; border: 1px solid #2c2840; border-radius: calc(var(--radius) * 1.5); color: var(--foreground); background: #15131f; --background: #15131f }
 .trial { outline: 2px dashed #d9951a; outline-offset: 2px }
 .scroller { overflow-x: auto }
-.lanes { display: grid; grid-template-columns: 4.5rem 1fr; min-width: 46rem; padding: .75rem 1.5rem 0 1rem }
-.lane-names { display: grid; grid-template-rows: 5.5rem 3rem 3.25rem; align-items: center; padding-top: 1.5rem; font-size: .75rem; font-weight: 600 }
+.lanes { --tempo-lane: 0rem; display: grid; grid-template-columns: 4.5rem 1fr; min-width: 46rem; padding: .75rem 1.5rem 0 1rem }
+.lane-names { display: grid; grid-template-rows: 5.5rem 3rem 3.25rem var(--tempo-lane); align-items: center; padding-top: 1.5rem; font-size: .75rem; font-weight: 600 }
 .lane-names span { color: var(--part) }
 
 /* Time runs left to right in any language. What's inside lets the pointer through to the tracks. */
@@ -31,11 +31,21 @@
 .pulse span { position: absolute; top: 100%; left: 50%; translate: -50%; color: #b7a8fb; font-size: .6875rem }
 .vacant { display: grid; place-items: center; color: var(--muted-foreground); font-size: .8125rem }
 
+/* Each tempo hangs from its beat, and neighbors take turns in three rows. */
+.with-tempos { --tempo-lane: 3rem }
+.tempo-lane { position: relative; height: var(--tempo-lane) }
+.tempo-row-0 { --drop: 0rem }
+.tempo-row-1 { --drop: 1rem }
+.tempo-row-2 { --drop: 2rem }
+.tempo-stem { position: absolute; top: -.125rem; width: 1px; height: calc(var(--drop) + 1rem); translate: -50%; background: #9c8cf0 }
+.tempo-mark { position: absolute; z-index: 1; top: var(--drop); box-sizing: border-box; overflow: hidden; padding-inline: .25rem; border-radius: 2px; color: #15131f; background: #b7a8fb; font-size: .6875rem; font-weight: 650; line-height: .9375rem; font-variant-numeric: tabular-nums; white-space: nowrap; text-overflow: ellipsis; pointer-events: auto }
+.tempo-mark.points-left { translate: -100% }
+
 .row-0 { top: 1.625rem }
 .row-1 { top: 3.375rem }
 .row-2 { top: 5.125rem }
-.stem { position: absolute; bottom: 1.125rem; width: 2px; translate: -50%; background: var(--verdict) }
-.stem.verdict-trimmed { bottom: 6.25rem; opacity: .5 }
+.stem { position: absolute; bottom: calc(1.125rem + var(--tempo-lane)); width: 2px; translate: -50%; background: var(--verdict) }
+.stem.verdict-trimmed { bottom: calc(6.25rem + var(--tempo-lane)); opacity: .5 }
 .tracks > .flag { position: absolute; z-index: 1; display: flex; align-items: center; gap: .25rem; min-width: 1.5rem; translate: -.75rem; font-size: .75rem; pointer-events: auto }
 .tracks > .points-left { flex-direction: row-reverse; translate: calc(-100% + .75rem) }
 .flag-label { overflow: hidden; border-radius: 3px; background: #15131f; white-space: nowrap; text-overflow: ellipsis }

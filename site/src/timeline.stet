@@ -1,8 +1,9 @@
 // The scene drawn against time, with a lane for each person's part.
 import icons { Icon }
 import widgets/range_slider
-import ../../share/beats { Cue }
+import ../../share/beats { Cue, tempo_text }
 import ../../share/frames { FrameRate }
+import ../../share/grid { Grid }
 import ../../share/plan { Plan }
 import ../../share/shots
 import ../../share/shots { Shot }
@@ -25,14 +26,16 @@ pub view Timeline(
   var pointed: Int? = none
   live last_frame = if length > 0 { length } else { 10 * plan.rate.base() }
   live shown = viewport.zoomed(min(0, plan.cue?.start else 0), @last_frame, @zoom.low, @zoom.high)
+  live has_tempo_lane = plan.cue is some(cue) and (not cue.changes.is_empty() or cue.last_beat is not none)
 
   <figure class="timeline dark" class.trial={is_trial} aria-label="Timeline">
     <div class="scroller">
-      <div class="lanes">
+      <div class="lanes" class.with-tempos={@has_tempo_lane}>
         <div class="lane-names" aria-hidden="true">
           <span class="part-director">"Moments"</span>
           <span class="part-editor">"Shots"</span>
           <span class="part-composer">"Beats"</span>
+          if @has_tempo_lane { <span class="part-composer">"Tempo"</span> }
         </div>
         <div
           class="tracks"
@@ -50,6 +53,7 @@ pub view Timeline(
           }
           if plan.cue is some(cue) {
             <BeatLane rate={plan.rate} cue={cue} shown={@shown}/>
+            if @has_tempo_lane { <TempoLane rate={plan.rate} cue={cue} shown={@shown}/> }
           } else {
             <p class="beat-lane vacant">"No music yet"</p>
           }
@@ -164,6 +168,45 @@ view BeatLane(rate: FrameRate, cue: Cue, shown: Viewport) {
       >
         if beat.index % @numbered == 0 { <span>"{cue.bar_and_beat(beat.index).0}"</span> }
       </div>
+    }
+  </div>
+}
+
+data TempoMark { key beat: Int, label: Text, tip: Text }
+
+fn tempo_marks(cue: Cue) -> List<TempoMark> {
+  var marks = cue.section_starts().map(beat => {
+    label = tempo_text(cue.tempo_after(beat))
+    TempoMark { beat, label, tip: "{label} BPM from {cue.place_text(beat)}" }
+  })
+
+  if cue.last_beat is some(beat) {
+    // No tempo spaces anything in music of one beat.
+    if beat == 0 { marks.clear() }
+    marks.push(TempoMark { beat, label: "End", tip: "The music ends at {cue.place_text(beat)}" })
+  }
+
+  marks
+}
+
+view TempoLane(rate: FrameRate, cue: Cue, shown: Viewport) {
+  live grid = Grid(rate, cue)
+  live in_view = tempo_marks(cue).filter(mark => 0.0 <= shown.x(@grid.frame_of(mark.beat)) <= 100.0)
+  live places = viewport.flags(@in_view.map(mark => shown.x(@grid.frame_of(mark.beat))))
+
+  <div class="tempo-lane">
+    for i, mark in @in_view {
+      flag = @places[i]
+      <i class="tempo-stem tempo-row-{flag.row}" style.left="{flag.x}%"></i>
+      <span
+        class="tempo-mark tempo-row-{flag.row}"
+        class.points-left={flag.points_left}
+        style.left="{flag.x}%"
+        style.max-width="{flag.room}%"
+        data-tip={mark.tip}
+      >
+        {mark.label}
+      </span>
     }
   </div>
 }

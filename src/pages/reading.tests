@@ -2,13 +2,14 @@
 import csv
 import test_tabs { becomes_true, BrowserTab, css }
 import server/scenarios { TestClient }
+import ../../share/beats { Cue }
 import ../../share/frames { FrameRate }
 import ../../share/shots { Footage }
 import ../cut { trim_shot }
 import ../invitations { team }
 import ../main { play }
 import ../moments { add_mark, marked_scene }
-import ../music { scored_scene }
+import ../music { change, scored_scene, set_music, slowed, stair_scene }
 import ../scenes { empty_scene, Session }
 
 with scenarios, test_tabs
@@ -18,6 +19,12 @@ pub fn open_scene(person: TestClient, session: Session) -> BrowserTab {
 }
 
 pub fn verdicts(tab: BrowserTab) -> List<Text> { tab.texts(css(".hit-list .verdict")) }
+
+// Each moment's distance and beat, as in "3.00 before Bar 4, beat 1".
+pub fn landings(tab: BrowserTab) -> List<Text> {
+  (offsets, beats) = (tab.texts(css(".offset")), tab.texts(css(".beat")))
+  List.filled_by(offsets.size, i => "{offsets[i]} {beats[i]}")
+}
 
 pub fn figures(tab: BrowserTab) -> List<Text> { tab.texts(css(".scoreboard dd")) }
 
@@ -158,5 +165,52 @@ test "the hit list, the score, the ranking and the MIDI file all go by the film'
 
     // That's 2,002 beats of 960 pulses, and then a marker.
     expect tab.downloads()[0].body.contains([0xf5, 0xa7, 0x00, 0xff, 0x06])
+  })
+}
+
+test "the hit list, the score and both downloads follow a change and the end" {
+  play(() => {
+    session = stair_scene()
+    set_music(session, Cue { ..slowed(), last_beat: 11 })
+    tab = open_scene(session.director, session)
+    expect landings(tab)
+      == ["On the beat Bar 2, beat 1", "On the beat Bar 3, beat 4", "60.00 after Bar 3, beat 4"]
+    expect verdicts(tab) == ["Hit", "Hit", "Miss"] and figures(tab)[..2] == ["2 of 3", "1 of 1"]
+    for choice in ["Hit list for a spreadsheet", "Tempo and markers as MIDI"] {
+      tab.click("Download")
+      tab.click(choice)
+    }
+
+    files = tab.downloads()
+    expect csv.rows(files[0].body.utf8_lossy(), ',')[3].join("|")
+      == "Bulb|No|Stairs|1|00:00:08:09|Bar 3, beat 4|60.00|Miss"
+
+    // That's four beats after Key, and then 625,000 microseconds to a beat.
+    expect files[1].body.contains(concat(["Key", [0x9e, 0x00, 0xff, 0x51, 3, 0x09, 0x89, 0x68]]))
+  })
+}
+
+test "nothing that shows the tempo suggests that there's only one" {
+  play(() => {
+    session = stair_scene()
+    set_music(session, Cue { changes: [change(8, 96), change(20, 132.5)], last_beat: 24 })
+    tab = open_scene(session.director, session)
+    expect figures(tab)[2] == "96 to 132.5 BPM"
+    tab.click("Music")
+    expect tab.texts(css(".music-summary")) == [
+      "96 to 132.5 BPM, 4 to a bar, from frame 0. A hit is within 2 frames of a beat. It begins at 120 BPM, and has 2 tempo changes. It ends at bar 7, beat 1.",
+    ]
+    tab.click("The Long Stair")
+    expect tab.texts(css(".scenes small")) == ["00:00:16:16 · 3 of 3 hit at 96 to 132.5 BPM"]
+  })
+}
+
+// Key is 2 frames before the change in one case, and 2 after it in the other.
+test "a gauge at a change is half a beat wide at the tempo on the moment's side" {
+  play(() => {
+    (session, case) = (stair_scene(), each((2, "-16.6"), (-2, "8.3")))
+    set_music(session, Cue { start: case.0, changes: [change(4, 60)] })
+    tab = open_scene(session.director, session)
+    expect tab.attribute(css("tr:first-child .gauge circle"), "cx")?.starts_with(case.1) == true
   })
 }

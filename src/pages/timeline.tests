@@ -1,8 +1,9 @@
 import test_tabs { BrowserTab, css, wait }
 import server/scenarios
+import ../../share/beats { Cue }
 import ../cut { trim_shot }
 import ../main { play }
-import ../music { scored_scene }
+import ../music { scored_scene, set_music, slowed, stair_scene }
 import ./reading { open_scene }
 
 with scenarios, test_tabs
@@ -73,5 +74,19 @@ test "the playhead crosses the scene in real time, and can be stopped" {
     wait(1s)
     tab.click("Stop")
     expect tab.count(css(".playhead")) == 0
+  })
+}
+
+test "each tempo and the end are marked at their beats, and no beat is drawn after the end" {
+  play(() => {
+    session = stair_scene()
+    set_music(session, Cue { ..slowed(), last_beat: 11 })
+    tab = open_scene(session.director, session)
+    expect tab.texts(css(".tempo-mark")) == ["120", "96", "End"]
+    expect drawn_at(tab, ".tempo-stem.tempo-row-1", 400) == 96
+    expect drawn_at(tab, ".tempo-stem.tempo-row-2", 400) == 141
+    expect tab.count(css(".pulse")) == 12 and drawn_at(tab, ".pulse:nth-child(10)", 400) == 111
+    tab.type("Show from", "300")
+    expect tab.texts(css(".tempo-mark")) == ["End"]
   })
 }
