@@ -34,3 +34,9 @@ pub fn Exact.plus(self, amount: Int, divisor: Base) -> Exact {
   sum.whole = @whole + parts / divisor
   sum
 }
+
+pub fn Exact.to_float(self) -> F64 {
+  var fraction = 0.0
+  for digit in @digits { fraction = (F64(digit.count) + fraction) / F64(digit.base) }
+  F64(@whole) + fraction
+}

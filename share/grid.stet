@@ -67,8 +67,7 @@ pub fn Grid.landing(self, frame: Int) -> Landing {
 // These are rounded, and go on past the end at the last tempo.
 
 fn Grid.start_frame(self, section: Section) -> F64 {
-  slices = F64(section.start.whole) + F64(section.ticks) / F64(2 * section.tempo.units)
-  F64(@cue.start) + slices / F64(slices_per_frame(@rate))
+  F64(@cue.start) + section.start.to_float() / F64(slices_per_frame(@rate))
 }
 
 pub fn Grid.frame_of(self, beat: Int) -> F64 {

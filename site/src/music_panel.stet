@@ -2,11 +2,12 @@
 // composer can save one.
 import editing { Draft }
 import ../../share/advice
-import ../../share/beats { Cue, SceneFrame, tempo_text, WholeTempo }
+import ../../share/beats { Cue, SceneFrame, tempo_text, TempoChange, WholeTempo }
 import ../../share/plan { Plan }
 import ../../share/ranking
 import ../../src/music
 import ../../src/scenes { SceneId }
+import ./change_list { ChangeList, PlaceDialog, Placing }
 import ./layout { Empty, Field }
 import ./ranking_table { RankingTable }
 import ./readings { frames_text, tempos_text }
@@ -25,6 +26,7 @@ pub view MusicPanel(at: SceneId, plan: Plan, is_mine: Bool) {
 view ComposersMusic(at: SceneId, plan: Plan) {
   live saved: Cue = plan.cue else Cue {}
   var draft = Draft.of(@saved)
+  var placing: Placing? = none
   live typed = @draft.value()
   live is_changed = @typed != plan.cue
   live ranked_cue = typed_so_far(@draft, @saved)
@@ -36,6 +38,7 @@ view ComposersMusic(at: SceneId, plan: Plan) {
     on.submit={await Server.music.set(at, form)}
   >
     <CueFields cue={edit @draft}/>
+    <ChangeList cue={@ranked_cue} draft={edit @draft} on.place={@placing = value}/>
     if @is_changed and @typed is some(cue) {
       <Trying trial={:music(cue)}/>
     }
@@ -49,6 +52,9 @@ view ComposersMusic(at: SceneId, plan: Plan) {
       }
     </footer>
   </form>
+  if @placing is some(what) {
+    <PlaceDialog placing={what} cue={@ranked_cue} draft={edit @draft} on.close={@placing = none}/>
+  }
   <RankingTable
     plan={plan}
     cue={@ranked_cue}
@@ -60,21 +66,35 @@ view ComposersMusic(at: SceneId, plan: Plan) {
 fn typed_so_far(draft: Draft<Cue>, saved: Cue) -> Cue {
   range = (draft.slowest.value() else saved.slowest, draft.fastest.value() else saved.fastest)
   (slowest, fastest) = if range.0 <= range.1 { range } else { (saved.slowest, saved.fastest) }
+  tempo = draft.tempo.value() else saved.tempo
+
+  // A change that isn't saved yet keeps the tempo before it, so that its section can be ranked.
+  var changes = List<TempoChange>()
+  for row in draft.changes {
+    beat = row.beat.value() else panic("a change's beat is only ever set whole")
+    fallback = saved.change_at(beat)?.tempo else changes.last()?.tempo else tempo
+    changes.push(TempoChange { beat, tempo: row.tempo.value() else fallback })
+  }
+
+  // An end that was saved on another screen may come before a change that's being tried here.
+  end = draft.last_beat.value()
+  is_too_early = end is some(beat) and changes.any(change => change.beat >= beat)
   Cue {
-    ..saved,
     start: draft.start.value() else saved.start,
-    tempo: draft.tempo.value() else saved.tempo,
+    tempo,
     tolerance: draft.tolerance.value() else saved.tolerance,
     beats_per_bar: draft.beats_per_bar.value() else saved.beats_per_bar,
     slowest,
     fastest,
+    changes,
+    last_beat: if is_too_early { none } else { end },
   }
 }
 
 view CueFields(edit cue: Draft<Cue>) {
   <div class="fields cue">
     <Field label="Start frame" type="number" value={edit @cue.start} required/>
-    <Field label="Tempo (BPM)" type="number" step="any" value={edit @cue.tempo} required/>
+    <Field label={if @cue.changes.is_empty() { "Tempo (BPM)" } else { "First tempo" }} type="number" step="any" value={edit @cue.tempo} required/>
     <div>
       <label>
         "Tolerance"
