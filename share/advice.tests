@@ -1,4 +1,5 @@
-import ./plan { sample }
+import ./beats { slowing }
+import ./plan { sample, stairs }
 
 fn safe_heads(head: Int) -> List<Int> {
   door = copy sample().shots[1]
@@ -21,6 +22,18 @@ test "a better start is the one that centers the hits, and is only offered if it
   expect better_start(:fps_24, Cue {}, targets)?.start == 5
   expect better_start(:fps_24, Cue { start: 4 }, targets) is none
   expect better_start(:fps_24, Cue { start: -100_000 }, []) is none
+}
+
+test "suggested trims and starts follow a change and the end" {
+  scene = stairs(slowing())
+  hall = copy scene.shots[0]
+
+  // After the change a beat is 15 frames, and not 12.
+  expect safe_trims(scene, hall, Footage { ..hall.footage, tail: 5 }, :end).map(it => Int(it.tail))
+    == [2, 13]
+  late = Cue { ..slowing(), start: 4 }
+  expect better_start(:fps_24, late, scene.targets())?.start == 0
+  expect better_start(:fps_24, Cue { ..late, last_beat: 9 }, scene.targets()[1..]) is none
 }
 
 type Trim = Int where 1 <= it <= 49

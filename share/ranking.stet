@@ -4,6 +4,7 @@ import ./beats { Cue, Hundredths, Landing, Tempo, WholeTempo }
 import ./frames { FrameRate }
 import ./grid { Grid }
 import ./plan { Target }
+import ./tempo_changes
 
 // `average_error` is in frames, and is over the hits alone.
 pub data Score { must_hits: Int, hits: Int, average_error: Hundredths }
@@ -41,10 +42,18 @@ pub fn Score.catches_more_than(self, other: Score) -> Bool {
 
 pub data Ranked { tempo: WholeTempo, score: Score }
 
-pub fn at_tempo(cue: Cue, tempo: WholeTempo) -> Cue {
-  claim result.tempo.units == tempo * 100 and result == Cue { ..cue, tempo: result.tempo }
+// Replaces the tempo of one section, which is named by the beat that it begins on.
+pub fn at_tempo(cue: Cue, tempo: WholeTempo, section: Int = 0) -> Cue {
+  claim result == Cue { ..cue, tempo: result.tempo, changes: result.changes }
+  claim result.tempo.units == if section == 0 { tempo * 100 } else { cue.tempo.units }
+  claim result.changes.size == cue.changes.size
+  claim every i, change in cue.changes {
+    result.changes[i].beat == change.beat
+      and result.changes[i].tempo.units
+        == if change.beat == section { tempo * 100 } else { change.tempo.units }
+  }
 
-  Cue { ..cue, tempo: Hundredths.units(tempo * 100) }
+  tempo_changes.altered(cue, section, Hundredths.units(tempo * 100))
 }
 
 spec fn may_come_before(a: Ranked, b: Ranked) -> Bool {
@@ -57,17 +66,20 @@ spec fn may_come_before(a: Ranked, b: Ranked) -> Bool {
   a.tempo <= b.tempo
 }
 
-// Tries each whole tempo in the cue's range, with its start and its tolerance, and gives the best
-// first.
-pub fn rank(rate: FrameRate, cue: Cue, targets: [Target]) -> List<Ranked> {
+// Tries each whole tempo in the cue's range for one section, with the rest of the cue as it is, and
+// gives the best first.
+pub fn rank(rate: FrameRate, cue: Cue, targets: [Target], section: Int = 0) -> List<Ranked> {
   claim result.size == cue.fastest - cue.slowest + 1
   claim every tempo in cue.slowest..=cue.fastest { result.any(row => row.tempo == tempo) }
-  claim every row in result { row.score == score(rate, at_tempo(cue, row.tempo), targets) }
+  claim every row in result {
+    row.score == score(rate, at_tempo(cue, row.tempo, section), targets)
+  }
+
   claim every i in 1..result.size { may_come_before(result[i - 1], result[i]) }
 
   var rows = List<Ranked>()
   for tempo in cue.slowest..=cue.fastest {
-    rows.push(Ranked { tempo, score: score(rate, at_tempo(cue, tempo), targets) })
+    rows.push(Ranked { tempo, score: score(rate, at_tempo(cue, tempo, section), targets) })
   }
 
   rows.sort_by(

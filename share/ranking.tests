@@ -1,3 +1,6 @@
+import ./beats { slowing }
+import ./plan { stairs }
+
 fn targets_at(frames: [Int]) -> List<Target> {
   frames.map(frame => Target { frame, is_must_hit: false })
 }
@@ -31,3 +34,13 @@ test "a miss doesn't count toward the average error" {
 }
 
 test "with nothing to hit, the slowest comes first" { expect best(exact, [], 2) == [90, 91] }
+
+test "a section's row is what the whole scene scores with only that tempo replaced" {
+  targets = stairs().targets()
+  second = rank(:fps_24, Cue { ..slowing(), slowest: 94, fastest: 98 }, targets, section: 8)
+  expect second.map(row => "{row.tempo} {row.score.hits} {row.score.average_error}")
+    == ["96 3 0.00", "97 3 0.51", "95 3 0.53", "98 2 0.46", "94 2 0.48"]
+  first = rank(:fps_24, Cue { ..slowing(), slowest: 118, fastest: 124 }, targets)
+  expect first.map(row => "{row.tempo} {row.score.hits}")
+    == ["120 3", "121 3", "119 3", "122 3", "118 3", "123 1", "124 1"]
+}

@@ -9,7 +9,7 @@ import ../../src/music
 import ../../src/scenes { SceneId }
 import ./change_list { ChangeList, PlaceDialog, Placing }
 import ./layout { Empty, Field }
-import ./ranking_table { RankingTable }
+import ./ranking_table { RankingTable, section_in }
 import ./readings { frames_text, tempos_text }
 import ./trial { Trying }
 
@@ -30,6 +30,17 @@ view ComposersMusic(at: SceneId, plan: Plan) {
   live typed = @draft.value()
   live is_changed = @typed != plan.cue
   live ranked_cue = typed_so_far(@draft, @saved)
+  var picked = 0
+  live section = section_in(@ranked_cue, @picked)
+
+  fn try_tempo(whole: WholeTempo) {
+    tempo = ranking.at_tempo(@ranked_cue, whole, @section).tempo_after(@section)
+    if @ranked_cue.changes.find_where(change => change.beat == @section) is some(i) {
+      @draft.changes[i].tempo.set(tempo)
+    } else {
+      @draft.tempo.set(tempo)
+    }
+  }
 
   <form
     class="workbench part-composer"
@@ -58,7 +69,9 @@ view ComposersMusic(at: SceneId, plan: Plan) {
   <RankingTable
     plan={plan}
     cue={@ranked_cue}
-    on.try_tempo={@draft.tempo.set(ranking.at_tempo(@ranked_cue, value).tempo)}
+    section={@section}
+    on.pick_section={@picked = value}
+    on.try_tempo={try_tempo(value)}
   />
 }
 
@@ -134,8 +147,9 @@ fn gain_text(score: ranking.Score, out_of: Int) -> Text {
 }
 
 view OthersMusic(plan: Plan, cue: Cue) {
+  var picked = 0
   var tried_tempo: WholeTempo? = none
-  live tried = if @tried_tempo is some(tempo) { ranking.at_tempo(cue, tempo) } else { cue }
+  live tried = if @tried_tempo is some(tempo) { ranking.at_tempo(cue, tempo, @picked) } else { cue }
 
   <p class="music-summary">
     <strong>{tempos_text(cue)}</strong>
@@ -145,7 +159,19 @@ view OthersMusic(plan: Plan, cue: Cue) {
     }
     if cue.last_beat is some(beat) { " It ends at {cue.place_text(beat)}." }
   </p>
-  <RankingTable plan={plan} cue={@tried} on.try_tempo={@tried_tempo = value}/>
+  <RankingTable
+    plan={plan}
+    cue={@tried}
+    section={section_in(cue, @picked)}
+    on.pick_section={
+      @picked = value
+      @tried_tempo = none
+    }
+    on.try_tempo={
+      @picked = section_in(cue, @picked)
+      @tried_tempo = value
+    }
+  />
   if @tried != cue {
     <Trying trial={:music(@tried)}/>
     <div class="row">

@@ -2,7 +2,7 @@
 import fields
 import extra/data_table
 import extra/data_table { Query }
-import ../../share/beats { Cue, Hundredths, WholeTempo }
+import ../../share/beats { Cue, Hundredths, tempo_text, WholeTempo }
 import ../../share/plan { Plan }
 import ../../share/ranking
 import ../../share/ranking { Ranked }
@@ -13,12 +13,18 @@ Row is fields.Fields
 
 const page_size = 10
 
-// The row of `cue`'s own tempo stands out.
-pub view RankingTable(plan: Plan, cue: Cue, on.try_tempo: WholeTempo) {
+// The section that was picked, unless its change has been removed since.
+pub fn section_in(cue: Cue, picked: Int) -> Int {
+  if cue.change_at(picked) is none { 0 } else { picked }
+}
+
+// `section` is the beat that it begins on. The row of its own tempo stands out.
+pub view RankingTable(plan: Plan, cue: Cue, section: Int, on.pick_section: Int, on.try_tempo: WholeTempo) {
   var query = Query { page_size }
   live targets = plan.targets()
   live must_hits = @targets.count(target => target.is_must_hit)
-  live rows = numbered(ranking.rank(plan.rate, cue, @targets))
+  live rows = numbered(ranking.rank(plan.rate, cue, @targets, section))
+  live own = @rows.first_where(row => row.tempo * 100 == cue.tempo_after(section).units)
   live columns = [
     data_table.column("place", "#"),
     data_table.column("tempo", "BPM"),
@@ -29,10 +35,22 @@ pub view RankingTable(plan: Plan, cue: Cue, on.try_tempo: WholeTempo) {
   live table =
     data_table.table(@rows, row => "{row.tempo}", @columns, @query, on.query: @query = value)
 
+  if not cue.changes.is_empty() and not @targets.is_empty() {
+    <label>
+      "Section to rank"
+      <select value={section} on.change={on.pick_section(value)}>
+        for i, beat in cue.section_starts() key beat {
+          <option value={beat}>
+            "{i + 1}. From {cue.place_text(beat)}, at {tempo_text(cue.tempo_after(beat))} BPM"
+          </option>
+        }
+      </select>
+    </label>
+  }
   <hgroup>
     <h3>"Tempos from {cue.slowest} to {cue.fastest}, best first"</h3>
     if not @targets.is_empty() {
-      <small>"{standing(@rows, cue)}Press a tempo to try it."</small>
+      <small>"{standing(@own, @rows.size, cue)}Press a tempo to try it."</small>
     }
   </hgroup>
   if @targets.is_empty() {
@@ -46,7 +64,7 @@ pub view RankingTable(plan: Plan, cue: Cue, on.try_tempo: WholeTempo) {
         "tempo" => <button
           class="small tempo"
           aria-label="Try {row.tempo}"
-          aria-pressed={cue == ranking.at_tempo(cue, row.tempo)}
+          aria-pressed={row.tempo == @own?.tempo}
           on.click={on.try_tempo(row.tempo)}
         >
           "{row.tempo}"
@@ -60,7 +78,10 @@ pub view RankingTable(plan: Plan, cue: Cue, on.try_tempo: WholeTempo) {
     }
   </data_table.Table>
   if @table.page_count > 1 { <data_table.Footer table={@table}/> }
-  <small>"Error is the hits' average distance from the beat, in frames."</small>
+  <small>
+    if not cue.changes.is_empty() { "Each row scores the whole scene, with only this section's tempo replaced. " }
+    "Error is the hits' average distance from the beat, in frames."
+  </small>
 }
 
 fn numbered(ranked: [Ranked]) -> List<Row> {
@@ -71,9 +92,10 @@ fn numbered(ranked: [Ranked]) -> List<Row> {
 }
 
 // Says nothing of a tempo that isn't whole, or is out of the range.
-fn standing(rows: [Row], cue: Cue) -> Text {
-  own = rows.first_where(row => cue == ranking.at_tempo(cue, row.tempo)) else return ""
-  "{own.tempo} BPM is number {own.place} of {rows.size}. "
+fn standing(row: Row?, out_of: Int, cue: Cue) -> Text {
+  own = row else return ""
+  scope = if cue.changes.is_empty() { "" } else { " for this section" }
+  "{own.tempo} BPM is number {own.place} of {out_of}{scope}. "
 }
 
 view HitBar(hits: Int, out_of: Int) {

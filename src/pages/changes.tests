@@ -4,6 +4,7 @@ import server/scenarios
 import ../../share/beats { Cue }
 import ../main { play }
 import ../music { change, set_music, slowed, stair_scene }
+import ./composer { ranked }
 import ./reading { figures, landings, open_scene, verdicts }
 
 with scenarios, test_tabs
@@ -147,5 +148,63 @@ test "an end from another screen, before a change that's being tried, is shown a
     for _ in 0..2 { tab.click("Save music") }
     expect tab.has_text(css("form"), "The end has to be later than every tempo change.")
     expect session.plan().cue == Cue { last_beat: 6 }
+  })
+}
+
+test "the director ranks a section and tries a tempo there, which saves nothing" {
+  play(() => {
+    (session, cue) = (stair_scene(), Cue { ..slowed(), slowest: 94, fastest: 98 })
+    set_music(session, cue)
+    tab = open_scene(session.director, session)
+    tab.click("Music")
+    tab.type("Section to rank", "2. From bar 3, beat 1, at 96 BPM")
+    expect ranked(tab) == [
+      "96 | 1 of 1 | 3 of 3 | 0.00",
+      "97 | 1 of 1 | 3 of 3 | 0.51",
+      "95 | 1 of 1 | 3 of 3 | 0.53",
+      "98 | 1 of 1 | 2 of 3 | 0.46",
+      "94 | 1 of 1 | 2 of 3 | 0.48",
+    ]
+    tab.click("Try 98")
+    expect figures(tab)[..3] == ["2 of 3", "1 of 1", "98 to 120 BPM"] and session.plan().cue == cue
+    expect tab.is_visible("98 BPM is number 4 of 5 for this section. Press a tempo to try it.")
+
+    tab.type("Section to rank", "1. From bar 1, beat 1, at 120 BPM")
+    expect figures(tab)[2] == "96 to 120 BPM"
+    set_music(session, Cue { ..cue, slowest: 118, fastest: 124 })
+    expect becomes_true(15s, () => {
+      tab.texts(css(".ranking .tempo")) == ["120", "121", "119", "122", "118", "123", "124"]
+    })
+
+    expect tab.texts(css(".hit-count"))[4..] == ["3 of 3", "1 of 3", "1 of 3"]
+  })
+}
+
+test "a tempo that's being tried in a section ends when the composer removes that section" {
+  play(() => {
+    session = stair_scene()
+    set_music(session, Cue { ..slowed(), slowest: 94, fastest: 98 })
+    tab = open_scene(session.editor, session)
+    tab.click("Music")
+    tab.type("Section to rank", "2. From bar 3, beat 1, at 96 BPM")
+    tab.click("Try 98")
+    set_music(session, Cue { slowest: 94, fastest: 98 })
+    expect becomes_true(15s, () => figures(tab)[2] == "120 BPM")
+    tab.click("Try 95")
+    expect figures(tab)[2] == "95 BPM"
+  })
+}
+
+test "the composer clears a new change's tempo, and picks one from its section's ranking" {
+  play(() => {
+    session = stair_scene()
+    tab = open_scene(session.composer, session)
+    add_change(tab, 3, 1, "100")
+    tab.type("Section to rank", "2. From bar 3, beat 1, at 100 BPM")
+    tab.type("Tempo from bar 3, beat 1", "")
+    expect ranked(tab)[0] == "96 | 1 of 1 | 3 of 3 | 0.00"
+    tab.click("Try 96")
+    tab.click("Save music")
+    expect session.plan().cue == slowed()
   })
 }

@@ -9,7 +9,7 @@ import ./reading { figures, open_scene, verdicts }
 
 with scenarios, test_tabs
 
-fn ranked(tab: BrowserTab) -> List<Text> {
+pub fn ranked(tab: BrowserTab) -> List<Text> {
   columns =
     [".tempo", ".must-count", ".hit-count", ".error"].map(it => tab.texts(css(".ranking {it}")))
   List.filled_by(columns[0].size, row => columns.map(column => column[row]).join(" | "))
