@@ -63,6 +63,33 @@ pub fn Grid.landing(self, frame: Int) -> Landing {
   Landing { beat, offset: Hundredths.units(if error < 0 { -shown } else { shown }), is_hit }
 }
 
+fn Grid.section_after(self, beat: Int) -> read Section {
+  @sections[@cue.changes.partition_point(change => change.beat <= beat)]
+}
+
+pub type Needed = found(Tempo) | too_slow | too_fast
+
+// The tempo from the beat `from` that puts the beat `to` on this frame, to the nearest hundredth.
+pub fn Grid.tempo_to_land(self, from: BeatCount, to: BeatCount, frame: Int) -> Needed {
+  start = @section_after(from).time_of(@rate, from)
+  (slice, length) = (@slice_at(frame), (to - from) * beat_slices(@rate))
+  var low = 2000, high = 30_001
+  if not rounds_to_at_least(low, start, slice, length) { return :too_slow }
+  if rounds_to_at_least(high, start, slice, length) { return :too_fast }
+  while high - low > 1 {
+    middle = (low + high) / 2
+    if rounds_to_at_least(middle, start, slice, length) { low = middle } else { high = middle }
+  }
+
+  :found(Hundredths.units(low))
+}
+
+// Whether `length / (slice - start)` is at least `hundredths` less a half, so halves round up.
+fn rounds_to_at_least(hundredths: Int, start: Exact, slice: Int, length: Int) -> Bool {
+  halves = 2 * hundredths - 1
+  halves * (slice - start.whole) - start.fraction_times(halves).whole <= 2 * length
+}
+
 // ## For drawing and playing
 // These are rounded, and go on past the end at the last tempo.
 
@@ -71,7 +98,7 @@ fn Grid.start_frame(self, section: Section) -> F64 {
 }
 
 pub fn Grid.frame_of(self, beat: Int) -> F64 {
-  section = @sections[@cue.changes.partition_point(change => change.beat <= beat)]
+  section = @section_after(beat)
   @start_frame(section) + F64(beat - section.beat) * beats.frames_per_beat(@rate, section.tempo)
 }
 
