@@ -1,4 +1,3 @@
-import big { Integer }
 import ./beats { Hundredths, slowing }
 import ./plan { labels, lost_hits, Plan, stairs }
 import ./timing_model { count_out, quotient, Sketch }

@@ -2,8 +2,9 @@
 //
 // Time is counted from the first beat, in *slices* of half a hundredth of a frame or less. Each
 // section also splits a slice into *ticks*, so that its own beats are a whole number of ticks long.
-// A section may still begin between two ticks, and then counts as beginning on the odd one. All that
-// a distance is compared with is even, so every comparison comes out as it would with no rounding.
+// A section may still begin between two ticks, and then counts as beginning on the odd one. All
+// that a distance is compared with is even, so every comparison comes out as it would with no
+// rounding.
 import ./beats
 import ./beats { BeatCount, Cue, Hundredths, Landing, Tempo }
 import ./exact
@@ -105,5 +106,6 @@ pub fn Grid.frame_of(self, beat: Int) -> F64 {
 // How many beats after the first a frame is.
 pub fn Grid.beats_to(self, frame: Int) -> F64 {
   section = @sections[@section_at(@slice_at(frame))]
-  F64(section.beat) + (F64(frame) - @start_frame(section)) / beats.frames_per_beat(@rate, section.tempo)
+  F64(section.beat)
+    + (F64(frame) - @start_frame(section)) / beats.frames_per_beat(@rate, section.tempo)
 }

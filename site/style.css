@@ -50,3 +50,8 @@ form.fields { grid-auto-flow: row }
 form.fields > .form-error { grid-column: 1 / -1 }
 .advice { --gap: .375rem; font-size: .875rem }
 .advice button { border: 1px solid color-mix(in srgb, var(--part) 45%, transparent); color: var(--part); background: var(--background) }
+
+/* All five of the ranking's columns fit on a phone. */
+@container (width < 24rem) {
+  .ranking :is(th, td) { padding-inline: .25rem }
+}

@@ -25,8 +25,7 @@ pub view ChangeList(cue: Cue, edit draft: Draft<Cue>, on.place: Placing) {
             <span class="input">
               <input
                 aria-label="Tempo from {place}"
-                type="number"
-                step="any"
+                inputmode="decimal"
                 value={edit @draft.changes[i].tempo}
                 required
               />
@@ -105,6 +104,7 @@ pub view PlaceDialog(placing: Placing, cue: Cue, edit draft: Draft<Cue>, on.clos
   }
 
   <dialog.AlertDialog aria-label={@title} on.close={on.close()}>
+    // allow(unchecked-edit): this saves nothing, and only fills in the music's draft.
     <form
       data-never-store=""
       on.submit={

@@ -1,4 +1,4 @@
-.moment, .landing { display: flex; align-items: center; gap: .75rem }
+.moment, .landing, .result { display: flex; align-items: center; gap: .75rem }
 .moment { min-width: 11rem }
 .moment > div, .two-lines { display: grid; text-align: start }
 .moment strong { font-weight: 600; white-space: normal; overflow-wrap: anywhere }

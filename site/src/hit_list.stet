@@ -7,7 +7,14 @@ import ../../share/frames { FrameRate }
 import ../../share/plan { Plan }
 import ./readings { beat_text, offset_text, Reading }
 
-pub view HitList(plan: Plan, readings: List<Reading>, is_mine: Bool, on.change: Text) {
+pub view HitList(
+  plan: Plan,
+  readings: List<Reading>,
+  is_mine: Bool,
+  can_catch: Bool,
+  on.change: Text,
+  on.catch_miss: Text,
+) {
   live columns = [
     data_table.column("number", "Moment"),
     data_table.column("frame", "Time"),
@@ -30,9 +37,18 @@ pub view HitList(plan: Plan, readings: List<Reading>, is_mine: Bool, on.change: 
         >
           <Icon name={icons.pencil}/>
         </button>
-        else => <span class="badge verdict verdict-{reading.verdict.name}">
-          {reading.verdict.label}
-        </span>
+        else => <div class="result">
+          <span class="badge verdict verdict-{reading.verdict.name}">{reading.verdict.label}</span>
+          if can_catch and reading.verdict is :miss | :lost {
+            <button
+              class="small"
+              aria-label="Catch {reading.label}"
+              on.click={on.catch_miss(reading.id)}
+            >
+              "Catch"
+            </button>
+          }
+        </div>
       }
     }
   </data_table.Table>

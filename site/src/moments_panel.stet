@@ -1,4 +1,5 @@
-// The hit list under its heading. The director also gets the controls to change it.
+// The hit list under its heading. The director also gets the controls to change it, and the
+// composer can catch a miss.
 import icons { Icon }
 import ../../share/plan { Plan }
 import ../../src/scenes { SceneId, ShownScene }
@@ -17,7 +18,9 @@ pub view MomentsPanel(
   plan: Plan,
   readings: List<Reading>,
   is_mine: Bool,
+  can_catch: Bool,
   edit marking: Picture?,
+  on.catch_miss: Text,
 ) {
   var editing_id: Text? = none
 
@@ -42,7 +45,14 @@ pub view MomentsPanel(
     if readings.is_empty() {
       <Empty title="No moments yet">{first_step(is_mine, plan.length() > 0)}</Empty>
     } else {
-      <HitList plan={plan} readings={readings} is_mine={is_mine} on.change={@editing_id = value}/>
+      <HitList
+        plan={plan}
+        readings={readings}
+        is_mine={is_mine}
+        can_catch={can_catch}
+        on.change={@editing_id = value}
+        on.catch_miss={on.catch_miss(value)}
+      />
     }
   </section>
   if @marking is some(picture) {

@@ -7,15 +7,17 @@ import ../../share/plan { Plan }
 import ../../share/ranking
 import ../../src/music
 import ../../src/scenes { SceneId }
+import ./catch_dialog { CatchDialog }
 import ./change_list { ChangeList, PlaceDialog, Placing }
 import ./layout { Empty, Field }
 import ./ranking_table { RankingTable, section_in }
 import ./readings { frames_text, tempos_text }
-import ./trial { Trying }
+import ./trial { Impact, Trying }
 
-pub view MusicPanel(at: SceneId, plan: Plan, is_mine: Bool) {
+// `catching` is the id of the moment that the composer has pressed Catch on.
+pub view MusicPanel(at: SceneId, plan: Plan, is_mine: Bool, catching: Text?, on.stop_catching) {
   if is_mine {
-    <ComposersMusic at={at} plan={plan}/>
+    <ComposersMusic at={at} plan={plan} catching={catching} on.stop_catching={on.stop_catching()}/>
   } else if plan.cue is some(cue) {
     <OthersMusic plan={plan} cue={cue}/>
   } else {
@@ -23,7 +25,7 @@ pub view MusicPanel(at: SceneId, plan: Plan, is_mine: Bool) {
   }
 }
 
-view ComposersMusic(at: SceneId, plan: Plan) {
+view ComposersMusic(at: SceneId, plan: Plan, catching: Text?, on.stop_catching) {
   live saved: Cue = plan.cue else Cue {}
   var draft = Draft.of(@saved)
   var placing: Placing? = none
@@ -32,6 +34,20 @@ view ComposersMusic(at: SceneId, plan: Plan) {
   live ranked_cue = typed_so_far(@draft, @saved)
   var picked = 0
   live section = section_in(@ranked_cue, @picked)
+
+  var has_caught = false
+
+  task forget_catches {
+    run while not @is_changed
+
+    @has_caught = false
+  }
+
+  fn keep_catch(cue: Cue) {
+    @draft.set(cue)
+    @has_caught = true
+    on.stop_catching()
+  }
 
   fn try_tempo(whole: WholeTempo) {
     tempo = ranking.at_tempo(@ranked_cue, whole, @section).tempo_after(@section)
@@ -52,6 +68,7 @@ view ComposersMusic(at: SceneId, plan: Plan) {
     <ChangeList cue={@ranked_cue} draft={edit @draft} on.place={@placing = value}/>
     if @is_changed and @typed is some(cue) {
       <Trying trial={:music(cue)}/>
+      if @has_caught { <Impact before={plan} after={Plan { ..plan, cue }}/> }
     }
     <BetterStart plan={plan} cue={@ranked_cue} on.pick={@draft.start.set(value)}/>
     <footer class="row">
@@ -63,6 +80,15 @@ view ComposersMusic(at: SceneId, plan: Plan) {
       }
     </footer>
   </form>
+  if catching is some(id) and plan.mark(id) is some(mark) {
+    <CatchDialog
+      plan={plan}
+      typed={@typed}
+      mark={mark}
+      on.keep={keep_catch(value)}
+      on.close={on.stop_catching()}
+    />
+  }
   if @placing is some(what) {
     <PlaceDialog placing={what} cue={@ranked_cue} draft={edit @draft} on.close={@placing = none}/>
   }
@@ -107,7 +133,13 @@ fn typed_so_far(draft: Draft<Cue>, saved: Cue) -> Cue {
 view CueFields(edit cue: Draft<Cue>) {
   <div class="fields cue">
     <Field label="Start frame" type="number" value={edit @cue.start} required/>
-    <Field label={if @cue.changes.is_empty() { "Tempo (BPM)" } else { "First tempo" }} type="number" step="any" value={edit @cue.tempo} required/>
+    <Field
+      label={if @cue.changes.is_empty() { "Tempo (BPM)" } else { "First tempo" }}
+      type="number"
+      step="any"
+      value={edit @cue.tempo}
+      required
+    />
     <div>
       <label>
         "Tolerance"

@@ -19,7 +19,13 @@ pub fn section_in(cue: Cue, picked: Int) -> Int {
 }
 
 // `section` is the beat that it begins on. The row of its own tempo stands out.
-pub view RankingTable(plan: Plan, cue: Cue, section: Int, on.pick_section: Int, on.try_tempo: WholeTempo) {
+pub view RankingTable(
+  plan: Plan,
+  cue: Cue,
+  section: Int,
+  on.pick_section: Int,
+  on.try_tempo: WholeTempo,
+) {
   var query = Query { page_size }
   live targets = plan.targets()
   live must_hits = @targets.count(target => target.is_must_hit)
@@ -79,7 +85,9 @@ pub view RankingTable(plan: Plan, cue: Cue, section: Int, on.pick_section: Int, 
   </data_table.Table>
   if @table.page_count > 1 { <data_table.Footer table={@table}/> }
   <small>
-    if not cue.changes.is_empty() { "Each row scores the whole scene, with only this section's tempo replaced. " }
+    if not cue.changes.is_empty() {
+      "Each row scores the whole scene, with only this section's tempo replaced. "
+    }
     "Error is the hits' average distance from the beat, in frames."
   </small>
 }

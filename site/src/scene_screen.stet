@@ -22,6 +22,7 @@ view SceneScreen(film_id: Text, scene_id: Text) at "/films/{film_id}/scenes/{sce
   live readings = read_marks(@plan, @lost_ids)
   live is_director = @film.my_part == :director
   var marking: Picture? = none
+  var catching: Text? = none
 
   <title>"{@scene.title} · {@film.title}"</title>
   <main class="scene">
@@ -51,9 +52,17 @@ view SceneScreen(film_id: Text, scene_id: Text) at "/films/{film_id}/scenes/{sce
         plan={@plan}
         readings={@readings}
         is_mine={@is_director}
+        can_catch={@film.my_part == :composer}
         marking={edit @marking}
+        on.catch_miss={@catching = value}
       />
-      <SidePanel at={@at} plan={@scene.plan} tried={@plan} my_part={@film.my_part}/>
+      <SidePanel
+        at={@at}
+        plan={@scene.plan}
+        tried={@plan}
+        my_part={@film.my_part}
+        catching={edit @catching}
+      />
     </div>
   </main>
 }

@@ -14,7 +14,12 @@ pub view Scoreboard(plan: Plan) {
       if @must_hits > 0 {
         <div><dt>"Must-hits"</dt><dd>"{score.must_hits} of {@must_hits}"</dd></div>
       }
-      <div><dt>if cue.changes.is_empty() { "Tempo" } else { "Tempos" }</dt><dd>{tempos_text(cue)}</dd></div>
+      <div>
+        <dt>
+          if cue.changes.is_empty() { "Tempo" } else { "Tempos" }
+        </dt>
+        <dd>{tempos_text(cue)}</dd>
+      </div>
       <div><dt>"Tolerance"</dt><dd>"±{frames_text(cue.tolerance)}"</dd></div>
     }
     <div><dt>"Length"</dt><dd>{plan.rate.timecode(plan.length())}</dd></div>

@@ -13,10 +13,18 @@ table Tab | label: Str {
   history | "History"
 }
 
-// `plan` is as it's saved, and `tried` has any change that's being tried.
-pub view SidePanel(at: SceneId, plan: Plan, tried: Plan, my_part: Part) {
+// `plan` is as it's saved, and `tried` has any change that's being tried. `catching` is the id of
+// the moment that the composer has pressed Catch on.
+pub view SidePanel(at: SceneId, plan: Plan, tried: Plan, my_part: Part, edit catching: Text?) {
   var selected: Tab = if my_part == :composer { :music } else { :shots }
   live tried_cut = Plan { ..tried, cue: plan.cue }
+
+  // A catch goes into the music's form, and a dialog can't open in a panel that's hidden.
+  task show_catch {
+    restart on @catching
+
+    if @catching is not none { @selected = :music }
+  }
 
   <aside class="card stack" class.leads={my_part != :director}>
     <tabs.Tabs
@@ -37,7 +45,13 @@ pub view SidePanel(at: SceneId, plan: Plan, tried: Plan, my_part: Part) {
       }
       if @selected == :music or my_part == :composer {
         <div class="stack" hidden={@selected != :music}>
-          <MusicPanel at={at} plan={@tried_cut} is_mine={my_part == :composer}/>
+          <MusicPanel
+            at={at}
+            plan={@tried_cut}
+            is_mine={my_part == :composer}
+            catching={if @selected == :music { @catching } else { none }}
+            on.stop_catching={@catching = none}
+          />
         </div>
       }
       if @selected == :history { <HistoryPanel at={at}/> }

@@ -26,7 +26,8 @@ pub view Timeline(
   var pointed: Int? = none
   live last_frame = if length > 0 { length } else { 10 * plan.rate.base() }
   live shown = viewport.zoomed(min(0, plan.cue?.start else 0), @last_frame, @zoom.low, @zoom.high)
-  live has_tempo_lane = plan.cue is some(cue) and (not cue.changes.is_empty() or cue.last_beat is not none)
+  live has_tempo_lane =
+    plan.cue is some(cue) and (not cue.changes.is_empty() or cue.last_beat is not none)
 
   <figure class="timeline dark" class.trial={is_trial} aria-label="Timeline">
     <div class="scroller">

@@ -5,7 +5,7 @@ import ../../share/shots { Shot }
 
 pub type Trial = shot(Shot) | music(Cue)
 
-// The editor can try a tempo on top of a trim.
+// The editor can try a tempo on top of a trim, and the composer a catch on top of what's typed.
 pub var current: List<Trial> = []
 
 pub fn applied(trials: [Trial], plan: Plan) -> Plan {
@@ -27,7 +27,9 @@ pub view Trying(trial: Trial) {
 
     @current.push(trial)
     shown = copy trial
-    on_exit(() => @current.retain(other => other != shown))
+
+    // A catch that's kept is tried by its dialog and by the form at once, so only one of them goes.
+    on_exit(() => if @current.find(shown) is some(i) { _ = @current.remove(i) })
     await sleep(forever)
   }
 }
