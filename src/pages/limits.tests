@@ -2,14 +2,14 @@
 import calls { Edit }
 import test_tabs { css }
 import server/scenarios
-import ../../share/beats { Cue }
+import ../../share/beats { Cue, Hundredths }
 import ../../share/plan { max_marks, Spotting }
 import ../../share/shots { Footage, max_length, max_shots }
 import ../cut { trim_shot }
 import ../main { play }
 import ../moments
-import ../music { scored_scene }
-import ../scenes { empty_scene }
+import ../music { change, scored_scene, set_music, slowed, stair_scene }
+import ../scenes { empty_scene, Session }
 import ./reading { figures, open_scene }
 
 with scenarios, test_tabs
@@ -36,6 +36,65 @@ test "the largest scene is scored and ranked, and takes no more moments" {
   })
 }
 
+// Ten minutes at 23.976, with 30 tempos that have little in common.
+fn busiest_scene() -> Session {
+  session = empty_scene(:fps_23_976)
+  footage = List.filled_by(max_shots, i => Footage { name: "Shot {i}", length: 48 })
+  session.editor.send(Server.cut.add(session.at, footage))
+  shots = copy session.plan().shots
+  for i in 0..max_marks {
+    spotting = Spotting { label: "Moment {i}", shot_id: shots[i * 3 / 2].id, frame: i * 7 % 48 }
+    session.director.send(Server.moments.add(session.at, spotting))
+  }
+
+  changes = List.filled_by(30, i => change(32 * (i + 1), Hundredths.units(9001 + 67 * i)))
+  set_music(session, Cue { slowest: 20, fastest: 300, changes, last_beat: 1000 })
+  session
+}
+
+// `stet profile` on this test times each key.
+test "200 moments are ranked and scored through 30 changes as the music and a trim are typed" {
+  set_time_limit(3m)
+  play(() => {
+    session = busiest_scene()
+    tab = open_scene(session.composer, session)
+    for tempo in ["97", "98", "99"] {
+      tab.type("Tempo from bar 9, beat 1", tempo)
+      expect figures(tab)[0].ends_with("of 200")
+    }
+
+    best = copy tab.texts(css(".ranking .tempo"))[0]
+    tab.click("Try {best}")
+    expect figures(tab)[0] == tab.texts(css(".hit-count"))[0]
+    tab.click(css("tr:nth-child(1 of :has(.verdict-miss)) .result button"))
+    expect tab.has_text(css("dialog"), "over 30 tempo changes")
+
+    editors = open_scene(session.editor, session)
+    editors.click("Trim Shot 0")
+    for frames in ["5", "6", "7"] {
+      editors.type("Trim from end", frames)
+      expect editors.has_text(css(".impact"), "Loses")
+    }
+  })
+}
+
+test "the changes, a catch and a section's ranking fit a phone" {
+  play(() => {
+    session = stair_scene()
+    set_music(session, Cue { changes: [change(2, 118.25), change(4000, 100.8)], last_beat: 9999 })
+    tab = open_scene(session.composer, session)
+    tab.resize(360, 740)
+    for box in ["html", ".changes", "aside"] { expect not tab.overflows_horizontally(css(box)) }
+    (ranking, panel) = (tab.bounding_box(css(".ranking thead")), tab.bounding_box(css("aside")))
+    expect ranking.x + ranking.width <= panel.x + panel.width
+    for opener in ["Catch Slam", "Add a tempo change"] {
+      tab.click(opener)
+      expect not tab.overflows_horizontally(css("dialog"))
+      tab.click("Cancel")
+    }
+  })
+}
+
 test "each person's screen fits a phone" {
   play(() => {
     session = scored_scene()
@@ -54,5 +113,14 @@ test "clicking and typing at random breaks nothing" {
     session = scored_scene()
     people = [copy session.editor, copy session.director, copy session.composer]
     open_scene(people[each(0..3)], session).run_random_steps(40)
+  })
+}
+
+test "nor does it when the music has a change and an end" {
+  set_time_limit(3m)
+  play(() => {
+    session = stair_scene()
+    set_music(session, Cue { ..slowed(), last_beat: 11 })
+    open_scene(session.composer, session).run_random_steps(60)
   })
 }
