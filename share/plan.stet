@@ -111,10 +111,17 @@ pub fn lost_hits(before: Plan, after: Plan) -> List<Mark> {
   })
 }
 
+// Scoring many moments on one of these is quicker than asking about each.
 pub fn Plan.grid(self) -> Grid? { Grid(@rate, try @cue) }
 
+pub fn Plan.landing_on(self, grid: Grid?, mark: Mark) -> Landing? {
+  claim if grid == @grid() { result == @landing_of(mark) }
+
+  (try grid).landing(try @frame_of(mark))
+}
+
 fn Plan.is_hit_on(self, grid: Grid?, mark: Mark) -> Bool {
-  grid is some(music) and @frame_of(mark) is some(frame) and music.landing(frame).is_hit
+  @landing_on(grid, mark)?.is_hit else false
 }
 
 // All that scoring needs to know of a moment.

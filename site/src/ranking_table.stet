@@ -29,7 +29,10 @@ pub view RankingTable(
   var query = Query { page_size }
   live targets = plan.targets()
   live must_hits = @targets.count(target => target.is_must_hit)
-  live rows = numbered(ranking.rank(plan.rate, cue, @targets, section))
+
+  // The section's own tempo makes no difference to its rows, so typing it doesn't rank them again.
+  live rest_of_cue = ranking.at_tempo(cue, cue.slowest, section)
+  live rows = numbered(ranking.rank(plan.rate, @rest_of_cue, @targets, section))
   live own = @rows.first_where(row => row.tempo * 100 == cue.tempo_after(section).units)
   live columns = [
     data_table.column("place", "#"),

@@ -1,6 +1,7 @@
 // What the screen says of each moment. The hit list and the timeline both draw these.
 import fields
 import ../../share/beats { Cue, Hundredths, tempo_text }
+import ../../share/grid { Grid }
 import ../../share/plan { Mark, Plan }
 import ../../share/shots
 
@@ -45,18 +46,20 @@ pub fn read_marks(plan: Plan, lost_ids: [Text]) -> List<Reading> {
     (shots.index_of(plan.shots, mark.spotting.shot_id) else plan.shots.size, mark.spotting.frame)
   })
 
+  grid = plan.grid()
   List.filled_by(
     in_order.size,
-    i => read_mark(plan, in_order[i], i + 1, lost_ids.has(in_order[i].id)),
+    i => read_mark(plan, grid, in_order[i], i + 1, lost_ids.has(in_order[i].id)),
   )
 }
 
-fn read_mark(plan: Plan, mark: Mark, number: Int, was_lost: Bool) -> Reading {
+fn read_mark(plan: Plan, grid: Grid?, mark: Mark, number: Int, was_lost: Bool) -> Reading {
+  proved require grid == plan.grid()
   claim result.frame == plan.frame_of(mark) and result.offset == plan.landing_of(mark)?.offset
   claim (result.verdict == :trimmed) == (plan.frame_of(mark) is none)
   claim (result.verdict == :hit) == plan.is_hit(mark)
 
-  (frame, landing) = (plan.frame_of(mark), plan.landing_of(mark))
+  (frame, landing) = (plan.frame_of(mark), plan.landing_on(grid, mark))
   Reading {
     id: mark.id,
     number,
@@ -68,7 +71,7 @@ fn read_mark(plan: Plan, mark: Mark, number: Int, was_lost: Bool) -> Reading {
     drawn_at: frame else nearest_cut(plan, mark),
     beat: landing?.beat,
     offset: landing?.offset,
-    verdict: verdict(frame is not none, landing is not none, plan.is_hit(mark), was_lost),
+    verdict: verdict(frame is not none, landing is not none, landing?.is_hit == true, was_lost),
   }
 }
 

@@ -59,6 +59,7 @@ test "200 moments are ranked and scored through 30 changes as the music and a tr
     session = busiest_scene()
     tab = open_scene(session.composer, session)
     for tempo in ["97", "98", "99"] {
+      // This isn't the section that's ranked, so every row changes.
       tab.type("Tempo from bar 9, beat 1", tempo)
       expect figures(tab)[0].ends_with("of 200")
     }
