@@ -3,6 +3,8 @@ import json { Json }
 import ./frames { FrameRate }
 import ./grid { Grid }
 
+part beats_proofs
+
 pub type Hundredths = Decimal(2)
 
 pub type Tempo = Hundredths where 20 <= it <= 300, "Enter a tempo from 20 to 300."
@@ -64,6 +66,8 @@ pub fn Cue.section_starts(self) -> List<Int> { [0] + @changes.map(change => Int(
 
 // The tempo from this beat to the next.
 pub fn Cue.tempo_after(self, beat: Int) -> Tempo {
+  claim result == @tempo_in_force(beat)
+
   @changes.last_where(change => change.beat <= beat)?.tempo else @tempo
 }
 
@@ -95,11 +99,17 @@ spec fn product(changes: [TempoChange]) -> Int {
 
 pub spec fn one_frame(rate: FrameRate, cue: Cue) -> Int { rate.seconds * cue.scale() }
 
+// The tempo of the latest change that's on this beat or before it, or else the first tempo.
+pub spec fn Cue.tempo_in_force(self, beat: Int) -> Tempo {
+  latest = @changes.find_last_where(change => change.beat <= beat) else return @tempo
+  @changes[latest].tempo
+}
+
 // The time from the first beat to this one. Each beat lasts 60 seconds, divided by its tempo.
 pub spec fn beat_time(rate: FrameRate, cue: Cue, beat: Int) -> Int {
   if beat <= 0 { return 0 }
   beat_time(rate, cue, beat - 1)
-    + 60 * 100 * rate.frames * (cue.scale() / cue.tempo_after(beat - 1).units)
+    + 60 * 100 * rate.frames * (cue.scale() / cue.tempo_in_force(beat - 1).units)
 }
 
 // How long after a beat a frame comes.
@@ -147,7 +157,74 @@ pub fn landing(rate: FrameRate, cue: Cue, frame: Int) -> Landing {
   claim 2 * rounding <= whole
     or (rounding < whole and result.offset.units.abs() == cue.tolerance * 100 + 1)
 
-  Grid(rate, cue).landing(frame)
+  found = Grid(rate, cue).landing(frame)
+  prove every other: Int {
+    if cue.has_beat(other) { is_preferred(rate, cue, frame, found.beat, other) }
+  } by {
+    no_beat_is_nearer(rate, cue, frame, found.beat, other)
+  }
+
+  found
+}
+
+// Whether two pieces of music have this beat at the very same time.
+pub spec fn is_same_time(rate: FrameRate, was: Cue, now: Cue, beat: Int) -> Bool {
+  was.start == now.start
+    and beat_time(rate, was, beat) * now.scale() == beat_time(rate, now, beat) * was.scale()
+}
+
+// Whether their starts and tempos differ only from this beat on.
+pub spec fn agree_before(was: Cue, now: Cue, beat: Int) -> Bool {
+  was.start == now.start
+    and (beat <= 0 or was.tempo == now.tempo)
+    and every change in was.changes { change.beat >= beat or now.changes.has(change) }
+    and every change in now.changes { change.beat >= beat or was.changes.has(change) }
+}
+
+// However a tempo change is added, altered or removed, that moves neither its own beat nor an
+// earlier one.
+pub proof fn change_moves_no_earlier_beat(
+  rate: FrameRate,
+  was: Cue,
+  now: Cue,
+  own: Int,
+  beat: Int,
+) {
+  require agree_before(was, now, own), 0 <= beat <= own
+  decreases beat
+  claim is_same_time(rate, was, now, beat)
+
+  if beat > 0 {
+    change_moves_no_earlier_beat(rate, was, now, own, beat - 1)
+    tempos_agree(was, now, own, beat - 1)
+    next_beat_stays(rate, was, now, beat - 1)
+  }
+}
+
+// Whether this is, to the nearest hundredth, the tempo at which the beats from `from` to `to` last
+// from that first one to the frame. Halves round up.
+pub spec fn is_tempo_to_land(
+  rate: FrameRate,
+  cue: Cue,
+  from: Int,
+  to: Int,
+  frame: Int,
+  tempo: Tempo,
+) -> Bool {
+  (span, minutes) =
+    (gap(rate, cue, frame, from), (to - from) * 60 * 100 * rate.frames * cue.scale())
+  (2 * tempo.units - 1) * span <= 2 * minutes < (2 * tempo.units + 1) * span
+}
+
+// With no changes, every beat is as long as the first.
+pub proof fn one_tempo_is_steady(rate: FrameRate, cue: Cue, frame: Int, beat: Int) {
+  require cue.changes.is_empty(), beat >= 0
+  claim one_frame(rate, cue) == rate.seconds * cue.tempo.units
+  claim gap(rate, cue, frame, beat)
+    == (frame - cue.start) * rate.seconds * cue.tempo.units - beat * 60 * 100 * rate.frames
+
+  section_is_even(rate, cue, 0, beat)
+  prove cue.share_at(cue.tempo) == 1
 }
 
 // Halves round up.

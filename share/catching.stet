@@ -12,6 +12,21 @@ import ./tempo_changes { Refusal }
 pub data Reach { earliest: Int, usual: Int, to: Int }
 
 pub fn reach(rate: FrameRate, cue: Cue, targets: [Target], frame: Int) -> Reach {
+  claim if succeeds { result.to == beats.landing(rate, cue, frame).beat }
+  claim if succeeds { 0 <= result.earliest <= result.usual < result.to }
+
+  // It's no earlier than any change or hit that's before the moment's beat.
+  claim if succeeds {
+    every change in cue.changes { change.beat <= result.earliest or change.beat >= result.to }
+  }
+
+  claim if succeeds {
+    every target in targets {
+      hit = beats.landing(rate, cue, target.frame)
+      if hit.is_hit and hit.beat < result.to { hit.beat <= result.usual }
+    }
+  }
+
   grid = Grid(rate, cue)
   miss = grid.landing(frame)
   if miss.is_hit { fail Refusal { reason: "It's already a hit." } }
@@ -23,7 +38,13 @@ pub fn reach(rate: FrameRate, cue: Cue, targets: [Target], frame: Int) -> Reach 
 
   earliest: Int = cue.changes.last_where(change => change.beat < miss.beat)?.beat else 0
   var usual = earliest
-  for target in targets {
+  for i, target in targets {
+    invariant earliest <= usual < miss.beat
+    invariant every done in targets[..i] {
+      hit = grid.landing(done.frame)
+      if hit.is_hit and hit.beat < miss.beat { hit.beat <= usual }
+    }
+
     landing = grid.landing(target.frame)
     if landing.is_hit and usual < landing.beat < miss.beat { usual = landing.beat }
   }
@@ -41,11 +62,24 @@ pub fn bend(rate: FrameRate, cue: Cue, targets: [Target], frame: Int, picked: In
   // Unless the composer picks where it begins, it loses no hit on an earlier beat.
   claim if succeeds and picked is none {
     every target in targets {
-      was = beats.landing(rate, cue, target.frame)
-      if was.is_hit and was.beat < beats.landing(rate, cue, frame).beat {
-        beats.landing(rate, result.cue, target.frame).is_hit
+      if beats.landing(rate, cue, target.frame) returns was
+          and beats.landing(rate, result.cue, target.frame) returns now {
+        now.is_hit or not was.is_hit or was.beat >= result.to
       }
     }
+  }
+
+  // It bends to the moment's nearest beat, from any that was picked, and moves none before that.
+  claim if succeeds { result.to == beats.landing(rate, cue, frame).beat }
+  claim if succeeds {
+    result.from == (picked else result.from) and 0 <= result.from < result.to
+  }
+
+  claim if succeeds { beats.agree_before(cue, result.cue, result.from) }
+
+  // Its tempo is the exact one, rounded to hundredths, halves up.
+  claim if succeeds {
+    beats.is_tempo_to_land(rate, cue, result.from, result.to, frame, result.tempo)
   }
 
   Reach { earliest, usual, to } = reach(rate, cue, targets, frame)
@@ -68,10 +102,31 @@ pub fn bend(rate: FrameRate, cue: Cue, targets: [Target], frame: Int, picked: In
     }
   }
 
+  prove every target in targets {
+    if beats.landing(rate, cue, target.frame) returns was and was.is_hit and was.beat <= from {
+      beats.is_within(rate, bent, target.frame, was.beat)
+    }
+  } by {
+    beats.hit_stays(
+      rate,
+      cue,
+      bent,
+      from,
+      target.frame,
+      beats.landing(rate, cue, target.frame).beat,
+    )
+  }
+
   Bend { from, to, tempo, cue: bent }
 }
 
 fn with_bend(cue: Cue, from: Int, to: Int, tempo: Tempo) -> Cue {
+  require from < to
+  claim if succeeds {
+    result == Cue { ..cue, tempo: result.tempo, changes: result.changes }
+      and beats.agree_before(cue, result, from)
+  }
+
   bent = if from == 0 or cue.change_at(from) is not none {
     tempo_changes.altered(cue, from, tempo)
   } else {

@@ -1,4 +1,5 @@
 // The composer's edits to the tempo changes and the end, and the reason for each that's refused.
+import ./beats
 import ./beats { BeatCount, Cue, max_changes, Tempo, TempoChange }
 
 pub data Refusal { reason: Text }
@@ -20,6 +21,17 @@ pub fn count_of(cue: Cue, bar: Int, beat: Int) -> BeatCount {
 fn too_late() -> Refusal { Refusal { reason: "That's later than any scene can reach." } }
 
 pub fn added(cue: Cue, change: TempoChange) -> Cue {
+  claim succeeds
+    == (change.beat > 0
+      and not cue.changes.any(other => other.beat == change.beat)
+      and (cue.last_beat is none or cue.has_beat(change.beat + 1))
+      and cue.changes.size < 30)
+  claim if succeeds {
+    result == Cue { ..cue, changes: result.changes }
+      and is_permutation(result.changes, cue.changes + [change])
+      and beats.agree_before(cue, result, change.beat)
+  }
+
   place = cue.place_text(change.beat)
   if change.beat == 0 {
     fail Refusal { reason: "A change can't be on the first beat. Set the first tempo instead." }
@@ -44,6 +56,8 @@ pub fn added(cue: Cue, change: TempoChange) -> Cue {
 
 // Replaces the tempo of the section that begins at `beat`, if one does.
 pub fn altered(cue: Cue, beat: Int, tempo: Tempo) -> Cue {
+  claim beats.agree_before(cue, result, beat)
+
   if beat == 0 { return Cue { ..cue, tempo } }
   changes = cue.changes.map(change => {
     if change.beat == beat { TempoChange { ..change, tempo } } else { change }
@@ -53,6 +67,8 @@ pub fn altered(cue: Cue, beat: Int, tempo: Tempo) -> Cue {
 }
 
 pub fn removed(cue: Cue, beat: Int) -> Cue {
+  claim beats.agree_before(cue, result, beat)
+
   Cue { ..cue, changes: cue.changes.filter(change => change.beat != beat) }
 }
 

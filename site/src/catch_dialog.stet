@@ -49,7 +49,7 @@ fn try_reach(plan: Plan, mark: Mark) -> Attempt<(Cue, Int, Reach)> {
 view BendForm(plan: Plan, cue: Cue, frame: Int, reach: Reach, on.keep: Cue, on.close) {
   var bar: Int? = cue.bar_and_beat(reach.usual).0
   var beat: Int? = cue.bar_and_beat(reach.usual).1
-  live attempt = try_bend(plan, cue, frame, @bar, @beat)
+  live attempt = try_bend(plan, cue, frame, reach, @bar, @beat)
 
   <form data-never-store="" on.submit={if @attempt is :worked(bend) { on.keep(bend.cue) }}>
     <div class="outcome" aria-live="polite">
@@ -77,12 +77,20 @@ view BendForm(plan: Plan, cue: Cue, frame: Int, reach: Reach, on.keep: Cue, on.c
   </form>
 }
 
-fn try_bend(plan: Plan, cue: Cue, frame: Int, bar: Int?, beat: Int?) -> Attempt<Bend> {
+fn try_bend(
+  plan: Plan,
+  cue: Cue,
+  frame: Int,
+  reach: Reach,
+  bar: Int?,
+  beat: Int?,
+) -> Attempt<Bend> {
   (some(in_bar), some(on_beat)) =
     (bar, beat) else return :refused("Enter the bar and the beat where the bend begins.")
   {
     from = tempo_changes.count_of(cue, in_bar, on_beat)
-    :worked(catching.bend(plan.rate, cue, plan.targets(), frame, picked: from))
+    picked: Int? = if from == reach.usual { none } else { from }
+    :worked(catching.bend(plan.rate, cue, plan.targets(), frame, picked: picked))
   } catch Refusal(refusal) {
     :refused(refusal.reason)
   }
