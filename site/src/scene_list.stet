@@ -5,6 +5,7 @@ import router
 import widgets/dialog
 import widgets/menus
 import ../../share/plan { Plan }
+import ../../share/ranking
 import ../../share/words { Title }
 import ../../src/scenes { SceneId, ShownScene }
 import ./layout { Empty, Field }
@@ -85,7 +86,7 @@ fn progress(plan: Plan) -> Text {
   length = plan.rate.timecode(plan.length())
   if plan.marks.is_empty() { return "{length} · Waiting for the director's moments" }
   cue = plan.cue else return "{length} · Waiting for the composer's music"
-  hits = plan.marks.count(mark => plan.is_hit(mark))
+  hits = ranking.score(plan.rate, cue, plan.targets()).hits
   "{length} · {hits} of {plan.targets().size} hit at {tempos_text(cue)}"
 }
 

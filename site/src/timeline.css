@@ -31,15 +31,14 @@
 .pulse span { position: absolute; top: 100%; left: 50%; translate: -50%; color: #b7a8fb; font-size: .6875rem }
 .vacant { display: grid; place-items: center; color: var(--muted-foreground); font-size: .8125rem }
 
-/* Each tempo hangs from its beat, and neighbors take turns in three rows. */
-.with-tempos { --tempo-lane: 3rem }
+/* Each tempo hangs from its beat, and there's room for one at the scene's last frame. */
+.with-tempos { --tempo-lane: 3rem; padding-right: 3rem }
 .tempo-lane { position: relative; height: var(--tempo-lane) }
 .tempo-row-0 { --drop: 0rem }
 .tempo-row-1 { --drop: 1rem }
 .tempo-row-2 { --drop: 2rem }
 .tempo-stem { position: absolute; top: -.125rem; width: 1px; height: calc(var(--drop) + 1rem); translate: -50%; background: #9c8cf0 }
 .tempo-mark { position: absolute; z-index: 1; top: var(--drop); box-sizing: border-box; overflow: hidden; padding-inline: .25rem; border-radius: 2px; color: #15131f; background: #b7a8fb; font-size: .6875rem; font-weight: 650; line-height: .9375rem; font-variant-numeric: tabular-nums; white-space: nowrap; text-overflow: ellipsis; pointer-events: auto }
-.tempo-mark.points-left { translate: -100% }
 
 .row-0 { top: 1.625rem }
 .row-1 { top: 3.375rem }

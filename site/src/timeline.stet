@@ -190,20 +190,21 @@ fn tempo_marks(cue: Cue) -> List<TempoMark> {
   marks
 }
 
+const tempo_rows = 3
+
+// Neighbors take turns in the rows, and each label stops short of the next one in its row.
 view TempoLane(rate: FrameRate, cue: Cue, shown: Viewport) {
   live grid = Grid(rate, cue)
   live in_view = tempo_marks(cue).filter(mark => 0.0 <= shown.x(@grid.frame_of(mark.beat)) <= 100.0)
-  live places = viewport.flags(@in_view.map(mark => shown.x(@grid.frame_of(mark.beat))))
+  live xs = @in_view.map(mark => shown.x(@grid.frame_of(mark.beat)))
 
   <div class="tempo-lane">
     for i, mark in @in_view {
-      flag = @places[i]
-      <i class="tempo-stem tempo-row-{flag.row}" style.left="{flag.x}%"></i>
+      <i class="tempo-stem tempo-row-{i % tempo_rows}" style.left="{@xs[i]}%"></i>
       <span
-        class="tempo-mark tempo-row-{flag.row}"
-        class.points-left={flag.points_left}
-        style.left="{flag.x}%"
-        style.max-width="{flag.room}%"
+        class="tempo-mark tempo-row-{i % tempo_rows}"
+        style.left="{@xs[i]}%"
+        style.max-width="{(@xs.get(i + tempo_rows) else 200.0) - @xs[i]}%"
         data-tip={mark.tip}
       >
         {mark.label}

@@ -64,6 +64,7 @@ test "200 moments are ranked and scored through 30 changes as the music and a tr
       expect figures(tab)[0].ends_with("of 200")
     }
 
+    expect tab.count(css(".tempo-mark")) == 32
     best = copy tab.texts(css(".ranking .tempo"))[0]
     tab.click("Try {best}")
     expect figures(tab)[0] == tab.texts(css(".hit-count"))[0]

@@ -3,7 +3,7 @@ import server/scenarios
 import ../../share/beats { Cue }
 import ../cut { trim_shot }
 import ../main { play }
-import ../music { scored_scene, set_music, slowed, stair_scene }
+import ../music { change, scored_scene, set_music, slowed, stair_scene }
 import ./reading { open_scene }
 
 with scenarios, test_tabs
@@ -88,5 +88,21 @@ test "each tempo and the end are marked at their beats, and no beat is drawn aft
     expect tab.count(css(".pulse")) == 12 and drawn_at(tab, ".pulse:nth-child(10)", 400) == 111
     tab.type("Show from", "300")
     expect tab.texts(css(".tempo-mark")) == ["End"]
+  })
+}
+
+test "a tempo that's marked near the scene's end can be read on a phone" {
+  play(() => {
+    session = stair_scene()
+    set_music(session, Cue { changes: [change(32, 187.25)], last_beat: 34 })
+    tab = open_scene(session.director, session)
+    tab.resize(360, 740)
+    expect tab.texts(css(".tempo-mark")) == ["120", "187.25", "End"]
+    lanes = tab.bounding_box(css(".lanes"))
+    for row in 1..=2 {
+      label = css(".tempo-mark.tempo-row-{row}")
+      box = tab.bounding_box(label)
+      expect not tab.overflows_horizontally(label) and box.x + box.width <= lanes.x + lanes.width
+    }
   })
 }
