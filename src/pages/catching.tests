@@ -3,11 +3,13 @@ import calls { Seen }
 import test_tabs { becomes_true, BrowserTab, css, wait }
 import server/scenarios
 import ../../share/beats { Cue }
+import ../../share/shots { Footage, max_length, max_shots }
 import ../cut { trim_shot }
 import ../history { losses }
 import ../main { play }
-import ../moments { mark_named }
+import ../moments { add_mark, mark_named }
 import ../music { change, set_music, slowed, stair_scene }
+import ../scenes { empty_scene }
 import ./changes { places }
 import ./reading { figures, landings, open_scene, verdicts }
 
@@ -155,5 +157,25 @@ test "an open catch follows the others' changes" {
     trim_shot(session, "Door", tail: 60)
     expect becomes_true(15s, () => outcome(tab) == ["It has been trimmed away."])
     expect not tab.is_visible("Trying a change that isn't saved")
+  })
+}
+
+// These figures were worked out with exact fractions. On the way they pass 2^53, where a browser's
+// ordinary numbers stop being exact.
+test "a moment at the end of the longest scene is scored and caught" {
+  play(() => {
+    session = empty_scene(:fps_29_97)
+    footage = List.filled_by(max_shots, i => Footage { name: "Shot {i + 1}", length: max_length })
+    session.editor.send(Server.cut.add(session.at, footage))
+    add_mark(session, "Slam", "Shot 300", 99_950)
+    set_music(session, Cue { start: -100_000, tempo: 299.99, changes: [change(5_000_000, 120.07)] })
+    tab = open_scene(session.composer, session)
+    expect landings(tab) == ["5.19 after Bar 1252153, beat 1"]
+    tab.click("Catch Slam")
+    expect outcome(tab)[0].starts_with("It would still miss at 120.07 BPM")
+    tab.type("Bend from bar", "1252152")
+    tab.type("Beat", "4")
+    expect outcome(tab)[0].starts_with("Tries 89.18 BPM from bar 1252152, beat 4, and 120.07 from")
+    expect landings(tab) == ["On the beat Bar 1252153, beat 1"]
   })
 }
