@@ -57,9 +57,11 @@ What's scored:
 - A section runs from the first beat or a change to the next change. Bars count straight on through them. A beat that the bar lacks is refused. With no changes, the end may be the first beat.
 - A catch bends the tempo so that a miss's nearest beat lands on it. The bend begins at the latest of these before that beat: the first beat, a change, or a hit's nearest beat. The composer can pick any other beat of that section that's before the moment's, even if the first choice was refused.
 - A bend's tempo is the exact one, rounded to hundredths, halves up. At the moment's beat a new change brings back the tempo that followed it, unless that beat is the last or already has a change.
-- A catch is refused if the nearest beat is the first, the rounded tempo would be outside 20 to 300, the moment would still miss, or it needs over 30 changes. It goes on from what the composer is trying, and is only tried until it's saved.
+- A catch is refused if the nearest beat is the first, the rounded tempo would be outside 20 to 300, the moment would still miss, or it needs over 30 changes. It goes on from what the composer is trying, so it's also refused while any of that is unfinished. It's only tried until it's saved, and a reload drops it, as it does a change or an end that isn't saved.
 - A hit that a change to the cut has lost stays flagged for everyone until it's a hit again, the director moves or deletes it, or the composer changes the start, the first tempo or the tolerance. But a save that touches a change or the end clears only the flags of hits that it wins back, whatever else is in it. The history keeps it for good. A hit that the director or the composer loses is in the history, and isn't flagged.
-- Anyone can try another tempo for a section on their own screen. That saves nothing, and for the editor and the director it ends when they pick another section. The editor's ranking goes by a trim that they're trying, and the composer's by what they've typed, with the saved value for anything unfinished.
+- Anyone can try another tempo for a section on their own screen. That saves nothing, and for the editor and the director it ends when they pick another section. The editor's ranking goes by a trim that they're trying, and the composer's by what they've typed, with the saved value for anything unfinished. A new change whose tempo is unfinished counts as having the tempo before it.
 - What's typed beside the hit list lasts through a look at another tab. A dialog's form closes by its buttons or Escape, and not by a click outside it.
+- Where there's more than one tempo, the score and the list of scenes show the slowest and the fastest. A change or an end that's past the scene's last frame is listed in the composer's form and is in the MIDI file, but isn't on the timeline.
+- A suggested start is within half a beat at the first tempo.
 - The music's start is a frame of the scene, so it stays where it is when a shot is trimmed.
 - Play and the downloads go by what's on the screen, including a change that's being tried. The MIDI file begins at the first beat, and leaves out any moment before it. It has each tempo at its beat, and counts on at the last tempo for a moment after the end. In the hit list's file, a name that a spreadsheet would take for a number or a date has a ' before it.

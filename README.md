@@ -1,12 +1,13 @@
 # Landing on the Beat
 
-A film music plan for three people. The **editor** enters a scene's shots in frames, the **director** marks the moments that the music should hit, and the **composer** finds a start and a tempo that catch them.
+A film music plan for three people. The **editor** enters a scene's shots in frames, the **director** marks the moments that the music should hit, and the **composer** finds a start and the tempos that catch them.
 
 - A timeline and a hit list show how far each moment falls from a beat, and follow the others' changes as they're made.
-- Every whole-number tempo in the composer's range is ranked. Anyone can try one, and hear it as a click track.
+- The music can change tempo up to 30 times, and end on a last beat. **Catch**, beside any miss, bends the tempo so that the moment's nearest beat lands on it. The composer sees what that loses and gains, and can try several before saving.
+- Every whole-number tempo in the composer's range is ranked, for any one section. Anyone can try one, and hear it as a click track.
 - The editor sees which hits a trim would lose before saving it, with the nearest trims that lose none. Once it's saved, everyone is told what it lost.
 - Taking someone off a film takes both of the others: one asks, and the other agrees. The crew's cards and the history show each person's address, since names can be the same.
-- The hit list downloads as a spreadsheet, and the tempo and markers as MIDI.
+- The hit list downloads as a spreadsheet, and the tempos and markers as MIDI.
 
 [NOTES.md](NOTES.md) has the rules, and the questions that are still open.
 
@@ -50,11 +51,13 @@ Each proof is about calls that return, and takes Stet's store and sign-in on tru
 
 **For the timing.**
 - A moment's frame in the scene is the one that shows the very picture that was marked, counting the frames that each earlier shot keeps. It has none exactly when that picture isn't in the cut.
-- A frame is a hit exactly when one of the music's beats is within the tolerance. The beat that's named is the nearest. The distance is right to a hundredth of a frame, says "before" or "after" the right way round, and never contradicts the verdict.
+- A frame is a hit exactly when one of the music's beats is within the tolerance, with nothing rounded first, however many tempo changes come before it. There are no beats before the first or after the last. The beat that's named is the nearest, or the later of two. The distance is right to a hundredth of a frame, says "before" or "after" the right way round, and never contradicts the verdict. With no changes, the beats are evenly spaced, as they always were.
+- Adding, altering or removing a tempo change never moves its own beat or an earlier one. That the page's controls change just the one that was meant is only tested.
+- Unless the composer picks where it begins, a catch loses no hit on an earlier beat. Wherever it begins, it moves neither that beat nor an earlier one. The tempo that it shows is the exact one for the moment's nearest beat, rounded to hundredths, halves up. That the bend begins just where NOTES.md says, which changes it makes from there on, and when it's refused are only tested.
 - The moments that are scored are exactly those in the cut. One that's trimmed away is never a hit, and its verdict is "Trimmed away". Every moment is in the list that the hit list, the timeline and the downloads are made from.
-- The ranking has each whole tempo in the range once, with the right counts of hits and must-hits and the average of its hits' rounded distances, best first. That the page passes it the right rate and settings is only tested.
+- A section's ranking has each whole tempo in the range once, best first. Each row has the right counts of hits and must-hits, and the average of its hits' rounded distances, for the whole scene with only that section's tempo replaced. That the page passes it the right rate, settings and section is only tested.
 - Given the plans before and after a change, the hits that it loses are exactly the moments that were hits before it, and are still there after it but aren't hits.
-- Given those plans, each hit that the editor loses is flagged, and stays so through their later changes until it's a hit again. A hit is never flagged. Passing in the right plans and saving the flags is only tested.
+- Given those plans, each hit that the editor loses is flagged, and stays so through their later changes until it's a hit again. It also stays so through a save that touches a tempo change or the end, unless that wins it back. A hit is never flagged. Passing in the right plans and saving the flags is only tested.
 - A suggested trim loses no hit. That one is found, and is the nearest, is only tested.
 
 **For who sees what.** src/privacy.stet lists the calls that the first three cover, and a new one has to be added there.
@@ -68,6 +71,8 @@ Each proof is about calls that return, and takes Stet's store and sign-in on tru
 ## What's checked on every change
 A change that would break one of these is refused as it's made.
 - No two of a scene's shots have the same id, and no two of its moments. A moment finds its shot by that id, so its staying with its own shot rests on this check.
+- The music has at most 30 tempo changes, in order and each on a beat of its own after the first, and its end is later than all of them. The proofs about the timing rest on this check.
+- A catch makes its moment a hit. It's scored on every call, and refused if it would still miss.
 - No two people have the same part of a film, so the two who agree to take someone off are all of the others.
 - A request's asker is another of the crew. The proof about coming off a film rests on this check, which is made whenever a request is read.
 - Whatever an account adds to a film is counted, and comes to at most 10 MB a day. The measuring is only tested, and a restart clears the count.
@@ -75,7 +80,7 @@ A change that would break one of these is refused as it's made.
 
 ## What's only tested
 Besides what's named above:
-- The frame rates' numbers, the timecodes, and how the director or the composer clears a flag. A plain model of a scene is compared with the server over generated changes by all three, and so is one of a crew and its requests.
+- The frame rates' numbers, the timecodes, and how the director or the composer clears a flag. A plain model of a scene is compared with the server over generated changes by all three, and so is one of a crew and its requests. Another counts out every beat, and is compared with the scoring, the catches and the clicks.
 - What happens with stale screens, races, lost replies and crashes.
 - That other replies tell outsiders nothing of a scene, or of a member's address. Nothing tests how long a reply takes.
 - The accounts, the suggested starts, the downloads, and everything that the page draws. The click track's timing is tested, but its sound isn't.
@@ -83,7 +88,7 @@ Besides what's named above:
 The generated access test can't have a dismissed person accept their invitation again, and the request search can't choose a password, withdraw an account's invitation, or decline or withdraw a request. Each of those has a scene of its own.
 
 ## Reading the code
-- share/ is the timing, which the server and the page both use. Start at shots.stet, beats.stet and plan.stet.
+- share/ is the timing, which the server and the page both use. Start at shots.stet, beats.stet and plan.stet. grid.stet places the beats through the tempo changes, and catching.stet works out a catch. The two files that end in _proofs.stet have only proofs.
 - src/ is the server. state.stet has the data and lists its rules, which film_rules.stet, row_rules.stet and allowance.stet spell out. access.stet says who may see what, and cut.stet, moments.stet and music.stet are the three parts. requests.stet takes someone off a film. src/pages/ tests the page against the real server.
 - site/src/ is the page, whose main screen is scene_screen.stet.
 
@@ -94,7 +99,7 @@ The page uses Stet's look, data tables, sortable list, dialogs, tabs, menus, too
 - Toasts go away, and a lost hit or a request has to stay in sight until someone answers it.
 
 ## Putting it online
-Stet's pages are experimental. After changing a saved type, run `stet accept` and commit saved/. A release from before requests to take someone off won't start while one is waiting, and its log says how to drop them.
+Stet's pages are experimental. After changing a saved type, run `stet accept` and commit saved/. A release from before tempo changes won't start once a scene has one or an end, and nor will one from before requests to take someone off while one is waiting. Its log says how to drop them.
 
 For a hosting service, run `stet release --verify --target x86_64-linux-gnu` and then `stet deploy docker`, which adds a Dockerfile and out/backup. Ship everything in out/, and give it these settings. `stet doc DEPLOY BACKUPS` has the rest.
 - HOST=0.0.0.0 serves other machines, and PORT is 8080 by default. HOSTS lists the names that people call it by, separated by commas, such as notes.example.com or a router's nas.lan or nas.fritz.box. The server refuses any other, apart from an address or a local name such as localhost.
