@@ -53,7 +53,7 @@ Each proof is about calls that return, and takes Stet's store and sign-in on tru
 - A moment's frame in the scene is the one that shows the very picture that was marked, counting the frames that each earlier shot keeps. It has none exactly when that picture isn't in the cut.
 - A frame is a hit exactly when one of the music's beats is within the tolerance, with nothing rounded first, however many tempo changes come before it. There are no beats before the first or after the last. The beat that's named is the nearest, or the later of two. The distance is right to a hundredth of a frame, says "before" or "after" the right way round, and never contradicts the verdict. With no changes, the beats are evenly spaced, as they always were.
 - Adding, altering or removing a tempo change never moves its own beat or an earlier one. That the page's controls change just the one that was meant is only tested.
-- Unless the composer picks where it begins, a catch loses no hit on an earlier beat. Wherever it begins, it moves neither that beat nor an earlier one. The tempo that it shows is the exact one for the moment's nearest beat, rounded to hundredths, halves up. That the bend begins just where NOTES.md says, which changes it makes from there on, and when it's refused are only tested.
+- Unless the composer picks where it begins, a catch loses no hit on an earlier beat. Wherever it begins, it moves neither that beat nor an earlier one. The tempo that it shows is the exact one for the moment's nearest beat, rounded to hundredths, halves up. That the page gives it every moment, that the bend begins just where NOTES.md says, which changes it makes from there on, and when it's refused are only tested.
 - The moments that are scored are exactly those in the cut. One that's trimmed away is never a hit, and its verdict is "Trimmed away". Every moment is in the list that the hit list, the timeline and the downloads are made from.
 - A section's ranking has each whole tempo in the range once, best first. Each row has the right counts of hits and must-hits, and the average of its hits' rounded distances, for the whole scene with only that section's tempo replaced. That the page passes it the right rate, settings and section is only tested.
 - Given the plans before and after a change, the hits that it loses are exactly the moments that were hits before it, and are still there after it but aren't hits.
