@@ -85,7 +85,7 @@ Besides what's named above:
 - That other replies tell outsiders nothing of a scene, or of a member's address. Nothing tests how long a reply takes.
 - The accounts, the suggested starts, the downloads, and everything that the page draws. The click track's timing is tested, but its sound isn't.
 
-The generated access test can't have a dismissed person accept their invitation again, and the request search can't choose a password, withdraw an account's invitation, or decline or withdraw a request. Each of those has a scene of its own.
+The generated access test can't have a dismissed person accept their invitation again, and the request search can't choose a password or withdraw an account's invitation. It also misses some of the calls about taking someone off, and which ones varies. Each of those has a scene of its own.
 
 ## Reading the code
 - share/ is the timing, which the server and the page both use. Start at shots.stet, beats.stet and plan.stet. grid.stet places the beats through the tempo changes, and catching.stet works out a catch. The two files that end in _proofs.stet have only proofs.

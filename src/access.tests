@@ -19,6 +19,7 @@ import ./scenes { SceneId }
 import ./cut
 import ./films
 import ./moments
+import ./music { change }
 
 // This fails if a user can see or change what's another's, or use what's only for staff. It finds
 // each export by itself.
@@ -217,5 +218,6 @@ fn fill_scene(
   moving = Edit.of(spotting, Spotting { ..spotting, frame: 24 })
   _ = director.send(Server.moments.change(at, marks[0].id, moving))
   director.send(Server.moments.delete(at, Seen.of(marks[1])))
-  _ = composer.send(Server.music.set(at, Edit.of(Cue {}, Cue { tempo: 90 })))
+  cue = Cue { tempo: 90, changes: [change(4, 96), change(8, 100)], last_beat: 12 }
+  _ = composer.send(Server.music.set(at, Edit.of(Cue {}, cue)))
 }
