@@ -1,9 +1,7 @@
 # Notes
 
 ## Open questions
-The brief and the tickets are silent on these. Each says what the app does today.
-- **Should a catch that alters only the first tempo keep the other flags?** That happens when it bends from the first beat to the last, or to a change that's already there. Today it clears them all, as any new first tempo does, since such a save touches no change and no end.
-- **Is 10,000,000 beats far enough for a change or the end?** The ticket gives no limit, but the MIDI file has to count out every beat up to them. No moment can be past beat 6,300,000.
+There are none.
 
 ## Rules that always hold
 Who may do what:
@@ -22,7 +20,8 @@ Who may do what:
 - Only the editor's changes flag a hit as lost, and a flag only comes or goes with a line of history.
 
 What's scored:
-- A moment stays on its own frame of its own shot, however that shot or any other is trimmed or moved.
+- A moment stays on its own picture of its own shot, however that shot or any other is trimmed, moved or added to.
+- Adding frames to a shot's start makes it longer by exactly that many, once, and changes no other shot. The editor is shown the hits that it would lose before saving it.
 - No two of a scene's shots have the same id, and no two of its moments.
 - A moment whose frame has been trimmed away is flagged, and counts for nothing in any score or ranking. It comes back if its frame does.
 - A shot that has moments in it can be dropped from the cut, but not deleted.
@@ -47,18 +46,22 @@ What's scored:
 - Someone whose account is disabled is still on their films. They can be taken off like anyone else. A request that they made still counts, and the third person can decline it.
 - Anyone can leave a film, except the last person on it, who can delete it instead.
 - A person's address is shown with their name on the crew's cards, in a request and on each line of history, even once they've left. It's shown in lower case. The list of films and a lost hit's flag have only names.
-- Frames are counted from 0. A moment's frame is counted from the start of its untrimmed shot.
+- Frames are counted from 0. A moment's frame is counted from the start of its untrimmed shot, so its number goes up by any frames that are added there. That isn't a move, and clears no flag. It goes for a moment that the director is marking or changing just then, too.
+- Add to start is a whole number of frames, and is 0 whenever the trim form opens. They go on top of what Full length says, and the two can't pass 100,000. Both trims keep their numbers, and have to leave a frame of that total. The history says how many were added, and then what else the save did.
+- A save of the trim form is refused from a screen that hasn't heard of another change to that shot's name, length or trims, or of frames added to its start.
+- The trims that are offered to keep every hit are from the start if the shot would begin on another picture, and otherwise from the end. They keep any frames that are being added.
 - Timecodes count from the start of the scene, and are never drop-frame.
 - Anyone on a film can add a scene, rename it or put it aside. A scene is never deleted by itself, since it holds all three people's work.
 - A scene has at most 300 shots and 200 moments, and a shot at most 100,000 frames. A trim leaves at least one frame.
 - A pasted line's length is its last word, or all of its last cell if it has tabs.
 - The director can only put a moment on a frame that's in the cut. They may move one to another shot, which nothing else does.
 - A tempo is from 20 to 300, in hundredths. The tolerance is a whole number of frames, up to 24. The music may start before the scene does.
+- A change or the end is within 10,000,000 beats of the first.
 - A section runs from the first beat or a change to the next change. Bars count straight on through them. A beat that the bar lacks is refused. With no changes, the end may be the first beat.
 - A catch bends the tempo so that a miss's nearest beat lands on it. The bend begins at the latest of these before that beat: the first beat, a change, or a hit's nearest beat. The composer can pick any other beat of that section that's before the moment's, even if the first choice was refused.
 - A bend's tempo is the exact one, rounded to hundredths, halves up. At the moment's beat a new change brings back the tempo that followed it, unless that beat is the last or already has a change.
 - A catch is refused if the nearest beat is the first, the rounded tempo would be outside 20 to 300, the moment would still miss, or it needs over 30 changes. It goes on from what the composer is trying, so it's also refused while any of that is unfinished. It's only tried until it's saved, and a reload drops it, as it does a change or an end that isn't saved.
-- A hit that a change to the cut has lost stays flagged for everyone until it's a hit again, the director moves or deletes it, or the composer changes the start, the first tempo or the tolerance. But a save that touches a change or the end clears only the flags of hits that it wins back, whatever else is in it. The history keeps it for good. A hit that the director or the composer loses is in the history, and isn't flagged.
+- A hit that a change to the cut has lost stays flagged for everyone until it's a hit again, the director moves or deletes it, or the composer changes the start, the first tempo or the tolerance. But a save that touches a change or the end clears only the flags of hits that it wins back, whatever else is in it. Where the music has a change or an end, altering the first tempo counts as touching a change. The history keeps it for good. A hit that the director or the composer loses is in the history, and isn't flagged.
 - Anyone can try another tempo for a section on their own screen. That saves nothing, and for the editor and the director it ends when they pick another section. The editor's ranking goes by a trim that they're trying, and the composer's by what they've typed, with the saved value for anything unfinished. A new change whose tempo is unfinished counts as having the tempo before it.
 - What's typed beside the hit list lasts through a look at another tab. A dialog's form closes by its buttons or Escape, and not by a click outside it.
 - Where there's more than one tempo, the score and the list of scenes show the slowest and the fastest. A change or an end that's past the scene's last frame is listed in the composer's form and is in the MIDI file, but isn't on the timeline.
