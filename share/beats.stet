@@ -51,8 +51,10 @@ pub TempoChange is Json
 // The settings that decide what's a hit, apart from the changes and the end.
 pub fn Cue.timing(self) -> (Int, Tempo, Int) { (@start, @tempo, @tolerance) }
 
-pub fn Cue.has_same_changes_and_end(self, other: Cue) -> Bool {
-  @changes == other.changes and @last_beat == other.last_beat
+// Where the music has a change or an end, the first tempo counts as one of its changes.
+pub fn Cue.touches_change_or_end(self, was: Cue) -> Bool {
+  has_either = not @changes.is_empty() or @last_beat is not none
+  @changes != was.changes or @last_beat != was.last_beat or (has_either and @tempo != was.tempo)
 }
 
 pub fn Cue.change_at(self, beat: Int) -> TempoChange? {

@@ -72,6 +72,16 @@ fn flagged(earlier: [Loss], before: Plan, after: Plan, part: Part, cause: Str) -
     }
   }
 
+  // And with one that alters the first tempo of music that has a change or an end.
+  claim if after.marks == before.marks
+      and (before.cue, after.cue) is (some(was), some(now))
+      and was.tempo != now.tempo
+      and (was.changes.size > 0 or was.last_beat is not none) {
+    every loss in earlier {
+      if after.mark(loss.mark_id) is some(mark) and not after.is_hit(mark) { result.has(loss) }
+    }
+  }
+
   standing = earlier.filter(loss => still_stands(loss, before, after))
   if part != :editor { return standing }
   standing + lost_hits(before, after).map(mark => Loss { mark_id: mark.id, cause })
@@ -89,7 +99,7 @@ fn still_stands(loss: Loss, before: Plan, after: Plan) -> Bool {
 // A composer who touches a change or the end is working through the flags, so that doesn't count.
 fn is_retimed(before: Plan, after: Plan) -> Bool {
   (some(was), some(now)) = (before.cue, after.cue) else return before.cue != after.cue
-  was.timing() != now.timing() and was.has_same_changes_and_end(now)
+  was.timing() != now.timing() and not now.touches_change_or_end(was)
 }
 
 pub data Change {

@@ -152,6 +152,24 @@ test "a save that touches a change or the end clears only the flags of hits that
   })
 }
 
+test "where there's a change or an end, a new first tempo clears only the flags that it wins back" {
+  play(() => {
+    session = stair_scene()
+    cue = each(Cue { start: -3, changes: [change(40, 96)] }, Cue { start: -3, last_beat: 40 })
+    set_music(session, cue)
+    trim_shot(session, "Hall", tail: 5)
+    expect losses(session) == ["Slam", "Bulb"]
+    set_music(session, Cue { ..cue, tempo: 120.5, tolerance: 1 })
+    expect losses(session) == ["Slam", "Bulb"]
+
+    // Bulb is at 196, and its beat is now at 196.17. Slam is at 136, and its beat at 137.59.
+    set_music(session, Cue { ..cue, tempo: 122.91, tolerance: 1 })
+    expect losses(session) == ["Slam"]
+    set_music(session, Cue { ..cue, tempo: 122.91, tolerance: 1, start: -2 })
+    expect losses(session).is_empty()
+  })
+}
+
 // No page would send these, so each is made from the text of a save that's valid.
 test "the server refuses a change on the first beat, on another's, or at or after the end" {
   play(() => {

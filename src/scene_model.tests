@@ -130,10 +130,10 @@ fn Model.after(self, action: Action) -> Model {
     []
   }
 
+  has_change_or_end = @changes.any(change => change is not none) or @last_beat is not none
+  is_answered = next.music != @music and not (has_change_or_end and next.music.0 != @music.0)
   standing = @flagged.filter(moment => {
-    next.music == @music
-      and next.places[Int(moment)] == @places[Int(moment)]
-      and not next.is_hit(moment)
+    not is_answered and next.places[Int(moment)] == @places[Int(moment)] and not next.is_hit(moment)
   })
 
   Model { ..next, flagged: standing + newly_lost }
