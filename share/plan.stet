@@ -1,20 +1,21 @@
 // A scene's three parts put together, which is where a moment becomes a hit or a miss.
 import json { Json }
+import server/store
 import ./beats
 import ./beats { Cue, Landing }
 import ./frames { FrameRate }
 import ./grid { Grid }
 import ./shots
-import ./shots { Frames, Shot }
+import ./shots { Shot }
 import ./words { Title }
 
 pub const max_marks = 200
 
-// `frame` counts from the start of the untrimmed shot.
-pub data Spotting { label: Title, shot_id: Text, frame: Frames, is_must_hit: Bool = false }
+// `original_frame` is explained with Shot, and isn't the number that people see.
+pub data Spotting { label: Title, shot_id: Text, original_frame: Int, is_must_hit: Bool = false }
 
 pub fn Spotting.is_same_place(self, other: Spotting) -> Bool {
-  @shot_id == other.shot_id and @frame == other.frame
+  @shot_id == other.shot_id and @original_frame == other.original_frame
 }
 
 // One of the director's moments. Moment is already the name of a point in time.
@@ -23,6 +24,8 @@ pub data Mark { key id: Text, spotting: Spotting }
 // The whole crew may see all of a moment.
 pub Mark is Json
 pub Spotting is Json
+
+pub Spotting is store.Row { original_frame as "frame" }
 
 // `cue` is none until the composer has set the music.
 pub data Plan { rate: FrameRate, shots: List<Shot> = [], marks: List<Mark> = [], cue: Cue? = none }
@@ -52,8 +55,10 @@ pub fn Plan.with_shot(self, changed: Shot) -> Plan {
 // Returns the moment's frame in the scene, or none if it has been trimmed away.
 pub fn Plan.frame_of(self, mark: Mark) -> Int? {
   claim match shots.index_of(@shots, mark.spotting.shot_id) {
-    some(own) if @shots[own].shows(mark.spotting.frame) =>
-      result == shots.total_length(@shots[..own]) + mark.spotting.frame - @shots[own].footage.head
+    some(own) if @shots[own].shows(mark.spotting.original_frame) => result
+      == shots.total_length(@shots[..own])
+        + mark.spotting.original_frame
+        - @shots[own].first_shown()
     else => result is none
   }
 
@@ -61,10 +66,10 @@ pub fn Plan.frame_of(self, mark: Mark) -> Int? {
   claim if result is some(at) {
     shots.picture_at(@shots, at) is some((shot_id, frame))
       and shot_id == mark.spotting.shot_id
-      and frame == mark.spotting.frame
+      and frame == mark.spotting.original_frame
   }
 
-  shots.position(@shots, mark.spotting.shot_id, mark.spotting.frame)
+  shots.position(@shots, mark.spotting.shot_id, mark.spotting.original_frame)
 }
 
 pub fn Plan.landing_of(self, mark: Mark) -> Landing? {
@@ -82,7 +87,9 @@ pub fn Plan.is_hit(self, mark: Mark) -> Bool {
 
   // A moment that the audience won't see is never a hit.
   claim if result {
-    @shots.any(shot => shot.id == mark.spotting.shot_id and shot.shows(mark.spotting.frame))
+    @shots.any(
+      shot => shot.id == mark.spotting.shot_id and shot.shows(mark.spotting.original_frame)
+    )
   }
 
   @landing_of(mark)?.is_hit else false

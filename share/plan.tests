@@ -1,7 +1,7 @@
 import ./shots { shot }
 
 pub fn mark(label: Str, shot_id: Str, frame: Int, is_must_hit: Bool = false) -> Mark {
-  Mark { id: label, spotting: Spotting { label, shot_id, frame, is_must_hit } }
+  Mark { id: label, spotting: Spotting { label, shot_id, original_frame: frame, is_must_hit } }
 }
 
 // A beat is 12 frames. The moments are at 24, 49, 72 and 90, so all but the last are hits.
@@ -43,8 +43,8 @@ test "a trim of one whole beat keeps the hits that follow it" {
 
 test "a moment that's moved off its beat is lost, and one that's moved onto a beat is gained" {
   var moved = sample()
-  moved.marks[2].spotting.frame = 26
-  moved.marks[3].spotting.frame = 46
+  moved.marks[2].spotting.original_frame = 26
+  moved.marks[3].spotting.original_frame = 46
   expect labels(lost_hits(sample(), moved)) == ["slam"]
   expect labels(lost_hits(moved, sample())) == ["gasp"]
 }

@@ -7,13 +7,18 @@ pub const max_length = 100_000
 
 pub type Length = Int where 1 <= it <= max_length, "Enter a whole number from 1 to 100,000."
 pub type Frames = Int where 0 <= it <= max_length, "Enter a whole number from 0 to 100,000."
+pub type Tally = Int where it >= 0
 
 // `head` and `tail` are how many frames are trimmed from each end. Trims are kept apart from the
-// length so that a frame's number never changes, which is what keeps a moment on its picture.
+// length so that they never change a frame's number.
 pub data Footage { name: Title, length: Length, head: Frames = 0, tail: Frames = 0 }
   where head + tail < length, "Leave at least one frame, or else drop the shot from the cut."
 
-pub data Shot { key id: Text, footage: Footage, is_dropped: Bool = false }
+// `added` is how many frames have ever been added to its start. People count a shot's frames from
+// the first of those, so an addition changes every number that they see. An *original frame* counts
+// from the frame that the shot was entered with, and is negative for one that was added. It never
+// changes, which keeps a moment on its picture without the editor having to rewrite it.
+pub data Shot { key id: Text, footage: Footage, is_dropped: Bool = false, added: Tally = 0 }
 
 // The whole crew may see all of a shot.
 pub Shot is Json
@@ -28,10 +33,26 @@ pub fn Shot.kept(self) -> Frames {
   if @is_dropped { 0 } else { @footage.kept() }
 }
 
-pub fn Shot.shows(self, frame: Int) -> Bool {
-  claim result == (0 <= frame - @footage.head < @kept())
+// The number that people know this frame by.
+pub fn Shot.number_of(self, original_frame: Int) -> Int { original_frame + @added }
 
-  not @is_dropped and @footage.head <= frame < @footage.length - @footage.tail
+pub fn Shot.original_frame(self, number: Frames) -> Int {
+  claim @number_of(result) == number
+
+  number - @added
+}
+
+// The original frame that it begins on in the cut.
+pub fn Shot.first_shown(self) -> Int {
+  claim result + @added == @footage.head
+
+  @original_frame(@footage.head)
+}
+
+pub fn Shot.shows(self, original_frame: Int) -> Bool {
+  claim result == (0 <= original_frame + @added - @footage.head < @kept())
+
+  @first_shown() <= original_frame < @first_shown() + @kept()
 }
 
 pub fn total_length(shots: [Shot]) -> Int {
@@ -77,10 +98,10 @@ pub fn moved(shots: [Shot], id: Str, next_id: Text?) -> List<Shot>? {
 }
 
 // Returns the frame of the scene that shows this frame of a shot, or none if it has been cut.
-pub fn position(shots: [Shot], shot_id: Str, frame: Int) -> Int? {
+pub fn position(shots: [Shot], shot_id: Str, original_frame: Int) -> Int? {
   claim match index_of(shots, shot_id) {
-    some(i) if shots[i].shows(frame) =>
-      result == total_length(shots[..i]) + frame - shots[i].footage.head
+    some(i) if shots[i].shows(original_frame) =>
+      result == total_length(shots[..i]) + original_frame - shots[i].first_shown()
     else => result is none
   }
 
@@ -91,11 +112,11 @@ pub fn position(shots: [Shot], shot_id: Str, frame: Int) -> Int? {
   }
 
   index = try index_of(shots, shot_id)
-  if not shots[index].shows(frame) { return none }
-  total_length(shots[..index]) + frame - shots[index].footage.head
+  if not shots[index].shows(original_frame) { return none }
+  total_length(shots[..index]) + original_frame - shots[index].first_shown()
 }
 
-// The reverse of `position`: which shot is on screen at this frame of the scene, and its frame.
+// The reverse of `position`: the shot and the original frame that are on screen at this point.
 pub fn picture_at(shots: [Shot], scene_frame: Int) -> (Text, Int)? {
   claim (result is not none) == (0 <= scene_frame < total_length(shots))
   claim every i in 0..shots.size {
@@ -103,13 +124,13 @@ pub fn picture_at(shots: [Shot], scene_frame: Int) -> (Text, Int)? {
     if 0 <= into_shot < shots[i].kept() {
       result is some((id, frame))
         and id == shots[i].id
-        and frame == shots[i].footage.head + into_shot
+        and frame == shots[i].first_shown() + into_shot
     }
   }
 
   var left = scene_frame
   for shot in shots {
-    if 0 <= left < shot.kept() { return (shot.id, shot.footage.head + left) }
+    if 0 <= left < shot.kept() { return (shot.id, shot.first_shown() + left) }
     left -= shot.kept()
   }
 

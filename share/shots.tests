@@ -15,21 +15,29 @@ test "the first and last frames that are kept are in the cut, and their neighbor
     == [none, some(0), some(34), none]
 }
 
+test "frames that were added to a shot's start come before the ones that it was entered with" {
+  shots = [shot("a", 100), Shot { ..shot("b", 62, head: 2), added: 12 }]
+  expect [-11, -10, 0, 49, 50].map(frame => position(shots, "b", frame))
+    == [none, some(100), some(110), some(159), none]
+  expect shots[1].number_of(0) == 12 and shots[1].original_frame(8) == -4
+  expect not shots[1].shows(Int.max_value()) and not shots[1].shows(Int.min_value())
+}
+
 type Few = Int where 0 <= it <= 5
 
 test "positions agree with a reel that's spliced a frame at a time" (
-  cut: List<(Few, Few, Few, Bool)>,
+  cut: List<(Few, Few, Few, Few, Bool)>,
 ) {
   var shots = List<Shot>(), reel = List<(Text, Int)>()
-  for i, (head, middle, tail, is_dropped) in cut {
-    shots.push(Shot { ..shot("{i}", head + middle + 1 + tail, head, tail), is_dropped })
+  for i, (head, middle, tail, added, is_dropped) in cut {
+    shots.push(Shot { ..shot("{i}", head + middle + 1 + tail, head, tail), is_dropped, added })
     if is_dropped { continue }
-    for frame in head..=head + middle { reel.push(("{i}", frame)) }
+    for frame in head..=head + middle { reel.push(("{i}", frame - added)) }
   }
 
   expect total_length(shots) == reel.size
   for spliced in shots {
-    for frame in -1..18 {
+    for frame in -6..18 {
       expect position(shots, spliced.id, frame) == reel.find((spliced.id, frame)).map(at => Int(at))
     }
   }

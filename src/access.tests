@@ -212,10 +212,10 @@ fn fill_scene(
   editor.send(Server.cut.move(at, shot_id, shots[2].id))
   editor.send(Server.cut.delete(at, Seen.of(shots[1])))
   editor.send(Server.cut.set_dropped(at, shots[2].id, true))
-  spotting = Spotting { label: "Moment {name}", shot_id, frame: 12 }
+  spotting = Spotting { label: "Moment {name}", shot_id, original_frame: 12 }
   for _ in 0..3 { director.send(Server.moments.add(at, spotting)) }
   marks = copy director.send(Server.scenes.one(at)).plan.marks
-  moving = Edit.of(spotting, Spotting { ..spotting, frame: 24 })
+  moving = Edit.of(spotting, Spotting { ..spotting, original_frame: 24 })
   _ = director.send(Server.moments.change(at, marks[0].id, moving))
   director.send(Server.moments.delete(at, Seen.of(marks[1])))
   cue = Cue { tempo: 90, changes: [change(4, 96), change(8, 100)], last_beat: 12 }

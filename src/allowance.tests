@@ -17,7 +17,12 @@ fn wordiest_scene() -> Session {
     Footage { name: "Leader", length: 6 },
     Footage { name: "Hall", length: 100 },
   ]))
-  spotting = Spotting { label: "🎬".repeat(80), shot_id: shot_named(session, "Hall").id, frame: 6 }
+  spotting = Spotting {
+    label: "🎬".repeat(80),
+    shot_id: shot_named(session, "Hall").id,
+    original_frame: 6,
+  }
+
   for _ in 0..max_marks {
     session.director.send(Server.moments.add(session.at, spotting))
   }

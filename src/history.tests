@@ -54,7 +54,7 @@ test "a loss is answered by moving or deleting its moment, or by retiming the mu
     _ = session.composer.send(Server.music.set(session.at, Edit.of(Cue {}, Cue { slowest: 60 })))
     expect losses(session) == ["Key", "She looks", "Door slams"]
 
-    moving = Edit.of(renamed, Spotting { ..renamed, frame: 23 })
+    moving = Edit.of(renamed, Spotting { ..renamed, original_frame: 23 })
     _ = session.director.send(Server.moments.change(session.at, turns.id, moving))
     session.director.send(Server.moments.delete(session.at, Seen.of(looks)))
     expect losses(session) == ["Door slams"]
@@ -65,7 +65,7 @@ test "a loss is answered by moving or deleting its moment, or by retiming the mu
 
 fn move_mark(session: Session, label: Str, frame: Int, new_label: Text? = none) {
   mark = mark_named(session, label)
-  spotting = Spotting { ..mark.spotting, frame, label: new_label else Text(label) }
+  spotting = Spotting { ..mark.spotting, original_frame: frame, label: new_label else Text(label) }
   _ = session.director.send(
     Server.moments.change(session.at, mark.id, Edit.of(mark.spotting, spotting))
   )

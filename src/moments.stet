@@ -15,7 +15,7 @@ spec fn may_mark(db: State, tx: Tx, at: SceneId) -> Bool {
 }
 
 spec fn is_in_cut(cut: [Shot], spotting: Spotting) -> Bool {
-  shots.index_of(cut, spotting.shot_id) is some(own) and cut[own].shows(spotting.frame)
+  shots.index_of(cut, spotting.shot_id) is some(own) and cut[own].shows(spotting.original_frame)
 }
 
 fn open(db: State, tx: Tx, at: SceneId) -> Plan {
@@ -42,7 +42,7 @@ fn check_in_cut(plan: Plan, spotting: Spotting) {
     fail calls.invalid("The editor has dropped “{name}” from the cut.")
   }
 
-  if not shot.shows(spotting.frame) {
+  if not shot.shows(spotting.original_frame) {
     fail calls.invalid(
       "Only frames {head} to {shot.footage.last_kept()} of “{name}” are in the cut."
     )
@@ -87,8 +87,8 @@ export mutation change(
       and result == change.over(was[named].spotting)
       and db.saved_marks(at.key()) == was.with_item_at(named, Mark { id, spotting: result })
       and (is_in_cut((old db).saved_shots(at.key()), result)
-        or (result.shot_id, result.frame)
-          == (was[named].spotting.shot_id, was[named].spotting.frame))
+        or (result.shot_id, result.original_frame)
+          == (was[named].spotting.shot_id, was[named].spotting.original_frame))
   }
 
   var plan = open(db, tx, at)

@@ -17,7 +17,13 @@ pub fn marked_scene() -> Session {
 }
 
 pub fn add_mark(session: Session, label: Str, shot: Str, frame: Int, is_must_hit: Bool = false) {
-  spotting = Spotting { label, shot_id: shot_named(session, shot).id, frame, is_must_hit }
+  spotting = Spotting {
+    label,
+    shot_id: shot_named(session, shot).id,
+    original_frame: frame,
+    is_must_hit,
+  }
+
   session.director.send(Server.moments.add(session.at, spotting))
 }
 
@@ -57,11 +63,11 @@ test "a moment can't be put on a frame that's cut, but one that's there can be r
     }
 
     looks = mark_named(session, "She looks")
-    moving = Edit.of(looks.spotting, Spotting { ..looks.spotting, frame: 96 })
+    moving = Edit.of(looks.spotting, Spotting { ..looks.spotting, original_frame: 96 })
     expect session.director.send(Server.moments.change(session.at, looks.id, moving)) fails _
     renaming = Edit.of(looks.spotting, Spotting { ..looks.spotting, label: "She stares" })
     _ = session.director.send(Server.moments.change(session.at, looks.id, renaming))
-    expect mark_named(session, "She stares").spotting.frame == 95
+    expect mark_named(session, "She stares").spotting.original_frame == 95
   })
 }
 
@@ -69,7 +75,7 @@ test "the editor and the composer are refused every change to the moments" {
   play(() => {
     session = marked_scene()
     slam = mark_named(session, "Door slams")
-    moving = Edit.of(slam.spotting, Spotting { ..slam.spotting, frame: 20 })
+    moving = Edit.of(slam.spotting, Spotting { ..slam.spotting, original_frame: 20 })
     for other in [copy session.editor, copy session.composer] {
       replies = [
         other.post_call(Server.moments.add(session.at, slam.spotting)),
@@ -85,7 +91,7 @@ test "if a shot is marked and deleted at once, only one of the two happens" {
   play(() => {
     session = cut_scene()
     door = shot_named(session, "Door")
-    spotting = Spotting { label: "Slam", shot_id: door.id, frame: 5 }
+    spotting = Spotting { label: "Slam", shot_id: door.id, original_frame: 5 }
     simulate(only: [], () => {
       replies = tasks.map_index(2, i => if i == 0 {
         session.director.post_call(Server.moments.add(session.at, spotting))

@@ -151,7 +151,11 @@ fn perform(session: Session, action: Action, next: Model) {
     )
     :move_moment(moment, shot, frame) => {
       mark = mark_named(session, moment.label)
-      moved = Spotting { ..mark.spotting, shot_id: shot_named(session, shot.title).id, frame }
+      moved = Spotting {
+        ..mark.spotting,
+        shot_id: shot_named(session, shot.title).id,
+        original_frame: frame,
+      }
 
       // This is refused if the frame isn't in the cut, and the model then stays as it was.
       _ = session.director.post_call(

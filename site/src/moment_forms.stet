@@ -1,27 +1,28 @@
 // The director's dialogs, which mark a moment and change one.
 import calls
+import editing
 import editing { Draft }
 import widgets/dialog
 import ../../share/beats
 import ../../share/plan { Mark, Plan, Spotting }
 import ../../share/shots
-import ../../share/shots { Frames }
+import ../../share/shots { Frames, Shot }
 import ../../src/moments
 import ../../src/scenes { SceneId }
 import ./layout { Field }
 import ./readings { offset_text }
 
-pub data Picture { shot_id: Text, frame: Frames }
+pub data Picture { shot_id: Text, original_frame: Int }
 
 pub fn picture_at(plan: Plan, scene_frame: Int) -> Picture? {
-  (shot_id, frame) = try shots.picture_at(plan.shots, scene_frame)
-  Picture { shot_id, frame }
+  (shot_id, original_frame) = try shots.picture_at(plan.shots, scene_frame)
+  Picture { shot_id, original_frame }
 }
 
 pub view NewMoment(at: SceneId, plan: Plan, picture: Picture, on.close) {
   var draft = Draft<Spotting>.blank().preset((edit new) => {
     new.shot_id.set(picture.shot_id)
-    new.frame.set(picture.frame)
+    new.original_frame.set(picture.original_frame)
   })
 
   <dialog.AlertDialog aria-label="New moment" on.close={on.close()}>
@@ -78,8 +79,24 @@ pub view EditMoment(at: SceneId, plan: Plan, mark: Mark, on.close) {
   </dialog.AlertDialog>
 }
 
+// The draft holds the original frame, and the field shows its number. So if the editor adds to the
+// shot's start meanwhile, the number goes up and the picture stays the same.
 view SpottingFields(plan: Plan, edit spotting: Draft<Spotting>) {
   live shot_id = @spotting.shot_id.text()
+  live shot = plan.shot(@shot_id)
+  live is_out_of_range = @spotting.original_frame.value() is none and @spotting.original_frame.text().to_int() is not none
+
+  fn enter_number(typed: Text) {
+    if typed.is_empty() or @shot is none {
+      editing.enter(edit @spotting.original_frame, typed)
+    } else if @shot is some(shot) and frame_number(typed) is some(number) {
+      editing.enter(edit @spotting.original_frame, "{shot.original_frame(number)}", shown: typed)
+    } else {
+      editing.enter_invalid(edit @spotting.original_frame, typed)
+    }
+  }
+
+  shown = number_text(@shot, @spotting.original_frame)
 
   <Field
     label="What happens"
@@ -92,22 +109,42 @@ view SpottingFields(plan: Plan, edit spotting: Draft<Spotting>) {
   <div class="fields where">
     <label>
       "In shot"
-      <select value={edit @spotting.shot_id}>
+      <select value={edit @spotting.shot_id} on.change={enter_number(shown)}>
         for shot in plan.shots if not shot.is_dropped or shot.id == @shot_id {
           <option value={shot.id}>{shot.footage.name}</option>
         }
       </select>
     </label>
-    <Field label="At frame" type="number" min="0" value={edit @spotting.frame} required/>
+    <Field
+      label="At frame"
+      type="number"
+      min="0"
+      value={shown}
+      on.input={enter_number(value)}
+      form-part={edit @spotting.original_frame}
+      form-problem={if @is_out_of_range { "Enter a whole number from 0 to 100,000." }}
+      required
+    />
   </div>
   <div class="hint" aria-live="polite">
     <p>{kept_frames(plan, @shot_id)}</p>
-    if @spotting.frame.value() is some(frame) { <p>{whereabouts(plan, @shot_id, frame)}</p> }
+    if @shot is some(shot) and @spotting.original_frame.value() is some(frame) {
+      <p>{whereabouts(plan, shot, frame)}</p>
+    }
   </div>
   <label>
     <input type="checkbox" checked={edit @spotting.is_must_hit}/>
     "Must hit, so tempos that catch it rank first"
   </label>
+}
+
+fn frame_number(typed: Str) -> Frames? { Frames.of(try typed.to_int()) }
+
+// What was typed is left alone for as long as it's right, so that the caret stays where it is.
+fn number_text(shot: Shot?, original_frame: Draft<Int>) -> Text {
+  typed = original_frame.text()
+  (some(chosen), some(frame)) = (shot, original_frame.value()) else return typed
+  if typed.to_int() == chosen.number_of(frame) { typed } else { "{chosen.number_of(frame)}" }
 }
 
 fn kept_frames(plan: Plan, shot_id: Str) -> Text {
@@ -116,9 +153,10 @@ fn kept_frames(plan: Plan, shot_id: Str) -> Text {
   "Frames {shot.footage.head} to {shot.footage.last_kept()} of this shot are in the cut."
 }
 
-fn whereabouts(plan: Plan, shot_id: Str, shot_frame: Int) -> Text {
-  frame = shots.position(plan.shots, shot_id, shot_frame) else return "Frame {shot_frame} isn't."
-  time = "Frame {shot_frame} is at {plan.rate.timecode(frame)}"
+fn whereabouts(plan: Plan, shot: Shot, original_frame: Int) -> Text {
+  number = shot.number_of(original_frame)
+  frame = shots.position(plan.shots, shot.id, original_frame) else return "Frame {number} isn't."
+  time = "Frame {number} is at {plan.rate.timecode(frame)}"
   landing = beats.landing(plan.rate, plan.cue else return "{time}.", frame)
   verdict = if landing.is_hit { "a hit" } else { "a miss" }
   "{time}, {verdict} ({offset_text(landing.offset).lower_ascii()})."

@@ -43,7 +43,10 @@ pub fn read_marks(plan: Plan, lost_ids: [Text]) -> List<Reading> {
   }
 
   in_order = plan.marks.sorted_by(mark => {
-    (shots.index_of(plan.shots, mark.spotting.shot_id) else plan.shots.size, mark.spotting.frame)
+    (
+      shots.index_of(plan.shots, mark.spotting.shot_id) else plan.shots.size,
+      mark.spotting.original_frame,
+    )
   })
 
   grid = plan.grid()
@@ -60,13 +63,14 @@ fn read_mark(plan: Plan, grid: Grid?, mark: Mark, number: Int, was_lost: Bool) -
   claim (result.verdict == :hit) == plan.is_hit(mark)
 
   (frame, landing) = (plan.frame_of(mark), plan.landing_on(grid, mark))
+  shot = plan.shot(mark.spotting.shot_id) else panic("a moment's shot is never deleted")
   Reading {
     id: mark.id,
     number,
     label: mark.spotting.label,
     is_must_hit: mark.spotting.is_must_hit,
-    shot: plan.shot(mark.spotting.shot_id)?.footage.name else "",
-    shot_frame: mark.spotting.frame,
+    shot: shot.footage.name,
+    shot_frame: shot.number_of(mark.spotting.original_frame),
     frame,
     drawn_at: frame else nearest_cut(plan, mark),
     beat: landing?.beat,
@@ -77,7 +81,7 @@ fn read_mark(plan: Plan, grid: Grid?, mark: Mark, number: Int, was_lost: Bool) -
 
 fn nearest_cut(plan: Plan, mark: Mark) -> Int {
   index = shots.index_of(plan.shots, mark.spotting.shot_id) else return plan.length()
-  is_in_head = mark.spotting.frame < plan.shots[index].footage.head
+  is_in_head = mark.spotting.original_frame < plan.shots[index].first_shown()
   shots.total_length(plan.shots[..if is_in_head { index } else { index + 1 }])
 }
 

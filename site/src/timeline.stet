@@ -118,8 +118,9 @@ view Playhead(shown: Viewport) {
 
 fn describe_frame(plan: Plan, frame: Int) -> Text {
   time = plan.rate.timecode(frame)
-  (shot_id, shot_frame) = shots.picture_at(plan.shots, frame) else return time
-  "{time} · {plan.shot(shot_id)?.footage.name else ""}, frame {shot_frame}"
+  (shot_id, original_frame) = shots.picture_at(plan.shots, frame) else return time
+  shot = plan.shot(shot_id) else panic("the picture is from one of the plan's shots")
+  "{time} · {shot.footage.name}, frame {shot.number_of(original_frame)}"
 }
 
 view Ruler(rate: FrameRate, shown: Viewport) {

@@ -73,7 +73,10 @@ fn demo_plan() -> Plan {
   var plan = Plan { rate: :fps_24 }
   for (name, length, label, frame) in rows {
     plan.shots.push(Shot { id: name, footage: Footage { name, length } })
-    plan.marks.push(Mark { id: label, spotting: Spotting { label, shot_id: name, frame } })
+    plan.marks.push(Mark {
+      id: label,
+      spotting: Spotting { label, shot_id: name, original_frame: frame },
+    })
   }
 
   plan

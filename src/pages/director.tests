@@ -27,6 +27,26 @@ test "the director marks a moment, and is told where it will land" {
   })
 }
 
+test "a frame that no shot can have is refused, and what was typed stays" {
+  play(() => {
+    session = cut_scene()
+    tab = open_scene(session.director, session)
+    tab.click("Mark a moment")
+    tab.type("What happens", "Slam")
+    (typed, reason) = each(
+      ("-1", "Enter a whole number from 0 to 100,000."),
+      ("100001", "Enter a whole number from 0 to 100,000."),
+      ("1.5", "Enter a whole number."),
+      ("", "This is required."),
+    )
+
+    tab.type("At frame", typed)
+    tab.click("Mark it")
+    expect tab.texts(css(".field-error")) == [reason]
+    expect tab.value("At frame") == typed and session.plan().marks.is_empty()
+  })
+}
+
 test "a click on the timeline marks the frame of the untrimmed shot that's there" {
   play(() => {
     session = cut_scene()

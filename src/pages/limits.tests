@@ -22,7 +22,12 @@ test "the largest scene is scored and ranked, and takes no more moments" {
     session.editor.send(Server.cut.add(session.at, footage))
     shots = copy session.plan().shots
     for i in 0..=max_marks {
-      spotting = Spotting { label: "Moment {i}", shot_id: shots[max_shots - 1 - i].id, frame: 0 }
+      spotting = Spotting {
+        label: "Moment {i}",
+        shot_id: shots[max_shots - 1 - i].id,
+        original_frame: 0,
+      }
+
       reply = session.director.post_call(Server.moments.add(session.at, spotting))
       expect reply.contains("at most 200 moments") == (i == max_marks)
     }
@@ -43,7 +48,12 @@ fn busiest_scene() -> Session {
   session.editor.send(Server.cut.add(session.at, footage))
   shots = copy session.plan().shots
   for i in 0..max_marks {
-    spotting = Spotting { label: "Moment {i}", shot_id: shots[i * 3 / 2].id, frame: i * 7 % 48 }
+    spotting = Spotting {
+      label: "Moment {i}",
+      shot_id: shots[i * 3 / 2].id,
+      original_frame: i * 7 % 48,
+    }
+
     session.director.send(Server.moments.add(session.at, spotting))
   }
 
