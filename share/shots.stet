@@ -55,6 +55,45 @@ pub fn Shot.shows(self, original_frame: Int) -> Bool {
   @first_shown() <= original_frame < @first_shown() + @kept()
 }
 
+// What the editor saves of a shot. `add_to_start` goes on top of `length`. `added` is never set
+// from here, and only shows that a screen has heard of every addition, even one that left the
+// length as it was.
+pub data Trim {
+  name: Title,
+  length: Length,
+  head: Frames = 0,
+  tail: Frames = 0,
+  add_to_start: Frames = 0,
+  added: Tally = 0,
+}
+  where length + add_to_start <= max_length,
+    "A shot can't pass 100,000 frames, counting those that are added to its start.",
+    head + tail < length + add_to_start,
+    "Leave at least one frame, or else drop the shot from the cut."
+
+// The trim that leaves it as it is, which is what its form opens with.
+pub fn Shot.trim(self) -> Trim {
+  claim @with_trim(result) == self and result.add_to_start == 0
+
+  Footage { name, length, head, tail } = @footage
+  Trim { name, length, head, tail, added: @added }
+}
+
+// The page tries this, and the server saves it.
+pub fn Shot.with_trim(self, trim: Trim) -> Shot {
+  claim (result.id, result.is_dropped) == (@id, @is_dropped)
+  claim result.footage.name == trim.name
+    and result.footage.length == trim.length + trim.add_to_start
+    and (result.footage.head, result.footage.tail) == (trim.head, trim.tail)
+
+  // The new frames come first, so every picture's number goes up by that many.
+  claim result.added == @added + trim.add_to_start
+
+  Trim { name, length, head, tail, add_to_start, .. } = trim
+  footage = Footage { name, length: length + add_to_start, head, tail }
+  Shot { ..self, footage, added: @added + add_to_start }
+}
+
 pub fn total_length(shots: [Shot]) -> Int {
   claim result == shots.sum(shot => {
     if shot.is_dropped { 0 } else { shot.footage.length - shot.footage.head - shot.footage.tail }

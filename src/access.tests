@@ -6,7 +6,7 @@ import server/two_worlds
 import ../share/beats { Cue }
 import ../share/parts { Part }
 import ../share/plan { Spotting }
-import ../share/shots { Footage }
+import ../share/shots { Footage, Trim }
 import ./account { joined, signed_in }
 import ./history
 import ./invitations { accept_first, invite }
@@ -91,10 +91,10 @@ test "only staff can tell what a member's email address is" with scenarios {
     (cutting, scoring) = (own_scene(bo, :editor), own_scene(bo, :composer))
     invite(bo, cutting.film_id, :director, "ann")
     invite(bo, cutting.film_id, :composer, "amy")
-    footage = Footage { name: "Hall", length: 50 }
-    bo.send(Server.cut.add(cutting, [footage]))
-    shot_id = copy bo.send(Server.scenes.one(cutting)).plan.shots[0].id
-    _ = bo.send(Server.cut.trim(cutting, shot_id, Edit.of(footage, Footage { ..footage, tail: 5 })))
+    bo.send(Server.cut.add(cutting, [Footage { name: "Hall", length: 50 }]))
+    hall = copy bo.send(Server.scenes.one(cutting)).plan.shots[0]
+    shorter = Edit.of(hall.trim(), Trim { ..hall.trim(), tail: 5 })
+    _ = bo.send(Server.cut.trim(cutting, hall.id, shorter))
     _ = bo.send(Server.music.set(scoring, Edit.of(Cue {}, Cue { tempo: 90 })))
     for outsider in [copy bo, anonymous()] {
       _ = outsider.post_call(Server.history.page(cutting, ""))
@@ -208,7 +208,8 @@ fn fill_scene(
   editor.send(Server.cut.add(at, [footage, footage, footage]))
   shots = copy editor.send(Server.scenes.one(at)).plan.shots
   shot_id = copy shots[0].id
-  _ = editor.send(Server.cut.trim(at, shot_id, Edit.of(footage, Footage { ..footage, tail: 5 })))
+  recut = Edit.of(shots[0].trim(), Trim { ..shots[0].trim(), tail: 5, add_to_start: 3 })
+  _ = editor.send(Server.cut.trim(at, shot_id, recut))
   editor.send(Server.cut.move(at, shot_id, shots[2].id))
   editor.send(Server.cut.delete(at, Seen.of(shots[1])))
   editor.send(Server.cut.set_dropped(at, shots[2].id, true))

@@ -4,7 +4,7 @@ import server/backend { Tx }
 import server/private_rows { Private }
 import ../share/plan { Plan }
 import ../share/shots
-import ../share/shots { Footage, max_shots, Shot }
+import ../share/shots { Footage, max_shots, Shot, Trim }
 import ./access
 import ./history
 import ./row_rules { are_in_shots }
@@ -64,43 +64,54 @@ export mutation add(edit db: State, edit tx: Tx, at: SceneId, added: List<Footag
   save(edit db, edit tx, at, plan, "added {what}")
 }
 
+// allow(mass-assignment): a trim's `added` is only compared.
 export mutation trim(
   edit db: State,
   edit tx: Tx,
   at: SceneId,
   id: Text,
-  change: Edit<Footage>,
-) -> Footage {
-  // Only the footage of the shot that was named changes, and to what was asked for.
+  change: Edit<Trim>,
+) -> Trim {
+  // Only the shot that was named changes, and as was asked by a screen that had it as it was.
   spec was = (old db).saved_shots(at.key())
   claim if succeeds { db.cuts.differs_only_at((old db).cuts, at.key()) }
   claim if succeeds {
     shots.index_of(was, id) is some(named)
-      and result == change.over(was[named].footage)
-      and db.saved_shots(at.key())
-        == was.with_item_at(named, Shot { ..was[named], footage: result })
+      and change.over(was[named].trim()) returns asked
+      and db.saved_shots(at.key()) == was.with_item_at(named, was[named].with_trim(asked))
+      and result == db.saved_shots(at.key())[named].trim()
   }
 
   var plan = open(db, tx, at)
   index = find(plan, id)
   prove plan.shots == was and shots.index_of(was, id) == index
-  earlier = copy plan.shots[index].footage
-  footage = change.over(earlier)
-  plan.shots[index].footage = footage
-  prove plan.shots == was.with_item_at(index, Shot { ..was[index], footage })
-  save(edit db, edit tx, at, plan, describe_trim(earlier, footage))
-  footage
+  earlier = copy plan.shots[index]
+  shot = earlier.with_trim(change.over(earlier.trim()))
+  plan.shots[index] = shot
+  prove plan.shots == was.with_item_at(index, shot)
+  save(edit db, edit tx, at, plan, describe(earlier, shot))
+  shot.trim()
 }
 
-fn describe_trim(was: Footage, now: Footage) -> Text {
-  lengths = "from {was.kept()} to {now.kept().with_noun("frame", "frames")}"
-  if now.kept() < was.kept() { return "trimmed “{now.name}” {lengths}" }
-  if now.kept() > was.kept() { return "lengthened “{now.name}” {lengths}" }
+fn describe(was: Shot, now: Shot) -> Text {
+  (name, added) = (now.footage.name, now.added - was.added)
+  others = describe_trim(was.footage, now.footage, added)
+  if added == 0 { return others else "changed “{name}”" }
+  addition = "added {added.with_noun("frame", "frames")} to the start of “{name}”"
+  if others is some(rest) { "{addition}; {rest}" } else { addition }
+}
+
+// What became of a shot once it had those frames added.
+fn describe_trim(was: Footage, now: Footage, added: Int) -> Text? {
+  kept = was.kept() + added
+  lengths = "from {kept} to {now.kept().with_noun("frame", "frames")}"
+  if now.kept() < kept { return "trimmed “{now.name}” {lengths}" }
+  if now.kept() > kept { return "lengthened “{now.name}” {lengths}" }
   if now.head != was.head {
     return "slipped “{now.name}” to begin at its frame {now.head}"
   }
 
-  if now.name != was.name { "renamed “{was.name}” to “{now.name}”" } else { "changed “{now.name}”" }
+  if now.name != was.name { "renamed “{was.name}” to “{now.name}”" } else { none }
 }
 
 // Puts a shot just before `next_id`, or else last.

@@ -1,6 +1,10 @@
 import tasks
 import server/scenarios { kill, start }
+import ../share/beats { Cue }
+import ./history { latest, losses }
 import ./main { play }
+import ./moments { add_mark, frames }
+import ./music { set_music }
 import ./scenes { empty_scene, Session }
 
 with scenarios
@@ -22,8 +26,17 @@ pub fn shot_named(session: Session, name: Str) -> Shot {
 
 pub fn trim_shot(session: Session, name: Str, head: Int = 0, tail: Int = 0) {
   shot = shot_named(session, name)
-  change = Edit.of(shot.footage, Footage { ..shot.footage, head, tail })
-  _ = session.editor.send(Server.cut.trim(session.at, shot.id, change))
+  save_trim(session, shot, Trim { ..shot.trim(), head, tail })
+}
+
+pub fn add_to_start(session: Session, name: Str, count: Int) {
+  shot = shot_named(session, name)
+  save_trim(session, shot, Trim { ..shot.trim(), add_to_start: count })
+}
+
+// `seen` is the shot as the editor's screen has it.
+pub fn save_trim(session: Session, seen: Shot, trim: Trim) {
+  _ = session.editor.send(Server.cut.trim(session.at, seen.id, Edit.of(seen.trim(), trim)))
 }
 
 fn listed(session: Session) -> List<Text> {
@@ -54,11 +67,13 @@ test "the director and the composer are refused every change to the shots" {
   play(() => {
     session = cut_scene()
     (at, hall) = (copy session.at, shot_named(session, "Hall"))
-    shorter = Edit.of(hall.footage, Footage { ..hall.footage, tail: 9 })
+    shorter = Edit.of(hall.trim(), Trim { ..hall.trim(), tail: 9 })
+    longer = Edit.of(hall.trim(), Trim { ..hall.trim(), add_to_start: 9 })
     for other in [copy session.director, copy session.composer] {
       replies = [
         other.post_call(Server.cut.add(at, [hall.footage])),
         other.post_call(Server.cut.trim(at, hall.id, shorter)),
+        other.post_call(Server.cut.trim(at, hall.id, longer)),
         other.post_call(Server.cut.move(at, hall.id, none)),
         other.post_call(Server.cut.set_dropped(at, hall.id, true)),
         other.post_call(Server.cut.delete(at, Seen.of(hall))),
@@ -75,7 +90,7 @@ test "a screen that's out of date can't undo a trim, or delete the shot unseen" 
     session = cut_scene()
     stale = shot_named(session, "Hall")
     trim_shot(session, "Hall", tail: 6)
-    late = Edit.of(stale.footage, Footage { ..stale.footage, tail: 2 })
+    late = Edit.of(stale.trim(), Trim { ..stale.trim(), tail: 2 })
     expect session.editor.send(Server.cut.trim(session.at, stale.id, late)) fails _
     expect session.editor.send(Server.cut.delete(session.at, Seen.of(stale))) fails e
       and e.code == "changed_elsewhere"
@@ -109,10 +124,160 @@ test "calls that race for a scene's last places fill it and no more" {
 }
 
 test "a change to a shot is described by what it did" {
-  was = Footage { name: "Hall", length: 50, head: 5, tail: 5 }
-  expect describe_trim(was, Footage { ..was, length: 60 })
-    == "lengthened “Hall” from 40 to 50 frames"
-  expect describe_trim(was, Footage { ..was, head: 8, tail: 2 })
-    == "slipped “Hall” to begin at its frame 8"
-  expect describe_trim(was, Footage { ..was, name: "Lobby" }) == "renamed “Hall” to “Lobby”"
+  hall = Shot { id: "1", footage: Footage { name: "Hall", length: 50, head: 5, tail: 5 }, added: 3 }
+  was = hall.trim()
+  saves: List<(Trim, Str)> = [
+    (Trim { ..was, length: 60 }, "lengthened “Hall” from 40 to 50 frames"),
+    (Trim { ..was, head: 8, tail: 2 }, "slipped “Hall” to begin at its frame 8"),
+    (Trim { ..was, name: "Lobby" }, "renamed “Hall” to “Lobby”"),
+    (Trim { ..was, length: 51, tail: 6 }, "changed “Hall”"),
+    (Trim { ..was, add_to_start: 1 }, "added 1 frame to the start of “Hall”"),
+    (
+      Trim { ..was, add_to_start: 6, length: 60 },
+      "added 6 frames to the start of “Hall”; lengthened “Hall” from 46 to 56 frames",
+    ),
+    (
+      Trim { ..was, add_to_start: 6, name: "Lobby" },
+      "added 6 frames to the start of “Lobby”; renamed “Hall” to “Lobby”",
+    ),
+  ]
+
+  for (trim, summary) in saves { expect describe(hall, hall.with_trim(trim)) == summary }
+}
+
+// ## Adding to a shot's start
+
+// The moments are at 48, 204 and 246. A beat is 12 frames, so Bell is the only miss.
+pub fn bell_scene() -> Session {
+  session = empty_scene()
+  session.editor.send(Server.cut.add(session.at, [
+    Footage { name: "Hall", length: 100 },
+    Footage { name: "Door", length: 100 },
+    Footage { name: "Stairs", length: 200 },
+  ]))
+  add_mark(session, "Key", "Hall", 48)
+  add_mark(session, "Bulb", "Stairs", 4)
+  add_mark(session, "Bell", "Stairs", 46)
+  set_music(session, Cue {})
+  session
+}
+
+test "both trims keep their numbers when frames are added" {
+  play(() => {
+    session = bell_scene()
+    trim_shot(session, "Door", head: 10, tail: 2)
+    add_to_start(session, "Door", 12)
+    expect shot_named(session, "Door").footage
+      == Footage { name: "Door", length: 112, head: 10, tail: 2 }
+    expect listed(session) == ["Hall 100", "Door 100", "Stairs 200"]
+    expect frames(session) == [48, 204, 246]
+  })
+}
+
+test "the history says what was added, even if the same save trims it off the end" {
+  play(() => {
+    session = bell_scene()
+    door = shot_named(session, "Door")
+    save_trim(session, door, Trim { ..door.trim(), add_to_start: 12, tail: 12 })
+    expect shot_named(session, "Door").footage.length == 112 and listed(session)[1] == "Door 100"
+    line = latest(session)
+    expect line.summary
+      == "added 12 frames to the start of “Door”; trimmed “Door” from 112 to 100 frames"
+    expect line.lost.is_empty() and line.gained.is_empty()
+  })
+}
+
+test "a shot's own moments keep their pictures and their flags when frames are added" {
+  play(() => {
+    session = bell_scene()
+    marks = copy session.plan().marks
+    add_to_start(session, "Stairs", 3)
+    expect frames(session) == [48, 207, 249] and losses(session) == ["Bulb"]
+    add_to_start(session, "Stairs", 3)
+    expect losses(session) == ["Bulb"] and latest(session).gained == ["Bell"]
+    trim_shot(session, "Stairs", head: 11)
+    add_to_start(session, "Stairs", 1)
+    expect frames(session) == [48, 200, 242] and session.plan().marks == marks
+  })
+}
+
+// No page would send the bad ones, so each is made from the text of a save that's valid.
+test "the server refuses a bad number of frames to add, and takes the most that fit" {
+  play(() => {
+    session = bell_scene()
+    door = shot_named(session, "Door")
+    most = Edit.of(door.trim(), Trim { ..door.trim(), add_to_start: 99_900 })
+    call = session.editor.new_call(Server.cut.trim(session.at, door.id, most))
+    faults: List<(Str, Str)> = [
+      ("-1", "from 0 to 100,000"), ("1.5", "whole number"), ("99901", "can't pass 100,000"),
+    ]
+    for (wrong, reason) in faults {
+      body = call.body.utf8_lossy().replace(`"add_to_start":99900`, `"add_to_start":` + wrong)
+      reply = session.editor.post(call.path, body)
+      expect reply.status() == 400 and reply.contains(reason)
+    }
+
+    expect shot_named(session, "Door") == door
+    add_to_start(session, "Door", 99_900)
+    expect listed(session) == ["Hall 100", "Door 100000", "Stairs 200"]
+  })
+}
+
+test "frames are added once, even if the save is sent again after a crash or a bad disk" {
+  play(() => {
+    session = bell_scene()
+    door = shot_named(session, "Door")
+    longer = Edit.of(door.trim(), Trim { ..door.trim(), add_to_start: 12 })
+    (same_call, adding) = (
+      session.editor.with_header("idempotency-key", "k1"),
+      Server.cut.trim(session.at, door.id, longer),
+    )
+
+    _ = simulate(() => same_call.post_call(adding))
+    _ = same_call.send(adding)
+    expect listed(session)[1] == "Door 112"
+  })
+}
+
+test "an addition is refused from a screen that hasn't heard of another, or of a new full length" {
+  play(() => {
+    session = bell_scene()
+    stale = shot_named(session, "Door")
+
+    // The last leaves every field of the form as it was.
+    (length, added) = each((100, 12), (112, 0), (88, 12))
+    save_trim(session, stale, Trim { ..stale.trim(), length, add_to_start: added })
+    saved = session.plan()
+    expect save_trim(session, stale, Trim {
+      ..stale.trim(),
+      add_to_start: 6,
+    }) fails calls.CallError(e) and e.code == "changed_elsewhere"
+
+    expect session.plan() == saved
+  })
+}
+
+test "of several screens that add to a shot at once, only one does" {
+  play(() => {
+    session = bell_scene()
+    door = shot_named(session, "Door")
+    longer = Edit.of(door.trim(), Trim { ..door.trim(), add_to_start: 12 })
+    replies = simulate(only: [], () => {
+      tasks.map_index(
+        3,
+        _ => session.editor.post_call(Server.cut.trim(session.at, door.id, longer)),
+      )
+    })
+
+    expect replies.count(reply => reply.status() == 200) == 1 and listed(session)[1] == "Door 112"
+  })
+}
+
+test "a save can't renumber a shot's frames without adding any" {
+  play(() => {
+    session = bell_scene()
+    stairs = shot_named(session, "Stairs")
+    save_trim(session, stairs, Trim { ..stairs.trim(), added: 7 })
+    expect shot_named(session, "Stairs") == stairs
+  })
 }

@@ -17,13 +17,9 @@ pub fn marked_scene() -> Session {
 }
 
 pub fn add_mark(session: Session, label: Str, shot: Str, frame: Int, is_must_hit: Bool = false) {
-  spotting = Spotting {
-    label,
-    shot_id: shot_named(session, shot).id,
-    original_frame: frame,
-    is_must_hit,
-  }
-
+  chosen = shot_named(session, shot)
+  original_frame = chosen.original_frame(frame)
+  spotting = Spotting { label, shot_id: chosen.id, original_frame, is_must_hit }
   session.director.send(Server.moments.add(session.at, spotting))
 }
 
@@ -32,7 +28,7 @@ pub fn mark_named(session: Session, label: Str) -> Mark {
     else panic("no such moment")
 }
 
-fn frames(session: Session) -> List<Int> {
+pub fn frames(session: Session) -> List<Int> {
   plan = session.plan()
   plan.marks.map(mark => plan.frame_of(mark) else -1)
 }

@@ -7,7 +7,7 @@ import server/private_rows { Private }
 import ../share/beats { Cue }
 import ../share/parts { Part }
 import ../share/plan { Mark, Spotting }
-import ../share/shots { Footage, Shot }
+import ../share/shots { Footage, Shot, Trim }
 import ../share/words { Title }
 import ./access
 import ./cut
@@ -43,7 +43,7 @@ pub type Call =
   | rename_scene(Edit<Title>)
   | set_aside(Bool)
   | add_shots(List<Footage>)
-  | trim(id: Text, change: Edit<Footage>)
+  | trim(id: Text, change: Edit<Trim>)
   | move(id: Text, next_id: Text?)
   | set_dropped(id: Text, is_dropped: Bool)
   | delete_shot(Seen<Shot>)

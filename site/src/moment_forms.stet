@@ -84,7 +84,8 @@ pub view EditMoment(at: SceneId, plan: Plan, mark: Mark, on.close) {
 view SpottingFields(plan: Plan, edit spotting: Draft<Spotting>) {
   live shot_id = @spotting.shot_id.text()
   live shot = plan.shot(@shot_id)
-  live is_out_of_range = @spotting.original_frame.value() is none and @spotting.original_frame.text().to_int() is not none
+  live is_out_of_range = @spotting.original_frame.value() is none
+    and @spotting.original_frame.text().to_int() is not none
 
   fn enter_number(typed: Text) {
     if typed.is_empty() or @shot is none {

@@ -39,7 +39,7 @@ pub view AddShot(at: SceneId, count: Int) {
 }
 
 pub view TrimForm(at: SceneId, plan: Plan, shot: Shot, on.close) {
-  var draft = Draft.of(shot.footage)
+  var draft = Draft.of(shot.trim())
 
   fn drop_shot() {
     lost = lost_hits(plan, plan.with_shot(Shot { ..shot, is_dropped: true }))
@@ -76,14 +76,22 @@ pub view TrimForm(at: SceneId, plan: Plan, shot: Shot, on.close) {
         autofocus
       />
     </div>
-    if @draft.value() is some(footage) {
-      <p class="kept">"Leaves " <strong>{frames_text(footage.kept())}</strong> " in the cut"</p>
-      if footage != shot.footage {
-        tried = Shot { ..shot, footage }
+    if @draft.value() is some(trim) {
+      tried = shot.with_trim(trim)
+      <p class="kept">"Leaves " <strong>{frames_text(tried.kept())}</strong> " in the cut"</p>
+      if tried != shot {
         <Trying trial={:shot(tried)}/>
         <Impact before={plan} after={plan.with_shot(tried)}/>
         if not lost_hits(plan, plan.with_shot(tried)).is_empty() {
-          <SafeTrims plan={plan} shot={shot} wanted={footage} on.pick={@draft.set(value)}/>
+          <SafeTrims
+            plan={plan}
+            shot={shot}
+            wanted={tried.footage}
+            on.pick={
+              @draft.head.set(value.head)
+              @draft.tail.set(value.tail)
+            }
+          />
         }
       }
     }
