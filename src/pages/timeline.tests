@@ -1,7 +1,7 @@
 import test_tabs { BrowserTab, css, wait }
 import server/scenarios
 import ../../share/beats { Cue }
-import ../cut { trim_shot }
+import ../cut { add_to_start, trim_shot }
 import ../main { play }
 import ../music { change, scored_scene, set_music, slowed, stair_scene }
 import ./reading { open_scene }
@@ -40,6 +40,28 @@ test "a moment that's trimmed off a shot's start is drawn at that start" {
     session = scored_scene()
     trim_shot(session, "Door", head: 30)
     expect drawn_at(open_scene(session.editor, session), ".stem.verdict-trimmed", 210) == 100
+  })
+}
+
+test "frames that are added to a shot's start are pointed at, marked and drawn like any others" {
+  play(() => {
+    session = scored_scene()
+    add_to_start(session, "Door", 40)
+    tab = open_scene(session.director, session)
+    tab.point_at(css(".tracks"), tab.bounding_box(css(".tracks")).width * 105.5 / 280.0, 130.0)
+    expect tab.texts(css(".readout")) == ["00:00:04:09 · Door, frame 5"]
+    tab.pointer_down()
+    tab.pointer_up()
+    expect tab.value("At frame") == "5"
+    tab.type("What happens", "Creak")
+    tab.click("Mark it")
+    expect tab.texts(css(".place"))[2..4] == ["Door, frame 5", "Door, frame 61"]
+
+    // The slam is now off the shot's end, though its original frame is before the trim from start.
+    trim_shot(session, "Door", head: 30, tail: 50)
+    wait(5s)
+    expect [3, 4].map(number => drawn_at(tab, ".stem:nth-child({number} of .stem)", 200))
+      == [100, 120]
   })
 }
 
