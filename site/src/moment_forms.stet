@@ -69,7 +69,7 @@ pub view EditMoment(at: SceneId, plan: Plan, mark: Mark, on.close) {
       }
     >
       <h2>"Change a moment"</h2>
-      <SpottingFields plan={plan} spotting={edit @draft}/>
+      <SpottingFields plan={plan} saved={mark.spotting} spotting={edit @draft}/>
       <footer>
         <button type="button" class="ghost delete" on.click={await delete()}>"Delete"</button>
         <button type="button" on.click={on.close()}>"Cancel"</button>
@@ -81,7 +81,7 @@ pub view EditMoment(at: SceneId, plan: Plan, mark: Mark, on.close) {
 
 // The draft holds the original frame, and the field shows its number. So if the editor adds to the
 // shot's start meanwhile, the number goes up and the picture stays the same.
-view SpottingFields(plan: Plan, edit spotting: Draft<Spotting>) {
+view SpottingFields(plan: Plan, saved: Spotting? = none, edit spotting: Draft<Spotting>) {
   live shot_id = @spotting.shot_id.text()
   live shot = plan.shot(@shot_id)
   live is_out_of_range = @spotting.original_frame.value() is none
@@ -127,6 +127,13 @@ view SpottingFields(plan: Plan, edit spotting: Draft<Spotting>) {
       required
     />
   </div>
+  // If another screen moves it too, Stet's question quotes the original frame. The style sheet shows
+  // this in place of that sentence.
+  if saved is some(theirs) and plan.shot(theirs.shot_id) is some(own) and own.added > 0 {
+    <p class="renumbered">
+      "This changed to frame {own.number_of(theirs.original_frame)} while you were editing."
+    </p>
+  }
   <div class="hint" aria-live="polite">
     <p>{kept_frames(plan, @shot_id)}</p>
     if @shot is some(shot) and @spotting.original_frame.value() is some(frame) {

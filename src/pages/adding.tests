@@ -113,6 +113,26 @@ test "a moment that's being renamed as frames are added isn't moved, and keeps i
   })
 }
 
+test "a director who moves a moment on two screens is asked about the number that they'd see" {
+  play(() => {
+    session = bell_scene()
+    add_to_start(session, "Stairs", 12)
+    (tab, other) = (open_scene(session.director, session), open_scene(session.director, session))
+    tab.click("Change Bulb")
+    tab.type("At frame", "20")
+    other.click("Change Bulb")
+    other.type("At frame", "30")
+    other.click("Save")
+    wait(5s)
+    expect not tab.screen().contains("This changed to")
+    tab.click("Save")
+    expect tab.is_visible("This changed to frame 30 while you were editing.")
+    expect not tab.screen().contains("“18”")
+    tab.click("Use theirs")
+    expect tab.value("At frame") == "30"
+  })
+}
+
 test "a moment that's pushed past frame 100,000 is trimmed away, and can still be renamed" {
   play(() => {
     session = bell_scene()
