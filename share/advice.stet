@@ -33,27 +33,23 @@ spec fn loses_no_hit(plan: Plan, trimmed: Shot) -> Bool {
   }
 }
 
-// The nearest trims to `wanted`, one smaller and one larger, that lose no hit. Leaving the shot as
-// it is doesn't count.
-pub fn safe_trims(plan: Plan, shot: Shot, wanted: Footage, end: End) -> List<Footage> {
-  claim every footage in result { loses_no_hit(plan, Shot { ..shot, footage }) }
+// The nearest trims to `wanted`, one smaller and one larger, that lose no hit. Showing the same
+// pictures as the shot does now doesn't count.
+pub fn safe_trims(plan: Plan, shot: Shot, wanted: Shot, end: End) -> List<Footage> {
+  claim every footage in result { loses_no_hit(plan, Shot { ..wanted, footage }) }
 
   [-1, 1].filter_map(direction => nearest_safe_trim(plan, shot, wanted, end, direction))
 }
 
-fn nearest_safe_trim(
-  plan: Plan,
-  shot: Shot,
-  wanted: Footage,
-  end: End,
-  direction: Int,
-) -> Footage? {
-  claim if result is some(footage) { loses_no_hit(plan, Shot { ..shot, footage }) }
+fn nearest_safe_trim(plan: Plan, shot: Shot, wanted: Shot, end: End, direction: Int) -> Footage? {
+  claim if result is some(footage) { loses_no_hit(plan, Shot { ..wanted, footage }) }
 
   for distance in 1..=trim_reach {
-    footage = try with_trim(wanted, end, trim_at(wanted, end) + direction * distance)
-    if (footage.head, footage.kept()) == (shot.footage.head, shot.footage.kept()) { return none }
-    if lost_hits(plan, plan.with_shot(Shot { ..shot, footage })).is_empty() { return footage }
+    footage =
+      try with_trim(wanted.footage, end, trim_at(wanted.footage, end) + direction * distance)
+    tried = Shot { ..wanted, footage }
+    if (tried.first_shown(), tried.kept()) == (shot.first_shown(), shot.kept()) { return none }
+    if lost_hits(plan, plan.with_shot(tried)).is_empty() { return footage }
   }
 
   none

@@ -61,8 +61,9 @@ pub view TrimForm(at: SceneId, plan: Plan, shot: Shot, on.close) {
       on.close()
     }
   >
-    <div class="fields name-and-length">
-      <Field label="Shot" value={edit @draft.name} required autocomplete="off"/>
+    <Field label="Shot" value={edit @draft.name} required autocomplete="off"/>
+    <div class="fields">
+      <Field label="Add to start" type="number" min="0" value={edit @draft.add_to_start} required/>
       <Field label="Full length" type="number" min="1" value={edit @draft.length} required/>
     </div>
     <div class="fields">
@@ -86,7 +87,7 @@ pub view TrimForm(at: SceneId, plan: Plan, shot: Shot, on.close) {
           <SafeTrims
             plan={plan}
             shot={shot}
-            wanted={tried.footage}
+            wanted={tried}
             on.pick={
               @draft.head.set(value.head)
               @draft.tail.set(value.tail)
@@ -105,8 +106,8 @@ pub view TrimForm(at: SceneId, plan: Plan, shot: Shot, on.close) {
   </form>
 }
 
-view SafeTrims(plan: Plan, shot: Shot, wanted: Footage, on.pick: Footage) {
-  live end: advice.End = if wanted.head != shot.footage.head { :start } else { :end }
+view SafeTrims(plan: Plan, shot: Shot, wanted: Shot, on.pick: Footage) {
+  live end: advice.End = if wanted.first_shown() != shot.first_shown() { :start } else { :end }
   live safe = advice.safe_trims(plan, shot, wanted, @end)
 
   if @safe.is_empty() { return }

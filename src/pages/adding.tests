@@ -1,15 +1,198 @@
 // Frames are added to a shot's start. cut.tests has the scene.
 import csv
 import test_tabs { becomes_true, BrowserTab, css, wait }
-import server/scenarios
+import server/scenarios { kill, start }
+import ../../share/beats { Cue }
 import ../cut { add_to_start, bell_scene, save_trim, shot_named, trim_shot }
 import ../../share/shots { Trim }
 import ../history { latest, losses }
 import ../main { play }
 import ../moments { add_mark, frames }
-import ./reading { landings, open_scene, verdicts }
+import ../music { set_music }
+import ../scenes { Session }
+import ./reading { figures, landings, open_scene, verdicts }
 
 with scenarios, test_tabs
+
+// ## The editor's form
+
+fn begin_adding(session: Session, name: Str, count: Str) -> BrowserTab {
+  tab = open_scene(session.editor, session)
+  tab.click("Trim {name}")
+  tab.type("Add to start", count)
+  tab
+}
+
+fn preview(tab: BrowserTab) -> List<Text> { tab.texts(css(".kept, .impact li")) }
+
+fn lengths(session: Session) -> List<Int> {
+  session.plan().shots.map(shot => Int(shot.footage.length))
+}
+
+test "the editor sees what an addition would lose, and once it's saved everyone is told" {
+  play(() => {
+    session = bell_scene()
+    director = open_scene(session.director, session)
+    tab = begin_adding(session, "Door", "6")
+    expect preview(tab)
+      == ["Leaves 106 frames in the cut", "Loses 1 hit: Bulb", "Gains 1 hit: Bell"]
+    wait(15s)
+    expect verdicts(tab) == ["Hit", "Lost", "Hit"] and verdicts(director) == ["Hit", "Hit", "Miss"]
+    tab.click("Save")
+    if each(false, true) {
+      kill()
+      start([])
+    }
+
+    director.reload()
+    expect session.plan().length() == 406 and figures(director)[3] == "00:00:16:22"
+    expect verdicts(director) == ["Hit", "Lost", "Hit"]
+    expect landings(director)[1..] == ["6.00 before Bar 5, beat 3", "On the beat Bar 6, beat 2"]
+    expect director.texts(css(".losses p"))
+      == ["Eve added 6 frames to the start of “Door”, which lost:"]
+    line = latest(session)
+    expect line.summary == "added 6 frames to the start of “Door”"
+    expect line.lost == ["Bulb"] and line.gained == ["Bell"]
+  })
+}
+
+test "frames can be added again, on top of the new full length" {
+  play(() => {
+    session = bell_scene()
+    tab = begin_adding(session, "Door", "12")
+    expect preview(tab) == ["Leaves 112 frames in the cut", "Keeps every hit"]
+    tab.click("Save")
+    tab.click("Trim Door")
+    expect tab.value("Full length") == "112" and tab.value("Add to start") == "0"
+    tab.type("Add to start", "12")
+    tab.click("Save")
+    expect lengths(session) == [100, 124, 200] and landings(tab)[1] == "On the beat Bar 5, beat 4"
+  })
+}
+
+test "Add to start is 0 whenever the form opens, even if it was left unsaved" {
+  play(() => {
+    session = bell_scene()
+    tab = begin_adding(session, "Door", "12")
+    match each("cancel", "reload", "back") {
+      "cancel" => tab.click("Cancel")
+      "reload" => tab.reload()
+      else => {
+        tab.click("Films")
+        tab.back()
+      }
+    }
+
+    tab.click("Trim Door")
+    wait(5s)
+    expect tab.value("Add to start") == "0" and lengths(session) == [100, 100, 200]
+  })
+}
+
+test "the trims that share an addition's save can use its frames" {
+  play(() => {
+    session = bell_scene()
+    tab = begin_adding(session, "Door", "12")
+    tab.type("Trim from end", "112")
+    tab.click("Save")
+    expect tab.has_text(css("#trim"), "Leave at least one frame")
+    tab.type("Trim from end", "111")
+    expect preview(tab)[0] == "Leaves 1 frame in the cut"
+    tab.click("Save")
+    expect lengths(session) == [100, 112, 200] and session.plan().length() == 301
+  })
+}
+
+test "the editor is warned of a shot's own hit, even if its full length comes out the same" {
+  play(() => {
+    session = bell_scene()
+    tab = begin_adding(session, "Hall", "6")
+    tab.type("Full length", "94")
+    expect preview(tab) == ["Leaves 100 frames in the cut", "Loses 1 hit: Key"]
+    expect tab.texts(css(".place"))[0] == "Hall, frame 54"
+    tab.click("Save")
+    expect losses(session) == ["Key"] and frames(session) == [54, 204, 246]
+  })
+}
+
+test "the trims that are offered to keep every hit count the frames being added, and keep them" {
+  play(() => {
+    session = bell_scene()
+    tab = begin_adding(session, "Hall", "18")
+    expect tab.texts(css(".advice button")) == ["4 from the start"]
+    tab.click("4 from the start")
+    expect preview(tab) == ["Leaves 114 frames in the cut", "Keeps every hit"]
+    expect tab.value("Add to start") == "18" and tab.value("Full length") == "100"
+    tab.click("Save")
+    expect lengths(session) == [118, 100, 200] and losses(session).is_empty()
+  })
+}
+
+test "a bad number of frames to add is refused with the reason, and the most that fit are taken" {
+  play(() => {
+    session = bell_scene()
+    (typed, reason) = each(
+      ("-1", "Enter a whole number from 0 to 100,000."),
+      ("1.5", "Enter a whole number."),
+      ("99901", "A shot can't pass 100,000 frames"),
+    )
+
+    tab = begin_adding(session, "Door", typed)
+    tab.click("Save")
+    expect tab.has_text(css("#trim"), reason) and lengths(session) == [100, 100, 200]
+    tab.type("Add to start", "99900")
+    tab.click("Save")
+    expect lengths(session) == [100, 100_000, 200]
+  })
+}
+
+test "frames are added once, whatever the network does" {
+  play(() => {
+    session = bell_scene()
+    tab = begin_adding(session, "Door", "12")
+    tab.set_network(each(:lost_request(1), :lost_reply(1), :late_reply(5s), :repeat(5s)))
+    tab.click("Save")
+    wait(45s)
+    expect lengths(session) == [100, 112, 200] and tab.count(css("#trim")) == 0
+  })
+}
+
+test "a screen that hasn't heard of an addition is refused its own, and shown the new length" {
+  play(() => {
+    session = bell_scene()
+    tab = begin_adding(session, "Door", "6")
+    tab.set_network(:offline)
+    add_to_start(session, "Door", 12)
+    tab.click("Save")
+    expect tab.value("Full length") == "100"
+    tab.set_network(:ok)
+    wait(30s)
+    expect tab.has_text(css("#trim"), "That didn't go through")
+      and lengths(session) == [100, 112, 200]
+    expect tab.value("Full length") == "112" and preview(tab)[0] == "Leaves 118 frames in the cut"
+  })
+}
+
+test "a new first tempo keeps an addition's flag only if the music has an end" {
+  play(() => {
+    session = bell_scene()
+    (has_end, field, typed, flagged) = each(
+      (true, "Tempo (BPM)", "121", 1),
+      (true, "Tolerance", "1", 0),
+      (false, "Tempo (BPM)", "121", 0),
+    )
+
+    if has_end { set_music(session, Cue { last_beat: 28 }) }
+    add_to_start(session, "Door", 6)
+    tab = open_scene(session.composer, session)
+    tab.type(field, typed)
+    tab.click("Save music")
+    expect losses(session).size == flagged and (verdicts(tab)[1] == "Lost") == (flagged == 1)
+    if typed == "121" { expect landings(tab)[1] == "4.21 before Bar 5, beat 3" }
+  })
+}
+
+// ## The director's moments
 
 fn begin_marking(tab: BrowserTab, label: Str, shot_id: Str, frame: Str) {
   tab.click("Mark a moment")
