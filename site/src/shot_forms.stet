@@ -1,9 +1,11 @@
 // The editor's forms, which add a shot and trim one.
+import calls { Edit }
 import editing { Draft }
+import form_state
 import widgets/dialog
 import ../../share/advice
 import ../../share/plan { lost_hits, Plan }
-import ../../share/shots { Footage, Length, Shot }
+import ../../share/shots { Footage, Length, Shot, Trim }
 import ../../share/words { Title }
 import ../../src/cut
 import ../../src/scenes { SceneId }
@@ -40,6 +42,23 @@ pub view AddShot(at: SceneId, count: Int) {
 
 pub view TrimForm(at: SceneId, plan: Plan, shot: Shot, on.close) {
   var draft = Draft.of(shot.trim())
+  var maybe_saved: Shot? = none
+
+  fn save(change: Edit<Trim>) {
+    trim = form_state.typed(change)
+    sent = shot.with_trim(trim)
+    await Server.cut.trim(at, shot.id, change) catch failure {
+      if failure.kind is :uncertain and trim.add_to_start > 0 { @maybe_saved = sent }
+      fail failure
+    }
+  }
+
+  // If no reply ever came but the save turns up, the form would offer to add its frames again.
+  task close_once_saved {
+    run while @maybe_saved == shot
+
+    on.close()
+  }
 
   fn drop_shot() {
     lost = lost_hits(plan, plan.with_shot(Shot { ..shot, is_dropped: true }))
@@ -57,7 +76,7 @@ pub view TrimForm(at: SceneId, plan: Plan, shot: Shot, on.close) {
     edits={edit @draft}
     key={shot.id}
     on.submit={
-      await Server.cut.trim(at, shot.id, form)
+      await save(form)
       on.close()
     }
   >

@@ -157,6 +157,22 @@ test "frames are added once, whatever the network does" {
   })
 }
 
+test "if no reply ever comes, the form stays open only if its frames weren't added" {
+  play(() => {
+    session = bell_scene()
+    tab = begin_adding(session, "Door", "12")
+    is_saved = each(true, false)
+    tab.set_network(if is_saved { :lost_reply(1000) } else { :lost_request(1000) })
+    tab.click("Save")
+    wait(1m)
+    tab.set_network(:ok)
+    wait(1m)
+    expect tab.is_visible("Add to start") == not is_saved
+    if not is_saved { tab.click("Save") }
+    expect lengths(session) == [100, 112, 200]
+  })
+}
+
 test "a screen that hasn't heard of an addition is refused its own, and shown the new length" {
   play(() => {
     session = bell_scene()
