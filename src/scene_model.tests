@@ -1,11 +1,13 @@
 // Compares the server with a plain model of one scene, which splices its reel a frame at a time
-// and counts out each beat. It calls nothing in share/.
+// and counts out each beat. It renumbers a shot's moments when frames are added to its start, and
+// calls nothing in share/.
 import calls { Edit }
 import tasks
 import server/scenarios { kill, start }
 import ../share/beats { Cue, Hundredths, TempoChange }
 import ../share/plan { Spotting }
-import ./cut { shot_named, trim_shot }
+import ../share/shots { Trim }
+import ./cut { save_trim, shot_named, trim_shot }
 import ./history
 import ./main { play }
 import ./moments { mark_named }
@@ -14,10 +16,10 @@ import ./scenes { Session }
 
 with scenarios
 
-table Take | title: Str | length: Int {
-  hall     | "Hall"     | 100
-  door     | "Door"     | 60
-  stairs   | "Stairs"   | 80
+table Take | title: Str {
+  hall     | "Hall"
+  door     | "Door"
+  stairs   | "Stairs"
 }
 
 table Key | label: Str {
@@ -39,6 +41,7 @@ type Slack = Int where 0 <= it <= 3
 
 type Action =
   | trim(shot: Take, head: Few, tail: Few)
+  | add_to_start(shot: Take, count: Few, keeps_length: Bool)
   | move_last(Take)
   | set_dropped(shot: Take, is_dropped: Bool)
   | move_moment(moment: Key, shot: Take, frame: Few)
@@ -52,6 +55,8 @@ type Actions = List<Action> where it.size <= 14
 // It begins as `scored_scene` does.
 data Model {
   order: List<Take> = [:hall, :door, :stairs],
+  lengths: List<Int> = [100, 60, 80],
+  added: List<Int> = [0, 0, 0],  // so that any addition counts as a change
   trims: List<(Int, Int)> = [(0, 0), (0, 0), (0, 0)],
   dropped: List<Take> = [],
   places: List<(Take, Int)> = [(:hall, 24), (:hall, 95), (:door, 21), (:stairs, 26)],
@@ -66,7 +71,7 @@ fn Model.reel(self) -> List<(Take, Int)> {
   for shot in @order {
     if @dropped.has(shot) { continue }
     (head, tail) = @trims[Int(shot)]
-    for frame in head..shot.length - tail { reel.push((shot, frame)) }
+    for frame in head..@lengths[Int(shot)] - tail { reel.push((shot, frame)) }
   }
 
   reel
@@ -110,6 +115,13 @@ fn Model.after(self, action: Action) -> Model {
   var next = copy self
   match action {
     :trim(shot, head, tail) => next.trims[Int(shot)] = (head, tail)
+    :add_to_start(shot, count, keeps_length) => {
+      if not keeps_length { next.lengths[Int(shot)] += count }
+      next.added[Int(shot)] += count
+      for edit place in next.places {
+        if place.0 == shot { place.1 += count }
+      }
+    }
     :move_last(shot) => next.order = @order.filter(other => other != shot) + [shot]
     :set_dropped(shot, is_dropped) => next.dropped =
       Take.all.filter(other => if other == shot { is_dropped } else { @dropped.has(other) })
@@ -124,7 +136,10 @@ fn Model.after(self, action: Action) -> Model {
     :crash => {}
   }
 
-  newly_lost = if action is :trim(_, _, _) | :move_last(_) | :set_dropped(_, _) {
+  newly_lost = if action is :trim(_, _, _)
+      | :add_to_start(_, _, _)
+      | :move_last(_)
+      | :set_dropped(_, _) {
     lost_between(self, next)
   } else {
     []
@@ -133,7 +148,8 @@ fn Model.after(self, action: Action) -> Model {
   has_change_or_end = @changes.any(change => change is not none) or @last_beat is not none
   is_answered = next.music != @music and not (has_change_or_end and next.music.0 != @music.0)
   standing = @flagged.filter(moment => {
-    not is_answered and next.places[Int(moment)] == @places[Int(moment)] and not next.is_hit(moment)
+    is_moved = action is :move_moment(_, _, _) and next.places[Int(moment)] != @places[Int(moment)]
+    not is_answered and not is_moved and not next.is_hit(moment)
   })
 
   Model { ..next, flagged: standing + newly_lost }
@@ -144,6 +160,11 @@ fn perform(session: Session, action: Action, next: Model) {
   at = copy session.at
   match action {
     :trim(shot, head, tail) => trim_shot(session, shot.title, head, tail)
+    :add_to_start(shot, count, _) => {
+      seen = shot_named(session, shot.title)
+      length = next.lengths[Int(shot)] - count
+      save_trim(session, seen, Trim { ..seen.trim(), length, add_to_start: count })
+    }
     :move_last(shot) =>
       session.editor.send(Server.cut.move(at, shot_named(session, shot.title).id, none))
     :set_dropped(shot, is_dropped) => session.editor.send(
@@ -151,11 +172,9 @@ fn perform(session: Session, action: Action, next: Model) {
     )
     :move_moment(moment, shot, frame) => {
       mark = mark_named(session, moment.label)
-      moved = Spotting {
-        ..mark.spotting,
-        shot_id: shot_named(session, shot.title).id,
-        original_frame: frame,
-      }
+      chosen = shot_named(session, shot.title)
+      original_frame = chosen.original_frame(frame)
+      moved = Spotting { ..mark.spotting, shot_id: chosen.id, original_frame }
 
       // This is refused if the frame isn't in the cut, and the model then stays as it was.
       _ = session.director.post_call(
@@ -176,6 +195,10 @@ fn expect_scene(session: Session, model: Model) {
   scene = session.composer.send(Server.scenes.one(session.at))
   expect scene.plan.marks.map(mark => scene.plan.frame_of(mark))
     == Key.all.map(moment => model.frame_of(moment))
+  expect scene.plan.marks.map(mark => {
+    scene.plan.shot(mark.spotting.shot_id)?.number_of(mark.spotting.original_frame)
+  }) == model.places.map(place => some(place.1))
+
   expect scene.plan.marks.map(mark => scene.plan.is_hit(mark))
     == Key.all.map(moment => model.is_hit(moment))
   expect scene.losses.map(loss => scene.plan.mark(loss.mark_id)?.spotting.label else "?")
@@ -208,6 +231,25 @@ test "a scene's places, hits, flags and history agree with a plain model" (actio
 
       model = next
     }
+  })
+}
+
+// The director's screen hasn't heard of the addition, whichever is saved first.
+test "a moment that's moved as frames are added to its shot lands on the picture that was chosen" {
+  play(() => {
+    session = scored_scene()
+    slam = mark_named(session, "Door slams")
+    moving = Edit.of(slam.spotting, Spotting { ..slam.spotting, original_frame: 26 })
+    adding = Action.add_to_start(:door, 6, false)
+    simulate(only: [], () => {
+      _ = tasks.map_index(2, i => if i == 0 {
+        perform(session, adding, Model {}.after(adding))
+      } else {
+        _ = session.director.send(Server.moments.change(session.at, slam.id, moving))
+      })
+    })
+
+    expect_scene(session, Model {}.after(:move_moment(:slams, :door, 26)).after(adding))
   })
 }
 

@@ -87,6 +87,14 @@ test "200 moments are ranked and scored through 30 changes as the music and a tr
       editors.type("Trim from end", frames)
       expect editors.has_text(css(".impact"), "Loses")
     }
+
+    for frames in ["3", "30", "99952"] {
+      editors.type("Add to start", frames)
+      expect editors.has_text(css(".impact"), "Loses")
+    }
+
+    editors.click("Save")
+    expect session.plan().shots[0].footage.length == max_length
   })
 }
 
@@ -116,6 +124,17 @@ test "each person's screen fits a phone" {
       tab.resize(360, 740)
       expect not tab.overflows_horizontally(css("html"))
     }
+  })
+}
+
+test "the trim form fits a phone, with what an addition would lose" {
+  play(() => {
+    session = scored_scene()
+    tab = open_scene(session.editor, session)
+    tab.resize(360, 740)
+    tab.click("Trim Hall")
+    tab.type("Add to start", "99894")
+    for box in ["html", "#trim"] { expect not tab.overflows_horizontally(css(box)) }
   })
 }
 
