@@ -175,3 +175,26 @@ pub fn picture_at(shots: [Shot], scene_frame: Int) -> (Text, Int)? {
 
   none
 }
+
+// Adding to a shot's start makes it and the scene longer by just that many frames. Each picture
+// that was in the cut still is, and comes that much later unless it's in an earlier shot.
+pub proof fn adding_keeps_pictures(
+  shots: [Shot],
+  index: Size,
+  trim: Trim,
+  shot_id: Str,
+  original_frame: Int,
+) {
+  require index < shots.size and not shots[index].is_dropped
+  require (trim.length, trim.head, trim.tail)
+    == (shots[index].footage.length, shots[index].footage.head, shots[index].footage.tail)
+
+  spec longer = shots.with_item_at(index, shots[index].with_trim(trim))
+  claim longer[index].kept() == shots[index].kept() + trim.add_to_start
+  claim total_length(longer) == total_length(shots) + trim.add_to_start
+  claim if position(shots, shot_id, original_frame) is some(at) {
+    is_earlier = at < total_length(shots[..index])
+    position(longer, shot_id, original_frame)
+      == if is_earlier { at } else { at + trim.add_to_start }
+  }
+}

@@ -82,6 +82,14 @@ export mutation trim(
       and result == db.saved_shots(at.key())[named].trim()
   }
 
+  // Frames are added once. The same save would now be refused, whatever else was in it.
+  claim if succeeds
+      and shots.index_of(was, id) is some(named)
+      and change.over(was[named].trim()) returns asked
+      and asked.add_to_start > 0 {
+    not (change.over(result) returns _)
+  }
+
   var plan = open(db, tx, at)
   index = find(plan, id)
   prove plan.shots == was and shots.index_of(was, id) == index

@@ -127,8 +127,9 @@ view SpottingFields(plan: Plan, saved: Spotting? = none, edit spotting: Draft<Sp
       required
     />
   </div>
-  // If another screen moves it too, Stet's question quotes the original frame. The style sheet shows
-  // this in place of that sentence.
+
+  // If another screen moves it too, Stet's question quotes the original frame. The style sheet
+  // shows this in place of that sentence.
   if saved is some(theirs) and plan.shot(theirs.shot_id) is some(own) and own.added > 0 {
     <p class="renumbered">
       "This changed to frame {own.number_of(theirs.original_frame)} while you were editing."
