@@ -48,7 +48,8 @@ What's scored:
 - A person's address is shown with their name on the crew's cards, in a request and on each line of history, even once they've left. It's shown in lower case. The list of films and a lost hit's flag have only names.
 - Frames are counted from 0. A moment's frame is counted from the start of its untrimmed shot, so its number goes up by any frames that are added there. That isn't a move, and clears no flag. It goes for a moment that the director is marking or changing just then, too.
 - Add to start is a whole number of frames, and is 0 whenever the trim form opens. They go on top of what Full length says, and the two can't pass 100,000. Both trims keep their numbers, and have to leave a frame of that total. The history says how many were added, and then what else the save did.
-- A save of the trim form is refused from a screen that hasn't heard of another change to that shot's name, length or trims, or of frames added to its start.
+- A save of the trim form is refused from a screen that hasn't heard of another change to that shot's name, length or trims, unless that has since been put back. So it is if the screen hasn't heard of frames added to its start, even if the full length came out the same.
+- If an addition gets no reply at all, its form closes once the page sees that it was saved.
 - The trims that are offered to keep every hit are from the start if the shot would begin on another picture, and otherwise from the end. They keep any frames that are being added.
 - Timecodes count from the start of the scene, and are never drop-frame.
 - Anyone on a film can add a scene, rename it or put it aside. A scene is never deleted by itself, since it holds all three people's work.

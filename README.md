@@ -6,6 +6,7 @@ A film music plan for three people. The **editor** enters a scene's shots in fra
 - The music can change tempo up to 30 times, and end on a last beat. **Catch**, beside any miss, bends the tempo so that the moment's nearest beat lands on it. The composer sees what that loses and gains, and can try several before saving.
 - Every whole-number tempo in the composer's range is ranked, for any one section. Anyone can try one, and hear it as a click track.
 - The editor sees which hits a trim would lose before saving it, with the nearest trims that lose none. Once it's saved, everyone is told what it lost.
+- **Add to start**, in the same form, lets a shot begin earlier. Its frames are renumbered from the new first one, and its moments stay on their pictures.
 - Taking someone off a film takes both of the others: one asks, and the other agrees. The crew's cards and the history show each person's address, since names can be the same.
 - The hit list downloads as a spreadsheet, and the tempos and markers as MIDI.
 
@@ -42,6 +43,7 @@ Each proof is about calls that return, and takes Stet's store and sign-in on tru
 
 **For today's mutations of the three parts.** A new one needs a claim of its own.
 - A trim saves what was asked for, in just the shot that was named. Dropping or deleting a shot affects no other, a move only reorders them, and new ones go at the end. Likewise, a change to a moment or to the music saves just what was asked for.
+- Adding frames to a shot's start makes its full length greater by exactly that many, on top of what Full length says, and saves both trims as they were typed. It's only accepted from a screen that has the shot's name, length, trims and earlier additions as they're saved, so the same save is refused if it comes straight back as a new call. That the page shows what it would lose is only tested.
 - A moment is only ever added or moved to a frame that's in the cut.
 - Adding shots or a moment, and dropping a shot, are accepted whenever they're valid. That the other changes are accepted is only tested.
 
@@ -51,13 +53,14 @@ Each proof is about calls that return, and takes Stet's store and sign-in on tru
 
 **For the timing.**
 - A moment's frame in the scene is the one that shows the very picture that was marked, counting the frames that each earlier shot keeps. It has none exactly when that picture isn't in the cut.
+- Adding frames to the start of a shot that's in the cut, and changing nothing else, makes it and the scene longer by exactly that many. Every picture that was in the cut still is. Those in earlier shots stay where they were, and the rest come that much later. The frame numbers that the page shows, and reads from the director, are only tested.
 - A frame is a hit exactly when one of the music's beats is within the tolerance, with nothing rounded first, however many tempo changes come before it. There are no beats before the first or after the last. The beat that's named is the nearest, or the later of two. The distance is right to a hundredth of a frame, says "before" or "after" the right way round, and never contradicts the verdict. With no changes, the beats are evenly spaced, as they always were.
 - Adding, altering or removing a tempo change never moves its own beat or an earlier one. That the page's controls change just the one that was meant is only tested.
 - Unless the composer picks where it begins, a catch loses no hit on an earlier beat. Wherever it begins, it moves neither that beat nor an earlier one. The tempo that it shows is the exact one for the moment's nearest beat, rounded to hundredths, halves up. That the page gives it every moment, that the bend begins just where NOTES.md says, which changes it makes from there on, and when it's refused are only tested.
 - The moments that are scored are exactly those in the cut. One that's trimmed away is never a hit, and its verdict is "Trimmed away". Every moment is in the list that the hit list, the timeline and the downloads are made from.
 - A section's ranking has each whole tempo in the range once, best first. Each row has the right counts of hits and must-hits, and the average of its hits' rounded distances, for the whole scene with only that section's tempo replaced. That the page passes it the right rate, settings and section is only tested.
 - Given the plans before and after a change, the hits that it loses are exactly the moments that were hits before it, and are still there after it but aren't hits.
-- Given those plans, each hit that the editor loses is flagged, and stays so through their later changes until it's a hit again. It also stays so through a save that touches a tempo change or the end, unless that wins it back. A hit is never flagged. Passing in the right plans and saving the flags is only tested.
+- Given those plans, each hit that the editor loses is flagged, and stays so through their later changes until it's a hit again. It also stays so through a save that touches a tempo change or the end, or alters the first tempo of music that has either, unless that wins it back. A hit is never flagged. Passing in the right plans and saving the flags is only tested.
 - A suggested trim loses no hit. That one is found, and is the nearest, is only tested.
 
 **For who sees what.** src/privacy.stet lists the calls that the first three cover, and a new one has to be added there.
@@ -88,7 +91,7 @@ Besides what's named above:
 The generated access test can't have a dismissed person accept their invitation again, and the request search can't choose a password or withdraw an account's invitation. It also misses some of the calls about taking someone off, and which ones varies. Each of those has a scene of its own.
 
 ## Reading the code
-- share/ is the timing, which the server and the page both use. Start at shots.stet, beats.stet and plan.stet. grid.stet places the beats through the tempo changes, and catching.stet works out a catch. The two files that end in _proofs.stet have only proofs.
+- share/ is the timing, which the server and the page both use. Start at shots.stet, beats.stet and plan.stet. shots.stet explains the original frames that moments are saved by. grid.stet places the beats through the tempo changes, and catching.stet works out a catch. The two files that end in _proofs.stet have only proofs.
 - src/ is the server. state.stet has the data and lists its rules, which film_rules.stet, row_rules.stet and allowance.stet spell out. access.stet says who may see what, and cut.stet, moments.stet and music.stet are the three parts. requests.stet takes someone off a film. src/pages/ tests the page against the real server.
 - site/src/ is the page, whose main screen is scene_screen.stet.
 
@@ -99,7 +102,7 @@ The page uses Stet's look, data tables, sortable list, dialogs, tabs, menus, too
 - Toasts go away, and a lost hit or a request has to stay in sight until someone answers it.
 
 ## Putting it online
-Stet's pages are experimental. After changing a saved type, run `stet accept` and commit saved/. A release from before tempo changes won't start once a scene has one or an end, and nor will one from before requests to take someone off while one is waiting. Its log says how to drop them.
+Stet's pages are experimental. After changing a saved type, run `stet accept` and commit saved/. A release from before tempo changes won't start once a scene has one or an end, and nor will one from before requests to take someone off while one is waiting. Its log says how to drop them. One from before Add to start won't start once a shot has had frames added. Restore a backup to go back to it, since dropping them would put that shot's moments on other pictures.
 
 For a hosting service, run `stet release --verify --target x86_64-linux-gnu` and then `stet deploy docker`, which adds a Dockerfile and out/backup. Ship everything in out/, and give it these settings. `stet doc DEPLOY BACKUPS` has the rest.
 - HOST=0.0.0.0 serves other machines, and PORT is 8080 by default. HOSTS lists the names that people call it by, separated by commas, such as notes.example.com or a router's nas.lan or nas.fritz.box. The server refuses any other, apart from an address or a local name such as localhost.
