@@ -26,49 +26,53 @@ Two limits are left:
 - If both of the others vanish, their parts are stuck. The one who is left can't take either off, or delete the film.
 
 ## What's proved
-Each proof is about calls that return, and takes Stet's store and sign-in on trust. A person here is an account.
+The proofs take Stet's store and sign-in on trust, and say nothing of a call that crashes. A person here is an account, so someone with two counts twice. That the page sends what was typed, and draws what it's given, is only tested.
 
-**For every mutation, including any that's added later.** These are also checked as each change is saved.
-- Only the editor changes a scene's shots, only the director its moments, and only the composer its music, except that they all go when the film is deleted. Only the last person on a film can delete it, and it leaves no rows.
+**For every change to the data, including any kind that's added later.** These are also checked as each change is saved.
+- Only the editor changes a scene's shots, only the director its moments, and only the composer its music, except that they all go when the film is deleted. Only the last person on a film can delete it, and nothing of it is left.
 - Each change to those three adds a line to the scene's history. A line has its writer's own account and part, and is never rewritten. What it says was done, lost and gained is only tested.
 - A moment's shot is never deleted, and only the editor's changes flag a hit as lost. A flag only comes or goes with a line of history.
 - Nobody gets onto a film without starting it or being invited to that part, and nobody's part ever changes.
-- Nobody comes off a film, short of its deletion, except by their own call, or by a call from one of the other two while the other's request about them is waiting.
+- Short of a film's deletion, someone comes off it only by their own act, or by the third person's while a request about them is waiting.
 - A request is made in its asker's own name, about another of the crew, and only while all three are on the film. It's never rewritten, and the person that it's about can't end it while the crew stays the same. When anyone comes off a film, all its requests end.
-- Whoever gets onto a film has an address noted for showing, and it's only ever their account's own. Noting them again after a restart is only tested.
-- Nobody joins, or is invited by staff, at an address that a film's invitation would refuse. That other addresses can join, and that no mail goes to a refused one, are only tested.
+- Whoever gets onto a film has an address to show, and it's only ever their account's own. That it's still there after a restart is only tested.
 - Only a film's crew can change its title or invite someone. Only they or the invitee can end an invitation, and it ends if its sender leaves. Matching an account to an invitation's address is only tested.
 - Nobody can send an address more than 30 invitations that are waiting at once.
 - A film's frame rate never changes, and each of a scene's saved rows belongs to the film that it's filed under.
 
-**For today's mutations of the three parts.** A new one needs a claim of its own.
+**For today's changes to the shots, the moments and the music.** A new kind needs a claim of its own.
 - A trim saves what was asked for, in just the shot that was named. Dropping or deleting a shot affects no other, a move only reorders them, and new ones go at the end. Likewise, a change to a moment or to the music saves just what was asked for.
-- Adding frames to a shot's start makes its full length greater by exactly that many, on top of what Full length says, and saves both trims as they were typed. It's only accepted from a screen that has the shot's name, length, trims and earlier additions as they're saved, so the same save is refused if it comes straight back as a new call. That the page shows what it would lose is only tested.
+- Adding frames to a shot's start makes its full length greater by exactly that many, on top of what Full length says, and saves both trims as they were typed. It's refused from a screen whose copy of the shot's name, length, trims or earlier additions is out of date, so sending it twice in a row adds the frames once.
 - A moment is only ever added or moved to a frame that's in the cut.
 - Adding shots or a moment, and dropping a shot, are accepted whenever they're valid. That the other changes are accepted is only tested.
 
-**For requests.**
-- Any of a full crew can ask about either of the others. Asking again changes nothing, and asking after the other has takes the person off.
-- The third person, and nobody else, can agree to the very request that's waiting or decline it, and only its asker can withdraw it. Agreeing takes the person off. The other two end just that request, and change no crew.
+**For joining.** Nobody joins, or is invited by staff, at an address that a film's invitation would refuse. The admin that ADMIN_EMAIL adds is an exception. That other addresses can join, and that no mail goes to a refused one, are only tested.
 
-**For the timing.**
+**For requests to take someone off.**
+- Any of a full crew can ask about either of the others. Asking again changes nothing, and asking after the other has takes the person off.
+- The third person, and nobody else, can agree to the very request that's waiting or decline it, and only its asker can withdraw it. Agreeing takes the person off. Declining or withdrawing ends just that request, and takes nobody off.
+
+**For the timing.** These are about the sums. That the page and the server give them the right scene and settings, and show or save their answers, is only tested. That includes the frame numbers that the director types and reads.
 - A moment's frame in the scene is the one that shows the very picture that was marked, counting the frames that each earlier shot keeps. It has none exactly when that picture isn't in the cut.
-- Adding frames to the start of a shot that's in the cut, and changing nothing else, makes it and the scene longer by exactly that many. Every picture that was in the cut still is. Those in earlier shots stay where they were, and the rest come that much later. The frame numbers that the page shows, and reads from the director, are only tested.
-- A frame is a hit exactly when one of the music's beats is within the tolerance, with nothing rounded first, however many tempo changes come before it. There are no beats before the first or after the last. The beat that's named is the nearest, or the later of two. The distance is right to a hundredth of a frame, says "before" or "after" the right way round, and never contradicts the verdict. With no changes, the beats are evenly spaced, as they always were.
-- Adding, altering or removing a tempo change never moves its own beat or an earlier one. That the page's controls change just the one that was meant is only tested.
-- Unless the composer picks where it begins, a catch loses no hit on an earlier beat. Wherever it begins, it moves neither that beat nor an earlier one. The tempo that it shows is the exact one for the moment's nearest beat, rounded to hundredths, halves up. That the page gives it every moment, that the bend begins just where NOTES.md says, which changes it makes from there on, and when it's refused are only tested.
-- The moments that are scored are exactly those in the cut. One that's trimmed away is never a hit, and its verdict is "Trimmed away". Every moment is in the list that the hit list, the timeline and the downloads are made from.
-- A section's ranking has each whole tempo in the range once, best first. Each row has the right counts of hits and must-hits, and the average of its hits' rounded distances, for the whole scene with only that section's tempo replaced. That the page passes it the right rate, settings and section is only tested.
-- Given the plans before and after a change, the hits that it loses are exactly the moments that were hits before it, and are still there after it but aren't hits.
-- Given those plans, each hit that the editor loses is flagged, and stays so through their later changes until it's a hit again. It also stays so through a save that touches a tempo change or the end, or alters the first tempo of music that has either, unless that wins it back. A hit is never flagged. Passing in the right plans and saving the flags is only tested.
+- Adding frames to the start of a shot that's in the cut, and changing nothing else, makes it and the scene longer by exactly that many. Every picture that was in the cut still is. Those in earlier shots stay where they were, and the rest come that much later.
+- A frame is a hit exactly when one of the music's beats is within the tolerance, with nothing rounded first, however many tempo changes come before it. There are no beats before the first or after the last. The beat that's named is the nearest, or the later of two. The distance is right to a hundredth of a frame, says "before" or "after" the right way round, and never contradicts the verdict. With no changes, the beats are evenly spaced.
+- Adding, altering or removing a tempo change never moves its own beat or an earlier one.
+- Unless the composer picks where it begins, a catch loses no hit on an earlier beat. Wherever it begins, it moves neither that beat nor an earlier one. The tempo that it shows is the exact one for the moment's nearest beat, rounded to hundredths, halves up. Just where the bend begins, the changes that it makes from there on, and when it's refused are only tested.
+- The moments that are scored are exactly those in the cut. One that's trimmed away is never a hit, and its verdict is "Trimmed away". The hit list, the timeline and the downloads all begin from a list of every moment, though the MIDI file then leaves out any that's trimmed away or before the first beat.
+- A section's ranking has each whole tempo in the range once, best first. Each row scores the whole scene with only that section's tempo replaced. It has the right counts of hits and must-hits, and the average of its hits' rounded distances.
+- The hits that a change loses are exactly the moments that were hits before it, and are still there after it but aren't hits.
+- Each hit that the editor loses is flagged, and stays so through their later changes until it's a hit again. It also stays so through a save that touches a tempo change or the end, or alters the first tempo of music that has either, unless that wins it back. A hit is never flagged.
 - A suggested trim loses no hit. That one is found, and is the nearest, is only tested.
+
+The editor's warnings and suggested trims go by the scene as their screen last had it. If the music, a moment or another shot has changed since, the save still goes through, and can lose a hit that they weren't shown ([REVIEWS.md](REVIEWS.md)).
 
 **For who sees what.** src/privacy.stet lists the calls that the first three cover, and a new one has to be added there.
 - Someone who isn't on a film gets one fixed refusal from every call that names it, whatever is saved and whether or not it exists. That leaves out accepting and declining an invitation.
-- No request on a film, and nothing in its scenes, makes any difference to an outsider's films, to a scene that they open, or to the invitations that are found for an address. Nor does it to the history that they read, though for the film's own history that's only tested.
-- Someone's noted address makes no difference to any of those answers, unless they are or were on one of the asker's films.
-- Each person who is sent for a film's cards, its requests or a line of history has the name and address of the right account. That every card and line is sent is only tested.
-- A scene is sent just as it's saved, and to anyone on its film who asks. A list of scenes has only that film's, a list of films only the person's own, and a list of invitations only those to the address that's looked up. The first has every scene, and the other two have as many entries as the store's indexes do.
+- An outsider learns nothing of a film's scenes or requests from the films, the scene, the history or the invitations that they can open. That its lines of history never turn up in another film's is only tested.
+- Nor do they learn someone's address that way, unless that person is or was on one of their films.
+- A crew's card, a request and a line of history each have the name and address of the right account. That every card and line is sent is only tested.
+- A scene is sent just as it's saved, and to anyone on its film who asks. A film's list of scenes has all of its own, and no others.
+- Someone's list of films has only their own, and a list of invitations only those to one address. That neither leaves any out is only tested.
 - The compiler checks that only two functions, and the store's rules, can open a scene's saved rows. Those two only do that for someone who is on the film.
 
 ## What's checked on every change
