@@ -53,3 +53,39 @@ README.md or NOTES.md allows each of these. I tried them, and each could hurt so
 - **A new tolerance clears every flag.** Key was trimmed away and flagged as lost. The composer then tightened the tolerance to 1, which won nothing back, and the flag went.
 - **The MIDI file can leave out a hit.** With the music starting at frame 2, a moment at frame 1 is a hit, but has no marker, and the download doesn't say so.
 - **A pasted line can give a wrong length.** `Hall 1 200` is 200 frames, `Shot 12` is 12, and a spreadsheet's row of `Door`, `100` and `3` is 3. Only the total is shown before they're added.
+
+## 2027-01-09, of 0869592
+
+The code is as it was for the review above, so its eight bugs stand. This one looked elsewhere.
+
+### What I tried
+All of it was on the built server and in Chromium. These came out right:
+- **Accounts:** joining at a taken or invited address, a password reset, being disabled with a dialog open, Back after signing out, and a changed ADMIN_EMAIL. In 40 races of all three asking to take each other off, just one came off each time.
+- **Upgrades** from before tempo changes and from before Add to start. The scene read the same, pages that were still open saved nothing and asked for a reload, and going back was refused, as README.md says. A log that was cut short lost only its last change, and the server said so.
+- **Play and MIDI,** against exact fractions. Each click was queued at its beat, through changes and an end. Each marker was within 0.03 of a frame, through 30 changes.
+- **The page:** the composer on two screens, a catch during a slow save, moves during an outage, paging and sorting, odd numbers and names, a German, French or Arabic browser, and a film of 60 scenes.
+
+I didn't try out/backup or the Dockerfile, since `stet deploy docker` needs a tool that this machine lacks. Nor did I listen to the sound, or use a real phone.
+
+### Bugs, worst first
+None loses saved work or saves a wrong score. Each begins from the scene in the review above.
+
+1. **Drop says "No hit will be lost", and loses a hit that's on the editor's own screen.**
+   - Input: Key is the only moment. The editor presses Trim on Door, and Drop from the cut. While that question is open, the director marks Slam at Door's frame 8. Half a minute later the editor presses Drop it.
+   - Right: the question names Slam, or is asked again. README.md says that the editor's warnings go by the scene as their screen last had it. Unlike bug 1 above, nothing is late, and the hit list behind the question shows Slam as a hit.
+   - Seen: it says "No hit will be lost" to the end. Door is dropped, and Slam is flagged as lost by the editor.
+2. **Once a tried tempo matches the saved one, the trial is hidden, and it overrides the composer's next tempo.**
+   - Input: the director or the editor presses 123 in the ranking, and stays on the Music tab. The composer saves 123 BPM, and later 100.
+   - Right: their screen follows the composer to 100 BPM, with 1 hit of 3. At 123 the trial had ended as far as they could see, and there was no Stop trying to press.
+   - Seen: it stays at 123 BPM with 2 hits of 3, shows Key as a hit, and says "Trying a change that isn't saved" again. A director who presses 123 and then 120, to go back, is likewise held at 120. This is like bug 7 above, but needs no tempo change.
+3. **A lost hit with a long name doesn't fit a phone.**
+   - Input: Bulb is named "Mara drops the key and it rolls down the cellar stairs", and the editor trims 6 from the start of Stairs. The screen is 375 pixels wide.
+   - Right: the name wraps, as it does in the hit list. The ticket on tempo changes says that it must be usable on a phone.
+   - Seen: under "1 hit lost to the cut", it runs off the screen on one line. The whole page becomes 443 pixels wide, or 581 with a name of 76 characters.
+
+### For the owner to decide
+I saw each of these, and no rule forbids them.
+- **One of a crew can spoil the film's page for good.** There's no limit on scenes, and none can be deleted. The composer added 37,645 in under a minute, within one day's 10 MB. The page then took the director 11 seconds to open, and it's the only place to leave or to take someone off.
+- **A link throws away the composer's catches with no warning.** After Keep trying it, a press on the film's name and then Back left no catch and no notice. A typed tempo does come back. NOTES.md only says that a reload drops them.
+- **The history doesn't say how a moment was changed.** Renaming Bulb to Spark and making it a must-hit reads "changed “Spark”". Nothing says that it was Bulb, or why the ranking has a new order.
+- **A long name with no spaces pushes things out of sight.** With Hall named `SC014_TK03_CAMA_A012C034_230915_R1AB_graded_v02.mov`, in a window 1,280 pixels wide, every row's result and Catch have to be scrolled to sideways. As a film's title, it makes that film's page twice as wide as a phone.
