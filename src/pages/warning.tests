@@ -1,0 +1,91 @@
+// The others change the scene while the editor is deciding on a trim or a drop. cut.tests has the
+// scene.
+import test_tabs { BrowserTab, css, wait }
+import server/scenarios
+import ../../share/beats { Cue }
+import ../cut { bell_scene, shot_named }
+import ../history { latest, losses }
+import ../main { play }
+import ../moments { add_mark }
+import ../music { set_music }
+import ../scenes { Session }
+import ./reading { landings, open_scene }
+
+with scenarios, test_tabs
+
+fn open_door(session: Session) -> BrowserTab {
+  tab = open_scene(session.editor, session)
+  tab.click("Trim Door")
+  tab
+}
+
+// The press is held up until `meanwhile` is done.
+fn press_late(tab: BrowserTab, button: Str, meanwhile: fn()) {
+  tab.set_network(:offline)
+  tab.click(button)
+  meanwhile()
+  tab.set_network(:ok)
+  wait(20s)
+}
+
+test "an addition that the composer's new music makes costly is refused, and can be saved again" {
+  play(() => {
+    session = bell_scene()
+    tab = open_door(session)
+    tab.type("Add to start", "12")
+    expect tab.texts(css(".impact li")) == ["Keeps every hit"]
+    press_late(tab, "Save", () => set_music(session, Cue { tempo: 150, tolerance: 3 }))
+    expect shot_named(session, "Door").kept() == 100 and losses(session).is_empty()
+    expect latest(session).part == :composer and tab.value("Add to start") == "12"
+    expect tab.texts(css("#trim .form-error"))
+      == ["That wasn't saved, because it would now lose Bulb. You can still go ahead."]
+    expect tab.texts(css(".impact li")) == ["Loses 1 hit: Bulb", "Gains 1 hit: Bell"]
+
+    tab.click("Save")
+    expect shot_named(session, "Door").kept() == 112 and losses(session) == ["Bulb"]
+    expect landings(tab)[1] == "4.80 before Bar 6, beat 4"
+  })
+}
+
+test "a new meter doesn't hold up an addition" {
+  play(() => {
+    session = bell_scene()
+    tab = open_door(session)
+    tab.type("Add to start", "12")
+    press_late(tab, "Save", () => set_music(session, Cue { beats_per_bar: 3 }))
+    expect shot_named(session, "Door").kept() == 112 and tab.count(css("#trim")) == 0
+  })
+}
+
+test "a new moment holds up a trim only if it's a hit that the trim would lose" {
+  play(() => {
+    session = bell_scene()
+    (frame, is_refused) = each((92, true), (8, false), (98, false))
+    tab = open_door(session)
+    tab.type("Trim from end", "12")
+    press_late(tab, "Save", () => add_mark(session, "Slam", "Door", frame))
+    expect shot_named(session, "Door").kept() == if is_refused { 100 } else { 88 }
+    expect tab.is_visible("Loses 1 hit: Slam") == is_refused and losses(session).is_empty()
+  })
+}
+
+test "the question about a drop names a hit that's marked while it's open or on its way" {
+  play(() => {
+    session = bell_scene()
+    tab = open_door(session)
+    tab.click("Drop from the cut")
+    expect tab.has_text(css("dialog"), "That will lose Bulb.")
+    if each(true, false) {
+      add_mark(session, "Slam", "Door", 8)
+      wait(30s)
+    } else {
+      press_late(tab, "Drop it", () => add_mark(session, "Slam", "Door", 8))
+      expect tab.has_text(css("dialog"), "That wasn't saved")
+    }
+
+    expect not shot_named(session, "Door").is_dropped
+    expect tab.has_text(css("dialog"), "That will lose Bulb, Slam.")
+    tab.click("Drop it")
+    expect losses(session) == ["Bulb", "Slam"] and tab.count(css("dialog, #trim")) == 0
+  })
+}
