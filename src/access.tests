@@ -94,7 +94,7 @@ test "only staff can tell what a member's email address is" with scenarios {
     bo.send(Server.cut.add(cutting, [Footage { name: "Hall", length: 50 }]))
     hall = copy bo.send(Server.scenes.one(cutting)).plan.shots[0]
     shorter = Edit.of(hall.trim(), Trim { ..hall.trim(), tail: 5 })
-    _ = bo.send(Server.cut.trim(cutting, hall.id, shorter))
+    _ = bo.send(Server.cut.trim(cutting, hall.id, shorter, []))
     _ = bo.send(Server.music.set(scoring, Edit.of(Cue {}, Cue { tempo: 90 })))
     for outsider in [copy bo, anonymous()] {
       _ = outsider.post_call(Server.history.page(cutting, ""))
@@ -209,10 +209,10 @@ fn fill_scene(
   shots = copy editor.send(Server.scenes.one(at)).plan.shots
   shot_id = copy shots[0].id
   recut = Edit.of(shots[0].trim(), Trim { ..shots[0].trim(), tail: 5, add_to_start: 3 })
-  _ = editor.send(Server.cut.trim(at, shot_id, recut))
+  _ = editor.send(Server.cut.trim(at, shot_id, recut, []))
   editor.send(Server.cut.move(at, shot_id, shots[2].id))
   editor.send(Server.cut.delete(at, Seen.of(shots[1])))
-  editor.send(Server.cut.set_dropped(at, shots[2].id, true))
+  editor.send(Server.cut.set_dropped(at, shots[2].id, true, []))
   spotting = Spotting { label: "Moment {name}", shot_id, original_frame: 12 }
   for _ in 0..3 { director.send(Server.moments.add(at, spotting)) }
   marks = copy director.send(Server.scenes.one(at)).plan.marks

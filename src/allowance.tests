@@ -1,7 +1,7 @@
 import server/scenarios { wait }
 import ../share/plan { max_marks, Spotting }
 import ../share/shots { Footage }
-import ./cut { shot_named }
+import ./cut { every_moment, shot_named }
 import ./main { play }
 import ./moments
 import ./music { set_tempo }
@@ -36,9 +36,10 @@ test "one account can't go on filling the server with lines of history" {
   play(() => {
     session = wordiest_scene()
     leader = shot_named(session, "Leader")
+    warned_of = every_moment(session)
     var saved = 0
     while saved < 200 {
-      dropping = Server.cut.set_dropped(session.at, leader.id, saved % 2 == 0)
+      dropping = Server.cut.set_dropped(session.at, leader.id, saved % 2 == 0, warned_of)
       if session.editor.post_call(dropping).status() != 200 { break }
       saved += 1
     }
@@ -47,7 +48,7 @@ test "one account can't go on filling the server with lines of history" {
     expect 120 <= saved <= 156
 
     // Nobody else is held up, and the editor can go on the next day.
-    dropping = Server.cut.set_dropped(session.at, leader.id, saved % 2 == 0)
+    dropping = Server.cut.set_dropped(session.at, leader.id, saved % 2 == 0, warned_of)
     expect session.editor.send(dropping) fails e and e.message.contains("after midnight UTC")
     set_tempo(session, 96)
     wait(15h)

@@ -2,7 +2,7 @@
 import calls { Edit, Seen }
 import server/backend { Tx }
 import server/private_rows { Private }
-import ../share/plan { Plan }
+import ../share/plan { lost_hits, Plan }
 import ../share/shots
 import ../share/shots { Footage, max_shots, Shot, Trim }
 import ./access
@@ -13,6 +13,19 @@ import ./state { State }
 
 spec fn may_cut(db: State, tx: Tx, at: SceneId) -> Bool {
   db.part_of(at.film_id, tx.user_id) == :editor and db.saved_scene(at.key()) is not none
+}
+
+// Whether each hit that this cut would lose, in place of the saved one, is among those ids.
+spec fn is_warned_of(db: State, at: SceneId, cut: [Shot], warned_of: [Text]) -> Bool {
+  film = db.films.row(at.film_id) else return false
+  saved = Plan {
+    rate: film.rate,
+    shots: db.saved_shots(at.key()),
+    marks: db.saved_marks(at.key()),
+    cue: db.saved_cue(at.key()),
+  }
+
+  every mark in lost_hits(saved, Plan { ..saved, shots: cut }) { warned_of.has(mark.id) }
 }
 
 fn open(db: State, tx: Tx, at: SceneId) -> Plan {
@@ -64,6 +77,7 @@ export mutation add(edit db: State, edit tx: Tx, at: SceneId, added: List<Footag
   save(edit db, edit tx, at, plan, "added {what}")
 }
 
+// `warned_of` has the ids of the hits that the editor was shown it would lose.
 // allow(mass-assignment): a trim's `added` is only compared.
 export mutation trim(
   edit db: State,
@@ -71,6 +85,7 @@ export mutation trim(
   at: SceneId,
   id: Text,
   change: Edit<Trim>,
+  warned_of: List<Text>,
 ) -> Trim {
   // Only the shot that was named changes, and as was asked by a screen that had it as it was.
   spec was = (old db).saved_shots(at.key())
@@ -80,6 +95,23 @@ export mutation trim(
       and change.over(was[named].trim()) returns asked
       and db.saved_shots(at.key()) == was.with_item_at(named, was[named].with_trim(asked))
       and result == db.saved_shots(at.key())[named].trim()
+  }
+
+  // It loses no hit that the editor wasn't shown, and the others' changes only hold it up for that.
+  claim if succeeds {
+    is_warned_of(old db, at, db.saved_shots(at.key()), warned_of)
+  }
+
+  claim if may_cut(old db, old tx, at)
+      and shots.index_of(was, id) is some(named)
+      and change.over(was[named].trim()) returns asked
+      and is_warned_of(
+        old db,
+        at,
+        was.with_item_at(named, was[named].with_trim(asked)),
+        warned_of,
+      ) {
+    succeeds
   }
 
   // Frames are added once. The same save would now be refused, whatever else was in it.
@@ -139,11 +171,28 @@ export mutation move(edit db: State, edit tx: Tx, at: SceneId, id: Text, next_id
   save(edit db, edit tx, at, plan, "moved “{name}”")
 }
 
-// A shot that's dropped keeps its place and its moments, in case it's put back.
-export mutation set_dropped(edit db: State, edit tx: Tx, at: SceneId, id: Text, is_dropped: Bool) {
+// A shot that's dropped keeps its place and its moments, in case it's put back. `warned_of` is as
+// for a trim, and putting a shot back needs no warning.
+export mutation set_dropped(
+  edit db: State,
+  edit tx: Tx,
+  at: SceneId,
+  id: Text,
+  is_dropped: Bool,
+  warned_of: List<Text>,
+) {
   spec was = (old db).saved_shots(at.key())
   claim if succeeds { db.cuts.differs_only_at((old db).cuts, at.key()) }
-  claim succeeds == (may_cut(old db, old tx, at) and was.any(shot => shot.id == id))
+  claim succeeds
+    == (may_cut(old db, old tx, at)
+      and shots.index_of(was, id) is some(named)
+      and (not is_dropped
+        or is_warned_of(
+          old db,
+          at,
+          was.with_item_at(named, Shot { ..was[named], is_dropped }),
+          warned_of,
+        )))
   claim if succeeds {
     shots.index_of(was, id) is some(named)
       and db.saved_shots(at.key()) == was.with_item_at(named, Shot { ..was[named], is_dropped })

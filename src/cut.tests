@@ -34,9 +34,13 @@ pub fn add_to_start(session: Session, name: Str, count: Int) {
   save_trim(session, shot, Trim { ..shot.trim(), add_to_start: count })
 }
 
+// For an editor who has been warned of whatever their change will lose.
+pub fn every_moment(session: Session) -> List<Text> { session.plan().marks.map(mark => mark.id) }
+
 // `seen` is the shot as the editor's screen has it.
 pub fn save_trim(session: Session, seen: Shot, trim: Trim) {
-  _ = session.editor.send(Server.cut.trim(session.at, seen.id, Edit.of(seen.trim(), trim)))
+  change = Edit.of(seen.trim(), trim)
+  _ = session.editor.send(Server.cut.trim(session.at, seen.id, change, every_moment(session)))
 }
 
 fn listed(session: Session) -> List<Text> {
@@ -53,9 +57,9 @@ test "the editor trims, moves, drops and deletes shots" {
     editor.send(Server.cut.move(at, hall.id, stairs.id))
     expect listed(session) == ["Door 60", "Hall 90", "Stairs 80"]
     editor.send(Server.cut.move(at, door.id, none))
-    editor.send(Server.cut.set_dropped(at, hall.id, true))
+    editor.send(Server.cut.set_dropped(at, hall.id, true, []))
     expect listed(session) == ["Hall 0", "Stairs 80", "Door 60"]
-    editor.send(Server.cut.set_dropped(at, hall.id, false))
+    editor.send(Server.cut.set_dropped(at, hall.id, false, []))
     editor.send(Server.cut.delete(at, Seen.of(stairs)))
     expect listed(session) == ["Hall 90", "Door 60"]
     expect editor.send(Server.cut.move(at, hall.id, stairs.id)) fails e
@@ -72,10 +76,10 @@ test "the director and the composer are refused every change to the shots" {
     for other in [copy session.director, copy session.composer] {
       replies = [
         other.post_call(Server.cut.add(at, [hall.footage])),
-        other.post_call(Server.cut.trim(at, hall.id, shorter)),
-        other.post_call(Server.cut.trim(at, hall.id, longer)),
+        other.post_call(Server.cut.trim(at, hall.id, shorter, [])),
+        other.post_call(Server.cut.trim(at, hall.id, longer, [])),
         other.post_call(Server.cut.move(at, hall.id, none)),
-        other.post_call(Server.cut.set_dropped(at, hall.id, true)),
+        other.post_call(Server.cut.set_dropped(at, hall.id, true, [])),
         other.post_call(Server.cut.delete(at, Seen.of(hall))),
       ]
       expect replies.all(reply => reply.contains("Only the editor can change the shots."))
@@ -91,7 +95,7 @@ test "a screen that's out of date can't undo a trim, or delete the shot unseen" 
     stale = shot_named(session, "Hall")
     trim_shot(session, "Hall", tail: 6)
     late = Edit.of(stale.trim(), Trim { ..stale.trim(), tail: 2 })
-    expect session.editor.send(Server.cut.trim(session.at, stale.id, late)) fails _
+    expect session.editor.send(Server.cut.trim(session.at, stale.id, late, [])) fails _
     expect session.editor.send(Server.cut.delete(session.at, Seen.of(stale))) fails e
       and e.code == "changed_elsewhere"
     expect listed(session)[0] == "Hall 94"
@@ -207,7 +211,7 @@ test "the server refuses a bad number of frames to add, and takes the most that 
     session = bell_scene()
     door = shot_named(session, "Door")
     most = Edit.of(door.trim(), Trim { ..door.trim(), add_to_start: 99_900 })
-    call = session.editor.new_call(Server.cut.trim(session.at, door.id, most))
+    call = session.editor.new_call(Server.cut.trim(session.at, door.id, most, []))
     faults: List<(Str, Str)> = [
       ("-1", "from 0 to 100,000"), ("1.5", "whole number"), ("99901", "can't pass 100,000"),
     ]
@@ -230,7 +234,7 @@ test "frames are added once, even if the save is sent again after a crash or a b
     longer = Edit.of(door.trim(), Trim { ..door.trim(), add_to_start: 12 })
     (same_call, adding) = (
       session.editor.with_header("idempotency-key", "k1"),
-      Server.cut.trim(session.at, door.id, longer),
+      Server.cut.trim(session.at, door.id, longer, []),
     )
 
     _ = simulate(() => same_call.post_call(adding))
@@ -265,7 +269,7 @@ test "of several screens that add to a shot at once, only one does" {
     replies = simulate(only: [], () => {
       tasks.map_index(
         3,
-        _ => session.editor.post_call(Server.cut.trim(session.at, door.id, longer)),
+        _ => session.editor.post_call(Server.cut.trim(session.at, door.id, longer, [])),
       )
     })
 

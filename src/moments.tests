@@ -1,6 +1,6 @@
 import tasks
 import server/scenarios
-import ./cut { cut_scene, shot_named, trim_shot }
+import ./cut { cut_scene, every_moment, shot_named, trim_shot }
 import ./main { play }
 import ./scenes { Session }
 
@@ -43,7 +43,9 @@ test "moments follow their shots through trims and moves, and come back with the
     session.editor.send(Server.cut.move(session.at, shot_named(session, "Hall").id, none))
     expect frames(session) == [160, -1, 21, 86]
     trim_shot(session, "Hall", head: 4, tail: 4)
-    session.editor.send(Server.cut.set_dropped(session.at, shot_named(session, "Door").id, true))
+    session.editor.send(
+      Server.cut.set_dropped(session.at, shot_named(session, "Door").id, true, every_moment(session))
+    )
     expect frames(session) == [100, 171, -1, 26]
     expect session.plan().marks == marks
   })

@@ -43,9 +43,9 @@ pub type Call =
   | rename_scene(Edit<Title>)
   | set_aside(Bool)
   | add_shots(List<Footage>)
-  | trim(id: Text, change: Edit<Trim>)
+  | trim(id: Text, change: Edit<Trim>, warned_of: List<Text>)
   | move(id: Text, next_id: Text?)
-  | set_dropped(id: Text, is_dropped: Bool)
+  | set_dropped(id: Text, is_dropped: Bool, warned_of: List<Text>)
   | delete_shot(Seen<Shot>)
   | add_moment(Spotting)
   | change_moment(id: Text, change: Edit<Spotting>)
@@ -70,9 +70,10 @@ fn make(edit db: State, edit tx: Tx, user: User, at: SceneId, call: Call) {
     :rename_scene(title) => _ = scenes.rename(edit db, edit tx, at, title)
     :set_aside(is_aside) => scenes.set_aside(edit db, edit tx, at, is_aside)
     :add_shots(added) => cut.add(edit db, edit tx, at, added)
-    :trim(id, change) => _ = cut.trim(edit db, edit tx, at, id, change)
+    :trim(id, change, warned_of) => _ = cut.trim(edit db, edit tx, at, id, change, warned_of)
     :move(id, next_id) => cut.move(edit db, edit tx, at, id, next_id)
-    :set_dropped(id, is_dropped) => cut.set_dropped(edit db, edit tx, at, id, is_dropped)
+    :set_dropped(id, is_dropped, warned_of) =>
+      cut.set_dropped(edit db, edit tx, at, id, is_dropped, warned_of)
     :delete_shot(seen) => cut.delete(edit db, edit tx, at, seen)
     :add_moment(spotting) => moments.add(edit db, edit tx, at, spotting)
     :change_moment(id, change) => _ = moments.change(edit db, edit tx, at, id, change)

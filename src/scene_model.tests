@@ -7,7 +7,7 @@ import server/scenarios { kill, start }
 import ../share/beats { Cue, Hundredths, TempoChange }
 import ../share/plan { Spotting }
 import ../share/shots { Trim }
-import ./cut { save_trim, shot_named, trim_shot }
+import ./cut { shot_named }
 import ./history
 import ./main { play }
 import ./moments { mark_named }
@@ -50,7 +50,10 @@ type Action =
   | set_end(Early?)
   | crash
 
-type Actions = List<Action> where it.size <= 14
+// The editor has been warned of losing any moment but `unshown`.
+data Step { action: Action, unshown: Key? }
+
+type Steps = List<Step> where it.size <= 14
 
 // It begins as `scored_scene` does.
 data Model {
@@ -155,20 +158,32 @@ fn Model.after(self, action: Action) -> Model {
   Model { ..next, flagged: standing + newly_lost }
 }
 
+fn Model.refuses(self, step: Step) -> Bool {
+  step.action is :trim(_, _, _) | :add_to_start(_, _, _) | :set_dropped(_, true)
+    and lost_between(self, @after(step.action)).any(moment => moment == step.unshown)
+}
+
 // `next` is what the model makes of the action, which is the music that the composer saves.
-fn perform(session: Session, action: Action, next: Model) {
+fn perform(session: Session, action: Action, next: Model, unshown: Key? = none) {
   at = copy session.at
+  warned_of =
+    session.plan().marks.filter(mark => mark.spotting.label != unshown?.label).map(mark => mark.id)
   match action {
-    :trim(shot, head, tail) => trim_shot(session, shot.title, head, tail)
+    :trim(shot, head, tail) => {
+      seen = shot_named(session, shot.title)
+      change = Edit.of(seen.trim(), Trim { ..seen.trim(), head, tail })
+      _ = session.editor.send(Server.cut.trim(at, seen.id, change, warned_of))
+    }
     :add_to_start(shot, count, _) => {
       seen = shot_named(session, shot.title)
       length = next.lengths[Int(shot)] - count
-      save_trim(session, seen, Trim { ..seen.trim(), length, add_to_start: count })
+      change = Edit.of(seen.trim(), Trim { ..seen.trim(), length, add_to_start: count })
+      _ = session.editor.send(Server.cut.trim(at, seen.id, change, warned_of))
     }
     :move_last(shot) =>
       session.editor.send(Server.cut.move(at, shot_named(session, shot.title).id, none))
     :set_dropped(shot, is_dropped) => session.editor.send(
-      Server.cut.set_dropped(at, shot_named(session, shot.title).id, is_dropped)
+      Server.cut.set_dropped(at, shot_named(session, shot.title).id, is_dropped, warned_of)
     )
     :move_moment(moment, shot, frame) => {
       mark = mark_named(session, moment.label)
@@ -214,13 +229,20 @@ fn lines(session: Session) -> List<history.Change> {
   session.editor.send(Server.history.page(session.at, "")).newest_first
 }
 
-test "a scene's places, hits, flags and history agree with a plain model" (actions: Actions) {
+test "a scene's places, hits, flags and history agree with a plain model" (steps: Steps) {
   play(() => {
     session = scored_scene()
     var model = Model {}
-    for action in actions {
-      (last_id, next) = (copy lines(session)[0].id, model.after(action))
-      perform(session, action, next)
+    for step in steps {
+      (last_id, asked) = (copy lines(session)[0].id, model.after(step.action))
+      next = if model.refuses(step) { model } else { asked }
+      if model.refuses(step) {
+        expect perform(session, step.action, asked, step.unshown) fails calls.CallError(e)
+          and e.message.contains("it would now lose {step.unshown?.label else "?"}.")
+      } else {
+        perform(session, step.action, asked, step.unshown)
+      }
+
       expect_scene(session, next)
       if next == model {
         expect lines(session)[0].id == last_id

@@ -47,7 +47,8 @@ pub view TrimForm(at: SceneId, plan: Plan, shot: Shot, on.close) {
   fn save(change: Edit<Trim>) {
     trim = form_state.typed(change)
     sent = shot.with_trim(trim)
-    await Server.cut.trim(at, shot.id, change) catch failure {
+    warned_of = lost_hits(plan, plan.with_shot(sent)).map(mark => mark.id)
+    await Server.cut.trim(at, shot.id, change, warned_of) catch failure {
       if failure.kind is :uncertain and trim.add_to_start > 0 { @maybe_saved = sent }
       fail failure
     }
@@ -65,7 +66,7 @@ pub view TrimForm(at: SceneId, plan: Plan, shot: Shot, on.close) {
     cost = if lost.is_empty() { "No hit will be lost." } else { "That will lose {labels(lost)}." }
     question = "Drop “{shot.footage.name}” from the cut?"
     if await dialog.confirm(question, "{cost} You can put it back later.", accept: "Drop it") {
-      await Server.cut.set_dropped(at, shot.id, true)
+      await Server.cut.set_dropped(at, shot.id, true, lost.map(mark => mark.id))
       await on.close()  // The form has gone by now, so a plain call would do nothing.
     }
   }

@@ -129,7 +129,7 @@ view DroppedButtons(at: SceneId, plan: Plan, shot: Shot) {
   <button
     class="small"
     aria-label="Put back {shot.footage.name}"
-    on.click={await Server.cut.set_dropped(at, shot.id, false)}
+    on.click={await Server.cut.set_dropped(at, shot.id, false, [])}
   >
     "Put back"
   </button>
