@@ -21,7 +21,8 @@ Who may do what:
 
 What's scored:
 - A moment stays on its own picture of its own shot, however that shot or any other is trimmed, moved or added to.
-- Adding frames to a shot's start makes it longer by exactly that many, once, and changes no other shot. The editor is shown the hits that it would lose before saving it.
+- Adding frames to a shot's start makes it longer by exactly that many, once, and changes no other shot.
+- No trim, addition or drop loses a hit that the editor wasn't shown before saving it.
 - No two of a scene's shots have the same id, and no two of its moments.
 - A moment whose frame has been trimmed away is flagged, and counts for nothing in any score or ranking. It comes back if its frame does.
 - A shot that has moments in it can be dropped from the cut, but not deleted.
@@ -49,6 +50,8 @@ What's scored:
 - Frames are counted from 0. A moment's frame is counted from the start of its untrimmed shot, so its number goes up by any frames that are added there. That isn't a move, and clears no flag. It goes for a moment that the director is marking or changing just then, too.
 - Add to start is a whole number of frames, and is 0 whenever the trim form opens. They go on top of what Full length says, and the two can't pass 100,000. Both trims keep their numbers, and have to leave a frame of that total. The history says how many were added, and then what else the save did.
 - A save of the trim form is refused from a screen that hasn't heard of another change to that shot's name, length or trims, unless that has since been put back. So it is if the screen hasn't heard of frames added to its start, even if the full length came out the same.
+- A save of the trim form, or a drop, is refused if it would now lose a hit that wasn't on the editor's screen as lost when they pressed. What they typed stays, they're shown what it would now lose, and pressing again goes ahead. Changes that add no such loss don't hold it up. The question about a drop follows the others' changes while it's open.
+- Moving a shot, or putting one back, gives no warning. The hits that it loses are flagged afterward.
 - If an addition gets no reply at all, its form closes once the page sees that it was saved.
 - The trims that are offered to keep every hit are from the start if the shot would begin on another picture, and otherwise from the end. They keep any frames that are being added.
 - Timecodes count from the start of the scene, and are never drop-frame.

@@ -5,7 +5,7 @@ A film music plan for three people. The **editor** enters a scene's shots in fra
 - A timeline and a hit list show how far each moment falls from a beat, and follow the others' changes as they're made.
 - The music can change tempo up to 30 times, and end on a last beat. **Catch**, beside any miss, bends the tempo so that the moment's nearest beat lands on it. The composer sees what that loses and gains, and can try several before saving.
 - Every whole-number tempo in the composer's range is ranked, for any one section. Anyone can try one, and hear it as a click track.
-- The editor sees which hits a trim would lose before saving it, with the nearest trims that lose none. Once it's saved, everyone is told what it lost.
+- The editor sees which hits a trim would lose before saving it, with the nearest trims that lose none. If someone else's change means that a trim or a drop would lose another, it's refused until they've seen that too. Once it's saved, everyone is told what it lost.
 - **Add to start**, in the same form, lets a shot begin earlier. Its frames are renumbered from the new first one, and its moments stay on their pictures.
 - Taking someone off a film takes both of the others: one asks, and the other agrees. The crew's cards and the history show each person's address, since names can be the same.
 - The hit list downloads as a spreadsheet, and the tempos and markers as MIDI.
@@ -43,8 +43,9 @@ The proofs take Stet's store and sign-in on trust, and say nothing of a call tha
 **For today's changes to the shots, the moments and the music.** A new kind needs a claim of its own.
 - A trim saves what was asked for, in just the shot that was named. Dropping or deleting a shot affects no other, a move only reorders them, and new ones go at the end. Likewise, a change to a moment or to the music saves just what was asked for.
 - Adding frames to a shot's start makes its full length greater by exactly that many, on top of what Full length says, and saves both trims as they were typed. It's refused from a screen whose copy of the shot's name, length, trims or earlier additions is out of date, so sending it twice in a row adds the frames once.
+- A trim, an addition or a drop loses no hit, of the scene as it's saved just then, but those that the call lists as shown to the editor. That the page lists just the ones that it showed is only tested.
 - A moment is only ever added or moved to a frame that's in the cut.
-- Adding shots or a moment, and dropping a shot, are accepted whenever they're valid. That the other changes are accepted is only tested.
+- Adding shots or a moment, and putting a shot back, are accepted whenever they're valid. So is a drop, or a trim from an up-to-date copy of the shot, unless it would lose a hit that wasn't shown. That the other changes are accepted is only tested.
 
 **For joining.** Nobody joins, or is invited by staff, at an address that a film's invitation would refuse. The admin that ADMIN_EMAIL adds is an exception. That other addresses can join, and that no mail goes to a refused one, are only tested.
 
@@ -63,8 +64,6 @@ The proofs take Stet's store and sign-in on trust, and say nothing of a call tha
 - The hits that a change loses are exactly the moments that were hits before it, and are still there after it but aren't hits.
 - Each hit that the editor loses is flagged, and stays so through their later changes until it's a hit again. It also stays so through a save that touches a tempo change or the end, or alters the first tempo of music that has either, unless that wins it back. A hit is never flagged.
 - A suggested trim loses no hit. That one is found, and is the nearest, is only tested.
-
-The editor's warnings and suggested trims go by the scene as their screen last had it. If the music, a moment or another shot has changed since, the save still goes through, and can lose a hit that they weren't shown ([REVIEWS.md](REVIEWS.md)).
 
 **For who sees what.** src/privacy.stet lists the calls that the first three cover, and a new one has to be added there.
 - Someone who isn't on a film gets one fixed refusal from every call that names it, whatever is saved and whether or not it exists. That leaves out accepting and declining an invitation.

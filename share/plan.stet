@@ -21,6 +21,8 @@ pub fn Spotting.is_same_place(self, other: Spotting) -> Bool {
 // One of the director's moments. Moment is already the name of a point in time.
 pub data Mark { key id: Text, spotting: Spotting }
 
+pub fn names_of(marks: [Mark]) -> Text { marks.map(mark => mark.spotting.label).join(", ") }
+
 // The whole crew may see all of a moment.
 pub Mark is Json
 pub Spotting is Json

@@ -2,7 +2,7 @@
 import calls { Edit, Seen }
 import server/backend { Tx }
 import server/private_rows { Private }
-import ../share/plan { lost_hits, Plan }
+import ../share/plan { lost_hits, names_of, Plan }
 import ../share/shots
 import ../share/shots { Footage, max_shots, Shot, Trim }
 import ./access
@@ -45,6 +45,21 @@ fn save(edit db: State, edit tx: Tx, at: SceneId, plan: Plan, summary: Str) {
 
 fn find(plan: Plan, id: Str) -> Size {
   shots.index_of(plan.shots, id) else fail calls.not_found("That shot has been deleted.")
+}
+
+// The music or the moments may have changed since the editor's screen worked out what's lost.
+fn check_warned(db: State, tx: Tx, at: SceneId, cut: [Shot], warned_of: [Text]) {
+  claim succeeds == (may_cut(db, tx, at) and is_warned_of(db, at, cut, warned_of))
+
+  saved = open(db, tx, at)
+  unshown =
+    lost_hits(saved, Plan { ..saved, shots: cut }).filter(mark => not warned_of.has(mark.id))
+  if unshown.is_empty() { return }
+  prove lost_hits(saved, Plan { ..saved, shots: cut }).has(unshown[0])
+    and not warned_of.has(unshown[0].id)
+  fail calls.invalid(
+    "That wasn't saved, because it would now lose {names_of(unshown)}. You can still go ahead."
+  )
 }
 
 // Adds them at the end of the scene.
@@ -129,6 +144,7 @@ export mutation trim(
   shot = earlier.with_trim(change.over(earlier.trim()))
   plan.shots[index] = shot
   prove plan.shots == was.with_item_at(index, shot)
+  check_warned(db, tx, at, plan.shots, warned_of)
   save(edit db, edit tx, at, plan, describe(earlier, shot))
   shot.trim()
 }
@@ -201,6 +217,7 @@ export mutation set_dropped(
   var plan = open(db, tx, at)
   index = find(plan, id)
   plan.shots[index].is_dropped = is_dropped
+  if is_dropped { check_warned(db, tx, at, plan.shots, warned_of) }
   verb = if is_dropped { "dropped" } else { "put back" }
   save(edit db, edit tx, at, plan, "{verb} “{plan.shots[index].footage.name}”")
 }

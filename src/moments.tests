@@ -44,7 +44,12 @@ test "moments follow their shots through trims and moves, and come back with the
     expect frames(session) == [160, -1, 21, 86]
     trim_shot(session, "Hall", head: 4, tail: 4)
     session.editor.send(
-      Server.cut.set_dropped(session.at, shot_named(session, "Door").id, true, every_moment(session))
+      Server.cut.set_dropped(
+        session.at,
+        shot_named(session, "Door").id,
+        true,
+        every_moment(session),
+      )
     )
     expect frames(session) == [100, 171, -1, 26]
     expect session.plan().marks == marks

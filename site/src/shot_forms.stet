@@ -4,14 +4,14 @@ import editing { Draft }
 import form_state
 import widgets/dialog
 import ../../share/advice
-import ../../share/plan { lost_hits, Plan }
+import ../../share/plan { lost_hits, names_of, Plan }
 import ../../share/shots { Footage, Length, Shot, Trim }
 import ../../share/words { Title }
 import ../../src/cut
 import ../../src/scenes { SceneId }
 import ./layout { Field }
 import ./readings { frames_text }
-import ./trial { Impact, labels, Trying }
+import ./trial { Impact, Trying }
 
 pub view AddShot(at: SceneId, count: Int) {
   live usual_name = "Shot {count + 1}"
@@ -43,6 +43,7 @@ pub view AddShot(at: SceneId, count: Int) {
 pub view TrimForm(at: SceneId, plan: Plan, shot: Shot, on.close) {
   var draft = Draft.of(shot.trim())
   var maybe_saved: Shot? = none
+  var is_dropping = false
 
   fn save(change: Edit<Trim>) {
     trim = form_state.typed(change)
@@ -59,16 +60,6 @@ pub view TrimForm(at: SceneId, plan: Plan, shot: Shot, on.close) {
     run while @maybe_saved == shot
 
     on.close()
-  }
-
-  fn drop_shot() {
-    lost = lost_hits(plan, plan.with_shot(Shot { ..shot, is_dropped: true }))
-    cost = if lost.is_empty() { "No hit will be lost." } else { "That will lose {labels(lost)}." }
-    question = "Drop “{shot.footage.name}” from the cut?"
-    if await dialog.confirm(question, "{cost} You can put it back later.", accept: "Drop it") {
-      await Server.cut.set_dropped(at, shot.id, true, lost.map(mark => mark.id))
-      await on.close()  // The form has gone by now, so a plain call would do nothing.
-    }
   }
 
   <form
@@ -119,11 +110,52 @@ pub view TrimForm(at: SceneId, plan: Plan, shot: Shot, on.close) {
     <footer class="row">
       <button class="primary">"Save"</button>
       <button type="button" on.click={on.close()}>"Cancel"</button>
-      <button type="button" class="ghost end" on.click={await drop_shot()}>
+      <button type="button" class="ghost end" on.click={@is_dropping = true}>
         "Drop from the cut"
       </button>
     </footer>
+
+    // It's inside the form so that a drop isn't reported as having lost what was typed there.
+    if @is_dropping {
+      <DropDialog
+        at={at}
+        plan={plan}
+        shot={shot}
+        on.dropped={on.close()}
+        on.close={@is_dropping = false}
+      />
+    }
   </form>
+}
+
+// What it says follows the others' changes, and it stays open if the drop is refused.
+view DropDialog(at: SceneId, plan: Plan, shot: Shot, on.dropped, on.close) {
+  live lost = lost_hits(plan, plan.with_shot(Shot { ..shot, is_dropped: true }))
+  live question = "Drop “{shot.footage.name}” from the cut?"
+  var problem: Text? = none
+
+  fn drop_shot() {
+    @problem = none
+    await Server.cut.set_dropped(at, shot.id, true, @lost.map(mark => mark.id)) catch failure {
+      @problem = failure.message
+      return
+    }
+
+    await on.dropped()  // The form has gone by now, so a plain call would do nothing.
+  }
+
+  <dialog.AlertDialog aria-label={@question} aria-describedby="drop-cost" on.close={on.close()}>
+    <h2>{@question}</h2>
+    <p id="drop-cost" aria-live="polite">
+      if @lost.is_empty() { "No hit will be lost." } else { "That will lose {names_of(@lost)}." }
+      " You can put it back later."
+    </p>
+    if @problem is some(problem) { <p class="form-error" role="alert">{problem}</p> }
+    <footer>
+      <button type="button" on.click={on.close()}>"Cancel"</button>
+      <button type="button" class="primary" on.click={await drop_shot()}>"Drop it"</button>
+    </footer>
+  </dialog.AlertDialog>
 }
 
 view SafeTrims(plan: Plan, shot: Shot, wanted: Shot, on.pick: Footage) {

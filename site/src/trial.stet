@@ -1,6 +1,6 @@
 // A change that someone is trying out. The whole screen shows it, but only on their own device.
 import ../../share/beats { Cue }
-import ../../share/plan { lost_hits, Mark, Plan }
+import ../../share/plan { lost_hits, names_of, Plan }
 import ../../share/shots { Shot }
 
 pub type Trial = shot(Shot) | music(Cue)
@@ -44,20 +44,18 @@ pub view Impact(before: Plan, after: Plan) {
   <ul class="impact" aria-live="polite">
     if not @lost.is_empty() {
       <li class="verdict-lost">
-        <strong>"Loses {@lost.size.with_noun("hit", "hits")}: "</strong>{labels(@lost)}
+        <strong>"Loses {@lost.size.with_noun("hit", "hits")}: "</strong>{names_of(@lost)}
       </li>
     } else if before.marks.any(mark => before.is_hit(mark)) {
       <li class="verdict-hit"><strong>"Keeps every hit"</strong></li>
     }
     if not @gained.is_empty() {
       <li class="verdict-hit">
-        <strong>"Gains {@gained.size.with_noun("hit", "hits")}: "</strong>{labels(@gained)}
+        <strong>"Gains {@gained.size.with_noun("hit", "hits")}: "</strong>{names_of(@gained)}
       </li>
     }
     if not @cut_out.is_empty() {
-      <li class="verdict-trimmed"><strong>"Trims away: "</strong>{labels(@cut_out)}</li>
+      <li class="verdict-trimmed"><strong>"Trims away: "</strong>{names_of(@cut_out)}</li>
     }
   </ul>
 }
-
-pub fn labels(marks: [Mark]) -> Text { marks.map(mark => mark.spotting.label).join(", ") }

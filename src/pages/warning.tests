@@ -89,3 +89,17 @@ test "the question about a drop names a hit that's marked while it's open or on 
     expect losses(session) == ["Bulb", "Slam"] and tab.count(css("dialog, #trim")) == 0
   })
 }
+
+test "a drop takes a trim that was begun with it, and says nothing of losing that" {
+  play(() => {
+    session = bell_scene()
+    tab = open_door(session)
+    tab.type("Trim from end", "7")
+    tab.click("Drop from the cut")
+    tab.click("Cancel")
+    expect tab.value("Trim from end") == "7"
+    tab.click("Drop from the cut")
+    tab.click("Drop it")
+    expect shot_named(session, "Door").is_dropped and tab.texts(css("#notices")).join("") == ""
+  })
+}
