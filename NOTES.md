@@ -34,6 +34,9 @@ What's scored:
 - A section's ranking has every whole-number tempo in the composer's range, once each, best first. Each row is what the whole scene scores with only that section's tempo replaced. The order goes by how many of the director's must-hits a tempo catches, then by hits in all, then by the smallest average error among those hits, and then slowest first. The average is of their distances as they're shown, and can be 0.01 from the exact one.
 - A change loses a hit exactly when that moment was a hit before it, and is still there after it but isn't one. That goes for the director's moves too, and a gain is the reverse. So marking or deleting a moment gains or loses no hit.
 
+What a screen says:
+- A trial that has ended never comes back by itself.
+
 ## Other rules
 - Anyone may join.
 - A film's frame rate is fixed when it's started, since all three parts are counted in it. Nothing changes its title either.
@@ -66,7 +69,7 @@ What's scored:
 - A bend's tempo is the exact one, rounded to hundredths, halves up. At the moment's beat a new change brings back the tempo that followed it, unless that beat is the last or already has a change.
 - A catch is refused if the nearest beat is the first, the rounded tempo would be outside 20 to 300, the moment would still miss, or it needs over 30 changes. It goes on from what the composer is trying, so it's also refused while any of that is unfinished. It's only tried until it's saved, and a reload drops it, as it does a change or an end that isn't saved.
 - A hit that a change to the cut has lost stays flagged for everyone until it's a hit again, the director moves or deletes it, or the composer changes the start, the first tempo or the tolerance. But a save that touches a change or the end clears only the flags of hits that it wins back, whatever else is in it. Where the music has a change or an end, altering the first tempo counts as touching a change. The history keeps it for good. A hit that the director or the composer loses is in the history, and isn't flagged.
-- Anyone can try another tempo for a section on their own screen. That saves nothing, and for the editor and the director it ends when they pick another section. The editor's ranking goes by a trim that they're trying, and the composer's by what they've typed, with the saved value for anything unfinished. A new change whose tempo is unfinished counts as having the tempo before it.
+- Anyone can try another tempo for a section on their own screen. That saves nothing, and for the editor and the director it ends when they pick another section or tab. It also ends once their screen has its tempo as the saved one, or no longer has its section. It goes on if the composer saves any other tempo. The editor's ranking goes by a trim that they're trying, and the composer's by what they've typed, with the saved value for anything unfinished. A new change whose tempo is unfinished counts as having the tempo before it.
 - What's typed beside the hit list lasts through a look at another tab. A dialog's form closes by its buttons or Escape, and not by a click outside it.
 - Where there's more than one tempo, the score and the list of scenes show the slowest and the fastest. A change or an end that's past the scene's last frame is listed in the composer's form and is in the MIDI file, but isn't on the timeline.
 - A suggested start is within half a beat at the first tempo.

@@ -183,6 +183,14 @@ view OthersMusic(plan: Plan, cue: Cue) {
   var tried_tempo: WholeTempo? = none
   live tried = if @tried_tempo is some(tempo) { ranking.at_tempo(cue, tempo, @picked) } else { cue }
 
+  // A trial changes nothing once its tempo is the saved one, or its section has gone. It has to end
+  // then, or the composer's next save would bring it back.
+  task end_trial {
+    run while @tried_tempo is not none and @tried == cue
+
+    @tried_tempo = none
+  }
+
   <p class="music-summary">
     <strong>{tempos_text(cue)}</strong>
     ", {cue.beats_per_bar} to a bar, from frame {cue.start}. A hit is within {frames_text(cue.tolerance)} of a beat."
