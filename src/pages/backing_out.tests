@@ -1,7 +1,10 @@
 // Someone tries to back out of a change that they've already sent. cut.tests has the scene.
 import test_tabs { BrowserTab, css, wait }
 import server/scenarios
+import ../../share/parts { Part }
 import ../cut { bell_scene, shot_named }
+import ../films
+import ../history { latest }
 import ../main { play }
 import ../scenes { Session }
 import ./reading { open_scene }
@@ -43,5 +46,70 @@ test "once the page has given up on an addition, it can be discarded, and is nev
     tab.set_network(:ok)
     wait(1m)
     expect shot_named(session, "Door").kept() == 100
+  })
+}
+
+// ## Every form that saves something and has a way out
+
+table Form | part: Part | presses: List<Str>        | field: Str                               | typed: Str | sent_by: List<Str> {
+  trim     | :editor    | ["Trim Door"]             | "Trim from end"                          | "6"        | ["Save"]
+  drop     | :editor    | ["Trim Door"]             | "Trim from end"                          | "6"        | ["Drop from the cut", "Drop it"]
+  paste    | :editor    | ["Paste a list of shots"] | "One on each line, with its frames last" | "Attic 40" | ["Add them"]
+  mark     | :director  | ["Mark a moment"]         | "What happens"                           | "Slam"     | ["Mark it"]
+  change   | :director  | ["Change Key"]            | "At frame"                               | "36"       | ["Save"]
+  delete   | :director  | ["Change Key"]            | "At frame"                               | "36"       | ["Delete", "Delete it"]
+  music    | :composer  | []                        | "Tempo (BPM)"                            | "100"      | ["Save music"]
+  rename   | :editor    | ["The Long Stair", "More for The cellar", "Rename"] | "Scene's name" | "Attic"    | ["Save"]
+  new_film | :editor    | ["Films", "Start a film"] | "Title"                                  | "Attic"    | ["Start"]
+}
+
+fn fill_in(session: Session, form: Form) -> BrowserTab {
+  people = [copy session.editor, copy session.director, copy session.composer]
+  tab = open_scene(people[Int(form.part)], session)
+  for label in form.presses { tab.click(label) }
+  tab.type(form.field, form.typed)
+  tab
+}
+
+// Trim on another shot is a way out of the trim form, unless a dialog is in front of it.
+fn offers_way_back(tab: BrowserTab) -> Bool {
+  if tab.is_visible("Trim Hall") and tab.count(css("dialog")) == 0 { tab.click("Trim Hall") }
+  tab.texts(css("button")).any(label => label is "Cancel" | "Revert" | "Discard it")
+}
+
+fn everything_saved(session: Session) -> Text {
+  scene = session.editor.send(Server.scenes.one(session.at))
+  "{scene.title} {latest(session).id} {session.editor.send(Server.films.mine()).size}"
+}
+
+// The last two outlast the page's 30 seconds of trying, and the very last ends with no answer.
+table Trouble  | lasts: Duration {
+  short_outage | 2s
+  long_outage  | 45s
+  no_answers   | 45s
+  no_replies   | 90s
+}
+
+test "a form offers a way back only from a change that's never saved, and otherwise says why not" {
+  set_time_limit(3m)
+  play(() => {
+    session = bell_scene()
+    (form, trouble) = (each(Form.all), each(Trouble.all))
+    (tab, before) = (fill_in(session, form), everything_saved(session))
+    match trouble {
+      :short_outage | :long_outage => tab.set_network(:offline)
+      :no_answers => tab.set_network(:lost_reply(1000), only: "/_calls/")
+      :no_replies => tab.set_network(:lost_reply(1000))
+    }
+
+    for label in form.sent_by { tab.click(label) }
+    wait(trouble.lasts)
+    (is_offered, notes) = (offers_way_back(tab), tab.texts(css(".still-saving")))
+    is_open = tab.is_visible(form.field)
+    tab.set_network(:ok)
+    wait(1m)
+    is_saved = everything_saved(session) != before
+    expect is_saved == (trouble != :long_outage) and is_offered == not is_saved
+    if trouble != :no_replies { expect is_open and notes.is_empty() == not is_saved }
   })
 }
