@@ -36,6 +36,7 @@ What's scored:
 
 What a screen says:
 - A trial that has ended never comes back by itself.
+- A change that someone was allowed to discard is never saved.
 
 ## Other rules
 - Anyone may join.
@@ -71,6 +72,7 @@ What a screen says:
 - A hit that a change to the cut has lost stays flagged for everyone until it's a hit again, the director moves or deletes it, or the composer changes the start, the first tempo or the tolerance. But a save that touches a change or the end clears only the flags of hits that it wins back, whatever else is in it. Where the music has a change or an end, altering the first tempo counts as touching a change. The history keeps it for good. A hit that the director or the composer loses is in the history, and isn't flagged.
 - Anyone can try another tempo for a section on their own screen. That saves nothing, and for the editor and the director it ends when they pick another section or tab. It also ends once their screen has its tempo as the saved one, or no longer has its section. It goes on if the composer saves any other tempo. The editor's ranking goes by a trim that they're trying, and the composer's by what they've typed, with the saved value for anything unfinished. A new change whose tempo is unfinished counts as having the tempo before it.
 - What's typed beside the hit list lasts through a look at another tab. A dialog's form closes by its buttons or Escape, and not by a click outside it.
+- A change can't be stopped once it has been sent. Until the page knows whether it was saved, its form says so, and offers no Cancel, Revert or discard. A dialog has Close instead. The trim form stays open while it waits, and Trim on another shot only points to what it says. If the page gives up with no answer, that form can be closed too, and the composer's Revert is back once the music is next saved.
 - Where there's more than one tempo, the score and the list of scenes show the slowest and the fastest. A change or an end that's past the scene's last frame is listed in the composer's form and is in the MIDI file, but isn't on the timeline.
 - A suggested start is within half a beat at the first tempo.
 - The music's start is a frame of the scene, so it stays where it is when a shot is trimmed.

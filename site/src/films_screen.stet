@@ -4,10 +4,12 @@ import router
 import widgets/dialog
 import ../../share/frames { FrameRate }
 import ../../share/parts { Part }
+import ../../share/words { Title }
 import ../../src/films { ShownFilm }
 import ../../src/invitations { Offer }
 import ./layout { Empty, Field, Shell }
 import ./part_badge { MyPart }
+import ./saving { CancelButton, form_saves, StillSaving }
 
 view FilmsScreen() at "/" in Shell {
   live my_films = await Server.films.mine()
@@ -76,13 +78,17 @@ view FilmCard(film: ShownFilm) {
 }
 
 view StartFilm(on.close) {
+  live saves = form_saves()
+
+  fn start(title: Title, rate: FrameRate, part: Part) {
+    await @saves.send(() => {
+      id = await Server.films.start(title, rate, part)
+      router.push("/films/{id}")
+    })
+  }
+
   <dialog.AlertDialog aria-label="New film" on.close={on.close()}>
-    <form
-      on.submit={
-        id = await Server.films.start(form)
-        router.push("/films/{id}")
-      }
-    >
+    <form on.submit={await start(form)}>
       <h2>"New film"</h2>
       <Field label="Title" name="title" required autofocus autocomplete="off"/>
       <label>
@@ -102,8 +108,9 @@ view StartFilm(on.close) {
         </select>
         <small>"Everything is counted in this, so it can't be changed later."</small>
       </label>
+      <StillSaving saves={@saves}/>
       <footer>
-        <button type="button" on.click={on.close()}>"Cancel"</button>
+        <CancelButton saves={@saves} on.click={on.close()}/>
         <button class="primary">"Start"</button>
       </footer>
     </form>

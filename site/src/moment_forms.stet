@@ -1,5 +1,5 @@
 // The director's dialogs, which mark a moment and change one.
-import calls
+import calls { Edit }
 import editing
 import editing { Draft }
 import widgets/dialog
@@ -11,6 +11,7 @@ import ../../src/moments
 import ../../src/scenes { SceneId }
 import ./layout { Field }
 import ./readings { offset_text }
+import ./saving { CancelButton, form_saves, StillSaving }
 
 pub data Picture { shot_id: Text, original_frame: Int }
 
@@ -25,20 +26,25 @@ pub view NewMoment(at: SceneId, plan: Plan, picture: Picture, on.close) {
     new.original_frame.set(picture.original_frame)
   })
 
+  live saves = form_saves()
+
+  fn add(spotting: Spotting) { await @saves.send(() => await Server.moments.add(at, spotting)) }
+
   <dialog.AlertDialog aria-label="New moment" on.close={on.close()}>
     <form
       edits={edit @draft}
       key={picture}
       on.submit={
-        await Server.moments.add(at, form)
+        await add(form)
         form.reset()
         on.close()
       }
     >
       <h2>"New moment"</h2>
       <SpottingFields plan={plan} spotting={edit @draft}/>
+      <StillSaving saves={@saves}/>
       <footer>
-        <button type="button" on.click={on.close()}>"Cancel"</button>
+        <CancelButton saves={@saves} on.click={on.close()}/>
         <button class="primary">"Mark it"</button>
       </footer>
     </form>
@@ -48,6 +54,11 @@ pub view NewMoment(at: SceneId, plan: Plan, picture: Picture, on.close) {
 pub view EditMoment(at: SceneId, plan: Plan, mark: Mark, on.close) {
   var draft = Draft.of(mark.spotting)
   live decision = calls.deciding_on(mark)
+  live saves = form_saves()
+
+  fn save(change: Edit<Spotting>) {
+    await @saves.send(() => await Server.moments.change(at, mark.id, change))
+  }
 
   fn delete() {
     if await dialog.confirm(
@@ -55,7 +66,7 @@ pub view EditMoment(at: SceneId, plan: Plan, mark: Mark, on.close) {
       accept: "Delete it",
       is_destructive: true,
     ) {
-      await Server.moments.delete(at, @decision.seen)
+      await @saves.send(() => await Server.moments.delete(at, @decision.seen))
     }
   }
 
@@ -64,15 +75,16 @@ pub view EditMoment(at: SceneId, plan: Plan, mark: Mark, on.close) {
       edits={edit @draft}
       key={mark.id}
       on.submit={
-        await Server.moments.change(at, mark.id, form)
+        await save(form)
         on.close()
       }
     >
       <h2>"Change a moment"</h2>
       <SpottingFields plan={plan} saved={mark.spotting} spotting={edit @draft}/>
+      <StillSaving saves={@saves}/>
       <footer>
         <button type="button" class="ghost delete" on.click={await delete()}>"Delete"</button>
-        <button type="button" on.click={on.close()}>"Cancel"</button>
+        <CancelButton saves={@saves} on.click={on.close()}/>
         <button class="primary">"Save"</button>
       </footer>
     </form>

@@ -1,5 +1,6 @@
 // The music's settings, and the tempos to choose from. Anyone can try a tempo, but only the
 // composer can save one.
+import calls { Edit }
 import editing { Draft }
 import ../../share/advice
 import ../../share/beats { Cue, SceneFrame, tempo_text, TempoChange, WholeTempo }
@@ -12,6 +13,7 @@ import ./change_list { ChangeList, PlaceDialog, Placing }
 import ./layout { Empty, Field }
 import ./ranking_table { RankingTable, section_in }
 import ./readings { frames_text, tempos_text }
+import ./saving { form_saves, StillSaving }
 import ./trial { Impact, Trying }
 
 // `catching` is the id of the moment that the composer has pressed Catch on.
@@ -43,6 +45,17 @@ view ComposersMusic(at: SceneId, plan: Plan, catching: Text?, on.stop_catching) 
     @has_caught = false
   }
 
+  live saves = form_saves()
+
+  // Either the save that was in doubt has turned up, or it would now be refused.
+  task settle_doubt {
+    restart on @saved
+
+    @saves.forget_doubt()
+  }
+
+  fn save(change: Edit<Cue>) { await @saves.send(() => await Server.music.set(at, change)) }
+
   fn keep_catch(cue: Cue) {
     @draft.set(cue)
     @has_caught = true
@@ -62,7 +75,7 @@ view ComposersMusic(at: SceneId, plan: Plan, catching: Text?, on.stop_catching) 
     class="workbench part-composer"
     edits={edit @draft}
     key={at.scene_id}
-    on.submit={await Server.music.set(at, form)}
+    on.submit={await save(form)}
   >
     <CueFields cue={edit @draft}/>
     <ChangeList cue={@ranked_cue} draft={edit @draft} on.place={@placing = value}/>
@@ -73,7 +86,9 @@ view ComposersMusic(at: SceneId, plan: Plan, catching: Text?, on.stop_catching) 
     <BetterStart plan={plan} cue={@ranked_cue} on.pick={@draft.start.set(value)}/>
     <footer class="row">
       <button class="primary" disabled={not @is_changed}>"Save music"</button>
-      if not @is_changed {
+      if @saves.may_be_saved {
+        <StillSaving saves={@saves}/>
+      } else if not @is_changed {
         <small role="status">"Saved"</small>
       } else if plan.cue is not none {
         <button type="button" on.click={@draft.set(@saved)}>"Revert"</button>

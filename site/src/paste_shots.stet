@@ -6,6 +6,7 @@ import ../../share/words { Title }
 import ../../src/cut
 import ../../src/scenes { SceneId }
 import ./readings { frames_text }
+import ./saving { CancelButton, form_saves, StillSaving }
 
 // Each line is a length, after a name if it has one. `count` is how many shots there are already.
 fn read_shots(text: Str, count: Int) -> List<Footage> {
@@ -42,8 +43,9 @@ fn summary(text: Str) -> Text {
 
 pub view PasteShots(at: SceneId, count: Int, on.close) {
   var typed = ""
+  live saves = form_saves()
 
-  fn add(text: Text) { await Server.cut.add(at, read_shots(text, count)) }
+  fn add(text: Text) { await @saves.send(() => await Server.cut.add(at, read_shots(text, count))) }
 
   <dialog.AlertDialog aria-label="Several shots" on.close={on.close()}>
     <form
@@ -66,8 +68,9 @@ pub view PasteShots(at: SceneId, count: Int, on.close) {
         ></textarea>
       </label>
       <small role="status">{summary(@typed)}</small>
+      <StillSaving saves={@saves}/>
       <footer>
-        <button type="button" on.click={on.close()}>"Cancel"</button>
+        <CancelButton saves={@saves} on.click={on.close()}/>
         <button class="primary">"Add them"</button>
       </footer>
     </form>

@@ -1,4 +1,5 @@
 // A film's scenes, each with how its music is doing.
+import calls { Edit }
 import editing { Draft }
 import icons { Icon }
 import router
@@ -11,6 +12,7 @@ import ../../src/scenes { SceneId, ShownScene }
 import ./layout { Empty, Field }
 import ./readings { tempos_text }
 import ./readings { read_marks }
+import ./saving { CancelButton, form_saves, StillSaving }
 
 pub view SceneList(film_id: Text, scenes: List<ShownScene>) {
   live current = scenes.filter(scene => not scene.is_aside)
@@ -92,19 +94,23 @@ fn progress(plan: Plan) -> Text {
 
 view Rename(at: SceneId, title: Title, on.close) {
   var draft = Draft.of(title)
+  live saves = form_saves()
+
+  fn save(change: Edit<Title>) { await @saves.send(() => await Server.scenes.rename(at, change)) }
 
   <dialog.AlertDialog aria-label="Rename scene" on.close={on.close()}>
     <form
       edits={edit @draft}
       key={at.scene_id}
       on.submit={
-        await Server.scenes.rename(at, form)
+        await save(form)
         on.close()
       }
     >
       <Field label="Scene's name" value={edit @draft} required autofocus/>
+      <StillSaving saves={@saves}/>
       <footer>
-        <button type="button" on.click={on.close()}>"Cancel"</button>
+        <CancelButton saves={@saves} on.click={on.close()}/>
         <button class="primary">"Save"</button>
       </footer>
     </form>

@@ -11,6 +11,7 @@ import ../../src/cut
 import ../../src/scenes { SceneId }
 import ./layout { Field }
 import ./readings { frames_text }
+import ./saving { CancelButton, form_saves, StillSaving }
 import ./trial { Impact, Trying }
 
 pub view AddShot(at: SceneId, count: Int) {
@@ -40,7 +41,7 @@ pub view AddShot(at: SceneId, count: Int) {
   </form>
 }
 
-pub view TrimForm(at: SceneId, plan: Plan, shot: Shot, on.close) {
+pub view TrimForm(at: SceneId, plan: Plan, shot: Shot, saves: form_saves, on.close) {
   var draft = Draft.of(shot.trim())
   var maybe_saved: Shot? = none
   var is_dropping = false
@@ -49,7 +50,7 @@ pub view TrimForm(at: SceneId, plan: Plan, shot: Shot, on.close) {
     trim = form_state.typed(change)
     sent = shot.with_trim(trim)
     warned_of = lost_hits(plan, plan.with_shot(sent)).map(mark => mark.id)
-    await Server.cut.trim(at, shot.id, change, warned_of) catch failure {
+    await saves.send(() => await Server.cut.trim(at, shot.id, change, warned_of)) catch failure {
       if failure.kind is :uncertain and trim.add_to_start > 0 { @maybe_saved = sent }
       fail failure
     }
@@ -107,9 +108,12 @@ pub view TrimForm(at: SceneId, plan: Plan, shot: Shot, on.close) {
         }
       }
     }
+    <StillSaving saves={saves} id="trim-saving" tabindex="-1"/>
     <footer class="row">
       <button class="primary">"Save"</button>
-      <button type="button" on.click={on.close()}>"Cancel"</button>
+
+      // If the save is refused, what was typed has to be here to go ahead from.
+      <CancelButton saves={saves} disabled={saves.is_on_its_way} on.click={on.close()}/>
       <button type="button" class="ghost end" on.click={@is_dropping = true}>
         "Drop from the cut"
       </button>
@@ -121,7 +125,7 @@ pub view TrimForm(at: SceneId, plan: Plan, shot: Shot, on.close) {
         at={at}
         plan={plan}
         shot={shot}
-        on.dropped={on.close()}
+        saves={saves}
         on.close={@is_dropping = false}
       />
     }
@@ -129,19 +133,17 @@ pub view TrimForm(at: SceneId, plan: Plan, shot: Shot, on.close) {
 }
 
 // What it says follows the others' changes, and it stays open if the drop is refused.
-view DropDialog(at: SceneId, plan: Plan, shot: Shot, on.dropped, on.close) {
+view DropDialog(at: SceneId, plan: Plan, shot: Shot, saves: form_saves, on.close) {
   live lost = lost_hits(plan, plan.with_shot(Shot { ..shot, is_dropped: true }))
   live question = "Drop “{shot.footage.name}” from the cut?"
   var problem: Text? = none
 
   fn drop_shot() {
     @problem = none
-    await Server.cut.set_dropped(at, shot.id, true, @lost.map(mark => mark.id)) catch failure {
+    warned_of = @lost.map(mark => mark.id)
+    await saves.send(() => await Server.cut.set_dropped(at, shot.id, true, warned_of)) catch failure {
       @problem = failure.message
-      return
     }
-
-    await on.dropped()  // The form has gone by now, so a plain call would do nothing.
   }
 
   <dialog.AlertDialog aria-label={@question} aria-describedby="drop-cost" on.close={on.close()}>
@@ -151,8 +153,9 @@ view DropDialog(at: SceneId, plan: Plan, shot: Shot, on.dropped, on.close) {
       " You can put it back later."
     </p>
     if @problem is some(problem) { <p class="form-error" role="alert">{problem}</p> }
+    <StillSaving saves={saves}/>
     <footer>
-      <button type="button" on.click={on.close()}>"Cancel"</button>
+      <CancelButton saves={saves} on.click={on.close()}/>
       <button type="button" class="primary" on.click={await drop_shot()}>"Drop it"</button>
     </footer>
   </dialog.AlertDialog>

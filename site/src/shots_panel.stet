@@ -11,6 +11,7 @@ import ../../src/scenes { SceneId }
 import ./layout { Empty }
 import ./paste_shots { PasteShots }
 import ./readings { frames_text }
+import ./saving { form_saves }
 import ./shot_forms { AddShot, TrimForm }
 
 pub view ShotsPanel(at: SceneId, plan: Plan, is_mine: Bool) {
@@ -33,8 +34,22 @@ view EditorsShots(at: SceneId, plan: Plan) {
     Server.cut.move.pending.map(call => (call.args.id, call.args.next_id)),
   )
   live trimming = plan.shots.first_where(shot => shot.id == @trimming_id and not shot.is_dropped)
+  live saves = form_saves()
+
+  // The form also goes when its shot is dropped, and mustn't open again when that's put back.
+  task end_trim {
+    run while @trimming is none
+
+    @trimming_id = none
+    @saves.forget_doubt()
+  }
 
   fn begin_trim(id: Text) {
+    if @trimming is not none and @saves.may_be_saved {
+      Window.focus("trim-saving")
+      return
+    }
+
     if @trimming is some(other) and other.id != id and form_state.is_dirty("trim") {
       question = "Discard your change to “{other.footage.name}”?"
       if not await dialog.confirm(question, accept: "Discard it", decline: "Keep it") { return }
@@ -44,7 +59,7 @@ view EditorsShots(at: SceneId, plan: Plan) {
   }
 
   if @trimming is some(shot) {
-    <TrimForm key={shot.id} at={at} plan={plan} shot={shot} on.close={@trimming_id = none}/>
+    <TrimForm key={shot.id} at={at} plan={plan} shot={shot} saves={@saves} on.close={@trimming_id = none}/>
   }
   <div class="stack" hidden={@trimming is not none}>
     <AddShot at={at} count={plan.shots.size}/>

@@ -6,8 +6,9 @@ import ../cut { bell_scene, shot_named }
 import ../films
 import ../history { latest }
 import ../main { play }
+import ../moments { add_mark }
 import ../scenes { Session }
-import ./reading { open_scene }
+import ./reading { figures, open_scene }
 
 with scenarios, test_tabs
 
@@ -49,6 +50,58 @@ test "once the page has given up on an addition, it can be discarded, and is nev
   })
 }
 
+test "a trim that the server never answered can only be closed, and the next form is as usual" {
+  play(() => {
+    session = bell_scene()
+    tab = fill_in(session, :trim)
+    tab.set_network(:lost_request(1000))
+    tab.click("Save")
+    wait(90s)
+    expect not offers_way_back(tab)
+    expect tab.texts(css(".still-saving")) == ["This may still be saved, and can't be stopped."]
+    tab.click("Close")
+    tab.click("Trim Hall")
+    expect tab.is_visible("Cancel") and tab.count(css(".still-saving")) == 0
+  })
+}
+
+test "the composer can revert again once music that was in doubt has been saved" {
+  play(() => {
+    session = bell_scene()
+    tab = fill_in(session, :music)
+    tab.set_network(:lost_request(1000))
+    tab.click("Save music")
+    wait(90s)
+    tab.set_network(:ok)
+    tab.type("Tempo (BPM)", "101")
+    expect not offers_way_back(tab)
+    tab.click("Save music")
+    wait(5s)
+    tab.type("Tempo (BPM)", "102")
+    tab.click("Revert")
+    expect figures(tab)[1] == "101 BPM"
+  })
+}
+
+test "an editor who closes the question about a drop is still told what becomes of it" {
+  play(() => {
+    session = bell_scene()
+    tab = fill_in(session, :drop)
+    tab.set_network(:offline)
+    for label in Form.drop.sent_by + ["Close"] {
+      tab.click(label)
+      wait(1s)
+    }
+
+    expect tab.count(css("dialog")) == 0 and not offers_way_back(tab)
+    add_mark(session, "Slam", "Door", 8)
+    tab.set_network(:ok)
+    wait(20s)
+    expect tab.screen().contains("That wasn't saved, because it would now lose Slam.")
+    expect tab.value("Trim from end") == "6" and tab.is_visible("Cancel")
+  })
+}
+
 // ## Every form that saves something and has a way out
 
 table Form | part: Part | presses: List<Str>        | field: Str                               | typed: Str | sent_by: List<Str> {
@@ -73,7 +126,7 @@ fn fill_in(session: Session, form: Form) -> BrowserTab {
 
 // Trim on another shot is a way out of the trim form, unless a dialog is in front of it.
 fn offers_way_back(tab: BrowserTab) -> Bool {
-  if tab.is_visible("Trim Hall") and tab.count(css("dialog")) == 0 { tab.click("Trim Hall") }
+  if tab.count(css("#trim")) == 1 and tab.count(css("dialog")) == 0 { tab.click("Trim Hall") }
   tab.texts(css("button")).any(label => label is "Cancel" | "Revert" | "Discard it")
 }
 

@@ -1,0 +1,1 @@
+.still-saving { margin: 0; font-size: .875rem; font-weight: 600 }
