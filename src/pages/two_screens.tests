@@ -44,3 +44,55 @@ test "a typed frame stays when the moment is moved to another shot, whatever was
     expect landings(tab)[1] == "On the beat Bar 3, beat 3"
   })
 }
+
+// ## A plain model of the form, which knows only the numbers that people see
+
+table Take | title: Str {
+  door     | "Door"
+  stairs   | "Stairs"
+}
+
+// Frames are added four at a time, so one shot's number is often another's original frame.
+type Fours = Int where 1 <= it <= 3
+
+type Step = choose(Take) | move_elsewhere(Take, Fours) | add_four(Take)
+type Steps = List<Step> where it.size <= 4
+
+test "a typed frame only goes up as frames are added to the form's shot, and is what's saved" (
+  added_before: Take?,
+  typed: Fours,
+  steps: Steps,
+) {
+  set_time_limit(3m)
+  play(() => {
+    session = bell_scene()
+    if added_before is some(shot) { add_to_start(session, shot.title, 4) }
+    tab = open_bulb(session)
+    var number = 4 * typed
+    tab.type("At frame", "")
+    tab.type("At frame", "{number}")
+    for step in steps {
+      match step {
+        :choose(shot) => tab.type("In shot", shot_named(session, shot.title).id)
+        :move_elsewhere(shot, fours) => move_bulb(session, shot.title, 4 * fours)
+        :add_four(shot) => {
+          if tab.value("In shot") == shot_named(session, shot.title).id { number += 4 }
+          add_to_start(session, shot.title, 4)
+          wait(5s)
+        }
+      }
+
+      expect tab.value("At frame") == "{number}"
+    }
+
+    shot = session.plan().shot(tab.value("In shot")) else panic("the form's shot is in the scene")
+    tab.click("Save")
+    while tab.count(css(".field-error button")) > 0 {
+      tab.click(css("dialog :nth-child(1 of :has(.field-error button)) button", text: "Keep mine"))
+    }
+
+    if tab.count(css("dialog")) > 0 { tab.click("Save") }
+    saved = mark_named(session, "Bulb").spotting
+    expect saved.shot_id == shot.id and shot.number_of(saved.original_frame) == number
+  })
+}
