@@ -91,21 +91,65 @@ pub view EditMoment(at: SceneId, plan: Plan, mark: Mark, on.close) {
   </dialog.AlertDialog>
 }
 
+// A number in At frame, and what the draft was given for it.
+data Entry { number: Int, shot_id: Text, original_frame: Int, origin: Origin }
+
+// A number is carried over when another shot is chosen. One that's typed is masked once its
+// original frame has been the saved one, since Stet then doesn't count it as an edit.
+type Origin = carried | typed | masked
+
 // The draft holds the original frame, and the field shows its number. So if the editor adds to the
 // shot's start meanwhile, the number goes up and the picture stays the same.
 view SpottingFields(plan: Plan, saved: Spotting? = none, edit spotting: Draft<Spotting>) {
   live shot_id = @spotting.shot_id.text()
   live shot = plan.shot(@shot_id)
-  live is_out_of_range = @spotting.original_frame.value() is none
+  live drafted_frame = @spotting.original_frame.value()
+  live is_out_of_range = @drafted_frame is none
     and @spotting.original_frame.text().to_int() is not none
+  var entry: Entry? = none
+  live was_typed = @entry?.origin is some(:typed | :masked)
 
-  fn enter_number(typed: Text) {
-    if typed.is_empty() or @shot is none {
-      editing.enter(edit @spotting.original_frame, typed)
-    } else if @shot is some(shot) and frame_number(typed) is some(number) {
-      editing.enter(edit @spotting.original_frame, "{shot.original_frame(number)}", shown: typed)
+  fn enter_number(text: Text, is_typed: Bool) {
+    if text.is_empty() {
+      editing.enter(edit @spotting.original_frame, text)
+    } else if frame_number(text) is some(number) {
+      original_frame = @shot?.original_frame(number) else number
+      editing.enter(edit @spotting.original_frame, "{original_frame}", shown: text)
+      origin: Origin = if is_typed { :typed } else { :carried }
+      @entry = Entry { number, shot_id: @shot_id, original_frame, origin }
     } else {
-      editing.enter_invalid(edit @spotting.original_frame, typed)
+      editing.enter_invalid(edit @spotting.original_frame, text)
+    }
+  }
+
+  // A move on another screen comes into the draft as a shot and an original frame, and Stet may take
+  // either without the other. An original frame only means something in its own shot, so this
+  // enters the right number again.
+  task keep_number {
+    restart on @shot, @drafted_frame
+
+    (some(last), some(frame)) = (copy @entry, @drafted_frame) else return
+    is_as_saved = @shot_id == saved?.shot_id and frame == saved?.original_frame
+    if (frame != last.original_frame and last.origin != :masked) or (is_as_saved and not @was_typed) {
+      take_their_number()
+    } else if @shot is some(shot) and (shot.id, frame) == (last.shot_id, last.original_frame) {
+      @entry = Entry { ..last, number: shot.number_of(frame) }
+    } else {
+      enter_number("{last.number}", @was_typed)
+    }
+  }
+
+  task notice_masking {
+    run while @entry?.origin == :typed and @entry?.original_frame == saved?.original_frame
+
+    if edit @entry is some(entry) { entry.origin = :masked }
+  }
+
+  // The director chose Use theirs, or had typed no number.
+  fn take_their_number() {
+    @entry = none
+    if saved is some(theirs) and theirs.shot_id != @shot_id and plan.shot(theirs.shot_id) is some(own) {
+      enter_number("{own.number_of(theirs.original_frame)}", false)
     }
   }
 
@@ -122,7 +166,7 @@ view SpottingFields(plan: Plan, saved: Spotting? = none, edit spotting: Draft<Sp
   <div class="fields where">
     <label>
       "In shot"
-      <select value={edit @spotting.shot_id} on.change={enter_number(shown)}>
+      <select value={edit @spotting.shot_id} on.change={enter_number(shown, @was_typed)}>
         for shot in plan.shots if not shot.is_dropped or shot.id == @shot_id {
           <option value={shot.id}>{shot.footage.name}</option>
         }
@@ -133,7 +177,7 @@ view SpottingFields(plan: Plan, saved: Spotting? = none, edit spotting: Draft<Sp
       type="number"
       min="0"
       value={shown}
-      on.input={enter_number(value)}
+      on.input={enter_number(value, true)}
       form-part={edit @spotting.original_frame}
       form-problem={if @is_out_of_range { "Enter a whole number from 0 to 100,000." }}
       required
@@ -149,7 +193,7 @@ view SpottingFields(plan: Plan, saved: Spotting? = none, edit spotting: Draft<Sp
   }
   <div class="hint" aria-live="polite">
     <p>{kept_frames(plan, @shot_id)}</p>
-    if @shot is some(shot) and @spotting.original_frame.value() is some(frame) {
+    if @shot is some(shot) and @drafted_frame is some(frame) {
       <p>{whereabouts(plan, shot, frame)}</p>
     }
   </div>
