@@ -2,10 +2,11 @@ import calls { Edit, Seen }
 import server/scenarios { kill, start }
 import ../share/beats { Cue }
 import ../share/plan { Spotting }
-import ./cut { shot_named, trim_shot }
+import ../share/shots { Trim }
+import ./cut { bell_scene, save_trim, shot_named, trim_shot }
 import ./main { play }
 import ./moments { add_mark, mark_named }
-import ./music { scored_scene, set_tempo }
+import ./music { scored_scene, set_music, set_tempo }
 import ./scenes { Session }
 
 with scenarios
@@ -133,5 +134,50 @@ test "the second page starts where the first one ends" {
     expect first.newest_first[19].summary == "trimmed “Stairs” from 79 to 78 frames"
     expect second.newest_first[0].summary == "trimmed “Stairs” from 80 to 79 frames"
     expect second.older is none
+  })
+}
+
+// ## Saves that change several things
+
+test "a shot's line has its old name, and only lengths that it had" {
+  play(() => {
+    session = bell_scene()
+    (door, stairs) = (shot_named(session, "Door"), shot_named(session, "Stairs"))
+    save_trim(session, door, Trim { ..door.trim(), name: "Gate", add_to_start: 12, tail: 12 })
+    expect latest(session).summary.split_text("; ").list() == [
+      "added 12 frames to the start of “Gate”",
+      "trimmed “Gate” to 100 frames",
+      "left 12 off the end",
+      "renamed “Door” to “Gate”",
+    ]
+
+    save_trim(session, stairs, Trim { ..stairs.trim(), length: 100, add_to_start: 99_900 })
+    expect latest(session).summary.split_text("; ").list() == [
+      "added 99,900 frames to the start of “Stairs”",
+      "trimmed “Stairs” to 100,000 frames",
+      "changed the full length of “Stairs” from 200 to 100,000 frames",
+    ]
+  })
+}
+
+test "the music's line has both a new tempo and a new meter" {
+  play(() => {
+    session = bell_scene()
+    set_music(session, Cue { tempo: 121, beats_per_bar: 3 })
+    expect latest(session).summary
+      == "set the music to 121 BPM from frame 0, within 2 frames; set the meter to 3 beats in a bar"
+  })
+}
+
+test "a moment's line has its new place, its old name, and that it's a must-hit" {
+  play(() => {
+    session = bell_scene()
+    key = mark_named(session, "Key")
+    latch = Spotting { ..key.spotting, label: "Latch", original_frame: 36, is_must_hit: true }
+    _ = session.director.send(
+      Server.moments.change(session.at, key.id, Edit.of(key.spotting, latch))
+    )
+    expect latest(session).summary
+      == "moved “Latch” to frame 36 of “Hall”; renamed “Key” to “Latch”; made “Latch” a must-hit"
   })
 }
