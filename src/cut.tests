@@ -149,6 +149,46 @@ test "a change to a shot is described by what it did" {
   for (trim, summary) in saves { expect describe(hall, hall.with_trim(trim)) == summary }
 }
 
+// Each number stays, falls or rises by the same amount, so that they often cancel out.
+fn every_save(was: Trim) -> List<Trim> {
+  var saves = List<Trim>()
+  for name in [copy was.name, "Lobby"] {
+    for i in 0..81 {
+      (length, head, tail) = (i % 3 - 1, i / 3 % 3 - 1, i / 9 % 3 - 1)
+      saves.push(Trim {
+        ..was,
+        name,
+        length: was.length + 1000 * length,
+        head: was.head + 1000 * head,
+        tail: was.tail + 1000 * tail,
+        add_to_start: 1000 * (i / 27),
+      })
+    }
+  }
+
+  saves.filter(trim => trim != was)
+}
+
+test "no two saves of a shot get the same line, which has its old name and only its real lengths" {
+  footage = Footage { name: "Hall", length: 9000, head: 1000, tail: 1000 }
+  hall = Shot { id: "1", footage, added: each(0, 500) }
+  var lines = Set<Text>()
+  for trim in every_save(hall.trim()) {
+    now = hall.with_trim(trim)
+    line = describe(hall, now)
+    expect not lines.has(line) and line.contains("“Hall”") and line.contains("“{trim.name}”")
+    lines.add(line)
+
+    real = [footage.length, footage.kept(), now.footage.length, now.footage.kept()]
+    words = line.words().list()
+    for i in 1..words.size {
+      if words[i - 1] is "from" | "to" | "at" and words[i][0].is_digit() {
+        expect real.any(length => length.with_commas() == words[i])
+      }
+    }
+  }
+}
+
 // ## Adding to a shot's start
 
 // The moments are at 48, 204 and 246. A beat is 12 frames, so Bell is the only miss.

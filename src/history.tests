@@ -181,3 +181,27 @@ test "a moment's line has its new place, its old name, and that it's a must-hit"
       == "moved “Latch” to frame 36 of “Hall”; renamed “Key” to “Latch”; made “Latch” a must-hit"
   })
 }
+
+test "no two saves of a moment get the same line, which has its old name" {
+  play(() => {
+    session = bell_scene()
+    key = mark_named(session, "Key")
+    var saves: List<Spotting> = [key.spotting]
+    saves += saves.map(it => Spotting { ..it, label: "Latch" })
+    saves += saves.map(it => Spotting { ..it, shot_id: shot_named(session, "Door").id })
+    saves += saves.map(it => Spotting { ..it, original_frame: 36 })
+    saves += saves.map(it => Spotting { ..it, is_must_hit: true })
+    var lines = Set<Text>()
+    for saved in saves[1..] {
+      _ = session.director.send(
+        Server.moments.change(session.at, key.id, Edit.of(key.spotting, saved))
+      )
+      line = latest(session).summary
+      expect not lines.has(line) and line.contains("“Key”")
+      lines.add(line)
+      _ = session.director.send(
+        Server.moments.change(session.at, key.id, Edit.of(saved, key.spotting))
+      )
+    }
+  })
+}
