@@ -28,7 +28,9 @@ pub view NewMoment(at: SceneId, plan: Plan, picture: Picture, on.close) {
 
   live saves = form_saves()
 
-  fn add(spotting: Spotting) { await @saves.send(() => await Server.moments.add(at, spotting)) }
+  fn add(spotting: Spotting) {
+    await @saves.send(() => await Server.moments.add(at, spotting))
+  }
 
   <dialog.AlertDialog aria-label="New moment" on.close={on.close()}>
     <form
@@ -104,8 +106,8 @@ view SpottingFields(plan: Plan, saved: Spotting? = none, edit spotting: Draft<Sp
   live shot_id = @spotting.shot_id.text()
   live shot = plan.shot(@shot_id)
   live drafted_frame = @spotting.original_frame.value()
-  live is_out_of_range = @drafted_frame is none
-    and @spotting.original_frame.text().to_int() is not none
+  live is_out_of_range =
+    @drafted_frame is none and @spotting.original_frame.text().to_int() is not none
   var entry: Entry? = none
   live was_typed = @entry?.origin is some(:typed | :masked)
 
@@ -122,15 +124,16 @@ view SpottingFields(plan: Plan, saved: Spotting? = none, edit spotting: Draft<Sp
     }
   }
 
-  // A move on another screen comes into the draft as a shot and an original frame, and Stet may take
-  // either without the other. An original frame only means something in its own shot, so this
+  // A move on another screen comes into the draft as a shot and an original frame, and Stet may
+  // take either without the other. An original frame only means something in its own shot, so this
   // enters the right number again.
   task keep_number {
     restart on @shot, @drafted_frame
 
     (some(last), some(frame)) = (copy @entry, @drafted_frame) else return
     is_as_saved = @shot_id == saved?.shot_id and frame == saved?.original_frame
-    if (frame != last.original_frame and last.origin != :masked) or (is_as_saved and not @was_typed) {
+    if (frame != last.original_frame and last.origin != :masked)
+        or (is_as_saved and not @was_typed) {
       take_their_number()
     } else if @shot is some(shot) and (shot.id, frame) == (last.shot_id, last.original_frame) {
       @entry = Entry { ..last, number: shot.number_of(frame) }
@@ -148,7 +151,9 @@ view SpottingFields(plan: Plan, saved: Spotting? = none, edit spotting: Draft<Sp
   // The director chose Use theirs, or had typed no number.
   fn take_their_number() {
     @entry = none
-    if saved is some(theirs) and theirs.shot_id != @shot_id and plan.shot(theirs.shot_id) is some(own) {
+    if saved is some(theirs)
+        and theirs.shot_id != @shot_id
+        and plan.shot(theirs.shot_id) is some(own) {
       enter_number("{own.number_of(theirs.original_frame)}", false)
     }
   }

@@ -45,7 +45,9 @@ pub view PasteShots(at: SceneId, count: Int, on.close) {
   var typed = ""
   live saves = form_saves()
 
-  fn add(text: Text) { await @saves.send(() => await Server.cut.add(at, read_shots(text, count))) }
+  fn add(text: Text) {
+    await @saves.send(() => await Server.cut.add(at, read_shots(text, count)))
+  }
 
   <dialog.AlertDialog aria-label="Several shots" on.close={on.close()}>
     <form

@@ -38,5 +38,7 @@ pub view StillSaving(saves: form_saves, ...p) {
 }
 
 pub view CancelButton(saves: form_saves, ...button) {
-  <button type="button" ...>if saves.may_be_saved { "Close" } else { "Cancel" }</button>
+  <button type="button" ...>
+    if saves.may_be_saved { "Close" } else { "Cancel" }
+  </button>
 }

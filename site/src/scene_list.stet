@@ -96,7 +96,9 @@ view Rename(at: SceneId, title: Title, on.close) {
   var draft = Draft.of(title)
   live saves = form_saves()
 
-  fn save(change: Edit<Title>) { await @saves.send(() => await Server.scenes.rename(at, change)) }
+  fn save(change: Edit<Title>) {
+    await @saves.send(() => await Server.scenes.rename(at, change))
+  }
 
   <dialog.AlertDialog aria-label="Rename scene" on.close={on.close()}>
     <form

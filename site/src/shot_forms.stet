@@ -121,13 +121,7 @@ pub view TrimForm(at: SceneId, plan: Plan, shot: Shot, saves: form_saves, on.clo
 
     // It's inside the form so that a drop isn't reported as having lost what was typed there.
     if @is_dropping {
-      <DropDialog
-        at={at}
-        plan={plan}
-        shot={shot}
-        saves={saves}
-        on.close={@is_dropping = false}
-      />
+      <DropDialog at={at} plan={plan} shot={shot} saves={saves} on.close={@is_dropping = false}/>
     }
   </form>
 }
@@ -141,7 +135,9 @@ view DropDialog(at: SceneId, plan: Plan, shot: Shot, saves: form_saves, on.close
   fn drop_shot() {
     @problem = none
     warned_of = @lost.map(mark => mark.id)
-    await saves.send(() => await Server.cut.set_dropped(at, shot.id, true, warned_of)) catch failure {
+    await saves.send(
+      () => await Server.cut.set_dropped(at, shot.id, true, warned_of)
+    ) catch failure {
       @problem = failure.message
     }
   }

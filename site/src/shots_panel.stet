@@ -59,7 +59,14 @@ view EditorsShots(at: SceneId, plan: Plan) {
   }
 
   if @trimming is some(shot) {
-    <TrimForm key={shot.id} at={at} plan={plan} shot={shot} saves={@saves} on.close={@trimming_id = none}/>
+    <TrimForm
+      key={shot.id}
+      at={at}
+      plan={plan}
+      shot={shot}
+      saves={@saves}
+      on.close={@trimming_id = none}
+    />
   }
   <div class="stack" hidden={@trimming is not none}>
     <AddShot at={at} count={plan.shots.size}/>
