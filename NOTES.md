@@ -53,7 +53,8 @@ What a screen says:
 - A person's address is shown with their name on the crew's cards, in a request and on each line of history, even once they've left. It's shown in lower case. The list of films and a lost hit's flag have only names.
 - Frames are counted from 0. A moment's frame is counted from the start of its untrimmed shot, so its number goes up by any frames that are added there. That isn't a move, and clears no flag. It goes for a moment that the director is marking or changing just then, too.
 - A frame that the director has typed changes by itself only when frames are added, just then, to the start of the shot that the form shows. It keeps its number when the form's shot changes, whether they chose that or another screen moved the moment. Use theirs gives the other screen's number, in the form's shot.
-- Add to start is a whole number of frames, and is 0 whenever the trim form opens. They go on top of what Full length says, and the two can't pass 100,000. Both trims keep their numbers, and have to leave a frame of that total. The history says how many were added, and then what else the save did.
+- Add to start is a whole number of frames, and is 0 whenever the trim form opens. They go on top of what Full length says, and the two can't pass 100,000. Both trims keep their numbers, and have to leave a frame of that total.
+- A line of history gives everything that its save changed, with the old name of anything renamed. Any length in it is one that the shot had before or after that save, in the cut or in full, and is written with commas. It gives each trim that changed, unless Trim from end was the only change to the frames. Adding, deleting or moving a shot, and marking or deleting a moment, only say what was done to what. Older lines may say less.
 - A save of the trim form is refused from a screen that hasn't heard of another change to that shot's name, length or trims, unless that has since been put back. So it is if the screen hasn't heard of frames added to its start, even if the full length came out the same.
 - A save of the trim form, or a drop, is refused if it would now lose a hit that wasn't on the editor's screen as lost when they pressed. What they typed stays, they're shown what it would now lose, and pressing again goes ahead. Changes that add no such loss don't hold it up. The question about a drop follows the others' changes while it's open.
 - Moving a shot, or putting one back, gives no warning. The hits that it loses are flagged afterward.

@@ -150,24 +150,44 @@ export mutation trim(
 }
 
 fn describe(was: Shot, now: Shot) -> Text {
-  (name, added) = (now.footage.name, now.added - was.added)
-  others = describe_trim(was.footage, now.footage, added)
-  if added == 0 { return others else "changed “{name}”" }
-  addition = "added {added.with_noun("frame", "frames")} to the start of “{name}”"
-  if others is some(rest) { "{addition}; {rest}" } else { addition }
-}
-
-// What became of a shot once it had those frames added.
-fn describe_trim(was: Footage, now: Footage, added: Int) -> Text? {
-  kept = was.kept() + added
-  lengths = "from {kept} to {now.kept().with_noun("frame", "frames")}"
-  if now.kept() < kept { return "trimmed “{now.name}” {lengths}" }
-  if now.kept() > kept { return "lengthened “{now.name}” {lengths}" }
-  if now.head != was.head {
-    return "slipped “{now.name}” to begin at its frame {now.head}"
+  (before, after, added) = (was.footage, now.footage, now.added - was.added)
+  var deeds = List<Text>()
+  if added > 0 {
+    deeds.push("added {added.with_noun("frame", "frames")} to the start of “{after.name}”")
   }
 
-  if now.name != was.name { "renamed “{was.name}” to “{now.name}”" } else { none }
+  if describe_kept(before, after, added) is some(deed) { deeds.push(deed) }
+  if after.length != before.length + added { deeds.push(describe_full_length(before, after)) }
+
+  // The usual save only changes Trim from end, and its two lengths say all there is to say.
+  is_end_alone = added == 0 and (after.length, after.head) == (before.length, before.head)
+  if not is_end_alone and describe_trims(before, after) is some(deed) { deeds.push(deed) }
+  if after.name != before.name { deeds.push("renamed “{before.name}” to “{after.name}”") }
+  deeds.join("; ")
+}
+
+// What became of the frames in the cut, besides those that were added. The length in between was
+// never saved, so after an addition there's no "from".
+fn describe_kept(was: Footage, now: Footage, added: Int) -> Text? {
+  from = if added == 0 { "from {was.kept().with_commas()} " } else { "" }
+  lengths = "{from}to {now.kept().with_noun("frame", "frames")}"
+  if now.kept() < was.kept() + added { return "trimmed “{now.name}” {lengths}" }
+  if now.kept() > was.kept() + added { return "lengthened “{now.name}” {lengths}" }
+  if now.head == was.head { return none }
+  "slipped “{now.name}” to begin at its frame {now.head.with_commas()}"
+}
+
+fn describe_full_length(was: Footage, now: Footage) -> Text {
+  length = now.length.with_noun("frame", "frames")
+  if now.length == was.length { return "kept the full length of “{now.name}” at {length}" }
+  "changed the full length of “{now.name}” from {was.length.with_commas()} to {length}"
+}
+
+fn describe_trims(was: Footage, now: Footage) -> Text? {
+  var trims = List<Text>()
+  if now.head != was.head { trims.push("{now.head.with_commas()} off the start") }
+  if now.tail != was.tail { trims.push("{now.tail.with_commas()} off the end") }
+  if trims.is_empty() { none } else { "left {trims.join(" and ")}" }
 }
 
 // Puts a shot just before `next_id`, or else last.

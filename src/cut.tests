@@ -131,14 +131,24 @@ test "a change to a shot is described by what it did" {
   hall = Shot { id: "1", footage: Footage { name: "Hall", length: 50, head: 5, tail: 5 }, added: 3 }
   was = hall.trim()
   saves: List<(Trim, Str)> = [
-    (Trim { ..was, length: 60 }, "lengthened “Hall” from 40 to 50 frames"),
-    (Trim { ..was, head: 8, tail: 2 }, "slipped “Hall” to begin at its frame 8"),
+    (
+      Trim { ..was, length: 60 },
+      "lengthened “Hall” from 40 to 50 frames; changed the full length of “Hall” from 50 to 60 frames",
+    ),
+    (
+      Trim { ..was, head: 8, tail: 2 },
+      "slipped “Hall” to begin at its frame 8; left 8 off the start and 2 off the end",
+    ),
+    (Trim { ..was, head: 8 }, "trimmed “Hall” from 40 to 37 frames; left 8 off the start"),
     (Trim { ..was, name: "Lobby" }, "renamed “Hall” to “Lobby”"),
-    (Trim { ..was, length: 51, tail: 6 }, "changed “Hall”"),
+    (
+      Trim { ..was, length: 51, tail: 6 },
+      "changed the full length of “Hall” from 50 to 51 frames; left 6 off the end",
+    ),
     (Trim { ..was, add_to_start: 1 }, "added 1 frame to the start of “Hall”"),
     (
       Trim { ..was, add_to_start: 6, length: 60 },
-      "added 6 frames to the start of “Hall”; lengthened “Hall” from 46 to 56 frames",
+      "added 6 frames to the start of “Hall”; lengthened “Hall” to 56 frames; changed the full length of “Hall” from 50 to 66 frames",
     ),
     (
       Trim { ..was, add_to_start: 6, name: "Lobby" },
@@ -226,7 +236,7 @@ test "the history says what was added, even if the same save trims it off the en
     expect shot_named(session, "Door").footage.length == 112 and listed(session)[1] == "Door 100"
     line = latest(session)
     expect line.summary
-      == "added 12 frames to the start of “Door”; trimmed “Door” from 112 to 100 frames"
+      == "added 12 frames to the start of “Door”; trimmed “Door” to 100 frames; left 12 off the end"
     expect line.lost.is_empty() and line.gained.is_empty()
   })
 }

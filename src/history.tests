@@ -89,7 +89,9 @@ test "a moment that's moved and renamed at once is listed by its new name" {
   play(() => {
     session = scored_scene()
     move_mark(session, "Door slams", 26, new_label: "Slam")
-    expect latest(session).summary == "moved “Slam”" and latest(session).lost == ["Slam"]
+    expect latest(session).summary
+      == "moved “Slam” to frame 26 of “Door”; renamed “Door slams” to “Slam”"
+    expect latest(session).lost == ["Slam"]
     move_mark(session, "Slam", 20, new_label: "Bang")
     expect latest(session).gained == ["Bang"]
   })
@@ -113,7 +115,8 @@ test "moving a moment to the same frame of another shot answers its loss" {
     moving =
       Edit.of(slam.spotting, Spotting { ..slam.spotting, shot_id: shot_named(session, "Hall").id })
     _ = session.director.send(Server.moments.change(session.at, slam.id, moving))
-    expect latest(session).summary == "moved “Door slams”" and losses(session).is_empty()
+    expect latest(session).summary == "moved “Door slams” to frame 21 of “Hall”"
+      and losses(session).is_empty()
   })
 }
 

@@ -94,12 +94,28 @@ export mutation change(
   var plan = open(db, tx, at)
   index = find(plan, id)
   spotting = change.over(plan.marks[index].spotting)
-  is_moved = not spotting.is_same_place(plan.marks[index].spotting)
-  if is_moved { check_in_cut(plan, spotting) }
+  if not spotting.is_same_place(plan.marks[index].spotting) { check_in_cut(plan, spotting) }
+  summary = describe(plan, plan.marks[index].spotting, spotting)
   plan.marks[index].spotting = spotting
-  verb = if is_moved { "moved" } else { "changed" }
-  save(edit db, edit tx, at, plan, "{verb} “{spotting.label}”")
+  save(edit db, edit tx, at, plan, summary)
   spotting
+}
+
+fn describe(plan: Plan, was: Spotting, now: Spotting) -> Text {
+  var deeds = List<Text>()
+  if not now.is_same_place(was) {
+    shot = plan.shot(now.shot_id) else panic("a moment is only moved into the cut")
+    frame = shot.number_of(now.original_frame)
+    deeds.push("moved “{now.label}” to frame {frame} of “{shot.footage.name}”")
+  }
+
+  if now.label != was.label { deeds.push("renamed “{was.label}” to “{now.label}”") }
+  if now.is_must_hit != was.is_must_hit {
+    kind = if now.is_must_hit { "a must-hit" } else { "no longer a must-hit" }
+    deeds.push("made “{now.label}” {kind}")
+  }
+
+  deeds.join("; ")
 }
 
 // allow(mass-assignment): the moment that was seen is only compared.

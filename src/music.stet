@@ -28,11 +28,13 @@ export mutation set(edit db: State, edit tx: Tx, at: SceneId, change: Edit<Cue>)
 fn describe(was: Cue?, now: Cue) -> Text {
   before: Cue = was else Cue {}
   var deeds = List<Text>()
-  if was?.timing() != now.timing() {
-    deeds.push(describe_timing(now))
-  } else if (before.beats_per_bar, before.slowest, before.fastest)
-      != (now.beats_per_bar, now.slowest, now.fastest) {
-    deeds.push("changed the meter or the range to rank")
+  if was?.timing() != now.timing() { deeds.push(describe_timing(now)) }
+  if before.beats_per_bar != now.beats_per_bar {
+    deeds.push("set the meter to {now.beats_per_bar.with_noun("beat", "beats")} in a bar")
+  }
+
+  if (before.slowest, before.fastest) != (now.slowest, now.fastest) {
+    deeds.push("set the tempos to rank from {now.slowest} to {now.fastest} BPM")
   }
 
   deeds += describe_changes(before, now)

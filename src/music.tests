@@ -106,7 +106,7 @@ test "the history says which changes were added, altered and removed, and what b
       (Cue { ..two, tempo: 90 }, "set the music to begin at 90 BPM from frame 0, within 2 frames"),
       (
         Cue { tempo: 90, beats_per_bar: 3, changes: [change(4, 110)] },
-        "changed the meter or the range to rank; removed the change to 100.8 BPM at bar 3, beat 3",
+        "set the meter to 3 beats in a bar; removed the change to 100.8 BPM at bar 3, beat 3",
       ),
     ]
 

@@ -307,7 +307,7 @@ test "a moment that's being renamed as frames are added isn't moved, and keeps i
     expect becomes_true(5s, () => tab.value("At frame") == "7")
     wait(1s)
     tab.click("Save")
-    expect latest(session).summary == "changed “Pop”" and losses(session) == ["Pop"]
+    expect latest(session).summary == "renamed “Bulb” to “Pop”" and losses(session) == ["Pop"]
     expect frames(session) == [48, 207, 249]
   })
 }
