@@ -1,12 +1,14 @@
 // Someone tries to back out of a change that they've already sent. cut.tests has the scene.
 import test_tabs { BrowserTab, css, wait }
 import server/scenarios
+import ../../share/beats { Cue }
 import ../../share/parts { Part }
 import ../cut { bell_scene, shot_named }
 import ../films
 import ../history { latest }
 import ../main { play }
 import ../moments { add_mark }
+import ../music { set_music }
 import ../scenes { Session }
 import ./reading { figures, open_scene }
 
@@ -45,6 +47,24 @@ test "once the page has given up on an addition, it can be discarded, and is nev
     wait(40s)
     for label in each<List<Str>>(["Cancel"], ["Trim Hall", "Discard it"]) { tab.click(label) }
     tab.set_network(:ok)
+    wait(1m)
+    expect shot_named(session, "Door").kept() == 100
+  })
+}
+
+// The page tries again after 2 seconds, so the first try is still on its way when it's refused.
+test "a save that was refused and then canceled isn't saved by a try that arrives later" {
+  play(() => {
+    session = bell_scene()
+    tab = open_scene(session.editor, session)
+    tab.click("Trim Door")
+    tab.type("Add to start", "12")
+    tab.set_network(:late_request(20s))
+    tab.click("Save")
+    set_music(session, Cue { tempo: 150, tolerance: 3 })
+    wait(6s)
+    tab.click("Cancel")
+    set_music(session, Cue {})
     wait(1m)
     expect shot_named(session, "Door").kept() == 100
   })

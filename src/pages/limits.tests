@@ -1,13 +1,13 @@
 // The scene's screen under strain: at its largest, on a phone, and in careless hands.
 import calls { Edit }
-import test_tabs { css }
+import test_tabs { becomes_true, css }
 import server/scenarios
 import ../../share/beats { Cue, Hundredths }
 import ../../share/plan { max_marks, Spotting }
 import ../../share/shots { Footage, max_length, max_shots }
 import ../cut { trim_shot }
 import ../main { play }
-import ../moments
+import ../moments { add_mark }
 import ../music { change, scored_scene, set_music, slowed, stair_scene }
 import ../scenes { empty_scene, Session }
 import ./reading { figures, open_scene }
@@ -135,6 +135,21 @@ test "the trim form fits a phone, with what an addition would lose" {
     tab.click("Trim Hall")
     tab.type("Add to start", "99894")
     for box in ["html", "#trim"] { expect not tab.overflows_horizontally(css(box)) }
+  })
+}
+
+test "the question about a drop fits a phone, with a refusal that names a long moment" {
+  play(() => {
+    session = scored_scene()
+    tab = open_scene(session.editor, session)
+    tab.resize(360, 740)
+    for label in ["Trim Hall", "Drop from the cut"] { tab.click(label) }
+    tab.set_network(:offline)
+    tab.click("Drop it")
+    add_mark(session, "W".repeat(80), "Hall", 12)
+    tab.set_network(:ok)
+    expect becomes_true(20s, () => tab.has_text(css("dialog"), "That wasn't saved"))
+    expect not tab.overflows_horizontally(css("dialog"))
   })
 }
 
