@@ -4,7 +4,7 @@
 There are none.
 
 ## Rules that always hold
-Who may do what:
+Who may do what, where a person is an account:
 - Only the people on a film can see anything in it, including its requests, or learn an address from it. That goes for the site's staff too. Someone who is invited sees just its title, the part and the name of who asked them.
 - Each of a scene's saved rows belongs to the film that it's filed under.
 - A film has at most one editor, one director and one composer.
@@ -61,7 +61,7 @@ What a screen says:
 - If an addition gets no reply at all, its form closes once the page sees that it was saved.
 - The trims that are offered to keep every hit are from the start if the shot would begin on another picture, and otherwise from the end. They keep any frames that are being added.
 - Timecodes count from the start of the scene, and are never drop-frame.
-- Anyone on a film can add a scene, rename it or put it aside. A scene is never deleted by itself, since it holds all three people's work.
+- Anyone on a film can add a scene, rename it or put it aside. A scene is never deleted by itself, since it holds all three people's work. A film can have any number.
 - A scene has at most 300 shots and 200 moments, and a shot at most 100,000 frames. A trim leaves at least one frame.
 - A pasted line's length is its last word, or all of its last cell if it has tabs.
 - The director can only put a moment on a frame that's in the cut. They may move one to another shot, which nothing else does.
@@ -70,12 +70,12 @@ What a screen says:
 - A section runs from the first beat or a change to the next change. Bars count straight on through them. A beat that the bar lacks is refused. With no changes, the end may be the first beat.
 - A catch bends the tempo so that a miss's nearest beat lands on it. The bend begins at the latest of these before that beat: the first beat, a change, or a hit's nearest beat. The composer can pick any other beat of that section that's before the moment's, even if the first choice was refused.
 - A bend's tempo is the exact one, rounded to hundredths, halves up. At the moment's beat a new change brings back the tempo that followed it, unless that beat is the last or already has a change.
-- A catch is refused if the nearest beat is the first, the rounded tempo would be outside 20 to 300, the moment would still miss, or it needs over 30 changes. It goes on from what the composer is trying, so it's also refused while any of that is unfinished. It's only tried until it's saved, and a reload drops it, as it does a change or an end that isn't saved.
+- A catch is refused if the nearest beat is the first, the rounded tempo would be outside 20 to 300, the moment would still miss, or it needs over 30 changes. It goes on from what the composer is trying, so it's also refused while any of that is unfinished. It's only tried until it's saved, and a reload or a link to another screen drops it, as it does a change or an end that isn't saved.
 - A hit that a change to the cut has lost stays flagged for everyone until it's a hit again, the director moves or deletes it, or the composer changes the start, the first tempo or the tolerance. But a save that touches a change or the end clears only the flags of hits that it wins back, whatever else is in it. Where the music has a change or an end, altering the first tempo counts as touching a change. The history keeps it for good. A hit that the director or the composer loses is in the history, and isn't flagged.
 - Anyone can try another tempo for a section on their own screen. That saves nothing, and for the editor and the director it ends when they pick another section or tab. It also ends once their screen has its tempo as the saved one, or no longer has its section. It goes on if the composer saves any other tempo. The editor's ranking goes by a trim that they're trying, and the composer's by what they've typed, with the saved value for anything unfinished. A new change whose tempo is unfinished counts as having the tempo before it.
 - What's typed beside the hit list lasts through a look at another tab. A dialog's form closes by its buttons or Escape, and not by a click outside it.
 - A change can't be stopped once it has been sent. Until the page knows whether it was saved, its form says so, and offers no Cancel, Revert or discard. A dialog has Close instead. The trim form stays open while it waits, and Trim on another shot only points to what it says. If the page gives up with no answer, that form can be closed too, and the composer's Revert is back once the music is next saved.
 - Where there's more than one tempo, the score and the list of scenes show the slowest and the fastest. A change or an end that's past the scene's last frame is listed in the composer's form and is in the MIDI file, but isn't on the timeline.
-- A suggested start is within half a beat at the first tempo.
+- A suggested start is within half a beat at the first tempo, rounded up to whole frames.
 - The music's start is a frame of the scene, so it stays where it is when a shot is trimmed.
-- Play and the downloads go by what's on the screen, including a change that's being tried. The MIDI file begins at the first beat, and leaves out any moment before it. It has each tempo at its beat, and counts on at the last tempo for a moment after the end. In the hit list's file, a name that a spreadsheet would take for a number or a date has a ' before it.
+- Play and the downloads go by what's on the screen, including a change that's being tried. The MIDI file begins at the first beat, and leaves out any moment before it. It has each tempo at its beat, and counts on at the last tempo for a moment after the end. In the hit list's file, a name such as 12-3 or 1/2, which a spreadsheet would take for a number or a date, has a ' before it. One with a month's name, AM or PM doesn't.

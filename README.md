@@ -21,9 +21,20 @@ It needs no settings. Create an account with the code that `stet run` prints in 
 
 The site's admins give site roles, and can demote or disable each other. Its staff can invite members and disable them. Neither can see into a film.
 
-Two limits are left:
-- The app can't know that two accounts are one person. Someone can still invite a second address of theirs to an open part, and then has two voices.
-- If both of the others vanish, their parts are stuck. The one who is left can't take either off, or delete the film.
+## Limits
+[REVIEWS.md](REVIEWS.md) has examples of these, among findings that have since been fixed.
+- The app can't know that two accounts are one person. Someone can invite a second address of theirs to an open part, and then has two voices. That's enough to take the third person off, and delete the film with their work.
+- With two people on a film, neither can take the other off. If both of the others vanish, their parts are stuck, and the one who is left can't delete the film.
+- The 10 MB a day is per account, and anyone can join, so someone with many addresses could fill the server's memory.
+- A film can have any number of scenes, and none can be deleted. Tens of thousands make its page take over ten seconds to open.
+- Moving a shot, or putting one back, can lose hits with no warning. They're flagged afterward.
+- A new tolerance clears every flag, even if it wins nothing back.
+- Following a link drops the composer's unsaved catches, with no warning.
+- A suggested start can be up to a frame more than half a beat away.
+- A pasted line's last number is taken for its length, so `Hall 1 200` is 200 frames. Only the total is shown first.
+- The MIDI file leaves out a moment before the first beat, even a hit, and doesn't say so.
+- In the hit list's file, a spreadsheet may take a name such as `May 5` or `9 AM` for a date or a time.
+- A lost hit with a long name runs off a phone's screen. A long name with no spaces can also push the hit list's results out of sight, or widen a film's page.
 
 ## What's proved
 The proofs take Stet's store and sign-in on trust, and say nothing of a call that crashes. A person here is an account, so someone with two counts twice. That the page sends what was typed, and draws what it's given, is only tested.
@@ -88,6 +99,9 @@ A change that would break one of these is refused as it's made.
 Besides what's named above:
 - The frame rates' numbers, the timecodes, and how the director or the composer clears a flag. A plain model of a scene is compared with the server over generated changes by all three, and so is one of a crew and its requests. Another counts out every beat, and is compared with the scoring, the catches and the clicks.
 - What happens with stale screens, races, lost replies and crashes.
+- That an ended trial stays ended, and that the director's typed frame keeps its number. Each is compared with a plain model, over generated changes from other screens.
+- That a form offers no way back from a change that may still be saved. Each form is tried in four kinds of outage, and a new one has to be added to src/pages/backing_out.tests.
+- What a line of history says. Over mixes of the fields of a shot, a moment and the music, no two saves get the same line.
 - That other replies tell outsiders nothing of a scene, or of a member's address. Nothing tests how long a reply takes.
 - The accounts, the suggested starts, the downloads, and everything that the page draws. The click track's timing is tested, but its sound isn't.
 
@@ -96,7 +110,7 @@ The generated access test can't have a dismissed person accept their invitation 
 ## Reading the code
 - share/ is the timing, which the server and the page both use. Start at shots.stet, beats.stet and plan.stet. shots.stet explains the original frames that moments are saved by. grid.stet places the beats through the tempo changes, and catching.stet works out a catch. The two files that end in _proofs.stet have only proofs.
 - src/ is the server. state.stet has the data and lists its rules, which film_rules.stet, row_rules.stet and allowance.stet spell out. access.stet says who may see what, and cut.stet, moments.stet and music.stet are the three parts. requests.stet takes someone off a film. src/pages/ tests the page against the real server.
-- site/src/ is the page, whose main screen is scene_screen.stet.
+- site/src/ is the page, whose main screen is scene_screen.stet. A form that can be canceled sends its change through saving.stet.
 
 The page uses Stet's look, data tables, sortable list, dialogs, tabs, menus, tooltips and range slider. It leaves these:
 - extra/zoomable enlarges a picture both ways, labels and all. The timeline has to stretch only time, so it's zoomed by the range slider.
