@@ -12,14 +12,14 @@ import ./history
 import ./invitations { accept_first, invite }
 import ./leaving { holder_id }
 import ./main { play }
-import ./music { scored_scene }
 import ./people { id_of, invited }
 import ./requests { ask_about, seen_request, take_off }
 import ./scenes { SceneId }
 import ./cut
 import ./films
 import ./moments
-import ./music { change }
+import ./samples { change, scored_scene }
+import ./music
 
 // This fails if a user can see or change what's another's, or use what's only for staff. It finds
 // each export by itself.

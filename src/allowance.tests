@@ -1,11 +1,11 @@
 import server/scenarios { wait }
 import ../share/plan { max_marks, Spotting }
 import ../share/shots { Footage }
-import ./cut { every_moment, shot_named }
+import ./cut
 import ./main { play }
 import ./moments
-import ./music { set_tempo }
-import ./scenes { empty_scene, Session }
+import ./samples { empty_scene }
+import ./sessions { add_shots, every_moment, Session, set_tempo, shot_named }
 import ./state { sample_state, Seat }
 
 with scenarios
@@ -13,10 +13,7 @@ with scenarios
 // Dropping the leader, or putting it back, loses or gains every hit. Their labels come to 64 KB.
 fn wordiest_scene() -> Session {
   session = empty_scene()
-  session.editor.send(Server.cut.add(session.at, [
-    Footage { name: "Leader", length: 6 },
-    Footage { name: "Hall", length: 100 },
-  ]))
+  add_shots(session, [Footage { name: "Leader", length: 6 }, Footage { name: "Hall", length: 100 }])
   spotting = Spotting {
     label: "🎬".repeat(80),
     shot_id: shot_named(session, "Hall").id,

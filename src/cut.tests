@@ -1,47 +1,12 @@
 import tasks
 import server/scenarios { kill, start }
-import ../share/beats { Cue }
-import ./history { latest, losses }
 import ./main { play }
-import ./moments { add_mark, frames }
-import ./music { set_music }
-import ./scenes { empty_scene, Session }
+import ./samples { bell_scene, cut_scene, empty_scene }
+import ./sessions {
+  add_shots, add_to_start, frames, latest, losses, save_trim, Session, shot_named, trim_shot,
+}
 
 with scenarios
-
-// The shots start at frames 0, 100 and 160, and the scene is 240 frames long.
-pub fn cut_scene() -> Session {
-  session = empty_scene()
-  session.editor.send(Server.cut.add(session.at, [
-    Footage { name: "Hall", length: 100 },
-    Footage { name: "Door", length: 60 },
-    Footage { name: "Stairs", length: 80 },
-  ]))
-  session
-}
-
-pub fn shot_named(session: Session, name: Str) -> Shot {
-  session.plan().shots.first_where(shot => shot.footage.name == name) else panic("no such shot")
-}
-
-pub fn trim_shot(session: Session, name: Str, head: Int = 0, tail: Int = 0) {
-  shot = shot_named(session, name)
-  save_trim(session, shot, Trim { ..shot.trim(), head, tail })
-}
-
-pub fn add_to_start(session: Session, name: Str, count: Int) {
-  shot = shot_named(session, name)
-  save_trim(session, shot, Trim { ..shot.trim(), add_to_start: count })
-}
-
-// For an editor who has been warned of whatever their change will lose.
-pub fn every_moment(session: Session) -> List<Text> { session.plan().marks.map(mark => mark.id) }
-
-// `seen` is the shot as the editor's screen has it.
-pub fn save_trim(session: Session, seen: Shot, trim: Trim) {
-  change = Edit.of(seen.trim(), trim)
-  _ = session.editor.send(Server.cut.trim(session.at, seen.id, change, every_moment(session)))
-}
 
 fn listed(session: Session) -> List<Text> {
   session.plan().shots.map(shot => "{shot.footage.name} {shot.kept()}")
@@ -119,7 +84,7 @@ test "calls that race for a scene's last places fill it and no more" {
   play(() => {
     session = empty_scene()
     footage = Footage { name: "Flash", length: 1 }
-    session.editor.send(Server.cut.add(session.at, List.filled(max_shots - 2, footage)))
+    add_shots(session, List.filled(max_shots - 2, footage))
     replies =
       tasks.map_index(4, _ => session.editor.post_call(Server.cut.add(session.at, [footage])))
     expect replies.count(reply => reply.contains("at most 300 shots")) == 2
@@ -200,21 +165,6 @@ test "no two saves of a shot get the same line, which has its old name and only 
 }
 
 // ## Adding to a shot's start
-
-// The moments are at 48, 204 and 246. A beat is 12 frames, so Bell is the only miss.
-pub fn bell_scene() -> Session {
-  session = empty_scene()
-  session.editor.send(Server.cut.add(session.at, [
-    Footage { name: "Hall", length: 100 },
-    Footage { name: "Door", length: 100 },
-    Footage { name: "Stairs", length: 200 },
-  ]))
-  add_mark(session, "Key", "Hall", 48)
-  add_mark(session, "Bulb", "Stairs", 4)
-  add_mark(session, "Bell", "Stairs", 46)
-  set_music(session, Cue {})
-  session
-}
 
 test "both trims keep their numbers when frames are added" {
   play(() => {

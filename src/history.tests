@@ -1,24 +1,17 @@
-import calls { Edit, Seen }
+import calls { Seen }
 import server/scenarios { kill, start }
 import ../share/beats { Cue }
 import ../share/plan { Spotting }
 import ../share/shots { Trim }
-import ./cut { bell_scene, save_trim, shot_named, trim_shot }
 import ./main { play }
-import ./moments { add_mark, mark_named }
-import ./music { scored_scene, set_music, set_tempo }
-import ./scenes { Session }
+import ./moments
+import ./samples { bell_scene, scored_scene }
+import ./sessions {
+  add_mark, latest, losses, mark_named, move_mark, save_mark, save_trim, set_music, set_tempo,
+  shot_named, trim_shot,
+}
 
 with scenarios
-
-pub fn latest(session: Session) -> Change {
-  copy session.composer.send(Server.history.page(session.at, "")).newest_first[0]
-}
-
-pub fn losses(session: Session) -> List<Text> {
-  scene = session.composer.send(Server.scenes.one(session.at))
-  scene.losses.map(loss => scene.plan.mark(loss.mark_id)?.spotting.label else "?")
-}
 
 test "a trim's lost and gained hits are recorded, and last through a restart" {
   play(() => {
@@ -50,13 +43,11 @@ test "a loss is answered by moving or deleting its moment, or by retiming the mu
     session = scored_scene()
     trim_shot(session, "Hall", head: 5)
     (turns, looks) = (mark_named(session, "Key turns"), mark_named(session, "She looks"))
-    renaming = Edit.of(turns.spotting, Spotting { ..turns.spotting, label: "Key" })
-    renamed = session.director.send(Server.moments.change(session.at, turns.id, renaming))
-    _ = session.composer.send(Server.music.set(session.at, Edit.of(Cue {}, Cue { slowest: 60 })))
+    save_mark(session, turns, Spotting { ..turns.spotting, label: "Key" })
+    set_music(session, Cue { slowest: 60 })
     expect losses(session) == ["Key", "She looks", "Door slams"]
 
-    moving = Edit.of(renamed, Spotting { ..renamed, original_frame: 23 })
-    _ = session.director.send(Server.moments.change(session.at, turns.id, moving))
+    move_mark(session, "Key", "Hall", 23)
     session.director.send(Server.moments.delete(session.at, Seen.of(looks)))
     expect losses(session) == ["Door slams"]
     set_tempo(session, 121)
@@ -64,23 +55,15 @@ test "a loss is answered by moving or deleting its moment, or by retiming the mu
   })
 }
 
-fn move_mark(session: Session, label: Str, frame: Int, new_label: Text? = none) {
-  mark = mark_named(session, label)
-  spotting = Spotting { ..mark.spotting, original_frame: frame, label: new_label else Text(label) }
-  _ = session.director.send(
-    Server.moments.change(session.at, mark.id, Edit.of(mark.spotting, spotting))
-  )
-}
-
 test "the director's move loses or gains its hit in the history, and flags nothing" {
   play(() => {
     session = scored_scene()
-    move_mark(session, "Door slams", 26)
+    move_mark(session, "Door slams", "Door", 26)
     expect latest(session).lost == ["Door slams"] and latest(session).gained.is_empty()
     expect losses(session).is_empty()
-    move_mark(session, "Bulb bursts", 32)
+    move_mark(session, "Bulb bursts", "Stairs", 32)
     expect latest(session).lost.is_empty() and latest(session).gained == ["Bulb bursts"]
-    move_mark(session, "Key turns", 36)
+    move_mark(session, "Key turns", "Hall", 36)
     expect latest(session).lost.is_empty() and latest(session).gained.is_empty()
   })
 }
@@ -88,11 +71,11 @@ test "the director's move loses or gains its hit in the history, and flags nothi
 test "a moment that's moved and renamed at once is listed by its new name" {
   play(() => {
     session = scored_scene()
-    move_mark(session, "Door slams", 26, new_label: "Slam")
+    move_mark(session, "Door slams", "Door", 26, new_label: "Slam")
     expect latest(session).summary
       == "moved “Slam” to frame 26 of “Door”; renamed “Door slams” to “Slam”"
     expect latest(session).lost == ["Slam"]
-    move_mark(session, "Slam", 20, new_label: "Bang")
+    move_mark(session, "Slam", "Door", 20, new_label: "Bang")
     expect latest(session).gained == ["Bang"]
   })
 }
@@ -111,10 +94,7 @@ test "moving a moment to the same frame of another shot answers its loss" {
   play(() => {
     session = scored_scene()
     trim_shot(session, "Door", head: 4)
-    slam = mark_named(session, "Door slams")
-    moving =
-      Edit.of(slam.spotting, Spotting { ..slam.spotting, shot_id: shot_named(session, "Hall").id })
-    _ = session.director.send(Server.moments.change(session.at, slam.id, moving))
+    move_mark(session, "Door slams", "Hall", 21)
     expect latest(session).summary == "moved “Door slams” to frame 21 of “Hall”"
       and losses(session).is_empty()
   })
@@ -177,9 +157,7 @@ test "a moment's line has its new place, its old name, and that it's a must-hit"
     session = bell_scene()
     key = mark_named(session, "Key")
     latch = Spotting { ..key.spotting, label: "Latch", original_frame: 36, is_must_hit: true }
-    _ = session.director.send(
-      Server.moments.change(session.at, key.id, Edit.of(key.spotting, latch))
-    )
+    save_mark(session, key, latch)
     expect latest(session).summary
       == "moved “Latch” to frame 36 of “Hall”; renamed “Key” to “Latch”; made “Latch” a must-hit"
   })
@@ -196,15 +174,11 @@ test "no two saves of a moment get the same line, which has its old name" {
     saves += saves.map(it => Spotting { ..it, is_must_hit: true })
     var lines = Set<Text>()
     for saved in saves[1..] {
-      _ = session.director.send(
-        Server.moments.change(session.at, key.id, Edit.of(key.spotting, saved))
-      )
+      save_mark(session, key, saved)
       line = latest(session).summary
       expect not lines.has(line) and line.contains("“Key”")
       lines.add(line)
-      _ = session.director.send(
-        Server.moments.change(session.at, key.id, Edit.of(saved, key.spotting))
-      )
+      save_mark(session, Mark { ..key, spotting: saved }, key.spotting)
     }
   })
 }

@@ -1,37 +1,13 @@
 import tasks
 import server/scenarios
-import ./cut { cut_scene, every_moment, shot_named, trim_shot }
+import ./cut
 import ./main { play }
-import ./scenes { Session }
+import ./samples { cut_scene, marked_scene }
+import ./sessions {
+  add_mark, frames, mark_named, move_mark, save_mark, set_dropped, shot_named, trim_shot,
+}
 
 with scenarios
-
-// The moments are at frames 24, 95, 121 and 186.
-pub fn marked_scene() -> Session {
-  session = cut_scene()
-  add_mark(session, "Key turns", "Hall", 24)
-  add_mark(session, "She looks", "Hall", 95)
-  add_mark(session, "Door slams", "Door", 21, is_must_hit: true)
-  add_mark(session, "Bulb bursts", "Stairs", 26)
-  session
-}
-
-pub fn add_mark(session: Session, label: Str, shot: Str, frame: Int, is_must_hit: Bool = false) {
-  chosen = shot_named(session, shot)
-  original_frame = chosen.original_frame(frame)
-  spotting = Spotting { label, shot_id: chosen.id, original_frame, is_must_hit }
-  session.director.send(Server.moments.add(session.at, spotting))
-}
-
-pub fn mark_named(session: Session, label: Str) -> Mark {
-  session.plan().marks.first_where(mark => mark.spotting.label == label)
-    else panic("no such moment")
-}
-
-pub fn frames(session: Session) -> List<Int> {
-  plan = session.plan()
-  plan.marks.map(mark => plan.frame_of(mark) else -1)
-}
 
 test "moments follow their shots through trims and moves, and come back with their frames" {
   play(() => {
@@ -43,14 +19,7 @@ test "moments follow their shots through trims and moves, and come back with the
     session.editor.send(Server.cut.move(session.at, shot_named(session, "Hall").id, none))
     expect frames(session) == [160, -1, 21, 86]
     trim_shot(session, "Hall", head: 4, tail: 4)
-    session.editor.send(
-      Server.cut.set_dropped(
-        session.at,
-        shot_named(session, "Door").id,
-        true,
-        every_moment(session),
-      )
-    )
+    set_dropped(session, "Door", true)
     expect frames(session) == [100, 171, -1, 26]
     expect session.plan().marks == marks
   })
@@ -65,11 +34,9 @@ test "a moment can't be put on a frame that's cut, but one that's there can be r
         and e.message == "Only frames 4 to 94 of “Hall” are in the cut."
     }
 
+    expect move_mark(session, "She looks", "Hall", 96) fails _
     looks = mark_named(session, "She looks")
-    moving = Edit.of(looks.spotting, Spotting { ..looks.spotting, original_frame: 96 })
-    expect session.director.send(Server.moments.change(session.at, looks.id, moving)) fails _
-    renaming = Edit.of(looks.spotting, Spotting { ..looks.spotting, label: "She stares" })
-    _ = session.director.send(Server.moments.change(session.at, looks.id, renaming))
+    save_mark(session, looks, Spotting { ..looks.spotting, label: "She stares" })
     expect mark_named(session, "She stares").spotting.original_frame == 95
   })
 }

@@ -1,25 +1,10 @@
 import server/scenarios { kill, start }
 import ../share/beats { Tempo, TempoChange }
-import ../share/shots { Footage }
-import ./cut { trim_shot }
-import ./history { latest, losses }
 import ./main { play }
-import ./moments { add_mark, marked_scene }
-import ./scenes { empty_scene, Session }
+import ./samples { change, marked_scene, slowed, stair_scene }
+import ./sessions { latest, losses, set_music, set_tempo, trim_shot }
 
 with scenarios
-
-// A beat is 12 frames, so the moments are 0, -1, +1 and -6 from theirs, and the last is a miss.
-pub fn scored_scene() -> Session {
-  session = marked_scene()
-  set_tempo(session, 120)
-  session
-}
-
-pub fn set_tempo(session: Session, tempo: Tempo) {
-  cue = session.plan().cue else Cue {}
-  _ = session.composer.send(Server.music.set(session.at, Edit.of(cue, Cue { ..cue, tempo })))
-}
 
 test "only the composer sets the music, and not over a change from their other screen" {
   play(() => {
@@ -48,32 +33,6 @@ test "a change that's cut short by a crash or a bad disk is saved once it's sent
 }
 
 // ## Tempo changes and the end
-
-// The moments are at 48, 141 and 201. A beat is 12 frames, so Key is on one, and the others are 3
-// frames before theirs.
-pub fn stair_scene() -> Session {
-  session = empty_scene()
-  session.editor.send(Server.cut.add(session.at, [
-    Footage { name: "Hall", length: 100 },
-    Footage { name: "Door", length: 100 },
-    Footage { name: "Stairs", length: 200 },
-  ]))
-  add_mark(session, "Key", "Hall", 48)
-  add_mark(session, "Slam", "Door", 41, is_must_hit: true)
-  add_mark(session, "Bulb", "Stairs", 1)
-  set_music(session, Cue {})
-  session
-}
-
-// Slowing to 96 at bar 3, beat 1 catches all three.
-pub fn slowed() -> Cue { Cue { changes: [change(8, 96)] } }
-
-pub fn change(beat: Int, tempo: Tempo) -> TempoChange { TempoChange { beat, tempo } }
-
-pub fn set_music(session: Session, cue: Cue) {
-  saved: Cue = session.plan().cue else Cue {}
-  _ = session.composer.send(Server.music.set(session.at, Edit.of(saved, cue)))
-}
 
 test "a change and an end are saved with the hits that they gain and lose, through a restart" {
   play(() => {

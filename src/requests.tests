@@ -5,8 +5,9 @@ import ./films { Holder }
 import ./invitations { accept_first, invite, team, Team }
 import ./leaving { holder, holder_id }
 import ./main { play }
-import ./music { scored_scene, set_tempo }
 import ./people
+import ./samples { scored_scene }
+import ./sessions { set_tempo }
 
 with scenarios
 

@@ -7,12 +7,12 @@ import server/scenarios { kill, start }
 import ../share/beats { Cue, Hundredths, TempoChange }
 import ../share/plan { Spotting }
 import ../share/shots { Trim }
-import ./cut { shot_named }
+import ./cut
 import ./history
 import ./main { play }
-import ./moments { mark_named }
-import ./music { scored_scene, set_music }
-import ./scenes { Session }
+import ./samples { scored_scene }
+import ./scenes
+import ./sessions { mark_named, move_mark, save_mark, Session, set_music, shot_named }
 
 with scenarios
 
@@ -186,15 +186,8 @@ fn perform(session: Session, action: Action, next: Model, unshown: Key? = none) 
       Server.cut.set_dropped(at, shot_named(session, shot.title).id, is_dropped, warned_of)
     )
     :move_moment(moment, shot, frame) => {
-      mark = mark_named(session, moment.label)
-      chosen = shot_named(session, shot.title)
-      original_frame = chosen.original_frame(frame)
-      moved = Spotting { ..mark.spotting, shot_id: chosen.id, original_frame }
-
       // This is refused if the frame isn't in the cut, and the model then stays as it was.
-      _ = session.director.post_call(
-        Server.moments.change(at, mark.id, Edit.of(mark.spotting, moved))
-      )
+      move_mark(session, moment.label, shot.title, frame) catch calls.CallError(_) {}
     }
     :retime(_, _, _) | :set_change(_, _) | :set_end(_) => set_music(session, next.cue())
     :crash => {
@@ -261,13 +254,12 @@ test "a moment that's moved as frames are added to its shot lands on the picture
   play(() => {
     session = scored_scene()
     slam = mark_named(session, "Door slams")
-    moving = Edit.of(slam.spotting, Spotting { ..slam.spotting, original_frame: 26 })
     adding = Action.add_to_start(:door, 6, false)
     simulate(only: [], () => {
       _ = tasks.map_index(2, i => if i == 0 {
         perform(session, adding, Model {}.after(adding))
       } else {
-        _ = session.director.send(Server.moments.change(session.at, slam.id, moving))
+        save_mark(session, slam, Spotting { ..slam.spotting, original_frame: 26 })
       })
     })
 

@@ -1,23 +1,10 @@
 import server/scenarios { TestClient, anonymous }
-import ../share/frames { FrameRate }
 import ./account { joined, signed_in }
-import ./invitations { team }
 import ./main { play }
 import ./films
+import ./samples { empty_scene }
 
 with scenarios
-
-// A scene, and the three people who are working on it.
-pub data Session { at: SceneId, editor: TestClient, director: TestClient, composer: TestClient }
-
-pub fn empty_scene(rate: FrameRate = :fps_24) -> Session {
-  crew = team(rate)
-  scene_id = crew.director.send(Server.scenes.add(crew.film_id, "The cellar"))
-  at = SceneId { film_id: crew.film_id, scene_id }
-  Session { at, editor: crew.editor, director: crew.director, composer: crew.composer }
-}
-
-pub fn Session.plan(self) -> Plan { @director.send(Server.scenes.one(@at)).plan }
 
 test "anyone on a film can rename a scene, but not over someone else's new name" {
   play(() => {

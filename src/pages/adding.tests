@@ -1,15 +1,15 @@
-// Frames are added to a shot's start. cut.tests has the scene.
+// Frames are added to a shot's start.
 import csv
 import test_tabs { becomes_true, BrowserTab, css, wait }
 import server/scenarios { kill, start }
 import ../../share/beats { Cue }
-import ../cut { add_to_start, bell_scene, save_trim, shot_named, trim_shot }
 import ../../share/shots { Trim }
-import ../history { latest, losses }
 import ../main { play }
-import ../moments { add_mark, frames }
-import ../music { set_music }
-import ../scenes { Session }
+import ../samples { bell_scene }
+import ../sessions {
+  add_mark, add_to_start, frames, latest, losses, save_trim, Session, set_music, shot_named,
+  trim_shot,
+}
 import ./reading { figures, landings, open_scene, verdicts }
 
 with scenarios, test_tabs

@@ -6,9 +6,9 @@ import ../account { joined_at }
 import ../invitations { accept_first, invite }
 import ../leaving
 import ../main { play }
-import ../music { set_tempo }
 import ../requests { ask_about, take_off }
-import ../scenes { empty_scene, Session }
+import ../samples { empty_scene }
+import ../sessions { Session, set_tempo }
 import ./reading { open_scene }
 
 with scenarios, test_tabs

@@ -1,15 +1,13 @@
-// Someone tries to back out of a change that they've already sent. cut.tests has the scene.
+// Someone tries to back out of a change that they've already sent.
 import test_tabs { BrowserTab, css, wait }
 import server/scenarios
 import ../../share/beats { Cue }
 import ../../share/parts { Part }
-import ../cut { bell_scene, shot_named }
 import ../films
-import ../history { latest }
 import ../main { play }
-import ../moments { add_mark }
-import ../music { set_music }
-import ../scenes { Session }
+import ../samples { bell_scene }
+import ../scenes
+import ../sessions { add_mark, latest, Session, set_music, shot_named }
 import ./reading { figures, open_scene }
 
 with scenarios, test_tabs

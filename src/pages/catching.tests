@@ -1,15 +1,13 @@
-// The composer catches misses. music.tests has the scene.
+// The composer catches misses.
 import calls { Seen }
 import test_tabs { becomes_true, BrowserTab, css, wait }
 import server/scenarios
 import ../../share/beats { Cue }
 import ../../share/shots { Footage, max_length, max_shots }
-import ../cut { trim_shot }
-import ../history { losses }
 import ../main { play }
-import ../moments { add_mark, mark_named }
-import ../music { change, set_music, slowed, stair_scene }
-import ../scenes { empty_scene }
+import ../moments
+import ../samples { change, empty_scene, slowed, stair_scene }
+import ../sessions { add_mark, add_shots, losses, mark_named, set_music, trim_shot }
 import ./changes { places }
 import ./reading { figures, landings, open_scene, verdicts }
 
@@ -166,7 +164,7 @@ test "a moment at the end of the longest scene is scored and caught" {
   play(() => {
     session = empty_scene(:fps_29_97)
     footage = List.filled_by(max_shots, i => Footage { name: "Shot {i + 1}", length: max_length })
-    session.editor.send(Server.cut.add(session.at, footage))
+    add_shots(session, footage)
     add_mark(session, "Slam", "Shot 300", 99_950)
     set_music(session, Cue { start: -100_000, tempo: 299.99, changes: [change(5_000_000, 120.07)] })
     tab = open_scene(session.composer, session)

@@ -1,9 +1,10 @@
-// The composer adds, alters and removes tempo changes and the end. music.tests has the scene.
+// The composer adds, alters and removes tempo changes and the end.
 import test_tabs { becomes_true, BrowserTab, css, wait }
 import server/scenarios
 import ../../share/beats { Cue }
 import ../main { play }
-import ../music { change, set_music, slowed, stair_scene }
+import ../samples { change, slowed, stair_scene }
+import ../sessions { set_music }
 import ./composer { ranked }
 import ./reading { figures, landings, open_scene, verdicts }
 

@@ -1,10 +1,9 @@
 import test_tabs { becomes_true, BrowserTab, css }
 import server/scenarios
 import ../../share/beats { Cue }
-import ../cut { trim_shot }
 import ../main { play }
-import ../moments { marked_scene }
-import ../music { scored_scene }
+import ../samples { marked_scene, scored_scene }
+import ../sessions { trim_shot }
 import ./reading { figures, open_scene, verdicts }
 
 with scenarios, test_tabs

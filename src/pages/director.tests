@@ -1,9 +1,8 @@
 import test_tabs { css, wait }
 import server/scenarios
-import ../cut { cut_scene, shot_named, trim_shot }
 import ../main { play }
-import ../music { scored_scene }
-import ../scenes { empty_scene }
+import ../samples { cut_scene, empty_scene, scored_scene }
+import ../sessions { shot_named, trim_shot }
 import ./reading { figures, open_scene, verdicts }
 
 with scenarios, test_tabs

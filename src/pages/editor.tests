@@ -1,8 +1,7 @@
 import test_tabs { BrowserTab, css, wait }
 import server/scenarios
 import ../main { play }
-import ../music { scored_scene }
-import ../scenes { empty_scene }
+import ../samples { empty_scene, scored_scene }
 import ./reading { figures, open_scene, verdicts }
 
 with scenarios, test_tabs

@@ -1,15 +1,13 @@
 // The scene's screen under strain: at its largest, on a phone, and in careless hands.
-import calls { Edit }
 import test_tabs { becomes_true, css }
 import server/scenarios
 import ../../share/beats { Cue, Hundredths }
 import ../../share/plan { max_marks, Spotting }
 import ../../share/shots { Footage, max_length, max_shots }
-import ../cut { trim_shot }
 import ../main { play }
-import ../moments { add_mark }
-import ../music { change, scored_scene, set_music, slowed, stair_scene }
-import ../scenes { empty_scene, Session }
+import ../moments
+import ../samples { change, empty_scene, scored_scene, slowed, stair_scene }
+import ../sessions { add_mark, add_shots, Session, set_music, trim_shot }
 import ./reading { figures, open_scene }
 
 with scenarios, test_tabs
@@ -19,7 +17,7 @@ test "the largest scene is scored and ranked, and takes no more moments" {
   play(() => {
     session = empty_scene()
     footage = List.filled_by(max_shots, i => Footage { name: "Shot {i}", length: max_length })
-    session.editor.send(Server.cut.add(session.at, footage))
+    add_shots(session, footage)
     shots = copy session.plan().shots
     for i in 0..=max_marks {
       spotting = Spotting {
@@ -33,8 +31,7 @@ test "the largest scene is scored and ranked, and takes no more moments" {
     }
 
     // A beat is 12 frames, so every third shot starts on one. They all do at a multiple of 9.
-    cue = Cue { slowest: 20, fastest: 300 }
-    _ = session.composer.send(Server.music.set(session.at, Edit.of(Cue {}, cue)))
+    set_music(session, Cue { slowest: 20, fastest: 300 })
     tab = open_scene(session.composer, session)
     expect figures(tab)[0] == "66 of 200"
     expect tab.texts(css(".ranking .tempo"))[..2] == ["27", "36"]
@@ -45,7 +42,7 @@ test "the largest scene is scored and ranked, and takes no more moments" {
 fn busiest_scene() -> Session {
   session = empty_scene(:fps_23_976)
   footage = List.filled_by(max_shots, i => Footage { name: "Shot {i}", length: 48 })
-  session.editor.send(Server.cut.add(session.at, footage))
+  add_shots(session, footage)
   shots = copy session.plan().shots
   for i in 0..max_marks {
     spotting = Spotting {

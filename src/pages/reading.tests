@@ -1,16 +1,14 @@
-// What everyone reads of a scene. moments.tests and music.tests say where the figures come from.
+// What everyone reads of a scene.
 import csv
 import test_tabs { becomes_true, BrowserTab, css }
 import server/scenarios { TestClient }
 import ../../share/beats { Cue }
 import ../../share/frames { FrameRate }
 import ../../share/shots { Footage }
-import ../cut { trim_shot }
 import ../invitations { team }
 import ../main { play }
-import ../moments { add_mark, marked_scene }
-import ../music { change, scored_scene, set_music, slowed, stair_scene }
-import ../scenes { empty_scene, Session }
+import ../samples { change, empty_scene, marked_scene, scored_scene, slowed, stair_scene }
+import ../sessions { add_mark, add_shots, Session, set_music, trim_shot }
 
 with scenarios, test_tabs
 
@@ -138,7 +136,7 @@ test "the downloads have what the screen shows" {
 test "a name that looks like a number or a date is downloaded as text" {
   play(() => {
     (session, name) = (scored_scene(), each("12-3", "010", "12E3"))
-    session.editor.send(Server.cut.add(session.at, [Footage { name, length: 20 }]))
+    add_shots(session, [Footage { name, length: 20 }])
     add_mark(session, name, name, 11)
     tab = open_scene(session.director, session)
     tab.click("Download")
@@ -154,7 +152,7 @@ test "the hit list, the score, the ranking and the MIDI file all go by the film'
   play(() => {
     rate = each(FrameRate.all)
     session = empty_scene(rate)
-    session.editor.send(Server.cut.add(session.at, [Footage { name: "Hall", length: 70_000 }]))
+    add_shots(session, [Footage { name: "Hall", length: 70_000 }])
     add_mark(session, "Slam", "Hall", 1001 * rate.frames / rate.seconds)
     tab = open_scene(session.composer, session)
     tab.type("Tolerance", "0")

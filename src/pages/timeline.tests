@@ -1,9 +1,9 @@
 import test_tabs { BrowserTab, css, wait }
 import server/scenarios
 import ../../share/beats { Cue }
-import ../cut { add_to_start, trim_shot }
 import ../main { play }
-import ../music { change, scored_scene, set_music, slowed, stair_scene }
+import ../samples { change, scored_scene, slowed, stair_scene }
+import ../sessions { add_to_start, set_music, trim_shot }
 import ./reading { open_scene }
 
 with scenarios, test_tabs

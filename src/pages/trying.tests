@@ -1,12 +1,10 @@
-// The director or the editor tries a tempo while the composer saves others. cut.tests has the
-// scene.
+// The director or the editor tries a tempo while the composer saves others.
 import test_tabs { BrowserTab, css, wait }
 import server/scenarios { TestClient }
 import ../../share/beats { Cue, Hundredths }
-import ../cut { bell_scene }
 import ../main { play }
-import ../music { change, set_music }
-import ../scenes { Session }
+import ../samples { bell_scene, change }
+import ../sessions { Session, set_music }
 import ./reading { figures, open_scene, verdicts }
 
 with scenarios, test_tabs

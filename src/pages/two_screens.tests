@@ -1,12 +1,11 @@
-// The director has a moment open on one screen, and moves it on another. cut.tests has the scene.
-import calls { Edit, Seen }
+// The director has a moment open on one screen, and moves it on another.
+import calls { Seen }
 import test_tabs { BrowserTab, css, wait }
 import server/scenarios
-import ../../share/plan { Spotting }
-import ../cut { add_to_start, bell_scene, shot_named }
+import ../cut
 import ../main { play }
-import ../moments { mark_named }
-import ../scenes { Session }
+import ../samples { bell_scene }
+import ../sessions { add_to_start, mark_named, move_mark, Session, shot_named }
 import ./reading { landings, open_scene }
 
 with scenarios, test_tabs
@@ -21,17 +20,9 @@ fn open_bulb(session: Session) -> BrowserTab {
   tab
 }
 
-fn move_bulb(session: Session, shot_name: Str, number: Int) {
-  (bulb, shot) = (mark_named(session, "Bulb"), shot_named(session, shot_name))
-  moved = Spotting {
-    ..bulb.spotting,
-    shot_id: shot.id,
-    original_frame: shot.original_frame(number),
-  }
-
-  _ = session.director.send(
-    Server.moments.change(session.at, bulb.id, Edit.of(bulb.spotting, moved))
-  )
+// It waits for the open screen to hear of it.
+fn move_bulb(session: Session, shot: Str, frame: Int) {
+  move_mark(session, "Bulb", shot, frame)
   wait(5s)
 }
 

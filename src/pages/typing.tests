@@ -2,8 +2,8 @@
 import test_tabs { BrowserTab, css }
 import server/scenarios
 import ../main { play }
-import ../music { scored_scene }
-import ../scenes { Session }
+import ../samples { scored_scene }
+import ../sessions { Session }
 import ./reading { figures, open_scene }
 
 with scenarios, test_tabs

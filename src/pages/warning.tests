@@ -1,14 +1,10 @@
-// The others change the scene while the editor is deciding on a trim or a drop. cut.tests has the
-// scene.
+// The others change the scene while the editor is deciding on a trim or a drop.
 import test_tabs { BrowserTab, css, wait }
 import server/scenarios
 import ../../share/beats { Cue }
-import ../cut { bell_scene, shot_named }
-import ../history { latest, losses }
 import ../main { play }
-import ../moments { add_mark }
-import ../music { set_music }
-import ../scenes { Session }
+import ../samples { bell_scene }
+import ../sessions { add_mark, latest, losses, Session, set_music, shot_named }
 import ./reading { landings, open_scene }
 
 with scenarios, test_tabs

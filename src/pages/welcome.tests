@@ -2,7 +2,7 @@ import test_tabs { css, open_tab }
 import server/scenarios
 import ../account { sign_in_by_form }
 import ../main { play }
-import ../music { scored_scene }
+import ../samples { scored_scene }
 
 with scenarios, test_tabs
 
