@@ -14,11 +14,11 @@ import ./leaving { holder_id }
 import ./main { play }
 import ./people { id_of, invited }
 import ./requests { ask_about, seen_request, take_off }
+import ./samples { change, scored_scene }
 import ./scenes { SceneId }
 import ./cut
 import ./films
 import ./moments
-import ./samples { change, scored_scene }
 import ./music
 
 // This fails if a user can see or change what's another's, or use what's only for staff. It finds

@@ -10,20 +10,11 @@ import ../sessions {
   add_mark, add_to_start, frames, latest, losses, save_trim, Session, set_music, shot_named,
   trim_shot,
 }
-import ./reading { figures, landings, open_scene, verdicts }
+import ./screens { begin_adding, figures, landings, open_moment, open_scene, preview, verdicts }
 
 with scenarios, test_tabs
 
 // ## The editor's form
-
-fn begin_adding(session: Session, name: Str, count: Str) -> BrowserTab {
-  tab = open_scene(session.editor, session)
-  tab.click("Trim {name}")
-  tab.type("Add to start", count)
-  tab
-}
-
-fn preview(tab: BrowserTab) -> List<Text> { tab.texts(css(".kept, .impact li")) }
 
 fn lengths(session: Session) -> List<Int> {
   session.plan().shots.map(shot => Int(shot.footage.length))
@@ -264,8 +255,7 @@ test "choosing another shot keeps the frame's number, whatever was added to eith
     session = bell_scene()
     add_to_start(session, "Door", 5)
     add_to_start(session, "Stairs", 12)
-    tab = open_scene(session.director, session)
-    tab.click("Change Bulb")
+    tab = open_moment(session, "Bulb")
     for name in ["Hall", "Stairs", "Door"] {
       tab.type("In shot", shot_named(session, name).id)
       expect tab.value("At frame") == "16"
@@ -300,8 +290,7 @@ test "a moment that's being marked as frames are added stays on the picture that
 test "a moment that's being renamed as frames are added isn't moved, and keeps its flag" {
   play(() => {
     session = bell_scene()
-    tab = open_scene(session.director, session)
-    tab.click("Change Bulb")
+    tab = open_moment(session, "Bulb")
     tab.type("What happens", "Pop")
     add_to_start(session, "Stairs", 3)
     expect becomes_true(5s, () => tab.value("At frame") == "7")
@@ -337,8 +326,7 @@ test "a moment that's pushed past frame 100,000 is trimmed away, and can still b
     session = bell_scene()
     stairs = shot_named(session, "Stairs")
     save_trim(session, stairs, Trim { ..stairs.trim(), length: 10, add_to_start: 99_990 })
-    tab = open_scene(session.director, session)
-    tab.click("Change Bell")
+    tab = open_moment(session, "Bell")
     tab.type("What happens", "Chime")
     tab.click("Save")
     expect tab.texts(css(".moment-label"))[2] == "Chime" and verdicts(tab)[2] == "Trimmed away"

@@ -9,7 +9,7 @@ import ../main { play }
 import ../requests { ask_about, take_off }
 import ../samples { empty_scene }
 import ../sessions { Session, set_tempo }
-import ./reading { open_scene }
+import ./screens { open_scene }
 
 with scenarios, test_tabs
 

@@ -2,30 +2,21 @@
 import test_tabs { BrowserTab, css, wait }
 import server/scenarios
 import ../../share/beats { Cue }
-import ../../share/parts { Part }
 import ../films
 import ../main { play }
 import ../samples { bell_scene }
 import ../scenes
 import ../sessions { add_mark, latest, Session, set_music, shot_named }
-import ./reading { figures, open_scene }
+import ./screens { begin_adding, figures, fill_in, Form, press_offline }
 
 with scenarios, test_tabs
-
-fn add_to_door_offline(session: Session) -> BrowserTab {
-  tab = open_scene(session.editor, session)
-  tab.click("Trim Door")
-  tab.type("Add to start", "6")
-  tab.set_network(:offline)
-  tab.click("Save")
-  wait(1s)
-  tab
-}
 
 test "an addition that's on its way can't be canceled or discarded, and the editor is told so" {
   play(() => {
     session = bell_scene()
-    tab = add_to_door_offline(session)
+    tab = begin_adding(session, "Door", "6")
+    press_offline(tab, "Save")
+    wait(1s)
     tab.click("Trim Hall")
     expect not tab.is_visible("Discard it") and not tab.is_visible("Cancel")
     expect tab.is_focused(css(".still-saving")) and tab.value("Shot") == "Door"
@@ -41,8 +32,9 @@ test "an addition that's on its way can't be canceled or discarded, and the edit
 test "once the page has given up on an addition, it can be discarded, and is never saved" {
   play(() => {
     session = bell_scene()
-    tab = add_to_door_offline(session)
-    wait(40s)
+    tab = begin_adding(session, "Door", "6")
+    press_offline(tab, "Save")
+    wait(41s)
     for label in each<List<Str>>(["Cancel"], ["Trim Hall", "Discard it"]) { tab.click(label) }
     tab.set_network(:ok)
     wait(1m)
@@ -54,9 +46,7 @@ test "once the page has given up on an addition, it can be discarded, and is nev
 test "a save that was refused and then canceled isn't saved by a try that arrives later" {
   play(() => {
     session = bell_scene()
-    tab = open_scene(session.editor, session)
-    tab.click("Trim Door")
-    tab.type("Add to start", "12")
+    tab = begin_adding(session, "Door", "12")
     tab.set_network(:late_request(20s))
     tab.click("Save")
     set_music(session, Cue { tempo: 150, tolerance: 3 })
@@ -120,27 +110,7 @@ test "an editor who closes the question about a drop is still told what becomes 
   })
 }
 
-// ## Every form that saves something and has a way out
-
-table Form | part: Part | presses: List<Str>        | field: Str                               | typed: Str | sent_by: List<Str> {
-  trim     | :editor    | ["Trim Door"]             | "Trim from end"                          | "6"        | ["Save"]
-  drop     | :editor    | ["Trim Door"]             | "Trim from end"                          | "6"        | ["Drop from the cut", "Drop it"]
-  paste    | :editor    | ["Paste a list of shots"] | "One on each line, with its frames last" | "Attic 40" | ["Add them"]
-  mark     | :director  | ["Mark a moment"]         | "What happens"                           | "Slam"     | ["Mark it"]
-  change   | :director  | ["Change Key"]            | "At frame"                               | "36"       | ["Save"]
-  delete   | :director  | ["Change Key"]            | "At frame"                               | "36"       | ["Delete", "Delete it"]
-  music    | :composer  | []                        | "Tempo (BPM)"                            | "100"      | ["Save music"]
-  rename   | :editor    | ["The Long Stair", "More for The cellar", "Rename"] | "Scene's name" | "Attic"    | ["Save"]
-  new_film | :editor    | ["Films", "Start a film"] | "Title"                                  | "Attic"    | ["Start"]
-}
-
-fn fill_in(session: Session, form: Form) -> BrowserTab {
-  people = [copy session.editor, copy session.director, copy session.composer]
-  tab = open_scene(people[Int(form.part)], session)
-  for label in form.presses { tab.click(label) }
-  tab.type(form.field, form.typed)
-  tab
-}
+// ## Every form in screens.tests
 
 // Trim on another shot is a way out of the trim form, unless a dialog is in front of it.
 fn offers_way_back(tab: BrowserTab) -> Bool {

@@ -8,8 +8,7 @@ import ../main { play }
 import ../moments
 import ../samples { change, empty_scene, slowed, stair_scene }
 import ../sessions { add_mark, add_shots, losses, mark_named, set_music, trim_shot }
-import ./changes { places }
-import ./reading { figures, landings, open_scene, verdicts }
+import ./screens { change_places, figures, landings, open_scene, open_trim, verdicts }
 
 with scenarios, test_tabs
 
@@ -39,7 +38,7 @@ test "a catch shows its tempo and what it gains, and the composer can pick where
     tab.type("Bend from bar", "1")
     expect outcome(tab)[0] == "Tries 122.55 BPM from bar 1, beat 1, and 120 from bar 4, beat 1."
     tab.click("Keep trying it")
-    expect tab.value("First tempo") == "122.55" and places(tab) == ["Bar 4, beat 1"]
+    expect tab.value("First tempo") == "122.55" and change_places(tab) == ["Bar 4, beat 1"]
     expect landings(tab)[0] == "1.00 after Bar 2, beat 1" and verdicts(tab)[0] == "Hit"
     expect session.plan().cue == Cue {}
     tab.click("Save music")
@@ -67,13 +66,12 @@ test "after a trim, the composer works through the flags" {
   play(() => {
     session = stair_scene()
     set_music(session, slowed())
-    editors = open_scene(session.editor, session)
-    editors.click("Trim Hall")
+    editors = open_trim(session, "Hall")
     editors.type("Trim from end", "5")
     expect editors.texts(css(".impact li")) == ["Loses 2 hits: Slam, Bulb"]
     editors.click("Save")
     tab = open_scene(session.composer, session)
-    expect losses(session) == ["Slam", "Bulb"] and places(tab) == ["Bar 3, beat 1"]
+    expect losses(session) == ["Slam", "Bulb"] and change_places(tab) == ["Bar 3, beat 1"]
     label = each("Bulb", "Slam")
     keep_catch(tab, label)
     tab.click("Save music")
@@ -120,7 +118,7 @@ test "a catch is refused with the reason, and another beginning can still be pic
     tab.click("Revert")
 
     set_music(session, Cue { last_beat: 5 })
-    expect becomes_true(15s, () => places(tab) == ["Bar 2, beat 2"])
+    expect becomes_true(15s, () => change_places(tab) == ["Bar 2, beat 2"])
     tab.click("Catch Slam")
     expect outcome(tab) == ["That would need a tempo below 20."]
       and tab.is_disabled("Keep trying it")

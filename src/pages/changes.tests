@@ -5,8 +5,7 @@ import ../../share/beats { Cue }
 import ../main { play }
 import ../samples { change, slowed, stair_scene }
 import ../sessions { set_music }
-import ./composer { ranked }
-import ./reading { figures, landings, open_scene, verdicts }
+import ./screens { change_places, figures, landings, open_scene, ranked, verdicts }
 
 with scenarios, test_tabs
 
@@ -16,13 +15,11 @@ fn enter_place(tab: BrowserTab, bar: Int, beat: Int) {
   tab.click("Try it")
 }
 
-pub fn add_change(tab: BrowserTab, bar: Int, beat: Int, tempo: Str) {
+fn add_change(tab: BrowserTab, bar: Int, beat: Int, tempo: Str) {
   tab.click("Add a tempo change")
   tab.type("New tempo", tempo)
   enter_place(tab, bar, beat)
 }
-
-pub fn places(tab: BrowserTab) -> List<Text> { tab.texts(css(".change-place")) }
 
 fn expect_refused(tab: BrowserTab, reason: Str) {
   expect tab.has_text(css("dialog"), reason)
@@ -40,7 +37,7 @@ test "a change is tried and then saved, and keeps its count of beats when the me
     tab.click("Save music")
     expect session.plan().cue == slowed() and tab.is_visible("Saved")
     tab.type("Beats in a bar", "3")
-    expect places(tab) == ["Bar 3, beat 3"]
+    expect change_places(tab) == ["Bar 3, beat 3"]
       and tab.texts(css(".offset")).all(it => it == "On the beat")
     tab.click("Save music")
     expect session.plan().cue == Cue { ..slowed(), beats_per_bar: 3 }
@@ -92,7 +89,7 @@ test "changes are listed in order, and each can be altered, moved, removed or re
     set_music(session, slowed())
     tab = open_scene(session.composer, session)
     add_change(tab, 2, 1, "110.5")
-    expect places(tab) == ["Bar 2, beat 1", "Bar 3, beat 1"]
+    expect change_places(tab) == ["Bar 2, beat 1", "Bar 3, beat 1"]
     tab.type("Tempo from bar 3, beat 1", "90")
     expect figures(tab)[2] == "90 to 120 BPM"
     tab.click("Move the change at bar 2, beat 1")
@@ -102,7 +99,7 @@ test "changes are listed in order, and each can be altered, moved, removed or re
     tab.click("Remove the change at bar 3, beat 1")
     expect tab.value("Tempo from bar 5, beat 2") == "110.50"
     tab.click("Revert")
-    expect places(tab) == ["Bar 3, beat 1", "Bar 5, beat 2"]
+    expect change_places(tab) == ["Bar 3, beat 1", "Bar 5, beat 2"]
     tab.click("Remove the change at bar 5, beat 2")
     tab.click("Remove the change at bar 3, beat 1")
     tab.click("Save music")
@@ -145,7 +142,7 @@ test "an end from another screen, before a change that's being tried, is shown a
     tab = open_scene(session.composer, session)
     add_change(tab, 3, 1, "96")
     set_music(session, Cue { last_beat: 6 })
-    expect becomes_true(15s, () => places(tab) == ["Bar 3, beat 1", "Bar 2, beat 3"])
+    expect becomes_true(15s, () => change_places(tab) == ["Bar 3, beat 1", "Bar 2, beat 3"])
     for _ in 0..2 { tab.click("Save music") }
     expect tab.has_text(css("form"), "The end has to be later than every tempo change.")
     expect session.plan().cue == Cue { last_beat: 6 }

@@ -4,15 +4,9 @@ import ../../share/beats { Cue }
 import ../main { play }
 import ../samples { marked_scene, scored_scene }
 import ../sessions { trim_shot }
-import ./reading { figures, open_scene, verdicts }
+import ./screens { figures, open_scene, ranked, verdicts }
 
 with scenarios, test_tabs
-
-pub fn ranked(tab: BrowserTab) -> List<Text> {
-  columns =
-    [".tempo", ".must-count", ".hit-count", ".error"].map(it => tab.texts(css(".ranking {it}")))
-  List.filled_by(columns[0].size, row => columns.map(column => column[row]).join(" | "))
-}
 
 // The moments are at 24, 95, 121 (a must-hit) and 186. Their distances from the beat are:
 // - at 117, 0.62, 3.46, 2.08 and 1.38

@@ -3,7 +3,7 @@ import server/scenarios
 import ../main { play }
 import ../samples { cut_scene, empty_scene, scored_scene }
 import ../sessions { shot_named, trim_shot }
-import ./reading { figures, open_scene, verdicts }
+import ./screens { figures, open_moment, open_scene, verdicts }
 
 with scenarios, test_tabs
 
@@ -81,8 +81,7 @@ test "the director brings a trimmed moment back into the cut, and deletes anothe
   play(() => {
     session = scored_scene()
     trim_shot(session, "Hall", tail: 6)
-    tab = open_scene(session.director, session)
-    tab.click("Change She looks")
+    tab = open_moment(session, "She looks")
     tab.type("At frame", "84")
     tab.click("Save")
     tab.click("Change Door slams")

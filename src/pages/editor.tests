@@ -2,7 +2,7 @@ import test_tabs { BrowserTab, css, wait }
 import server/scenarios
 import ../main { play }
 import ../samples { empty_scene, scored_scene }
-import ./reading { figures, open_scene, verdicts }
+import ./screens { figures, open_scene, open_trim, verdicts }
 
 with scenarios, test_tabs
 
@@ -55,8 +55,7 @@ test "a shot is added once, whatever the network does" {
 test "the editor sees what a trim would lose before saving it, and can back out" {
   play(() => {
     session = scored_scene()
-    tab = open_scene(session.editor, session)
-    tab.click("Trim Hall")
+    tab = open_trim(session, "Hall")
     tab.type("Trim from end", "6")
     expect tab.texts(css(".kept")) == ["Leaves 94 frames in the cut"]
     expect tab.texts(css(".impact li")) == [
@@ -78,8 +77,7 @@ test "the editor sees what a trim would lose before saving it, and can back out"
 test "a trim has to leave a frame, and once it's saved everyone is told what it lost" {
   play(() => {
     session = scored_scene()
-    tab = open_scene(session.editor, session)
-    tab.click("Trim Hall")
+    tab = open_trim(session, "Hall")
     tab.type("Trim from end", "100")
     tab.click("Save")
     expect tab.has_text(css("form"), "Leave at least one frame")
@@ -140,8 +138,7 @@ test "moving a shot takes its moments along" {
 test "a trim that loses a hit comes with the nearest ones that don't" {
   play(() => {
     session = scored_scene()
-    tab = open_scene(session.editor, session)
-    tab.click("Trim Door")
+    tab = open_trim(session, "Door")
     tab.type("Trim from start", "6")
 
     // The slam is one frame after its beat, and may be up to two from one.

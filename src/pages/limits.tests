@@ -8,7 +8,7 @@ import ../main { play }
 import ../moments
 import ../samples { change, empty_scene, scored_scene, slowed, stair_scene }
 import ../sessions { add_mark, add_shots, Session, set_music, trim_shot }
-import ./reading { figures, open_scene }
+import ./screens { figures, open_scene, open_trim }
 
 with scenarios, test_tabs
 
@@ -78,8 +78,7 @@ test "200 moments are ranked and scored through 30 changes as the music and a tr
     tab.click(css("tr:nth-child(1 of :has(.verdict-miss)) .result button"))
     expect tab.has_text(css("dialog"), "over 30 tempo changes")
 
-    editors = open_scene(session.editor, session)
-    editors.click("Trim Shot 0")
+    editors = open_trim(session, "Shot 0")
     for frames in ["5", "6", "7"] {
       editors.type("Trim from end", frames)
       expect editors.has_text(css(".impact"), "Loses")

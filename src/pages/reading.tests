@@ -1,30 +1,17 @@
 // What everyone reads of a scene.
 import csv
 import test_tabs { becomes_true, BrowserTab, css }
-import server/scenarios { TestClient }
+import server/scenarios
 import ../../share/beats { Cue }
 import ../../share/frames { FrameRate }
 import ../../share/shots { Footage }
 import ../invitations { team }
 import ../main { play }
 import ../samples { change, empty_scene, marked_scene, scored_scene, slowed, stair_scene }
-import ../sessions { add_mark, add_shots, Session, set_music, trim_shot }
+import ../sessions { add_mark, add_shots, set_music, trim_shot }
+import ./screens { figures, landings, open_scene, verdicts }
 
 with scenarios, test_tabs
-
-pub fn open_scene(person: TestClient, session: Session) -> BrowserTab {
-  person.open_tab("/films/{session.at.film_id}/scenes/{session.at.scene_id}")
-}
-
-pub fn verdicts(tab: BrowserTab) -> List<Text> { tab.texts(css(".hit-list .verdict")) }
-
-// Each moment's distance and beat, as in "3.00 before Bar 4, beat 1".
-pub fn landings(tab: BrowserTab) -> List<Text> {
-  (offsets, beats) = (tab.texts(css(".offset")), tab.texts(css(".beat")))
-  List.filled_by(offsets.size, i => "{offsets[i]} {beats[i]}")
-}
-
-pub fn figures(tab: BrowserTab) -> List<Text> { tab.texts(css(".scoreboard dd")) }
 
 test "the hit list gives each moment's time, beat, distance and result" {
   play(() => {

@@ -4,7 +4,7 @@ import ../../share/beats { Cue }
 import ../main { play }
 import ../samples { change, scored_scene, slowed, stair_scene }
 import ../sessions { add_to_start, set_music, trim_shot }
-import ./reading { open_scene }
+import ./screens { open_scene }
 
 with scenarios, test_tabs
 

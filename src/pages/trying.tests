@@ -5,7 +5,7 @@ import ../../share/beats { Cue, Hundredths }
 import ../main { play }
 import ../samples { bell_scene, change }
 import ../sessions { Session, set_music }
-import ./reading { figures, open_scene, verdicts }
+import ./screens { figures, open_scene, verdicts }
 
 with scenarios, test_tabs
 

@@ -6,19 +6,13 @@ import ../cut
 import ../main { play }
 import ../samples { bell_scene }
 import ../sessions { add_to_start, mark_named, move_mark, Session, shot_named }
-import ./reading { landings, open_scene }
+import ./screens { landings, open_moment }
 
 with scenarios, test_tabs
 
 // Where Stet asks what to keep.
 const about_shot = ".where > .field-error"
 const about_frame = ".where > div .field-error"
-
-fn open_bulb(session: Session) -> BrowserTab {
-  tab = open_scene(session.director, session)
-  tab.click("Change Bulb")
-  tab
-}
 
 // It waits for the open screen to hear of it.
 fn move_bulb(session: Session, shot: Str, frame: Int) {
@@ -30,7 +24,7 @@ test "a typed frame stays when the moment is moved to another shot, whatever was
   play(() => {
     session = bell_scene()
     add_to_start(session, each("Stairs", "Door"), 12)
-    tab = open_bulb(session)
+    tab = open_moment(session, "Bulb")
     tab.type("At frame", "20")
     move_bulb(session, "Door", 50)
     expect tab.value("At frame") == "20"
@@ -45,7 +39,7 @@ test "a frame that isn't typed, or is given up, is the other screen's number in 
     session = bell_scene()
     added = each(0, 12)
     add_to_start(session, "Stairs", added)
-    tab = open_bulb(session)
+    tab = open_moment(session, "Bulb")
     (choice, is_typed) = (each("Stairs", "Hall"), each(true, false))
     tab.type("In shot", shot_named(session, choice).id)
     if is_typed { tab.type("At frame", "20") }
@@ -63,7 +57,7 @@ test "a frame that isn't typed, or is given up, is the other screen's number in 
 test "a typed frame that the other screen has matched and left isn't held against Use theirs" {
   play(() => {
     session = bell_scene()
-    tab = open_bulb(session)
+    tab = open_moment(session, "Bulb")
     tab.type("At frame", "20")
     for number in [20, 30, 40] { move_bulb(session, "Stairs", number) }
     expect tab.value("At frame") == "20"
@@ -76,7 +70,7 @@ test "the shot and the frame can each be kept or given up, in either order" {
   play(() => {
     session = bell_scene()
     add_to_start(session, each("Stairs", "Door", "Hall"), 12)
-    tab = open_bulb(session)
+    tab = open_moment(session, "Bulb")
     tab.type("In shot", shot_named(session, "Hall").id)
     tab.type("At frame", "20")
     move_bulb(session, "Door", 50)
@@ -98,7 +92,7 @@ test "a moment whose place hasn't been touched follows the other screen's move" 
   play(() => {
     session = bell_scene()
     add_to_start(session, "Stairs", 12)
-    tab = open_bulb(session)
+    tab = open_moment(session, "Bulb")
     if each(true, false) {
       for name in ["Hall", "Stairs"] { tab.type("In shot", shot_named(session, name).id) }
     }
@@ -113,7 +107,7 @@ test "a moment whose place hasn't been touched follows the other screen's move" 
 test "a typed frame stays when its shot is deleted, and goes to the next that's chosen" {
   play(() => {
     session = bell_scene()
-    tab = open_bulb(session)
+    tab = open_moment(session, "Bulb")
     tab.type("In shot", shot_named(session, "Door").id)
     tab.type("At frame", "8")
     add_to_start(session, "Door", 12)
@@ -149,7 +143,7 @@ test "a typed frame only goes up as frames are added to the form's shot, and is 
   play(() => {
     session = bell_scene()
     if added_before is some(shot) { add_to_start(session, shot.title, 4) }
-    tab = open_bulb(session)
+    tab = open_moment(session, "Bulb")
     var number = 4 * typed
     tab.type("At frame", "")
     tab.type("At frame", "{number}")

@@ -2,17 +2,15 @@
 import test_tabs { BrowserTab, css }
 import server/scenarios
 import ../main { play }
-import ../samples { scored_scene }
-import ../sessions { Session }
-import ./reading { figures, open_scene }
+import ../samples { bell_scene, scored_scene }
+import ./screens { figures, fill_in, Form, open_scene, open_trim }
 
 with scenarios, test_tabs
 
 test "the editor's unsaved trim lasts through a look at the music" {
   play(() => {
     session = scored_scene()
-    tab = open_scene(session.editor, session)
-    tab.click("Trim Hall")
+    tab = open_trim(session, "Hall")
     tab.type("Trim from end", "6")
     tab.click("Music")
     tab.click("Shots")
@@ -23,8 +21,7 @@ test "the editor's unsaved trim lasts through a look at the music" {
 test "the tempos are ranked, and can be tried, on a trim that isn't saved" {
   play(() => {
     session = scored_scene()
-    tab = open_scene(session.editor, session)
-    tab.click("Trim Hall")
+    tab = open_trim(session, "Hall")
     tab.type("Trim from end", "6")
     tab.click("Music")
     (best, hits) = (copy tab.texts(css(".tempo"))[0], copy tab.texts(css(".hit-count"))[0])
@@ -39,8 +36,7 @@ test "the tempos are ranked, and can be tried, on a trim that isn't saved" {
 test "the editor is asked before another trim takes the place of one that they've begun" {
   play(() => {
     session = scored_scene()
-    tab = open_scene(session.editor, session)
-    tab.click("Trim Stairs")
+    tab = open_trim(session, "Stairs")
     tab.click("Trim Hall")
     tab.type("Trim from end", each("6", "600"))
     tab.click("Trim Door")
@@ -49,10 +45,10 @@ test "the editor is asked before another trim takes the place of one that they'v
   })
 }
 
-table Entry | opened_by: Str | field: Str {
-  new_shot  | "Shots"        | "Frames"
-  trim      | "Trim Hall"    | "Trim from end"
-  start     | "Music"        | "Start frame"
+table SideForm | opened_by: Str | field: Str {
+  new_shot     | "Shots"        | "Frames"
+  trim         | "Trim Hall"    | "Trim from end"
+  start        | "Music"        | "Start frame"
 }
 
 type Detour = see_history | see_shots | try_tempo | press_trim
@@ -77,56 +73,33 @@ fn take_detour(tab: BrowserTab, detour: Detour, own_tab: Str) {
 }
 
 test "what's typed beside the hit list lasts through anything else that's looked at" (
-  entry: Entry,
+  form: SideForm,
   detours: Detours,
 ) {
   set_time_limit(3m)
   play(() => {
     session = scored_scene()
-    is_composer = entry == :start
+    is_composer = form == :start
     tab = open_scene(if is_composer { session.composer } else { session.editor }, session)
-    tab.click(entry.opened_by)
-    tab.type(entry.field, "6")
+    tab.click(form.opened_by)
+    tab.type(form.field, "6")
     for detour in detours {
       take_detour(tab, detour, if is_composer { "Music" } else { "Shots" })
     }
 
-    expect tab.is_visible(entry.field) and tab.value(entry.field) == "6"
+    expect tab.is_visible(form.field) and tab.value(form.field) == "6"
   })
-}
-
-table Dialog | field: Str {
-  new_film   | "Title"
-  rename     | "Scene's name"
-  paste      | "One on each line, with its frames last"
-  mark       | "What happens"
-  change     | "What happens"
-}
-
-fn open_dialog(session: Session, dialog: Dialog) -> BrowserTab {
-  tab = open_scene(if dialog == :paste { session.editor } else { session.director }, session)
-  presses: List<Str> = match dialog {
-    :new_film => ["Films", "Start a film"]
-    :rename => ["The Long Stair", "More for The cellar", "Rename"]
-    :paste => ["Paste a list of shots"]
-    :mark => ["Mark a moment"]
-    :change => ["Change Key turns"]
-  }
-
-  for label in presses { tab.click(label) }
-  tab
 }
 
 test "a stray click beside a dialog doesn't throw away what's in it" {
   set_time_limit(3m)
   play(() => {
-    dialog = each(Dialog.all)
-    tab = open_dialog(scored_scene(), dialog)
-    tab.type(dialog.field, "Attic 40")
+    form = each<Form>(:new_film, :rename, :paste, :mark, :change, :relabel)
+    tab = fill_in(bell_scene(), form)
     tab.point_at(css("dialog"), -20.0, 20.0)
     tab.pointer_down()
     tab.pointer_up()
-    expect tab.count(css("dialog")) == 1 and tab.value(dialog.field) == "Attic 40"
+    expect tab.count(css("dialog")) == 1 and tab.value(form.field) == form.typed
     tab.press("escape")
     expect tab.count(css("dialog")) == 0
   })

@@ -4,31 +4,15 @@ import server/scenarios
 import ../../share/beats { Cue }
 import ../main { play }
 import ../samples { bell_scene }
-import ../sessions { add_mark, latest, losses, Session, set_music, shot_named }
-import ./reading { landings, open_scene }
+import ../sessions { add_mark, latest, losses, set_music, shot_named }
+import ./screens { begin_adding, landings, open_trim, press_late }
 
 with scenarios, test_tabs
-
-fn open_door(session: Session) -> BrowserTab {
-  tab = open_scene(session.editor, session)
-  tab.click("Trim Door")
-  tab
-}
-
-// The press is held up until `meanwhile` is done.
-fn press_late(tab: BrowserTab, button: Str, meanwhile: fn()) {
-  tab.set_network(:offline)
-  tab.click(button)
-  meanwhile()
-  tab.set_network(:ok)
-  wait(20s)
-}
 
 test "an addition that the composer's new music makes costly is refused, and can be saved again" {
   play(() => {
     session = bell_scene()
-    tab = open_door(session)
-    tab.type("Add to start", "12")
+    tab = begin_adding(session, "Door", "12")
     expect tab.texts(css(".impact li")) == ["Keeps every hit"]
     press_late(tab, "Save", () => set_music(session, Cue { tempo: 150, tolerance: 3 }))
     expect shot_named(session, "Door").kept() == 100 and losses(session).is_empty()
@@ -46,8 +30,7 @@ test "an addition that the composer's new music makes costly is refused, and can
 test "a new meter doesn't hold up an addition" {
   play(() => {
     session = bell_scene()
-    tab = open_door(session)
-    tab.type("Add to start", "12")
+    tab = begin_adding(session, "Door", "12")
     press_late(tab, "Save", () => set_music(session, Cue { beats_per_bar: 3 }))
     expect shot_named(session, "Door").kept() == 112 and tab.count(css("#trim")) == 0
   })
@@ -57,7 +40,7 @@ test "a new moment holds up a trim only if it's a hit that the trim would lose" 
   play(() => {
     session = bell_scene()
     (frame, is_refused) = each((92, true), (8, false), (98, false))
-    tab = open_door(session)
+    tab = open_trim(session, "Door")
     tab.type("Trim from end", "12")
     press_late(tab, "Save", () => add_mark(session, "Slam", "Door", frame))
     expect shot_named(session, "Door").kept() == if is_refused { 100 } else { 88 }
@@ -68,7 +51,7 @@ test "a new moment holds up a trim only if it's a hit that the trim would lose" 
 test "the question about a drop names a hit that's marked while it's open or on its way" {
   play(() => {
     session = bell_scene()
-    tab = open_door(session)
+    tab = open_trim(session, "Door")
     tab.click("Drop from the cut")
     expect tab.has_text(css("dialog"), "That will lose Bulb.")
     if each(true, false) {
@@ -89,7 +72,7 @@ test "the question about a drop names a hit that's marked while it's open or on 
 test "a drop takes a trim that was begun with it, and says nothing of losing that" {
   play(() => {
     session = bell_scene()
-    tab = open_door(session)
+    tab = open_trim(session, "Door")
     tab.type("Trim from end", "7")
     tab.click("Drop from the cut")
     tab.click("Cancel")
