@@ -7,8 +7,8 @@ import ./main { play }
 import ./moments
 import ./samples { bell_scene, scored_scene }
 import ./sessions {
-  add_mark, latest, losses, mark_named, move_mark, save_mark, save_trim, set_music, set_tempo,
-  shot_named, trim_shot,
+  add_mark, add_to_start, latest, losses, mark_named, move_mark, save_mark, save_trim, set_music,
+  set_tempo, shot_named, trim_shot,
 }
 
 with scenarios
@@ -52,6 +52,25 @@ test "a loss is answered by moving or deleting its moment, or by retiming the mu
     expect losses(session) == ["Door slams"]
     set_tempo(session, 121)
     expect losses(session).is_empty()
+  })
+}
+
+test "a new range to rank leaves a hit flagged, and so does making it a must-hit or undoing that" {
+  play(() => {
+    session = bell_scene()
+    add_to_start(session, "Door", 6)
+    set_music(session, Cue { slowest: 100, fastest: 130 })
+    expect latest(session).summary == "set the tempos to rank from 100 to 130 BPM"
+    expect losses(session) == ["Bulb"]
+    saves: List<(Bool, Str)> = [
+      (true, "made “Bulb” a must-hit"),
+      (false, "made “Bulb” no longer a must-hit"),
+    ]
+    for (is_must_hit, summary) in saves {
+      bulb = mark_named(session, "Bulb")
+      save_mark(session, bulb, Spotting { ..bulb.spotting, is_must_hit })
+      expect latest(session).summary == summary and losses(session) == ["Bulb"]
+    }
   })
 }
 

@@ -106,6 +106,22 @@ test "the editor is warned of a shot's own hit, even if its full length comes ou
   })
 }
 
+test "an addition that the full length takes back keeps every hit, and its line says all of that" {
+  play(() => {
+    session = bell_scene()
+    tab = begin_adding(session, "Door", "6")
+    tab.type("Full length", "94")
+    expect preview(tab) == ["Leaves 100 frames in the cut", "Keeps every hit"]
+    tab.click("Save")
+    expect frames(session) == [48, 204, 246]
+    expect latest(session).summary.split_text("; ").list() == [
+      "added 6 frames to the start of “Door”",
+      "trimmed “Door” to 100 frames",
+      "kept the full length of “Door” at 100 frames",
+    ]
+  })
+}
+
 test "the trims that are offered to keep every hit count the frames being added, and keep them" {
   play(() => {
     session = bell_scene()
@@ -161,6 +177,31 @@ test "if no reply ever comes, the form stays open only if its frames weren't add
     expect tab.is_visible("Add to start") == not is_saved
     if not is_saved { tab.click("Save") }
     expect lengths(session) == [100, 112, 200]
+  })
+}
+
+// The page can't tell the other screen's save from its own, turning up late.
+test "of the saves that are in doubt, only an addition closes its form by turning up" {
+  play(() => {
+    session = bell_scene()
+    tab = begin_adding(session, "Door", "12")
+    tab.set_network(:lost_request(1000))
+    tab.click("Save")
+    wait(90s)
+    tab.type("Add to start", "0")
+    tab.type("Trim from end", "5")
+    tab.click("Save")
+    wait(90s)
+    tab.set_network(:ok)
+    is_addition = each(true, false)
+    if is_addition {
+      add_to_start(session, "Door", 12)
+    } else {
+      trim_shot(session, "Door", tail: 5)
+    }
+
+    wait(1m)
+    expect tab.is_visible("Add to start") == not is_addition
   })
 }
 

@@ -1,9 +1,9 @@
 import test_tabs { css, wait }
 import server/scenarios
 import ../main { play }
-import ../samples { cut_scene, empty_scene, scored_scene }
-import ../sessions { shot_named, trim_shot }
-import ./screens { figures, open_moment, open_scene, verdicts }
+import ../samples { bell_scene, cut_scene, empty_scene, scored_scene }
+import ../sessions { latest, set_dropped, shot_named, trim_shot }
+import ./screens { figures, landings, open_moment, open_scene, verdicts }
 
 with scenarios, test_tabs
 
@@ -74,6 +74,24 @@ test "a moment that's trimmed away while it's being marked is refused, with the 
     wait(10s)
     expect tab.is_visible("Only frames 0 to 93 of “Hall” are in the cut.")
     expect tab.value("What happens") == "She looks" and session.plan().marks.is_empty()
+  })
+}
+
+test "a typed frame lasts while its shot is dropped, and is saved once that's put back" {
+  play(() => {
+    session = bell_scene()
+    tab = open_moment(session, "Bulb")
+    tab.type("At frame", "16")
+    set_dropped(session, "Stairs", true)
+    wait(5s)
+    tab.click("Save")
+    expect tab.is_visible("The editor has dropped “Stairs” from the cut.")
+    expect tab.value("At frame") == "16"
+    set_dropped(session, "Stairs", false)
+    wait(5s)
+    tab.click("Save")
+    expect landings(tab)[1] == "On the beat Bar 5, beat 3"
+    expect latest(session).summary == "moved “Bulb” to frame 16 of “Stairs”"
   })
 }
 

@@ -1,8 +1,8 @@
 import test_tabs { BrowserTab, css, wait }
 import server/scenarios
 import ../main { play }
-import ../samples { empty_scene, scored_scene }
-import ./screens { figures, open_scene, open_trim, verdicts }
+import ../samples { bell_scene, empty_scene, scored_scene }
+import ./screens { figures, landings, open_scene, open_trim, verdicts }
 
 with scenarios, test_tabs
 
@@ -132,6 +132,28 @@ test "moving a shot takes its moments along" {
     expect tab.texts(css(".moment-label"))
       == ["Door slams", "Key turns", "She looks", "Bulb bursts"]
     expect tab.texts(css(".scene-frame")) == ["Frame 21", "Frame 84", "Frame 155", "Frame 186"]
+  })
+}
+
+test "each lost hit is listed under the change that lost it" {
+  play(() => {
+    session = bell_scene()
+    tab = open_scene(session.editor, session)
+    tab.press_in("Move Hall", "space")
+    tab.press("down")
+    tab.press("space")
+    expect landings(tab)[0] == "4.00 after Bar 4, beat 1"
+    tab.click("Trim Stairs")
+    tab.type("Trim from start", "5")
+    tab.click("Save")
+    expect figures(tab)[0] == "1 of 2"
+    expect tab.texts(css(".losses :is(strong, p, .badge)")) == [
+      "2 hits lost to the cut",
+      "Eve moved “Hall”, which lost:",
+      "Key",
+      "Eve trimmed “Stairs” from 200 to 195 frames; left 5 off the start, which lost:",
+      "Bulb (trimmed away)",
+    ]
   })
 }
 

@@ -1,6 +1,6 @@
 // What everyone reads of a scene.
 import csv
-import test_tabs { becomes_true, BrowserTab, css }
+import test_tabs { becomes_true, BrowserTab, css, wait }
 import server/scenarios
 import ../../share/beats { Cue }
 import ../../share/frames { FrameRate }
@@ -8,7 +8,7 @@ import ../../share/shots { Footage }
 import ../invitations { team }
 import ../main { play }
 import ../samples { change, empty_scene, marked_scene, scored_scene, slowed, stair_scene }
-import ../sessions { add_mark, add_shots, set_music, trim_shot }
+import ../sessions { add_mark, add_shots, latest, set_music, trim_shot }
 import ./screens { figures, landings, open_scene, verdicts }
 
 with scenarios, test_tabs
@@ -56,6 +56,33 @@ test "nothing is scored until there's music" {
     tab = open_scene(session.director, session)
     expect verdicts(tab) == List.filled(4, Text("No music yet"))
     expect figures(tab) == ["00:00:10:00"]
+  })
+}
+
+// What a film's page says of each scene, once it has heard of the latest change.
+fn progress(tab: BrowserTab) -> List<Text> {
+  wait(5s)
+  tab.texts(css(".scenes small"))
+}
+
+test "a film's page says whose turn it is on a scene, and then how well its music fits" {
+  play(() => {
+    session = empty_scene()
+    tab = session.editor.open_tab("/films/{session.at.film_id}")
+    expect progress(tab) == ["Waiting for the editor's shots"]
+    add_shots(session, [
+      Footage { name: "Hall", length: 100 },
+      Footage { name: "Door", length: 100 },
+      Footage { name: "Stairs", length: 200 },
+    ])
+    expect latest(session).summary == "added 3 shots"
+    expect progress(tab) == ["00:00:16:16 · Waiting for the director's moments"]
+    add_mark(session, "Key", "Hall", 48)
+    add_mark(session, "Bulb", "Stairs", 4)
+    add_mark(session, "Bell", "Stairs", 46)
+    expect progress(tab) == ["00:00:16:16 · Waiting for the composer's music"]
+    set_music(session, Cue {})
+    expect progress(tab) == ["00:00:16:16 · 2 of 3 hit at 120 BPM"]
   })
 }
 

@@ -66,6 +66,18 @@ test "a typed frame that the other screen has matched and left isn't held agains
   })
 }
 
+test "a frame that's typed as it was saved stays when the other screen moves it, and is asked about" {
+  play(() => {
+    session = bell_scene()
+    tab = open_moment(session, "Bulb")
+    for text in ["", "4"] { tab.type("At frame", text) }
+    move_bulb(session, "Stairs", 30)
+    expect tab.value("At frame") == "4"
+    tab.click("Save")
+    expect tab.texts(css("{about_frame} button")) == ["Keep mine", "Use theirs"]
+  })
+}
+
 test "the shot and the frame can each be kept or given up, in either order" {
   play(() => {
     session = bell_scene()

@@ -5,7 +5,7 @@ import ../../share/beats { Cue }
 import ../main { play }
 import ../samples { bell_scene }
 import ../sessions { add_mark, latest, losses, set_music, shot_named }
-import ./screens { begin_adding, landings, open_trim, press_late }
+import ./screens { begin_adding, landings, open_trim, press_late, verdicts }
 
 with scenarios, test_tabs
 
@@ -80,5 +80,36 @@ test "a drop takes a trim that was begun with it, and says nothing of losing tha
     tab.click("Drop from the cut")
     tab.click("Drop it")
     expect shot_named(session, "Door").is_dropped and tab.texts(css("#notices")).join("") == ""
+  })
+}
+
+test "an addition that's refused names just the hit that wasn't shown, and another can be saved" {
+  play(() => {
+    session = bell_scene()
+    tab = begin_adding(session, "Door", "6")
+    expect tab.is_visible("Loses 1 hit: Bulb")
+    press_late(tab, "Save", () => add_mark(session, "Step", "Stairs", 16))
+    expect tab.is_visible("Loses 2 hits: Bulb, Step")
+    expect tab.texts(css("#trim .form-error"))
+      == ["That wasn't saved, because it would now lose Step. You can still go ahead."]
+    tab.type("Add to start", "12")
+    expect tab.texts(css(".impact li")) == ["Keeps every hit"]
+    tab.click("Save")
+    expect shot_named(session, "Door").kept() == 112 and losses(session).is_empty()
+  })
+}
+
+test "a drop leaves out an unsaved addition, and putting the shot back flags a hit with no question" {
+  play(() => {
+    session = bell_scene()
+    tab = begin_adding(session, "Door", "6")
+    for label in ["Drop from the cut", "Drop it"] { tab.click(label) }
+    expect verdicts(tab) == ["Hit", "Lost", "Hit"]
+    expect landings(tab)[1..] == ["4.00 before Bar 3, beat 2", "2.00 after Bar 4, beat 1"]
+    tab.click("Put back Door")
+    expect tab.count(css("dialog")) == 0 and session.plan().length() == 400
+    line = latest(session)
+    expect line.summary == "put back “Door”" and line.lost == ["Bell"] and line.gained == ["Bulb"]
+    expect losses(session) == ["Bell"]
   })
 }
