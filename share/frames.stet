@@ -1,4 +1,4 @@
-// Frame rates, and how a number of frames is written as a time.
+// Frame rates, and how a number of frames is written, in words or as a time.
 
 // A rate is `frames` in every `seconds`. The NTSC rates aren't whole numbers, and rounding 23.976
 // to 24 would put the music a frame out in under a minute.
@@ -23,6 +23,8 @@ pub fn FrameRate.timecode(self, frame: Int) -> Text {
   sign = if frame < 0 { "−" } else { "" }
   "{sign}{parts.map(part => part.zero_pad(2)).join(":")}"
 }
+
+pub fn frames_text(count: Int) -> Text { count.with_noun("frame", "frames") }
 
 // The timing's claims take these numbers on trust, so each is compared with the label that's shown.
 test "each rate is as fast as its label says" {

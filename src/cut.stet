@@ -10,6 +10,7 @@ import ./history
 import ./row_rules { are_in_shots }
 import ./scenes { SceneId }
 import ./state { State }
+import ./wording
 
 spec fn may_cut(db: State, tx: Tx, at: SceneId) -> Bool {
   db.part_of(at.film_id, tx.user_id) == :editor and db.saved_scene(at.key()) is not none
@@ -88,8 +89,7 @@ export mutation add(edit db: State, edit tx: Tx, at: SceneId, added: List<Footag
     plan.shots.push(Shot { id: tx.new_id(), footage })
   }
 
-  what = if added is [only] { "“{only.name}”" } else { "{added.size} shots" }
-  save(edit db, edit tx, at, plan, "added {what}")
+  save(edit db, edit tx, at, plan, wording.shots_added(added))
 }
 
 // `warned_of` has the ids of the hits that the editor was shown it would lose.
@@ -145,49 +145,8 @@ export mutation trim(
   plan.shots[index] = shot
   prove plan.shots == was.with_item_at(index, shot)
   check_warned(db, tx, at, plan.shots, warned_of)
-  save(edit db, edit tx, at, plan, describe(earlier, shot))
+  save(edit db, edit tx, at, plan, wording.shot_changed(earlier, shot))
   shot.trim()
-}
-
-fn describe(was: Shot, now: Shot) -> Text {
-  (before, after, added) = (was.footage, now.footage, now.added - was.added)
-  var deeds = List<Text>()
-  if added > 0 {
-    deeds.push("added {added.with_noun("frame", "frames")} to the start of “{after.name}”")
-  }
-
-  if describe_kept(before, after, added) is some(deed) { deeds.push(deed) }
-  if after.length != before.length + added { deeds.push(describe_full_length(before, after)) }
-
-  // The usual save only changes Trim from end, and its two lengths say all there is to say.
-  is_end_alone = added == 0 and (after.length, after.head) == (before.length, before.head)
-  if not is_end_alone and describe_trims(before, after) is some(deed) { deeds.push(deed) }
-  if after.name != before.name { deeds.push("renamed “{before.name}” to “{after.name}”") }
-  deeds.join("; ")
-}
-
-// What became of the frames in the cut, besides those that were added. The length in between was
-// never saved, so after an addition there's no "from".
-fn describe_kept(was: Footage, now: Footage, added: Int) -> Text? {
-  from = if added == 0 { "from {was.kept().with_commas()} " } else { "" }
-  lengths = "{from}to {now.kept().with_noun("frame", "frames")}"
-  if now.kept() < was.kept() + added { return "trimmed “{now.name}” {lengths}" }
-  if now.kept() > was.kept() + added { return "lengthened “{now.name}” {lengths}" }
-  if now.head == was.head { return none }
-  "slipped “{now.name}” to begin at its frame {now.head.with_commas()}"
-}
-
-fn describe_full_length(was: Footage, now: Footage) -> Text {
-  length = now.length.with_noun("frame", "frames")
-  if now.length == was.length { return "kept the full length of “{now.name}” at {length}" }
-  "changed the full length of “{now.name}” from {was.length.with_commas()} to {length}"
-}
-
-fn describe_trims(was: Footage, now: Footage) -> Text? {
-  var trims = List<Text>()
-  if now.head != was.head { trims.push("{now.head.with_commas()} off the start") }
-  if now.tail != was.tail { trims.push("{now.tail.with_commas()} off the end") }
-  if trims.is_empty() { none } else { "left {trims.join(" and ")}" }
 }
 
 // Puts a shot just before `next_id`, or else last.
@@ -204,7 +163,7 @@ export mutation move(edit db: State, edit tx: Tx, at: SceneId, id: Text, next_id
     shots.moved(plan.shots, id, next_id) else fail calls.not_found("That shot has been deleted.")
   if reordered == plan.shots { return }
   plan.shots = reordered
-  save(edit db, edit tx, at, plan, "moved “{name}”")
+  save(edit db, edit tx, at, plan, wording.shot_moved(name))
 }
 
 // A shot that's dropped keeps its place and its moments, in case it's put back. `warned_of` is as
@@ -238,8 +197,7 @@ export mutation set_dropped(
   index = find(plan, id)
   plan.shots[index].is_dropped = is_dropped
   if is_dropped { check_warned(db, tx, at, plan.shots, warned_of) }
-  verb = if is_dropped { "dropped" } else { "put back" }
-  save(edit db, edit tx, at, plan, "{verb} “{plan.shots[index].footage.name}”")
+  save(edit db, edit tx, at, plan, wording.shot_dropped_or_put_back(plan.shots[index]))
 }
 
 // allow(mass-assignment): the shot that was seen is only compared.
@@ -264,5 +222,5 @@ export mutation delete(edit db: State, edit tx: Tx, at: SceneId, seen: Seen<Shot
     )
   }
 
-  save(edit db, edit tx, at, plan, "deleted “{shot.footage.name}”")
+  save(edit db, edit tx, at, plan, wording.deleted(shot.footage.name))
 }

@@ -10,8 +10,7 @@ import ./account
 import ./scenes { SceneId }
 import ./state { Entry, Loss, State }
 
-// Every mutation of a part calls this just before it saves `after`. `summary` follows the person's
-// name, as in "added 3 shots".
+// Every mutation of a part calls this just before it saves `after`. `summary` is from wording.stet.
 pub fn record(edit db: State, edit tx: Tx, at: SceneId, after: Plan, summary: Str) {
   crew = access.writer(db, tx, at.film_id)
   before = access.plan(db, crew, at.scene_id)

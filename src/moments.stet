@@ -9,6 +9,7 @@ import ./access
 import ./history
 import ./scenes { SceneId }
 import ./state { State }
+import ./wording
 
 spec fn may_mark(db: State, tx: Tx, at: SceneId) -> Bool {
   db.part_of(at.film_id, tx.user_id) == :director and db.saved_scene(at.key()) is not none
@@ -68,7 +69,7 @@ export mutation add(edit db: State, edit tx: Tx, at: SceneId, spotting: Spotting
   }
 
   plan.marks.push(Mark { id: tx.new_id(), spotting })
-  save(edit db, edit tx, at, plan, "marked “{spotting.label}”")
+  save(edit db, edit tx, at, plan, wording.moment_marked(spotting.label))
 }
 
 // A moment that has been trimmed away can still be renamed where it is.
@@ -95,27 +96,10 @@ export mutation change(
   index = find(plan, id)
   spotting = change.over(plan.marks[index].spotting)
   if not spotting.is_same_place(plan.marks[index].spotting) { check_in_cut(plan, spotting) }
-  summary = describe(plan, plan.marks[index].spotting, spotting)
+  summary = wording.moment_changed(plan, plan.marks[index].spotting, spotting)
   plan.marks[index].spotting = spotting
   save(edit db, edit tx, at, plan, summary)
   spotting
-}
-
-fn describe(plan: Plan, was: Spotting, now: Spotting) -> Text {
-  var deeds = List<Text>()
-  if not now.is_same_place(was) {
-    shot = plan.shot(now.shot_id) else panic("a moment is only moved into the cut")
-    frame = shot.number_of(now.original_frame)
-    deeds.push("moved “{now.label}” to frame {frame} of “{shot.footage.name}”")
-  }
-
-  if now.label != was.label { deeds.push("renamed “{was.label}” to “{now.label}”") }
-  if now.is_must_hit != was.is_must_hit {
-    kind = if now.is_must_hit { "a must-hit" } else { "no longer a must-hit" }
-    deeds.push("made “{now.label}” {kind}")
-  }
-
-  deeds.join("; ")
 }
 
 // allow(mass-assignment): the moment that was seen is only compared.
@@ -130,5 +114,5 @@ export mutation delete(edit db: State, edit tx: Tx, at: SceneId, seen: Seen<Mark
   var plan = open(db, tx, at)
   mark = plan.marks.remove(find(plan, seen.value.id))
   seen.check_unchanged(mark)
-  save(edit db, edit tx, at, plan, "deleted “{mark.spotting.label}”")
+  save(edit db, edit tx, at, plan, wording.deleted(mark.spotting.label))
 }

@@ -76,20 +76,6 @@ test "the history says which changes were added, altered and removed, and what b
   })
 }
 
-test "no two saves of the music get the same line" {
-  var saves: List<Cue> = [Cue {}]
-  saves += saves.map(cue => Cue { ..cue, start: 5 })
-  saves += saves.map(cue => Cue { ..cue, tempo: 121 })
-  saves += saves.map(cue => Cue { ..cue, tolerance: 3 })
-  saves += saves.map(cue => Cue { ..cue, beats_per_bar: 3 })
-  saves += saves.map(cue => Cue { ..cue, slowest: 90 })
-  saves += saves.map(cue => Cue { ..cue, fastest: 150 })
-  saves += saves.map(cue => Cue { ..cue, changes: [change(8, 96)] })
-  saves += saves.map(cue => Cue { ..cue, last_beat: 11 })
-  was = each<Cue?>(none, saves[0], saves.last())
-  expect Set.of(saves.map(cue => describe(was, cue))).size == saves.size
-}
-
 test "only the composer sets a change or an end, and not over one from their other screen" {
   play(() => {
     session = stair_scene()

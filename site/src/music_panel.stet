@@ -4,6 +4,7 @@ import calls { Edit }
 import editing { Draft }
 import ../../share/advice
 import ../../share/beats { Cue, SceneFrame, tempo_text, TempoChange, WholeTempo }
+import ../../share/frames { frames_text }
 import ../../share/plan { Plan }
 import ../../share/ranking
 import ../../src/music
@@ -12,7 +13,7 @@ import ./catch_dialog { CatchDialog }
 import ./change_list { ChangeList, PlaceDialog, Placing }
 import ./layout { Empty, Field }
 import ./ranking_table { RankingTable, section_in }
-import ./readings { frames_text, tempos_text }
+import ./readings { tempos_text }
 import ./saving { form_saves, StillSaving }
 import ./trial { Impact, Trying }
 

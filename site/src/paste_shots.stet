@@ -1,11 +1,11 @@
 // Entering a whole scene's shots at once, as from a spreadsheet.
 import calls
 import widgets/dialog
+import ../../share/frames { frames_text }
 import ../../share/shots { Footage, Length }
 import ../../share/words { Title }
 import ../../src/cut
 import ../../src/scenes { SceneId }
-import ./readings { frames_text }
 import ./saving { CancelButton, form_saves, StillSaving }
 
 // Each line is a length, after a name if it has one. `count` is how many shots there are already.

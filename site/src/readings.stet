@@ -117,5 +117,3 @@ pub fn offset_text(offset: Hundredths) -> Text {
   if offset == 0 { return "On the beat" }
   if offset < 0 { "{offset.abs()} before" } else { "{offset} after" }
 }
-
-pub fn frames_text(count: Int) -> Text { count.with_noun("frame", "frames") }

@@ -1,7 +1,8 @@
 // A scene's figures at a glance.
+import ../../share/frames { frames_text }
 import ../../share/plan { Plan }
 import ../../share/ranking
-import ./readings { frames_text, tempos_text }
+import ./readings { tempos_text }
 
 pub view Scoreboard(plan: Plan) {
   live targets = plan.targets()

@@ -4,13 +4,13 @@ import editing { Draft }
 import form_state
 import widgets/dialog
 import ../../share/advice
+import ../../share/frames { frames_text }
 import ../../share/plan { lost_hits, names_of, Plan }
 import ../../share/shots { Footage, Length, Shot, Trim }
 import ../../share/words { Title }
 import ../../src/cut
 import ../../src/scenes { SceneId }
 import ./layout { Field }
-import ./readings { frames_text }
 import ./saving { CancelButton, form_saves, StillSaving }
 import ./trial { Impact, Trying }
 

@@ -3,6 +3,7 @@ import calls
 import form_state
 import extra/sortable { Sortable }
 import widgets/dialog
+import ../../share/frames { frames_text }
 import ../../share/plan { Plan }
 import ../../share/shots
 import ../../share/shots { Footage, Shot }
@@ -10,7 +11,6 @@ import ../../src/cut
 import ../../src/scenes { SceneId }
 import ./layout { Empty }
 import ./paste_shots { PasteShots }
-import ./readings { frames_text }
 import ./saving { form_saves }
 import ./shot_forms { AddShot, TrimForm }
 
