@@ -48,15 +48,6 @@ pub data Cue {
 pub Cue is Json
 pub TempoChange is Json
 
-// The settings that decide what's a hit, apart from the changes and the end.
-pub fn Cue.timing(self) -> (Int, Tempo, Int) { (@start, @tempo, @tolerance) }
-
-// Where the music has a change or an end, the first tempo counts as one of its changes.
-pub fn Cue.touches_change_or_end(self, was: Cue) -> Bool {
-  has_either = not @changes.is_empty() or @last_beat is not none
-  @changes != was.changes or @last_beat != was.last_beat or (has_either and @tempo != was.tempo)
-}
-
 pub fn Cue.change_at(self, beat: Int) -> TempoChange? {
   @changes.first_where(change => change.beat == beat)
 }

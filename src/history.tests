@@ -7,8 +7,8 @@ import ./main { play }
 import ./moments
 import ./samples { bell_scene, scored_scene }
 import ./sessions {
-  add_mark, add_to_start, latest, losses, mark_named, move_mark, save_mark, save_trim, set_music,
-  set_tempo, shot_named, trim_shot,
+  add_mark, latest, losses, mark_named, move_mark, save_mark, save_trim, set_music, shot_named,
+  trim_shot,
 }
 
 with scenarios
@@ -23,54 +23,6 @@ test "a trim's lost and gained hits are recorded, and last through a restart" {
     expect "{change.writer.name} {change.summary}" == "Eve trimmed “Hall” from 100 to 94 frames"
     expect change.lost == ["She looks", "Door slams"] and change.gained == ["Bulb bursts"]
     expect losses(session) == ["She looks", "Door slams"]
-  })
-}
-
-test "losses add up over trims, and each ends when its hit comes back" {
-  play(() => {
-    session = scored_scene()
-    trim_shot(session, "Door", head: 4)
-    expect losses(session) == ["Door slams"]
-    trim_shot(session, "Stairs", head: 1, tail: 60)
-    expect losses(session) == ["Door slams", "Bulb bursts"]
-    trim_shot(session, "Door", head: 1)
-    expect losses(session) == ["Bulb bursts"]
-  })
-}
-
-test "a loss is answered by moving or deleting its moment, or by retiming the music" {
-  play(() => {
-    session = scored_scene()
-    trim_shot(session, "Hall", head: 5)
-    (turns, looks) = (mark_named(session, "Key turns"), mark_named(session, "She looks"))
-    save_mark(session, turns, Spotting { ..turns.spotting, label: "Key" })
-    set_music(session, Cue { slowest: 60 })
-    expect losses(session) == ["Key", "She looks", "Door slams"]
-
-    move_mark(session, "Key", "Hall", 23)
-    session.director.send(Server.moments.delete(session.at, Seen.of(looks)))
-    expect losses(session) == ["Door slams"]
-    set_tempo(session, 121)
-    expect losses(session).is_empty()
-  })
-}
-
-test "a new range to rank leaves a hit flagged, and so does making it a must-hit or undoing that" {
-  play(() => {
-    session = bell_scene()
-    add_to_start(session, "Door", 6)
-    set_music(session, Cue { slowest: 100, fastest: 130 })
-    expect latest(session).summary == "set the tempos to rank from 100 to 130 BPM"
-    expect losses(session) == ["Bulb"]
-    saves: List<(Bool, Str)> = [
-      (true, "made “Bulb” a must-hit"),
-      (false, "made “Bulb” no longer a must-hit"),
-    ]
-    for (is_must_hit, summary) in saves {
-      bulb = mark_named(session, "Bulb")
-      save_mark(session, bulb, Spotting { ..bulb.spotting, is_must_hit })
-      expect latest(session).summary == summary and losses(session) == ["Bulb"]
-    }
   })
 }
 
@@ -106,16 +58,6 @@ test "marking a moment on a beat gains no hit, and deleting it loses none" {
     expect latest(session).summary == "marked “Step”" and latest(session).gained.is_empty()
     session.director.send(Server.moments.delete(session.at, Seen.of(mark_named(session, "Step"))))
     expect latest(session).summary == "deleted “Step”" and latest(session).lost.is_empty()
-  })
-}
-
-test "moving a moment to the same frame of another shot answers its loss" {
-  play(() => {
-    session = scored_scene()
-    trim_shot(session, "Door", head: 4)
-    move_mark(session, "Door slams", "Hall", 21)
-    expect latest(session).summary == "moved “Door slams” to frame 21 of “Hall”"
-      and losses(session).is_empty()
   })
 }
 

@@ -2,7 +2,7 @@ import server/scenarios { kill, start }
 import ../share/beats { Tempo, TempoChange }
 import ./main { play }
 import ./samples { change, marked_scene, slowed, stair_scene }
-import ./sessions { latest, losses, set_music, set_tempo, trim_shot }
+import ./sessions { latest, losses, set_music, set_tempo }
 
 with scenarios
 
@@ -90,42 +90,6 @@ test "only the composer sets a change or an end, and not over one from their oth
     stale = Edit.of(Cue {}, Cue { changes: [change(4, 100)] })
     expect session.composer.send(Server.music.set(session.at, stale)) fails _
     expect session.plan().cue == slowed()
-  })
-}
-
-test "a save that touches a change or the end clears only the flags of hits that it wins back" {
-  play(() => {
-    session = stair_scene()
-    set_music(session, slowed())
-    trim_shot(session, "Hall", tail: 5)
-    expect losses(session) == ["Slam", "Bulb"] and session.plan().cue == slowed()
-    set_music(session, Cue { ..slowed(), last_beat: 40, tolerance: 1 })
-    expect losses(session) == ["Slam", "Bulb"]
-    bent = Cue { changes: [change(8, 100.8), change(15, 96)] }
-    set_music(session, bent)
-    expect losses(session) == ["Slam"]
-
-    // One that touches neither answers them all, as it does with no changes.
-    set_music(session, Cue { ..bent, tolerance: 1 })
-    expect losses(session).is_empty()
-  })
-}
-
-test "where there's a change or an end, a new first tempo clears only the flags that it wins back" {
-  play(() => {
-    session = stair_scene()
-    cue = each(Cue { start: -3, changes: [change(40, 96)] }, Cue { start: -3, last_beat: 40 })
-    set_music(session, cue)
-    trim_shot(session, "Hall", tail: 5)
-    expect losses(session) == ["Slam", "Bulb"]
-    set_music(session, Cue { ..cue, tempo: 120.5, tolerance: 1 })
-    expect losses(session) == ["Slam", "Bulb"]
-
-    // Bulb is at 196, and its beat is now at 196.17. Slam is at 136, and its beat at 137.59.
-    set_music(session, Cue { ..cue, tempo: 122.91, tolerance: 1 })
-    expect losses(session) == ["Slam"]
-    set_music(session, Cue { ..cue, tempo: 122.91, tolerance: 1, start: -2 })
-    expect losses(session).is_empty()
   })
 }
 

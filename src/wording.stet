@@ -101,7 +101,10 @@ pub fn music_changed(was: Cue?, now: Cue) -> Text {
 }
 
 fn timing(was: Cue?, now: Cue) -> Text? {
-  if was?.timing() == now.timing() { return none }
+  if (was?.start, was?.tempo, was?.tolerance) == (now.start, now.tempo, now.tolerance) {
+    return none
+  }
+
   verb = if now.changes.is_empty() { "set the music to" } else { "set the music to begin at" }
   "{verb} {tempo_text(now.tempo)} BPM from frame {now.start}, within {frames_text(now.tolerance)}"
 }
