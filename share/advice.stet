@@ -12,8 +12,8 @@ pub fn trim_at(footage: Footage, end: End) -> Int {
   if end == :start { footage.head } else { footage.tail }
 }
 
-// Returns none if that wouldn't leave a frame.
-pub fn with_trim(footage: Footage, end: End, frames: Int) -> Footage? {
+// Gives one end another trim. Returns none if that wouldn't leave a frame.
+fn retrimmed(footage: Footage, end: End, frames: Int) -> Footage? {
   (head, tail) = if end == :start {
     (frames, Int(footage.tail))
   } else {
@@ -46,7 +46,7 @@ fn nearest_safe_trim(plan: Plan, shot: Shot, wanted: Shot, end: End, direction: 
 
   for distance in 1..=trim_reach {
     footage =
-      try with_trim(wanted.footage, end, trim_at(wanted.footage, end) + direction * distance)
+      try retrimmed(wanted.footage, end, trim_at(wanted.footage, end) + direction * distance)
     tried = Shot { ..wanted, footage }
     if (tried.first_shown(), tried.kept()) == (shot.first_shown(), shot.kept()) { return none }
     if lost_hits(plan, plan.with_shot(tried)).is_empty() { return footage }

@@ -62,7 +62,7 @@ test "the tempo's halves round up, and it may be 20 or 300" {
   expect bend(:fps_24, Cue { tempo: 290, tolerance: 0 }, [], 24).tempo == 300
 }
 
-// The ticket's rules, over beats that are counted out. It's none if the catch is refused.
+// A catch as NOTES.md has it, over beats that are counted out. It's none if the catch is refused.
 fn plain_catch(rate: FrameRate, cue: Cue, frames: [Int], frame: Int, back: Int?) -> Cue? {
   counted = count_out(rate, cue)
   miss = counted.landing(frame, cue.tolerance)

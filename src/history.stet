@@ -40,7 +40,8 @@ fn labels_in(plan: Plan, marks: [Mark]) -> List<Text> {
   marks.map(mark => (plan.mark(mark.id) else mark).spotting.label)
 }
 
-pub data Change {
+// A line as the page gets it. It's saved as an Entry.
+pub data Line {
   key id: Text,
   time: Moment,
   writer: Person,
@@ -51,11 +52,11 @@ pub data Change {
 }
 
 // `older` is the cursor for the next page, if there is one.
-pub data Changes { newest_first: List<Change>, older: Text? }
+pub data Lines { newest_first: List<Line>, older: Text? }
 
 const page_size = 20
 
-export query page(user: User, db: State, at: SceneId, cursor: Text) -> Changes {
+export query page(user: User, db: State, at: SceneId, cursor: Text) -> Lines {
   claim if succeeds {
     every line in result.newest_first {
       db.saved_entry((at.film_id, at.scene_id, line.id)) is some(entry)
@@ -71,8 +72,8 @@ export query page(user: User, db: State, at: SceneId, cursor: Text) -> Changes {
 
   newest_first = found.items.map(((id, entry)) => {
     Entry { time, user_id, part, summary, lost, gained } = entry
-    Change { id, time, writer: access.person(db, crew, user_id), part, summary, lost, gained }
+    Line { id, time, writer: access.person(db, crew, user_id), part, summary, lost, gained }
   })
 
-  Changes { newest_first, older: found.next }
+  Lines { newest_first, older: found.next }
 }

@@ -19,9 +19,9 @@ test "a trim's lost and gained hits are recorded, and last through a restart" {
     trim_shot(session, "Hall", tail: 6)
     kill()
     start([])
-    change = latest(session)
-    expect "{change.writer.name} {change.summary}" == "Eve trimmed “Hall” from 100 to 94 frames"
-    expect change.lost == ["She looks", "Door slams"] and change.gained == ["Bulb bursts"]
+    line = latest(session)
+    expect "{line.writer.name} {line.summary}" == "Eve trimmed “Hall” from 100 to 94 frames"
+    expect line.lost == ["She looks", "Door slams"] and line.gained == ["Bulb bursts"]
     expect losses(session) == ["She looks", "Door slams"]
   })
 }

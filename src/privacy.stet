@@ -14,7 +14,7 @@ import ./cut
 import ./films
 import ./films { ShownFilm }
 import ./history
-import ./history { Changes }
+import ./history { Lines }
 import ./invitations
 import ./invitations { Offer }
 import ./leaving
@@ -121,7 +121,7 @@ type Answer =
   | films(List<ShownFilm>)
   | film(ShownFilm)
   | scene(ShownScene)
-  | history(Changes)
+  | history(Lines)
   | offers(List<Offer>)
   | refused(CallError)
   | failed(error.Error)

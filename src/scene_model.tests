@@ -213,12 +213,12 @@ fn expect_scene(session: Session, model: Model) {
     == labels(model.flagged)
 }
 
-fn expect_line(line: history.Change, before: Model, after: Model) {
+fn expect_line(line: history.Line, before: Model, after: Model) {
   expect line.lost == labels(lost_between(before, after))
   expect line.gained == labels(lost_between(after, before))
 }
 
-fn lines(session: Session) -> List<history.Change> {
+fn lines(session: Session) -> List<history.Line> {
   session.editor.send(Server.history.page(session.at, "")).newest_first
 }
 

@@ -6,7 +6,7 @@ import ../share/beats { Cue, Tempo }
 import ../share/plan { Mark, Plan, Spotting }
 import ../share/shots { Footage, Shot, Trim }
 import ./cut
-import ./history { Change }
+import ./history { Line }
 import ./moments
 import ./music
 import ./scenes { SceneId }
@@ -34,7 +34,7 @@ pub fn frames(session: Session) -> List<Int> {
 }
 
 // The newest line of history.
-pub fn latest(session: Session) -> Change {
+pub fn latest(session: Session) -> Line {
   copy session.composer.send(Server.history.page(session.at, "")).newest_first[0]
 }
 

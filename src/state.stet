@@ -63,7 +63,7 @@ pub data Loss { mark_id: Text, cause: Text }
 
 pub data Scene { title: Title, is_aside: Bool = false, losses: List<Loss> = [] }
 
-// One change to a scene, with the labels of the hits that it lost and gained.
+// A line of a scene's history, with the labels of the hits that its change lost and gained.
 pub data Entry {
   time: Moment,
   user_id: Text,

@@ -1,6 +1,6 @@
 // Who has changed what, and what each change did to the hits.
 import widgets/relative_time { RelativeTime }
-import ../../src/history { Change }
+import ../../src/history { Line }
 import ../../src/scenes { SceneId }
 import ./layout { Empty }
 import ./part_badge { PartIcon }
@@ -8,9 +8,9 @@ import ./person { Address, Name }
 
 pub view HistoryPanel(at: SceneId) {
   var cursor = ""
-  live changes = Server.history.page(at, @cursor)
+  live lines = Server.history.page(at, @cursor)
 
-  page = @changes else return
+  page = @lines else return
 
   if page.newest_first.is_empty() {
     <Empty title="Nothing yet">
@@ -18,7 +18,7 @@ pub view HistoryPanel(at: SceneId) {
     </Empty>
   }
   <ol class="history">
-    for change in page.newest_first { <ChangeRow change={change}/> }
+    for line in page.newest_first { <LineRow line={line}/> }
   </ol>
   <div class="row">
     if not @cursor.is_empty() {
@@ -30,22 +30,22 @@ pub view HistoryPanel(at: SceneId) {
   </div>
 }
 
-view ChangeRow(change: Change) {
+view LineRow(line: Line) {
   <li>
-    <span class="who part-badge part-{change.part.name}" role="img" aria-label={change.part.title}>
-      <PartIcon part={change.part}/>
+    <span class="who part-badge part-{line.part.name}" role="img" aria-label={line.part.title}>
+      <PartIcon part={line.part}/>
     </span>
     <div>
-      <p class="what"><Name person={change.writer}/>" {change.summary}"</p>
-      if not change.lost.is_empty() {
-        <p class="effect verdict-lost">"Lost {change.lost.join(", ")}"</p>
+      <p class="what"><Name person={line.writer}/>" {line.summary}"</p>
+      if not line.lost.is_empty() {
+        <p class="effect verdict-lost">"Lost {line.lost.join(", ")}"</p>
       }
-      if not change.gained.is_empty() {
-        <p class="effect verdict-hit">"Gained {change.gained.join(", ")}"</p>
+      if not line.gained.is_empty() {
+        <p class="effect verdict-hit">"Gained {line.gained.join(", ")}"</p>
       }
       <div class="signature">
-        <Address person={change.writer}/>
-        <small><RelativeTime at={change.time} is_past={true}/></small>
+        <Address person={line.writer}/>
+        <small><RelativeTime at={line.time} is_past={true}/></small>
       </div>
     </div>
   </li>

@@ -10,8 +10,7 @@ import ../../share/ranking
 import ../../share/words { Title }
 import ../../src/scenes { SceneId, ShownScene }
 import ./layout { Empty, Field }
-import ./readings { tempos_text }
-import ./readings { read_marks }
+import ./readings { read_marks, tempos_text }
 import ./saving { CancelButton, form_saves, StillSaving }
 
 pub view SceneList(film_id: Text, scenes: List<ShownScene>) {

@@ -45,10 +45,10 @@
 .row-2 { top: 5.125rem }
 .stem { position: absolute; bottom: calc(1.125rem + var(--tempo-lane)); width: 2px; translate: -50%; background: var(--verdict) }
 .stem.verdict-trimmed { bottom: calc(6.25rem + var(--tempo-lane)); opacity: .5 }
-.tracks > .flag { position: absolute; z-index: 1; display: flex; align-items: center; gap: .25rem; min-width: 1.5rem; translate: -.75rem; font-size: .75rem; pointer-events: auto }
+.tracks > .pinned-label { position: absolute; z-index: 1; display: flex; align-items: center; gap: .25rem; min-width: 1.5rem; translate: -.75rem; font-size: .75rem; pointer-events: auto }
 .tracks > .points-left { flex-direction: row-reverse; translate: calc(-100% + .75rem) }
-.flag-label { overflow: hidden; border-radius: 3px; background: #15131f; white-space: nowrap; text-overflow: ellipsis }
-.verdict-trimmed .flag-label { color: var(--muted-foreground); text-decoration: line-through }
+.label-text { overflow: hidden; border-radius: 3px; background: #15131f; white-space: nowrap; text-overflow: ellipsis }
+.verdict-trimmed .label-text { color: var(--muted-foreground); text-decoration: line-through }
 .cursor { position: absolute; inset-block: 0; width: 1px; background: #fff8 }
 .playhead { position: absolute; z-index: 2; inset-block: 0; width: 2px; translate: -50%; background: #fff; box-shadow: 0 0 .5rem #fff }
 

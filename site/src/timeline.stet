@@ -11,7 +11,7 @@ import ./click_track
 import ./hit_list { MustHit }
 import ./readings { Reading }
 import ./viewport
-import ./viewport { Flag, Viewport, zoom_steps }
+import ./viewport { LabelPlace, Viewport, zoom_steps }
 
 // `length` may be more than the plan's, so that trying a trim doesn't rescale the picture.
 pub view Timeline(
@@ -58,7 +58,7 @@ pub view Timeline(
           } else {
             <p class="beat-lane vacant">"No music yet"</p>
           }
-          <Flags readings={readings} shown={@shown}/>
+          <MomentLabels readings={readings} shown={@shown}/>
           <Playhead shown={@shown}/>
           if @pointed is some(frame) { <i class="cursor" style.left="{@shown.x(F64(frame))}%"></i> }
         </div>
@@ -214,24 +214,24 @@ view TempoLane(rate: FrameRate, cue: Cue, shown: Viewport) {
   </div>
 }
 
-view Flags(readings: List<Reading>, shown: Viewport) {
+view MomentLabels(readings: List<Reading>, shown: Viewport) {
   live in_view = readings.filter(reading => shown.first <= reading.drawn_at <= shown.last())
-  live places = viewport.flags(@in_view.map(reading => shown.x(F64(reading.drawn_at))))
+  live places = viewport.label_places(@in_view.map(reading => shown.x(F64(reading.drawn_at))))
 
-  for i, reading in @in_view { <MomentFlag reading={reading} flag={@places[i]}/> }
+  for i, reading in @in_view { <MomentLabel reading={reading} place={@places[i]}/> }
 }
 
-view MomentFlag(reading: Reading, flag: Flag) {
-  <i class="stem row-{flag.row} verdict-{reading.verdict.name}" style.left="{flag.x}%"></i>
+view MomentLabel(reading: Reading, place: LabelPlace) {
+  <i class="stem row-{place.row} verdict-{reading.verdict.name}" style.left="{place.x}%"></i>
   <div
-    class="flag row-{flag.row} verdict-{reading.verdict.name}"
-    class.points-left={flag.points_left}
-    style.left="{flag.x}%"
-    style.max-width="{flag.room}%"
+    class="pinned-label row-{place.row} verdict-{reading.verdict.name}"
+    class.points-left={place.points_left}
+    style.left="{place.x}%"
+    style.max-width="{place.room}%"
     data-tip="{reading.label}: {reading.verdict.label}"
   >
     <span class="pin">"{reading.number}"</span>
-    <span class="flag-label">
+    <span class="label-text">
       {reading.label}
       if reading.is_must_hit { <MustHit/> }
     </span>

@@ -76,24 +76,25 @@ pub fn Viewport.beat_count(self, rate: FrameRate, cue: Cue) -> F64 {
   F64(@length) / beats.frames_per_beat(rate, fastest)
 }
 
-// Where a moment's flag goes. `room` is the width that its label may take, as a percentage.
-pub data Flag { x: F64, row: Int, room: F64, points_left: Bool }
+// Where a moment's label goes. `room` is the width that it may take, as a percentage.
+pub data LabelPlace { x: F64, row: Int, room: F64, points_left: Bool }
 
-const flag_rows = 3
+const label_rows = 3
 const edge_room = 15.0
 
 // Neighbors take turns in the rows, and each label stops short of the next one in its row. `xs` is
 // in order.
-pub fn flags(xs: [F64]) -> List<Flag> {
+pub fn label_places(xs: [F64]) -> List<LabelPlace> {
   List.filled_by(xs.size, i => {
-    (x, row) = (xs[i], i % flag_rows)
+    (x, row) = (xs[i], i % label_rows)
     if x > 100.0 - edge_room {
-      previous = if i >= flag_rows { xs[i - flag_rows] } else { 0.0 }
-      return Flag { x, row, room: min(edge_room, x - previous), points_left: true }
+      previous = if i >= label_rows { xs[i - label_rows] } else { 0.0 }
+      return LabelPlace { x, row, room: min(edge_room, x - previous), points_left: true }
     }
 
-    next = xs.get(i + flag_rows) else return Flag { x, row, room: 100.0 - x, points_left: false }
+    next = xs.get(i + label_rows)
+      else return LabelPlace { x, row, room: 100.0 - x, points_left: false }
     stop = if next > 100.0 - edge_room { next - edge_room } else { next }
-    Flag { x, row, room: max(stop - x, 0.0), points_left: false }
+    LabelPlace { x, row, room: max(stop - x, 0.0), points_left: false }
   })
 }

@@ -29,6 +29,7 @@ expect Viewport { first: -30, length: 240 }.ticks(:fps_24) == [0, 48, 96, 144, 1
 expect zoomed(-40, 360, 250, 750) == Viewport { first: 60, length: 200 }
 expect zoomed(0, 0, 0, zoom_steps).length > 0
 
-test "a label stops before the next flag in its row, even one that points back at it" {
-  expect flags([10.0, 11.0, 12.0, 30.0, 95.0]).map(it => it.room) == [20.0, 69.0, 88.0, 70.0, 15.0]
+test "a label stops before the next one in its row, even one that points back at it" {
+  expect label_places([10.0, 11.0, 12.0, 30.0, 95.0]).map(it => it.room)
+    == [20.0, 69.0, 88.0, 70.0, 15.0]
 }

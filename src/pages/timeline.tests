@@ -70,7 +70,7 @@ test "zooming shows a part of the scene, and pointing names a frame" {
     session = scored_scene()
     tab = open_scene(session.composer, session)
     tab.type("Show from", "500")
-    expect tab.texts(css(".flag .pin")) == ["3", "4"]
+    expect tab.texts(css(".pinned-label .pin")) == ["3", "4"]
     expect drawn_at(tab, ".stem.verdict-miss", 120, first: 120) == 186
     tracks = tab.bounding_box(css(".tracks"))
     tab.point_at(css(".tracks"), tracks.width * 10.5 / 120.0, 130.0)
