@@ -66,9 +66,9 @@ pub fn Plan.frame_of(self, mark: Mark) -> Int? {
 
   // What's on screen at that frame of the scene is the very picture that was marked.
   claim if result is some(at) {
-    shots.picture_at(@shots, at) is some((shot_id, frame))
-      and shot_id == mark.spotting.shot_id
-      and frame == mark.spotting.original_frame
+    shots.picture_at(@shots, at) is some(picture)
+      and picture.shot_id == mark.spotting.shot_id
+      and picture.original_frame == mark.spotting.original_frame
   }
 
   shots.position(@shots, mark.spotting.shot_id, mark.spotting.original_frame)

@@ -155,21 +155,26 @@ pub fn position(shots: [Shot], shot_id: Str, original_frame: Int) -> Int? {
   total_length(shots[..index]) + original_frame - shots[index].first_shown()
 }
 
-// The reverse of `position`: the shot and the original frame that are on screen at this point.
-pub fn picture_at(shots: [Shot], scene_frame: Int) -> (Text, Int)? {
+pub data Picture { shot_id: Text, original_frame: Int }
+
+// The reverse of `position`: what's on screen at this frame of the scene.
+pub fn picture_at(shots: [Shot], scene_frame: Int) -> Picture? {
   claim (result is not none) == (0 <= scene_frame < total_length(shots))
   claim every i in 0..shots.size {
     into_shot = scene_frame - total_length(shots[..i])
     if 0 <= into_shot < shots[i].kept() {
-      result is some((id, frame))
-        and id == shots[i].id
-        and frame == shots[i].first_shown() + into_shot
+      result is some(picture)
+        and picture.shot_id == shots[i].id
+        and picture.original_frame == shots[i].first_shown() + into_shot
     }
   }
 
   var left = scene_frame
   for shot in shots {
-    if 0 <= left < shot.kept() { return (shot.id, shot.first_shown() + left) }
+    if 0 <= left < shot.kept() {
+      return Picture { shot_id: shot.id, original_frame: shot.first_shown() + left }
+    }
+
     left -= shot.kept()
   }
 

@@ -28,17 +28,20 @@ type Few = Int where 0 <= it <= 5
 test "positions agree with a reel that's spliced a frame at a time" (
   cut: List<(Few, Few, Few, Few, Bool)>,
 ) {
-  var shots = List<Shot>(), reel = List<(Text, Int)>()
+  var shots = List<Shot>(), reel = List<Picture>()
   for i, (head, middle, tail, added, is_dropped) in cut {
     shots.push(Shot { ..shot("{i}", head + middle + 1 + tail, head, tail), is_dropped, added })
     if is_dropped { continue }
-    for frame in head..=head + middle { reel.push(("{i}", frame - added)) }
+    for frame in head..=head + middle {
+      reel.push(Picture { shot_id: "{i}", original_frame: frame - added })
+    }
   }
 
   expect total_length(shots) == reel.size
   for spliced in shots {
     for frame in -6..18 {
-      expect position(shots, spliced.id, frame) == reel.find((spliced.id, frame)).map(at => Int(at))
+      picture = Picture { shot_id: spliced.id, original_frame: frame }
+      expect position(shots, spliced.id, frame) == reel.find(picture).map(at => Int(at))
     }
   }
 

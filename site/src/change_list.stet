@@ -7,7 +7,7 @@ import widgets/dialog
 import ../../share/beats { BeatCount, Cue, Tempo, tempo_text, TempoChange }
 import ../../share/tempo_changes
 import ./layout { Field }
-import ./readings { beat_text }
+import ./readings { capitalized }
 
 pub type Placing = new_change | change(beat: BeatCount) | end
 
@@ -19,7 +19,7 @@ pub view ChangeList(cue: Cue, edit draft: Draft<Cue>, on.place: Placing) {
         place = cue.place_text(change.beat)
         <li>
           <Place label="Move the change at {place}" on.click={on.place(:change(change.beat))}>
-            {beat_text(cue, change.beat)}
+            {capitalized(place)}
           </Place>
           <div>
             <span class="input">
@@ -37,7 +37,9 @@ pub view ChangeList(cue: Cue, edit draft: Draft<Cue>, on.place: Placing) {
       }
       if @draft.last_beat.value() is some(beat) {
         <li>
-          <Place label="Move the end" on.click={on.place(:end)}>{beat_text(cue, beat)}</Place>
+          <Place label="Move the end" on.click={on.place(:end)}>
+            {capitalized(cue.place_text(beat))}
+          </Place>
           <div>"The end"</div>
           <Remove label="Remove the end" on.click={@draft.last_beat.set(none)}/>
         </li>

@@ -5,7 +5,7 @@ import icons { Icon }
 import widgets/menus
 import ../../share/plan { Plan }
 import ./midi
-import ./readings { beat_text, Reading }
+import ./readings { capitalized, Reading }
 
 pub view DownloadMenu(title: Text, plan: Plan, readings: List<Reading>) {
   <menus.Menu class="ghost" aria-label="Download">
@@ -43,11 +43,15 @@ fn hit_sheet(plan: Plan, readings: [Reading]) -> Text {
       reading.shot,
       "{reading.shot_frame}",
       reading.frame.map(frame => plan.rate.timecode(frame)) else "",
-      if (plan.cue, reading.beat) is (some(cue), some(beat)) { beat_text(cue, beat) } else { "" },
+      nearest_beat(plan, reading) else "",
       reading.offset?.text() else "",
       reading.verdict.label,
     ])
   }
 
   "\u{feff}{sheet.take_text()}"  // Excel needs that mark to read it as UTF-8.
+}
+
+fn nearest_beat(plan: Plan, reading: Reading) -> Text? {
+  capitalized((try plan.cue).place_text(try reading.beat))
 }

@@ -5,7 +5,7 @@ import ../../share/beats
 import ../../share/beats { Cue, Hundredths }
 import ../../share/frames { FrameRate }
 import ../../share/plan { Plan }
-import ./readings { beat_text, offset_text, Reading }
+import ./readings { capitalized, offset_text, Reading }
 
 pub view HitList(
   plan: Plan,
@@ -91,7 +91,7 @@ view Offset(plan: Plan, reading: Reading) {
       <Gauge rate={plan.rate} cue={cue} beat={beat} offset={offset}/>
       <div class="two-lines">
         <span class="offset">{offset_text(offset)}</span>
-        <small class="beat">{beat_text(cue, beat)}</small>
+        <small class="beat">{capitalized(cue.place_text(beat))}</small>
       </div>
     </div>
   } else {

@@ -6,19 +6,12 @@ import widgets/dialog
 import ../../share/beats
 import ../../share/plan { Mark, Plan, Spotting }
 import ../../share/shots
-import ../../share/shots { Frames, Shot }
+import ../../share/shots { Frames, Picture, Shot }
 import ../../src/moments
 import ../../src/scenes { SceneId }
 import ./layout { Field }
 import ./readings { offset_text }
 import ./saving { CancelButton, form_saves, StillSaving }
-
-pub data Picture { shot_id: Text, original_frame: Int }
-
-pub fn picture_at(plan: Plan, scene_frame: Int) -> Picture? {
-  (shot_id, original_frame) = try shots.picture_at(plan.shots, scene_frame)
-  Picture { shot_id, original_frame }
-}
 
 pub view NewMoment(at: SceneId, plan: Plan, picture: Picture, on.close) {
   var draft = Draft<Spotting>.blank().preset((edit new) => {

@@ -2,12 +2,13 @@
 // composer can catch a miss.
 import icons { Icon }
 import ../../share/plan { Plan }
+import ../../share/shots { Picture, picture_at }
 import ../../src/scenes { SceneId, ShownScene }
 import ./downloads { DownloadMenu }
 import ./hit_list { HitList }
 import ./layout { Empty }
 import ./losses { Losses }
-import ./moment_forms { EditMoment, NewMoment, Picture, picture_at }
+import ./moment_forms { EditMoment, NewMoment }
 import ./readings { Reading }
 
 // `plan` has any change that's being tried. `marking` is the frame that a new moment is for, which
@@ -34,7 +35,7 @@ pub view MomentsPanel(
         <button
           class="primary"
           disabled={plan.length() == 0}
-          on.click={@marking = picture_at(plan, 0)}
+          on.click={@marking = picture_at(plan.shots, 0)}
         >
           <Icon name={icons.plus}/>
           "Mark a moment"

@@ -93,10 +93,8 @@ table verdict(is_in_cut: Bool, has_music: Bool, is_hit: Bool, was_lost: Bool) ->
   true  | true  | false | false => :miss
 }
 
-pub fn beat_text(cue: Cue, beat: Int) -> Text {
-  (bar, beat_in_bar) = cue.bar_and_beat(beat)
-  "Bar {bar}, beat {beat_in_bar}"
-}
+// For the app's own words, which begin with an ASCII letter.
+pub fn capitalized(words: Str) -> Text { "{words[..1].upper_ascii()}{words[1..]}" }
 
 // Gives the slowest and the fastest, if there's more than one.
 pub fn tempos_text(cue: Cue) -> Text {

@@ -1,9 +1,9 @@
 // One scene, where all three work. Each sees the whole plan, and gets the controls for their part.
 import ../../share/plan { lost_hits }
+import ../../share/shots { Picture, picture_at }
 import ../../src/films
 import ../../src/scenes { SceneId }
 import ./layout { Shell }
-import ./moment_forms { Picture, picture_at }
 import ./moments_panel { MomentsPanel }
 import ./part_badge { MyPart }
 import ./readings { read_marks }
@@ -43,7 +43,7 @@ view SceneScreen(film_id: Text, scene_id: Text) at "/films/{film_id}/scenes/{sce
       length={max(@plan.length(), @scene.plan.length())}
       is_trial={not trial.current.is_empty()}
       can_mark={@is_director and @plan.length() > 0}
-      on.pick={@marking = picture_at(@plan, value)}
+      on.pick={@marking = picture_at(@plan.shots, value)}
     />
     <div class="desk">
       <MomentsPanel

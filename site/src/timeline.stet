@@ -118,9 +118,9 @@ view Playhead(shown: Viewport) {
 
 fn describe_frame(plan: Plan, frame: Int) -> Text {
   time = plan.rate.timecode(frame)
-  (shot_id, original_frame) = shots.picture_at(plan.shots, frame) else return time
-  shot = plan.shot(shot_id) else panic("the picture is from one of the plan's shots")
-  "{time} · {shot.footage.name}, frame {shot.number_of(original_frame)}"
+  picture = shots.picture_at(plan.shots, frame) else return time
+  shot = plan.shot(picture.shot_id) else panic("the picture is from one of the plan's shots")
+  "{time} · {shot.footage.name}, frame {shot.number_of(picture.original_frame)}"
 }
 
 view Ruler(rate: FrameRate, shown: Viewport) {
