@@ -7,7 +7,7 @@ import ../../share/plan { Mark, Plan }
 import ../../share/tempo_changes
 import ../../share/tempo_changes { Refusal }
 import ./layout { Field }
-import ./trial { Impact, Trying }
+import ./trial { impact_of, ImpactList, Trying }
 
 type Attempt<T> = worked(T) | refused(reason: Text)
 
@@ -57,7 +57,7 @@ view BendForm(plan: Plan, cue: Cue, frame: Int, reach: Reach, on.keep: Cue, on.c
         :worked(bend) => {
           <Trying trial={:music(bend.cue)}/>
           <p class="bend">{describe(cue, bend)}</p>
-          <Impact before={plan} after={Plan { ..plan, cue: bend.cue }}/>
+          <ImpactList impact={impact_of(plan, Plan { ..plan, cue: bend.cue })}/>
         }
         :refused(reason) => <Refused reason={reason}/>
       }

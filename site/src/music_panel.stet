@@ -15,7 +15,7 @@ import ./layout { Empty, Field }
 import ./ranking_table { RankingTable, section_in }
 import ./readings { tempos_text }
 import ./saving { form_saves, StillSaving }
-import ./trial { Impact, Trying }
+import ./trial { impact_of, ImpactList, Trying }
 
 // `catching` is the id of the moment that the composer has pressed Catch on.
 pub view MusicPanel(at: SceneId, plan: Plan, is_mine: Bool, catching: Text?, on.stop_catching) {
@@ -39,6 +39,7 @@ view ComposersMusic(at: SceneId, plan: Plan, catching: Text?, on.stop_catching) 
   live section = section_in(@ranked_cue, @picked)
 
   var has_caught = false
+  live impact = impact_of(plan, Plan { ..plan, cue: @typed })
 
   task forget_catches {
     run while not @is_changed
@@ -82,7 +83,7 @@ view ComposersMusic(at: SceneId, plan: Plan, catching: Text?, on.stop_catching) 
     <ChangeList cue={@ranked_cue} draft={edit @draft} on.place={@placing = value}/>
     if @is_changed and @typed is some(cue) {
       <Trying trial={:music(cue)}/>
-      if @has_caught { <Impact before={plan} after={Plan { ..plan, cue }}/> }
+      if @has_caught { <ImpactList impact={@impact}/> }
     }
     <BetterStart plan={plan} cue={@ranked_cue} on.pick={@draft.start.set(value)}/>
     <footer class="row">

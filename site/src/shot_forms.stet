@@ -12,7 +12,7 @@ import ../../src/cut
 import ../../src/scenes { SceneId }
 import ./layout { Field }
 import ./saving { CancelButton, form_saves, StillSaving }
-import ./trial { Impact, Trying }
+import ./trial { impact_of, ImpactList, Trying }
 
 pub view AddShot(at: SceneId, count: Int) {
   live usual_name = "Shot {count + 1}"
@@ -45,11 +45,16 @@ pub view TrimForm(at: SceneId, plan: Plan, shot: Shot, saves: form_saves, on.clo
   var draft = Draft.of(shot.trim())
   var maybe_saved: Shot? = none
   var is_dropping = false
+  live tried = @draft.value().map(trim => shot.with_trim(trim))
+
+  // The server only lets a save lose the hits that the editor was shown. So this one value is both
+  // what the form shows and what it sends as shown.
+  live impact = impact_of(plan, plan.with_shot(@tried else shot))
 
   fn save(change: Edit<Trim>) {
     trim = form_state.typed(change)
     sent = shot.with_trim(trim)
-    warned_of = lost_hits(plan, plan.with_shot(sent)).map(mark => mark.id)
+    warned_of = @impact.lost.map(mark => mark.id)
     await saves.send(() => await Server.cut.trim(at, shot.id, change, warned_of)) catch failure {
       if failure.kind is :uncertain and trim.add_to_start > 0 { @maybe_saved = sent }
       fail failure
@@ -89,13 +94,12 @@ pub view TrimForm(at: SceneId, plan: Plan, shot: Shot, saves: form_saves, on.clo
         autofocus
       />
     </div>
-    if @draft.value() is some(trim) {
-      tried = shot.with_trim(trim)
+    if @tried is some(tried) {
       <p class="kept">"Leaves " <strong>{frames_text(tried.kept())}</strong> " in the cut"</p>
       if tried != shot {
         <Trying trial={:shot(tried)}/>
-        <Impact before={plan} after={plan.with_shot(tried)}/>
-        if not lost_hits(plan, plan.with_shot(tried)).is_empty() {
+        <ImpactList impact={@impact}/>
+        if not @impact.lost.is_empty() {
           <SafeTrims
             plan={plan}
             shot={shot}
