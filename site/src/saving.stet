@@ -2,31 +2,35 @@
 // of it, a form says so, and offers no way to cancel.
 import calls { CallError }
 
-// A form sends its change through one of these.
-pub helper form_saves() {
-  var unanswered = 0
+// The page has stopped waiting for a save, and the server never said whether it was made.
+data Doubt<Saved> { awaited: Saved? }
 
-  // The page has stopped waiting, and the server never said whether it was saved.
-  var is_in_doubt = false
+// A form sends its change through one of these. To learn if a save that's in doubt turns up, it
+// passes what's `saved` here, and tells `send` what that would become.
+pub helper form_saves<Saved: Copy + Equal + Owned>(saved: Saved? = some(())) {
+  var unanswered = 0
+  var doubt: Doubt<Saved>? = none
 
   pub live is_on_its_way = @unanswered > 0
-  pub live may_be_saved = @is_on_its_way or @is_in_doubt
+  pub live may_be_saved = @is_on_its_way or @doubt is not none
+  pub live has_turned_up = saved is not none and @doubt?.awaited == saved
 
-  pub fn send(save: fn() fails CallError) {
+  // If a save with nothing `awaited` is left in doubt too, an earlier one can still turn up.
+  pub fn send(save: fn() fails CallError, awaited: Saved? = none) {
     @unanswered += 1
     on_exit(() => { @unanswered -= 1 })
     await save() catch failure {
-      if failure.kind is :uncertain { @is_in_doubt = true }
+      if failure.kind is :uncertain { @doubt = Doubt { awaited: awaited else @doubt?.awaited } }
       fail failure
     }
 
-    @is_in_doubt = false
+    @doubt = none
   }
 
-  pub fn forget_doubt() { @is_in_doubt = false }
+  pub fn forget_doubt() { @doubt = none }
 }
 
-pub view StillSaving(saves: form_saves, ...p) {
+pub view StillSaving<Saved: Copy + Equal + Owned>(saves: form_saves<Saved>, ...p) {
   if not saves.may_be_saved { return }
   <p class="still-saving" ...>
     if saves.is_on_its_way {
@@ -37,7 +41,7 @@ pub view StillSaving(saves: form_saves, ...p) {
   </p>
 }
 
-pub view CancelButton(saves: form_saves, ...button) {
+pub view CancelButton<Saved: Copy + Equal + Owned>(saves: form_saves<Saved>, ...button) {
   <button type="button" ...>
     if saves.may_be_saved { "Close" } else { "Cancel" }
   </button>

@@ -41,9 +41,43 @@ pub view AddShot(at: SceneId, count: Int) {
   </form>
 }
 
-pub view TrimForm(at: SceneId, plan: Plan, shot: Shot, saves: form_saves, on.close) {
+// Which shot's trim form is open. The form closes when
+// - it's saved or canceled
+// - Trim is pressed on another shot, unless a save may still be made or the editor keeps a change
+// - its shot leaves the cut
+// - an addition that's in doubt turns up saved, since the form would offer to add its frames again
+pub helper trimming(plan: Plan) {
+  var shot_id: Text? = none
+  pub live shot = plan.shots.first_where(shot => shot.id == @shot_id and not shot.is_dropped)
+  pub live saves = form_saves(@shot)
+
+  pub fn open(id: Text) {
+    if @shot is not none and @saves.may_be_saved {
+      Window.focus("trim-saving")
+      return
+    }
+
+    if @shot is some(other) and other.id != id and form_state.is_dirty("trim") {
+      question = "Discard your change to “{other.footage.name}”?"
+      if not await dialog.confirm(question, accept: "Discard it", decline: "Keep it") { return }
+    }
+
+    @shot_id = id
+  }
+
+  pub fn close() { @shot_id = none }
+
+  // Putting its shot back mustn't open the form again, and the next one mustn't have its doubt.
+  task close_for_good {
+    run while @shot is none or @saves.has_turned_up
+
+    close()
+    @saves.forget_doubt()
+  }
+}
+
+pub view TrimForm(at: SceneId, plan: Plan, shot: Shot, saves: form_saves<Shot>, on.close) {
   var draft = Draft.of(shot.trim())
-  var maybe_saved: Shot? = none
   var is_dropping = false
   live tried = @draft.value().map(trim => shot.with_trim(trim))
 
@@ -52,20 +86,9 @@ pub view TrimForm(at: SceneId, plan: Plan, shot: Shot, saves: form_saves, on.clo
   live impact = impact_of(plan, plan.with_shot(@tried else shot))
 
   fn save(change: Edit<Trim>) {
-    trim = form_state.typed(change)
-    sent = shot.with_trim(trim)
     warned_of = @impact.lost.map(mark => mark.id)
-    await saves.send(() => await Server.cut.trim(at, shot.id, change, warned_of)) catch failure {
-      if failure.kind is :uncertain and trim.add_to_start > 0 { @maybe_saved = sent }
-      fail failure
-    }
-  }
-
-  // If no reply ever came but the save turns up, the form would offer to add its frames again.
-  task close_once_saved {
-    run while @maybe_saved == shot
-
-    on.close()
+    addition = if form_state.typed(change).add_to_start > 0 { @tried } else { none }
+    await saves.send(() => await Server.cut.trim(at, shot.id, change, warned_of), awaited: addition)
   }
 
   <form
@@ -131,7 +154,7 @@ pub view TrimForm(at: SceneId, plan: Plan, shot: Shot, saves: form_saves, on.clo
 }
 
 // What it says follows the others' changes, and it stays open if the drop is refused.
-view DropDialog(at: SceneId, plan: Plan, shot: Shot, saves: form_saves, on.close) {
+view DropDialog(at: SceneId, plan: Plan, shot: Shot, saves: form_saves<Shot>, on.close) {
   live lost = lost_hits(plan, plan.with_shot(Shot { ..shot, is_dropped: true }))
   live question = "Drop “{shot.footage.name}” from the cut?"
   var problem: Text? = none

@@ -1,6 +1,5 @@
 // The shots in order. The editor also gets the controls to change them.
 import calls
-import form_state
 import extra/sortable { Sortable }
 import widgets/dialog
 import ../../share/frames { frames_text }
@@ -11,8 +10,7 @@ import ../../src/cut
 import ../../src/scenes { SceneId }
 import ./layout { Empty }
 import ./paste_shots { PasteShots }
-import ./saving { form_saves }
-import ./shot_forms { AddShot, TrimForm }
+import ./shot_forms { AddShot, TrimForm, trimming }
 
 pub view ShotsPanel(at: SceneId, plan: Plan, is_mine: Bool) {
   if is_mine {
@@ -27,48 +25,24 @@ pub view ShotsPanel(at: SceneId, plan: Plan, is_mine: Bool) {
 }
 
 view EditorsShots(at: SceneId, plan: Plan) {
-  var trimming_id: Text? = none
   var is_pasting = false
   live in_order = with_pending_moves(
     plan.shots,
     Server.cut.move.pending.map(call => (call.args.id, call.args.next_id)),
   )
-  live trimming = plan.shots.first_where(shot => shot.id == @trimming_id and not shot.is_dropped)
-  live saves = form_saves()
+  live trim = trimming(plan)
 
-  // The form also goes when its shot is dropped, and mustn't open again when that's put back.
-  task end_trim {
-    run while @trimming is none
-
-    @trimming_id = none
-    @saves.forget_doubt()
-  }
-
-  fn begin_trim(id: Text) {
-    if @trimming is not none and @saves.may_be_saved {
-      Window.focus("trim-saving")
-      return
-    }
-
-    if @trimming is some(other) and other.id != id and form_state.is_dirty("trim") {
-      question = "Discard your change to “{other.footage.name}”?"
-      if not await dialog.confirm(question, accept: "Discard it", decline: "Keep it") { return }
-    }
-
-    @trimming_id = id
-  }
-
-  if @trimming is some(shot) {
+  if @trim.shot is some(shot) {
     <TrimForm
       key={shot.id}
       at={at}
       plan={plan}
       shot={shot}
-      saves={@saves}
-      on.close={@trimming_id = none}
+      saves={@trim.saves}
+      on.close={@trim.close()}
     />
   }
-  <div class="stack" hidden={@trimming is not none}>
+  <div class="stack" hidden={@trim.shot is not none}>
     <AddShot at={at} count={plan.shots.size}/>
     <button class="link paste" on.click={@is_pasting = true}>"Paste a list of shots"</button>
   </div>
@@ -91,7 +65,7 @@ view EditorsShots(at: SceneId, plan: Plan) {
         <button
           class="small"
           aria-label="Trim {shot.footage.name}"
-          on.click={await begin_trim(shot.id)}
+          on.click={await @trim.open(shot.id)}
         >
           "Trim"
         </button>
