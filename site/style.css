@@ -55,7 +55,3 @@ form.fields > .form-error { grid-column: 1 / -1 }
 @container (width < 24rem) {
   .ranking :is(th, td) { padding-inline: .25rem }
 }
-
-/* For moment_forms.stet, whose own sheet can't reach a message that Stet draws. */
-.where:has(+ .renumbered) > div .field-error:has(button) > :first-child { display: none }
-.where:not(:has(> div .field-error button)) + .renumbered { display: none }

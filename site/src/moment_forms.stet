@@ -1,14 +1,14 @@
 // The director's dialogs, which mark a moment and change one.
 import calls { Edit }
-import editing
 import editing { Draft }
 import widgets/dialog
 import ../../share/beats
 import ../../share/plan { Mark, Plan, Spotting }
 import ../../share/shots
-import ../../share/shots { Frames, Picture, Shot }
+import ../../share/shots { Picture, Shot }
 import ../../src/moments
 import ../../src/scenes { SceneId }
+import ./at_frame { AtFrame, KeepNumber, TheirNumber }
 import ./layout { Field }
 import ./readings { offset_text }
 import ./saving { CancelButton, form_saves, StillSaving }
@@ -86,73 +86,16 @@ pub view EditMoment(at: SceneId, plan: Plan, mark: Mark, on.close) {
   </dialog.AlertDialog>
 }
 
-// A number in At frame, and what the draft was given for it.
-data Entry { number: Int, shot_id: Text, original_frame: Int, origin: Origin }
-
-// A number is carried over when another shot is chosen. One that's typed is masked once its
-// original frame has been the saved one, since Stet then doesn't count it as an edit.
-type Origin = carried | typed | masked
-
-// The draft holds the original frame, and the field shows its number. So if the editor adds to the
-// shot's start meanwhile, the number goes up and the picture stays the same.
+// at_frame.stet has the rule for the number in At frame.
 view SpottingFields(plan: Plan, saved: Spotting? = none, edit spotting: Draft<Spotting>) {
   live shot_id = @spotting.shot_id.text()
   live shot = plan.shot(@shot_id)
-  live drafted_frame = @spotting.original_frame.value()
-  live is_out_of_range =
-    @drafted_frame is none and @spotting.original_frame.text().to_int() is not none
-  var entry: Entry? = none
-  live was_typed = @entry?.origin is some(:typed | :masked)
+  var number = AtFrame()
 
-  fn enter_number(text: Text, is_typed: Bool) {
-    if text.is_empty() {
-      editing.enter(edit @spotting.original_frame, text)
-    } else if frame_number(text) is some(number) {
-      original_frame = @shot?.original_frame(number) else number
-      editing.enter(edit @spotting.original_frame, "{original_frame}", shown: text)
-      origin: Origin = if is_typed { :typed } else { :carried }
-      @entry = Entry { number, shot_id: @shot_id, original_frame, origin }
-    } else {
-      editing.enter_invalid(edit @spotting.original_frame, text)
-    }
-  }
+  // A handler sees this as it was drawn, so choosing a shot carries over the number from before.
+  shown = at_frame.text(@shot, @spotting.original_frame)
 
-  // A move on another screen comes into the draft as a shot and an original frame, and Stet may
-  // take either without the other. An original frame only means something in its own shot, so this
-  // enters the right number again.
-  task keep_number {
-    restart on @shot, @drafted_frame
-
-    (some(last), some(frame)) = (copy @entry, @drafted_frame) else return
-    is_as_saved = @shot_id == saved?.shot_id and frame == saved?.original_frame
-    if (frame != last.original_frame and last.origin != :masked)
-        or (is_as_saved and not @was_typed) {
-      take_their_number()
-    } else if @shot is some(shot) and (shot.id, frame) == (last.shot_id, last.original_frame) {
-      @entry = Entry { ..last, number: shot.number_of(frame) }
-    } else {
-      enter_number("{last.number}", @was_typed)
-    }
-  }
-
-  task notice_masking {
-    run while @entry?.origin == :typed and @entry?.original_frame == saved?.original_frame
-
-    if edit @entry is some(entry) { entry.origin = :masked }
-  }
-
-  // The director chose Use theirs, or had typed no number.
-  fn take_their_number() {
-    @entry = none
-    if saved is some(theirs)
-        and theirs.shot_id != @shot_id
-        and plan.shot(theirs.shot_id) is some(own) {
-      enter_number("{own.number_of(theirs.original_frame)}", false)
-    }
-  }
-
-  shown = number_text(@shot, @spotting.original_frame)
-
+  <KeepNumber plan={plan} saved={saved} draft={edit @spotting} field={edit @number}/>
   <Field
     label="What happens"
     value={edit @spotting.label}
@@ -164,7 +107,10 @@ view SpottingFields(plan: Plan, saved: Spotting? = none, edit spotting: Draft<Sp
   <div class="fields where">
     <label>
       "In shot"
-      <select value={edit @spotting.shot_id} on.change={enter_number(shown, @was_typed)}>
+      <select
+        value={edit @spotting.shot_id}
+        on.change={@number.carry_over(edit @spotting, plan, shown)}
+      >
         for shot in plan.shots if not shot.is_dropped or shot.id == @shot_id {
           <option value={shot.id}>{shot.footage.name}</option>
         }
@@ -175,23 +121,16 @@ view SpottingFields(plan: Plan, saved: Spotting? = none, edit spotting: Draft<Sp
       type="number"
       min="0"
       value={shown}
-      on.input={enter_number(value, true)}
+      on.input={@number.type_in(edit @spotting, plan, value)}
       form-part={edit @spotting.original_frame}
-      form-problem={if @is_out_of_range { "Enter a whole number from 0 to 100,000." }}
+      form-problem={at_frame.problem(@spotting.original_frame)}
       required
     />
   </div>
-
-  // If another screen moves it too, Stet's question quotes the original frame. The style sheet
-  // shows this in place of that sentence.
-  if saved is some(theirs) and plan.shot(theirs.shot_id) is some(own) and own.added > 0 {
-    <p class="renumbered">
-      "This changed to frame {own.number_of(theirs.original_frame)} while you were editing."
-    </p>
-  }
+  <TheirNumber plan={plan} saved={saved}/>
   <div class="hint" aria-live="polite">
     <p>{kept_frames(plan, @shot_id)}</p>
-    if @shot is some(shot) and @drafted_frame is some(frame) {
+    if @shot is some(shot) and @spotting.original_frame.value() is some(frame) {
       <p>{whereabouts(plan, shot, frame)}</p>
     }
   </div>
@@ -199,15 +138,6 @@ view SpottingFields(plan: Plan, saved: Spotting? = none, edit spotting: Draft<Sp
     <input type="checkbox" checked={edit @spotting.is_must_hit}/>
     "Must hit, so tempos that catch it rank first"
   </label>
-}
-
-fn frame_number(typed: Str) -> Frames? { Frames.of(try typed.to_int()) }
-
-// What was typed is left alone for as long as it's right, so that the caret stays where it is.
-fn number_text(shot: Shot?, original_frame: Draft<Int>) -> Text {
-  typed = original_frame.text()
-  (some(chosen), some(frame)) = (shot, original_frame.value()) else return typed
-  if typed.to_int() == chosen.number_of(frame) { typed } else { "{chosen.number_of(frame)}" }
 }
 
 fn kept_frames(plan: Plan, shot_id: Str) -> Text {
