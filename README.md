@@ -1,28 +1,88 @@
 # Landing on the Beat
 
-A film music plan for three people. The **editor** enters a scene's shots in frames, the **director** marks the moments that the music should hit, and the **composer** finds a start and the tempos that catch them.
+This is a web app in which three people plan a film's music. The **editor** enters the lengths of a scene's shots in frames. The **director** marks the moments that the music should hit, such as a door slamming. The **composer** sets where the music starts, and looks for a tempo that puts a beat on each of them.
 
-- A timeline and a hit list show how far each moment falls from a beat, and follow the others' changes as they're made.
-- The music can change tempo up to 30 times, and end on a last beat. **Catch**, beside any miss, bends the tempo so that the moment's nearest beat lands on it. The composer sees what that loses and gains, and can try several before saving.
-- Every whole-number tempo in the composer's range is ranked, for any one section. Anyone can try one, and hear it as a click track.
-- The editor sees which hits a trim would lose before saving it, with the nearest trims that lose none. If someone else's change means that a trim or a drop would lose another, it's refused until they've seen that too. Once it's saved, everyone is told what it lost.
-- **Add to start**, in the same form, lets a shot begin earlier. Its frames are renumbered from the new first one, and its moments stay on their pictures.
-- Taking someone off a film takes both of the others: one asks, and the other agrees. The crew's cards and the history show each person's address, since names can be the same.
-- The hit list downloads as a spreadsheet, and the tempos and markers as MIDI.
+A moment is a *hit* if a beat is within the composer's tolerance of it, and otherwise it's a *miss*. The app shows how far each moment falls from a beat, ranks the tempos, and tells the editor which hits a trim would lose. Each person sees the others' changes as they're made, and none can change another's part.
 
-[NOTES.md](NOTES.md) has the rules, and the questions that are still open.
+## Running it
+You need Stet, and Node 22.15 or later. There's nothing to set up.
 
-## Starting it
-    stet run --watch    # serves it at http://127.0.0.1:8081, and needs Node 22.15 or later
+    stet run --watch    # serves the app at http://127.0.0.1:8081
     stet test           # checks the code and runs its tests, some of them in Chromium
     stet prove          # proves the claims
 
-It needs no settings. Create an account with the code that `stet run` prints in place of mailing it, start a film, and invite the other two by their addresses. Nobody can have two parts, so trying all three takes three accounts.
+## An example
+Nobody can have two parts on a film, so this takes three accounts. It uses one browser, and signs out between them.
 
-The site's admins give site roles, and can demote or disable each other. Its staff can invite members and disable them. Neither can see into a film.
+1. **Start the server.** Run `stet run --watch`, and open http://127.0.0.1:8081.
+2. **Make the editor's account.** Press Create an account. Enter `eve@example.com`, the name `Eve` and the password `a-password`, and press Join. No mail is sent, and the server prints the code in your terminal instead. Enter it, and press Join again.
+3. **Start a film.** Press Start a film, call it `The Long Stair`, and press Start. You're its editor, and it runs at 24 frames a second. Invite `dan@example.com` as the director, and `cora@example.com` as the composer.
+4. **Enter the shots.** Name a new scene `The cellar`, and press Add scene. Press Paste a list of shots, enter these lines, and press Add them. The scene's length is now 00:00:16:16.
+
+       Hall 100
+       Door 100
+       Stairs 200
+
+5. **Mark the moments.** Sign out, and create an account for `dan@example.com`, named `Dan`. Press Accept, and open The cellar. Use Mark a moment for each of these, which fall at frames 45, 120 and 255 of the scene.
+
+   | What happens | In shot | At frame |
+   |-|-|-|
+   | Key | Hall | 45 |
+   | Slam | Door | 20 |
+   | Bulb | Stairs | 55 |
+
+6. **Find the best tempo.** Sign out, and create an account for `cora@example.com`, named `Cora`. Press Accept, and open The cellar. The music's form suggests 120 BPM from frame 0, within 2 frames, which hits only Slam. Below it, the tempos from 80 to 140 are ranked, and the best is 96, with 3 of 3. Press 96, and then Save music. All three moments now read "On the beat".
+7. **Make a trim that loses a hit.** Sign out, and sign in as `eve@example.com`. Open the film and the scene, press Trim beside Stairs, and type `4` in Trim from start. The form says "Loses 1 hit: Bulb", and offers trims of 2 and 13, which would keep it. Press Save anyway. The score drops to 2 of 3, and everyone's screen flags the loss:
+
+   > **1 hit lost to the cut**
+   > Eve trimmed “Stairs” from 200 to 196 frames; left 4 off the start, which lost: Bulb
+
+## What else it does
+- The music can change tempo up to 30 times, and end on a last beat. The tempos are then ranked for one section at a time.
+- **Catch**, beside a miss, bends the tempo so that the moment's nearest beat lands on it. The composer sees what that loses and gains, and can try several before saving.
+- The director can make a moment a **must-hit**, so that the tempos which catch it rank first.
+- Anyone can try a tempo on their own screen, and hear it as a click track.
+- **Add to start**, in the trim form, lets a shot begin earlier. Its frames are renumbered from the new first one, and its moments stay on their pictures. The editor can also move a shot, or drop it from the cut and put it back.
+- Each scene has a history of who changed what, and of the hits that this lost and gained.
+- The hit list downloads as a spreadsheet, and the tempos and markers as MIDI.
+- Taking someone off a film takes both of the others: one asks, and the other agrees.
+- Anyone can join. The site's admins give site roles, and can demote or disable each other. Its staff can invite members and disable them. Neither can see into a film.
+
+[NOTES.md](NOTES.md) has the rules in full.
+
+## What's proved, and what's only tested
+What's proved is true for every input. The proofs take Stet's store and sign-in on trust, and say nothing of a call that crashes. A person here is an account, so someone with two counts twice.
+
+These are **proved**:
+- **Each part is its owner's.** Only the editor changes the shots, only the director the moments, and only the composer the music. Each change adds a line to the history, which is never rewritten. All three parts go when a film is deleted, which only the last person on it can do.
+- **A save does what was asked.** A change to the shots, a moment or the music saves just that. An addition to a shot's start that's sent twice in a row adds its frames once.
+- **The scoring is exact.** A moment stays on the picture that was marked, and isn't scored once that's trimmed away. It's a hit exactly when a beat is within the tolerance, with nothing rounded first. A ranking has each whole tempo in the range once, best first, with the right score.
+- **A lost hit is no surprise.** A trim or a drop loses only hits that the page says it showed the editor, and a suggested trim loses none. Each hit that the editor loses is flagged, and their later changes only clear the flag by winning it back.
+- **A tempo change moves no earlier beat.** Unless the composer picks where it begins, a catch loses no hit on an earlier beat.
+- **The crew decides who is on a film.** Nobody gets onto one without starting it or being invited, and nobody's part ever changes. Someone only comes off it by their own act, or when one of the others has asked and the third agrees.
+- **Outsiders are kept out.** Someone who isn't on a film gets one fixed refusal from each call that names it, other than an answer to an invitation. The films, scenes, history and invitations that they can open tell them nothing of its scenes.
+
+The claims in the code have the details, and more on invitations, addresses and joining. Those about who may change what also cover any call that's added later. Those about what a call saves or tells cover today's calls, and a new one needs a claim of its own.
+
+These are **checked on every change**, which is refused if it would break one. Some of the proofs rest on them.
+- No two of a scene's shots or moments have the same id, and no two people have the same part. Whoever asks to take someone off is another of the crew.
+- The tempo changes are in order, and a catch makes its moment a hit.
+- An account adds at most 10 MB a day, though the measuring is only tested.
+- Only staff can set someone else's name.
+
+These are **only tested**:
+- The scoring and the flags are given the right scene and settings, and their answers are shown or saved.
+- The page sends what was typed, and draws what it's given. That includes the frame numbers that the director types and reads, and the lost hits that it says it showed.
+- A line of history says the right thing, and never turns up in another film's. The director and the composer clear a flag when they should.
+- A valid change to a moment or to the music is accepted, and so is moving or deleting a shot.
+- A catch makes the right changes or is refused for the right reason, a suggested trim is the nearest, and a suggested start does better.
+- An invitation goes to the account with its address, and nobody's list of films or invitations leaves one out. The other replies tell outsiders nothing.
+- The app copes with stale screens, races, lost replies and crashes. A form offers no way back from a change that may still be saved, and a tempo that someone has stopped trying doesn't come back.
+- The accounts, the frame rates, the timecodes, the downloads and the click track's timing are right.
+
+Nothing tests the click track's sound, or what could be learned from how long a reply takes.
 
 ## Limits
-[REVIEWS.md](REVIEWS.md) has examples of these, among findings that have since been fixed.
 - The app can't know that two accounts are one person. Someone can invite a second address of theirs to an open part, and then has two voices. That's enough to take the third person off, and delete the film with their work.
 - With two people on a film, neither can take the other off. If both of the others vanish, their parts are stuck, and the one who is left can't delete the film.
 - The 10 MB a day is per account, and anyone can join, so someone with many addresses could fill the server's memory.
@@ -36,81 +96,12 @@ The site's admins give site roles, and can demote or disable each other. Its sta
 - In the hit list's file, a spreadsheet may take a name such as `May 5` or `9 AM` for a date or a time.
 - A lost hit with a long name runs off a phone's screen. A long name with no spaces can also push the hit list's results out of sight, or widen a film's page.
 
-## What's proved
-The proofs take Stet's store and sign-in on trust, and say nothing of a call that crashes. A person here is an account, so someone with two counts twice. That the page sends what was typed, and draws what it's given, is only tested.
-
-**For every change to the data, including any kind that's added later.** These are also checked as each change is saved.
-- Only the editor changes a scene's shots, only the director its moments, and only the composer its music, except that they all go when the film is deleted. Only the last person on a film can delete it, and nothing of it is left.
-- Each change to those three adds a line to the scene's history. A line has its writer's own account and part, and is never rewritten. What it says was done, lost and gained is only tested.
-- A moment's shot is never deleted, and only the editor's changes flag a hit as lost. A flag only comes or goes with a line of history.
-- Nobody gets onto a film without starting it or being invited to that part, and nobody's part ever changes.
-- Short of a film's deletion, someone comes off it only by their own act, or by the third person's while a request about them is waiting.
-- A request is made in its asker's own name, about another of the crew, and only while all three are on the film. It's never rewritten, and the person that it's about can't end it while the crew stays the same. When anyone comes off a film, all its requests end.
-- Whoever gets onto a film has an address to show, and it's only ever their account's own. That it's still there after a restart is only tested.
-- Only a film's crew can change its title or invite someone. Only they or the invitee can end an invitation, and it ends if its sender leaves. Matching an account to an invitation's address is only tested.
-- Nobody can send an address more than 30 invitations that are waiting at once.
-- A film's frame rate never changes, and each of a scene's saved rows belongs to the film that it's filed under.
-
-**For today's changes to the shots, the moments and the music.** A new kind needs a claim of its own.
-- A trim saves what was asked for, in just the shot that was named. Dropping or deleting a shot affects no other, a move only reorders them, and new ones go at the end. Likewise, a change to a moment or to the music saves just what was asked for.
-- Adding frames to a shot's start makes its full length greater by exactly that many, on top of what Full length says, and saves both trims as they were typed. It's refused from a screen whose copy of the shot's name, length, trims or earlier additions is out of date, so sending it twice in a row adds the frames once.
-- A trim, an addition or a drop loses no hit, of the scene as it's saved just then, but those that the call lists as shown to the editor. That the page lists just the ones that it showed is only tested.
-- A moment is only ever added or moved to a frame that's in the cut.
-- Adding shots or a moment, and putting a shot back, are accepted whenever they're valid. So is a drop, or a trim from an up-to-date copy of the shot, unless it would lose a hit that wasn't shown. That the other changes are accepted is only tested.
-
-**For joining.** Nobody joins, or is invited by staff, at an address that a film's invitation would refuse. The admin that ADMIN_EMAIL adds is an exception. That other addresses can join, and that no mail goes to a refused one, are only tested.
-
-**For requests to take someone off.**
-- Any of a full crew can ask about either of the others. Asking again changes nothing, and asking after the other has takes the person off.
-- The third person, and nobody else, can agree to the very request that's waiting or decline it, and only its asker can withdraw it. Agreeing takes the person off. Declining or withdrawing ends just that request, and takes nobody off.
-
-**For the timing.** These are about the sums. That the page and the server give them the right scene and settings, and show or save their answers, is only tested. That includes the frame numbers that the director types and reads.
-- A moment's frame in the scene is the one that shows the very picture that was marked, counting the frames that each earlier shot keeps. It has none exactly when that picture isn't in the cut.
-- Adding frames to the start of a shot that's in the cut, and changing nothing else, makes it and the scene longer by exactly that many. Every picture that was in the cut still is. Those in earlier shots stay where they were, and the rest come that much later.
-- A frame is a hit exactly when one of the music's beats is within the tolerance, with nothing rounded first, however many tempo changes come before it. There are no beats before the first or after the last. The beat that's named is the nearest, or the later of two. The distance is right to a hundredth of a frame, says "before" or "after" the right way round, and never contradicts the verdict. With no changes, the beats are evenly spaced.
-- Adding, altering or removing a tempo change never moves its own beat or an earlier one.
-- Unless the composer picks where it begins, a catch loses no hit on an earlier beat. Wherever it begins, it moves neither that beat nor an earlier one. The tempo that it shows is the exact one for the moment's nearest beat, rounded to hundredths, halves up. Just where the bend begins, the changes that it makes from there on, and when it's refused are only tested.
-- The moments that are scored are exactly those in the cut. One that's trimmed away is never a hit, and its verdict is "Trimmed away". The hit list, the timeline and the downloads all begin from a list of every moment, though the MIDI file then leaves out any that's trimmed away or before the first beat.
-- A section's ranking has each whole tempo in the range once, best first. Each row scores the whole scene with only that section's tempo replaced. It has the right counts of hits and must-hits, and the average of its hits' rounded distances.
-- The hits that a change loses are exactly the moments that were hits before it, and are still there after it but aren't hits.
-- Each hit that the editor loses is flagged, and stays so through their later changes until it's a hit again. It also stays so through a save that touches a tempo change or the end, or alters the first tempo of music that has either, unless that wins it back. A hit is never flagged.
-- A suggested trim loses no hit. That one is found, and is the nearest, is only tested.
-
-**For who sees what.** src/privacy.stet lists the calls that the first three cover, and a new one has to be added there.
-- Someone who isn't on a film gets one fixed refusal from every call that names it, whatever is saved and whether or not it exists. That leaves out accepting and declining an invitation.
-- An outsider learns nothing of a film's scenes or requests from the films, the scene, the history or the invitations that they can open. That its lines of history never turn up in another film's is only tested.
-- Nor do they learn someone's address that way, unless that person is or was on one of their films.
-- A crew's card, a request and a line of history each have the name and address of the right account. That every card and line is sent is only tested.
-- A scene is sent just as it's saved, and to anyone on its film who asks. A film's list of scenes has all of its own, and no others.
-- Someone's list of films has only their own, and a list of invitations only those to one address. That neither leaves any out is only tested.
-- The compiler checks that only two functions, and the store's rules, can open a scene's saved rows. Those two only do that for someone who is on the film.
-
-## What's checked on every change
-A change that would break one of these is refused as it's made.
-- No two of a scene's shots have the same id, and no two of its moments. A moment finds its shot by that id, so its staying with its own shot rests on this check.
-- The music has at most 30 tempo changes, in order and each on a beat of its own after the first, and its end is later than all of them. The proofs about the timing rest on this check.
-- A catch makes its moment a hit. It's scored on every call, and refused if it would still miss.
-- No two people have the same part of a film, so the two who agree to take someone off are all of the others.
-- A request's asker is another of the crew. The proof about coming off a film rests on this check, which is made whenever a request is read.
-- Whatever an account adds to a film is counted, and comes to at most 10 MB a day. The measuring is only tested, and a restart clears the count.
-- Only staff can set someone else's name.
-
-## What's only tested
-Besides what's named above:
-- The frame rates' numbers, the timecodes, and how the director or the composer clears a flag. A plain model of a scene is compared with the server over generated changes by all three, and so is one of a crew and its requests. Another counts out every beat, and is compared with the scoring, the catches and the clicks.
-- What happens with stale screens, races, lost replies and crashes.
-- That an ended trial stays ended, and that the director's typed frame keeps its number. Each is compared with a plain model, over generated changes from other screens.
-- That a form offers no way back from a change that may still be saved. Each form is tried in four kinds of outage, and a new one has to be added to src/pages/backing_out.tests.
-- What a line of history says. Over mixes of the fields of a shot, a moment and the music, no two saves get the same line.
-- That other replies tell outsiders nothing of a scene, or of a member's address. Nothing tests how long a reply takes.
-- The accounts, the suggested starts, the downloads, and everything that the page draws. The click track's timing is tested, but its sound isn't.
-
-The generated access test can't have a dismissed person accept their invitation again, and the request search can't choose a password or withdraw an account's invitation. It also misses some of the calls about taking someone off, and which ones varies. Each of those has a scene of its own.
-
 ## Reading the code
 - share/ is the timing, which the server and the page both use. Start at shots.stet, beats.stet and plan.stet. shots.stet explains the original frames that moments are saved by. grid.stet places the beats through the tempo changes, and catching.stet works out a catch. The two files that end in _proofs.stet have only proofs.
-- src/ is the server. state.stet has the data and lists its rules, which film_rules.stet, row_rules.stet and allowance.stet spell out. access.stet says who may see what, and cut.stet, moments.stet and music.stet are the three parts. requests.stet takes someone off a film. src/pages/ tests the page against the real server.
-- site/src/ is the page, whose main screen is scene_screen.stet. A form that can be canceled sends its change through saving.stet.
+- src/ is the server. state.stet has the data and lists its rules, which film_rules.stet, row_rules.stet and allowance.stet spell out. access.stet says who may see what, and privacy.stet lists the calls that are proved to tell outsiders nothing. cut.stet, moments.stet and music.stet are the three parts. history.stet records each change, in the words of wording.stet, and flags.stet says which hits are flagged as lost. requests.stet takes someone off a film.
+- site/src/ is the page, whose main screen is scene_screen.stet. at_frame.stet keeps the director's frame number right. A form that can be canceled sends its change through saving.stet, and needs a row in the table of forms in src/pages/screens.tests.
+- The tests begin from the scenes in src/samples.tests, and call the server through src/sessions.tests. Those in src/pages/ run the page against the real server, with the helpers in screens.tests, and example.tests follows the example above. The files that end in _model.tests compare the timing, a scene and a crew with plain models.
+- The generated tests in src/access.tests can't have a dismissed person accept their invitation again, choose a password or withdraw an account's invitation. They also miss some of the calls about taking someone off, and which ones varies. Each of those has a test of its own.
 
 The page uses Stet's look, data tables, sortable list, dialogs, tabs, menus, tooltips and range slider. It leaves these:
 - extra/zoomable enlarges a picture both ways, labels and all. The timeline has to stretch only time, so it's zoomed by the range slider.
