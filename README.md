@@ -57,7 +57,7 @@ These are **proved**:
 - **Each part is its owner's.** Only the editor changes the shots, only the director the moments, and only the composer the music. Each change adds a line to the history, which is never rewritten. All three parts go when a film is deleted, which only the last person on it can do.
 - **A save does what was asked.** A change to the shots, a moment or the music saves just that. An addition to a shot's start that's sent twice in a row adds its frames once.
 - **The scoring is exact.** A moment stays on the picture that was marked, and isn't scored once that's trimmed away. It's a hit exactly when a beat is within the tolerance, with nothing rounded first. A ranking has each whole tempo in the range once, best first, with the right score.
-- **A lost hit is no surprise.** A trim or a drop loses only hits that the page says it showed the editor, and a suggested trim loses none. Each hit that the editor loses is flagged, and their later changes only clear the flag by winning it back.
+- **The editor's lost hits are flagged.** A trim or a drop loses only hits that the page says it showed the editor, and a suggested trim loses none. Each hit that the editor loses is flagged, and their later changes only clear the flag by winning it back.
 - **A tempo change moves no earlier beat.** Unless the composer picks where it begins, a catch loses no hit on an earlier beat.
 - **The crew decides who is on a film.** Nobody gets onto one without starting it or being invited, and nobody's part ever changes. Someone only comes off it by their own act, or when one of the others has asked and the third agrees.
 - **Outsiders are kept out.** Someone who isn't on a film gets one fixed refusal from each call that names it, other than an answer to an invitation. The films, scenes, history and invitations that they can open tell them nothing of its scenes.
